@@ -22,3 +22,30 @@ pub fn hiss(seed: Int, size: Size, peak: Int) -> List<i32> {
   var rng = random.new(seed)
   List.filled_by(size, _ => i32(rng.below(2 * peak + 1) - peak))
 }
+
+pub fn chunk(name: Str, body: [u8]) -> List<u8> {
+  concat([name, u32(body.size).le_bytes(), body, List.filled(body.size % 2, u8(0))])
+}
+
+pub fn format_chunk(tag: u16, channels: Int, width: Int) -> List<u8> {
+  var body = List<u8>()
+  body.put_le16(tag)
+  body.put_le16(u16(channels))
+  body.put_le32(48_000)
+  body.put_le32(u32(48_000 * channels * width))
+  body.put_le16(u16(channels * width))
+  body.put_le16(u16(8 * width))
+  chunk("fmt ", body)
+}
+
+pub fn riff(chunks: [List<u8>]) -> List<u8> { chunk("RIFF", concat(["WAVE", chunks.flatten()])) }
+
+// A WAV file of signed samples, each `width` bytes wide.
+pub fn wav_file(width: Int, channels: [List<i32>]) -> List<u8> {
+  var samples = List<u8>()
+  for i in 0..channels[0].size {
+    for channel in channels { samples.extend(u32.wrap(channel[i]).le_bytes()[..width]) }
+  }
+
+  riff([format_chunk(1, channels.size, width), chunk("data", samples)])
+}
