@@ -1,0 +1,104 @@
+// The container. An archive has these parts, in order:
+//
+//   the signature  8 bytes, of which the last is the format's version
+//   the blocks     every block of the first track, then those of the second, and so on
+//   the catalog    a Catalog, in Stet's binary format
+//   the trailer    the catalog's size in 8 bytes and its CRC-32 in 4, little-endian
+
+import bytes { Bytes }
+import crc
+import ./damage { Damaged }
+import ./wav
+
+pub const signature: [u8] = "STEMPAK1"
+const trailer_size = 12
+
+// A block is this many frames of one track, or fewer at its end. Blocks are coded independently,
+// which bounds memory and lets each core take its own.
+pub const block_frames = 1 << 17
+
+// A name can't lead out of the folder that's unpacked into.
+pub type FileName = Text where is_file_name(it)
+
+fn is_file_name(name: Str) -> Bool {
+  name != "" and name != "." and name != ".." and not name.has('/') and not name.has(0)
+}
+
+pub type Role = stem | mix
+
+// The checksums are of the block as it's stored, and of the WAV file's bytes that it stands for.
+pub data Block { size: Size, stored_crc: u32, sound_crc: u32 }
+
+// `head` and `tail` are the bytes of the WAV file before and after its samples.
+pub data Track {
+  name: FileName,
+  role: Role,
+  format: wav.Format,
+  frames: Size,
+  head: List<u8>,
+  tail: List<u8>,
+  blocks: List<Block>,
+} where blocks.size == frames.ceil_div(block_frames)
+
+pub data Catalog { tracks: List<Track> }
+
+Catalog is Bytes { is_saved = true }
+
+pub data NotAnArchive {}
+
+// The frames of one block, and where its bytes are in the archive.
+pub data Place { first_frame: Size, frames: Size, offset: Size, block: Block }
+
+pub fn Track.layout(self) -> wav.Layout {
+  wav.Layout { format: @format, start: @head.size, frames: @frames }
+}
+
+pub fn Track.stored_size(self) -> Int { @blocks.sum(block => block.size) }
+
+pub fn Catalog.places(self, track: Size) -> List<Place> {
+  var offset = signature.size + @tracks[..track].sum(earlier => earlier.stored_size())
+  var places = List<Place>()
+  for i, block in @tracks[track].blocks {
+    first_frame = i * block_frames
+    frames = min(block_frames, @tracks[track].frames - first_frame)
+    places.push(Place { first_frame, frames, offset, block })
+    offset += block.size
+  }
+
+  places
+}
+
+// The bytes that follow the last block.
+pub fn Catalog.ending(self) -> List<u8> {
+  var out = bytes.encode(self)
+  checksum = crc.crc32(0, out)
+  out.put_le64(u64(out.size))
+  out.put_le32(checksum)
+  out
+}
+
+// `read` is given an offset and a size, which are always within the file.
+pub fn read_catalog<E>(file_size: Size, read: fn(Int, Int) -> List<u8> fails E) -> Catalog {
+  if file_size < signature.size or read(0, signature.size) != signature { fail NotAnArchive {} }
+  room = file_size - signature.size - trailer_size
+  if room < 0 { fail Damaged {} }
+  trailer = read(file_size - trailer_size, trailer_size)
+  size = Size.of(trailer.load_le64(0)) else fail Damaged {}
+  if size > room { fail Damaged {} }
+
+  encoded = read(file_size - trailer_size - size, size)
+  if crc.crc32(0, encoded) != trailer.load_le32(8) { fail Damaged {} }
+  catalog = bytes.try_decode<Catalog>(encoded) else fail Damaged {}
+
+  // The blocks have to fill the rest of the file exactly.
+  var unclaimed = room - size
+  for track in catalog.tracks {
+    for block in track.blocks {
+      if block.size > unclaimed { fail Damaged {} }
+      unclaimed -= block.size
+    }
+  }
+
+  if unclaimed > 0 { fail Damaged {} }
+  catalog
+}

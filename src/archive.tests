@@ -1,0 +1,56 @@
+fn catalog_of(file: [u8]) -> Catalog {
+  read_catalog(file.size, (at, size) => copy file[at..at + size])
+}
+
+fn track(name: FileName, frames: Size, block_sizes: [Size]) -> Track {
+  Track {
+    name,
+    role: :stem,
+    format: wav.Format { encoding: :pcm16, channels: 1, rate: 48_000 },
+    frames,
+    head: [1, 2],
+    tail: [3],
+    blocks: block_sizes.map(size => Block { size, stored_crc: 0, sound_crc: 0 }),
+  }
+}
+
+fn sample() -> Catalog {
+  Catalog { tracks: [track("a.wav", 10, [2]), track("b.wav", block_frames + 5, [3, 1])] }
+}
+
+test "the catalog reads back, and says where each block is" {
+  catalog = catalog_of(concat([signature, "aabbbc", sample().ending()]))
+  expect catalog == sample()
+  expect catalog.places(1).map(place => (place.offset, place.first_frame, place.frames))
+    == [(10, 0, block_frames), (13, block_frames, 5)]
+}
+
+test "blocks that don't fill the file exactly are refused" {
+  expect catalog_of(concat([
+    signature,
+    each("aabbb", "aabbbcc"),
+    sample().ending(),
+  ])) fails Damaged {}
+}
+
+test "a change to any byte after the blocks is noticed, and so is a cut" {
+  whole = concat([signature, "aabbbc", sample().ending()])
+  for at in 14..whole.size {
+    var changed = copy whole
+    changed[at] ^= 0x10
+    expect catalog_of(changed) fails Damaged {}
+    expect catalog_of(whole[..at]) fails Damaged {}
+  }
+}
+
+test "another kind of file isn't called damaged" {
+  expect catalog_of(each("", "RIFF....WAVEfmt and so on")) fails NotAnArchive {}
+}
+
+test is_file_name {
+  "mix.wav"    => true
+  "..mix.wav"  => true
+  "../mix.wav" => false
+  ".."         => false
+  ""           => false
+}
