@@ -1,0 +1,22 @@
+// Why a command can't go on, apart from the failures of the files themselves.
+
+import ./wav
+
+pub type Refusal =
+  | bad_track(name: Text, problem: wav.Problem)
+  | bad_name(Text)
+  | repeated_name(Text)
+  | not_an_archive(Text)
+  | damaged_catalog(Text)
+  | damaged_track(Text)
+
+pub fn Refusal.message(self) -> Text {
+  match self {
+    :bad_track(name, problem) => "can't pack {name}: {problem.message}"
+    :bad_name(path) => "{path} doesn't name a file"
+    :repeated_name(name) => "two tracks are named {name}"
+    :not_an_archive(name) => "{name} isn't an archive that this version can read"
+    :damaged_catalog(name) => "{name} is damaged or incomplete"
+    :damaged_track(name) => "the archive is damaged in {name}"
+  }
+}

@@ -1,0 +1,69 @@
+// Reads an archive, and restores its tracks.
+
+import cores
+import crc
+import io
+import ./archive { Catalog, NotAnArchive, Place, Track }
+import ./block
+import ./damage { Damaged }
+import ./refusal { Refusal }
+import ./sound { read_known }
+
+// How many blocks are in memory at once.
+const batch_size = 32
+
+pub type Archive { file: io.File, pub readonly catalog: Catalog }
+
+pub fn Archive.open(path: Path) -> Archive {
+  file = io.open(path)
+  catalog = archive.read_catalog(file.size(), (at, size) => read_known(file, at, size)) catch e {
+    match e {
+      NotAnArchive(_) => fail Refusal.not_an_archive(file.name)
+      Damaged(_) => fail Refusal.damaged_catalog(file.name)
+      io.Error(error) => fail error
+    }
+  }
+
+  Archive { file, catalog }
+}
+
+pub fn Archive.stored_block(self, place: Place) -> List<u8> {
+  stored = read_known(@file, place.offset, place.block.size)
+  if crc.crc32(0, stored) != place.block.stored_crc { fail Damaged {} }
+  stored
+}
+
+// Each track appears whole or not at all.
+pub fn Archive.unpack(self, destination: Path) {
+  folder = io.Folder.open_or_create(destination)
+  _lock = folder.lock()
+  for track in @catalog.tracks { require_free(folder, track.name) }
+
+  for index, track in @catalog.tracks {
+    // On a disk that ignores case, an earlier track may have taken this name.
+    require_free(folder, track.name)
+    folder.save_with(track.name, add => {
+      add(track.head)
+      for batch in @catalog.places(index).chunks(batch_size) {
+        for bytes in cores.map(batch, place => @restore_block(track, place)) { add(bytes) }
+      }
+
+      add(track.tail)
+    }) catch Damaged(_) {
+      fail Refusal.damaged_track(track.name)
+    }
+  }
+}
+
+fn require_free(folder: io.Folder, name: Str) {
+  if folder.exists(name) { fail folder.error(name, :exists) }
+}
+
+fn Archive.restore_block(self, track: Track, place: Place) -> List<u8> {
+  // Nothing is restored unless it has the checksum of what was packed.
+  claim if succeeds { crc.crc32(0, result) == place.block.sound_crc }
+
+  restored = block.decode(track.format, place.frames, @stored_block(place))
+  if crc.crc32(0, restored) != place.block.sound_crc { fail Damaged {} }
+  restored
+}
