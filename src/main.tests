@@ -1,7 +1,8 @@
 // These tests run the real main on a simulated machine.
 
+import tasks
 import server/scenarios {
-  CommandResult, check_all_or_nothing, check_concurrent, read_file_bytes, run_command, write_file,
+  CommandResult, check_concurrent, read_file_bytes, run_command, write_file,
 }
 import ./sounds { chunk, format_chunk, riff, ringing, wav_file }
 
@@ -96,5 +97,49 @@ test "each kind of damage has its message" with scenarios {
     expect_refusal("unpack a.wav out", "a.wav isn't an archive that this version can read")
     expect_refusal("unpack cut out", "cut is damaged or incomplete")
     expect_refusal("unpack scratched out", "the archive is damaged in a.wav")
+  })
+}
+
+test "of two packs to the same name, one is refused" with scenarios {
+  with_tool(() => {
+    results = simulate(only: [], () => {
+      tasks.map(["a.wav", "b.wav"], name => run_command("pack -o film {name}"))
+    })
+
+    expect results.count(result => result.exit_code == 0) == 1
+    expect_done("unpack film out")
+    expect (read_file_bytes("out/a.wav") is not none) == (results[0].exit_code == 0)
+  })
+}
+
+test "two unpacks into one folder take turns" with scenarios {
+  with_tool(() => {
+    write_file("other/a.wav", contents("b.wav"))
+    expect_done("pack -o film -s a.wav b.wav")
+    expect_done("pack -o other/film other/a.wav")
+    check_concurrent("unpack film out", "unpack other/film out")
+  })
+}
+
+test "whatever fails while packing, no part of an archive is left" with scenarios {
+  with_tool(() => {
+    expect_done("pack -o whole -s a.wav b.wav")
+    result = simulate(() => run_command("pack -o film -s a.wav b.wav"))
+    saved = read_file_bytes("film") else []
+    expect saved == contents("whole") or (saved.is_empty() and result.exit_code != 0)
+  })
+}
+
+test "whatever fails while unpacking, each track is whole or absent" with scenarios {
+  with_tool(() => {
+    expect_done("pack -o film -s a.wav b.wav")
+    result = simulate(() => run_command("unpack film out"))
+    for name in ["a.wav", "b.wav"] {
+      if read_file_bytes("out/{name}") is some(restored) {
+        expect restored == contents(name)
+      } else {
+        expect result.exit_code != 0
+      }
+    }
   })
 }

@@ -31,7 +31,7 @@ pub fn Input.open(path: Path, spelled: Str, role: Role) -> Input {
   Input { name, role, sound: Sound { file, layout }, stat }
 }
 
-// The archive appears whole or not at all.
+// No part of the archive appears until all of it has been written.
 pub fn pack(inputs: [Input], destination: Path) {
   var names = Set<Text>()
   for input in inputs {
@@ -50,6 +50,9 @@ pub fn pack(inputs: [Input], destination: Path) {
     for input in inputs {
       if input.sound.file.stat() != input.stat { fail input.sound.file.error(:changed) }
     }
+
+    // A save replaces whatever has its name by now, so take the name with an empty file first.
+    _ = io.create_new(destination, replacing: none)
   })
 }
 
