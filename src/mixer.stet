@@ -1,0 +1,64 @@
+// Plays inputs through ramps, to predict a stretch of one channel.
+//
+// This is part of the format: unpacking repeats these float operations in this order, and IEEE 754
+// gives them the same results on every machine.
+
+import ./leftover { history }
+
+// Frames of a block, from `start` up to `end`.
+pub data Span { start: Size, end: Size } where start < end
+
+pub fn Span.size(self) -> Size { @end - @start }
+
+// One channel of another track, already shifted by its delay, and as long as the block.
+pub data Input { track: Int, samples: [i32] }
+
+pub type Places = Int where 0 <= it <= 15
+
+// An input's gain, which is `start` at a stretch's first frame, and `start + change` just past its
+// last. Both are in units of 10^-places, so that a gain which was typed as 0.7 is met exactly.
+pub data Ramp { input: Size, places: Places, start: Int, change: Int }
+
+pub fn Ramp.first_gain(self) -> F64 { F64(@start) / F64(10.pow(@places)) }
+pub fn Ramp.gain_change(self) -> F64 { F64(@change) / F64(10.pow(@places)) }
+
+pub data Mixer { inputs: [Input] }
+
+// Predicts the span and the `history` frames before it, where the ramps are extended backward.
+// Frames before the block's start are predicted as 0.
+pub fn Mixer.predict(self, ramps: [Ramp], span: Span) -> List<i32> {
+  var predicted = List.filled(history + span.size(), i32(0))
+  if ramps.is_empty() { return predicted }
+
+  var sums = [0.0; 1024]
+  for first in max(span.start - history, 0)..span.end by sums.size {
+    size = min(sums.size, span.end - first)
+    offset = first - span.start
+    sums[..size].fill(0.0)
+    for ramp in ramps {
+      samples = @inputs[ramp.input].samples[first..first + size]
+      slope = ramp.gain_change() / F64(span.size())
+      add_ramp(samples, ramp.first_gain(), slope, i32(offset), edit sums[..size])
+    }
+
+    round(sums[..size], edit predicted[history + offset..history + offset + size])
+  }
+
+  predicted
+}
+
+simd fn add_ramp(samples: [i32], gain: F64, slope: F64, offset: i32, edit sums: [F64]) {
+  require sums.size == samples.size, samples.size <= 1024, -history <= offset <= 1 << 30
+
+  for i in 0..samples.size {
+    sums[i] += (gain + slope * F64(offset + i32(i))) * F64(samples[i])
+  }
+}
+
+simd fn round(sums: [F64], edit samples: [i32]) {
+  require sums.size == samples.size
+
+  for i in 0..sums.size {
+    samples[i] = i32(sums[i].round_half_even().to_int_clamped(i32.min_value(), i32.max_value()))
+  }
+}

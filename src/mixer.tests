@@ -1,0 +1,25 @@
+import ./sounds
+
+test "a ramp, worked by hand" {
+  hundreds = List.filled(8, i32(100))
+  inputs = [Input { track: 0, samples: hundreds }]
+  fade = Ramp { input: 0, places: 1, start: 5, change: -4 }
+  predicted = Mixer { inputs }.predict([fade], Span { start: 2, end: 6 })
+  expect predicted[history - 3..] == [0, 70, 60, 50, 40, 30, 20]
+}
+
+test "a long prediction matches a plain version" (start: i16, change: i16, places: Places) {
+  first = sounds.hiss(1, 2500, 30_000)
+  second = sounds.hiss(2, 2500, 30_000)
+  inputs = [Input { track: 0, samples: first }, Input { track: 1, samples: second }]
+  ramps = [
+    Ramp { input: 1, places, start, change },
+    Ramp { input: 0, places: 1, start: 7, change: 0 },
+  ]
+  predicted = Mixer { inputs }.predict(ramps, Span { start: 100, end: 2400 })
+  for at in 100 - history..2400 {
+    gain = (F64(start) + F64(change) * F64(at - 100) / 2300.0) / 10.0.powi(places)
+    exact = gain * F64(second[at]) + 0.7 * F64(first[at])
+    expect (F64(predicted[history + at - 100]) - exact).abs() < 0.501
+  }
+}
