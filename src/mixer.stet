@@ -9,6 +9,14 @@ import ./leftover { history }
 pub data Span { start: Size, end: Size } where start < end
 
 pub fn Span.size(self) -> Size { @end - @start }
+pub fn Span.middle(self) -> F64 { 0.5 * F64(@start + @end) }
+
+pub fn Span.halves(self) -> (Span, Span) {
+  require @size() >= 2
+
+  cut = @start + @size() / 2
+  (Span { start: @start, end: cut }, Span { start: cut, end: @end })
+}
 
 // One channel of another track, already shifted by its delay, and as long as the block.
 pub data Input { track: Int, samples: [i32] }

@@ -49,3 +49,5 @@ pub fn wav_file(width: Int, channels: [List<i32>]) -> List<u8> {
 
   riff([format_chunk(1, channels.size, width), chunk("data", samples)])
 }
+
+pub fn floats(samples: [i32]) -> List<F64> { samples.map(sample => F64(sample)) }
