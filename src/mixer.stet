@@ -30,6 +30,19 @@ pub data Ramp { input: Size, places: Places, start: Int, change: Int }
 pub fn Ramp.first_gain(self) -> F64 { F64(@start) / F64(10.pow(@places)) }
 pub fn Ramp.gain_change(self) -> F64 { F64(@change) / F64(10.pow(@places)) }
 
+// Rounds the gains to at most `places`. Returns none if they're too large to store.
+pub fn Ramp.near(input: Size, first_gain: F64, gain_change: F64, places: Places) -> Ramp? {
+  scale = F64(10.pow(places))
+  start = try (first_gain * scale).round().to_int()
+  change = try (gain_change * scale).round().to_int()
+  var ramp = Ramp { input, places, start, change }
+  while ramp.places > 0 and ramp.start % 10 == 0 and ramp.change % 10 == 0 {
+    ramp = Ramp { input, places: ramp.places - 1, start: ramp.start / 10, change: ramp.change / 10 }
+  }
+
+  ramp
+}
+
 pub data Mixer { inputs: [Input] }
 
 // Predicts the span and the `history` frames before it, where the ramps are extended backward.
