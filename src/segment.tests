@@ -1,0 +1,51 @@
+import ./sounds { fader, floats, hiss, ringing }
+
+const size = 6000
+
+// Where the stretches start, for a mix of a steady stem, a faded one and some noise.
+fn starts(level: F64, points: [(Int, F64)], noise: Int = 0) -> List<Int> {
+  steady = floats(ringing(1, size, level))
+  faded = floats(ringing(2, size, level))
+  added = floats(hiss(3, size, noise))
+  mix = List.filled_by(
+    size,
+    i => (0.613 * steady[i] + fader(points, i) * faded[i] + added[i]).round(),
+  )
+  stretches(Signals { rows: [steady, faded, mix] }).map(moments => Int(moments.span.start))
+}
+
+fn is_within(found: [Int], expected: [Int], frames: Int) -> Bool {
+  found.size == expected.size
+    and found.size.all_below(i => (found[i] - expected[i]).abs() <= frames)
+}
+
+test "one long fade is one stretch" {
+  expect starts(each(3000.0, 800_000.0), [(0, 1.0), (size, 0.2)]) == [0]
+}
+
+test "in 24 bits, a corner is found at its frame or the next, where both lines agree" {
+  expect is_within(starts(800_000.0, [(1501, 0.9), (4203, 0.3)]), [0, 1501, 4203], 1)
+}
+
+test "in 16 bits, a corner is found to within a few frames" {
+  expect is_within(starts(3000.0, [(1501, 0.9), (4203, 0.3)]), [0, 1501, 4203], 4)
+}
+
+test "a mute is found at its frame" {
+  expect starts(3000.0, [(2776, 0.8), (2777, 0.0)]) == [0, 2777]
+}
+
+test "noise isn't mistaken for moves of the fader" {
+  expect is_within(starts(3000.0, [(1501, 0.9), (4203, 0.3)], noise: 40), [0, 1501, 4203], 100)
+}
+
+test "the stretches of any signals cover the block in order" (frames: List<(i16, i32)>) {
+  rows = [frames.map(((stem, _)) => F64(stem)), frames.map(((_, mix)) => F64(mix))]
+  var next = 0
+  for moments in stretches(Signals { rows }) {
+    expect moments.span.start == next
+    next = moments.span.end
+  }
+
+  expect next == frames.size
+}
