@@ -1,0 +1,63 @@
+import ./sounds { fader, hiss, ringing, rounded }
+
+const frames = 8000
+
+data Stems { voice: List<i32>, music: List<i32> }
+
+fn Stems.new(level: F64) -> Stems {
+  Stems { voice: ringing(1, frames, level), music: ringing(2, frames, level) }
+}
+
+// The mix before it's rounded. The music is ducked in the middle.
+fn Stems.sum(self) -> List<F64> {
+  List.filled_by(frames, i => {
+    0.8913 * F64(@voice[i]) + fader([(2500, 0.7079), (5500, 0.2512)], i) * F64(@music[i])
+  })
+}
+
+// Checks the round trip, and returns the bits for each sample.
+fn Stems.cost_of(self, mix: [i32]) -> F64 {
+  inputs = [Input { track: 0, samples: @voice }, Input { track: 1, samples: @music }]
+  bytes = encode(mix, inputs, [[0, 1]])
+  expect decode(bytes, frames, inputs) == mix
+  8.0 * F64(bytes.size) / F64(frames)
+}
+
+fn cost_alone(mix: [i32]) -> F64 { 8.0 * F64(encode(mix, [], []).size) / F64(frames) }
+
+test "a plain mix costs a small fraction of a bit for each sample" {
+  stems = Stems(each(3000.0, 800_000.0, 200_000_000.0))
+  expect stems.cost_of(stems.sum().map(rounded)) < 0.25
+}
+
+test "a mix with noise added costs little more than the noise" {
+  stems = Stems(3000.0)
+  noise = hiss(3, frames, 20)
+  mix = stems.sum().map(rounded)
+  expect stems.cost_of(List.filled_by(frames, i => mix[i] + noise[i])) < cost_alone(noise) + 0.15
+}
+
+test "a limited mix comes back, and its stems still help" {
+  stems = Stems(3000.0)
+  var gain = 1.0, mix = List<i32>()
+  for sample in stems.sum() {
+    gain = min(gain + 0.002 * (1.0 - gain), 8000.0 / max(sample.abs(), 1.0))
+    mix.push(rounded(gain * sample))
+  }
+
+  expect stems.cost_of(mix) < 0.5 * cost_alone(mix)
+}
+
+test "stems that have nothing to do with a track cost it nothing" {
+  other = ringing(9, frames, 3000.0)
+  expect Stems(3000.0).cost_of(other) == cost_alone(other)
+}
+
+test "any samples come back, with any inputs" (first: (i32, i32, i8), rest: List<(i32, i32, i8)>) {
+  all = [first] + rest
+  loud = all.map(frame => frame.0)
+  quiet = all.map(frame => i32(frame.2))
+  samples = all.map(frame => if frame.2 > 0 { frame.0 } else { frame.1 })
+  inputs = [Input { track: 0, samples: loud }, Input { track: 1, samples: quiet }]
+  expect decode(encode(samples, inputs, [[0], [0, 1]]), samples.size, inputs) == samples
+}
