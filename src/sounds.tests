@@ -60,3 +60,8 @@ pub fn fader(points: [(Int, F64)], frame: Int) -> F64 {
   (to, high) = points[after]
   low + (high - low) * F64(frame - from) / F64(to - from)
 }
+
+// The samples as they're heard in a track of `size` frames, which starts `delay` frames earlier.
+pub fn delayed(samples: [i32], delay: Int, size: Size) -> List<i32> {
+  List.filled_by(size, i => samples.get(i - delay) else 0)
+}
