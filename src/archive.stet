@@ -29,6 +29,12 @@ pub type Role = stem | mix
 // The checksums are of the block as it's stored, and of the WAV file's bytes that it stands for.
 pub data Block { size: Size, stored_crc: u32, sound_crc: u32 }
 
+// Says that a track may draw on another, whose frame t it hears at frame t + delay.
+pub data Link { track: Size, delay: Delay }
+
+// No track is longer than this, so a longer delay would leave nothing to hear.
+pub type Delay = Int where -(1 << 56) <= it <= 1 << 56
+
 // `head` and `tail` are the bytes of the WAV file before and after its samples.
 pub data Track {
   name: FileName,
@@ -37,12 +43,37 @@ pub data Track {
   frames: Size,
   head: List<u8>,
   tail: List<u8>,
+  links: List<Link>,
   blocks: List<Block>,
 } where blocks.size == frames.ceil_div(block_frames)
 
+// A track draws only on those before it, so they can be restored in order.
 pub data Catalog { tracks: List<Track> }
+  where every i in 0..tracks.size { tracks[i].links.all(link => link.track < i) }
 
 Catalog is Bytes { is_saved = true }
+
+// No track depends on itself: however many links are followed, they never lead back to the start.
+pub proof fn no_track_depends_on_itself(catalog: Catalog, path: [Size]) {
+  require path.size >= 2, follows_links(catalog, path)
+  claim path[path.size - 1] != path[0]
+
+  paths_lead_backward(catalog, path)
+}
+
+spec fn follows_links(catalog: Catalog, path: [Size]) -> Bool {
+  every i in 1..path.size {
+    path[i - 1] < catalog.tracks.size
+      and catalog.tracks[path[i - 1]].links.any(link => link.track == path[i])
+  }
+}
+
+proof fn paths_lead_backward(catalog: Catalog, path: [Size]) {
+  require path.size >= 2, follows_links(catalog, path)
+  claim path[path.size - 1] < path[0]
+
+  if path.size > 2 { paths_lead_backward(catalog, path[..path.size - 1]) }
+}
 
 pub data NotAnArchive {}
 

@@ -10,6 +10,7 @@ fn track(name: FileName, frames: Size, block_sizes: [Size]) -> Track {
     frames,
     head: [1, 2],
     tail: [3],
+    links: [],
     blocks: block_sizes.map(size => Block { size, stored_crc: 0, sound_crc: 0 }),
   }
 }
@@ -41,6 +42,26 @@ test "a change to any byte after the blocks is noticed, and so is a cut" {
     expect catalog_of(changed) fails Damaged {}
     expect catalog_of(whole[..at]) fails Damaged {}
   }
+}
+
+// A Catalog without its rule, to write what no real one could.
+data Forged is Bytes { tracks: List<Track> }
+
+fn forged_with_links(first: List<Link>, second: List<Link>) -> List<u8> {
+  tracks: List<Track> = [
+    Track { ..track("a.wav", 0, []), links: first },
+    Track { ..track("b.wav", 0, []), links: second },
+  ]
+  encoded = bytes.encode(Forged { tracks })
+  concat([signature, encoded, u64(encoded.size).le_bytes(), crc.crc32(0, encoded).le_bytes()])
+}
+
+test "an archive whose tracks depend on themselves is refused" {
+  to_first = Link { track: 0, delay: 5 }
+  to_second = Link { track: 1, delay: 5 }
+  expect catalog_of(forged_with_links([], [to_first])).tracks[1].links == [to_first]
+  expect catalog_of(forged_with_links([to_second], [to_first])) fails Damaged {}
+  expect catalog_of(forged_with_links([], [to_second])) fails Damaged {}
 }
 
 test "another kind of file isn't called damaged" {

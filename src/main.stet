@@ -3,8 +3,9 @@
 import cli
 import io
 import system
-import ./pack { Input }
+import ./pack
 import ./refusal { Refusal }
+import ./sound { Sound }
 import ./unpack { Archive }
 
 // Packs a film's stems and mixes into one archive, without loss.
@@ -27,10 +28,13 @@ Pack is cli.Cli {
 fn run(command: Command) {
   match command {
     :pack(options) => {
-      var inputs = List<Input>()
-      for stem in options.stems { inputs.push(Input.open(stem.path(), stem.text(), :stem)) }
-      for mix in options.mixes { inputs.push(Input.open(mix.path(), mix.text(), :mix)) }
-      pack.pack(inputs, options.out.path())
+      var tracks = List<Sound>()
+      for stem in options.stems {
+        tracks.push(pack.open_track(stem.path(), stem.text(), :stem))
+      }
+
+      for mix in options.mixes { tracks.push(pack.open_track(mix.path(), mix.text(), :mix)) }
+      pack.pack(tracks, options.out.path())
     }
     :unpack(archive, folder) => Archive.open(archive.path()).unpack(folder.path())
   }

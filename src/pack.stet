@@ -3,19 +3,13 @@
 import cores
 import crc
 import io
-import ./archive { Block, Catalog, FileName, Role, Track, block_frames }
+import ./archive { Block, Catalog, FileName, Link, Role, Track }
 import ./block
 import ./refusal { Refusal }
-import ./sound { Sound, read_known }
+import ./sound { Sound, batch_size, read_known }
 import ./wav
 
-// How many blocks are in memory at once.
-const batch_size = 32
-
-// A track to pack. Its `stat` was taken before any of it was read.
-pub type Input { name: FileName, role: Role, sound: Sound, stat: io.Stat }
-
-pub fn Input.open(path: Path, spelled: Str, role: Role) -> Input {
+pub fn open_track(path: Path, spelled: Str, role: Role) -> Sound {
   (before, after) = spelled.cut_last('/')
   name = FileName.of(after else before) else fail Refusal.bad_name(spelled)
   file = io.open(path)
@@ -28,27 +22,27 @@ pub fn Input.open(path: Path, spelled: Str, role: Role) -> Input {
     fail Refusal.bad_track(spelled, problem)
   }
 
-  Input { name, role, sound: Sound { file, layout }, stat }
+  Sound { name, role, file, stat, layout }
 }
 
 // No part of the archive appears until all of it has been written.
-pub fn pack(inputs: [Input], destination: Path) {
+pub fn pack(sounds: [Sound], destination: Path) {
   var names = Set<Text>()
-  for input in inputs {
-    if names.has(input.name) { fail Refusal.repeated_name(input.name) }
-    names.add(input.name)
+  for track in sounds {
+    if names.has(track.name) { fail Refusal.repeated_name(track.name) }
+    names.add(track.name)
   }
 
   if io.exists(destination) { fail io.error(destination, :exists) }
   io.save_with(destination, add => {
     add(archive.signature)
     var tracks = List<Track>()
-    for input in inputs { tracks.push(write_track(input, add)) }
+    for index in 0..sounds.size { tracks.push(write_track(sounds, index, [], add)) }
     add(Catalog { tracks }.ending())
 
     // A stem is read again for each mix, and every reading has to have seen the same samples.
-    for input in inputs {
-      if input.sound.file.stat() != input.stat { fail input.sound.file.error(:changed) }
+    for track in sounds {
+      if track.file.stat() != track.stat { fail track.file.error(:changed) }
     }
 
     // A save replaces whatever has its name by now, so take the name with an empty file first.
@@ -56,32 +50,45 @@ pub fn pack(inputs: [Input], destination: Path) {
   })
 }
 
-fn write_track(input: Input, add: fn([u8]) fails io.Error) -> Track {
-  layout = input.sound.layout
-  starts = List.filled_by(layout.frames.ceil_div(block_frames), i => i * block_frames)
+fn write_track(
+  sounds: [Sound],
+  index: Size,
+  take links: List<Link>,
+  add: fn([u8]) fails io.Error,
+) -> Track {
+  track = sounds[index]
   var blocks = List<Block>()
-  for batch in starts.chunks(batch_size) {
-    for (stored, entry) in cores.map(batch, start => encode_block(input.sound, start)) {
+  for batch in track.blocks().chunks(batch_size) {
+    coded = cores.map(batch, ((start, frames)) => encode_block(sounds, track, links, start, frames))
+    for (stored, entry) in coded {
       add(stored)
       blocks.push(entry)
     }
   }
 
-  end = layout.offset_of(layout.frames)
+  end = track.layout.offset_of(track.layout.frames)
   Track {
-    name: input.name,
-    role: input.role,
-    format: layout.format,
-    frames: layout.frames,
-    head: read_known(input.sound.file, 0, layout.start),
-    tail: read_known(input.sound.file, end, input.stat.size - end),
+    name: track.name,
+    role: track.role,
+    format: track.layout.format,
+    frames: track.layout.frames,
+    head: read_known(track.file, 0, track.layout.start),
+    tail: read_known(track.file, end, track.stat.size - end),
+    links,
     blocks,
   }
 }
 
-fn encode_block(track: Sound, start: Int) -> (List<u8>, Block) {
-  original = track.bytes(start, min(block_frames, track.layout.frames - start))
-  stored = block.encode(track.layout.format, original)
+fn encode_block(
+  sounds: [Sound],
+  track: Sound,
+  links: [Link],
+  start: Size,
+  frames: Size,
+) -> (List<u8>, Block) {
+  original = track.bytes(start, frames)
+  sources = sound.sources(sounds, links, start, frames)
+  stored = block.encode(track.layout.format, frames, sources, original)
   entry = Block {
     size: stored.size,
     stored_crc: crc.crc32(0, stored),

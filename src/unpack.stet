@@ -7,10 +7,7 @@ import ./archive { Catalog, NotAnArchive, Place, Track }
 import ./block
 import ./damage { Damaged }
 import ./refusal { Refusal }
-import ./sound { read_known }
-
-// How many blocks are in memory at once.
-const batch_size = 32
+import ./sound { Sound, batch_size, read_known }
 
 pub type Archive { file: io.File, pub readonly catalog: Catalog }
 
@@ -39,19 +36,27 @@ pub fn Archive.unpack(self, destination: Path) {
   _lock = folder.lock()
   for track in @catalog.tracks { require_free(folder, track.name) }
 
+  // A mix reads its stems back from the files that have just been restored.
+  var restored = List<Sound>()
   for index, track in @catalog.tracks {
     // On a disk that ignores case, an earlier track may have taken this name.
     require_free(folder, track.name)
     folder.save_with(track.name, add => {
       add(track.head)
       for batch in @catalog.places(index).chunks(batch_size) {
-        for bytes in cores.map(batch, place => @restore_block(track, place)) { add(bytes) }
+        for bytes in cores.map(batch, place => @restore_block(track, place, restored)) {
+          add(bytes)
+        }
       }
 
       add(track.tail)
     }) catch Damaged(_) {
       fail Refusal.damaged_track(track.name)
     }
+
+    file = folder.open(track.name)
+    stat = file.stat()
+    restored.push(Sound { name: track.name, role: track.role, file, stat, layout: track.layout() })
   }
 }
 
@@ -59,11 +64,13 @@ fn require_free(folder: io.Folder, name: Str) {
   if folder.exists(name) { fail folder.error(name, :exists) }
 }
 
-fn Archive.restore_block(self, track: Track, place: Place) -> List<u8> {
+fn Archive.restore_block(self, track: Track, place: Place, earlier: [Sound]) -> List<u8> {
   // Nothing is restored unless it has the checksum of what was packed.
   claim if succeeds { crc.crc32(0, result) == place.block.sound_crc }
 
-  restored = block.decode(track.format, place.frames, @stored_block(place))
+  stored = @stored_block(place)
+  sources = sound.sources(earlier, track.links, place.first_frame, place.frames)
+  restored = block.decode(track.format, place.frames, sources, stored)
   if crc.crc32(0, restored) != place.block.sound_crc { fail Damaged {} }
   restored
 }

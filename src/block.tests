@@ -1,0 +1,49 @@
+import ./sounds { hiss, ringing, rounded }
+
+const frames = 3000
+const stereo = wav.Format { encoding: :pcm24, channels: 2, rate: 48_000 }
+
+fn stereo_stem(track: Size) -> Source {
+  channels: List<List<i32>> = [
+    ringing(2 * track, frames, 90_000.0),
+    ringing(2 * track + 1, frames, 90_000.0),
+  ]
+  Source { track, role: :stem, channels }
+}
+
+fn blend(a: [i32], a_gain: F64, b: [i32], b_gain: F64) -> List<i32> {
+  List.filled_by(frames, i => rounded(a_gain * F64(a[i]) + b_gain * F64(b[i])))
+}
+
+// Encoding checks the round trip by itself.
+fn size_of(left: List<i32>, right: List<i32>, sources: [Source]) -> Int {
+  encode(stereo, frames, sources, stereo.join([left, right])).size
+}
+
+test "a channel can take from either side of a stem" {
+  sources = [stereo_stem(0), stereo_stem(1)]
+  left = blend(sources[0].channels[0], 0.8913, sources[1].channels[1], 0.3162)
+  right = blend(sources[0].channels[0], 0.4467, sources[0].channels[1], 0.7079)
+  expect size_of(left, right, sources) < 150
+}
+
+test "a mix can take from a noisy mix before it" {
+  stem = stereo_stem(0)
+  noisy = stem.channels.map(samples => blend(samples, 0.8913, hiss(7, frames, 500), 1.0))
+  sources = [stem, Source { track: 1, role: :mix, channels: noisy }]
+  expect size_of(blend(noisy[0], 0.3162, noisy[1], 0.0), noisy[1], sources) < 100
+}
+
+test "a second channel that repeats the first is almost free" {
+  voice = ringing(1, frames, 90_000.0)
+  expect size_of(voice, voice, []) < size_of(voice, List.filled(frames, i32(0)), []) + 10
+}
+
+test "no damage to a block makes the decoder panic" (at: u16, byte: u8) {
+  stem = hiss(1, 64, 9000)
+  sources = [Source { track: 0, role: :stem, channels: [stem] }]
+  var stored = encode(stereo, 64, sources, stereo.join([stem, ringing(2, 64, 900.0)]))
+  stored[Int(at) % stored.size] = byte
+  decoded = decode(stereo, 64, sources, stored) catch Damaged(_) { return }
+  expect decoded.size == 64 * 6
+}
