@@ -4,7 +4,7 @@ import ./audit
 import ./damage { Damaged }
 import ./fit
 import ./mixer { Input, Mixer, Ramp, Span }
-import ./moments { Signals }
+import ./moments { Signals, floats }
 import ./segment
 import ./stretch
 
@@ -40,8 +40,6 @@ fn signals_of(samples: [i32], inputs: [Input], chosen: [Size]) -> Signals {
   rows.push(floats(samples))
   Signals { rows }
 }
-
-simd fn floats(samples: [i32]) -> List<F64> { samples.map(sample => F64(sample)) }
 
 fn propose(signals: Signals, chosen: [Size]) -> List<Proposal> {
   segment.stretches(signals)

@@ -1,4 +1,5 @@
-import ./sounds { delayed, floats, ringing, rounded }
+import ./moments { floats }
+import ./sounds { delayed, ringing, rounded }
 
 // The loops are shorter than most of these tracks, as they are for a real film.
 fn delay_of(source: [i32], mix: [i32]) -> Int? {

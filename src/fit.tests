@@ -1,6 +1,6 @@
 import ./mixer { Span }
-import ./moments { Signals }
-import ./sounds { floats, ringing }
+import ./moments { Signals, floats }
+import ./sounds { ringing }
 
 const size = 2000
 

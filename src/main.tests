@@ -4,7 +4,7 @@ import tasks
 import server/scenarios {
   CommandResult, check_concurrent, read_file_bytes, run_command, write_file,
 }
-import ./sounds { chunk, format_chunk, riff, ringing, wav_file }
+import ./sounds { chunk, delayed, fader, format_chunk, hiss, riff, ringing, rounded, wav_file }
 
 // Runs the scene on a machine that has two short tracks.
 fn with_tool(scene: fn()) {
@@ -47,6 +47,59 @@ test "any WAV files come back byte for byte" (stem: AnyWav, mix: AnyWav) with sc
     write_file("stem.wav", stem.file())
     write_file("mix.wav", mix.file())
     expect_round_trip(["stem.wav"], ["mix.wav"])
+  })
+}
+
+const frames = 5000
+
+// Writes three mono stems, and returns their samples.
+fn write_stems() -> List<List<i32>> {
+  stems = List.filled_by(3, seed => ringing(seed, frames, 400_000.0))
+  for i, name in stem_names { write_file(name, wav_file(3, [stems[i]])) }
+  stems
+}
+
+const stem_names: List<Str> = ["dialogue.wav", "music.wav", "effects.wav"]
+
+// Writes a mono mix, and returns how many bytes it adds to an archive of the stems.
+fn added_by_mix(mix_at: fn(Int) -> F64) -> Int {
+  write_file("mix.wav", wav_file(3, [List.filled_by(frames, i => rounded(mix_at(i)))]))
+  expect_round_trip(stem_names, ["mix.wav"])
+  expect_done("pack -o stems -s dialogue.wav -s music.wav -s effects.wav")
+  contents("film").size - contents("stems").size
+}
+
+test "a plain mix of delayed stems, one of them faint, adds very little" with scenarios {
+  with_tool(() => {
+    stems = write_stems()
+    music = delayed(stems[1], 480, frames)
+    effects = delayed(stems[2], -1234, frames)
+    added = added_by_mix(i => {
+      0.8913 * F64(stems[0][i])
+        + fader([(1000, 0.7), (3000, 0.2)], i) * F64(music[i])
+        + 0.00089 * F64(effects[i])
+    })
+
+    // The mix has 15,000 bytes of samples.
+    expect added < 300
+  })
+}
+
+test "a stem that's used at two delays is found at both" with scenarios {
+  with_tool(() => {
+    dialogue = write_stems()[0]
+    echo = delayed(dialogue, 900, frames)
+    expect added_by_mix(i => 0.8913 * F64(dialogue[i]) + 0.3162 * F64(echo[i])) < 200
+  })
+}
+
+test "a noisy mix adds little more than its noise" with scenarios {
+  with_tool(() => {
+    stems = write_stems()
+    music = delayed(stems[1], 77, frames)
+    noise = hiss(5, frames, 127)
+    expect added_by_mix(i => F64(stems[0][i]) + 0.5012 * F64(music[i]) + F64(noise[i]))
+      < frames * 11 / 10
   })
 }
 

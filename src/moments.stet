@@ -6,6 +6,8 @@ import ./mixer { Span }
 // Rows of samples, all as long as the block. The last is the target, and the others are inputs.
 pub data Signals { rows: List<List<F64>> } where rows.size > 0
 
+pub simd fn floats(samples: [i32]) -> List<F64> { samples.map(sample => F64(sample)) }
+
 // For two rows a and b, the sums of a·b, a·b·t and a·b·t², where t counts frames from the middle of
 // the span.
 pub type Sums = [F64; 3]

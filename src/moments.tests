@@ -1,4 +1,4 @@
-import ./sounds { floats, hiss }
+import ./sounds { hiss }
 
 // The numbers are small, so every sum is exact in whatever order it's added.
 test "the sums match a plain version, whether they're found at once or joined" (

@@ -5,6 +5,7 @@ import crc
 import io
 import ./archive { Block, Catalog, FileName, Link, Role, Track }
 import ./block
+import ./discover
 import ./refusal { Refusal }
 import ./sound { Sound, batch_size, read_known }
 import ./wav
@@ -25,7 +26,7 @@ pub fn open_track(path: Path, spelled: Str, role: Role) -> Sound {
   Sound { name, role, file, stat, layout }
 }
 
-// No part of the archive appears until all of it has been written.
+// The stems have to come first. No part of the archive appears until all of it has been written.
 pub fn pack(sounds: [Sound], destination: Path) {
   var names = Set<Text>()
   for track in sounds {
@@ -34,10 +35,11 @@ pub fn pack(sounds: [Sound], destination: Path) {
   }
 
   if io.exists(destination) { fail io.error(destination, :exists) }
+  links = discover.links(sounds)
   io.save_with(destination, add => {
     add(archive.signature)
     var tracks = List<Track>()
-    for index in 0..sounds.size { tracks.push(write_track(sounds, index, [], add)) }
+    for index in 0..sounds.size { tracks.push(write_track(sounds, index, links[index], add)) }
     add(Catalog { tracks }.ending())
 
     // A stem is read again for each mix, and every reading has to have seen the same samples.

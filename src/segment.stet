@@ -36,18 +36,35 @@ fn Piece.is_exact(self) -> Bool { @missed_energy() < 0.11 * F64(@span().size()) 
 
 // Returns the moments of each stretch, in order.
 pub fn stretches(signals: Signals) -> List<Moments> {
-  frames = signals.rows[0].size
   var pieces = List<Piece>()
-  for start in 0..frames by first_size {
-    span = Span { start, end: min(start + first_size, frames) }
-    add_halved(signals, Piece.at(signals, span), edit pieces)
-  }
-
+  for span in first_spans(signals) { add_halved(signals, Piece.at(signals, span), edit pieces) }
   for _ in 0..2 {
     pieces = with_cuts_moved(signals, without_corners(signals, joined(pieces)))
   }
 
   joined(pieces).map(piece => piece.moments)
+}
+
+pub data RoughFit { missed: List<F64>, bits: F64 }
+
+// Fits pieces of a fixed size, which is quick, and shows what the inputs can't explain.
+pub fn rough_fit(signals: Signals) -> RoughFit {
+  var rough = RoughFit { missed: [], bits: 0.0 }
+  for span in first_spans(signals) {
+    piece = Piece.at(signals, span)
+    rough.missed.append(missed(signals, piece.fit.lines(), span, span))
+    rough.bits += piece.fit.bits
+  }
+
+  rough
+}
+
+fn first_spans(signals: Signals) -> List<Span> {
+  frames = signals.rows[0].size
+  List.filled_by(frames.ceil_div(first_size), i => Span {
+    start: i * first_size,
+    end: min((i + 1) * first_size, frames),
+  })
 }
 
 fn add_halved(signals: Signals, take piece: Piece, edit pieces: List<Piece>) {
@@ -199,7 +216,7 @@ fn costs(signals: Signals, piece: Piece, span: Span) -> List<F64> {
 }
 
 // What lines that were fitted to one span miss in another.
-pub simd fn missed(signals: Signals, lines: [Line], fitted: Span, span: Span) -> List<F64> {
+simd fn missed(signals: Signals, lines: [Line], fitted: Span, span: Span) -> List<F64> {
   var missed = copy signals.rows[signals.rows.size - 1][span.start..span.end]
   first_time = F64(span.start) - fitted.middle()
   for line in lines {

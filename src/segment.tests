@@ -1,4 +1,5 @@
-import ./sounds { fader, floats, hiss, ringing }
+import ./moments { floats }
+import ./sounds { fader, hiss, ringing }
 
 const size = 6000
 

@@ -50,8 +50,6 @@ pub fn wav_file(width: Int, channels: [List<i32>]) -> List<u8> {
   riff([format_chunk(1, channels.size, width), chunk("data", samples)])
 }
 
-pub fn floats(samples: [i32]) -> List<F64> { samples.map(sample => F64(sample)) }
-
 // The gain at a frame, on straight lines between (frame, gain) points, and level outside them.
 pub fn fader(points: [(Int, F64)], frame: Int) -> F64 {
   after = points.find_where(((at, _)) => at > frame) else return points[points.size - 1].1
