@@ -8,6 +8,7 @@ import ./archive { Role }
 import ./channel
 import ./damage { Damaged }
 import ./mixer { Input }
+import ./stretch { Stretch }
 import ./wav
 
 // What one link hears during the block.
@@ -23,6 +24,19 @@ fn inputs_of(previous: [i32], sources: [Source]) -> List<Input> {
   }
 
   inputs
+}
+
+// The link, and the channel of its track, that an input comes from.
+pub data Origin { link: Size, channel: Size }
+
+// Returns each input's origin, given how many channels each link has. Input 0 has none.
+pub fn origins(channel_counts: [Size]) -> List<Origin?> {
+  var origins: List<Origin?> = [none]
+  for link, count in channel_counts {
+    for channel in 0..count { origins.push(Origin { link, channel }) }
+  }
+
+  origins
 }
 
 // `sound` is the block's part of the WAV file.
@@ -82,6 +96,16 @@ pub fn decode(format: wav.Format, frames: Size, sources: [Source], stored: [u8])
   }
 
   format.join(channels)
+}
+
+// Returns each channel's stretches, without decoding any sound.
+pub fn stretches(
+  format: wav.Format,
+  frames: Size,
+  input_count: Size,
+  stored: [u8],
+) -> List<List<Stretch>> fails Damaged {
+  coded_channels(stored, format.channels).map(coded => stretch.parse(coded, frames, input_count))
 }
 
 fn coded_channels(stored: [u8], count: Size) -> List<[u8]> fails Damaged {

@@ -57,9 +57,10 @@ fn links_of(
   for _ in 0..most_rounds {
     fresh = heard(correlator, rest, earlier, stems).filter(link => not kept.has(link))
     if fresh.is_empty() { break }
-    next = survey(correlator, sounds, mix, kept + fresh)
+    more = copy kept + fresh
+    next = survey(correlator, sounds, mix, more)
     if not next.bits < rest.bits { break }
-    kept.append(fresh)
+    kept = more
     rest = next
   }
 

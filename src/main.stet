@@ -5,13 +5,15 @@ import io
 import system
 import ./pack
 import ./refusal { Refusal }
+import ./show
 import ./sound { Sound }
 import ./unpack { Archive }
 
 // Packs a film's stems and mixes into one archive, without loss.
 type Command =
-  | pack(Pack)                                   // pack WAV files into a new archive
+  | pack(Pack)  // pack WAV files into a new archive
   | unpack(archive: cli.File, folder: cli.File)  // restore an archive's files into a folder
+  | show(archive: cli.File, Show)  // say what each track costs, and how each mix was made
 
 data Pack {
   out: cli.File,          // the archive to create
@@ -19,7 +21,12 @@ data Pack {
   mixes: List<cli.File>,
 } where stems.size + mixes.size > 0, "there are no tracks to pack"
 
+data Show {
+  ramps: Bool,  // list every ramp too
+}
+
 Command is cli.Cli
+Show is cli.Cli
 
 Pack is cli.Cli {
   out as "-o --out ARCHIVE", stems as "-s --stem STEM", mixes as "MIX"
@@ -37,6 +44,7 @@ fn run(command: Command) {
       pack.pack(tracks, options.out.path())
     }
     :unpack(archive, folder) => Archive.open(archive.path()).unpack(folder.path())
+    :show(archive, options) => show.show(Archive.open(archive.path()), options.ramps)
   }
 }
 

@@ -103,6 +103,27 @@ test "a noisy mix adds little more than its noise" with scenarios {
   })
 }
 
+test "show says how a mix was made" with scenarios {
+  with_tool(() => {
+    stems = write_stems()
+    music = delayed(stems[1], -480, frames)
+    _ = added_by_mix(
+      i => F64(stems[0][i]) + if i < 2400 { (1.0 - F64(i) / 4800.0) * F64(music[i]) } else { 0.0 }
+    )
+    lines = run_command("show film --ramps").stdout.lines().map(line => Text(line))
+    expect lines[0].starts_with("dialogue.wav: stem, 15,044 bytes stored in ")
+    expect lines[3].starts_with("mix.wav: mix, 15,044 bytes stored in ")
+    expect lines[4..] == [
+      "  dialogue.wav, in step, in 100.00% of it",
+      "  music.wav, 480 frames (0.0100 s) early, in 48.00% of it",
+      "    channel 1, 0.0000 to 0.0500 s: dialogue.wav channel 1 at delay 0, gain 1.0000",
+      "    channel 1, 0.0000 to 0.0500 s: music.wav channel 1 at delay -480, gain 1.0000 to 0.5000",
+      "    channel 1, 0.0500 to 0.1042 s: dialogue.wav channel 1 at delay 0, gain 1.0000",
+    ]
+    expect run_command("show film").stdout.lines().size == 6
+  })
+}
+
 test "what can't be packed is refused, and leaves no archive" with scenarios {
   with_tool(() => {
     write_file("notes.txt", "not sound at all")
@@ -150,6 +171,7 @@ test "each kind of damage has its message" with scenarios {
     expect_refusal("unpack a.wav out", "a.wav isn't an archive that this version can read")
     expect_refusal("unpack cut out", "cut is damaged or incomplete")
     expect_refusal("unpack scratched out", "the archive is damaged in a.wav")
+    expect_refusal("show scratched", "the archive is damaged in a.wav")
   })
 }
 

@@ -1,0 +1,110 @@
+// Describes an archive: what each track costs, and how each mix was found to be made.
+
+import printf
+import ./archive { Catalog, Link, Track }
+import ./block
+import ./damage { Damaged }
+import ./mixer { Ramp }
+import ./refusal { Refusal }
+import ./unpack { Archive }
+
+// A ramp, with the frames and the channel of the track that it's in. `link` is none if it draws on
+// that track's own previous channel.
+data Use { channel: Size, start: Int, end: Int, link: Size?, source_channel: Int, ramp: Ramp }
+
+pub fn show(packed: Archive, lists_ramps: Bool) {
+  catalog = packed.catalog
+  for index, track in catalog.tracks {
+    uses = uses_in(packed, index) catch Damaged(_) { fail Refusal.damaged_track(track.name) }
+    print(track_line(track))
+    for number, link in track.links {
+      samples = samples_covered(uses.filter(use => use.link == number))
+      if samples > 0 { print(link_line(catalog, track, link, samples)) }
+    }
+
+    if lists_ramps {
+      for use in uses { print(ramp_line(catalog, track, use)) }
+    }
+  }
+}
+
+// A name in an archive is somebody else's text.
+fn print(line: Str) { Console.print(printf.replace_control_chars(line)) }
+
+// Returns a track's ramps, in order of channel and then of time.
+fn uses_in(packed: Archive, index: Size) -> List<Use> {
+  track = packed.catalog.tracks[index]
+  origins =
+    block.origins(track.links.map(link => Size(packed.catalog.tracks[link.track].format.channels)))
+  var uses = List<Use>()
+  for place in packed.catalog.places(index) {
+    stored = packed.stored_block(place)
+    for channel, stretches in block.stretches(track.format, place.frames, origins.size, stored) {
+      for stretch in stretches {
+        for ramp in stretch.ramps {
+          origin = origins[ramp.input]
+          uses.push(Use {
+            channel,
+            start: place.first_frame + stretch.span.start,
+            end: place.first_frame + stretch.span.end,
+            link: origin?.link,
+            source_channel: origin?.channel else channel - 1,
+            ramp,
+          })
+        }
+      }
+    }
+  }
+
+  uses.sorted_by(use => use.channel)
+}
+
+// A stretch counts once, however many channels of the source it uses.
+fn samples_covered(uses: [Use]) -> Int {
+  var spans = uses.map(use => (use.channel, use.start, use.end))
+  spans.dedup()
+  spans.sum(((_, start, end)) => end - start)
+}
+
+fn percent(part: Int, whole: Int) -> Text { "{(100.0 * F64(part) / F64(whole)).to_fixed(2)}%" }
+fn seconds(track: Track, frames: Int) -> Text { (F64(frames) / F64(track.format.rate)).to_fixed(4) }
+
+fn track_line(track: Track) -> Text {
+  metadata = track.head.size + track.tail.size
+  original = metadata + track.frames * track.format.frame_bytes()
+  stored = metadata + track.stored_size()
+  "{track.name}: {track.role}, {original.with_commas()} bytes stored in {stored.with_commas()} ({percent(stored, original)})"
+}
+
+fn link_line(catalog: Catalog, track: Track, link: Link, samples: Int) -> Text {
+  size = "{link.delay.abs().with_noun("frame")} ({seconds(track, link.delay.abs())} s)"
+  timing = if link.delay > 0 {
+    "{size} late"
+  } else if link.delay < 0 {
+    "{size} early"
+  } else {
+    "in step"
+  }
+
+  share = percent(samples, track.frames * track.format.channels)
+  "  {catalog.tracks[link.track].name}, {timing}, in {share} of it"
+}
+
+fn ramp_line(catalog: Catalog, track: Track, use: Use) -> Text {
+  source = if use.link is some(number) {
+    link = track.links[number]
+    "{catalog.tracks[link.track].name} channel {use.source_channel + 1} at delay {link.delay}"
+  } else {
+    "its own channel {use.source_channel + 1}"
+  }
+
+  first = use.ramp.first_gain()
+  last = first + use.ramp.gain_change()
+  gain = if use.ramp.change == 0 {
+    first.to_fixed(4)
+  } else {
+    "{first.to_fixed(4)} to {last.to_fixed(4)}"
+  }
+
+  "    channel {use.channel + 1}, {seconds(track, use.start)} to {seconds(track, use.end)} s: {source}, gain {gain}"
+}
