@@ -105,7 +105,8 @@ pub fn stretches(
   input_count: Size,
   stored: [u8],
 ) -> List<List<Stretch>> fails Damaged {
-  coded_channels(stored, format.channels).map(coded => stretch.parse(coded, frames, input_count))
+  coded_channels(stored, format.channels)
+    .map(coded => channel.parse(coded, frames, input_count).stretches)
 }
 
 fn coded_channels(stored: [u8], count: Size) -> List<[u8]> fails Damaged {

@@ -30,6 +30,32 @@ test "a plain mix costs a small fraction of a bit for each sample" {
   expect stems.cost_of(stems.sum().map(rounded)) < 0.25
 }
 
+fn round_as(rounding: Rounding, sum: F64) -> i32 {
+  rounded(match rounding {
+    :half_even => sum
+    :half_up => sum.round_half_ceiling()
+    :half_away => sum.round()
+    :down => sum.floor()
+    :toward_zero => sum.trunc()
+  })
+}
+
+test "a plain mix is as cheap however its desk rounded it" {
+  stems = Stems(3000.0)
+  rounding = each(Rounding.down, :toward_zero)
+  expect stems.cost_of(stems.sum().map(sum => round_as(rounding, sum))) < 0.25
+}
+
+test "gains of a few digits, which give many ties, are met exactly" {
+  stems = Stems(3000.0)
+  rounding = each(Rounding.all)
+  mix = List.filled_by(
+    frames,
+    i => round_as(rounding, 0.5 * F64(stems.voice[i]) + 0.7 * F64(stems.music[i])),
+  )
+  expect stems.cost_of(mix) < 0.04
+}
+
 test "a mix with noise added costs little more than the noise" {
   stems = Stems(3000.0)
   noise = hiss(3, frames, 20)

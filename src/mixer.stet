@@ -43,7 +43,10 @@ pub fn Ramp.near(input: Size, first_gain: F64, gain_change: F64, places: Places)
   ramp
 }
 
-pub data Mixer { inputs: [Input] }
+// How a mixing desk turns a sum into a sample. The first three differ only at a tie.
+pub type Rounding = half_even | half_up | half_away | down | toward_zero
+
+pub data Mixer { inputs: [Input], rounding: Rounding = :half_even }
 
 // Predicts the span and the `history` frames before it, where the ramps are extended backward.
 // Frames before the block's start are predicted as 0.
@@ -62,7 +65,7 @@ pub fn Mixer.predict(self, ramps: [Ramp], span: Span) -> List<i32> {
       add_ramp(samples, ramp.first_gain(), slope, i32(offset), edit sums[..size])
     }
 
-    round(sums[..size], edit predicted[history + offset..history + offset + size])
+    @finish(sums[..size], edit predicted[history + offset..history + offset + size])
   }
 
   predicted
@@ -76,10 +79,20 @@ simd fn add_ramp(samples: [i32], gain: F64, slope: F64, offset: i32, edit sums: 
   }
 }
 
-simd fn round(sums: [F64], edit samples: [i32]) {
+simd fn Mixer.finish(self, sums: [F64], edit samples: [i32]) {
+  match @rounding {
+    :half_even => @store(sums, edit samples, sum => sum.round_half_even())
+    :half_up => @store(sums, edit samples, sum => (sum + 0.5).floor())
+    :half_away => @store(sums, edit samples, sum => (sum + 0.5.copysign(sum)).trunc())
+    :down => @store(sums, edit samples, sum => sum.floor())
+    :toward_zero => @store(sums, edit samples, sum => sum.trunc())
+  }
+}
+
+inline fn Mixer.store(self, sums: [F64], edit samples: [i32], round: fn(F64) -> F64) {
   require sums.size == samples.size
 
   for i in 0..sums.size {
-    samples[i] = i32(sums[i].round_half_even().to_int_clamped(i32.min_value(), i32.max_value()))
+    samples[i] = i32(round(sums[i]).to_int_clamped(i32.min_value(), i32.max_value()))
   }
 }

@@ -23,3 +23,18 @@ test "a long prediction matches a plain version" (start: i16, change: i16, place
     expect (F64(predicted[history + at - 100]) - exact).abs() < 0.501
   }
 }
+
+fn halved(rounding: Rounding) -> List<i32> {
+  samples: List<i32> = [1, 3, -1, -3]
+  inputs = [Input { track: 0, samples }]
+  half = Ramp { input: 0, places: 1, start: 5, change: 0 }
+  copy Mixer { inputs, rounding }.predict([half], Span { start: 0, end: 4 })[history..]
+}
+
+test halved {
+  :half_even   => [0, 2, 0, -2]
+  :half_up     => [1, 2, 0, -1]
+  :half_away   => [1, 2, -1, -2]
+  :down        => [0, 1, -1, -2]
+  :toward_zero => [0, 1, 0, -1]
+}

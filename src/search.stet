@@ -1,0 +1,104 @@
+// Looks for the ramps that explain one channel of a block best. It tries a few accounts of how the
+// channel was made, and compares the bytes that each would take.
+
+import ./fit
+import ./mixer { Mixer, Ramp, Rounding, Span }
+import ./moments { Signals, floats }
+import ./segment
+import ./stretch
+
+// A stretch that fitting suggests.
+pub data Proposal { span: Span, ramps: List<Ramp> }
+
+// One way to code the whole channel. `chosen` has the inputs that were fitted, and `size` is in
+// bytes, before the audit.
+pub data Plan { chosen: List<Size>, rounding: Rounding, proposals: List<Proposal>, size: Int }
+
+// `choices` are the sets of inputs to try, with the likeliest first.
+pub fn best_plan(mixer: Mixer, samples: [i32], choices: [List<Size>]) -> Plan {
+  whole = Proposal { span: Span { start: 0, end: samples.size }, ramps: [] }
+  var best = Plan.of(mixer, samples, [], [whole])
+  for chosen in choices {
+    if best.is_negligible() { return best }
+    best.consider(Plan.fitted(mixer, samples, chosen))
+  }
+
+  // Wrong rounding misses by one step at most, so it only matters where little else is missed.
+  if best.chosen.is_empty() or best.bits_per_sample() > 2.0 { return best }
+  nearest = copy best
+  for rounding in Rounding.all {
+    if best.is_negligible() { break }
+    other = Mixer { ..mixer, rounding }
+    match rounding {
+      :half_even => {}
+      :half_up | :half_away =>
+        best.consider(Plan.of(other, samples, nearest.chosen, nearest.proposals))
+      :down | :toward_zero => best.consider(Plan.fitted(other, samples, nearest.chosen))
+    }
+  }
+
+  best
+}
+
+fn Plan.consider(edit self, take other: Plan) {
+  if other.size < @size { self = other }
+}
+
+fn Plan.bits_per_sample(self) -> F64 {
+  F64(8 * @size) / F64(@proposals[@proposals.size - 1].span.end)
+}
+
+// Whether there's too little left to be worth another search.
+fn Plan.is_negligible(self) -> Bool { @bits_per_sample() < 0.125 }
+
+fn Plan.fitted(mixer: Mixer, samples: [i32], chosen: [Size]) -> Plan {
+  proposals = segment.stretches(signals_of(mixer, samples, chosen))
+    .map(moments => Proposal { span: moments.span, ramps: fit.ramps(moments, chosen) })
+
+  Plan.of(mixer, samples, chosen, proposals)
+}
+
+fn signals_of(mixer: Mixer, samples: [i32], chosen: [Size]) -> Signals {
+  var rows = chosen.map(input => floats(mixer.inputs[input].samples))
+  rows.push(likeliest_sums(samples, mixer.rounding))
+  Signals { rows }
+}
+
+// The middle of the range of sums that round to each sample. A 0 is most likely silence.
+fn likeliest_sums(samples: [i32], rounding: Rounding) -> List<F64> {
+  match rounding {
+    :half_even | :half_up | :half_away => floats(samples)
+    :down => samples.map(sample => F64(sample) + 0.5 * F64(Int(sample != 0)))
+    :toward_zero => samples.map(sample => F64(sample) + 0.5 * F64(Int(sample).sign()))
+  }
+}
+
+fn Plan.of(mixer: Mixer, samples: [i32], chosen: [Size], proposals: [Proposal]) -> Plan {
+  var plan = Plan { chosen, rounding: mixer.rounding, proposals, size: 0 }
+  for edit proposal in plan.proposals {
+    var size = stretch.encode(mixer, samples, proposal.span, proposal.ramps).size
+    if as_typed(proposal.ramps) is some(typed) and typed != proposal.ramps {
+      typed_size = stretch.encode(mixer, samples, proposal.span, typed).size
+      if typed_size <= size { (proposal.ramps, size) = (typed, typed_size) }
+    }
+
+    plan.size += size
+  }
+
+  plan
+}
+
+// Gains such as 0.5 and 0.7 make many sums end in exactly a half, and the slightest error in them
+// would round those the wrong way. So if every gain is very near one of three places, try that.
+fn as_typed(ramps: [Ramp]) -> List<Ramp>? {
+  var typed = List<Ramp>()
+  for ramp in ramps {
+    short = try Ramp.near(ramp.input, ramp.first_gain(), ramp.gain_change(), 3)
+    error = (short.first_gain() - ramp.first_gain()).abs()
+      + (short.gain_change() - ramp.gain_change()).abs()
+    if error > 0.0002 { return none }
+    if short.start != 0 or short.change != 0 { typed.push(short) }
+  }
+
+  typed
+}
