@@ -56,6 +56,16 @@ test "gains of a few digits, which give many ties, are met exactly" {
   expect stems.cost_of(mix) < 0.04
 }
 
+test "a clipped mix is as cheap as a plain one" {
+  stems = Stems(3000.0)
+  expect stems.cost_of(stems.sum().map(sum => rounded(sum).clamp(-4000, 3999))) < 0.25
+}
+
+test "a 16-bit mix in a 24-bit file is as cheap as a plain one" {
+  stems = Stems(800_000.0)
+  expect stems.cost_of(stems.sum().map(sum => 256 * rounded(sum / 256.0))) < 0.25
+}
+
 test "a mix with noise added costs little more than the noise" {
   stems = Stems(3000.0)
   noise = hiss(3, frames, 20)

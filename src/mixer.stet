@@ -46,7 +46,10 @@ pub fn Ramp.near(input: Size, first_gain: F64, gain_change: F64, places: Places)
 // How a mixing desk turns a sum into a sample. The first three differ only at a tie.
 pub type Rounding = half_even | half_up | half_away | down | toward_zero
 
-pub data Mixer { inputs: [Input], rounding: Rounding = :half_even }
+// The lowest and highest samples that are predicted. A mix that was clipped stops at them too.
+pub data Rails { low: i32 = i32.min_value(), high: i32 = i32.max_value() } where low <= high
+
+pub data Mixer { inputs: [Input], rounding: Rounding = :half_even, rails: Rails = Rails {} }
 
 // Predicts the span and the `history` frames before it, where the ramps are extended backward.
 // Frames before the block's start are predicted as 0.
@@ -93,6 +96,6 @@ inline fn Mixer.store(self, sums: [F64], edit samples: [i32], round: fn(F64) -> 
   require sums.size == samples.size
 
   for i in 0..sums.size {
-    samples[i] = i32(round(sums[i]).to_int_clamped(i32.min_value(), i32.max_value()))
+    samples[i] = i32(round(sums[i]).to_int_clamped(@rails.low, @rails.high))
   }
 }

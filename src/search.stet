@@ -2,7 +2,7 @@
 // channel was made, and compares the bytes that each would take.
 
 import ./fit
-import ./mixer { Mixer, Ramp, Rounding, Span }
+import ./mixer { Mixer, Rails, Ramp, Rounding, Span }
 import ./moments { Signals, floats }
 import ./segment
 import ./stretch
@@ -61,7 +61,26 @@ fn Plan.fitted(mixer: Mixer, samples: [i32], chosen: [Size]) -> Plan {
 fn signals_of(mixer: Mixer, samples: [i32], chosen: [Size]) -> Signals {
   var rows = chosen.map(input => floats(mixer.inputs[input].samples))
   rows.push(likeliest_sums(samples, mixer.rounding))
+  for at in clipped_frames(samples, mixer.rails) {
+    for edit row in rows { row[at] = 0.0 }
+  }
+
   Signals { rows }
+}
+
+// A clipped sample says little about the gains, so it's left out of the fit. A peak that's reached
+// only once wasn't clipped, and nor was a square wave or near silence, which mostly sit at theirs.
+fn clipped_frames(samples: [i32], rails: Rails) -> List<Size> {
+  var frames = List<Size>()
+  for at, sample in samples {
+    if sample == rails.low or sample == rails.high { frames.push(at) }
+  }
+
+  if 2 < frames.size < samples.size / 2 and Int(rails.high) - Int(rails.low) > 64 {
+    frames
+  } else {
+    []
+  }
 }
 
 // The middle of the range of sums that round to each sample. A 0 is most likely silence.
