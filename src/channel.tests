@@ -73,6 +73,13 @@ test "a mix with noise added costs little more than the noise" {
   expect stems.cost_of(List.filled_by(frames, i => mix[i] + noise[i])) < cost_alone(noise) + 0.15
 }
 
+test "a mix with a track that wasn't handed in costs little more than that track" {
+  stems = Stems(3000.0)
+  missing = ringing(3, frames, 3000.0)
+  mix = stems.sum().map(rounded)
+  expect stems.cost_of(List.filled_by(frames, i => mix[i] + missing[i])) < cost_alone(missing) + 0.1
+}
+
 test "a limited mix comes back, and its stems still help" {
   stems = Stems(3000.0)
   var gain = 1.0, mix = List<i32>()

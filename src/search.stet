@@ -2,10 +2,12 @@
 // channel was made, and compares the bytes that each would take.
 
 import ./fit
+import ./leftover { history }
 import ./mixer { Mixer, Rails, Ramp, Rounding, Span }
 import ./moments { Signals, floats }
 import ./segment
 import ./stretch
+import ./whiten
 
 // A stretch that fitting suggests.
 pub data Proposal { span: Span, ramps: List<Ramp> }
@@ -20,11 +22,36 @@ pub fn best_plan(mixer: Mixer, samples: [i32], choices: [List<Size>]) -> Plan {
   var best = Plan.of(mixer, samples, [], [whole])
   for chosen in choices {
     if best.is_negligible() { return best }
-    best.consider(Plan.fitted(mixer, samples, chosen))
+    best.consider(Plan.fitted(mixer, samples, chosen, signals_of(mixer, samples, chosen)))
   }
 
-  // Wrong rounding misses by one step at most, so it only matters where little else is missed.
-  if best.chosen.is_empty() or best.bits_per_sample() > 2.0 { return best }
+  widest = choices.last() else return best
+  if best.bits_per_sample() > 2.0 {
+    try_whitening(mixer, samples, widest, edit best)
+  } else if not best.chosen.is_empty() {
+    try_roundings(mixer, samples, edit best)
+  }
+
+  best
+}
+
+// For a channel with much in it that the inputs can't explain. A better fit gives a truer leftover
+// to whiten by, so a second try may gain more.
+fn try_whitening(mixer: Mixer, samples: [i32], chosen: [Size], edit best: Plan) {
+  signals = signals_of(mixer, samples, chosen)
+  for _ in 0..2 {
+    missed = best.proposals.flat_map(proposal => {
+      copy stretch.missed(mixer, samples, proposal.span, proposal.ramps)[history..]
+    })
+
+    before = best.size
+    best.consider(Plan.fitted(mixer, samples, chosen, whiten.whitened(signals, missed)))
+    if best.size > before - before / 100 { break }
+  }
+}
+
+// The wrong rounding misses by one step at most, so it only matters where little else is missed.
+fn try_roundings(mixer: Mixer, samples: [i32], edit best: Plan) {
   nearest = copy best
   for rounding in Rounding.all {
     if best.is_negligible() { break }
@@ -33,11 +60,12 @@ pub fn best_plan(mixer: Mixer, samples: [i32], choices: [List<Size>]) -> Plan {
       :half_even => {}
       :half_up | :half_away =>
         best.consider(Plan.of(other, samples, nearest.chosen, nearest.proposals))
-      :down | :toward_zero => best.consider(Plan.fitted(other, samples, nearest.chosen))
+      :down | :toward_zero => {
+        signals = signals_of(other, samples, nearest.chosen)
+        best.consider(Plan.fitted(other, samples, nearest.chosen, signals))
+      }
     }
   }
-
-  best
 }
 
 fn Plan.consider(edit self, take other: Plan) {
@@ -51,8 +79,8 @@ fn Plan.bits_per_sample(self) -> F64 {
 // Whether there's too little left to be worth another search.
 fn Plan.is_negligible(self) -> Bool { @bits_per_sample() < 0.125 }
 
-fn Plan.fitted(mixer: Mixer, samples: [i32], chosen: [Size]) -> Plan {
-  proposals = segment.stretches(signals_of(mixer, samples, chosen))
+fn Plan.fitted(mixer: Mixer, samples: [i32], chosen: [Size], signals: Signals) -> Plan {
+  proposals = segment.stretches(signals)
     .map(moments => Proposal { span: moments.span, ramps: fit.ramps(moments, chosen) })
 
   Plan.of(mixer, samples, chosen, proposals)
