@@ -1,4 +1,5 @@
-// Codes one block of a track. Each channel is stored in turn, after its size.
+// Codes one block of a track. Each channel is stored in turn, after its size. If the samples are
+// floats, each channel's remainders follow, as more channels that have no inputs.
 //
 // A channel's inputs are numbered from 0, which is the channel before it in its own track, or
 // silence for the first. Then come the channels of each of the track's links, in order.
@@ -55,6 +56,10 @@ pub fn encode(format: wav.Format, frames: Size, sources: [Source], sound: [u8]) 
     cursor.put_length_prefixed(edit out, coded)
   }
 
+  for remainders in format.remainders(sound) {
+    cursor.put_length_prefixed(edit out, channel.encode(remainders, [], []))
+  }
+
   decoded = decode(format, frames, sources, out) catch _ {
     panic("a block that was just coded can be read")
   }
@@ -90,12 +95,13 @@ pub fn decode(format: wav.Format, frames: Size, sources: [Source], stored: [u8])
     fails Damaged {
   silence = List.filled(frames, i32(0))
   var channels = List<List<i32>>()
-  for coded in coded_channels(stored, format.channels) {
+  parts = parts_of(format, stored)
+  for coded in parts[..format.channels] {
     samples = channel.decode(coded, frames, inputs_of(channels.last() else silence, sources))
     channels.push(samples)
   }
 
-  format.join(channels)
+  format.join(channels, parts[format.channels..].map(coded => channel.decode(coded, frames, [])))
 }
 
 // Returns each channel's stretches, without decoding any sound.
@@ -105,16 +111,16 @@ pub fn stretches(
   input_count: Size,
   stored: [u8],
 ) -> List<List<Stretch>> fails Damaged {
-  coded_channels(stored, format.channels)
+  parts_of(format, stored)[..format.channels]
     .map(coded => channel.parse(coded, frames, input_count).stretches)
 }
 
-fn coded_channels(stored: [u8], count: Size) -> List<[u8]> fails Damaged {
-  var input = cursor.new(stored), channels = List<[u8]>()
-  for _ in 0..count {
-    channels.push(input.length_prefixed() catch _ { fail Damaged {} })
+fn parts_of(format: wav.Format, stored: [u8]) -> List<[u8]> fails Damaged {
+  var input = cursor.new(stored), parts = List<[u8]>()
+  for _ in 0..format.channels + format.remainder_count() {
+    parts.push(input.length_prefixed() catch _ { fail Damaged {} })
   }
 
   if not input.is_at_end() { fail Damaged {} }
-  channels
+  parts
 }

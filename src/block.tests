@@ -39,6 +39,14 @@ test "a second channel that repeats the first is almost free" {
   expect size_of(voice, voice, []) < size_of(voice, List.filled(frames, i32(0)), []) + 10
 }
 
+test "a mix of floats gains from its stems" {
+  format = wav.Format { encoding: :float32, channels: 1, rate: 48_000 }
+  stem = stereo_stem(0)
+  var sound = List<u8>()
+  for sample in stem.channels[0] { sound.put_le32(F32(0.8913 * F64(sample) / 8388608.0).bits()) }
+  expect encode(format, frames, [stem], sound).size < encode(format, frames, [], sound).size / 2
+}
+
 test "no damage to a block makes the decoder panic" (at: u16, byte: u8) {
   stem = hiss(1, 64, 9000)
   sources = [Source { track: 0, role: :stem, channels: [stem] }]

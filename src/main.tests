@@ -5,6 +5,7 @@ import server/scenarios {
   CommandResult, check_concurrent, read_file_bytes, run_command, write_file,
 }
 import ./sounds { chunk, delayed, fader, format_chunk, hiss, riff, ringing, rounded, wav_file }
+import ./wav
 
 // Runs the scene on a machine that has two short tracks.
 fn with_tool(scene: fn()) {
@@ -29,14 +30,13 @@ fn expect_round_trip(stems: [Str], mixes: [Str]) {
   for name in stems + mixes { expect contents("out/{name}") == contents(name) }
 }
 
-type Width = Int where 1 <= it <= 4
 type FewChannels = Int where 1 <= it <= 3
-data AnyWav { width: Width, channels: FewChannels, samples: List<u8>, metadata: List<u8> }
+data AnyWav { encoding: wav.Encoding, channels: FewChannels, samples: List<u8>, metadata: List<u8> }
 
 fn AnyWav.file(self) -> List<u8> {
   riff([
     chunk("bext", @metadata),
-    format_chunk(1, @channels, @width),
+    format_chunk(if @encoding.is_float { 3 } else { 1 }, @channels, @encoding.width),
     chunk("data", @samples),
     chunk("iXML", @metadata),
   ])

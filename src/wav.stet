@@ -3,11 +3,13 @@
 // Nothing else in the file is interpreted. The bytes before and after the samples are kept as they
 // are, so time codes and other metadata survive.
 
-pub table Encoding | width: Int {
-  pcm8             | 1
-  pcm16            | 2
-  pcm24            | 3
-  pcm32            | 4
+// `width` is in bytes, and `full_scale_bits` says which power of two stands for full scale.
+pub table Encoding | width: Int | is_float: Bool | full_scale_bits: Int {
+  pcm8             | 1          | false          | 7
+  pcm16            | 2          | false          | 15
+  pcm24            | 3          | false          | 23
+  pcm32            | 4          | false          | 31
+  float32          | 4          | true           | 23
 }
 
 // The header has 16 bits for the number of channels, and 32 for the rate.
@@ -23,10 +25,11 @@ pub table Problem | message: Str {
   not_wav         | "it isn't a WAV file"
   no_samples      | "it has no data chunk"
   bad_format      | "its fmt chunk is missing or doesn't make sense"
-  unsupported     | "its samples aren't 8, 16, 24 or 32-bit PCM"
+  unsupported     | "its samples aren't 8, 16, 24 or 32-bit PCM, or 32-bit float"
 }
 
 const pcm_tag = 1
+const float_tag = 3
 const extensible_tag = 0xfffe
 const longest_format = 40
 
@@ -71,13 +74,14 @@ fn parse_format(chunk: [u8]) -> Format {
   if chunk.size < 16 { fail Problem.bad_format }
   var tag = chunk.load_le16(0)
   if tag == extensible_tag { tag = chunk.le16(24) else fail Problem.bad_format }
-  if tag != pcm_tag { fail Problem.unsupported }
+  if tag != pcm_tag and tag != float_tag { fail Problem.unsupported }
 
   channels = Channels.of(chunk.load_le16(2)) else fail Problem.bad_format
   rate = Rate.of(chunk.load_le32(4)) else fail Problem.bad_format
   frame_bytes = chunk.load_le16(12)
-  encoding = Encoding.all.first_where(known => known.width * channels == frame_bytes)
-    else fail Problem.unsupported
+  encoding = Encoding.all.first_where(
+    known => known.width * channels == frame_bytes and known.is_float == (tag == float_tag)
+  ) else fail Problem.unsupported
   Format { encoding, channels, rate }
 }
 
@@ -86,7 +90,7 @@ pub fn Format.split(self, bytes: [u8]) -> List<List<i32>> {
   List.filled_by(@channels, channel => @channel_of(bytes, channel))
 }
 
-pub fn Format.channel_of(self, bytes: [u8], channel: Int) -> List<i32> {
+fn Format.channel_of(self, bytes: [u8], channel: Int) -> List<i32> {
   require 0 <= channel < @channels, bytes.size % @frame_bytes() == 0
 
   stride = @frame_bytes()
@@ -100,15 +104,41 @@ pub fn Format.channel_of(self, bytes: [u8], channel: Int) -> List<i32> {
       sample24(bytes.load_le16(at), bytes[at + 2])
     })
     :pcm32 => List.filled_by(frames, i => i32.wrap(bytes.load_le32(first + i * stride)))
+    :float32 => List.filled_by(frames, i => nearest_sample(bytes.load_le32(first + i * stride)))
   }
 }
 
 inline fn sample16(bits: u16) -> i32 { i32(i16.wrap(bits)) }
 inline fn sample24(low: u16, high: u8) -> i32 { i32(i8.wrap(high)) * 0x1_0000 + i32(low) }
 
-// The reverse of `split`.
-pub fn Format.join(self, channels: [List<i32>]) -> List<u8> {
-  require channels.size == @channels
+// A float is split into the nearest 24-bit sample, which is what's mixed and predicted, and a
+// remainder, which is the difference between its bits and that sample's. Together they give back
+// any 32 bits, even those of a NaN.
+const float_scale = F64(1 << 23)
+
+fn nearest_sample(bits: u32) -> i32 {
+  scaled = F64(F32.from_bits(bits)) * float_scale
+  i32(scaled.round_half_even().to_int_clamped(i32.min_value(), i32.max_value()))
+}
+
+fn float_bits(sample: i32) -> u32 { F32(F64(sample) / float_scale).bits() }
+
+pub fn Format.remainder_count(self) -> Size {
+  if @encoding.is_float { @channels } else { 0 }
+}
+
+// Returns each channel's remainders, or no lists at all if the samples aren't floats.
+pub fn Format.remainders(self, bytes: [u8]) -> List<List<i32>> {
+  stride = @frame_bytes()
+  List.filled_by(@remainder_count(), channel => List.filled_by(bytes.size / stride, i => {
+    bits = bytes.load_le32(channel * 4 + i * stride)
+    i32.wrap(bits -% float_bits(nearest_sample(bits)))
+  }))
+}
+
+// The reverse of `split` and `remainders`.
+pub fn Format.join(self, channels: [List<i32>], remainders: [List<i32>] = []) -> List<u8> {
+  require channels.size == @channels, remainders.size == @remainder_count()
   require channels.all(samples => samples.size == channels[0].size)
 
   stride = @frame_bytes()
@@ -124,6 +154,9 @@ pub fn Format.join(self, channels: [List<i32>]) -> List<u8> {
         bytes[at + 2] = u8.wrap(sample >> 16)
       }
       :pcm32 => for i, sample in samples { bytes.store_le32(first + i * stride, u32.wrap(sample)) }
+      :float32 => for i, sample in samples {
+        bytes.store_le32(first + i * stride, float_bits(sample) +% u32.wrap(remainders[channel][i]))
+      }
     }
   }
 
