@@ -9,7 +9,6 @@ import ./archive { Role }
 import ./channel
 import ./damage { Damaged }
 import ./mixer { Input }
-import ./stretch { Stretch }
 import ./wav
 
 // What one link hears during the block.
@@ -104,15 +103,15 @@ pub fn decode(format: wav.Format, frames: Size, sources: [Source], stored: [u8])
   format.join(channels, parts[format.channels..].map(coded => channel.decode(coded, frames, [])))
 }
 
-// Returns each channel's stretches, without decoding any sound.
-pub fn stretches(
+// Returns each channel's header and stretches, without decoding any sound.
+pub fn parse(
   format: wav.Format,
   frames: Size,
   input_count: Size,
   stored: [u8],
-) -> List<List<Stretch>> fails Damaged {
+) -> List<channel.Parsed> fails Damaged {
   parts_of(format, stored)[..format.channels]
-    .map(coded => channel.parse(coded, frames, input_count).stretches)
+    .map(coded => channel.parse(coded, frames, input_count))
 }
 
 fn parts_of(format: wav.Format, stored: [u8]) -> List<[u8]> fails Damaged {

@@ -124,6 +124,17 @@ test "show says how a mix was made" with scenarios {
   })
 }
 
+test "show gives a fader's gain, whatever the bit depths" with scenarios {
+  with_tool(() => {
+    dialogue = write_stems()[0]
+    write_file("mix.wav", wav_file(2, [
+      dialogue.map(sample => 4 * rounded(0.7 * F64(sample) / 1024.0)),
+    ]))
+    expect_round_trip(["dialogue.wav"], ["mix.wav"])
+    expect run_command("show film --ramps").stdout.ends_with("at delay 0, gain 0.7000\n")
+  })
+}
+
 test "what can't be packed is refused, and leaves no archive" with scenarios {
   with_tool(() => {
     write_file("notes.txt", "not sound at all")

@@ -10,7 +10,15 @@ import ./unpack { Archive }
 
 // A ramp, with the frames and the channel of the track that it's in. `link` is none if it draws on
 // that track's own previous channel.
-data Use { channel: Size, start: Int, end: Int, link: Size?, source_channel: Int, ramp: Ramp }
+data Use {
+  channel: Size,
+  start: Int,
+  end: Int,
+  link: Size?,
+  source_channel: Int,
+  ramp: Ramp,
+  unused_bits: Int,
+}
 
 pub fn show(packed: Archive, lists_ramps: Bool) {
   catalog = packed.catalog
@@ -39,8 +47,8 @@ fn uses_in(packed: Archive, index: Size) -> List<Use> {
   var uses = List<Use>()
   for place in packed.catalog.places(index) {
     stored = packed.stored_block(place)
-    for channel, stretches in block.stretches(track.format, place.frames, origins.size, stored) {
-      for stretch in stretches {
+    for channel, parsed in block.parse(track.format, place.frames, origins.size, stored) {
+      for stretch in parsed.stretches {
         for ramp in stretch.ramps {
           origin = origins[ramp.input]
           uses.push(Use {
@@ -50,6 +58,7 @@ fn uses_in(packed: Archive, index: Size) -> List<Use> {
             link: origin?.link,
             source_channel: origin?.channel else channel - 1,
             ramp,
+            unused_bits: parsed.unused_bits,
           })
         }
       }
@@ -91,15 +100,19 @@ fn link_line(catalog: Catalog, track: Track, link: Link, samples: Int) -> Text {
 }
 
 fn ramp_line(catalog: Catalog, track: Track, use: Use) -> Text {
-  source = if use.link is some(number) {
+  var source = "its own channel {use.source_channel + 1}", encoding = track.format.encoding
+  if use.link is some(number) {
     link = track.links[number]
-    "{catalog.tracks[link.track].name} channel {use.source_channel + 1} at delay {link.delay}"
-  } else {
-    "its own channel {use.source_channel + 1}"
+    source =
+      "{catalog.tracks[link.track].name} channel {use.source_channel + 1} at delay {link.delay}"
+    encoding = catalog.tracks[link.track].format.encoding
   }
 
-  first = use.ramp.first_gain()
-  last = first + use.ramp.gain_change()
+  // A stored gain also converts between bit depths, which a fader's doesn't.
+  scale =
+    1.0.ldexp(use.unused_bits + encoding.full_scale_bits - track.format.encoding.full_scale_bits)
+  first = scale * use.ramp.first_gain()
+  last = first + scale * use.ramp.gain_change()
   gain = if use.ramp.change == 0 {
     first.to_fixed(4)
   } else {
