@@ -3,49 +3,57 @@
 import ./mixer { Mixer, Ramp, Span }
 import ./stretch
 
-// The bytes that a stretch takes with these ramps, counting the ramps themselves.
-fn size_with(mixer: Mixer, samples: [i32], span: Span, ramps: [Ramp]) -> Int {
-  stretch.encode(mixer, samples, span, ramps).size
-}
-
-fn without_input(ramps: [Ramp], input: Int) -> List<Ramp> {
-  ramps.filter(ramp => ramp.input != input)
-}
-
-fn without_track(mixer: Mixer, ramps: [Ramp], track: Int) -> List<Ramp> {
-  ramps.filter(ramp => mixer.inputs[ramp.input].track != track)
-}
+// A stretch as it's stored, and the ramps that are in it.
+pub data Audited { ramps: List<Ramp>, bytes: List<u8> }
 
 // Codes a stretch with those of the proposed ramps that pay for themselves.
-pub fn encode(mixer: Mixer, samples: [i32], span: Span, take proposed: List<Ramp>) -> List<u8> {
-  claim any ramps: List<Ramp> {
-    result == stretch.encode(mixer, samples, span, ramps) and all_pay(mixer, samples, span, ramps)
+pub fn encode(mixer: Mixer, samples: [i32], span: Span, take proposed: List<Ramp>) -> Audited {
+  claim result.bytes == stretch.encode(mixer, samples, span, result.ramps)
+
+  // Counting its ramps, the stretch would be larger without any one of the channels that it uses,
+  // without any one of the tracks, and with no ramps at all.
+  claim every ramp in result.ramps {
+    result.bytes.size < stretch.encode(mixer, samples, span, without_input(result.ramps, ramp)).size
   }
+
+  claim every ramp in result.ramps {
+    result.bytes.size
+      < stretch.encode(mixer, samples, span, without_track(mixer, result.ramps, ramp)).size
+  }
+
+  claim result.ramps.is_empty() or result.bytes.size < stretch.encode(mixer, samples, span, []).size
+
+  // The audit never makes a stretch larger.
+  claim result.bytes.size <= stretch.encode(mixer, samples, span, old proposed).size
 
   var ramps = proposed
   loop {
-    coded = stretch.encode(mixer, samples, span, ramps)
-    ramps = as_good_with_fewer(mixer, samples, span, ramps, coded.size) else return coded
+    invariant stretch.encode(mixer, samples, span, ramps).size
+      <= stretch.encode(mixer, samples, span, old proposed).size
+
+    bytes = stretch.encode(mixer, samples, span, ramps)
+    fewer = as_good_with_fewer(mixer, samples, span, ramps, bytes.size)
+      else return Audited { ramps, bytes }
+    ramps = fewer
   }
 }
 
-// The stretch would be larger without any one channel that it uses, without any one track that it
-// uses, and with no ramps at all.
-spec fn all_pay(mixer: Mixer, samples: [i32], span: Span, ramps: [Ramp]) -> Bool {
-  size = size_with(mixer, samples, span, ramps)
-  every ramp in ramps {
-    size < size_with(mixer, samples, span, without_input(ramps, ramp.input))
-      and size < size_with(
-        mixer,
-        samples,
-        span,
-        without_track(mixer, ramps, mixer.inputs[ramp.input].track),
-      )
-      and size < size_with(mixer, samples, span, [])
-  }
+fn without_input(ramps: [Ramp], like: Ramp) -> List<Ramp> {
+  claim every ramp in ramps { result.has(ramp) == (ramp.input != like.input) }
+
+  ramps.filter(ramp => ramp.input != like.input)
 }
 
-// Looks for ramps to leave out that don't make the stretch any larger than `size`.
+fn without_track(mixer: Mixer, ramps: [Ramp], like: Ramp) -> List<Ramp> {
+  claim every ramp in ramps {
+    result.has(ramp) == (mixer.inputs[ramp.input].track != mixer.inputs[like.input].track)
+  }
+
+  ramps.filter(ramp => mixer.inputs[ramp.input].track != mixer.inputs[like.input].track)
+}
+
+// Looks for ramps to leave out that don't make the stretch any larger than `size`. Each try codes
+// the whole stretch, so one that's plainly the same as another is skipped.
 fn as_good_with_fewer(
   mixer: Mixer,
   samples: [i32],
@@ -53,21 +61,35 @@ fn as_good_with_fewer(
   ramps: [Ramp],
   size: Int,
 ) -> List<Ramp>? {
-  for fewer in alternatives(mixer, ramps) {
-    if size_with(mixer, samples, span, fewer) <= size { return fewer }
+  claim if result is some(fewer) { stretch.encode(mixer, samples, span, fewer).size <= size }
+  claim if result is none {
+    every ramp in ramps {
+      size < stretch.encode(mixer, samples, span, without_input(ramps, ramp)).size
+        and size < stretch.encode(mixer, samples, span, without_track(mixer, ramps, ramp)).size
+        and size < stretch.encode(mixer, samples, span, []).size
+    }
   }
 
+  // The smallest cuts come first, so that a harmful ramp doesn't take good ones with it.
+  for at, ramp in ramps {
+    invariant every tried in ramps[..at] {
+      size < stretch.encode(mixer, samples, span, without_input(ramps, tried)).size
+    }
+
+    fewer = without_input(ramps, ramp)
+    if stretch.encode(mixer, samples, span, fewer).size <= size { return fewer }
+  }
+
+  for at, ramp in ramps {
+    invariant every tried in ramps[..at] {
+      size < stretch.encode(mixer, samples, span, without_track(mixer, ramps, tried)).size
+    }
+
+    fewer = without_track(mixer, ramps, ramp)
+    if fewer == without_input(ramps, ramp) { continue }
+    if stretch.encode(mixer, samples, span, fewer).size <= size { return fewer }
+  }
+
+  if ramps.size > 1 and stretch.encode(mixer, samples, span, []).size <= size { return [] }
   none
-}
-
-// Each choice costs a whole coding of the stretch, so none is listed twice.
-fn alternatives(mixer: Mixer, ramps: [Ramp]) -> List<List<Ramp>> {
-  var choices = List<List<Ramp>>()
-  for ramp in ramps {
-    choices.push_unique(without_input(ramps, ramp.input))
-    choices.push_unique(without_track(mixer, ramps, mixer.inputs[ramp.input].track))
-    choices.push_unique([])
-  }
-
-  choices
 }

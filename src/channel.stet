@@ -35,7 +35,7 @@ pub fn encode(original: [i32], inputs: [Input], choices: [List<Size>]) -> List<u
   leb128.put_zigzag(edit out, rails.low)
   leb128.put_zigzag(edit out, rails.high)
   for proposal in plan.proposals {
-    out.append(audit.encode(mixer, samples, proposal.span, proposal.ramps))
+    out.append(audit.encode(mixer, samples, proposal.span, proposal.ramps).bytes)
   }
 
   out
