@@ -121,8 +121,13 @@ def make_delivery(folder, seconds=10, bits=24):
     )
     save("cinema", cinema)
     save("tv", limited(cinema, 3.5, 0.89 * top))
-    no_dialogue = mix(frames, (music, 48000, [(0, -40), (0.3, -2), (1, -2)]), (effects, 0, [(0, -4), (1, -4)]))
-    save("dithered", [[sample + rng.random() - rng.random() for sample in side] for side in no_dialogue])
+    no_dialogue = mix(
+        frames,
+        (music, 300000, [(0, -40), (0.8, -2), (1, -2)]),
+        (effects, 0, [(0, -4), (1, -4)]),
+    )
+    dither = [[sample + rng.random() - rng.random() for sample in side] for side in no_dialogue]
+    save("dithered", dither)
 
 
 if __name__ == "__main__":

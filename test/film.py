@@ -1,0 +1,78 @@
+#!/usr/bin/env python3
+"""Packs and unpacks made-up deliveries with the built program, and checks sizes and speed.
+
+Usage: film.py [MINUTES], where MINUTES is the length of the longest delivery.
+"""
+
+import filecmp
+import os
+import re
+import subprocess
+import sys
+import time
+import wave
+
+from delivery import make_delivery
+
+PROGRAM = os.environ["PROGRAM"]
+STEMS = ["dialogue.wav", "music.wav", "effects.wav"]
+MIXES = ["cinema.wav", "tv.wav", "dithered.wav"]
+SECONDS = 10
+
+
+def run(folder, *arguments, **settings):
+    started = time.monotonic()
+    printed = subprocess.check_output(
+        [PROGRAM, *arguments], cwd=folder, env=os.environ | settings, text=True
+    )
+    return printed, time.monotonic() - started
+
+
+def check(folder, seconds):
+    """Returns what `show` prints."""
+    stems = [word for stem in STEMS for word in ("--stem", stem)]
+    _, pack_time = run(folder, "pack", "--out", "film.stems", *stems, *MIXES)
+    _, unpack_time = run(folder, "unpack", "film.stems", "out", STET_CORES="1")
+    shown, _ = run(folder, "show", "film.stems")
+    print(f"{folder}: packed in {pack_time:.1f} s, and unpacked on one core in {unpack_time:.1f} s")
+    print(shown)
+
+    for name in STEMS + MIXES:
+        assert filecmp.cmp(f"{folder}/{name}", f"{folder}/out/{name}", shallow=False), name
+    assert unpack_time < seconds, "unpacking all the tracks on one core has to outrun playback"
+
+    bits = {
+        name: 8 * int(size.replace(",", "")) / (seconds * 48000 * 2)
+        for name, size in re.findall(r"^(\S+): .* stored in ([\d,]+)", shown, re.MULTILINE)
+    }
+    assert bits["cinema.wav"] < 0.05, "a plain mix adds very little"
+    assert bits["dithered.wav"] < 1.5, "a dithered mix adds only its dither"
+    assert bits["tv.wav"] < 3, "a limited mix still gains from its stems"
+    return shown
+
+
+def repeat(source, folder, times):
+    os.mkdir(folder)
+    for name in STEMS + MIXES:
+        with wave.open(f"{source}/{name}") as short, wave.open(f"{folder}/{name}", "wb") as long:
+            long.setparams(short.getparams())
+            samples = short.readframes(short.getnframes())
+            for _ in range(times):
+                long.writeframes(samples)
+
+
+for depth in (16, 24):
+    make_delivery(f"{depth}-bit", SECONDS, depth)
+    shown = check(f"{depth}-bit", SECONDS)
+    for found in (
+        "dialogue.wav, in step",
+        "music.wav, 960 frames (0.0200 s) late",
+        "effects.wav, 2,400 frames (0.0500 s) early",
+        "music.wav, 300,000 frames (6.2500 s) late",
+    ):
+        assert found in shown, found
+
+# Stems that loop also have many delays that are almost right.
+minutes = int(sys.argv[1]) if len(sys.argv) > 1 else 2
+repeat("24-bit", "long", minutes * 60 // SECONDS)
+check("long", minutes * 60)
