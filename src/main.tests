@@ -85,6 +85,22 @@ test "a plain mix of delayed stems, one of them faint, adds very little" with sc
   })
 }
 
+test "a mix that was made from a noisy mix draws on it, and that one on the stems" with scenarios {
+  with_tool(() => {
+    dialogue = write_stems()[0]
+    noise = hiss(5, frames, 50_000)
+    noisy = List.filled_by(frames, i => dialogue[i] + noise[i])
+    write_file("noisy.wav", wav_file(3, [noisy]))
+    write_file("quiet.wav", wav_file(3, [
+      delayed(noisy, 60, frames + 60).map(sample => rounded(0.3162 * F64(sample))),
+    ]))
+    expect_round_trip(["dialogue.wav"], ["noisy.wav", "quiet.wav"])
+    lines = run_command("show film").stdout.lines().map(line => Text(line))
+    expect lines.size == 5 and lines[2].starts_with("  dialogue.wav, in step")
+    expect lines[4].starts_with("  noisy.wav, 60 frames")
+  })
+}
+
 test "a stem that's used at two delays is found at both" with scenarios {
   with_tool(() => {
     dialogue = write_stems()[0]
