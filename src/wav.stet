@@ -87,11 +87,13 @@ fn parse_format(chunk: [u8]) -> Format {
 
 // Returns the samples of each channel.
 pub fn Format.split(self, bytes: [u8]) -> List<List<i32>> {
+  require bytes.size % @frame_bytes() == 0
+
   List.filled_by(@channels, channel => @channel_of(bytes, channel))
 }
 
 fn Format.channel_of(self, bytes: [u8], channel: Int) -> List<i32> {
-  require 0 <= channel < @channels, bytes.size % @frame_bytes() == 0
+  require 0 <= channel < @channels
 
   stride = @frame_bytes()
   frames = bytes.size / stride
