@@ -6,6 +6,9 @@
 - **May a mix draw on another mix?** "No track depends on itself through other tracks" suggests so.
   A mix may draw on any stem, and on the mixes that were named before it.
 - **Which files?** The spec names no format. We take WAV, which is what film sound is delivered in.
+- **Smaller than what?** We take a stretch's stored bytes with a stem, and without it while the other
+  ramps stay the same. A tie drops the stem. A stem's delay is stored once for the whole mix, in a
+  few bytes, and isn't charged to any stretch.
 
 ## Rules that must always hold
 1. Every track comes back sample for sample, even if a mix was limited or had noise added.
@@ -15,3 +18,14 @@
 5. Unpacking outruns playback.
 6. A damaged archive is reported, and never unpacked as wrong sound.
 7. No file that's already there is overwritten.
+
+## Other rules
+- A stem draws on no other track. But any channel may draw on the one before it in its own track,
+  so a mono voice in a stereo stem is stored about once.
+- A mix only draws on tracks with its own sample rate, and on at most eight delays of each stem.
+- A track is stored under its file's name, without its folder, so two with the same name are refused.
+  Permissions and times aren't kept.
+- A file that isn't a WAV that we can read stops the pack, and so does one that changes during it.
+- Unpacking creates its folder if need be, and writes nothing if any track's name is taken there.
+- Unpacking stops at the first damaged track. The tracks before it stay, and are whole.
+- If packing is killed, or the disk fails, just as it finishes, it may leave an empty file.
