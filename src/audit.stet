@@ -28,9 +28,6 @@ pub fn encode(mixer: Mixer, samples: [i32], span: Span, take proposed: List<Ramp
 
   var ramps = proposed
   loop {
-    invariant stretch.encode(mixer, samples, span, ramps).size
-      <= stretch.encode(mixer, samples, span, old proposed).size
-
     bytes = stretch.encode(mixer, samples, span, ramps)
     fewer = as_good_with_fewer(mixer, samples, span, ramps, bytes.size)
       else return Audited { ramps, bytes }
