@@ -1,3 +1,4 @@
+import ./plain
 import ./sounds { fader, hiss, ringing, rounded }
 
 const frames = 8000
@@ -19,7 +20,7 @@ fn Stems.sum(self) -> List<F64> {
 fn Stems.cost_of(self, mix: [i32]) -> F64 {
   inputs = [Input { track: 0, samples: @voice }, Input { track: 1, samples: @music }]
   bytes = encode(mix, inputs, [[0, 1]])
-  expect decode(bytes, frames, inputs) == mix
+  expect decode(bytes, frames, inputs) == mix and plain.decode_channel(bytes, frames, inputs) == mix
   8.0 * F64(bytes.size) / F64(frames)
 }
 

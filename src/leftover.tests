@@ -1,3 +1,4 @@
+import ./plain
 import ./sounds
 
 fn after_silence(samples: [i32]) -> List<i32> { List.filled(history, i32(0)) + samples }
@@ -6,8 +7,10 @@ fn after_silence(samples: [i32]) -> List<i32> { List.filled(history, i32(0)) + s
 fn checked_size(samples: [i32]) -> Int {
   bytes = encode(samples)
   var decoded = samples[..history] + List.filled(samples.size - history, i32(77))
+  var plainly_decoded = copy decoded
   decode(bytes, edit decoded)
-  expect decoded == samples
+  plain.decode_leftover(bytes, edit plainly_decoded)
+  expect decoded == samples and plainly_decoded == samples
   bytes.size
 }
 
@@ -55,4 +58,18 @@ test "bytes that are cut short or run on are refused" {
 test "no bytes make the decoder panic" (bytes: List<u8>, size: u8) {
   var samples = List.filled(history + size, i32(0))
   decode(bytes, edit samples) catch Damaged(_) {}
+}
+
+test "changed bytes read as the plain reader reads them" (level: u8, changes: List<(u16, u8)>) {
+  samples = after_silence(sounds.ringing(level, 700, (F64(level) / 8.0 - 3.0).exp2()))
+  var bytes = encode(samples)
+  for (at, byte) in changes.first_items(2) { bytes[Int(at) % bytes.size] = byte }
+  var fast = copy samples, slow = copy samples
+  decode(bytes, edit fast) catch Damaged(_) {
+    expect plain.decode_leftover(bytes, edit slow) fails Damaged {}
+    return
+  }
+
+  plain.decode_leftover(bytes, edit slow)
+  expect fast == slow
 }

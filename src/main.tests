@@ -1,5 +1,6 @@
 // These tests run the real main on a simulated machine.
 
+import crc
 import tasks
 import server/scenarios {
   CommandResult, check_concurrent, read_file_bytes, run_command, write_file,
@@ -150,6 +151,28 @@ test "show gives a fader's gain, whatever the bit depths" with scenarios {
     expect run_command("show film --ramps").stdout.ends_with("at delay 0, gain 0.7000\n")
   })
 }
+
+// The first version packed this, from tracks of several kinds. A block's checksum is that of the
+// original WAV file's bytes, so only the right sound unpacks.
+const first_version: [u8] = embed "samples/first_version.stems"
+
+test "an archive from the first version still opens" with scenarios {
+  with_tool(() => {
+    write_file("film", first_version)
+    expect_done("unpack film out")
+    expect first_version_files.all(
+      ((name, checksum)) => crc.crc32(0, contents("out/{name}")) == checksum
+    )
+  })
+}
+
+const first_version_files: List<(Str, u32)> = [
+  ("voice.wav", 0xb7b964ae),
+  ("music.wav", 0x47259bda),
+  ("plain.wav", 0x97a54d93),
+  ("limited.wav", 0x7c9d2948),
+  ("dithered.wav", 0x8f1fd0b4),
+]
 
 test "what can't be packed is refused, and leaves no archive" with scenarios {
   with_tool(() => {
