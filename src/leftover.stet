@@ -11,23 +11,47 @@
 // Every list of samples here starts with `history` earlier ones, which both sides already know.
 
 import cursor
-import cursor/low_bits { Reader, Writer }
+import masks
+import cursor/low_bits { Reader }
 import ./damage { Damaged }
 import ./lpc { Predictor }
-import ./rice
+import ./rice { Writer, group_size }
 
 pub const history = lpc.max_order
+pub const frame_size = 4096
 
-const frame_size = 4096
-const group_size = 128
 const count_parameter = 5
+
+// How a frame is to be coded, and how many bytes that takes.
+data Coding { size: Size, kind: Kind }
+
+type Kind =
+  | sparse(gaps: Codes, values: Codes)
+  | predicted(predictor: Predictor, errors: List<i32>, parameters: Parameters)
+
+// Each group's Rice parameter.
+type Parameters = [u8; frame_size / group_size]
+
+data Codes { numbers: List<u32>, parameter: rice.Parameter }
+
+inline fn Codes.new(take numbers: List<u32>) -> Codes {
+  var total = 0
+  for number in numbers { total += number }
+  Codes { numbers, parameter: rice.parameter_for(total, max(numbers.size, 1)) }
+}
+
+inline fn Codes.bits(self) -> Int {
+  var total = 0
+  for number in @numbers { total += rice.bits(number, @parameter) }
+  total
+}
 
 pub fn encode(samples: [i32]) -> List<u8> {
   require samples.size >= history
 
   var out = List<u8>()
   for start in 0..samples.size - history by frame_size {
-    out.append(encode_frame(samples[start..min(start + history + frame_size, samples.size)]))
+    out = with_frame(out, samples[start..min(start + history + frame_size, samples.size)])
   }
 
   out
@@ -40,38 +64,77 @@ pub fn decode(bytes: [u8], edit samples: [i32]) fails Damaged {
   var input = low_bits.reader(bytes)
   for start in 0..samples.size - history by frame_size {
     end = min(start + history + frame_size, samples.size)
-    decode_frame(edit input, edit samples[start..end]) catch cursor.Error(_) { fail Damaged {} }
+    {
+      if input.unsigned(1) == 0 {
+        samples[start + history..end].fill(0)
+        add_sparse(edit input, edit samples[start + history..end])
+      } else {
+        decode_predicted(bytes, edit input, edit samples[start..end])
+      }
+    } catch cursor.Error(_) {
+      fail Damaged {}
+    }
+
+    _ = input.align()
   }
 
   if input.remaining() > 0 { fail Damaged {} }
 }
 
-fn encode_frame(samples: [i32]) -> List<u8> {
+// The bytes that `with_frame` would add.
+pub fn frame_bytes(samples: [i32]) -> Size { best_coding(samples).size }
+
+// No coding takes less than this for each sample that isn't 0.
+pub const least_bits_per_miss = 1
+
+fn best_coding(samples: [i32]) -> Coding {
+  require history < samples.size <= history + frame_size
+
   frame = samples[history..]
   count = count_nonzero(frame)
-  if count > frame.size / 2 { return encode_predicted(samples) }
+  if count > frame.size / 2 { return predicted_coding(samples, Predictor.fit(frame)) }
 
-  // A predicted frame takes at least a bit for each sample.
-  sparse = encode_sparse(frame, count)
+  // A predicted frame takes at least a bit for each sample. If the samples take little more than
+  // that as they are, then a predictor has nothing to gain.
+  if count > frame.size / 8 and total_of_codes(frame) < frame.size {
+    plain = predicted_coding(samples, Predictor {})
+    if 8 * plain.size < least_sparse_bits(frame.size, count) { return plain }
+    sparse = sparse_coding(frame, count)
+    return if plain.size < sparse.size { plain } else { sparse }
+  }
+
+  sparse = sparse_coding(frame, count)
   if sparse.size <= frame.size / 8 { return sparse }
-  predicted = encode_predicted(samples)
+  predicted = predicted_coding(samples, Predictor.fit(frame))
   if predicted.size < sparse.size { predicted } else { sparse }
 }
 
-fn decode_frame(edit input: Reader, edit samples: [i32]) {
-  if input.unsigned(1) == 0 {
-    decode_sparse(edit input, edit samples[history..])
-  } else {
-    decode_predicted(edit input, edit samples)
-  }
+// Roughly what a sparse frame takes if its values are 1 and -1, at random places.
+fn least_sparse_bits(size: Size, count: Size) -> Int {
+  require 0 < count < size
 
-  _ = input.align()
+  share = F64(count) / F64(size)
+  entropy = -share * share.log2() - (1.0 - share) * (1.0 - share).log2()
+  (F64(size) * (entropy + 1.5 * share)).to_int_clamped()
 }
 
-pub simd fn count_nonzero(samples: [i32]) -> Int {
-  var count = 0
-  for sample in samples { count += Int(sample != 0) }
-  count
+const lanes = 16
+
+pub simd fn count_nonzero(samples: [i32]) -> Size {
+  require samples.size <= history + frame_size
+
+  var counts = [u32(0); lanes]
+  whole = samples.size - samples.size % lanes
+  for at in 0..whole by lanes {
+    part = samples[at..at + lanes]
+    for k in 0..lanes {
+      counts[k] = counts[k] +% if part[k] != 0 { 1 } else { 0 }
+    }
+  }
+
+  var count = u32(0)
+  for k in 0..lanes { count = count +% counts[k] }
+  Int(count) + samples[whole..].count(sample => sample != 0)
 }
 
 simd fn total_of_codes(samples: [i32]) -> Int {
@@ -80,29 +143,137 @@ simd fn total_of_codes(samples: [i32]) -> Int {
   total
 }
 
-fn encode_sparse(frame: [i32], count: Int) -> List<u8> {
-  var out = Writer.new()
-  out.put(0, 1)
-  rice.put(edit out, u32(count), count_parameter)
-  if count == 0 { return out.finish() }
+simd fn sparse_coding(frame: [i32], count: Size) -> Coding {
+  require frame.size <= frame_size, count <= frame.size
 
-  gap_parameter = rice.parameter_for(frame.size - count, count)
-  value_parameter = rice.parameter_for(total_of_codes(frame) - count, count)
-  out.put(gap_parameter, 5)
-  out.put(value_parameter, 5)
-  var next = 0
-  for at, sample in frame {
-    if sample == 0 { continue }
-    rice.put(edit out, u32(at - next), gap_parameter)
-    rice.put(edit out, rice.zigzag(sample) - 1, value_parameter)
-    next = at + 1
+  var gaps = List.filled(count, u32(0)), values = List.filled(count, u32(0))
+  var found = 0, next = 0, start: Size = 0
+  while found < count {
+    var misses = if start + 64 <= frame.size {
+      part = frame[start..start + 64]
+      masks.bitmask_x64(k => part[k] != 0)
+    } else {
+      last_misses(frame[start..])
+    }
+
+    while misses != 0 {
+      at = start + masks.first_set_bit(misses)
+      (gaps[found], values[found]) = (u32(at - next), rice.zigzag(frame[at]) - 1)
+      (found, next, misses) = (found + 1, at + 1, masks.clear_first_set_bit(misses))
+    }
+
+    start += 64
+  }
+
+  gap_codes = Codes(gaps)
+  value_codes = Codes(values)
+  var bits = 1 + Int(rice.bits(u32(count), count_parameter))
+  if count > 0 { bits += 10 + gap_codes.bits() + value_codes.bits() }
+  Coding { size: bits.ceil_div(8), kind: :sparse(gap_codes, value_codes) }
+}
+
+fn last_misses(samples: [i32]) -> u64 {
+  require samples.size < 64
+
+  var misses = u64(0)
+  for k, sample in samples { misses |= u64(Int(sample != 0)) << k }
+  misses
+}
+
+simd fn predicted_coding(samples: [i32], take predictor: Predictor) -> Coding {
+  require history < samples.size <= history + frame_size
+
+  errors = predictor.errors(samples)
+  var bits = 1 + 5, parameters: Parameters = [0; frame_size / group_size], last = 0
+  if not predictor.weights.is_empty() { bits += 10 + weight_codes(predictor).bits() }
+  for group in 0..errors.size.ceil_div(group_size) {
+    start = group * group_size
+    (parameter, group_bits) = if start + group_size <= errors.size {
+      measure_whole_group(errors[start..start + group_size])
+    } else {
+      measure_group(errors[start..])
+    }
+
+    bits += Int(rice.bits(rice.zigzag(i32(parameter - last)), 0)) + group_bits
+    (parameters[group], last) = (u8(parameter), parameter)
+  }
+
+  Coding { size: bits.ceil_div(8), kind: :predicted(predictor, errors, parameters) }
+}
+
+inline fn weight_codes(predictor: Predictor) -> Codes { Codes(predictor.weights.map(rice.zigzag)) }
+
+// Returns a group's Rice parameter, and the bits of its codes.
+inline fn measure_group(errors: [i32]) -> (rice.Parameter, Int) {
+  require 0 < errors.size <= group_size
+
+  var total = 0, bits = u32(0)
+  for error in errors { total += rice.zigzag(error) }
+  parameter = rice.parameter_for(total, errors.size)
+  for error in errors { bits = bits +% rice.bits(rice.zigzag(error), parameter) }
+  (parameter, bits)
+}
+
+inline fn measure_whole_group(errors: [i32]) -> (rice.Parameter, Int) {
+  require errors.size == group_size
+
+  var codes = [[u32(0); lanes]; group_size / lanes], totals = [u64(0); lanes / 2]
+  for row in 0..group_size / lanes {
+    for k in 0..lanes { codes[row][k] = rice.zigzag(errors[lanes * row + k]) }
+    for k in 0..lanes / 2 {
+      totals[k] = totals[k] +% u64(codes[row][k]) +% u64(codes[row][lanes / 2 + k])
+    }
+  }
+
+  var total = u64(0)
+  for k in 0..lanes / 2 { total = total +% totals[k] }
+  parameter = rice.parameter_for(Int(total), group_size)
+
+  var sizes = [u32(0); lanes], bits = u32(0)
+  for row in 0..group_size / lanes {
+    for k in 0..lanes { sizes[k] = sizes[k] +% rice.bits(codes[row][k], parameter) }
+  }
+
+  for k in 0..lanes { bits = bits +% sizes[k] }
+  (parameter, bits)
+}
+
+// Adds a frame, which comes after its history in `samples`.
+pub simd fn with_frame(take bytes: List<u8>, samples: [i32]) -> List<u8> {
+  coding = best_coding(samples)
+  var out = Writer(bytes, coding.size)
+  match coding.kind {
+    :sparse(gaps, values) => {
+      out.put_bits(0, 1)
+      out.put(u32(gaps.numbers.size), count_parameter)
+      if not gaps.numbers.is_empty() {
+        out.put_bits(u64(gaps.parameter), 5)
+        out.put_bits(u64(values.parameter), 5)
+      }
+
+      for i, gap in gaps.numbers {
+        out.put(gap, gaps.parameter)
+        out.put(values.numbers[i], values.parameter)
+      }
+    }
+    :predicted(predictor, errors, parameters) => {
+      out.put_bits(1, 1)
+      put_predictor(edit out, predictor)
+      var last = 0, words = rice.Words()
+      for group in 0..errors.size.ceil_div(group_size) {
+        parameter = Int(parameters[group])
+        out.put(rice.zigzag(i32(parameter - last)), 0)
+        start = group * group_size
+        out.put_group(errors[start..min(start + group_size, errors.size)], parameter, edit words)
+        last = parameter
+      }
+    }
   }
 
   out.finish()
 }
 
-fn decode_sparse(edit input: Reader, edit frame: [i32]) {
-  frame.fill(0)
+fn add_sparse(edit input: Reader, edit frame: [i32]) {
   count = rice.get(edit input, count_parameter)
   if count == 0 { return }
 
@@ -113,50 +284,32 @@ fn decode_sparse(edit input: Reader, edit frame: [i32]) {
     at = next + rice.get(edit input, gap_parameter)
     if at >= frame.size { fail Damaged {} }
     code = rice.get(edit input, value_parameter).checked_add(1) else fail Damaged {}
-    frame[at] = rice.from_zigzag(code)
+    frame[at] = frame[at] +% rice.from_zigzag(code)
     next = at + 1
   }
 }
 
-fn encode_predicted(samples: [i32]) -> List<u8> {
-  predictor = Predictor.fit(samples[history..])
-  var out = Writer.new()
-  out.put(1, 1)
-  put_predictor(edit out, predictor)
-
-  var parameter: rice.Parameter = 0
-  for group in predictor.errors(samples).chunks(group_size) {
-    next = rice.parameter_for(total_of_codes(group), group.size)
-    rice.put(edit out, rice.zigzag(i32(next - parameter)), 0)
-    parameter = next
-    for error in group { rice.put(edit out, rice.zigzag(error), parameter) }
-  }
-
-  out.finish()
-}
-
-fn decode_predicted(edit input: Reader, edit samples: [i32]) {
+simd fn decode_predicted(bytes: [u8], edit input: Reader, edit samples: [i32]) {
   predictor = get_predictor(edit input)
   var parameter: rice.Parameter = 0
   for start in history..samples.size by group_size {
     change = rice.from_zigzag(rice.get(edit input, 0))
     parameter = rice.Parameter.of(parameter + change) else fail Damaged {}
-    for edit error in samples[start..min(start + group_size, samples.size)] {
-      error = rice.from_zigzag(rice.get(edit input, parameter))
-    }
+    end = min(start + group_size, samples.size)
+    rice.get_group(bytes, edit input, parameter, edit samples[start..end])
   }
 
   predictor.restore(edit samples)
 }
 
-fn put_predictor(edit out: Writer, predictor: Predictor) {
-  out.put(predictor.weights.size, 5)
+inline fn put_predictor(edit out: Writer, predictor: Predictor) {
+  out.put_bits(u64(predictor.weights.size), 5)
   if predictor.weights.is_empty() { return }
 
-  parameter = rice.parameter_for(total_of_codes(predictor.weights), predictor.weights.size)
-  out.put(predictor.shift, 5)
-  out.put(parameter, 5)
-  for weight in predictor.weights { rice.put(edit out, rice.zigzag(weight), parameter) }
+  codes = weight_codes(predictor)
+  out.put_bits(u64(predictor.shift), 5)
+  out.put_bits(u64(codes.parameter), 5)
+  for code in codes.numbers { out.put(code, codes.parameter) }
 }
 
 fn get_predictor(edit input: Reader) -> Predictor {

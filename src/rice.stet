@@ -4,7 +4,7 @@
 // that would take `escape` zeros or more, it's written as `escape` zeros and all 32 of its bits.
 
 import cursor
-import cursor/low_bits { Reader, Writer }
+import cursor/low_bits { Reader }
 
 pub type Parameter = Int where 0 <= it <= 31
 
@@ -20,24 +20,161 @@ pub inline fn zigzag(value: i32) -> u32 {
 pub inline fn from_zigzag(code: u32) -> i32 { i32.wrap((code >> 1) ^ (u32(0) -% (code & 1))) }
 
 // Returns a parameter that suits `count` numbers which add up to `total`.
-pub fn parameter_for(total: Int, count: Int) -> Parameter {
+pub inline fn parameter_for(total: Int, count: Int) -> Parameter {
   require total >= 0, count > 0
 
   // For a geometric distribution, the best k is close to log2 of the mean.
   ((total + count / 2) / count / 2).bit_width().clamp(0, 31)
 }
 
-pub inline fn put(edit out: Writer, number: u32, k: Parameter) {
+// The longest code, which is also the most that's written or read in one step.
+const word_bits = escape + 32
+
+// How many bits a number takes.
+pub inline fn bits(number: u32, k: Parameter) -> u32 {
+  if number >> k < escape { (number >> k) + u32(1 + k) } else { word_bits }
+}
+
+// Writes bits, lowest first, after those in a list.
+pub type Writer { out: List<u8>, at: Int, word: u64 = 0, count: Int = 0 }
+
+// There's only room for `size` more bytes.
+pub inline fn Writer.new(take out: List<u8>, size: Size) -> Writer {
+  at = out.size
+  out.grow_by(size + 8, 0)
+  Writer { out, at }
+}
+
+pub inline fn Writer.finish(take self) -> List<u8> {
+  @out.truncate(@at + Int(@count > 0))
+  take @out
+}
+
+pub inline fn Writer.put_bits(edit self, value: u64, size: Int) {
+  append(edit @out, edit @at, edit @word, edit @count, value, size)
+}
+
+inline fn append(
+  edit out: [u8],
+  edit at: Int,
+  edit word: u64,
+  edit count: Int,
+  value: u64,
+  size: Int,
+) {
+  require 0 <= size <= word_bits, 0 <= count < 8
+
+  word |= value <<% count
+  count += size
+  low_bits.flush_bytes(edit out, edit at, edit word, edit count)
+}
+
+pub inline fn Writer.put(edit self, number: u32, k: Parameter) {
   zeros = Int(number >> k)
-  if zeros >= escape {
-    out.put(0, escape)
-    out.put(number, 32)
-  } else if zeros + 1 + k <= 32 {
-    out.put(((Int(number) << 1) | 1) << zeros, zeros + 1 + k)
+  code = if zeros < escape {
+    (((u64(number) & ((u64(1) << k) - 1)) << 1) | 1) << zeros
   } else {
-    out.put(1 << zeros, zeros + 1)
-    out.put(number, k)
+    u64(number) << escape
   }
+
+  @put_bits(code, bits(number, k))
+}
+
+pub const group_size = 128
+const lanes = 8
+
+// Writes signed numbers. The codes of neighbors are joined in vectors, so that fewer and longer
+// words are written one by one.
+pub inline fn Writer.put_group(edit self, values: [i32], k: Parameter, edit words: Words) {
+  require values.size <= group_size
+
+  whole = values.size - values.size % (4 * lanes)
+  var done = 0
+  if whole > 0 and words.pair_up(values[..whole], k) {
+    var size = whole / 2
+    while size % (2 * lanes) == 0 and words.halve(size) { size /= 2 }
+    var at = @at, word = @word, count = @count
+    edit out = @out[..]
+    for i in 0..size {
+      append(edit out, edit at, edit word, edit count, words.codes[i], Int(words.sizes[i]))
+    }
+
+    (@at, @word, @count) = (at, word, count)
+    done = whole
+  }
+
+  for value in values[done..] { @put(zigzag(value), k) }
+}
+
+// Room for a group's codes while they're joined.
+pub type Words { codes: [u64; group_size / 2], sizes: [u64; group_size / 2] }
+
+pub inline fn Words.new() -> Words {
+  Words { codes: [0; group_size / 2], sizes: [0; group_size / 2] }
+}
+
+// Makes a word of each two values. Returns false if a code is too long for that.
+inline fn Words.pair_up(edit self, values: [i32], k: Parameter) -> Bool {
+  require values.size <= group_size, values.size % (2 * lanes) == 0
+
+  var most = [u32(0); 2 * lanes]
+  for row in 0..values.size / (2 * lanes) {
+    part = values[2 * lanes * row..2 * lanes * (row + 1)]
+    var codes = [u32(0); 2 * lanes], sizes = [u32(0); 2 * lanes]
+    for i in 0..2 * lanes {
+      number = zigzag(part[i])
+      zeros = number >> k
+      most[i] = max(most[i], zeros)
+
+      // These only wrap in a code that's too long, and then none of them is used.
+      codes[i] = (((number & ((u32(1) << k) -% 1)) <<% 1) | 1) <<% Int(zeros & 31)
+      sizes[i] = zeros +% u32(1 + k)
+    }
+
+    var first = [u64(0); lanes], second = [u64(0); lanes]
+    var first_size = [u64(0); lanes], second_size = [u64(0); lanes]
+    for i in 0..lanes { (first[i], second[i]) = (codes[2 * i], codes[2 * i + 1]) }
+    for i in 0..lanes {
+      (first_size[i], second_size[i]) = (sizes[2 * i], sizes[2 * i + 1])
+    }
+
+    for i in 0..lanes {
+      @codes[lanes * row + i] = first[i] | (second[i] <<% Int(first_size[i] & 63))
+    }
+
+    for i in 0..lanes { @sizes[lanes * row + i] = first_size[i] +% second_size[i] }
+  }
+
+  var zeros = u32(0)
+  for i in 0..2 * lanes { zeros = max(zeros, most[i]) }
+  zeros < escape and Int(zeros) + 1 + k <= word_bits / 2
+}
+
+// Joins each two of the first `size` words, unless that would make one too long.
+inline fn Words.halve(edit self, size: Size) -> Bool {
+  require size <= group_size / 2, size % (2 * lanes) == 0
+
+  var too_long = u64(0)
+  for i in 0..size / 2 {
+    too_long |= word_bits -% (@sizes[2 * i] +% @sizes[2 * i + 1])
+  }
+
+  if too_long > 63 { return false }
+
+  for row in 0..size / (2 * lanes) {
+    var codes = [u64(0); lanes], sizes = [u64(0); lanes]
+    for i in 0..lanes {
+      at = 2 * (lanes * row + i)
+      codes[i] = @codes[at] | (@codes[at + 1] <<% Int(@sizes[at] & 63))
+      sizes[i] = @sizes[at] +% @sizes[at + 1]
+    }
+
+    for i in 0..lanes {
+      (@codes[lanes * row + i], @sizes[lanes * row + i]) = (codes[i], sizes[i])
+    }
+  }
+
+  true
 }
 
 pub inline fn get(edit input: Reader, k: Parameter) -> u32 fails cursor.Error {
@@ -45,11 +182,94 @@ pub inline fn get(edit input: Reader, k: Parameter) -> u32 fails cursor.Error {
   word = input.peek()
   zeros = word.trailing_zeros()
   if zeros >= escape {
-    input.skip(escape + 32)
+    input.skip(word_bits)
     return u32.wrap(word >> escape)
   }
 
   input.skip(zeros + 1 + k)
-  low_bits = (word >> (zeros + 1)) & ((u64(1) << k) - 1)
-  u32.wrap((u64(zeros) << k) | low_bits)
+  low = (word >> (zeros + 1)) & ((u64(1) << k) - 1)
+  u32.wrap((u64(zeros) << k) | low)
+}
+
+// Reads signed numbers. `input` has to be a reader of `bytes`.
+pub inline fn get_group(bytes: [u8], edit input: Reader, k: Parameter, edit values: [i32])
+    fails cursor.Error {
+  var done = 0
+  while done < values.size {
+    (count, end) = match k {
+      0 => get_unary(bytes, input.position, edit values[done..])
+      1..=8 => get_short<4>(bytes, input.position, k, edit values[done..])
+      9..=14 => get_short<3>(bytes, input.position, k, edit values[done..])
+      else => get_short<2>(bytes, input.position, k, edit values[done..])
+    }
+
+    input.skip(end - input.position)
+    done += count
+    if done < values.size {
+      values[done] = i32.wrap(get(edit input, k))
+      done += 1
+    }
+  }
+
+  for edit value in values { value = from_zigzag(u32.wrap(value)) }
+}
+
+// Reads `n` codes from each word, and stops early at a long code or near the end of the bytes.
+// Returns how many it read, and the position after them.
+inline fn get_short<n>(
+  bytes: [u8],
+  position: Int,
+  k: Parameter,
+  edit numbers: [i32],
+) -> (Size, Int) {
+  require position >= 0
+
+  var next = position / 8, word = u64(0), count = 0, done: Size = 0
+  if next + 8 > bytes.size { return (0, position) }
+  low_bits.refill(bytes, edit next, edit word, edit count)
+  word >>= position % 8
+  count -= position % 8
+  while done + n <= numbers.size and next + 8 <= bytes.size {
+    low_bits.refill(bytes, edit next, edit word, edit count)
+    var left = count - n * (k + 1), any_zeros = 0
+    for i in 0..n {
+      zeros = word.trailing_zeros()
+      low = ((word >> 1) >> (zeros & 63)) & ((u64(1) << k) - 1)
+      numbers[done + i] = i32.wrap((u64(zeros) <<% k) | low)
+      word = (word >> (k + 1)) >> (zeros & 63)
+      left -= zeros
+      any_zeros |= zeros
+    }
+
+    if left < 0 or any_zeros >= escape { break }
+    count = left
+    done += n
+  }
+
+  (done, 8 * next - count)
+}
+
+const per_word = 16
+
+// Like `get_short`, for a parameter of 0, when each number is just the gap before the next 1.
+inline fn get_unary(bytes: [u8], position: Int, edit numbers: [i32]) -> (Size, Int) {
+  require position >= 0
+
+  var at = position, done: Size = 0
+  while done + per_word <= numbers.size and at / 8 + 8 <= bytes.size {
+    var word = bytes.load_le64(at / 8) >> (at % 8), used = 0
+    for i in 0..per_word {
+      one = word.trailing_zeros()
+      numbers[done + i] = i32(one - used)
+      word &= word -% 1
+      used = one + 1
+    }
+
+    // With fewer zeros than an escape in all, none of the codes can be one.
+    if used >= per_word + escape { break }
+    at += used
+    done += per_word
+  }
+
+  (done, at)
 }

@@ -1,8 +1,9 @@
 import cursor/low_bits
+import ./sounds
 
 fn written(numbers: [u32], k: Parameter) -> List<u8> {
-  var out = Writer.new()
-  for number in numbers { put(edit out, number, k) }
+  var out = Writer([], 7 * numbers.size)
+  for number in numbers { out.put(number, k) }
   out.finish()
 }
 
@@ -41,4 +42,25 @@ test parameter_for {
   300, 100       => 1
   100_000, 100   => 9
   0xffff_ffff, 1 => 31
+}
+
+// Mostly short codes, with a few that may be of any length.
+test "a group is written and read as its numbers would be one by one" (
+  k: Parameter,
+  seed: u8,
+  spikes: List<(u8, i32)>,
+) {
+  size = each(group_size, 1 + seed % 127)
+  var values = sounds.hiss(seed, size, min((1 + seed % 5) << k, 1 << 30) / 2)
+  for (at, value) in spikes.first_items(seed % 3) { values[Int(at) % size] = value >> (at % 32) }
+
+  var out = Writer([], 7 * size), words = Words()
+  out.put_group(values, k, edit words)
+  bytes = out.finish()
+  expect bytes == written(values.map(zigzag), k)
+  expect bytes.size == values.sum(value => Int(bits(zigzag(value), k))).ceil_div(8)
+
+  var input = low_bits.reader(bytes), read = List.filled(size, i32(7))
+  get_group(bytes, edit input, k, edit read)
+  expect read == values and input.remaining() < 8
 }

@@ -17,7 +17,11 @@ const level = 16.0
 
 // `leftover` is what an earlier fit missed.
 pub fn whitened(signals: Signals, leftover: [i32]) -> Signals {
-  filters = leftover.chunks(frame_size).map(frame => lpc.analyze(frame).weights)
+  filters = leftover.chunks(frame_size).map(frame => {
+    analysis = lpc.analyze(frame)
+    copy analysis.weights[..analysis.order]
+  })
+
   gains = filtered(floats(leftover), filters).chunks(group_size).map(group => {
     level / (math.dot(group, group) / F64(group.size) + 0.25).sqrt()
   })
