@@ -55,8 +55,8 @@ test "whatever is proposed, each stem that's kept makes the stretch smaller" (
     i => i32(real[0] * stems[0][i] + real[1] * stems[1][i] + real[2] * stems[2][i]),
   )
   ramps = kept(mixer, mix, List.filled_by(3, input => flat(input, guessed[input])))
-  size = stretch.encode(mixer, mix, whole, ramps).size
+  size = stretch.encode(mixer, mix, whole, ramps).bytes.size
   for i in 0..ramps.size {
-    expect size < stretch.encode(mixer, mix, whole, ramps[..i] + ramps[i + 1..]).size
+    expect size < stretch.encode(mixer, mix, whole, ramps[..i] + ramps[i + 1..]).bytes.size
   }
 }

@@ -75,6 +75,9 @@ pub fn decode(bytes: [u8], frames: Size, inputs: [Input]) -> List<i32> fails Dam
   mixer = Mixer { inputs, rounding: parsed.rounding, rails: parsed.rails }
   var samples = List.filled(frames, i32(0))
   for stretch in parsed.stretches { stretch.restore(mixer, edit samples) }
-  for edit sample in samples { sample = sample <<% parsed.unused_bits }
+  if parsed.unused_bits > 0 {
+    for edit sample in samples { sample = sample <<% parsed.unused_bits }
+  }
+
   samples
 }

@@ -46,46 +46,8 @@ inline fn Codes.bits(self) -> Int {
   total
 }
 
-pub fn encode(samples: [i32]) -> List<u8> {
-  require samples.size >= history
-
-  var out = List<u8>()
-  for start in 0..samples.size - history by frame_size {
-    out = with_frame(out, samples[start..min(start + history + frame_size, samples.size)])
-  }
-
-  out
-}
-
-// Fills in the samples that follow the history.
-pub fn decode(bytes: [u8], edit samples: [i32]) fails Damaged {
-  require samples.size >= history
-
-  var input = low_bits.reader(bytes)
-  for start in 0..samples.size - history by frame_size {
-    end = min(start + history + frame_size, samples.size)
-    {
-      if input.unsigned(1) == 0 {
-        samples[start + history..end].fill(0)
-        add_sparse(edit input, edit samples[start + history..end])
-      } else {
-        decode_predicted(bytes, edit input, edit samples[start..end])
-      }
-    } catch cursor.Error(_) {
-      fail Damaged {}
-    }
-
-    _ = input.align()
-  }
-
-  if input.remaining() > 0 { fail Damaged {} }
-}
-
-// The bytes that `with_frame` would add.
+// The bytes that `with_frame` would add. That's at least a bit for each sample that isn't 0.
 pub fn frame_bytes(samples: [i32]) -> Size { best_coding(samples).size }
-
-// No coding takes less than this for each sample that isn't 0.
-pub const least_bits_per_miss = 1
 
 fn best_coding(samples: [i32]) -> Coding {
   require history < samples.size <= history + frame_size
@@ -271,6 +233,35 @@ pub simd fn with_frame(take bytes: List<u8>, samples: [i32]) -> List<u8> {
   }
 
   out.finish()
+}
+
+// Reads a frame, and adds it to `frame`. `find_history` is only asked if the frame needs that.
+pub inline fn add_frame(
+  bytes: [u8],
+  edit input: Reader,
+  edit frame: [i32],
+  find_history: fn(edit [i32]),
+) fails Damaged {
+  {
+    if input.unsigned(1) == 0 {
+      add_sparse(edit input, edit frame)
+    } else {
+      var missed = List.filled(history + frame.size, i32(0))
+      find_history(edit missed[..history])
+      decode_predicted(bytes, edit input, edit missed)
+      add(missed[history..], edit frame)
+    }
+  } catch cursor.Error(_) {
+    fail Damaged {}
+  }
+
+  _ = input.align()
+}
+
+simd fn add(missed: [i32], edit frame: [i32]) {
+  require missed.size == frame.size
+
+  for i in 0..frame.size { frame[i] = frame[i] +% missed[i] }
 }
 
 fn add_sparse(edit input: Reader, edit frame: [i32]) {

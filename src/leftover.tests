@@ -3,6 +3,31 @@ import ./sounds
 
 fn after_silence(samples: [i32]) -> List<i32> { List.filled(history, i32(0)) + samples }
 
+fn encode(samples: [i32]) -> List<u8> {
+  var out = List<u8>()
+  for start in 0..samples.size - history by frame_size {
+    frame = samples[start..min(start + history + frame_size, samples.size)]
+    before = out.size
+    out = with_frame(out, frame)
+    expect out.size - before == frame_bytes(frame)
+    expect 8 * (out.size - before) >= frame[history..].count(sample => sample != 0)
+  }
+
+  out
+}
+
+fn decode(bytes: [u8], edit samples: [i32]) fails Damaged {
+  var input = low_bits.reader(bytes)
+  for start in history..samples.size by frame_size {
+    earlier = copy samples[start - history..start]
+    edit frame = samples[start..min(start + frame_size, samples.size)]
+    frame.fill(0)
+    add_frame(bytes, edit input, edit frame, (edit wanted) => wanted.copy_from(earlier))
+  }
+
+  if input.remaining() > 0 { fail Damaged {} }
+}
+
 // Checks the round trip, and returns the size.
 fn checked_size(samples: [i32]) -> Int {
   bytes = encode(samples)

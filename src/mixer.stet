@@ -3,7 +3,7 @@
 // This is part of the format: unpacking repeats these float operations in this order, and IEEE 754
 // gives them the same results on every machine.
 
-import ./leftover { history }
+import masks
 
 // Frames of a block, from `start` up to `end`.
 pub data Span { start: Size, end: Size } where start < end
@@ -21,18 +21,35 @@ pub fn Span.halves(self) -> (Span, Span) {
 // One channel of another track, already shifted by its delay, and as long as the block.
 pub data Input { track: Int, samples: [i32] }
 
+// Sound is seldom 0 for long, so this only reads far if the answer is yes.
+pub simd fn is_silent(samples: [i32]) -> Bool {
+  var at: Size = 0
+  while at + 64 <= samples.size {
+    part = samples[at..at + 64]
+    if masks.bitmask_x16(k => part[k] | part[16 + k] | part[32 + k] | part[48 + k] != 0) != 0 {
+      return false
+    }
+
+    at += 64
+  }
+
+  samples[at..].all(sample => sample == 0)
+}
+
 pub type Places = Int where 0 <= it <= 15
 
 // An input's gain, which is `start` at a stretch's first frame, and `start + change` just past its
 // last. Both are in units of 10^-places, so that a gain which was typed as 0.7 is met exactly.
 pub data Ramp { input: Size, places: Places, start: Int, change: Int }
 
-pub fn Ramp.first_gain(self) -> F64 { F64(@start) / F64(10.pow(@places)) }
-pub fn Ramp.gain_change(self) -> F64 { F64(@change) / F64(10.pow(@places)) }
+const scales: List<F64> = List.filled_by(16, places => F64(10.pow(places)))
+
+pub fn Ramp.first_gain(self) -> F64 { F64(@start) / scales[@places] }
+pub fn Ramp.gain_change(self) -> F64 { F64(@change) / scales[@places] }
 
 // Rounds the gains to at most `places`. Returns none if they're too large to store.
 pub fn Ramp.near(input: Size, first_gain: F64, gain_change: F64, places: Places) -> Ramp? {
-  scale = F64(10.pow(places))
+  scale = scales[places]
   start = try (first_gain * scale).round().to_int()
   change = try (gain_change * scale).round().to_int()
   var ramp = Ramp { input, places, start, change }
@@ -49,53 +66,114 @@ pub type Rounding = half_even | half_up | half_away | down | toward_zero
 // The lowest and highest samples that are predicted. A mix that was clipped stops at them too.
 pub data Rails { low: i32 = i32.min_value(), high: i32 = i32.max_value() } where low <= high
 
+// Adding this to a float rounds it, with ties to even, and leaves it in the low bits.
+const rounder = F64(3 << 51)
+
+// Returns the nearest sample that's within the rails.
+inline fn Rails.nearest(self, sum: F64) -> i32 {
+  raised = if sum > F64(@low) { sum } else { F64(@low) }
+  within = if raised < F64(@high) { raised } else { F64(@high) }
+  i32.wrap((within + rounder).bits())
+}
+
 pub data Mixer { inputs: [Input], rounding: Rounding = :half_even, rails: Rails = Rails {} }
 
-// Predicts the span and the `history` frames before it, where the ramps are extended backward.
-// Frames before the block's start are predicted as 0.
-pub fn Mixer.predict(self, ramps: [Ramp], span: Span) -> List<i32> {
-  var predicted = List.filled(history + span.size(), i32(0))
-  if ramps.is_empty() { return predicted }
+// A stretch's ramps, ready to be played.
+pub type Player { faders: List<Fader>, start: Size, rounding: Rounding, rails: Rails }
 
-  var sums = [0.0; 1024]
-  for first in max(span.start - history, 0)..span.end by sums.size {
-    size = min(sums.size, span.end - first)
-    offset = first - span.start
-    sums[..size].fill(0.0)
-    for ramp in ramps {
-      samples = @inputs[ramp.input].samples[first..first + size]
-      slope = ramp.gain_change() / F64(span.size())
-      add_ramp(samples, ramp.first_gain(), slope, i32(offset), edit sums[..size])
+data Fader { samples: [i32], gain: F64, slope: F64 }
+
+pub fn Mixer.player(self, ramps: [Ramp], span: Span) -> Player {
+  var faders = List<Fader>()
+  for ramp in ramps {
+    slope = ramp.gain_change() / F64(span.size())
+    faders.push(Fader { samples: @inputs[ramp.input].samples, gain: ramp.first_gain(), slope })
+  }
+
+  Player { faders, start: span.start, rounding: @rounding, rails: @rails }
+}
+
+// Predicts the frames from `first` on. Before the stretch, its ramps are extended backward.
+pub simd fn Player.predict(self, first: Size, edit predicted: [i32]) {
+  if @faders.is_empty() {
+    for edit sample in predicted { sample = 0 }
+    return
+  }
+
+  match @rounding {
+    :half_even => @play(first, edit predicted, sum => sum)
+    :half_up => @play(first, edit predicted, sum => (sum + 0.5).floor())
+    :half_away =>
+      @play(first, edit predicted, sum => (sum + if sum < 0.0 { -0.5 } else { 0.5 }).trunc())
+    :down => @play(first, edit predicted, sum => sum.floor())
+    :toward_zero => @play(first, edit predicted, sum => sum.trunc())
+  }
+}
+
+const lanes = 8
+
+inline fn Player.play(self, first: Size, edit predicted: [i32], round: fn(F64) -> F64) {
+  if predicted.size >= 4 * lanes {
+    @play_rows<4>(first, edit predicted, round)
+  } else if predicted.size >= lanes {
+    @play_rows<1>(first, edit predicted, round)
+  } else {
+    for i, edit sample in predicted {
+      var sum = 0.0
+      for fader in @faders {
+        sum += (fader.gain + fader.slope * F64(first + i - @start)) * F64(fader.samples[first + i])
+      }
+
+      sample = @rails.nearest(round(sum))
+    }
+  }
+}
+
+inline fn Player.play_rows<rows>(self, first: Size, edit predicted: [i32], round: fn(F64) -> F64) {
+  require predicted.size >= rows * lanes
+
+  for next in 0..predicted.size by rows * lanes {
+    // The last rows overlap those before them.
+    at = min(next, predicted.size - rows * lanes)
+    var sums = [[0.0; lanes]; rows], times = [[0.0; lanes]; rows]
+    time = F64(first + at - @start)
+    for r in 0..rows {
+      for k in 0..lanes { times[r][k] = time + F64(r * lanes + k) }
     }
 
-    @finish(sums[..size], edit predicted[history + offset..history + offset + size])
-  }
+    for fader in @faders {
+      part = fader.samples[first + at..first + at + rows * lanes]
+      if fader.slope == 0.0 {
+        for r in 0..rows {
+          for k in 0..lanes { sums[r][k] += fader.gain * F64(part[r * lanes + k]) }
+        }
+      } else {
+        for r in 0..rows {
+          for k in 0..lanes {
+            sums[r][k] += (fader.gain + fader.slope * times[r][k]) * F64(part[r * lanes + k])
+          }
+        }
+      }
+    }
 
-  predicted
-}
-
-simd fn add_ramp(samples: [i32], gain: F64, slope: F64, offset: i32, edit sums: [F64]) {
-  require sums.size == samples.size, samples.size <= 1024, -history <= offset <= 1 << 30
-
-  for i in 0..samples.size {
-    sums[i] += (gain + slope * F64(offset + i32(i))) * F64(samples[i])
-  }
-}
-
-simd fn Mixer.finish(self, sums: [F64], edit samples: [i32]) {
-  match @rounding {
-    :half_even => @store(sums, edit samples, sum => sum.round_half_even())
-    :half_up => @store(sums, edit samples, sum => (sum + 0.5).floor())
-    :half_away => @store(sums, edit samples, sum => (sum + 0.5.copysign(sum)).trunc())
-    :down => @store(sums, edit samples, sum => sum.floor())
-    :toward_zero => @store(sums, edit samples, sum => sum.trunc())
+    edit out = predicted[at..at + rows * lanes]
+    for r in 0..rows {
+      for k in 0..lanes { out[r * lanes + k] = @rails.nearest(round(sums[r][k])) }
+    }
   }
 }
 
-inline fn Mixer.store(self, sums: [F64], edit samples: [i32], round: fn(F64) -> F64) {
-  require sums.size == samples.size
-
-  for i in 0..sums.size {
-    samples[i] = i32(round(sums[i]).to_int_clamped(@rails.low, @rails.high))
+// Finds what the ramps miss in the frames from `first` on. Those before the block's start miss 0.
+pub simd fn Player.subtract(self, samples: [i32], first: Int, edit missed: [i32]) {
+  skipped = max(-first, 0)
+  missed[..skipped].fill(0)
+  known = samples[first + skipped..first + missed.size]
+  edit rest = missed[skipped..]
+  if @faders.is_empty() {
+    rest.copy_from(known)
+    return
   }
+
+  @predict(first + skipped, edit rest)
+  for i in 0..known.size { rest[i] = known[i] -% rest[i] }
 }

@@ -1,4 +1,14 @@
+import ./leftover { history }
+import ./plain
 import ./sounds
+
+// Predicts the span and the `history` frames before it.
+fn Mixer.predict(self, ramps: [Ramp], span: Span) -> List<i32> {
+  var predicted = List.filled(history + span.size(), i32(0))
+  skipped = max(history - span.start, 0)
+  @player(ramps, span).predict(span.start - history + skipped, edit predicted[skipped..])
+  predicted
+}
 
 test "a ramp, worked by hand" {
   hundreds = List.filled(8, i32(100))
@@ -37,4 +47,24 @@ test halved {
   :half_away   => [1, 2, -1, -2]
   :down        => [0, 1, -1, -2]
   :toward_zero => [0, 1, 0, -1]
+}
+
+test "every prediction is exactly the plain reader's" (
+  samples: [i32; 90],
+  size: u8,
+  gains: List<(Places, Int, i8)>,
+  rounding: Rounding,
+  rails: Rails,
+) {
+  quiet = samples.map(sample => sample % 100)
+  inputs = [Input { track: 0, samples }, Input { track: 1, samples: quiet }]
+  desk = Mixer { inputs, rounding, rails: each(rails, Rails {}) }
+  ramps = gains.first_items(3).map(((places, start, change)) => {
+    Ramp { input: start & 1, places, start, change: change / 2 }
+  })
+
+  span = Span { start: 20, end: 21 + size % 70 }
+  var predicted = List.filled(span.size(), i32(7))
+  desk.player(ramps, span).predict(20, edit predicted)
+  expect predicted == List.filled_by(span.size(), i => plain.predicted(desk, ramps, span, 20 + i))
 }

@@ -2,7 +2,6 @@
 // channel was made, and compares the bytes that each would take.
 
 import ./fit
-import ./leftover { history }
 import ./mixer { Mixer, Rails, Ramp, Rounding, Span }
 import ./moments { Signals, floats }
 import ./segment
@@ -40,9 +39,12 @@ pub fn best_plan(mixer: Mixer, samples: [i32], choices: [List<Size>]) -> Plan {
 fn try_whitening(mixer: Mixer, samples: [i32], chosen: [Size], edit best: Plan) {
   signals = signals_of(mixer, samples, chosen)
   for _ in 0..2 {
-    missed = best.proposals.flat_map(proposal => {
-      copy stretch.missed(mixer, samples, proposal.span, proposal.ramps)[history..]
-    })
+    var missed = List.filled(samples.size, i32(0))
+    for proposal in best.proposals {
+      span = proposal.span
+      mixer.player(proposal.ramps, span)
+        .subtract(samples, span.start, edit missed[span.start..span.end])
+    }
 
     before = best.size
     best.consider(Plan.fitted(mixer, samples, chosen, whiten.whitened(signals, missed)))
@@ -123,9 +125,9 @@ fn likeliest_sums(samples: [i32], rounding: Rounding) -> List<F64> {
 fn Plan.of(mixer: Mixer, samples: [i32], chosen: [Size], proposals: [Proposal]) -> Plan {
   var plan = Plan { chosen, rounding: mixer.rounding, proposals, size: 0 }
   for edit proposal in plan.proposals {
-    var size = stretch.encode(mixer, samples, proposal.span, proposal.ramps).size
+    var size = stretch.encode(mixer, samples, proposal.span, proposal.ramps).bytes.size
     if as_typed(proposal.ramps) is some(typed) and typed != proposal.ramps {
-      typed_size = stretch.encode(mixer, samples, proposal.span, typed).size
+      typed_size = stretch.encode(mixer, samples, proposal.span, typed).bytes.size
       if typed_size <= size { (proposal.ramps, size) = (typed, typed_size) }
     }
 

@@ -20,8 +20,8 @@ test "stretches read back whatever their ramps are" (
   })
 
   middle = 1 + Int(cut) % 39
-  bytes = encode(mixer, samples, Span { start: 0, end: middle }, ramps)
-    + encode(mixer, samples, Span { start: middle, end: 40 }, ramps.reversed())
+  bytes = encode(mixer, samples, Span { start: 0, end: middle }, ramps).bytes
+    + encode(mixer, samples, Span { start: middle, end: 40 }, ramps.reversed()).bytes
 
   stretches = parse(bytes, 40, 2)
   expect stretches.map(stretch => stretch.ramps) == [ramps, ramps.reversed()]
@@ -35,7 +35,7 @@ test "the format, worked by hand" {
   doubled = stem.map(sample => 2 * sample)
   inputs = [Input { track: 0, samples: stem }]
   ramp = Ramp { input: 0, places: 1, start: 20, change: 0 }
-  expect encode(Mixer { inputs }, doubled, Span { start: 0, end: 100 }, [ramp])
+  expect encode(Mixer { inputs }, doubled, Span { start: 0, end: 100 }, [ramp]).bytes
     == [100, 1, 1, 40, 0, 1, 0b10]
 }
 
@@ -47,4 +47,33 @@ test "stretches that don't fit the block or its inputs are refused" {
   expect parse(bytes, 100, 0) fails Damaged {}
   expect parse(bytes + [0], 100, 1) fails Damaged {}
   expect parse([0, 0, 0] + bytes, 100, 1) fails Damaged {}
+}
+
+type Gain = Int where -1 <= it <= 2
+
+// The second stem is only heard briefly, so most frames are the same without it.
+test "the shortcuts say what coding the whole stretch would" (
+  real: [Gain; 2],
+  guessed: [Gain; 2],
+  onset: u16,
+  length: u8,
+  noise: u8,
+  offset: Gain,
+) {
+  size = 8300
+  stems = [
+    sounds.hiss(1, size, 2),
+    sounds.delayed(sounds.hiss(2, length / 4, 3), each(Int(onset) % size, 4080), size),
+  ]
+  hiss = sounds.hiss(3, size, noise % 3)
+  mix = List.filled_by(size, i => i32(real[0] * stems[0][i] + real[1] * stems[1][i] + hiss[i]))
+  inputs = [Input { track: 0, samples: stems[0] }, Input { track: 1, samples: stems[1] }]
+  desk = Mixer { inputs, rails: mixer.Rails { low: if offset == 2 { 1 } else { -99 } } }
+  ramps = List.filled_by(2, input => Ramp { input, places: 0, start: guessed[input], change: 0 })
+  span = Span { start: 3, end: size }
+  coded = encode(desk, mix, span, ramps)
+  for other in [ramps[..1], ramps[1..], ramps[..0], ramps[..]] {
+    expect is_larger_with(desk, mix, coded, other)
+      == (encode(desk, mix, span, other).bytes.size > coded.bytes.size)
+  }
 }
