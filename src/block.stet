@@ -5,19 +5,30 @@
 // silence for the first. Then come the channels of each of the track's links, in order.
 
 import cursor
-import ./archive { Role }
+import ./archive { Role, block_frames }
 import ./channel
 import ./damage { Damaged }
-import ./mixer { Input }
+import ./mixer { Input, is_silent }
+import ./planes { Planes }
 import ./wav
 
 // What one link hears during the block.
-pub data Source { track: Size, role: Role, channels: List<List<i32>> }
+pub data Source { track: Size, role: Role, channels: Planes }
 
 // Stands for the block's own track, in an Input.
 const own_track = -1
 
-fn inputs_of(previous: [i32], sources: [Source]) -> List<Input> {
+const silence: List<i32> = List.filled(block_frames, i32(0))
+
+// The inputs of the plane that comes after `earlier`.
+fn inputs_of(
+  format: wav.Format,
+  frames: Size,
+  earlier: [List<i32>],
+  sources: [Source],
+) -> List<Input> {
+  if earlier.size >= format.channels { return [] }
+  previous = if earlier.is_empty() { silence[..frames] } else { earlier[earlier.size - 1][..] }
   var inputs: List<Input> = [Input { track: own_track, samples: previous }]
   for source in sources {
     for samples in source.channels { inputs.push(Input { track: source.track, samples }) }
@@ -39,32 +50,43 @@ pub fn origins(channel_counts: [Size]) -> List<Origin?> {
   origins
 }
 
-// `sound` is the block's part of the WAV file.
-pub fn encode(format: wav.Format, frames: Size, sources: [Source], sound: [u8]) -> List<u8> {
-  require frames > 0, sound.size == frames * format.frame_bytes()
+pub fn encode(
+  format: wav.Format,
+  frames: Size,
+  sources: [Source],
+  planes: [List<i32>],
+) -> List<u8> {
+  require 0 < frames <= block_frames, planes.size == format.planes()
+  require planes.all(samples => samples.size == frames)
+
+  tested claim decode(format, frames, sources, result) == planes
+
+  var out = List<u8>()
+  for index, samples in planes {
+    inputs = inputs_of(format, frames, planes[..index], sources)
+    sets = if index < format.channels { choices(sources, index, format.channels) } else { [] }
+    cursor.put_length_prefixed(edit out, checked_channel(samples, inputs, sets))
+  }
+
+  out
+}
+
+fn checked_channel(samples: [i32], inputs: [Input], sets: [List<Size>]) -> List<u8> {
+  require samples.size > 0
 
   // This is checked on every call, so that no slip in the search can cost anyone a sample.
-  claim decode(format, frames, sources, result) == sound
+  claim channel.decode(result, samples.size, inputs) == samples
 
-  channels = format.split(sound)
-  silence = List.filled(frames, i32(0))
-  var out = List<u8>()
-  for index, samples in channels {
-    inputs = inputs_of(if index == 0 { silence } else { channels[index - 1] }, sources)
-    coded = channel.encode(samples, inputs, choices(sources, index, channels.size))
-    cursor.put_length_prefixed(edit out, coded)
+  coded = channel.encode(samples, inputs, sets)
+  decoded = channel.decode(coded, samples.size, inputs) catch _ {
+    panic("a channel that was just coded can be read")
   }
 
-  for remainders in format.remainders(sound) {
-    cursor.put_length_prefixed(edit out, channel.encode(remainders, [], []))
+  if decoded != samples {
+    panic("a channel decodes to the samples that it was coded from")
   }
 
-  decoded = decode(format, frames, sources, out) catch _ {
-    panic("a block that was just coded can be read")
-  }
-
-  if decoded != sound { panic("a block decodes to the sound that it was coded from") }
-  out
+  coded
 }
 
 // The sets of inputs to try for a channel. A narrow set is quicker to search, and can't be misled
@@ -75,7 +97,7 @@ fn choices(sources: [Source], channel: Size, channel_count: Size) -> List<List<S
   for source in sources {
     for source_channel, samples in source.channels {
       matches = source_channel == channel or source.channels.size != channel_count
-      if samples.any(sample => sample != 0) {
+      if not is_silent(samples) {
         if source.role is :stem and matches { matching.push(input) }
         if source.role is :stem { stems.push(input) }
         if source.role is :stem or matches { everything.push(input) }
@@ -90,17 +112,17 @@ fn choices(sources: [Source], channel: Size, channel_count: Size) -> List<List<S
   sets.filter(set => not set.is_empty())
 }
 
-pub fn decode(format: wav.Format, frames: Size, sources: [Source], stored: [u8]) -> List<u8>
+pub fn decode(format: wav.Format, frames: Size, sources: [Source], stored: [u8]) -> Planes
     fails Damaged {
-  silence = List.filled(frames, i32(0))
-  var channels = List<List<i32>>()
-  parts = parts_of(format, stored)
-  for coded in parts[..format.channels] {
-    samples = channel.decode(coded, frames, inputs_of(channels.last() else silence, sources))
-    channels.push(samples)
+  require frames <= block_frames
+
+  var planes = List<List<i32>>()
+  for coded in parts_of(format, stored) {
+    samples = channel.decode(coded, frames, inputs_of(format, frames, planes, sources))
+    planes.push(samples)
   }
 
-  format.join(channels, parts[format.channels..].map(coded => channel.decode(coded, frames, [])))
+  planes
 }
 
 // Returns each channel's header and stretches, without decoding any sound.
@@ -116,7 +138,7 @@ pub fn parse(
 
 fn parts_of(format: wav.Format, stored: [u8]) -> List<[u8]> fails Damaged {
   var input = cursor.new(stored), parts = List<[u8]>()
-  for _ in 0..format.channels + format.remainder_count() {
+  for _ in 0..format.planes() {
     parts.push(input.length_prefixed() catch _ { fail Damaged {} })
   }
 

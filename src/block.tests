@@ -17,7 +17,7 @@ fn blend(a: [i32], a_gain: F64, b: [i32], b_gain: F64) -> List<i32> {
 
 // Encoding checks the round trip by itself.
 fn size_of(left: List<i32>, right: List<i32>, sources: [Source]) -> Int {
-  encode(stereo, frames, sources, stereo.join([left, right])).size
+  encode(stereo, frames, sources, [left, right]).size
 }
 
 test "a channel can take from either side of a stem" {
@@ -44,14 +44,16 @@ test "a mix of floats gains from its stems" {
   stem = stereo_stem(0)
   var sound = List<u8>()
   for sample in stem.channels[0] { sound.put_le32(F32(0.8913 * F64(sample) / 8388608.0).bits()) }
-  expect encode(format, frames, [stem], sound).size < encode(format, frames, [], sound).size / 2
+  var samples = planes.silent(format, frames)
+  planes.split(format, sound, edit samples, 0)
+  expect encode(format, frames, [stem], samples).size < encode(format, frames, [], samples).size / 2
 }
 
 test "no damage to a block makes the decoder panic" (at: u16, byte: u8) {
   stem = hiss(1, 64, 9000)
   sources = [Source { track: 0, role: :stem, channels: [stem] }]
-  var stored = encode(stereo, 64, sources, stereo.join([stem, ringing(2, 64, 900.0)]))
+  var stored = encode(stereo, 64, sources, [stem, ringing(2, 64, 900.0)])
   stored[Int(at) % stored.size] = byte
   decoded = decode(stereo, 64, sources, stored) catch Damaged(_) { return }
-  expect decoded.size == 64 * 6
+  expect decoded.map(samples => samples.size) == [64, 64]
 }

@@ -88,14 +88,10 @@ fn encode_block(
   start: Size,
   frames: Size,
 ) -> (List<u8>, Block) {
-  original = track.bytes(start, frames)
+  (original, sound_crc) = track.original(start, frames)
   sources = sound.sources(sounds, links, start, frames)
   stored = block.encode(track.layout.format, frames, sources, original)
-  entry = Block {
-    size: stored.size,
-    stored_crc: crc.crc32(0, stored),
-    sound_crc: crc.crc32(0, original),
-  }
+  entry = Block { size: stored.size, stored_crc: crc.crc32(0, stored), sound_crc }
 
   (stored, entry)
 }

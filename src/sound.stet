@@ -1,8 +1,10 @@
 // Reads any part of an open WAV file, so that no track has to fit in memory.
 
+import crc
 import io
 import ./archive { FileName, Link, Role, block_frames }
 import ./block { Source }
+import ./planes { Planes }
 import ./wav
 
 // `stat` was taken before any of the file was read.
@@ -23,25 +25,54 @@ pub fn Sound.blocks(self) -> List<(Size, Size)> {
   })
 }
 
-pub fn Sound.bytes(self, first_frame: Int, frames: Int) -> List<u8> {
-  read_known(@file, @layout.offset_of(first_frame), frames * @layout.format.frame_bytes())
+// Bytes are read in parts of about this size, which are still in the cache when they're split.
+const part_bytes = 96 * 1024
+
+// Passes each part of some frames to `visit`, with the number of frames before it among them.
+fn Sound.each_part(self, first_frame: Int, frames: Size, visit: fn([u8], Size)) {
+  frame_bytes = @layout.format.frame_bytes()
+  step = max(part_bytes / frame_bytes, 1).round_up(16)
+  var room = List.filled(min(step, frames) * frame_bytes, u8(0))
+  for done in 0..frames by step {
+    edit part = room[..min(step, frames - done) * frame_bytes]
+    count = @file.read_at(@layout.offset_of(first_frame + done), edit part)
+    if count < part.size { fail @file.error(:changed) }
+    visit(part, done)
+  }
+}
+
+// Returns the planes of some frames, and the CRC-32 of their bytes.
+pub fn Sound.original(self, first_frame: Size, frames: Size) -> (Planes, u32) {
+  format = @layout.format
+  var samples = planes.silent(format, frames), checksum = u32(0), joined = List<u8>()
+  @each_part(first_frame, frames, (part, done) => {
+    checksum = crc.crc32(checksum, part)
+    planes.split(format, part, edit samples, done)
+
+    // Unpacking will have only the planes to go by.
+    joined.grow_to(part.size, 0)
+    planes.join(format, samples, done, edit joined[..part.size])
+    if joined[..part.size] != part {
+      panic("planes join into the bytes that they were split from")
+    }
+  })
+
+  (samples, checksum)
 }
 
 // Returns each channel's samples. Before the track's start and after its end, they're silent.
-pub fn Sound.channels(self, first_frame: Int, frames: Size) -> List<List<i32>> {
+pub fn Sound.channels(self, first_frame: Int, frames: Size) -> Planes {
   start = max(first_frame, 0)
   end = min(first_frame + frames, @layout.frames)
-  if start >= end {
-    return List.filled(@layout.format.channels, List.filled(frames, i32(0)))
+  var samples = planes.silent(@layout.format, frames)
+  if start < end {
+    @each_part(start, end - start, (part, done) => {
+      planes.split(@layout.format, part, edit samples, start - first_frame + done)
+    })
   }
 
-  var channels = @layout.format.split(@bytes(start, end - start))
-  for edit samples in channels {
-    if start > first_frame { samples = List.filled(start - first_frame, i32(0)) + samples }
-    samples.grow_to(frames, 0)
-  }
-
-  channels
+  samples.truncate(@layout.format.channels)
+  samples
 }
 
 // What the links hear during some frames of their track.

@@ -6,6 +6,7 @@ import io
 import ./archive { Catalog, NotAnArchive, Place, Track }
 import ./block
 import ./damage { Damaged }
+import ./planes
 import ./refusal { Refusal }
 import ./sound { Sound, batch_size, read_known }
 
@@ -70,7 +71,9 @@ fn Archive.restore_block(self, track: Track, place: Place, earlier: [Sound]) -> 
 
   stored = @stored_block(place)
   sources = sound.sources(earlier, track.links, place.first_frame, place.frames)
-  restored = block.decode(track.format, place.frames, sources, stored)
+  samples = block.decode(track.format, place.frames, sources, stored)
+  var restored = List.filled(place.frames * track.format.frame_bytes(), u8(0))
+  planes.join(track.format, samples, 0, edit restored)
   if crc.crc32(0, restored) != place.block.sound_crc { fail Damaged {} }
   restored
 }

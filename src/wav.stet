@@ -1,4 +1,4 @@
-// Finds the samples in a WAV file, and converts between their bytes and numbers.
+// Finds the samples in a WAV file.
 //
 // Nothing else in the file is interpreted. The bytes before and after the samples are kept as they
 // are, so time codes and other metadata survive.
@@ -34,6 +34,11 @@ const extensible_tag = 0xfffe
 const longest_format = 40
 
 pub fn Format.frame_bytes(self) -> Int { @encoding.width * @channels }
+
+// A plane is the numbers of one channel. Floats have a second set, for their remainders.
+pub fn Format.planes(self) -> Size {
+  if @encoding.is_float { 2 * @channels } else { @channels }
+}
 
 // The offset of a frame in the file.
 pub fn Layout.offset_of(self, frame: Int) -> Int { @start + frame * @format.frame_bytes() }
@@ -83,84 +88,4 @@ fn parse_format(chunk: [u8]) -> Format {
     known => known.width * channels == frame_bytes and known.is_float == (tag == float_tag)
   ) else fail Problem.unsupported
   Format { encoding, channels, rate }
-}
-
-// Returns the samples of each channel.
-pub fn Format.split(self, bytes: [u8]) -> List<List<i32>> {
-  require bytes.size % @frame_bytes() == 0
-
-  List.filled_by(@channels, channel => @channel_of(bytes, channel))
-}
-
-fn Format.channel_of(self, bytes: [u8], channel: Int) -> List<i32> {
-  require 0 <= channel < @channels
-
-  stride = @frame_bytes()
-  frames = bytes.size / stride
-  first = channel * @encoding.width
-  match @encoding {
-    :pcm8 => List.filled_by(frames, i => i32(bytes[first + i * stride]) - 128)
-    :pcm16 => List.filled_by(frames, i => sample16(bytes.load_le16(first + i * stride)))
-    :pcm24 => List.filled_by(frames, i => {
-      at = first + i * stride
-      sample24(bytes.load_le16(at), bytes[at + 2])
-    })
-    :pcm32 => List.filled_by(frames, i => i32.wrap(bytes.load_le32(first + i * stride)))
-    :float32 => List.filled_by(frames, i => nearest_sample(bytes.load_le32(first + i * stride)))
-  }
-}
-
-inline fn sample16(bits: u16) -> i32 { i32(i16.wrap(bits)) }
-inline fn sample24(low: u16, high: u8) -> i32 { i32(i8.wrap(high)) * 0x1_0000 + i32(low) }
-
-// A float is split into the nearest 24-bit sample, which is what's mixed and predicted, and a
-// remainder, which is the difference between its bits and that sample's. Together they give back
-// any 32 bits, even those of a NaN.
-const float_scale = F64(1 << 23)
-
-fn nearest_sample(bits: u32) -> i32 {
-  scaled = F64(F32.from_bits(bits)) * float_scale
-  i32(scaled.round_half_even().to_int_clamped(i32.min_value(), i32.max_value()))
-}
-
-fn float_bits(sample: i32) -> u32 { F32(F64(sample) / float_scale).bits() }
-
-pub fn Format.remainder_count(self) -> Size {
-  if @encoding.is_float { @channels } else { 0 }
-}
-
-// Returns each channel's remainders, or no lists at all if the samples aren't floats.
-pub fn Format.remainders(self, bytes: [u8]) -> List<List<i32>> {
-  stride = @frame_bytes()
-  List.filled_by(@remainder_count(), channel => List.filled_by(bytes.size / stride, i => {
-    bits = bytes.load_le32(channel * 4 + i * stride)
-    i32.wrap(bits -% float_bits(nearest_sample(bits)))
-  }))
-}
-
-// The reverse of `split` and `remainders`.
-pub fn Format.join(self, channels: [List<i32>], remainders: [List<i32>] = []) -> List<u8> {
-  require channels.size == @channels, remainders.size == @remainder_count()
-  require channels.all(samples => samples.size == channels[0].size)
-
-  stride = @frame_bytes()
-  var bytes = List.filled(channels[0].size * stride, u8(0))
-  for channel, samples in channels {
-    first = channel * @encoding.width
-    match @encoding {
-      :pcm8 => for i, sample in samples { bytes[first + i * stride] = u8.wrap(sample +% 128) }
-      :pcm16 => for i, sample in samples { bytes.store_le16(first + i * stride, u16.wrap(sample)) }
-      :pcm24 => for i, sample in samples {
-        at = first + i * stride
-        bytes.store_le16(at, u16.wrap(sample))
-        bytes[at + 2] = u8.wrap(sample >> 16)
-      }
-      :pcm32 => for i, sample in samples { bytes.store_le32(first + i * stride, u32.wrap(sample)) }
-      :float32 => for i, sample in samples {
-        bytes.store_le32(first + i * stride, float_bits(sample) +% u32.wrap(remainders[channel][i]))
-      }
-    }
-  }
-
-  bytes
 }

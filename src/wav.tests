@@ -55,27 +55,7 @@ test "whatever is damaged, the samples found are inside the file" (at: u8, byte:
   expect layout.offset_of(layout.frames) <= file.size
 }
 
-test "samples are signed, and little-endian" {
-  expect stereo24.split([1, 2, 3, 0xff, 0xff, 0xff]) == [[0x03_0201], [-1]]
-  expect Format { ..stereo24, encoding: :pcm16 }.split([0, 0x80, 0xff, 0x7f]) == [[-32768], [32767]]
-  expect Format { ..stereo24, encoding: :pcm8 }.split([0, 128]) == [[-128], [0]]
-}
-
-const mono_float = Format { encoding: :float32, channels: 1, rate: 48_000 }
-
-test "a float that was a 24-bit sample has no remainder" {
-  bytes = concat([F32(0.5).bits().le_bytes(), F32(-3.0 / 8388608.0).bits().le_bytes()])
-  expect layout_of(riff([format_chunk(3, 1, 4), chunk("data", bytes)])).format == mono_float
-  expect mono_float.split(bytes) == [[1 << 22, -3]] and mono_float.remainders(bytes) == [[0, 0]]
-}
-
-test "odd floats keep their bits: -0, a subnormal, the largest, an infinity and a signaling NaN" {
-  bits: u32 = each(0x8000_0000, 1, 0x7f7f_ffff, 0xff80_0000, 0x7f80_0001)
-  bytes = bits.le_bytes()
-  expect mono_float.join(mono_float.split(bytes), mono_float.remainders(bytes)) == bytes[..]
-}
-
-test "joining undoes splitting" (encoding: Encoding, bytes: [u8; 72]) {
-  format = Format { encoding, channels: each(1, 2, 3), rate: 48_000 }
-  expect format.join(format.split(bytes), format.remainders(bytes)) == bytes[..]
+test "floats are told from 32-bit PCM by their tag" {
+  expect layout_of(riff([format_chunk(3, 1, 4), chunk("data", [0; 8])])).format
+    == Format { encoding: :float32, channels: 1, rate: 48_000 }
 }
