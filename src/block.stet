@@ -8,7 +8,7 @@ import cursor
 import ./archive { Role, block_frames }
 import ./channel
 import ./damage { Damaged }
-import ./mixer { Input, is_silent }
+import ./mixer { Input, Span, is_silent }
 import ./planes { Planes }
 import ./wav
 
@@ -20,7 +20,7 @@ const own_track = -1
 
 const silence: List<i32> = List.filled(block_frames, i32(0))
 
-// The inputs of the plane that comes after `earlier`.
+// The first frames of the inputs of the plane that comes after `earlier`.
 fn inputs_of(
   format: wav.Format,
   frames: Size,
@@ -28,10 +28,17 @@ fn inputs_of(
   sources: [Source],
 ) -> List<Input> {
   if earlier.size >= format.channels { return [] }
-  previous = if earlier.is_empty() { silence[..frames] } else { earlier[earlier.size - 1][..] }
+  previous = if earlier.is_empty() {
+    silence[..frames]
+  } else {
+    earlier[earlier.size - 1][..frames]
+  }
+
   var inputs: List<Input> = [Input { track: own_track, samples: previous }]
   for source in sources {
-    for samples in source.channels { inputs.push(Input { track: source.track, samples }) }
+    for samples in source.channels {
+      inputs.push(Input { track: source.track, samples: samples[..frames] })
+    }
   }
 
   inputs
@@ -59,8 +66,6 @@ pub fn encode(
   require 0 < frames <= block_frames, planes.size == format.planes()
   require planes.all(samples => samples.size == frames)
 
-  tested claim decode(format, frames, sources, result) == planes
-
   var out = List<u8>()
   for index, samples in planes {
     inputs = inputs_of(format, frames, planes[..index], sources)
@@ -75,14 +80,10 @@ fn checked_channel(samples: [i32], inputs: [Input], sets: [List<Size>]) -> List<
   require samples.size > 0
 
   // This is checked on every call, so that no slip in the search can cost anyone a sample.
-  claim channel.decode(result, samples.size, inputs) == samples
+  claim channel.reads_back(result, inputs, samples)
 
   coded = channel.encode(samples, inputs, sets)
-  decoded = channel.decode(coded, samples.size, inputs) catch _ {
-    panic("a channel that was just coded can be read")
-  }
-
-  if decoded != samples {
+  if not channel.reads_back(coded, inputs, samples) {
     panic("a channel decodes to the samples that it was coded from")
   }
 
@@ -112,17 +113,57 @@ fn choices(sources: [Source], channel: Size, channel_count: Size) -> List<List<S
   sets.filter(set => not set.is_empty())
 }
 
-pub fn decode(format: wav.Format, frames: Size, sources: [Source], stored: [u8]) -> Planes
-    fails Damaged {
-  require frames <= block_frames
+// Restores a block a window at a time.
+pub type Decoder { format: wav.Format, origins: List<Origin?>, planes: List<channel.Decoder> }
 
-  var planes = List<List<i32>>()
-  for coded in parts_of(format, stored) {
-    samples = channel.decode(coded, frames, inputs_of(format, frames, planes, sources))
-    planes.push(samples)
+// `channel_counts` says how many channels each of the track's links has.
+pub fn Decoder.new(
+  format: wav.Format,
+  frames: Size,
+  channel_counts: [Size],
+  stored: [u8],
+) -> Decoder fails Damaged {
+  inputs = origins(channel_counts)
+  var planes = List<channel.Decoder>()
+  for index, coded in parts_of(format, stored) {
+    planes.push(
+      channel.Decoder(coded, frames, if index < format.channels { inputs.size } else { 0 })
+    )
   }
 
-  planes
+  Decoder { format, origins: inputs, planes }
+}
+
+// The links that it takes to restore the block as far as `end`. The others needn't be read.
+pub fn Decoder.links_used(self, end: Size) -> List<Size> {
+  var is_used = List.filled(@origins.size, false), links = List<Size>()
+  for plane in @planes { plane.mark_inputs(end, edit is_used) }
+  for input, origin in @origins {
+    if is_used[input] and origin is some(used) { links.push_unique(used.link) }
+  }
+
+  links
+}
+
+// Restores the span that comes next. The sources and the planes begin where its window does.
+pub fn Decoder.restore(edit self, sources: [Source], span: Span, edit planes: Planes)
+    fails Damaged {
+  size = channel.window_of(span).size()
+  for index, edit decoder in @planes {
+    restore_plane(edit decoder, @format, sources, span, size, planes[..index], edit planes[index..])
+  }
+}
+
+fn restore_plane(
+  edit decoder: channel.Decoder,
+  format: wav.Format,
+  sources: [Source],
+  span: Span,
+  size: Size,
+  earlier: [List<i32>],
+  edit rest: [List<i32>],
+) fails Damaged {
+  decoder.restore(inputs_of(format, size, earlier, sources), span, edit rest[0][..size])
 }
 
 // Returns each channel's header and stretches, without decoding any sound.

@@ -44,7 +44,7 @@ test "a mix of floats gains from its stems" {
   stem = stereo_stem(0)
   var sound = List<u8>()
   for sample in stem.channels[0] { sound.put_le32(F32(0.8913 * F64(sample) / 8388608.0).bits()) }
-  var samples = planes.silent(format, frames)
+  var samples = planes.silent(format.planes(), frames)
   planes.split(format, sound, edit samples, 0)
   expect encode(format, frames, [stem], samples).size < encode(format, frames, [], samples).size / 2
 }
@@ -54,6 +54,7 @@ test "no damage to a block makes the decoder panic" (at: u16, byte: u8) {
   sources = [Source { track: 0, role: :stem, channels: [stem] }]
   var stored = encode(stereo, 64, sources, [stem, ringing(2, 64, 900.0)])
   stored[Int(at) % stored.size] = byte
-  decoded = decode(stereo, 64, sources, stored) catch Damaged(_) { return }
-  expect decoded.map(samples => samples.size) == [64, 64]
+  var decoded = planes.silent(2, 64)
+  var decoder = Decoder(stereo, 64, [1], stored) catch Damaged(_) { return }
+  decoder.restore(sources, Span { start: 0, end: 64 }, edit decoded) catch Damaged(_) {}
 }

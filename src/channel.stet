@@ -8,9 +8,10 @@ import cursor
 import leb128
 import ./audit
 import ./damage { Damaged }
-import ./mixer { Input, Mixer, Rails, Rounding }
+import ./leftover { history }
+import ./mixer { Input, Mixer, Rails, Rounding, Span }
 import ./search
-import ./stretch { Stretch }
+import ./stretch { Progress, Stretch }
 
 pub type UnusedBits = Int where 0 <= it <= 31
 
@@ -70,14 +71,78 @@ pub fn parse(bytes: [u8], frames: Size, input_count: Size) -> Parsed fails Damag
   }
 }
 
-pub fn decode(bytes: [u8], frames: Size, inputs: [Input]) -> List<i32> fails Damaged {
-  parsed = parse(bytes, frames, inputs.size)
-  mixer = Mixer { inputs, rounding: parsed.rounding, rails: parsed.rails }
-  var samples = List.filled(frames, i32(0))
-  for stretch in parsed.stretches { stretch.restore(mixer, edit samples) }
-  if parsed.unused_bits > 0 {
-    for edit sample in samples { sample = sample <<% parsed.unused_bits }
+// Restores a channel a window at a time, so that its samples and its inputs stay in the cache.
+pub type Decoder {
+  parsed: Parsed,
+  current: Size = 0,
+  progress: Progress = Progress {},
+
+  // The last samples that were restored, before their unused bits were put back.
+  recent: [i32; history] = [0; history],
+}
+
+pub fn Decoder.new(bytes: [u8], frames: Size, input_count: Size) -> Decoder fails Damaged {
+  Decoder { parsed: parse(bytes, frames, input_count) }
+}
+
+// The frames that have to be at hand to restore a span, which are its own and its history.
+pub fn window_of(span: Span) -> Span { Span { start: max(span.start - history, 0), end: span.end } }
+
+// Marks the inputs that it takes to restore the channel as far as `end`.
+pub fn Decoder.mark_inputs(self, end: Size, edit is_used: [Bool]) {
+  for stretch in @parsed.stretches[@current..] {
+    if stretch.span.start >= end { break }
+    for ramp in stretch.ramps { is_used[ramp.input] = true }
+  }
+}
+
+// Restores the span that comes next. The inputs and `samples` are as long as its window.
+pub fn Decoder.restore(edit self, inputs: [Input], span: Span, edit samples: [i32]) fails Damaged {
+  require samples.size == window_of(span).size()
+
+  origin = window_of(span).start
+  mixer = Mixer { inputs, origin, rounding: @parsed.rounding, rails: @parsed.rails }
+  samples[..span.start - origin].copy_from(@recent.last_items(span.start - origin))
+  var at = span.start
+  while at < span.end {
+    stretch = @parsed.stretches[@current]
+    part = Span { start: at, end: min(stretch.span.end, span.end) }
+    stretch.restore(mixer, part, edit @progress, edit samples)
+    if part.end == stretch.span.end { @current += 1 }
+    at = part.end
   }
 
-  samples
+  last = samples.last_items(history)
+  @recent[history - last.size..].copy_from(last)
+  if @parsed.unused_bits > 0 { shift_up(edit samples, @parsed.unused_bits) }
+}
+
+simd fn shift_up(edit samples: [i32], bits: UnusedBits) {
+  for edit sample in samples { sample = sample <<% bits }
+}
+
+// Whether the bytes decode to the samples. It decodes `step` of them at a time.
+pub fn reads_back(bytes: [u8], inputs: [Input], samples: [i32], step: Size = 4096) -> Bool {
+  require step > 0
+
+  var decoder = Decoder(bytes, samples.size, inputs.size) catch _ { return false }
+  var room = List.filled(history + min(step, samples.size), i32(0))
+  for start in 0..samples.size by step {
+    span = Span { start, end: min(start + step, samples.size) }
+    window = window_of(span)
+    edit restored = room[..window.size()]
+    heard = inputs.map(input => Input { ..input, samples: input.samples[window.start..window.end] })
+    decoder.restore(heard, span, edit restored) catch _ { return false }
+    if not is_same(restored, samples[window.start..window.end]) { return false }
+  }
+
+  true
+}
+
+simd fn is_same(a: [i32], b: [i32]) -> Bool {
+  require a.size == b.size
+
+  var difference = i32(0)
+  for i in 0..a.size { difference |= a[i] ^ b[i] }
+  difference == 0
 }

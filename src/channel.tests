@@ -20,7 +20,7 @@ fn Stems.sum(self) -> List<F64> {
 fn Stems.cost_of(self, mix: [i32]) -> F64 {
   inputs = [Input { track: 0, samples: @voice }, Input { track: 1, samples: @music }]
   bytes = encode(mix, inputs, [[0, 1]])
-  expect decode(bytes, frames, inputs) == mix and plain.decode_channel(bytes, frames, inputs) == mix
+  expect reads_back(bytes, inputs, mix) and plain.decode_channel(bytes, frames, inputs) == mix
   8.0 * F64(bytes.size) / F64(frames)
 }
 
@@ -103,5 +103,19 @@ test "any samples come back, with any inputs" (first: (i32, i32, i8), rest: List
   quiet = all.map(frame => i32(frame.2))
   samples = all.map(frame => if frame.2 > 0 { frame.0 } else { frame.1 })
   inputs = [Input { track: 0, samples: loud }, Input { track: 1, samples: quiet }]
-  expect decode(encode(samples, inputs, [[0], [0, 1]]), samples.size, inputs) == samples
+  bytes = encode(samples, inputs, [[0], [0, 1]])
+  expect plain.decode_channel(bytes, samples.size, inputs) == samples
+  expect reads_back(bytes, inputs, samples, step: each(1, 7, 4096))
+}
+
+test "a channel reads back in windows of any size, and one wrong sample is noticed" {
+  stems = Stems(3000.0)
+  inputs = [Input { track: 0, samples: stems.voice }, Input { track: 1, samples: stems.music }]
+  noise = ringing(3, frames, each(0.0, 50.0))
+  var mix = stems.sum().map(rounded)
+  for i, edit sample in mix { sample = 2 * (sample + noise[i]) }
+  bytes = encode(mix, inputs, [[0, 1]])
+  for step in [13, 1000, 5000, frames] { expect reads_back(bytes, inputs, mix, step) }
+  mix[frames - 1] += 2
+  expect not reads_back(bytes, inputs, mix)
 }

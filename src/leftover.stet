@@ -235,49 +235,70 @@ pub simd fn with_frame(take bytes: List<u8>, samples: [i32]) -> List<u8> {
   out.finish()
 }
 
-// Reads a frame, and adds it to `frame`. `find_history` is only asked if the frame needs that.
-pub inline fn add_frame(
+// A frame that has been read. A predicted one's samples come after their history.
+pub type Frame = sparse(List<Miss>) | predicted(List<i32>)
+
+pub data Miss { at: Size, value: i32 }
+
+// `input` has to be a reader of `bytes`. `find_history` is only asked if the frame needs that.
+pub inline fn read_frame(
   bytes: [u8],
   edit input: Reader,
-  edit frame: [i32],
+  size: Size,
   find_history: fn(edit [i32]),
-) fails Damaged {
-  {
+) -> Frame fails Damaged {
+  frame: Frame = {
     if input.unsigned(1) == 0 {
-      add_sparse(edit input, edit frame)
+      Frame.sparse(decode_sparse(edit input, size))
     } else {
-      var missed = List.filled(history + frame.size, i32(0))
-      find_history(edit missed[..history])
-      decode_predicted(bytes, edit input, edit missed)
-      add(missed[history..], edit frame)
+      var samples = List.filled(history + size, i32(0))
+      find_history(edit samples[..history])
+      decode_predicted(bytes, edit input, edit samples)
+      Frame.predicted(samples)
     }
   } catch cursor.Error(_) {
     fail Damaged {}
   }
 
   _ = input.align()
+  frame
 }
 
-simd fn add(missed: [i32], edit frame: [i32]) {
-  require missed.size == frame.size
-
-  for i in 0..frame.size { frame[i] = frame[i] +% missed[i] }
+// Adds the frame's samples from `first` on.
+pub fn Frame.add_to(self, first: Size, edit samples: [i32]) {
+  match self {
+    :sparse(misses) => for miss in misses {
+      if first <= miss.at < first + samples.size {
+        samples[miss.at - first] = samples[miss.at - first] +% miss.value
+      }
+    }
+    :predicted(all) => add(all[history + first..history + first + samples.size], edit samples)
+  }
 }
 
-fn add_sparse(edit input: Reader, edit frame: [i32]) {
+simd fn add(missed: [i32], edit samples: [i32]) {
+  require missed.size == samples.size
+
+  for i in 0..samples.size { samples[i] = samples[i] +% missed[i] }
+}
+
+fn decode_sparse(edit input: Reader, size: Size) -> List<Miss> {
   count = rice.get(edit input, count_parameter)
-  if count == 0 { return }
+  if count == 0 { return [] }
+  if count > size { fail Damaged {} }
 
   gap_parameter = input.unsigned(5)
   value_parameter = input.unsigned(5)
-  var next = 0
-  for _ in 0..count {
+  var misses = List.filled(count, Miss { at: 0, value: 0 }), next = 0
+  for edit miss in misses {
     at = next + rice.get(edit input, gap_parameter)
-    if at >= frame.size { fail Damaged {} }
+    if at >= size { fail Damaged {} }
     code = rice.get(edit input, value_parameter).checked_add(1) else fail Damaged {}
-    frame[at] = frame[at] +% rice.from_zigzag(code)
+    miss = Miss { at, value: rice.from_zigzag(code) }
     next = at + 1
   }
+
+  misses
 }
 
 simd fn decode_predicted(bytes: [u8], edit input: Reader, edit samples: [i32]) {

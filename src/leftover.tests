@@ -22,7 +22,10 @@ fn decode(bytes: [u8], edit samples: [i32]) fails Damaged {
     earlier = copy samples[start - history..start]
     edit frame = samples[start..min(start + frame_size, samples.size)]
     frame.fill(0)
-    add_frame(bytes, edit input, edit frame, (edit wanted) => wanted.copy_from(earlier))
+    read = read_frame(bytes, edit input, frame.size, (edit wanted) => wanted.copy_from(earlier))
+    middle = frame.size / 3
+    read.add_to(0, edit frame[..middle])
+    read.add_to(middle, edit frame[middle..])
   }
 
   if input.remaining() > 0 { fail Damaged {} }

@@ -6,7 +6,6 @@ import system
 import ./pack
 import ./refusal { Refusal }
 import ./show
-import ./sound { Sound }
 import ./unpack { Archive }
 
 // Packs a film's stems and mixes into one archive, without loss.
@@ -35,7 +34,7 @@ Pack is cli.Cli {
 fn run(command: Command) {
   match command {
     :pack(options) => {
-      var tracks = List<Sound>()
+      var tracks = List<pack.Opened>()
       for stem in options.stems {
         tracks.push(pack.open_track(stem.path(), stem.text(), :stem))
       }

@@ -18,7 +18,7 @@ pub fn Span.halves(self) -> (Span, Span) {
   (Span { start: @start, end: cut }, Span { start: cut, end: @end })
 }
 
-// One channel of another track, already shifted by its delay, and as long as the block.
+// One channel of another track, already shifted by its delay.
 pub data Input { track: Int, samples: [i32] }
 
 // Sound is seldom 0 for long, so this only reads far if the answer is yes.
@@ -76,10 +76,16 @@ inline fn Rails.nearest(self, sum: F64) -> i32 {
   i32.wrap((within + rounder).bits())
 }
 
-pub data Mixer { inputs: [Input], rounding: Rounding = :half_even, rails: Rails = Rails {} }
+// The inputs' samples begin at the block's frame `origin`.
+pub data Mixer {
+  inputs: [Input],
+  origin: Size = 0,
+  rounding: Rounding = :half_even,
+  rails: Rails = Rails {},
+}
 
 // A stretch's ramps, ready to be played.
-pub type Player { faders: List<Fader>, start: Size, rounding: Rounding, rails: Rails }
+pub type Player { faders: List<Fader>, origin: Size, start: Size, rounding: Rounding, rails: Rails }
 
 data Fader { samples: [i32], gain: F64, slope: F64 }
 
@@ -90,7 +96,7 @@ pub fn Mixer.player(self, ramps: [Ramp], span: Span) -> Player {
     faders.push(Fader { samples: @inputs[ramp.input].samples, gain: ramp.first_gain(), slope })
   }
 
-  Player { faders, start: span.start, rounding: @rounding, rails: @rails }
+  Player { faders, origin: @origin, start: span.start, rounding: @rounding, rails: @rails }
 }
 
 // Predicts the frames from `first` on. Before the stretch, its ramps are extended backward.
@@ -121,7 +127,8 @@ inline fn Player.play(self, first: Size, edit predicted: [i32], round: fn(F64) -
     for i, edit sample in predicted {
       var sum = 0.0
       for fader in @faders {
-        sum += (fader.gain + fader.slope * F64(first + i - @start)) * F64(fader.samples[first + i])
+        sum += (fader.gain + fader.slope * F64(first + i - @start))
+          * F64(fader.samples[first + i - @origin])
       }
 
       sample = @rails.nearest(round(sum))
@@ -141,8 +148,9 @@ inline fn Player.play_rows<rows>(self, first: Size, edit predicted: [i32], round
       for k in 0..lanes { times[r][k] = time + F64(r * lanes + k) }
     }
 
+    index = first + at - @origin
     for fader in @faders {
-      part = fader.samples[first + at..first + at + rows * lanes]
+      part = fader.samples[index..index + rows * lanes]
       if fader.slope == 0.0 {
         for r in 0..rows {
           for k in 0..lanes { sums[r][k] += fader.gain * F64(part[r * lanes + k]) }
@@ -164,10 +172,11 @@ inline fn Player.play_rows<rows>(self, first: Size, edit predicted: [i32], round
 }
 
 // Finds what the ramps miss in the frames from `first` on. Those before the block's start miss 0.
+// `samples` begins where the inputs do.
 pub simd fn Player.subtract(self, samples: [i32], first: Int, edit missed: [i32]) {
   skipped = max(-first, 0)
   missed[..skipped].fill(0)
-  known = samples[first + skipped..first + missed.size]
+  known = samples[first + skipped - @origin..first + missed.size - @origin]
   edit rest = missed[skipped..]
   if @faders.is_empty() {
     rest.copy_from(known)

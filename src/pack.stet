@@ -10,7 +10,10 @@ import ./refusal { Refusal }
 import ./sound { Sound, batch_size, read_known }
 import ./wav
 
-pub fn open_track(path: Path, spelled: Str, role: Role) -> Sound {
+// `stat` was taken before any of the file was read.
+pub data Opened { sound: Sound, stat: io.Stat }
+
+pub fn open_track(path: Path, spelled: Str, role: Role) -> Opened {
   (before, after) = spelled.cut_last('/')
   name = FileName.of(after else before) else fail Refusal.bad_name(spelled)
   file = io.open(path)
@@ -23,12 +26,14 @@ pub fn open_track(path: Path, spelled: Str, role: Role) -> Sound {
     fail Refusal.bad_track(spelled, problem)
   }
 
-  Sound { name, role, file, stat, layout }
+  Opened { sound: Sound { name, role, file, layout }, stat }
 }
 
 // The stems have to come first. No part of the archive appears until all of it has been written.
-pub fn pack(sounds: [Sound], destination: Path) {
-  var names = Set<Text>()
+pub fn pack(take opened: List<Opened>, destination: Path) {
+  stats = opened.map(track => track.stat)
+  var sounds = List<Sound>(), names = Set<Text>()
+  for track in take opened { sounds.push(take track.sound) }
   for track in sounds {
     if names.has(track.name) { fail Refusal.repeated_name(track.name) }
     names.add(track.name)
@@ -39,12 +44,15 @@ pub fn pack(sounds: [Sound], destination: Path) {
   io.save_with(destination, add => {
     add(archive.signature)
     var tracks = List<Track>()
-    for index in 0..sounds.size { tracks.push(write_track(sounds, index, links[index], add)) }
+    for index in 0..sounds.size {
+      tracks.push(write_track(sounds, index, stats[index].size, links[index], add))
+    }
+
     add(Catalog { tracks }.ending())
 
     // A stem is read again for each mix, and every reading has to have seen the same samples.
-    for track in sounds {
-      if track.file.stat() != track.stat { fail track.file.error(:changed) }
+    for index, track in sounds {
+      if track.file.stat() != stats[index] { fail track.file.error(:changed) }
     }
 
     // A save replaces whatever has its name by now, so take the name with an empty file first.
@@ -55,6 +63,7 @@ pub fn pack(sounds: [Sound], destination: Path) {
 fn write_track(
   sounds: [Sound],
   index: Size,
+  file_size: Size,
   take links: List<Link>,
   add: fn([u8]) fails io.Error,
 ) -> Track {
@@ -75,7 +84,7 @@ fn write_track(
     format: track.layout.format,
     frames: track.layout.frames,
     head: read_known(track.file, 0, track.layout.start),
-    tail: read_known(track.file, end, track.stat.size - end),
+    tail: read_known(track.file, end, file_size - end),
     links,
     blocks,
   }

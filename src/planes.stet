@@ -7,8 +7,8 @@ import ./wav { Encoding, Format }
 
 pub type Planes = List<List<i32>>
 
-pub fn silent(format: Format, frames: Size) -> Planes {
-  List.filled_by(format.planes(), _ => List.filled(frames, i32(0)))
+pub fn silent(count: Size, frames: Size) -> Planes {
+  List.filled_by(count, _ => List.filled(frames, i32(0)))
 }
 
 const lanes = 16
@@ -18,9 +18,10 @@ fn tile_frames(format: Format) -> Size {
   (tile_samples / format.channels).round_up(lanes).clamp(lanes, tile_samples)
 }
 
-// Stores the frames in the planes, from frame `first` on.
+// Stores the frames in the planes, from frame `first` on. Those for remainders may be left out.
 pub fn split(format: Format, bytes: [u8], edit planes: Planes, first: Size) {
-  require bytes.size % format.frame_bytes() == 0, planes.size == format.planes()
+  require bytes.size % format.frame_bytes() == 0,
+    planes.size == format.planes() or planes.size == format.channels
 
   frames = bytes.size / format.frame_bytes()
   step = tile_frames(format)
@@ -31,7 +32,7 @@ pub fn split(format: Format, bytes: [u8], edit planes: Planes, first: Size) {
     edit tile = room[..size * format.channels]
     widen(format.encoding, part, edit tile)
     deal(tile, edit planes[..format.channels], first + start)
-    if format.encoding.is_float {
+    if planes.size > format.channels {
       to_remainders(part, edit tile)
       deal(tile, edit planes[format.channels..], first + start)
     }

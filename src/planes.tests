@@ -5,7 +5,7 @@ const mono_float = Format { encoding: :float32, channels: 1, rate: 48_000 }
 
 // Checks that joining undoes the split.
 fn planes_of(format: Format, bytes: [u8]) -> Planes {
-  var planes = silent(format, bytes.size / format.frame_bytes())
+  var planes = silent(format.planes(), bytes.size / format.frame_bytes())
   var joined = List.filled(bytes.size, u8(7))
   split(format, bytes, edit planes, 0)
   join(format, planes, 0, edit joined)

@@ -7,8 +7,7 @@ import ./block { Source }
 import ./planes { Planes }
 import ./wav
 
-// `stat` was taken before any of the file was read.
-pub data Sound { name: FileName, role: Role, file: io.File, stat: io.Stat, layout: wav.Layout }
+pub data Sound { name: FileName, role: Role, file: io.File, layout: wav.Layout }
 
 // How many blocks are in memory at once.
 pub const batch_size = 32
@@ -29,10 +28,16 @@ pub fn Sound.blocks(self) -> List<(Size, Size)> {
 const part_bytes = 96 * 1024
 
 // Passes each part of some frames to `visit`, with the number of frames before it among them.
-fn Sound.each_part(self, first_frame: Int, frames: Size, visit: fn([u8], Size)) {
+fn Sound.each_part(
+  self,
+  first_frame: Int,
+  frames: Size,
+  edit room: List<u8>,
+  visit: fn([u8], Size),
+) {
   frame_bytes = @layout.format.frame_bytes()
   step = max(part_bytes / frame_bytes, 1).round_up(16)
-  var room = List.filled(min(step, frames) * frame_bytes, u8(0))
+  room.grow_to(min(step, frames) * frame_bytes, 0)
   for done in 0..frames by step {
     edit part = room[..min(step, frames - done) * frame_bytes]
     count = @file.read_at(@layout.offset_of(first_frame + done), edit part)
@@ -44,8 +49,11 @@ fn Sound.each_part(self, first_frame: Int, frames: Size, visit: fn([u8], Size)) 
 // Returns the planes of some frames, and the CRC-32 of their bytes.
 pub fn Sound.original(self, first_frame: Size, frames: Size) -> (Planes, u32) {
   format = @layout.format
-  var samples = planes.silent(format, frames), checksum = u32(0), joined = List<u8>()
-  @each_part(first_frame, frames, (part, done) => {
+  var samples = planes.silent(format.planes(), frames)
+  var checksum = u32(0)
+  var joined = List<u8>()
+  var room = List<u8>()
+  @each_part(first_frame, frames, edit room, (part, done) => {
     checksum = crc.crc32(checksum, part)
     planes.split(format, part, edit samples, done)
 
@@ -60,18 +68,25 @@ pub fn Sound.original(self, first_frame: Size, frames: Size) -> (Planes, u32) {
   (samples, checksum)
 }
 
-// Returns each channel's samples. Before the track's start and after its end, they're silent.
-pub fn Sound.channels(self, first_frame: Int, frames: Size) -> Planes {
+// Reads some frames into the start of the planes. Before the track's start and after its end,
+// they're silent. `room` is for the bytes.
+pub fn Sound.read(self, first_frame: Int, frames: Size, edit samples: Planes, edit room: List<u8>) {
   start = max(first_frame, 0)
   end = min(first_frame + frames, @layout.frames)
-  var samples = planes.silent(@layout.format, frames)
+  if end - start < frames {
+    for edit plane in samples { plane[..frames].fill(0) }
+  }
+
   if start < end {
-    @each_part(start, end - start, (part, done) => {
+    @each_part(start, end - start, edit room, (part, done) => {
       planes.split(@layout.format, part, edit samples, start - first_frame + done)
     })
   }
+}
 
-  samples.truncate(@layout.format.channels)
+pub fn Sound.channels(self, first_frame: Int, frames: Size) -> Planes {
+  var samples = planes.silent(@layout.format.channels, frames), room = List<u8>()
+  @read(first_frame, frames, edit samples, edit room)
   samples
 }
 

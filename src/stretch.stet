@@ -8,9 +8,9 @@
 
 import cursor
 import leb128
-import cursor/low_bits { Reader }
+import cursor/low_bits
 import ./damage { Damaged }
-import ./leftover { frame_size, history }
+import ./leftover { Frame, frame_size, history }
 import ./mixer { Mixer, Player, Ramp, Span, is_silent }
 
 pub data Stretch { span: Span, ramps: List<Ramp>, leftover: [u8] }
@@ -68,7 +68,9 @@ fn header_size(span: Span, ramps: [Ramp]) -> Int {
 // Whether the stretch would be larger with other ramps. It only codes as much as it takes to tell.
 // `coded` has to have come from the same mixer and samples.
 pub fn is_larger_with(mixer: Mixer, samples: [i32], coded: Coded, ramps: [Ramp]) -> Bool {
-  tested claim result == (encode(mixer, samples, coded.span, ramps).bytes.size > coded.bytes.size)
+  tested claim if coded == encode(mixer, samples, coded.span, coded.ramps) {
+    result == (encode(mixer, samples, coded.span, ramps).bytes.size > coded.bytes.size)
+  }
 
   span = coded.span
 
@@ -169,27 +171,40 @@ fn parse_ramp(edit input: cursor.Cursor, input_count: Size) -> Ramp {
   Ramp { input: both / 16, places: both % 16, start, change: input.zigzag_varint() }
 }
 
-// Fills in the stretch's part of `samples`, whose earlier parts have been restored.
-pub fn Stretch.restore(self, mixer: Mixer, edit samples: [i32]) fails Damaged {
-  player = mixer.player(@ramps, @span)
-  var input = low_bits.reader(@leftover)
-  for start in @span.start..@span.end by frame_size {
-    restore_frame(
-      player,
-      @leftover,
-      edit input,
-      samples[..start],
-      edit samples[start..min(start + frame_size, @span.end)],
-    )
-  }
+// How far a stretch has been restored: the bits that were read, and the last frame that they held.
+pub data Progress { position: Size = 0, frame: Frame = :sparse([]), start: Size = 0, end: Size = 0 }
 
-  if input.remaining() > 0 { fail Damaged {} }
+// Fills in the next part of the stretch. `samples` begins where the mixer's inputs do, and has the
+// `history` frames before the part.
+pub fn Stretch.restore(self, mixer: Mixer, part: Span, edit progress: Progress, edit samples: [i32])
+    fails Damaged {
+  player = mixer.player(@ramps, @span)
+  var at = part.start
+  while at < part.end {
+    if at >= progress.end {
+      progress = @next_frame(player, at, progress.position, samples)
+    }
+
+    end = min(progress.end, part.end)
+    edit out = samples[at - mixer.origin..end - mixer.origin]
+    player.predict(at, edit out)
+    progress.frame.add_to(at - progress.start, edit out)
+    at = end
+  }
 }
 
-fn restore_frame(player: Player, bytes: [u8], edit input: Reader, earlier: [i32], edit frame: [i32])
+fn Stretch.next_frame(self, player: Player, start: Size, position: Size, samples: [i32]) -> Progress
     fails Damaged {
-  player.predict(earlier.size, edit frame)
-  leftover.add_frame(bytes, edit input, edit frame, (edit missed) => {
-    player.subtract(earlier, earlier.size - history, edit missed)
+  var input = low_bits.reader(@leftover)
+  if start > @span.start {
+    input.skip(position) catch _ { panic("the bits that were read are still there") }
+  }
+
+  end = min(start + frame_size, @span.end)
+  frame = leftover.read_frame(@leftover, edit input, end - start, (edit missed) => {
+    player.subtract(samples, start - history, edit missed)
   })
+
+  if end == @span.end and input.remaining() > 0 { fail Damaged {} }
+  Progress { position: input.position, frame, start, end }
 }

@@ -26,7 +26,11 @@ test "stretches read back whatever their ramps are" (
   stretches = parse(bytes, 40, 2)
   expect stretches.map(stretch => stretch.ramps) == [ramps, ramps.reversed()]
   var restored = [i32(0); 40]
-  for stretch in stretches { stretch.restore(mixer, edit restored) }
+  var progress = Progress {}
+  for stretch in stretches {
+    stretch.restore(mixer, stretch.span, edit progress, edit restored)
+  }
+
   expect restored == samples
 }
 

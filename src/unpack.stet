@@ -3,12 +3,18 @@
 import cores
 import crc
 import io
+import tasks
 import ./archive { Catalog, NotAnArchive, Place, Track }
-import ./block
+import ./block { Source }
+import ./channel
 import ./damage { Damaged }
+import ./draft
+import ./leftover { history }
+import ./mixer { Span }
 import ./planes
 import ./refusal { Refusal }
-import ./sound { Sound, batch_size, read_known }
+import ./schedule { Schedule }
+import ./sound { Sound, read_known }
 
 pub type Archive { file: io.File, pub readonly catalog: Catalog }
 
@@ -31,49 +37,126 @@ pub fn Archive.stored_block(self, place: Place) -> List<u8> {
   stored
 }
 
+locked port Jobs = Schedule { next, finish, give_up_from, is_over, take_unsynced, whole_count }
+
+// Up to this many blocks, there's too little to sync for it to be worth starting early.
+const few_blocks = 16
+const most_syncs = 8
+
+// A window has about this many samples, in all its planes and those of its sources.
+const window_samples = 192 << 10
+
 // Each track appears whole or not at all.
 pub fn Archive.unpack(self, destination: Path) {
   folder = io.Folder.open_or_create(destination)
   _lock = folder.lock()
-  for track in @catalog.tracks { require_free(folder, track.name) }
+  for track in @catalog.tracks {
+    if folder.exists(track.name) { fail folder.error(track.name, :exists) }
+  }
 
-  // A mix reads its stems back from the files that have just been restored.
-  var restored = List<Sound>()
-  for index, track in @catalog.tracks {
-    // On a disk that ignores case, an earlier track may have taken this name.
-    require_free(folder, track.name)
-    folder.save_with(track.name, add => {
-      add(track.head)
-      for batch in @catalog.places(index).chunks(batch_size) {
-        for bytes in cores.map(batch, place => @restore_block(track, place, restored)) {
-          add(bytes)
-        }
-      }
-
-      add(track.tail)
-    }) catch Damaged(_) {
-      fail Refusal.damaged_track(track.name)
+  // A mix reads its stems back from the drafts that they're being restored to.
+  var drafts = List<Sound>(), published = 0
+  {
+    for track in @catalog.tracks {
+      file = draft.create(folder.handle, track.name, folder.name_of(track.name))
+      drafts.push(Sound { name: track.name, role: track.role, file, layout: track.layout() })
     }
 
-    file = folder.open(track.name)
-    stat = file.stat()
-    restored.push(Sound { name: track.name, role: track.role, file, stat, layout: track.layout() })
+    whole = @restore_tracks(drafts)
+    _ = tasks.map(drafts[..whole], max_tasks: most_syncs, track => track.file.sync())
+    for track in drafts[..whole] {
+      draft.publish(track.file)
+      published += 1
+    }
+
+    folder.sync()
+    if whole < drafts.size { fail Refusal.damaged_track(drafts[whole].name) }
+  } catch e {
+    for track in drafts[published..] { draft.discard(track.file) }
+    fail e
   }
 }
 
-fn require_free(folder: io.Folder, name: Str) {
-  if folder.exists(name) { fail folder.error(name, :exists) }
+// Returns how many tracks come before the first damaged one.
+fn Archive.restore_tracks(self, drafts: [Sound]) -> Size {
+  for i, track in @catalog.tracks {
+    drafts[i].file.write_at(0, track.head)
+    drafts[i].file.write_at(track.layout().offset_of(track.frames), track.tail)
+  }
+
+  blocks = @catalog.tracks.sum(track => track.blocks.size)
+  workers = min(cores.count(), blocks).clamp(1, cores.most_threads)
+  with Jobs = Schedule(@catalog) {
+    cores.each(workers + Int(blocks > few_blocks), core => {
+      if core < workers { @restore_blocks(drafts) } else { keep_syncing(drafts) }
+    })
+
+    Jobs.whole_count()
+  }
 }
 
-fn Archive.restore_block(self, track: Track, place: Place, earlier: [Sound]) -> List<u8> {
-  // Nothing is restored unless it has the checksum of what was packed.
-  claim if succeeds { crc.crc32(0, result) == place.block.sound_crc }
+fn Archive.restore_blocks(self, drafts: [Sound]) {
+  loop {
+    match Jobs.next() {
+      :restore(job) => {
+        @restore_block(job.track, job.place, drafts) catch Damaged(_) {
+          Jobs.give_up_from(job.track)
+        }
 
+        Jobs.finish(job)
+      }
+      :wait => pause()
+      :stop => return
+    }
+  }
+}
+
+// The disk is about as slow as the decoding, so it's kept busy from the start.
+fn keep_syncing(drafts: [Sound]) {
+  while not Jobs.is_over() {
+    if Jobs.take_unsynced() is some(track) { drafts[track].file.sync() } else { pause() }
+  }
+}
+
+// Only another core's failure cancels this one, and that's the failure that's reported.
+fn pause() {
+  if tasks.sleep(200us) is not :woke { fail io.Error { path: "", reason: :canceled } }
+}
+
+// Writes a block to its track's draft, and fails unless it has the checksum of what was packed.
+fn Archive.restore_block(self, index: Size, place: Place, drafts: [Sound]) {
+  track = @catalog.tracks[index]
+  earlier = drafts[..index]
   stored = @stored_block(place)
-  sources = sound.sources(earlier, track.links, place.first_frame, place.frames)
-  samples = block.decode(track.format, place.frames, sources, stored)
-  var restored = List.filled(place.frames * track.format.frame_bytes(), u8(0))
-  planes.join(track.format, samples, 0, edit restored)
-  if crc.crc32(0, restored) != place.block.sound_crc { fail Damaged {} }
-  restored
+  counts = track.links.map(link => Size(earlier[link.track].layout.format.channels))
+  var decoder = block.Decoder(track.format, place.frames, counts, stored)
+
+  step =
+    (window_samples / (track.format.planes() + counts.sum())).round_up(1024).clamp(1024, 32_768)
+  size = min(history + step, place.frames)
+  var sources = track.links.map(link => Source {
+    track: link.track,
+    role: earlier[link.track].role,
+    channels: planes.silent(earlier[link.track].layout.format.channels, size),
+  })
+
+  var samples = planes.silent(track.format.planes(), size), room = List<u8>(), checksum = u32(0)
+  for start in 0..place.frames by step {
+    span = Span { start, end: min(start + step, place.frames) }
+    window = channel.window_of(span)
+    for number in decoder.links_used(span.end) {
+      link = track.links[number]
+      first = place.first_frame + window.start - link.delay
+      earlier[link.track].read(first, window.size(), edit sources[number].channels, edit room)
+    }
+
+    decoder.restore(sources, span, edit samples)
+    room.grow_to(span.size() * track.format.frame_bytes(), 0)
+    edit bytes = room[..span.size() * track.format.frame_bytes()]
+    planes.join(track.format, samples, start - window.start, edit bytes)
+    checksum = crc.crc32(checksum, bytes)
+    drafts[index].file.write_at(track.layout().offset_of(place.first_frame + start), bytes)
+  }
+
+  if checksum != place.block.sound_crc { fail Damaged {} }
 }

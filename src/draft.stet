@@ -1,0 +1,32 @@
+// A draft is a new file that doesn't have its name until it's whole. Unlike one that `io.save_with`
+// writes, it can be written by several cores, and synced meanwhile so that little is left for the
+// end.
+
+import io
+import system { OpenFile }
+
+// `shown` is how failures name the file. Keep the folder open for as long as the draft is.
+pub fn create(folder: OpenFile, name: Str, shown: Str) -> io.File {
+  encoded = system.encode_file_name(name) else fail io.Error { path: shown, reason: :invalid }
+  match Disk.draft(folder, encoded, :nothing, none) {
+    :ok(handle) => io.File.of(handle, shown)
+    :failed(reason) => fail io.Error { path: shown, reason }
+  }
+}
+
+// Makes the bytes durable, and then gives them the name, unless that has been taken. The caller has
+// to sync the folder.
+pub fn publish(draft: io.File) {
+  claim before Disk.publish(_, _, _) { io.File.sync returned _ }
+
+  draft.sync()
+  match Disk.publish(draft.handle, false, false) {
+    :done => {}
+    :failed(reason) => fail draft.error(reason)
+    else => fail draft.error(:busy)
+  }
+}
+
+// This follows another failure, which is the one to report. If the draft is left, the next one of
+// the same name removes it.
+pub fn discard(draft: io.File) { _ = Disk.unlink(draft.handle) }
