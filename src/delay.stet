@@ -58,12 +58,12 @@ const noise_level = 2.0
 
 // Returns one signal for some channels, in which the bass doesn't drown the treble, and a loud
 // passage doesn't drown a quiet one.
-pub simd fn emphasized(channels: [List<F64>]) -> List<F32> {
+pub simd fn emphasized(channels: [List<i32>]) -> List<F32> {
   frames = channels[0].size
   var sum = List.filled(frames, F32(0))
   for channel, samples in channels {
     var changes = List.filled(frames, F32(0))
-    for i in 1..frames { changes[i] = F32(samples[i] - samples[i - 1]) }
+    for i in 1..frames { changes[i] = F32(samples[i]) - F32(samples[i - 1]) }
 
     // Unequal weights keep channels of opposite polarity from canceling.
     weight = 4.0 / F64(4 + channel)

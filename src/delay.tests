@@ -1,4 +1,3 @@
-import ./moments { floats }
 import ./sounds { delayed, ringing, rounded }
 
 // The loops are shorter than most of these tracks, as they are for a real film.
@@ -9,7 +8,7 @@ fn delay_of(source: [i32], mix: [i32]) -> Int? {
 
 fn signature_of(correlator: Correlator, samples: [i32]) -> Signature {
   var folds = correlator.empty_folds()
-  for i, part in samples.chunks(5000).list() { folds.add(i * 5000, emphasized([floats(part)])) }
+  for i, part in samples.chunks(5000).list() { folds.add(i * 5000, emphasized([copy part])) }
   correlator.signature(folds, samples.size)
 }
 

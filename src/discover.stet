@@ -8,7 +8,7 @@ import parallel
 import ./archive { Link }
 import ./block { Source }
 import ./delay { Correlator, Signature }
-import ./moments { Signals, floats }
+import ./moments { Row, Signals }
 import ./segment
 import ./sound { Sound, batch_size }
 
@@ -102,15 +102,10 @@ fn survey(correlator: Correlator, sounds: [Sound], track: Sound, links: [Link]) 
 }
 
 fn survey_block(channels: [List<i32>], sources: [Source]) -> (List<F32>, F64) {
-  var signals = Signals {
-    rows: sources.flat_map(source => source.channels.map(samples => floats(samples)))
-      + [floats(channels[0])],
-  }
-
-  var unexplained = List<List<F64>>(), bits = 0.0
+  inputs = sources.flat_map(source => source.channels.map(samples => Row { samples }))
+  var unexplained = List<List<i32>>(), bits = 0.0
   for samples in channels {
-    signals.rows[signals.rows.size - 1] = floats(samples)
-    rough = segment.rough_fit(signals)
+    rough = segment.rough_fit(Signals { rows: copy inputs + [Row { samples }] })
     unexplained.push(rough.missed)
     bits += rough.bits
   }

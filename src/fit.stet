@@ -4,18 +4,32 @@
 // slope. Terms are chosen greedily, by a Cholesky factorization that pivots on whichever explains
 // most. That takes little time when there are many inputs and few of them matter.
 
-import ./mixer { Ramp }
+import ./mixer { Places, Ramp }
 import ./moments { Moments }
 
 // The gain of an input's row is `level + slope * t`, where t counts from the span's middle.
 pub data Line { row: Size, level: F64, slope: F64 }
 
-// A chosen term. `column` is its column of the Cholesky factor, with an entry for every term, and
-// `projection` is the target's entry.
-data Step { term: Size, column: List<F64>, projection: F64 }
-
 // `variance` is that of the leftover, and `bits` estimates the size of the ramps and the leftover.
-pub type Fit { steps: List<Step>, pub readonly variance: F64, pub readonly bits: F64 }
+pub data Estimate { variance: F64, bits: F64 }
+
+// A chosen term, the target's entry for it in the factor, and what's left of the target after it.
+data Step { term: Size, projection: F64, variance: F64 }
+
+// Room for a fit, and its result. It's used again for the next, so that fitting doesn't allocate.
+// Each step has a column of the Cholesky factor, with an entry for every term. `energy` and
+// `shared` are what's left of each term's energy, and of its product with the target, after the
+// steps.
+pub type Fit {
+  steps: List<Step> = [],
+  columns: List<F64> = [],
+  energy: List<F64> = [],
+  shared: List<F64> = [],
+  is_open: List<Bool> = [],
+  pub readonly estimate: Estimate = Estimate { variance: 0.0, bits: 0.0 },
+}
+
+pub fn Fit.new() -> Fit { Fit {} }
 
 // Sums of floats are only good to about this share of the target's energy.
 pub const precision = 1.0 / F64(1 << 48)
@@ -34,162 +48,234 @@ const term_bits = 14.0
 const promising = 6.0
 const significant = 22.0
 
-pub fn Fit.of(moments: Moments) -> Fit {
-  Fit.among(moments, List.filled(term_count(moments), true))
-}
+// A term that explains this much pays for itself, and for any weak ones before it.
+const decisive = 400.0
 
 fn term_count(moments: Moments) -> Size { 2 * (moments.rows - 1) }
 
-// The sum of the products of two terms. The target counts as the level of the last row.
-fn product(moments: Moments, a: Int, b: Int) -> F64 { moments.between(a / 2, b / 2)[a % 2 + b % 2] }
-
 pub fn target_energy(moments: Moments) -> F64 {
-  product(moments, term_count(moments), term_count(moments))
+  moments.between(moments.rows - 1, moments.rows - 1)[0]
 }
 
-fn variance_of(moments: Moments, missed_energy: F64) -> F64 {
+// The estimate for a fit with no terms.
+pub fn unfitted(moments: Moments) -> Estimate {
+  variance = variance_of(moments, target_energy(moments))
+  Estimate { variance, bits: 0.5 * F64(moments.span.size()) * variance.log2() }
+}
+
+inline fn variance_of(moments: Moments, missed_energy: F64) -> F64 {
   blurred = max(missed_energy, 0.0) + precision * target_energy(moments)
   blurred / F64(moments.span.size()) + smallest_variance
 }
 
-fn Fit.among(moments: Moments, take is_open: List<Bool>) -> Fit {
-  terms = term_count(moments)
-  half_size = 0.5 * F64(moments.span.size())
+pub fn Fit.solve(edit self, moments: Moments) -> Estimate { @solve_among(moments, _ => true) }
 
-  // What's left of each term's energy, and of its product with the target, after the chosen terms.
-  var energy = List.filled_by(terms, term => product(moments, term, term))
-  var shared = List.filled_by(terms, term => product(moments, term, terms))
+// Uses only some of the rows.
+pub inline fn Fit.solve_among(
+  edit self,
+  moments: Moments,
+  is_allowed: fn(Size) -> Bool,
+) -> Estimate {
+  @is_open.clear()
+  for term in 0..term_count(moments) { @is_open.push(is_allowed(term / 2)) }
+  @factorize(moments)
+  @estimate
+}
+
+simd fn Fit.factorize(edit self, moments: Moments) {
+  terms = @is_open.size
+  @steps.clear()
+  @energy.grow_to(terms, 0.0)
+  @shared.grow_to(terms, 0.0)
+  edit energy = @energy[..terms]
+  edit shared = @shared[..terms]
+  for row in 0..terms / 2 {
+    own = moments.between(row, row)
+    with_target = moments.between(moments.rows - 1, row)
+    (energy[2 * row], energy[2 * row + 1]) = (own[0], own[2])
+    (shared[2 * row], shared[2 * row + 1]) = (with_target[0], with_target[1])
+  }
+
   var missed = target_energy(moments), variance = variance_of(moments, missed)
-  var steps = List<Step>(), has_level = List.filled(terms / 2, false)
-  var best_count = 0, best_variance = variance, best_bits = half_size * variance.log2()
-  while steps.size < moments.span.size() / 2 {
-    var choice: Size? = none, most = promising * variance
-    for term in 0..terms {
-      if not is_open[term] or (term % 2 == 1 and not has_level[term / 2]) { continue }
-      if not energy[term] > smallest_pivot * product(moments, term, term) { continue }
+  while @steps.size < moments.span.size() / 2 {
+    // An input's slope is only offered once its level has been taken, which leaves that no energy.
+    var choice = -1, most = promising * variance
+    for row in 0..terms / 2 {
+      is_slope = energy[2 * row] == taken
+      term = 2 * row + Int(is_slope)
+      if not @is_open[term] { continue }
+      if not energy[term] > smallest_pivot * moments.between(row, row)[2 * Int(is_slope)] {
+        continue
+      }
+
       explained = shared[term] * shared[term] / energy[term]
-      if explained > most { (choice, most) = (term, explained) }
+      choice = if explained > most { term } else { choice }
+      most = if explained > most { explained } else { most }
     }
 
-    term = choice else break
-    step = eliminate(moments, steps, term, edit energy, edit shared)
-    steps.push(step)
-    is_open[term] = false
-    has_level[term / 2] = true
+    if choice < 0 { break }
+    done = @steps.size * terms
+    @columns.grow_to(done + terms, 0.0)
+    projection = eliminate(
+      moments,
+      choice,
+      @columns[..done],
+      edit @columns[done..done + terms],
+      edit energy,
+      edit shared,
+    )
     missed -= most
     variance = variance_of(moments, missed)
-    bits = half_size * variance.log2() + steps.sum(chosen => chosen.bits(variance))
-    if bits < best_bits {
-      (best_count, best_variance, best_bits) = (steps.size, variance, bits)
+    @steps.push(Step { term: choice, projection, variance })
+  }
+
+  @drop_weak_steps(moments)
+}
+
+// Stands for the energy of a term that has been chosen.
+const taken = -F64.infinity()
+
+// Takes a term's share out of every other term, and returns its projection.
+inline fn eliminate(
+  moments: Moments,
+  term: Size,
+  earlier: [F64],
+  edit column: [F64],
+  edit energy: [F64],
+  edit shared: [F64],
+) -> F64 {
+  require column.size == energy.size, shared.size == energy.size, term < energy.size
+
+  pivot = energy[term].sqrt()
+  inverse = 1.0 / pivot
+  projection = shared[term] * inverse
+  for row in 0..column.size / 2 {
+    sums = moments.between(row, term / 2)
+    var level = sums[term % 2], slope = sums[term % 2 + 1]
+    for start in 0..earlier.size by column.size {
+      weight = earlier[start + term]
+      level = weight.mul_add(-earlier[start + 2 * row], level)
+      slope = weight.mul_add(-earlier[start + 2 * row + 1], slope)
+    }
+
+    for i, entry in [level * inverse, slope * inverse] {
+      column[2 * row + i] = entry
+      energy[2 * row + i] -= entry * entry
+      shared[2 * row + i] -= entry * projection
     }
   }
 
-  steps.truncate(best_count)
-  Fit { steps, variance: best_variance, bits: best_bits }
+  (column[term], energy[term]) = (pivot, taken)
+  projection
 }
 
-fn Step.bits(self, variance: F64) -> F64 {
-  term_bits + 0.5 * max(@projection * @projection / variance, 1.0).log2()
+// Keeps as many of the first steps as take the fewest bits.
+fn Fit.drop_weak_steps(edit self, moments: Moments) {
+  var best_count = @steps.size
+  @estimate = @estimate_for(moments, best_count)
+  for count in reverse 0..@steps.size {
+    dropped = @steps[count]
+    if dropped.projection * dropped.projection > decisive * dropped.variance { break }
+    fewer = @estimate_for(moments, count)
+    if fewer.bits <= @estimate.bits { (best_count, @estimate) = (count, fewer) }
+  }
+
+  @steps.truncate(best_count)
 }
 
-// Takes a term's share out of every other term.
-fn eliminate(
-  moments: Moments,
-  steps: [Step],
-  term: Size,
-  edit energy: [F64],
-  edit shared: [F64],
-) -> Step {
-  var column = List.filled_by(energy.size, other => product(moments, other, term))
-  for step in steps {
-    weight = step.column[term]
-    for other, edit entry in column { entry -= weight * step.column[other] }
+// Each term costs half the logarithm of how far it stands above the leftover.
+fn Fit.estimate_for(self, moments: Moments, count: Size) -> Estimate {
+  if count == 0 { return unfitted(moments) }
+  variance = @steps[count - 1].variance
+  var bits = 0.5 * F64(moments.span.size()) * variance.log2() + term_bits * F64(count)
+  var heights = 1.0
+  for step in @steps[..count] {
+    heights *= max(step.projection * step.projection / variance, 1.0)
+    if heights > 1e200 { (bits, heights) = (bits + 0.5 * heights.log2(), 1.0) }
   }
 
-  pivot = energy[term].sqrt()
-  projection = shared[term] / pivot
-  for other, edit entry in column {
-    entry /= pivot
-    energy[other] -= entry * entry
-    shared[other] -= entry * projection
-  }
+  Estimate { variance, bits: bits + 0.5 * heights.log2() }
+}
 
-  column[term] = pivot
-  Step { term, column, projection }
+// The factor's entry for one step's term, in another's column.
+inline fn Fit.entry(self, column: Size, step: Size) -> F64 {
+  @columns[column * @is_open.size + @steps[step].term]
 }
 
 // Returns each step's coefficient, by back substitution.
 fn Fit.coefficients(self) -> List<F64> {
-  var solved = @steps.map(step => step.projection)
+  var solved = List.filled(@steps.size, 0.0)
   for i, step in reverse @steps {
-    for j in i + 1..@steps.size { solved[i] -= step.column[@steps[j].term] * solved[j] }
-    solved[i] /= step.column[step.term]
+    var rest = step.projection
+    for j in i + 1..@steps.size { rest -= @entry(i, j) * solved[j] }
+    solved[i] = rest / @entry(i, i)
   }
 
   solved
 }
 
+// Returns the lines in order of row.
 pub fn Fit.lines(self) -> List<Line> {
-  var lines = List<Line>()
+  var lines = List.filled_by(@is_open.size / 2, row => Line { row, level: 0.0, slope: 0.0 })
   for i, coefficient in @coefficients() {
     term = @steps[i].term
     if term % 2 == 0 {
-      lines.push(Line { row: term / 2, level: coefficient, slope: 0.0 })
-    }
-
-    for edit line in lines {
-      if term == 2 * line.row + 1 { line.slope = coefficient }
+      lines[term / 2].level = coefficient
+    } else {
+      lines[term / 2].slope = coefficient
     }
   }
 
-  lines.sorted_by(line => line.row)
+  lines.retain(line => line.level != 0.0 or line.slope != 0.0)
+  lines
 }
 
-// Like `of`, but also drops any early choice that the later ones made needless.
-pub fn Fit.lean(moments: Moments) -> Fit {
-  var fit = Fit.of(moments)
-  while fit.needless_term() is some(needless) {
-    var is_open = List.filled(term_count(moments), false)
-    for step in fit.steps { is_open[step.term] = step.term != needless }
-    fit = Fit.among(moments, is_open)
+// Drops any early choice that the later ones made needless.
+pub fn Fit.make_lean(edit self, moments: Moments) {
+  while @needless_term() is some(needless) {
+    for edit is_open in @is_open { is_open = false }
+    for step in @steps { @is_open[step.term] = step.term != needless }
+    @factorize(moments)
   }
-
-  fit
 }
 
 fn Fit.needless_term(self) -> Size? {
-  var needless: Size? = none, least = significant * @variance
+  var needless: Size? = none, least = significant * @estimate.variance
+  var room = List.filled(@steps.size, 0.0)
   for i, coefficient in @coefficients() {
     term = @steps[i].term
-    has_slope = term % 2 == 0 and @steps.any(step => step.term == term + 1)
-    loss = coefficient * coefficient / @inverse_diagonal(i)
-    if not has_slope and loss < least { (needless, least) = (term, loss) }
+    if term % 2 == 0 and @steps.any(step => step.term == term + 1) { continue }
+    loss = coefficient * coefficient / @inverse_diagonal(i, edit room)
+    if loss < least { (needless, least) = (term, loss) }
   }
 
   needless
 }
 
 // The entry (i, i) of the inverse of the chosen terms' products, by forward substitution.
-fn Fit.inverse_diagonal(self, i: Size) -> F64 {
-  var solved = List.filled_by(@steps.size, j => if j == i { 1.0 } else { 0.0 })
+fn Fit.inverse_diagonal(self, i: Size, edit solved: [F64]) -> F64 {
+  var total = 0.0
   for j in i..@steps.size {
-    term = @steps[j].term
-    for k in i..j { solved[j] -= @steps[k].column[term] * solved[k] }
-    solved[j] /= @steps[j].column[term]
+    var rest = if j == i { 1.0 } else { 0.0 }
+    for k in i..j { rest -= @entry(k, j) * solved[k] }
+    solved[j] = rest / @entry(j, j)
+    total += solved[j] * solved[j]
   }
 
-  solved.sum(entry => entry * entry)
+  total
 }
 
 // Returns the fitted ramps, each with as many places as the fit is sure of. `inputs` has the input
 // that each row stands for.
-pub fn ramps(moments: Moments, inputs: [Size]) -> List<Ramp> {
-  fit = Fit.lean(moments)
+pub fn Fit.ramps(edit self, moments: Moments, inputs: [Size]) -> List<Ramp> {
+  _ = @solve(moments)
+  @make_lean(moments)
   blur = 2.0 * precision * target_energy(moments) / F64(moments.span.size())
-  variance = max(fit.variance - blur, 0.05)
-  fit.lines().filter_map(line => {
-    standard_error = (variance / moments.between(line.row, line.row)[0]).sqrt()
-    places = (-(2.0 * standard_error).log10()).ceil().to_int_clamped(0, 15)
+  variance = max(@estimate.variance - blur, 0.05)
+  @lines().filter_map(line => {
+    // The last place is the first that's under twice the standard error.
+    var places: Places = 0, error = 4.0 * variance / moments.between(line.row, line.row)[0]
+    while places < 15 and error < 1.0 { (places, error) = (places + 1, 100.0 * error) }
     change = line.slope * F64(moments.span.size())
     Ramp.near(inputs[line.row], line.level - 0.5 * change, change, places)
   })

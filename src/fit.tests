@@ -1,16 +1,19 @@
 import ./mixer { Span }
-import ./moments { Signals, floats }
-import ./sounds { ringing }
+import ./moments { Row, Signals }
+import ./sounds { ringing, rounded }
 
 const size = 2000
 
 fn ramps_for(stems: [List<F64>], mix_at: fn(Int) -> F64) -> List<Ramp> {
-  mix = List.filled_by(size, i => mix_at(i).round())
-  moments = Moments.of(Signals { rows: stems + [mix] }, Span { start: 0, end: size })
-  ramps(moments, List.filled_by(stems.size, row => Size(row)))
+  rows =
+    stems.map(samples => samples.map(rounded)) + [List.filled_by(size, i => rounded(mix_at(i)))]
+  moments =
+    Moments.of(Signals { rows: rows.map(samples => Row { samples }) }, Span { start: 0, end: size })
+  var solver = Fit()
+  solver.ramps(moments, List.filled_by(stems.size, row => Size(row)))
 }
 
-fn stem(seed: Int) -> List<F64> { floats(ringing(seed, size, 500_000.0)) }
+fn stem(seed: Int) -> List<F64> { ringing(seed, size, 500_000.0).map(sample => F64(sample)) }
 
 test "a steady gain and a fade are found, and an unused stem is left out" {
   stems = [stem(1), stem(2), stem(3)]

@@ -1,21 +1,30 @@
 // The sums of products that a least-squares fit of ramps needs. Those of two neighboring spans can
 // be joined without reading the samples again, which makes it cheap to try many stretches.
 
-import ./mixer { Span }
+import ./mixer { Span, is_silent }
 
-// Rows of samples, all as long as the block. The last is the target, and the others are inputs.
-pub data Signals { rows: List<List<F64>> } where rows.size > 0
+// A signal, whose values are its samples times `scale`.
+pub data Row { samples: [i32], scale: F64 = 1.0 }
 
-pub simd fn floats(samples: [i32]) -> List<F64> { samples.map(sample => F64(sample)) }
+// Rows that are all as long. The last is the target, and the others are inputs.
+pub data Signals { rows: List<Row> } where rows.size > 0
+
+pub fn Signals.frames(self) -> Size { @rows[0].samples.size }
+pub fn Signals.target(self) -> Row { @rows[@rows.size - 1] }
+
+pub fn Signals.part(self, span: Span) -> Signals {
+  Signals { rows: @rows.map(row => Row { ..row, samples: row.samples[span.start..span.end] }) }
+}
 
 // For two rows a and b, the sums of a·b, a·b·t and a·b·t², where t counts frames from the middle of
-// the span.
+// the span. A fit has no use for the target's times t², or for its square's times t, so those may
+// be anything.
 pub type Sums = [F64; 3]
 
 pub type Moments { pub readonly span: Span, pub readonly rows: Size, pairs: List<Sums> }
 
-// Summing in pieces keeps the rows in the cache, and keeps rounding errors small.
-const piece_size = 1024
+// Summing in pieces keeps rounding errors small.
+pub const piece_size = 2048
 
 pub fn Moments.of(signals: Signals, span: Span) -> Moments {
   if span.size() > piece_size {
@@ -23,74 +32,176 @@ pub fn Moments.of(signals: Signals, span: Span) -> Moments {
     return Moments.of(signals, left).joined(Moments.of(signals, right))
   }
 
-  var pairs = List<Sums>()
-  for i, a in signals.rows {
-    for b in signals.rows[..i + 1] {
-      pairs.push(sums_of(a[span.start..span.end], b[span.start..span.end]))
-    }
-  }
-
-  Moments { span, rows: signals.rows.size, pairs }
+  rows = signals.rows.size
+  var moments = Moments { span, rows, pairs: List.filled(pair_index(rows, 0), [0.0; 3]) }
+  moments.measure(signals)
+  moments
 }
 
-pub fn Moments.between(self, a: Int, b: Int) -> Sums {
-  high = max(a, b)
-  @pairs[high * (high + 1) / 2 + min(a, b)]
+inline fn pair_index(high: Int, low: Int) -> Int { high * (high + 1) / 2 + low }
+
+pub inline fn Moments.between(self, a: Int, b: Int) -> Sums {
+  @pairs[pair_index(max(a, b), min(a, b))]
 }
 
-pub fn Moments.joined(self, next: Moments) -> Moments {
+pub fn Moments.joined(take self, next: Moments) -> Moments {
   require @span.end == next.span.start, @pairs.size == next.pairs.size
 
   span = Span { start: @span.start, end: next.span.end }
   left_shift = @span.middle() - span.middle()
   right_shift = next.span.middle() - span.middle()
-  pairs = List.filled_by(@pairs.size, i => {
-    left = shifted(@pairs[i], left_shift)
+  for i, edit sums in @pairs {
+    left = shifted(sums, left_shift)
     right = shifted(next.pairs[i], right_shift)
-    [left[0] + right[0], left[1] + right[1], left[2] + right[2]]
-  })
+    sums = [left[0] + right[0], left[1] + right[1], left[2] + right[2]]
+  }
 
-  Moments { span, rows: @rows, pairs }
+  @span = span
+  self
 }
 
 // The sums with t + by in place of t.
-fn shifted(sums: Sums, by: F64) -> Sums {
+inline fn shifted(sums: Sums, by: F64) -> Sums {
   [sums[0], sums[1] + by * sums[0], sums[2] + by * (2.0 * sums[1] + by * sums[0])]
 }
 
+// The most inputs whose sums are all found in one pass.
+const most_at_once = 4
+
+// A silent input's sums are left as zeros.
+simd fn Moments.measure(edit self, signals: Signals) {
+  var heard = [0; most_at_once], count = 0
+  for row in 0..@rows - 1 {
+    if is_silent(signals.rows[row].samples[@span.start..@span.end]) { continue }
+    if count < most_at_once { heard[count] = row }
+    count += 1
+  }
+
+  match count {
+    0 => @measure_together<0>(signals, heard)
+    1 => @measure_together<1>(signals, heard)
+    2 => @measure_together<2>(signals, heard)
+    3 => @measure_together<3>(signals, heard)
+    4 => @measure_together<4>(signals, heard)
+    else => for a in 1..@rows - 1 {
+      for b in 0..a { @measure_together<2>(signals, [b, a, 0, 0]) }
+    }
+  }
+}
+
 const lanes = 8
+type Vector = [F64; lanes]
 
-simd fn sums_of(a: [F64], b: [F64]) -> Sums {
-  require a.size == b.size
+// Running sums of products, the running sums of those, and of those in turn. They take no more
+// multiplying, and the sums times t and t² follow from them at the end.
+type Totals = [Vector; 3]
 
-  first_time = -0.5 * F64(a.size)
-  var plain = [0.0; lanes], by_time = [0.0; lanes], by_square = [0.0; lanes], time = [0.0; lanes]
-  for k in 0..lanes { time[k] = first_time + F64(k) }
+inline fn Moments.measure_together<n>(edit self, signals: Signals, heard: [Int; most_at_once]) {
+  require n <= most_at_once
 
-  var at: Size = 0
-  while at + lanes <= a.size {
+  target = signals.target().samples[@span.start..@span.end]
+  var inputs = [target; most_at_once]
+  for i in 0..n {
+    inputs[i] = signals.rows[heard[i]].samples[@span.start..@span.end]
+  }
+
+  var among = [[[[0.0; lanes]; 3]; n]; n]
+  var with_target = [[[0.0; lanes]; 3]; n]
+  var energy = [0.0; lanes]
+  whole = target.size - target.size % lanes
+  for at in 0..whole by lanes {
+    var values = [[0.0; lanes]; n]
+    for i in 0..n { values[i] = load(inputs[i][at..at + lanes]) }
+    add_frames<n>(values, load(target[at..at + lanes]), edit among, edit with_target, edit energy)
+  }
+
+  if whole < target.size {
+    var values = [[0.0; lanes]; n]
+    for i in 0..n { values[i] = load_last(inputs[i][whole..]) }
+    add_frames<n>(values, load_last(target[whole..]), edit among, edit with_target, edit energy)
+  }
+
+  // Each lane's time, one vector past its last frame.
+  var ends = [0.0; lanes]
+  for k in 0..lanes {
+    ends[k] = F64(k) + (F64(target.size.round_up(lanes)) - 0.5 * F64(target.size))
+  }
+
+  last = @rows - 1
+  scale = signals.target().scale
+  @pairs[pair_index(last, last)] = [scale * scale * total_of(energy), 0.0, 0.0]
+  for a in 0..n {
+    scale_a = signals.rows[heard[a]].scale
+    @pairs[pair_index(last, heard[a])] = finished(with_target[a], ends, scale_a * scale)
+    for b in 0..n {
+      if b <= a {
+        both = scale_a * signals.rows[heard[b]].scale
+        @pairs[pair_index(heard[a], heard[b])] = finished(among[a][b], ends, both)
+      }
+    }
+  }
+}
+
+inline fn load(samples: [i32]) -> Vector {
+  require samples.size == lanes
+
+  var values = [0.0; lanes]
+  for k in 0..lanes { values[k] = F64(samples[k]) }
+  values
+}
+
+inline fn load_last(samples: [i32]) -> Vector {
+  require samples.size < lanes
+
+  var padded = [i32(0); lanes]
+  for k, sample in samples { padded[k] = sample }
+  load(padded)
+}
+
+inline fn add_frames<n>(
+  values: [Vector; n],
+  target: Vector,
+  edit among: [[Totals; n]; n],
+  edit with_target: [Totals; n],
+  edit energy: Vector,
+) {
+  for k in 0..lanes { energy[k] = target[k].mul_add(target[k], energy[k]) }
+  for a in 0..n {
     for k in 0..lanes {
-      product = a[at + k] * b[at + k]
-      timed = product * time[k]
-      plain[k] += product
-      by_time[k] += timed
-      by_square[k] = timed.mul_add(time[k], by_square[k])
-      time[k] += F64(lanes)
+      with_target[a][0][k] = values[a][k].mul_add(target[k], with_target[a][0][k])
+      with_target[a][1][k] += with_target[a][0][k]
     }
 
-    at += lanes
+    for b in 0..n {
+      if b <= a {
+        for k in 0..lanes {
+          among[a][b][0][k] = values[a][k].mul_add(values[b][k], among[a][b][0][k])
+          among[a][b][1][k] += among[a][b][0][k]
+          among[a][b][2][k] += among[a][b][1][k]
+        }
+      }
+    }
   }
+}
 
-  var sums = [0.0; 3]
-  for i in at..a.size {
-    t = first_time + F64(i)
-    product = a[i] * b[i]
-    sums = [sums[0] + product, sums[1] + product * t, sums[2] + product * t * t]
-  }
-
+// A product that's u vectors from the end is in the second total u times, and in the third
+// u(u + 1)/2 times. Its time is `ends - lanes * u`.
+inline fn finished(totals: Totals, ends: Vector, scale: F64) -> Sums {
+  var by_time = [0.0; lanes], by_square = [0.0; lanes]
   for k in 0..lanes {
-    sums = [sums[0] + plain[k], sums[1] + by_time[k], sums[2] + by_square[k]]
+    back = F64(lanes) * totals[1][k]
+    by_time[k] = ends[k].mul_add(totals[0][k], -back)
+    by_square[k] = ends[k].mul_add(
+      by_time[k] - back,
+      F64(lanes * lanes) * totals[2][k].mul_add(2.0, -totals[1][k]),
+    )
   }
 
-  sums
+  [scale * total_of(totals[0]), scale * total_of(by_time), scale * total_of(by_square)]
+}
+
+inline fn total_of(row: Vector) -> F64 {
+  var half = [0.0; 4]
+  for k in 0..4 { half[k] = row[k] + row[k + 4] }
+  (half[0] + half[2]) + (half[1] + half[3])
 }

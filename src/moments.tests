@@ -6,21 +6,27 @@ test "the sums match a plain version, whether they're found at once or joined" (
   left_size: u8,
   right_size: u16,
 ) {
-  signals = Signals { rows: List.filled_by(3, seed => floats(hiss(seed, 3000, 50))) }
+  // The second input is silent, and the last count is more than are summed in one pass.
+  count = each(1, 3, 5, 7)
+  rows = List.filled_by(count, seed => hiss(seed, 3000, if seed == 1 { 0 } else { 50 }))
+  signals = Signals {
+    rows: List.filled_by(count, i => Row { samples: rows[i], scale: F64(1 + i % 2) }),
+  }
+
   left = Span { start, end: Int(start) + 1 + left_size }
   right = Span { start: left.end, end: left.end + 1 + right_size % 2400 }
   whole = Span { start, end: right.end }
   at_once = Moments.of(signals, whole)
   joined = Moments.of(signals, left).joined(Moments.of(signals, right))
 
-  (a, b) = each((0, 0), (0, 2), (2, 1))
-  var expected = [0.0; 3]
-  for i in whole.start..whole.end {
-    t = F64(i) - F64(whole.start + whole.end) / 2.0
-    for power in 0..3 {
-      expected[power] += signals.rows[a][i] * signals.rows[b][i] * t.powi(power)
+  (a, b) = each((0, 0), (0, count - 1), (count / 2, count / 3), (count - 1, count - 1))
+  for power in 0..3 - Int(a == count - 1) - Int(b == count - 1) {
+    var expected = 0.0
+    for i in whole.start..whole.end {
+      t = F64(i) - F64(whole.start + whole.end) / 2.0
+      expected += F64((1 + a % 2) * rows[a][i] * (1 + b % 2) * rows[b][i]) * t.powi(power)
     }
-  }
 
-  expect at_once.between(a, b) == expected and joined.between(a, b) == expected
+    expect at_once.between(a, b)[power] == expected and joined.between(a, b)[power] == expected
+  }
 }

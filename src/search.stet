@@ -1,12 +1,13 @@
 // Looks for the ramps that explain one channel of a block best. It tries a few accounts of how the
 // channel was made, and compares the bytes that each would take.
 
-import ./fit
+import masks
+import ./fit { Fit }
 import ./mixer { Mixer, Rails, Ramp, Rounding, Span }
-import ./moments { Signals, floats }
+import ./moments { Row, Signals }
 import ./segment
 import ./stretch
-import ./whiten
+import ./whiten { Stored }
 
 // A stretch that fitting suggests.
 pub data Proposal { span: Span, ramps: List<Ramp> }
@@ -21,7 +22,9 @@ pub fn best_plan(mixer: Mixer, samples: [i32], choices: [List<Size>]) -> Plan {
   var best = Plan.of(mixer, samples, [], [whole])
   for chosen in choices {
     if best.is_negligible() { return best }
-    best.consider(Plan.fitted(mixer, samples, chosen, signals_of(mixer, samples, chosen)))
+    best.consider(
+      with_signals(mixer, samples, chosen, signals => Plan.fitted(mixer, samples, chosen, signals))
+    )
   }
 
   widest = choices.last() else return best
@@ -37,7 +40,6 @@ pub fn best_plan(mixer: Mixer, samples: [i32], choices: [List<Size>]) -> Plan {
 // For a channel with much in it that the inputs can't explain. A better fit gives a truer leftover
 // to whiten by, so a second try may gain more.
 fn try_whitening(mixer: Mixer, samples: [i32], chosen: [Size], edit best: Plan) {
-  signals = signals_of(mixer, samples, chosen)
   for _ in 0..2 {
     var missed = List.filled(samples.size, i32(0))
     for proposal in best.proposals {
@@ -47,7 +49,8 @@ fn try_whitening(mixer: Mixer, samples: [i32], chosen: [Size], edit best: Plan) 
     }
 
     before = best.size
-    best.consider(Plan.fitted(mixer, samples, chosen, whiten.whitened(signals, missed)))
+    rows = with_signals(mixer, samples, chosen, signals => whiten.whitened(signals, missed))
+    best.consider(Plan.fitted(mixer, samples, chosen, whiten.signals_of(rows)))
     if best.size > before - before / 100 { break }
   }
 }
@@ -63,8 +66,14 @@ fn try_roundings(mixer: Mixer, samples: [i32], edit best: Plan) {
       :half_up | :half_away =>
         best.consider(Plan.of(other, samples, nearest.chosen, nearest.proposals))
       :down | :toward_zero => {
-        signals = signals_of(other, samples, nearest.chosen)
-        best.consider(Plan.fitted(other, samples, nearest.chosen, signals))
+        best.consider(
+          with_signals(
+            other,
+            samples,
+            nearest.chosen,
+            signals => Plan.fitted(other, samples, nearest.chosen, signals),
+          )
+        )
       }
     }
   }
@@ -82,43 +91,71 @@ fn Plan.bits_per_sample(self) -> F64 {
 fn Plan.is_negligible(self) -> Bool { @bits_per_sample() < 0.125 }
 
 fn Plan.fitted(mixer: Mixer, samples: [i32], chosen: [Size], signals: Signals) -> Plan {
+  var solver = Fit()
   proposals = segment.stretches(signals)
-    .map(moments => Proposal { span: moments.span, ramps: fit.ramps(moments, chosen) })
+    .map(moments => Proposal { span: moments.span, ramps: solver.ramps(moments, chosen) })
 
   Plan.of(mixer, samples, chosen, proposals)
 }
 
-fn signals_of(mixer: Mixer, samples: [i32], chosen: [Size]) -> Signals {
-  var rows = chosen.map(input => floats(mixer.inputs[input].samples))
-  rows.push(likeliest_sums(samples, mixer.rounding))
-  for at in clipped_frames(samples, mixer.rails) {
-    for edit row in rows { row[at] = 0.0 }
+// Passes `use` the rows to fit. They're only copied if they have to be changed.
+fn with_signals<T: Owned>(
+  mixer: Mixer,
+  samples: [i32],
+  chosen: [Size],
+  use: fn(Signals) -> T,
+) -> T {
+  var rows = chosen.map(input => Row { samples: mixer.inputs[input].samples })
+  rows.push(Row { samples })
+  clipped = clipped_frames(samples, mixer.rails)
+  is_offset = mixer.rounding is :down | :toward_zero and has_room_to_double(mixer.rails)
+  if clipped.is_empty() and not is_offset { return use(Signals { rows }) }
+
+  var changed = rows.map(row => Stored { samples: row.samples })
+  if is_offset {
+    changed[chosen.size] = likeliest_sums(samples, mixer.rounding)
   }
 
-  Signals { rows }
+  for edit row in changed {
+    for at in clipped { row.samples[at] = 0 }
+  }
+
+  use(whiten.signals_of(changed))
 }
 
 // A clipped sample says little about the gains, so it's left out of the fit. A peak that's reached
 // only once wasn't clipped, and nor was a square wave or near silence, which mostly sit at theirs.
-fn clipped_frames(samples: [i32], rails: Rails) -> List<Size> {
+simd fn clipped_frames(samples: [i32], rails: Rails) -> List<Size> {
   var frames = List<Size>()
-  for at, sample in samples {
-    if sample == rails.low or sample == rails.high { frames.push(at) }
+  if Int(rails.high) - Int(rails.low) <= 64 { return frames }
+  whole = samples.size - samples.size % 64
+  for start in 0..whole by 64 {
+    part = samples[start..start + 64]
+    var found = masks.bitmask_x64(k => (part[k] == rails.low) | (part[k] == rails.high))
+    while found != 0 {
+      frames.push(start + masks.first_set_bit(found))
+      found = masks.clear_first_set_bit(found)
+    }
   }
 
-  if 2 < frames.size < samples.size / 2 and Int(rails.high) - Int(rails.low) > 64 {
-    frames
-  } else {
-    []
+  for at in whole..samples.size {
+    if samples[at] == rails.low or samples[at] == rails.high { frames.push(at) }
   }
+
+  if 2 < frames.size < samples.size / 2 { frames } else { [] }
 }
 
-// The middle of the range of sums that round to each sample. A 0 is most likely silence.
-fn likeliest_sums(samples: [i32], rounding: Rounding) -> List<F64> {
-  match rounding {
-    :half_even | :half_up | :half_away => floats(samples)
-    :down => samples.map(sample => F64(sample) + 0.5 * F64(Int(sample != 0)))
-    :toward_zero => samples.map(sample => F64(sample) + 0.5 * F64(Int(sample).sign()))
+fn has_room_to_double(rails: Rails) -> Bool { -(1 << 30) < rails.low and rails.high < 1 << 30 }
+
+// The middle of the range of sums that round down, or toward zero, to each sample. A 0 is most
+// likely silence.
+fn likeliest_sums(samples: [i32], rounding: Rounding) -> Stored {
+  below_zero: i32 = if rounding is :down { 1 } else { -1 }
+  Stored {
+    samples: samples.map(
+      sample => 2 * sample + if sample < 0 { below_zero } else { min(sample, 1) }
+    ),
+    scale: 0.5,
   }
 }
 

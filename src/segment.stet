@@ -1,14 +1,13 @@
 // Divides a block into stretches, so that each gain is a straight line within each of them.
 //
-// Short pieces are halved for as long as that pays, and neighbors are then joined for as long as
-// that pays. That leaves the cuts near the corners of the fader's path, and each is then moved to
-// the frame where one side's lines stop fitting and the other's start.
+// Pieces are halved for as long as that pays, and neighbors are then joined for as long as that
+// pays. That leaves the cuts near the corners of the fader's path, and each is then moved to the
+// frame where one side's lines stop fitting and the other's start.
 
-import ./fit { Fit, Line }
+import ./fit { Estimate, Fit, Line }
 import ./mixer { Span }
-import ./moments { Moments, Signals }
+import ./moments { Moments, Signals, piece_size }
 
-const first_size = 1024
 const smallest_size = 32
 
 // How far a cut is moved at a time, and the longest piece that may just be a corner.
@@ -18,63 +17,102 @@ const longest_corner = 8192
 // What a stretch costs to store, apart from its ramps and its leftover's samples.
 const stretch_bits = 48.0
 
-data Piece { moments: Moments, fit: Fit }
+// `lines` is only found when it's needed.
+data Piece { moments: Moments, estimate: Estimate, lines: List<Line> }
 
-fn Piece.new(take moments: Moments) -> Piece {
-  fit = Fit.of(moments)
-  Piece { moments, fit }
-}
-
-fn Piece.at(signals: Signals, span: Span) -> Piece { Piece(Moments.of(signals, span)) }
 fn Piece.span(self) -> Span { @moments.span }
-fn Piece.bits(self) -> F64 { @fit.bits + stretch_bits }
-fn Piece.missed_energy(self) -> F64 { @fit.variance * F64(@span().size()) }
+fn Piece.bits(self) -> F64 { @estimate.bits + stretch_bits }
+fn Piece.missed_energy(self) -> F64 { @estimate.variance * F64(@span().size()) }
 fn Piece.blur(self) -> F64 { fit.precision * fit.target_energy(@moments) }
 
 // Whether the lines miss no more than rounding would explain.
 fn Piece.is_exact(self) -> Bool { @missed_energy() < 0.11 * F64(@span().size()) + @blur() }
 
-// Returns the moments of each stretch, in order.
-pub fn stretches(signals: Signals) -> List<Moments> {
-  var pieces = List<Piece>()
-  for span in first_spans(signals) { add_halved(signals, Piece.at(signals, span), edit pieces) }
-  for _ in 0..2 {
-    pieces = with_cuts_moved(signals, without_corners(signals, joined(pieces)))
-  }
+// `known` has the moments of every `piece_size` frames, so that they're only summed once.
+type Cutter { signals: Signals, known: List<Moments>, fit: Fit }
 
-  joined(pieces).map(piece => piece.moments)
+fn Cutter.piece(edit self, take moments: Moments) -> Piece {
+  estimate = @fit.solve(moments)
+  Piece { moments, estimate, lines: @fit.lines() }
 }
 
-pub data RoughFit { missed: List<F64>, bits: F64 }
+fn Cutter.moments(self, span: Span) -> Moments {
+  first = span.start.ceil_div(piece_size)
+  last = if span.end == @signals.frames() { @known.size } else { span.end / piece_size }
+  if first >= last { return Moments.of(@signals, span) }
+  var sum = copy @known[first]
+  if span.start < sum.span.start {
+    sum = Moments.of(@signals, Span { start: span.start, end: sum.span.start }).joined(sum)
+  }
+
+  for next in @known[first + 1..last] { sum = sum.joined(next) }
+  if sum.span.end == span.end { return sum }
+  rest = Moments.of(@signals, Span { start: sum.span.end, end: span.end })
+  sum.joined(rest)
+}
+
+fn Cutter.piece_at(edit self, span: Span) -> Piece { @piece(@moments(span)) }
+
+// Returns the moments of each stretch, in order.
+pub fn stretches(signals: Signals) -> List<Moments> {
+  known = spans_of(signals, piece_size).map(span => Moments.of(signals, span))
+  var cutter = Cutter { signals, known, fit: Fit() }, pieces = List<Piece>()
+  for span in spans_of(signals, 2 * piece_size) {
+    first = cutter.piece_at(span)
+    cutter.add_halved(first, edit pieces)
+  }
+
+  for _ in 0..2 {
+    pieces = cutter.joined(pieces)
+    pieces = cutter.without_corners(pieces)
+    pieces = cutter.with_cuts_moved(pieces)
+  }
+
+  var all = List<Moments>()
+  for piece in take cutter.joined(pieces) { all.push(take piece.moments) }
+  all
+}
+
+pub data RoughFit { missed: List<i32>, bits: F64 }
 
 // Fits pieces of a fixed size, which is quick, and shows what the inputs can't explain.
 pub fn rough_fit(signals: Signals) -> RoughFit {
-  var rough = RoughFit { missed: [], bits: 0.0 }
-  for span in first_spans(signals) {
-    piece = Piece.at(signals, span)
-    rough.missed.append(missed(signals, piece.fit.lines(), span, span))
-    rough.bits += piece.fit.bits
+  var rough = RoughFit { missed: List.filled(signals.frames(), 0), bits: 0.0 }, solver = Fit()
+  for span in spans_of(signals, 1024) {
+    rough.bits += solver.solve(Moments.of(signals, span)).bits
+    store_rounded(
+      missed(signals, solver.lines(), span, span),
+      edit rough.missed[span.start..span.end],
+    )
   }
 
   rough
 }
 
-fn first_spans(signals: Signals) -> List<Span> {
-  frames = signals.rows[0].size
-  List.filled_by(frames.ceil_div(first_size), i => Span {
-    start: i * first_size,
-    end: min((i + 1) * first_size, frames),
+simd fn store_rounded(values: [F64], edit samples: [i32]) {
+  require samples.size <= values.size
+
+  for i in 0..samples.size {
+    samples[i] = i32(values[i].round_half_even().to_int_clamped(-(1 << 30), 1 << 30))
+  }
+}
+
+fn spans_of(signals: Signals, size: Size) -> List<Span> {
+  frames = signals.frames()
+  List.filled_by(frames.ceil_div(size), i => Span {
+    start: i * size,
+    end: min((i + 1) * size, frames),
   })
 }
 
-fn add_halved(signals: Signals, take piece: Piece, edit pieces: List<Piece>) {
+fn Cutter.add_halved(edit self, take piece: Piece, edit pieces: List<Piece>) {
   if piece.span().size() >= 2 * smallest_size and not piece.is_exact() {
     (left_span, right_span) = piece.span().halves()
-    left = Piece.at(signals, left_span)
-    right = Piece.at(signals, right_span)
+    left = @piece_at(left_span)
+    right = @piece_at(right_span)
     if left.bits() + right.bits() < piece.bits() {
-      add_halved(signals, left, edit pieces)
-      add_halved(signals, right, edit pieces)
+      @add_halved(left, edit pieces)
+      @add_halved(right, edit pieces)
       return
     }
   }
@@ -119,14 +157,14 @@ fn is_better(fewer: Total, more: Total) -> Bool {
 }
 
 // Joins pairs in passes, so that pieces grow evenly and a long one can't swallow a short misfit.
-fn joined(take unjoined: List<Piece>) -> List<Piece> {
+fn Cutter.joined(edit self, take unjoined: List<Piece>) -> List<Piece> {
   // Two pieces that have both sat out a pass have already been tried together.
   var pieces = unjoined, is_new = List.filled(pieces.size, true)
   while is_new.has(true) {
     var next = List<Piece>(), next_is_new = List<Bool>(), was_new = false
     for i, piece in take pieces {
       if next.last() is some(last) and not next_is_new[next.size - 1] and (was_new or is_new[i]) {
-        both = Piece(last.moments.joined(piece.moments))
+        both = @piece(last.moments.joined(piece.moments))
         if is_better(both.total(), last.total().plus(piece)) {
           next[next.size - 1] = both
           next_is_new[next.size - 1] = true
@@ -147,12 +185,11 @@ fn joined(take unjoined: List<Piece>) -> List<Piece> {
 }
 
 // A piece with a corner in it fits neither neighbor as a whole, but each can take its own side.
-fn without_corners(signals: Signals, take pieces: List<Piece>) -> List<Piece> {
+fn Cutter.without_corners(edit self, take pieces: List<Piece>) -> List<Piece> {
   var kept = List<Piece>()
   for piece in take pieces {
     if kept.size >= 2
-        and shared_out(signals, kept[kept.size - 2], kept[kept.size - 1], piece)
-          is some((left, right)) {
+        and @shared_out(kept[kept.size - 2], kept[kept.size - 1], piece) is some((left, right)) {
       kept.truncate(kept.size - 2)
       kept.push(left)
       kept.push(right)
@@ -164,12 +201,12 @@ fn without_corners(signals: Signals, take pieces: List<Piece>) -> List<Piece> {
   kept
 }
 
-fn shared_out(signals: Signals, left: Piece, middle: Piece, right: Piece) -> (Piece, Piece)? {
+fn Cutter.shared_out(edit self, left: Piece, middle: Piece, right: Piece) -> (Piece, Piece)? {
   span = middle.span()
   if not 2 <= span.size() <= longest_corner { return none }
-  cut = best_cut(signals, left, right, Span { start: span.start + 1, end: span.end })
-  new_left = Piece(left.moments.joined(Moments.of(signals, Span { start: span.start, end: cut })))
-  new_right = Piece(Moments.of(signals, Span { start: cut, end: span.end }).joined(right.moments))
+  cut = best_cut(@signals, left, right, Span { start: span.start + 1, end: span.end })
+  new_left = @piece(left.moments.joined(@moments(Span { start: span.start, end: cut })))
+  new_right = @piece(@moments(Span { start: cut, end: span.end }).joined(right.moments))
   if not is_better(new_left.total().plus(new_right), left.total().plus(middle).plus(right)) {
     return none
   }
@@ -177,54 +214,91 @@ fn shared_out(signals: Signals, left: Piece, middle: Piece, right: Piece) -> (Pi
   (new_left, new_right)
 }
 
-fn with_cuts_moved(signals: Signals, take pieces: List<Piece>) -> List<Piece> {
+fn Cutter.with_cuts_moved(edit self, take pieces: List<Piece>) -> List<Piece> {
   var spans = pieces.map(piece => piece.span())
   for i in 1..pieces.size {
     start = max(spans[i].start - reach, spans[i - 1].start + 1)
     choices = Span { start, end: min(spans[i].start + reach, spans[i].end) }
-    cut = best_cut(signals, pieces[i - 1], pieces[i], choices)
+    cut = best_cut(@signals, pieces[i - 1], pieces[i], choices)
     spans[i - 1].end = cut
     spans[i].start = cut
   }
 
   var moved = List<Piece>()
   for i, piece in take pieces {
-    moved.push(if piece.span() == spans[i] { piece } else { Piece.at(signals, spans[i]) })
+    moved.push(if piece.span() == spans[i] { piece } else { @piece_at(spans[i]) })
   }
 
   moved
 }
 
+const lanes = 8
+const run_size = 2 * lanes
+
 // Returns the frame among `choices` at which it's cheapest to go from left's lines to right's.
-fn best_cut(signals: Signals, left: Piece, right: Piece, choices: Span) -> Size {
-  left_costs = costs(signals, left, choices)
-  right_costs = costs(signals, right, choices)
-  var cut = choices.start, least = 0.0, cost = 0.0
-  for i in 1..choices.size() {
-    cost += left_costs[i - 1] - right_costs[i - 1]
-    if cost < least { (cut, least) = (choices.start + i, cost) }
+simd fn best_cut(signals: Signals, left: Piece, right: Piece, choices: Span) -> Size {
+  // How much less likely each frame is if it's left's.
+  var costs = missed(signals, left.lines, left.span(), choices)
+  others = missed(signals, right.lines, right.span(), choices)
+  (left_weight, right_weight) = (1.0 / left.estimate.variance, 1.0 / right.estimate.variance)
+  floor = (left.estimate.variance * right_weight).ln()
+  for i, edit cost in costs {
+    cost = floor + left_weight * cost * cost - right_weight * others[i] * others[i]
   }
 
-  cut
-}
+  // The best start of a run is found first, and then the best frame on either side of it.
+  var near = 0, least = 0.0, total = 0.0, at: Size = 0
+  while at + run_size < choices.size() {
+    run = costs[at..at + run_size]
+    var half = [0.0; lanes], quarter = [0.0; 4]
+    for k in 0..lanes { half[k] = run[k] + run[lanes + k] }
+    for k in 0..4 { quarter[k] = half[k] + half[4 + k] }
+    total += (quarter[0] + quarter[2]) + (quarter[1] + quarter[3])
+    at += run_size
+    near = if total < least { at } else { near }
+    least = if total < least { total } else { least }
+  }
 
-// How unlikely each frame of the span would be, if the piece's lines went on through it.
-fn costs(signals: Signals, piece: Piece, span: Span) -> List<F64> {
-  variance = piece.fit.variance
-  floor = variance.ln()
-  missed(signals, piece.fit.lines(), piece.span(), span).map(miss => floor + miss * miss / variance)
+  var cut = max(near - run_size, 0)
+  (least, total) = (0.0, 0.0)
+  for i in cut..min(near + run_size, choices.size() - 1) {
+    total += costs[i]
+    cut = if total < least { i + 1 } else { cut }
+    least = if total < least { total } else { least }
+  }
+
+  choices.start + cut
 }
 
 // What lines that were fitted to one span miss in another.
 simd fn missed(signals: Signals, lines: [Line], fitted: Span, span: Span) -> List<F64> {
-  var missed = copy signals.rows[signals.rows.size - 1][span.start..span.end]
-  first_time = F64(span.start) - fitted.middle()
+  require span.size() <= 1 << 30
+
+  target = signals.target()
+  known = target.samples[span.start..span.end]
+  var misses = List.filled(known.size, 0.0)
+  for i in 0..known.size { misses[i] = target.scale * F64(known[i]) }
   for line in lines {
-    samples = signals.rows[line.row][span.start..span.end]
-    for i, edit miss in missed {
-      miss -= (line.level + line.slope * (first_time + F64(i))) * samples[i]
+    row = signals.rows[line.row]
+    samples = row.samples[span.start..span.end]
+    slope = -row.scale * line.slope
+    level = -row.scale * line.level + slope * (F64(span.start) - fitted.middle())
+    var at: Size = 0, times = [0.0; lanes]
+    for k in 0..lanes { times[k] = F64(k) }
+    while at + lanes <= samples.size {
+      for k in 0..lanes {
+        misses[at + k] =
+          slope.mul_add(times[k], level).mul_add(F64(samples[at + k]), misses[at + k])
+        times[k] += F64(lanes)
+      }
+
+      at += lanes
+    }
+
+    for i in at..samples.size {
+      misses[i] = slope.mul_add(F64(i), level).mul_add(F64(samples[i]), misses[i])
     }
   }
 
-  missed
+  misses
 }

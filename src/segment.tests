@@ -1,18 +1,19 @@
-import ./moments { floats }
-import ./sounds { fader, hiss, ringing }
+import ./moments { Row }
+import ./sounds { fader, hiss, ringing, rounded }
 
 const size = 6000
 
 // Where the stretches start, for a mix of a steady stem, a faded one and some noise.
 fn starts(level: F64, points: [(Int, F64)], noise: Int = 0) -> List<Int> {
-  steady = floats(ringing(1, size, level))
-  faded = floats(ringing(2, size, level))
-  added = floats(hiss(3, size, noise))
+  steady = ringing(1, size, level)
+  faded = ringing(2, size, level)
+  added = hiss(3, size, noise)
   mix = List.filled_by(
     size,
-    i => (0.613 * steady[i] + fader(points, i) * faded[i] + added[i]).round(),
+    i => rounded(0.613 * F64(steady[i]) + fader(points, i) * F64(faded[i]) + F64(added[i])),
   )
-  stretches(Signals { rows: [steady, faded, mix] }).map(moments => Int(moments.span.start))
+  rows = [Row { samples: steady }, Row { samples: faded }, Row { samples: mix }]
+  stretches(Signals { rows }).map(moments => Int(moments.span.start))
 }
 
 fn is_within(found: [Int], expected: [Int], frames: Int) -> Bool {
@@ -41,7 +42,8 @@ test "noise isn't mistaken for moves of the fader" {
 }
 
 test "the stretches of any signals cover the block in order" (frames: List<(i16, i32)>) {
-  rows = [frames.map(((stem, _)) => F64(stem)), frames.map(((_, mix)) => F64(mix))]
+  (stem, mix) = (frames.map(frame => i32(frame.0)), frames.map(frame => frame.1))
+  rows = [Row { samples: stem }, Row { samples: mix }]
   var next = 0
   for moments in stretches(Signals { rows }) {
     expect moments.span.start == next

@@ -6,8 +6,9 @@
 // noise leaves the ramps the same, and gives each error its true weight.
 
 import math
-import ./lpc
-import ./moments { Signals, floats }
+import ./lpc { Analysis, max_order }
+import ./mixer { is_silent }
+import ./moments { Row, Signals }
 
 const frame_size = 4096
 const group_size = 256
@@ -15,43 +16,99 @@ const group_size = 256
 // The level that the leftover is brought to, which is far above that of a fit that counts as exact.
 const level = 16.0
 
+// A row that owns its samples.
+pub data Stored { samples: List<i32>, scale: F64 = 1.0 }
+
+pub fn signals_of(rows: [Stored]) -> Signals {
+  Signals { rows: rows.map(row => Row { samples: row.samples, scale: row.scale }) }
+}
+
 // `leftover` is what an earlier fit missed.
-pub fn whitened(signals: Signals, leftover: [i32]) -> Signals {
-  filters = leftover.chunks(frame_size).map(frame => {
-    analysis = lpc.analyze(frame)
-    copy analysis.weights[..analysis.order]
-  })
-
-  gains = filtered(floats(leftover), filters).chunks(group_size).map(group => {
-    level / (math.dot(group, group) / F64(group.size) + 0.25).sqrt()
-  })
-
-  Signals { rows: signals.rows.map(row => scaled(filtered(row, filters), gains)) }
-}
-
-// The first few samples of a block have too little history, so they're left out as zeros.
-simd fn filtered(row: [F64], filters: [List<F64>]) -> List<F64> {
-  var errors = copy row
-  errors[..min(lpc.max_order, row.size)].fill(0.0)
-  for frame, weights in filters {
-    start = max(frame * frame_size, lpc.max_order)
-    end = min((frame + 1) * frame_size, row.size)
-    if start >= end { continue }
-    for j, weight in weights {
-      earlier = row[start - 1 - j..end - 1 - j]
-      for i, edit error in errors[start..end] { error -= weight * earlier[i] }
+pub fn whitened(signals: Signals, leftover: [i32]) -> List<Stored> {
+  filters = leftover.chunks(frame_size).map(lpc.analyze)
+  var gains = List<F64>(), most_growth = 0.0
+  for frame, filter in filters {
+    growth = 1.0 + filter.weights.sum(weight => weight.abs())
+    for group in filtered(leftover, frame, filter).chunks(group_size) {
+      gain = level / (math.dot(group, group) / F64(group.size) + 0.25).sqrt()
+      gains.push(gain)
+      most_growth = max(most_growth, gain * growth)
     }
   }
 
-  errors
+  signals.rows.map(row => {
+    // This scale leaves as many bits as are sure to fit.
+    scale = most_growth * (F64(peak_of(row.samples)) + 1.0) / F64(1 << 30)
+    var samples = List.filled(leftover.size, i32(0))
+    for frame, filter in filters {
+      start = frame * frame_size
+      end = min(start + frame_size, samples.size)
+      if is_silent(row.samples[max(start - max_order, 0)..end]) { continue }
+      store(
+        filtered(row.samples, frame, filter),
+        gains[start / group_size..],
+        scale,
+        edit samples[start..end],
+      )
+    }
+
+    Stored { samples, scale: scale * row.scale }
+  })
 }
 
-simd fn scaled(take row: List<F64>, gains: [F64]) -> List<F64> {
-  for group, gain in gains {
-    for edit value in row[group * group_size..min((group + 1) * group_size, row.size)] {
-      value *= gain
+// No sample is more than one further from 0.
+simd fn peak_of(samples: [i32]) -> i32 {
+  var peak = i32(0)
+  for sample in samples { peak = max(peak, sample ^ (sample >> 31)) }
+  peak
+}
+
+const lanes = 8
+
+// Filters one frame. The first few samples of a row have too little history, so they come out as 0.
+simd fn filtered(row: [i32], frame: Size, filter: Analysis) -> List<F64> {
+  start = frame * frame_size
+  size = min(frame_size, row.size - start)
+  known = row[max(start - max_order, 0)..start + size]
+  var values = List.filled(max_order + size.round_up(4 * lanes), 0.0)
+  edit filled = values[max_order + size - known.size..max_order + size]
+  for i in 0..known.size { filled[i] = F64(known[i]) }
+
+  // Each error takes the place of a value that's no longer needed.
+  for at in 0..size by 4 * lanes {
+    edit part = values[at..at + max_order + 4 * lanes]
+    var errors = [[0.0; lanes]; 4]
+    for r in 0..4 {
+      for k in 0..lanes { errors[r][k] = part[max_order + r * lanes + k] }
+    }
+
+    for j in 0..filter.order {
+      weight = -filter.weights[j]
+      earlier = part[max_order - 1 - j..max_order - 1 - j + 4 * lanes]
+      for r in 0..4 {
+        for k in 0..lanes {
+          errors[r][k] = weight.mul_add(earlier[r * lanes + k], errors[r][k])
+        }
+      }
+    }
+
+    for r in 0..4 {
+      for k in 0..lanes { part[r * lanes + k] = errors[r][k] }
     }
   }
 
-  row
+  values.truncate(size)
+  if frame == 0 { values[..min(max_order, size)].fill(0.0) }
+  values
+}
+
+simd fn store(errors: [F64], gains: [F64], scale: F64, edit samples: [i32]) {
+  require errors.size == samples.size
+
+  for start in 0..errors.size by group_size {
+    gain = gains[start / group_size] / scale
+    for i in start..min(start + group_size, errors.size) {
+      samples[i] = i32((gain * errors[i]).round_half_even().to_int_clamped(-(1 << 30), 1 << 30))
+    }
+  }
 }
