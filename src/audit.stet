@@ -1,37 +1,39 @@
 // Fitting only proposes ramps, from estimates. This decides which are kept, from real sizes.
 
-import ./mixer { Mixer, Ramp, Span }
+import ./mixer { Mixer, Ramp }
 import ./stretch { Coded }
 
-// Codes a stretch with those of the proposed ramps that pay for themselves.
-pub fn encode(mixer: Mixer, samples: [i32], span: Span, take proposed: List<Ramp>) -> Coded {
-  tested claim result == stretch.encode(mixer, samples, span, result.ramps)
+// Leaves a stretch with those of its ramps that pay for themselves.
+pub fn trimmed(mixer: Mixer, samples: [i32], take proposed: Coded) -> Coded {
+  // The audit never makes a stretch larger.
+  tested claim if is_true(mixer, samples, old proposed) {
+    is_true(mixer, samples, result) and result.bytes.size <= old proposed.bytes.size
+  }
 
   // Counting its ramps, the stretch would be larger without any one of the channels that it uses,
   // without any one of the tracks, and with no ramps at all.
-  tested claim every ramp in result.ramps {
-    result.bytes.size < size_with(mixer, samples, span, without_input(result.ramps, ramp))
+  tested claim if is_true(mixer, samples, old proposed) {
+    every ramp in result.ramps {
+      is_smaller(mixer, samples, result, without_input(result.ramps, ramp))
+        and is_smaller(mixer, samples, result, without_track(mixer, result.ramps, ramp))
+        and is_smaller(mixer, samples, result, [])
+    }
   }
 
-  tested claim every ramp in result.ramps {
-    result.bytes.size < size_with(mixer, samples, span, without_track(mixer, result.ramps, ramp))
-  }
-
-  tested claim result.ramps.is_empty() or result.bytes.size < size_with(mixer, samples, span, [])
-
-  // The audit never makes a stretch larger.
-  tested claim result.bytes.size <= size_with(mixer, samples, span, old proposed)
-
-  var coded = stretch.encode(mixer, samples, span, proposed)
+  var coded = proposed
   while as_good_with_fewer(mixer, samples, coded) is some(fewer) {
-    coded = stretch.encode(mixer, samples, span, fewer)
+    coded = stretch.encode(mixer, samples, coded.span, fewer)
   }
 
   coded
 }
 
-spec fn size_with(mixer: Mixer, samples: [i32], span: Span, ramps: [Ramp]) -> Int {
-  stretch.encode(mixer, samples, span, ramps).bytes.size
+spec fn is_true(mixer: Mixer, samples: [i32], coded: Coded) -> Bool {
+  coded == stretch.encode(mixer, samples, coded.span, coded.ramps)
+}
+
+spec fn is_smaller(mixer: Mixer, samples: [i32], coded: Coded, other: [Ramp]) -> Bool {
+  coded.bytes.size < stretch.encode(mixer, samples, coded.span, other).bytes.size
 }
 
 fn without_input(ramps: [Ramp], like: Ramp) -> List<Ramp> {

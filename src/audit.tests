@@ -1,4 +1,4 @@
-import ./mixer { Input }
+import ./mixer { Input, Span }
 import ./sounds
 
 const whole = Span { start: 0, end: 200 }
@@ -6,7 +6,7 @@ const whole = Span { start: 0, end: 200 }
 fn flat(input: Size, gain: Int) -> Ramp { Ramp { input, places: 0, start: gain, change: 0 } }
 
 fn kept(mixer: Mixer, samples: [i32], proposed: List<Ramp>) -> List<Ramp> {
-  bytes = encode(mixer, samples, whole, proposed).bytes
+  bytes = trimmed(mixer, samples, stretch.encode(mixer, samples, whole, proposed)).bytes
   stretch.parse(bytes, whole.end, mixer.inputs.size)[0].ramps
 }
 

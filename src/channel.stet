@@ -6,7 +6,6 @@
 
 import cursor
 import leb128
-import ./audit
 import ./damage { Damaged }
 import ./leftover { history }
 import ./mixer { Input, Mixer, Rails, Rounding, Span }
@@ -26,34 +25,35 @@ pub data Parsed {
 pub fn encode(original: [i32], inputs: [Input], choices: [List<Size>]) -> List<u8> {
   require original.size > 0
 
-  unused_bits = unused_bits_of(original)
-  samples = original.map(sample => sample >> unused_bits)
-  rails = rails_of(samples)
-  plan = search.best_plan(Mixer { inputs, rails }, samples, choices)
-  mixer = Mixer { inputs, rounding: plan.rounding, rails }
+  (unused_bits, rails) = range_of(original)
+  plan = if unused_bits == 0 {
+    search.best_plan(Mixer { inputs, rails }, original, choices)
+  } else {
+    search.best_plan(
+      Mixer { inputs, rails },
+      original.map(sample => sample >> unused_bits),
+      choices,
+    )
+  }
 
   var out: List<u8> = [u8(Int(plan.rounding)), u8(unused_bits)]
   leb128.put_zigzag(edit out, rails.low)
   leb128.put_zigzag(edit out, rails.high)
-  for proposal in plan.proposals {
-    out.append(audit.encode(mixer, samples, proposal.span, proposal.ramps).bytes)
-  }
-
+  for coded in plan.stretches { out.extend(coded.bytes) }
   out
 }
 
-simd fn unused_bits_of(samples: [i32]) -> UnusedBits {
-  var used = u32(0)
-  for sample in samples { used |= u32.wrap(sample) }
-  if used == 0 { 0 } else { used.trailing_zeros() }
-}
-
-simd fn rails_of(samples: [i32]) -> Rails {
+// Returns the unused bits, and the rails of the samples without them.
+simd fn range_of(samples: [i32]) -> (UnusedBits, Rails) {
   require samples.size > 0
 
-  var low = samples[0], high = samples[0]
-  for sample in samples { (low, high) = (min(low, sample), max(high, sample)) }
-  Rails { low, high }
+  var used = u32(0), low = samples[0], high = samples[0]
+  for sample in samples {
+    (used, low, high) = (used | u32.wrap(sample), min(low, sample), max(high, sample))
+  }
+
+  unused = if used == 0 { 0 } else { used.trailing_zeros() }
+  (unused, Rails { low: low >> unused, high: high >> unused })
 }
 
 pub fn parse(bytes: [u8], frames: Size, input_count: Size) -> Parsed fails Damaged {

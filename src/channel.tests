@@ -92,6 +92,15 @@ test "a limited mix comes back, and its stems still help" {
   expect stems.cost_of(mix) < 0.5 * cost_alone(mix)
 }
 
+test "a stem that's only faded up between the probe's windows is still found" {
+  stems = Stems(3000.0)
+  mix = List.filled_by(
+    frames,
+    i => stems.voice[i] + if 2700 <= i < 3300 { stems.music[i] } else { 0 },
+  )
+  expect stems.cost_of(mix) < 0.1
+}
+
 test "stems that have nothing to do with a track cost it nothing" {
   other = ringing(9, frames, 3000.0)
   expect Stems(3000.0).cost_of(other) == cost_alone(other)

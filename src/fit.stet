@@ -57,6 +57,16 @@ pub fn target_energy(moments: Moments) -> F64 {
   moments.between(moments.rows - 1, moments.rows - 1)[0]
 }
 
+// Whether a fit misses no more than rounding would explain.
+pub fn is_exact(estimate: Estimate, moments: Moments) -> Bool {
+  (estimate.variance - 0.11) * F64(moments.span.size()) < precision * target_energy(moments)
+}
+
+// The part of a fit's variance that can't be put down to errors in the sums.
+pub fn noise(estimate: Estimate, moments: Moments) -> F64 {
+  estimate.variance - 2.0 * precision * target_energy(moments) / F64(moments.span.size())
+}
+
 // The estimate for a fit with no terms.
 pub fn unfitted(moments: Moments) -> Estimate {
   variance = variance_of(moments, target_energy(moments))
@@ -270,8 +280,7 @@ fn Fit.inverse_diagonal(self, i: Size, edit solved: [F64]) -> F64 {
 pub fn Fit.ramps(edit self, moments: Moments, inputs: [Size]) -> List<Ramp> {
   _ = @solve(moments)
   @make_lean(moments)
-  blur = 2.0 * precision * target_energy(moments) / F64(moments.span.size())
-  variance = max(@estimate.variance - blur, 0.05)
+  variance = max(noise(@estimate, moments), 0.05)
   @lines().filter_map(line => {
     // The last place is the first that's under twice the standard error.
     var places: Places = 0, error = 4.0 * variance / moments.between(line.row, line.row)[0]

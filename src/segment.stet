@@ -24,9 +24,7 @@ fn Piece.span(self) -> Span { @moments.span }
 fn Piece.bits(self) -> F64 { @estimate.bits + stretch_bits }
 fn Piece.missed_energy(self) -> F64 { @estimate.variance * F64(@span().size()) }
 fn Piece.blur(self) -> F64 { fit.precision * fit.target_energy(@moments) }
-
-// Whether the lines miss no more than rounding would explain.
-fn Piece.is_exact(self) -> Bool { @missed_energy() < 0.11 * F64(@span().size()) + @blur() }
+fn Piece.is_exact(self) -> Bool { fit.is_exact(@estimate, @moments) }
 
 // `known` has the moments of every `piece_size` frames, so that they're only summed once.
 type Cutter { signals: Signals, known: List<Moments>, fit: Fit }

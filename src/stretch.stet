@@ -20,7 +20,7 @@ pub type Coded {
   pub readonly span: Span,
   pub readonly ramps: List<Ramp>,
   pub readonly bytes: List<u8>,
-  frame_sizes: List<Size>,
+  pub readonly frame_sizes: List<Size>,
 }
 
 // `samples` is the channel's whole block.

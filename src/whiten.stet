@@ -23,14 +23,19 @@ pub fn signals_of(rows: [Stored]) -> Signals {
   Signals { rows: rows.map(row => Row { samples: row.samples, scale: row.scale }) }
 }
 
-// `leftover` is what an earlier fit missed.
-pub fn whitened(signals: Signals, leftover: [i32]) -> List<Stored> {
+// `leftover` is what an earlier fit missed. With `keeps_level`, the rows are only filtered.
+pub fn whitened(signals: Signals, leftover: [i32], keeps_level: Bool = false) -> List<Stored> {
   filters = leftover.chunks(frame_size).map(lpc.analyze)
   var gains = List<F64>(), most_growth = 0.0
   for frame, filter in filters {
     growth = 1.0 + filter.weights.sum(weight => weight.abs())
     for group in filtered(leftover, frame, filter).chunks(group_size) {
-      gain = level / (math.dot(group, group) / F64(group.size) + 0.25).sqrt()
+      gain = if keeps_level {
+        1.0
+      } else {
+        level / (math.dot(group, group) / F64(group.size) + 0.25).sqrt()
+      }
+
       gains.push(gain)
       most_growth = max(most_growth, gain * growth)
     }

@@ -1,0 +1,69 @@
+// Makes the rows that a channel's ramps are fitted to.
+
+import masks
+import ./mixer { Mixer, Rails, Rounding, Span }
+import ./moments { Row, Signals }
+import ./whiten { Stored }
+
+// Passes `use` the rows to fit. They're only copied if they have to be changed.
+pub fn with_signals<T: Owned>(
+  mixer: Mixer,
+  samples: [i32],
+  chosen: [Size],
+  span: Span,
+  use: fn(Signals) -> T,
+) -> T {
+  var rows = chosen.map(input => Row { samples: mixer.inputs[input].samples[span.start..span.end] })
+  target = samples[span.start..span.end]
+  rows.push(Row { samples: target })
+  clipped = clipped_frames(target, mixer.rails)
+  is_offset = mixer.rounding is :down | :toward_zero and has_room_to_double(mixer.rails)
+  if clipped.is_empty() and not is_offset { return use(Signals { rows }) }
+
+  var changed = rows.map(row => Stored { samples: row.samples })
+  if is_offset {
+    changed[chosen.size] = likeliest_sums(target, mixer.rounding)
+  }
+
+  for edit row in changed {
+    for at in clipped { row.samples[at] = 0 }
+  }
+
+  use(whiten.signals_of(changed))
+}
+
+// A clipped sample says little about the gains, so it's left out of the fit. A peak that's reached
+// only once wasn't clipped, and nor was a square wave or near silence, which mostly sit at theirs.
+simd fn clipped_frames(samples: [i32], rails: Rails) -> List<Size> {
+  var frames = List<Size>()
+  if Int(rails.high) - Int(rails.low) <= 64 { return frames }
+  whole = samples.size - samples.size % 64
+  for start in 0..whole by 64 {
+    part = samples[start..start + 64]
+    var found = masks.bitmask_x64(k => (part[k] == rails.low) | (part[k] == rails.high))
+    while found != 0 {
+      frames.push(start + masks.first_set_bit(found))
+      found = masks.clear_first_set_bit(found)
+    }
+  }
+
+  for at in whole..samples.size {
+    if samples[at] == rails.low or samples[at] == rails.high { frames.push(at) }
+  }
+
+  if 2 < frames.size < samples.size / 2 { frames } else { [] }
+}
+
+fn has_room_to_double(rails: Rails) -> Bool { -(1 << 30) < rails.low and rails.high < 1 << 30 }
+
+// The middle of the range of sums that round down, or toward zero, to each sample. A 0 is most
+// likely silence.
+fn likeliest_sums(samples: [i32], rounding: Rounding) -> Stored {
+  below_zero: i32 = if rounding is :down { 1 } else { -1 }
+  Stored {
+    samples: samples.map(
+      sample => 2 * sample + if sample < 0 { below_zero } else { min(sample, 1) }
+    ),
+    scale: 0.5,
+  }
+}
