@@ -8,6 +8,7 @@ import cursor
 import ./archive { Role, block_frames }
 import ./channel
 import ./damage { Damaged }
+import ./delay
 import ./mixer { Input, Span, is_silent }
 import ./planes { Planes }
 import ./wav
@@ -111,6 +112,34 @@ fn choices(sources: [Source], channel: Size, channel_count: Size) -> List<List<S
   var sets: List<List<Size>> = [matching, stems, everything]
   sets.dedup()
   sets.filter(set => not set.is_empty())
+}
+
+// Returns what no other track explains in a coded block, ready to be folded. It's empty if that's
+// next to nothing.
+pub fn unexplained(
+  format: wav.Format,
+  frames: Size,
+  sources: [Source],
+  planes: [List<i32>],
+  stored: [u8],
+) -> List<i16> {
+  parts = parts_of(format, stored) catch _ { panic("a block that was just coded can be read") }
+  var emphasized = List<i16>()
+  for index, samples in planes[..format.channels] {
+    if sources.is_empty() {
+      emphasized.grow_to(frames, 0)
+      delay.add_emphasized(samples, index, edit emphasized)
+    } else if channel.missed(
+      parts[index],
+      inputs_of(format, frames, planes[..index], sources),
+      samples,
+    ) is some(missed) {
+      emphasized.grow_to(frames, 0)
+      delay.add_emphasized(missed, index, edit emphasized)
+    }
+  }
+
+  emphasized
 }
 
 // Restores a block a window at a time.

@@ -146,3 +146,28 @@ simd fn is_same(a: [i32], b: [i32]) -> Bool {
   for i in 0..a.size { difference |= a[i] ^ b[i] }
   difference == 0
 }
+
+// Returns what a coded channel's ramps miss, or none if that's next to nothing.
+pub fn missed(bytes: [u8], inputs: [Input], original: [i32]) -> List<i32>? {
+  if search.is_negligible(bytes.size, original.size) { return none }
+  parsed = parse(bytes, original.size, inputs.size) catch _ {
+    panic("a channel that was just coded can be read")
+  }
+
+  if parsed.unused_bits == 0 { return parsed.missed(inputs, original) }
+  parsed.missed(inputs, original.map(sample => sample >> parsed.unused_bits))
+}
+
+fn Parsed.missed(self, inputs: [Input], samples: [i32]) -> List<i32> {
+  mixer = Mixer { inputs, rounding: @rounding, rails: @rails }
+  var misses = List.filled(samples.size, i32(0))
+  for stretch in @stretches {
+    span = stretch.span
+    if not search.is_negligible(stretch.leftover.size, span.size()) {
+      mixer.player(stretch.ramps, span)
+        .subtract(samples, span.start, edit misses[span.start..span.end])
+    }
+  }
+
+  misses
+}

@@ -1,117 +1,178 @@
 // Finds how far one track is delayed in another, by correlation, at any distance and in fixed
 // memory.
 //
-// Each track is folded: wound around a loop, and added up where it overlaps. The correlation of two
-// folds peaks at the delay modulo the loop's length. A second loop, of a slightly different length,
-// tells which lap is the real one.
+// Each track is folded: wound around a loop, with a change of sign at each lap, and added up where
+// it overlaps. The correlation of two folds peaks at the delay modulo the loop's length. A second
+// fold, which skips ahead a little at each half lap, tells which lap is the real one.
 
+import masks
 import math
-import ./fft { Complexes, Transform }
+import parallel
+import ./fft { Transform }
 
 // A longer loop finds fainter stems. This one finds a stem about 38 dB under the rest.
 const longest_period = 1 << 18
 const shortest_period = 1 << 8
 
-// This is odd, so the two periods have no factor in common.
-const period_gap = 37
+// How far the second fold skips. This is odd, so no two laps end up alike.
+const skip = 37
 
-// A peak has to be this many standard deviations high, in both folds.
+// A peak has to be this many standard deviations high in the first fold, and in the second, where
+// only a few places are looked at.
 const least_peak = 5.5
+const least_second_peak = 5.0
 
 pub type Correlator { transform: Transform }
 
 pub fn Correlator.new(longest_track: Size) -> Correlator {
+  // With room for both tracks, a short one's delay doesn't wrap into another.
   var period = shortest_period
-  while period < min(longest_track, longest_period) { period *= 2 }
-
-  // The padding turns the transform's circular correlation into a linear one.
-  Correlator { transform: Transform(2 * period) }
+  while period < min(2 * longest_track, longest_period) { period *= 2 }
+  Correlator { transform: Transform(period / 2) }
 }
 
-fn Correlator.periods(self) -> [Int; 2] {
-  [@transform.size() / 2, @transform.size() / 2 - period_gap]
-}
+fn Correlator.period(self) -> Size { 2 * @transform.size() }
 
-pub type Folds { loops: [List<F32>; 2] }
+// The loops are empty until something is added.
+pub type Folds { period: Size, loops: [List<F32>; 2] }
 
-pub fn Correlator.empty_folds(self) -> Folds {
-  Folds { loops: [List.filled(@periods()[0], F32(0)), List.filled(@periods()[1], F32(0))] }
-}
+pub fn Correlator.empty_folds(self) -> Folds { Folds { period: @period(), loops: [[], []] } }
 
-// Adds a part of a track, which has been through `emphasized`.
-pub simd fn Folds.add(edit self, first_frame: Size, samples: [F32]) {
-  for edit fold in @loops {
-    var done = 0
-    while done < samples.size {
-      at = (first_frame + done) % fold.size
-      part = samples[done..min(done + fold.size - at, samples.size)]
-      for i, edit sum in fold[at..at + part.size] { sum += part[i] }
-      done += part.size
+// Adds a part of a track, which `add_emphasized` made.
+pub fn Folds.add(edit self, first_frame: Size, samples: [i16]) {
+  half = @period / 2
+  var done = 0
+  while done < samples.size {
+    frame = first_frame + done
+    part = samples[done..].first_items(half - frame % half)
+    for i, edit fold in @loops {
+      fold.grow_to(@period, 0.0)
+      wind(part, frame + i * skip * (frame / half), edit fold)
     }
+
+    done += part.size
+  }
+}
+
+simd fn wind(samples: [i16], position: Size, edit fold: [F32]) {
+  var done = 0
+  while done < samples.size {
+    at = (position + done) % fold.size
+    sign: F32 = if (position + done) / fold.size % 2 == 0 { 1.0 } else { -1.0 }
+    part = samples[done..].first_items(fold.size - at)
+    edit sums = fold[at..at + part.size]
+    for i in 0..part.size { sums[i] += sign * F32(part[i]) }
+    done += part.size
   }
 }
 
 const group_size = 512
+const lanes = 16
 
 // A level, in steps of a sample, below which a passage is mostly rounding or dither.
 const noise_level = 2.0
 
-// Returns one signal for some channels, in which the bass doesn't drown the treble, and a loud
-// passage doesn't drown a quiet one.
-pub simd fn emphasized(channels: [List<i32>]) -> List<F32> {
-  frames = channels[0].size
-  var sum = List.filled(frames, F32(0))
-  for channel, samples in channels {
-    var changes = List.filled(frames, F32(0))
-    for i in 1..frames { changes[i] = F32(samples[i]) - F32(samples[i - 1]) }
+// What a passage's level is brought to.
+const emphasized_level = 256.0
 
-    // Unequal weights keep channels of opposite polarity from canceling.
-    weight = 4.0 / F64(4 + channel)
-    gains = changes.chunks(group_size).map(group => {
-      F32(weight / ((F64(math.dot(group, group)) / F64(group.size)).sqrt() + noise_level))
-    })
+// Adds a channel to one signal for them all, in which the bass doesn't drown the treble, and a loud
+// passage doesn't drown a quiet one. A last part of less than a row is left out.
+pub simd fn add_emphasized(samples: [i32], channel: Size, edit sum: [i16]) {
+  require sum.size == samples.size > 0
+
+  // Unequal weights keep channels of opposite polarity from canceling.
+  weight = F32(emphasized_level * 4.0 / F64(4 + channel))
+  end = 1 + (samples.size - 1) / lanes * lanes
+  var before = F32(0), gain = weight * gain_for(samples[..min(1 + group_size, end)])
+  for start in 1..end by group_size {
+    next = min(start + group_size, end)
+    after = weight * gain_for(samples[next - 1..min(next + group_size, end)])
 
     // The gain glides, since steps at the same frames of every track would correlate.
-    for group, gain in gains {
-      from = if group == 0 { F32(0) } else { min(gains[group - 1], gain) }
-      to = min(gains.get(group + 1) else 0.0, gain)
-      start = group * group_size
-      part = changes[start..min(start + group_size, frames)]
-      step = (to - from) / F32(part.size)
-      for i, edit total in sum[start..start + part.size] {
-        total += (from + step * F32(i)) * part[i]
-      }
+    (from, to) = (min(before, gain), min(after, gain))
+    if gain < weight * F32(1.0 / noise_level) {
+      add_changes(samples[start - 1..next], from, to, edit sum[start..next])
     }
+
+    (before, gain) = (gain, after)
+  }
+}
+
+// The gain that brings the changes between some samples to about 1, or 0 if there are none.
+inline fn gain_for(samples: [i32]) -> F32 {
+  if samples.size <= lanes { return 0.0 }
+  var squares = [F32(0); lanes], at: Size = 0
+  while at + lanes < samples.size {
+    for k in 0..lanes {
+      change = F32(samples[at + k + 1]) - F32(samples[at + k])
+      squares[k] += change * change
+    }
+
+    at += lanes
   }
 
-  sum
+  var half = [F32(0); 8], quarter = [F32(0); 4]
+  for k in 0..8 { half[k] = squares[k] + squares[8 + k] }
+  for k in 0..4 { quarter[k] = half[k] + half[4 + k] }
+  energy = (quarter[0] + quarter[2]) + (quarter[1] + quarter[3])
+  1.0 / ((energy / F32(at)).sqrt() + F32(noise_level))
+}
+
+inline fn add_changes(samples: [i32], from: F32, to: F32, edit sum: [i16]) {
+  require samples.size == sum.size + 1
+
+  step = (to - from) / F32(sum.size)
+  var gains = [F32(0); lanes], at: Size = 0
+  for k in 0..lanes { gains[k] = from + step * F32(k) }
+  while at + lanes <= sum.size {
+    for k in 0..lanes {
+      total = gains[k].mul_add(F32(samples[at + k + 1]) - F32(samples[at + k]), F32(sum[at + k]))
+      sum[at + k] = i16(total.to_int_clamped(i16.min_value(), i16.max_value()))
+      gains[k] += step * F32(lanes)
+    }
+
+    at += lanes
+  }
 }
 
 // The spectra of a track's folds, with every frequency at about the same strength. That makes a
-// correlation's peak sharp, even for music that's mostly a few notes.
-pub type Signature { frames: Size, spectra: [Complexes; 2] }
+// correlation's peak sharp, even for music that's mostly a few notes, and it leaves little but the
+// phases, for which a byte is enough. Each has its real parts first. Both are empty for silence.
+pub type Signature { frames: Size, spectra: List<List<i8>> }
 
-pub fn Correlator.signature(self, folds: Folds, frames: Size) -> Signature {
-  Signature { frames, spectra: [@flat_spectrum(folds.loops[0]), @flat_spectrum(folds.loops[1])] }
+pub fn Correlator.signature(self, take folds: Folds, frames: Size) -> Signature {
+  if folds.loops[0].is_empty() { return Signature { frames, spectra: [] } }
+  var spectra = List.filled(2, List<i8>())
+  edit loops = folds.loops[..]
+  parallel.each_index(2, i => { spectra[i] = @flat_spectrum(edit loops[i]) })
+  Signature { frames, spectra }
 }
 
-fn Correlator.flat_spectrum(self, fold: [F32]) -> Complexes {
+simd fn Correlator.flat_spectrum(self, edit fold: [F32]) -> List<i8> {
   size = @transform.size()
-  padded = fold + List.filled(size - fold.size, F32(0))
-  var spectrum = Complexes { real: padded, imaginary: List.filled(size, F32(0)) }
-  @transform.forward(edit spectrum)
+  @transform.forward(edit fold[..size], edit fold[size..])
+  (real, imaginary) = (fold[..size], fold[size..2 * size])
 
   // An almost empty band holds only noise, so it isn't raised all the way.
-  strengths = List.filled_by(
-    size,
-    i => (
-      spectrum.real[i] * spectrum.real[i] + spectrum.imaginary[i] * spectrum.imaginary[i]
-    ).sqrt(),
-  )
+  var strengths = List.filled(size, F32(0))
+  for i in 0..size {
+    strengths[i] = (real[i] * real[i] + imaginary[i] * imaginary[i]).sqrt()
+  }
+
   floor = 0.01 * math.sum(strengths) / F32(size) + 1e-9
-  Complexes {
-    real: List.filled_by(size, i => spectrum.real[i] / (strengths[i] + floor)),
-    imaginary: List.filled_by(size, i => spectrum.imaginary[i] / (strengths[i] + floor)),
+  for edit strength in strengths { strength = 127.0 / (strength + floor) }
+
+  var spectrum = List.filled(2 * size, i8(0))
+  store_scaled(real, strengths, edit spectrum[..size])
+  store_scaled(imaginary, strengths, edit spectrum[size..])
+  spectrum
+}
+
+inline fn store_scaled(values: [F32], scales: [F32], edit out: [i8]) {
+  require values.size == out.size, scales.size == out.size
+
+  for i in 0..out.size {
+    out[i] = i8((values[i] * scales[i]).to_int_clamped(-127, 127))
   }
 }
 
@@ -120,47 +181,79 @@ fn Correlator.flat_spectrum(self, fold: [F32]) -> Complexes {
 pub fn Correlator.delay(self, mix: Signature, source: Signature) -> Int? {
   claim if result is some(found) { -source.frames < found < mix.frames }
 
-  [first, second] = @correlations(mix, source)
-  peak = try first.find_max_by(height => height.abs())
-  if first[peak].abs() < least_peak { return none }
+  if mix.spectra.is_empty() or source.spectra.is_empty() { return none }
+  period = @period()
+  var heights = List.filled(period, F32(0))
+  first_scale = @correlate(mix.spectra[0], source.spectra[0], edit heights)
+  peak = highest(heights)
+  if not first_scale * heights[peak].abs() >= least_peak { return none }
 
-  // The sign is negative if the source's polarity was inverted.
-  sign = first[peak].sign()
+  // The sign is negative if the source's polarity was inverted, and it changes at each lap.
+  first_sign = heights[peak].sign()
+  scale = first_sign * @correlate(mix.spectra[1], source.spectra[1], edit heights)
   earliest = 1 - source.frames
-  var best: Int? = none, best_height = least_peak
-  for delay in earliest + (peak - earliest).floor_mod(first.size)..mix.frames by first.size {
-    height = sign * second[delay.floor_mod(second.size)]
+  var best: Int? = none, best_height = F32(least_second_peak)
+  for delay in earliest + (peak - earliest).floor_mod(period)..mix.frames by period {
+    // Some frames are one more skip away from their source than others are.
+    lag = peak + skip * delay.floor_div(period / 2)
+    (near, far) = (scale * wound_at(heights, lag), scale * wound_at(heights, lag + skip))
+    height = max(max(near, far), 0.7071 * (near + far))
     if height > best_height { (best, best_height) = (delay, height) }
   }
 
   best
 }
 
-// Both correlations are real, so one transform finds them together, as its two parts.
-fn Correlator.correlations(self, mix: Signature, source: Signature) -> [List<F64>; 2] {
-  first = times_conjugate(mix.spectra[0], source.spectra[0])
-  second = times_conjugate(mix.spectra[1], source.spectra[1])
+fn wound_at(fold: [F32], position: Int) -> F32 {
+  value = fold[position.floor_mod(fold.size)]
+  if position.floor_div(fold.size) % 2 == 0 { value } else { -value }
+}
+
+// Finds the height at each lag, and returns the scale that gives those a deviation of 1.
+simd fn Correlator.correlate(self, mix: [i8], source: [i8], edit heights: [F32]) -> F32 {
   size = @transform.size()
-  var both = Complexes {
-    real: List.filled_by(size, i => first.real[i] - second.imaginary[i]),
-    imaginary: List.filled_by(size, i => first.imaginary[i] + second.real[i]),
-  }
-
-  @transform.inverse(edit both)
-  [heights(both.real, @periods()[0]), heights(both.imaginary, @periods()[1])]
+  times_conjugate(
+    mix[..size],
+    mix[size..],
+    source[..size],
+    source[size..],
+    edit heights[..size],
+    edit heights[size..],
+  )
+  @transform.inverse(edit heights[..size], edit heights[size..])
+  1.0 / (math.dot(heights, heights) / F32(heights.size) + 1e-9).sqrt()
 }
 
-fn times_conjugate(a: Complexes, b: Complexes) -> Complexes {
-  size = a.real.size
-  Complexes {
-    real: List.filled_by(size, i => a.real[i] * b.real[i] + a.imaginary[i] * b.imaginary[i]),
-    imaginary: List.filled_by(size, i => a.imaginary[i] * b.real[i] - a.real[i] * b.imaginary[i]),
+inline fn times_conjugate(
+  a: [i8],
+  b: [i8],
+  c: [i8],
+  d: [i8],
+  edit real: [F32],
+  edit imaginary: [F32],
+) {
+  require a.size == real.size, b.size == real.size, c.size == real.size, d.size == real.size
+  require imaginary.size == real.size
+
+  for i in 0..real.size {
+    real[i] = F32(a[i]) * F32(c[i]) + F32(b[i]) * F32(d[i])
+    imaginary[i] = F32(b[i]) * F32(c[i]) - F32(a[i]) * F32(d[i])
   }
 }
 
-// Wraps a linear correlation's negative lags around the loop, and scales it to a deviation of 1.
-fn heights(linear: [F32], period: Size) -> List<F64> {
-  circular = List.filled_by(period, lag => F64(linear[lag] + linear[linear.size - period + lag]))
-  deviation = (math.dot(circular, circular) / F64(period)).sqrt()
-  if deviation == 0.0 { circular } else { circular.map(height => height / deviation) }
+// The place of the height that's furthest from 0.
+simd fn highest(heights: [F32]) -> Size {
+  var place: Size = 0, most = F32(0), at: Size = 0
+  while at + lanes <= heights.size {
+    part = heights[at..at + lanes]
+    if masks.bitmask_x16(k => part[k].abs() > most) != 0 {
+      for k, height in part {
+        if height.abs() > most { (place, most) = (at + k, height.abs()) }
+      }
+    }
+
+    at += lanes
+  }
+
+  place
 }

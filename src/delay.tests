@@ -2,13 +2,18 @@ import ./sounds { delayed, ringing, rounded }
 
 // The loops are shorter than most of these tracks, as they are for a real film.
 fn delay_of(source: [i32], mix: [i32]) -> Int? {
-  correlator = Correlator(4096)
+  correlator = Correlator(2048)
   correlator.delay(signature_of(correlator, mix), signature_of(correlator, source))
 }
 
 fn signature_of(correlator: Correlator, samples: [i32]) -> Signature {
   var folds = correlator.empty_folds()
-  for i, part in samples.chunks(5000).list() { folds.add(i * 5000, emphasized([copy part])) }
+  for i, part in samples.chunks(5000).list() {
+    var emphasized = List.filled(part.size, i16(0))
+    add_emphasized(part, 0, edit emphasized)
+    folds.add(i * 5000, emphasized)
+  }
+
   correlator.signature(folds, samples.size)
 }
 

@@ -1,82 +1,151 @@
 // Works out which tracks each mix draws on, and at what delays.
 //
-// The loud stems stand out in the mix itself. Taking them away, by a rough fit, uncovers the quiet
-// ones, and any stem that's used again at another delay. That's repeated while it helps.
+// Each stem is folded whole as it's packed, but a mix is first judged by an excerpt. The loud stems
+// stand out in that. Taking them away, by a rough fit, uncovers the quiet ones, and any stem that's
+// used again at another delay. Whatever is still unexplained once the mix has been coded is folded
+// whole too, and shows any track that the excerpt missed.
 
 import cores
 import parallel
-import ./archive { Link }
+import ./archive { Delay, Link, Role }
 import ./block { Source }
-import ./delay { Correlator, Signature }
+import ./delay { Correlator, Folds, Signature }
+import ./mixer { Span }
 import ./moments { Row, Signals }
 import ./segment
-import ./sound { Sound, batch_size }
+import ./sound { Sound }
 
-// Each round reads the whole mix, and finds at most one more delay for each stem.
-const most_rounds = 8
+// The most delays at which a mix draws on one track.
+const most_delays = 8
 
-// The signature of what some links leave unexplained, and a rough count of the bits in it.
-data Survey { signature: Signature, bits: F64 }
+// An excerpt has at least this many pieces, and at least this share of a long track.
+const piece_frames = 8192
+const least_pieces = 64
+const excerpt_share = 64
 
-// Returns each track's links. The stems have to come before the mixes.
-pub fn links(sounds: [Sound]) -> List<List<Link>> {
-  if sounds.size < 2 or sounds.all(track => track.role is :stem) {
-    return List.filled(sounds.size, [])
+// An earlier mix has to be read again for each that draws on it, and can mislead the fit. So it's
+// tried on this many pieces first, and has to save this share of their bytes.
+const trial_pieces = 24
+const least_trial_saving = 0.08
+
+// In bits for each sample, a rough fit that's about what rounding alone would give.
+const exact_bits = -1.5
+
+// What's known of a track that has been packed. The signature is of what its links don't explain.
+data Packed { links: List<Link>, signature: Signature }
+
+pub type Finder { correlator: Correlator, earlier: List<Packed> }
+
+pub fn Finder.new(sounds: [Sound]) -> Finder {
+  longest = if has_links(sounds) {
+    sounds.map(track => track.layout.frames).max() else 0
+  } else {
+    0
   }
 
-  correlator = Correlator(sounds.map(track => track.layout.frames).max() else 0)
-  var wholes = List<Survey>(), found = List<List<Link>>()
-  for track in sounds {
-    whole = survey(correlator, sounds, track, [])
-    found.push(match track.role {
-      :stem => []
-      :mix => links_of(correlator, sounds, wholes, track, whole)
-    })
+  Finder { correlator: Correlator(longest), earlier: [] }
+}
 
-    wholes.push(whole)
+// Whether any track could draw on another. The stems have to come before the mixes.
+pub fn has_links(sounds: [Sound]) -> Bool {
+  sounds.size > 1 and sounds.any(track => track.role is :mix)
+}
+
+pub fn Finder.empty_folds(self) -> Folds { @correlator.empty_folds() }
+
+pub fn Finder.signature(self, take folds: Folds, frames: Size) -> Signature {
+  @correlator.signature(folds, frames)
+}
+
+// Moves on to the next track.
+pub fn Finder.record(edit self, take links: List<Link>, take unexplained: Signature) {
+  @earlier.push(Packed { links, signature: unexplained })
+}
+
+// The links that have been chosen for a track, and all that have been tried.
+pub data Links { kept: List<Link> = [], tried: List<Link> = [] }
+
+// The signature of what some links leave unexplained, and roughly the bits for each sample of it.
+data Survey { signature: Signature, bits: F64 }
+
+// Finds the next track's links from an excerpt.
+pub fn Finder.first_links(self, sounds: [Sound]) -> Links {
+  mix = sounds[@earlier.size]
+  var links = Links {}
+  (stems, mixes) = (@candidates(sounds, :stem), @candidates(sounds, :mix))
+  if stems.is_empty() and mixes.is_empty() { return links }
+
+  count = max(least_pieces, mix.layout.frames / piece_frames / excerpt_share)
+  pieces = excerpt(mix.layout.frames, count)
+  var rest = @survey(sounds, pieces, [])
+  for _ in 0..most_delays {
+    fresh = links.untried(@heard(rest.signature, stems))
+    if fresh.is_empty() { break }
+    next = @survey(sounds, pieces, copy links.kept + fresh)
+    if not next.bits < rest.bits { break }
+    links.kept.extend(fresh)
+    rest = next
+    if rest.bits < exact_bits { break }
+  }
+
+  // In the order of the stems, the ramps are likeliest to be added up as the mixer added them.
+  links.kept.sort_by(link => link.track)
+  if rest.bits >= exact_bits {
+    offered =
+      @heard(rest.signature, mixes) + mixes.filter_map(track => @through_stems(links.kept, track))
+    for link in links.untried(offered) {
+      if @is_worth_linking(sounds, links.kept, link) { links.kept.push(link) }
+    }
+  }
+
+  links
+}
+
+// Adds any links that the excerpt missed, given all that the others leave unexplained. Returns
+// whether there were any.
+pub fn Finder.add_overlooked(
+  self,
+  sounds: [Sound],
+  edit links: Links,
+  unexplained: Signature,
+) -> Bool {
+  fresh = links.untried(@heard(unexplained, @candidates(sounds, :stem) + @candidates(sounds, :mix)))
+  links.kept.extend(fresh)
+  links.kept.sort_by(link => link.track)
+  not fresh.is_empty()
+}
+
+// Returns the links that haven't been tried, which now have been.
+fn Links.untried(edit self, offered: [Link]) -> List<Link> {
+  var fresh = List<Link>()
+  for link in offered {
+    if not @tried.has(link) and @tried.count(other => other.track == link.track) < most_delays {
+      @tried.push(link)
+      fresh.push(link)
+    }
+  }
+
+  fresh
+}
+
+// The tracks of one role that the next may draw on.
+fn Finder.candidates(self, sounds: [Sound], role: Role) -> List<Size> {
+  next = sounds[@earlier.size]
+  var found = List<Size>()
+  for index, track in sounds[..@earlier.size] {
+    if next.role is :mix
+        and track.role == role
+        and track.layout.format.rate == next.layout.format.rate {
+      found.push(index)
+    }
   }
 
   found
 }
 
-// `earlier` has a survey of each track before this mix, and `whole` is the mix's own.
-fn links_of(
-  correlator: Correlator,
-  sounds: [Sound],
-  earlier: [Survey],
-  mix: Sound,
-  whole: Survey,
-) -> List<Link> {
-  var stems = List<Size>(), mixes = List<Size>()
-  for index, track in sounds[..earlier.size] {
-    if track.layout.format.rate != mix.layout.format.rate { continue }
-    if track.role is :stem { stems.push(index) } else { mixes.push(index) }
-  }
-
-  var kept = List<Link>(), rest = copy whole
-  for _ in 0..most_rounds {
-    fresh = heard(correlator, rest, earlier, stems).filter(link => not kept.has(link))
-    if fresh.is_empty() { break }
-    more = copy kept + fresh
-    next = survey(correlator, sounds, mix, more)
-    if not next.bits < rest.bits { break }
-    kept = more
-    rest = next
-  }
-
-  // In the order of the stems, the ramps are likeliest to be added up as the mixer added them.
-  kept.sorted_by(link => link.track) + heard(correlator, whole, earlier, mixes)
-}
-
-// A link to each of the candidates that can be heard in what was surveyed.
-fn heard(
-  correlator: Correlator,
-  target: Survey,
-  earlier: [Survey],
-  candidates: [Size],
-) -> List<Link> {
-  delays =
-    parallel.map(candidates, track => correlator.delay(target.signature, earlier[track].signature))
+// A link to each of the candidates that can be heard in a signature.
+fn Finder.heard(self, target: Signature, candidates: [Size]) -> List<Link> {
+  delays = parallel.map(candidates, track => @correlator.delay(target, @earlier[track].signature))
   var links = List<Link>()
   for i, found in delays {
     if found is some(delay) { links.push(Link { track: candidates[i], delay }) }
@@ -85,30 +154,76 @@ fn heard(
   links
 }
 
-fn survey(correlator: Correlator, sounds: [Sound], track: Sound, links: [Link]) -> Survey {
-  var folds = correlator.empty_folds(), bits = 0.0
-  for batch in track.blocks().chunks(batch_size) {
-    parts = cores.map(batch, ((start, frames)) => {
-      survey_block(track.channels(start, frames), sound.sources(sounds, links, start, frames))
-    })
-
-    for i, (emphasized, part_bits) in parts {
-      folds.add(batch[i].0, emphasized)
-      bits += part_bits
+// The delay that lines up an earlier mix's stems with most of ours.
+fn Finder.through_stems(self, ours: [Link], track: Size) -> Link? {
+  var votes = Map<Int, Int>()
+  for theirs in @earlier[track].links {
+    for link in ours {
+      if link.track == theirs.track { votes.increment(link.delay - theirs.delay) }
     }
   }
 
-  Survey { signature: correlator.signature(folds, track.layout.frames), bits }
+  entries = votes.entry_list()
+  likeliest = try entries.max_by(entry => entry.value)
+  Link { track, delay: try Delay.of(likeliest.key) }
 }
 
-fn survey_block(channels: [List<i32>], sources: [Source]) -> (List<F32>, F64) {
+// Returns `count` pieces of a track, or all of it. They're unevenly spaced, so that they can't keep
+// step with its pauses.
+fn excerpt(frames: Size, count: Size) -> List<Span> {
+  slots = frames.ceil_div(piece_frames)
+  taken = min(count, slots)
+  List.filled_by(taken, i => {
+    (first, next) = (i * slots / taken, (i + 1) * slots / taken)
+    start = (first + (next - first) * (i * 618 % 1000) / 1000) * piece_frames
+    Span { start, end: min(start + piece_frames, frames) }
+  })
+}
+
+fn Finder.survey(self, sounds: [Sound], pieces: [Span], links: [Link]) -> Survey {
+  mix = sounds[@earlier.size]
+  (folds, bits) = cores.fold(
+    pieces,
+    :in_order,
+    (@empty_folds(), 0.0),
+    piece => {
+      sources = sound.sources(sounds, links, piece.start, piece.size())
+      (piece.start, survey_piece(mix.channels(piece.start, piece.size()), sources))
+    },
+    (edit total, take part) => {
+      total.0.add(part.0, part.1.0)
+      total.1 += part.1.1
+    },
+  )
+
+  samples = pieces.sum(piece => piece.size()) * mix.layout.format.channels
+  Survey { signature: @signature(folds, mix.layout.frames), bits: bits / F64(max(samples, 1)) }
+}
+
+fn survey_piece(channels: [List<i32>], sources: [Source]) -> (List<i16>, F64) {
   inputs = sources.flat_map(source => source.channels.map(samples => Row { samples }))
-  var unexplained = List<List<i32>>(), bits = 0.0
-  for samples in channels {
+  var emphasized = List.filled(channels[0].size, i16(0)), bits = 0.0
+  for channel, samples in channels {
     rough = segment.rough_fit(Signals { rows: copy inputs + [Row { samples }] })
-    unexplained.push(rough.missed)
+    delay.add_emphasized(rough.missed, channel, edit emphasized)
     bits += rough.bits
   }
 
-  (delay.emphasized(unexplained), bits)
+  (emphasized, bits)
+}
+
+// Codes some pieces of the next track, with and without one more link.
+fn Finder.is_worth_linking(self, sounds: [Sound], links: [Link], more: Link) -> Bool {
+  mix = sounds[@earlier.size]
+  format = mix.layout.format
+  sizes = cores.map(excerpt(mix.layout.frames, trial_pieces), piece => {
+    (planes, _) = mix.original(piece.start, piece.size())
+    sources = sound.sources(sounds, links + [more], piece.start, piece.size())
+    (
+      block.encode(format, piece.size(), sources[..links.size], planes).size,
+      block.encode(format, piece.size(), sources, planes).size,
+    )
+  })
+
+  F64(sizes.sum(both => both.1)) < (1.0 - least_trial_saving) * F64(sizes.sum(both => both.0))
 }

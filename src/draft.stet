@@ -30,3 +30,24 @@ pub fn publish(draft: io.File) {
 // This follows another failure, which is the one to report. If the draft is left, the next one of
 // the same name removes it.
 pub fn discard(draft: io.File) { _ = Disk.unlink(draft.handle) }
+
+// Saves what `fill` writes to a draft, unless the name is taken by then.
+pub fn save_new(path: Path, fill: fn(io.File) fails io.Error) {
+  folder = match take Disk.open_to_change(:path(path)) {
+    :ok(handle) => handle
+    :failed(reason) => fail io.error(path, reason)
+  }
+
+  shown = path.display()
+  (before, after) = shown.cut_last('/')
+  draft = create(folder, after else before, shown)
+  {
+    fill(draft)
+    publish(draft)
+  } catch e {
+    discard(draft)
+    fail e
+  }
+
+  io.sync_parent(path)
+}

@@ -8,15 +8,15 @@ fn noise(size: Size) -> Complexes {
 }
 
 test "it matches the definition, in bit-reversed order" {
-  bits = each(1, 4, 12)
+  bits = each(4, 6, 12)
   size = 1 << bits
   input = noise(size)
   var output = copy input
-  Transform(size).forward(edit output)
+  Transform(size).forward(edit output.real, edit output.imaginary)
   for frequency in [0, 1, size / 3, size - 1] {
     var real = 0.0, imaginary = 0.0
     for t in 0..size {
-      angle = -2.0 * pi * F64(frequency * t % size) / F64(size)
+      angle = 2.0 * pi * (F64(frequency * t % size) + 0.25 * F64(t)) / F64(size)
       real += F64(input.real[t]) * angle.cos() - F64(input.imaginary[t]) * angle.sin()
       imaginary += F64(input.real[t]) * angle.sin() + F64(input.imaginary[t]) * angle.cos()
     }
@@ -28,12 +28,12 @@ test "it matches the definition, in bit-reversed order" {
 }
 
 test "the inverse undoes it" {
-  size = each(1, 2, 64, 8192)
+  size = each(16, 32, 64, 8192)
   input = noise(size)
   var output = copy input
   transform = Transform(size)
-  transform.forward(edit output)
-  transform.inverse(edit output)
+  transform.forward(edit output.real, edit output.imaginary)
+  transform.inverse(edit output.real, edit output.imaginary)
   expect output.real.map(value => (value / F32(size)).round()) == input.real
   expect output.imaginary.map(value => (value / F32(size)).round()) == input.imaginary
 }

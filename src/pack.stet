@@ -3,11 +3,14 @@
 import cores
 import crc
 import io
+import tasks
 import ./archive { Block, Catalog, FileName, Link, Role, Track }
 import ./block
-import ./discover
+import ./delay { Folds }
+import ./discover { Finder }
+import ./draft
 import ./refusal { Refusal }
-import ./sound { Sound, batch_size, read_known }
+import ./sound { Sound, read_known }
 import ./wav
 
 // `stat` was taken before any of the file was read.
@@ -40,54 +43,98 @@ pub fn pack(take opened: List<Opened>, destination: Path) {
   }
 
   if io.exists(destination) { fail io.error(destination, :exists) }
-  links = discover.links(sounds)
-  io.save_with(destination, add => {
-    add(archive.signature)
-    var tracks = List<Track>()
-    for index in 0..sounds.size {
-      tracks.push(write_track(sounds, index, stats[index].size, links[index], add))
-    }
-
-    add(Catalog { tracks }.ending())
+  draft.save_new(destination, out => {
+    out.write_at(0, archive.signature)
+    catalog = write_tracks(sounds, stats, out)
+    out.add(catalog.ending())
 
     // A stem is read again for each mix, and every reading has to have seen the same samples.
     for index, track in sounds {
       if track.file.stat() != stats[index] { fail track.file.error(:changed) }
     }
-
-    // A save replaces whatever has its name by now, so take the name with an empty file first.
-    _ = io.create_new(destination, replacing: none)
   })
 }
 
-fn write_track(
-  sounds: [Sound],
-  index: Size,
-  file_size: Size,
-  take links: List<Link>,
-  add: fn([u8]) fails io.Error,
-) -> Track {
-  track = sounds[index]
-  var blocks = List<Block>()
-  for batch in track.blocks().chunks(batch_size) {
-    coded = cores.map(batch, ((start, frames)) => encode_block(sounds, track, links, start, frames))
-    for (stored, entry) in coded {
-      add(stored)
-      blocks.push(entry)
-    }
+// Each sync has a cost of its own, so it waits for this much.
+const least_sync_bytes = 4 << 20
+
+fn write_tracks(sounds: [Sound], stats: [io.Stat], out: io.File) -> Catalog {
+  var finder = Finder(sounds), tracks = List<Track>(), offset = archive.signature.size, synced = 0
+  for index, track in sounds {
+    // What's been written goes to the disk while the next track is coded.
+    is_time_to_sync = offset - synced >= least_sync_bytes
+    if is_time_to_sync { synced = offset }
+    ((links, blocks), _) = tasks.all(
+      () => link_and_write(sounds, index, edit finder, out, offset),
+      () => if is_time_to_sync { out.sync() },
+    )
+
+    offset += blocks.sum(entry => entry.size)
+    end = track.layout.offset_of(track.layout.frames)
+    tracks.push(Track {
+      name: track.name,
+      role: track.role,
+      format: track.layout.format,
+      frames: track.layout.frames,
+      head: read_known(track.file, 0, track.layout.start),
+      tail: read_known(track.file, end, stats[index].size - end),
+      links,
+      blocks,
+    })
   }
 
-  end = track.layout.offset_of(track.layout.frames)
-  Track {
-    name: track.name,
-    role: track.role,
-    format: track.layout.format,
-    frames: track.layout.frames,
-    head: read_known(track.file, 0, track.layout.start),
-    tail: read_known(track.file, end, file_size - end),
-    links,
-    blocks,
+  Catalog { tracks }
+}
+
+// Writes a track at the end of the archive, and again if it turns out to have more links.
+fn link_and_write(
+  sounds: [Sound],
+  index: Size,
+  edit finder: Finder,
+  out: io.File,
+  offset: Size,
+) -> (List<Link>, List<Block>) {
+  var links = finder.first_links(sounds)
+  loop {
+    written = write_blocks(sounds, index, links.kept, out, Written {
+      end: offset,
+      folds: finder.empty_folds(),
+    })
+
+    unexplained = finder.signature(take written.folds, sounds[index].layout.frames)
+    if not finder.add_overlooked(sounds, edit links, unexplained) {
+      finder.record(links.kept, unexplained)
+      return (links.kept, written.blocks)
+    }
+
+    out.resize(offset)
   }
+}
+
+// The blocks that are in the archive, where they end, and what they leave unexplained.
+data Written { blocks: List<Block> = [], end: Size, folds: Folds }
+
+data Encoded { first_frame: Size, stored: List<u8>, entry: Block, unexplained: List<i16> }
+
+fn write_blocks(
+  sounds: [Sound],
+  index: Size,
+  links: [Link],
+  out: io.File,
+  take empty: Written,
+) -> Written {
+  cores.fold(
+    sounds[index].blocks(),
+    :in_order,
+    empty,
+    ((start, frames)) => encode_block(sounds, sounds[index], links, start, frames),
+    (edit written, take encoded) => {
+      out.write_at(written.end, encoded.stored)
+      written.end += encoded.stored.size
+      written.blocks.push(encoded.entry)
+      written.folds.add(encoded.first_frame, encoded.unexplained)
+    },
+  )
 }
 
 fn encode_block(
@@ -96,11 +143,19 @@ fn encode_block(
   links: [Link],
   start: Size,
   frames: Size,
-) -> (List<u8>, Block) {
-  (original, sound_crc) = track.original(start, frames)
+) -> Encoded {
+  format = track.layout.format
   sources = sound.sources(sounds, links, start, frames)
-  stored = block.encode(track.layout.format, frames, sources, original)
-  entry = Block { size: stored.size, stored_crc: crc.crc32(0, stored), sound_crc }
-
-  (stored, entry)
+  (original, sound_crc) = track.original(start, frames)
+  stored = block.encode(format, frames, sources, original)
+  Encoded {
+    first_frame: start,
+    entry: Block { size: stored.size, stored_crc: crc.crc32(0, stored), sound_crc },
+    unexplained: if discover.has_links(sounds) {
+      block.unexplained(format, frames, sources, original, stored)
+    } else {
+      []
+    },
+    stored,
+  }
 }

@@ -26,7 +26,7 @@ pub fn best_plan(mixer: Mixer, samples: [i32], choices: [List<Size>]) -> Plan {
   windows = probe.first_windows(mixer, samples.size, widest)
   first = probe.examine(mixer, samples, choices, windows)
   var best = Plan.fitted(mixer, samples, first)
-  if best.is_negligible() { return best }
+  if is_negligible(best.size(), samples.size) { return best }
 
   // An input may have come in only between the windows.
   if first.inputs.size < widest.size {
@@ -45,12 +45,12 @@ pub fn best_plan(mixer: Mixer, samples: [i32], choices: [List<Size>]) -> Plan {
   best
 }
 
-pub fn Plan.size(self) -> Int { @stretches.sum(coded => coded.bytes.size) }
+fn Plan.size(self) -> Int { @stretches.sum(coded => coded.bytes.size) }
 fn Plan.frames(self) -> Size { @stretches[@stretches.size - 1].span.end }
 fn Plan.bits_per_sample(self) -> F64 { F64(8 * @size()) / F64(@frames()) }
 
 // Whether there's too little left to be worth another search.
-pub fn Plan.is_negligible(self) -> Bool { @bits_per_sample() < 0.125 }
+pub fn is_negligible(bytes: Size, frames: Size) -> Bool { 64 * bytes < frames }
 
 fn Plan.consider(edit self, take other: Plan) {
   if other.size() < @size() { self = other }

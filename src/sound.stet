@@ -9,9 +9,6 @@ import ./wav
 
 pub data Sound { name: FileName, role: Role, file: io.File, layout: wav.Layout }
 
-// How many blocks are in memory at once.
-pub const batch_size = 32
-
 // For bytes that the file's size promised, so their absence means that it has changed.
 pub fn read_known(file: io.File, at: Int, size: Int) -> List<u8> {
   file.read_exact(at, size) else fail file.error(:changed)

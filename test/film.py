@@ -6,13 +6,14 @@ Usage: film.py [MINUTES], where MINUTES is the length of the longest delivery.
 
 import filecmp
 import os
+import random
 import re
 import subprocess
 import sys
 import time
 import wave
 
-from delivery import make_delivery
+from delivery import make_delivery, ringing, write
 
 PROGRAM = os.environ["PROGRAM"]
 STEMS = ["dialogue.wav", "music.wav", "effects.wav"]
@@ -61,6 +62,28 @@ def repeat(source, folder, times):
                 long.writeframes(samples)
 
 
+def check_brief_stem():
+    """A mix is first judged by an excerpt, which misses most of these brief uses of a stem."""
+    os.mkdir("brief")
+    rng, frames = random.Random(2), 64 * 8192 * 4
+    bed = write("brief/bed.wav", [ringing(rng, 30011, 300, 9000) * 70], 24)[0][:frames]
+    names, shots = [], []
+    for number in range(4):
+        shot = write(f"brief/shot{number}.wav", [ringing(rng, 3000, 900, 9000)], 24)[0]
+        start = 500_000 * number + 77_777
+        for i, sample in enumerate(shot):
+            bed[start + i] += sample
+        names += ["-s", f"shot{number}.wav"]
+        shots.append(f"shot{number}.wav, {start:,} frames")
+    write("brief/mix.wav", [bed], 24)
+    run("brief", "pack", "-o", "film.stems", "-s", "bed.wav", *names, "mix.wav")
+    run("brief", "unpack", "film.stems", "out")
+    shown, _ = run("brief", "show", "film.stems")
+    assert filecmp.cmp("brief/mix.wav", "brief/out/mix.wav", shallow=False)
+    assert all(shot in shown for shot in shots), shown
+
+
+check_brief_stem()
 for depth in (16, 24):
     make_delivery(f"{depth}-bit", SECONDS, depth)
     shown = check(f"{depth}-bit", SECONDS)
