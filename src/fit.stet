@@ -20,12 +20,14 @@ data Step { term: Size, projection: F64, variance: F64 }
 // Each step has a column of the Cholesky factor, with an entry for every term. `energy` and
 // `shared` are what's left of each term's energy, and of its product with the target, after the
 // steps.
+// A term is only taken if it explains `bar` times the variance.
 pub type Fit {
   steps: List<Step> = [],
   columns: List<F64> = [],
   energy: List<F64> = [],
   shared: List<F64> = [],
   is_open: List<Bool> = [],
+  bar: F64 = promising,
   pub readonly estimate: Estimate = Estimate { variance: 0.0, bits: 0.0 },
 }
 
@@ -70,7 +72,7 @@ pub fn noise(estimate: Estimate, moments: Moments) -> F64 {
 // The estimate for a fit with no terms.
 pub fn unfitted(moments: Moments) -> Estimate {
   variance = variance_of(moments, target_energy(moments))
-  Estimate { variance, bits: 0.5 * F64(moments.span.size()) * variance.log2() }
+  Estimate { variance, bits: 0.5 * F64(moments.span.size()) * log2(variance) }
 }
 
 inline fn variance_of(moments: Moments, missed_energy: F64) -> F64 {
@@ -78,7 +80,115 @@ inline fn variance_of(moments: Moments, missed_energy: F64) -> F64 {
   blurred / F64(moments.span.size()) + smallest_variance
 }
 
+// A term with no more energy than this left is only errors in the sums. A slope's are as large as
+// if all of its input were at the span's ends.
+inline fn least_energy(moments: Moments, row: Size, is_slope: Bool) -> F64 {
+  size = F64(moments.span.size())
+  smallest_pivot * moments.between(row, row)[0] * if is_slope { size * size } else { 1.0 }
+}
+
+// For a positive number, this is good to 1e-7, and much quicker than the exact one.
+inline fn log2(value: F64) -> F64 {
+  bits = Int.wrap(value.bits())
+  exponent = (bits -% 0x3fe6_a09e_667f_3bcd) >> 52
+  near_one = F64.from_bits(u64.wrap(bits -% (exponent <<% 52)))
+  z = (near_one - 1.0) / (near_one + 1.0)
+  square = z * z
+  series = square.mul_add(1.0 / 7.0, 0.2).mul_add(square * square, square.mul_add(1.0 / 3.0, 1.0))
+  (z * (2.0 / 0.693_147_180_559_945_3)).mul_add(series, F64(exponent))
+}
+
+// The most inputs that are estimated without choosing among their terms.
+const most_in_order = 4
+
+// Like `solve`, but it leaves no lines. With few inputs it just takes every term in order, which is
+// several times quicker, and at worst charges for a term that a choice would have left out.
+pub simd fn Fit.estimate_of(edit self, moments: Moments) -> Estimate {
+  var heard = [0; most_in_order], count = 0
+  for row in 0..moments.rows - 1 {
+    if moments.between(row, row)[0] == 0.0 { continue }
+    if count < most_in_order { heard[count] = row }
+    count += 1
+  }
+
+  match if moments.span.size() >= 4 * count { count } else { -1 } {
+    0 => unfitted(moments)
+    1 => estimate_in_order<1>(moments, heard)
+    2 => estimate_in_order<2>(moments, heard)
+    3 => estimate_in_order<3>(moments, heard)
+    4 => estimate_in_order<4>(moments, heard)
+    else => @solve(moments)
+  }
+}
+
+const lanes = 2 * most_in_order
+
+// Each term has a row of its products with the others. The levels come first, and then the slopes.
+inline fn estimate_in_order<n>(moments: Moments, heard: [Int; most_in_order]) -> Estimate {
+  require n <= most_in_order
+
+  var products = [[0.0; lanes]; lanes], shared = [0.0; lanes], least = [0.0; lanes]
+  for a in 0..n {
+    with_target = moments.between(moments.rows - 1, heard[a])
+    (shared[a], shared[n + a]) = (with_target[0], with_target[1])
+    for b in 0..n {
+      if b <= a {
+        sums = moments.between(heard[a], heard[b])
+        (products[a][b], products[n + a][n + b]) = (sums[0], sums[2])
+        (products[n + a][b], products[n + b][a]) = (sums[1], sums[1])
+      }
+    }
+
+    (least[a], least[n + a]) =
+      (least_energy(moments, heard[a], false), least_energy(moments, heard[a], true))
+  }
+
+  var explained = [0.0; lanes], missed = target_energy(moments)
+  for term in 0..2 * n {
+    inverse = if products[term][term] > least[term] { 1.0 / products[term][term] } else { 0.0 }
+    explained[term] = shared[term] * shared[term] * inverse
+    missed -= explained[term]
+    for a in 0..2 * n {
+      if a > term {
+        weight = -products[a][term] * inverse
+        shared[a] = weight.mul_add(shared[term], shared[a])
+        for b in 0..2 * n {
+          if term < b <= a {
+            products[a][b] = weight.mul_add(products[b][term], products[a][b])
+          }
+        }
+      }
+    }
+  }
+
+  // A term that doesn't pay for itself is given back.
+  bar = significant * variance_of(moments, missed)
+  var count = 0.0, heights = 1.0
+  for term in 0..2 * n {
+    pays = explained[term] > bar
+    missed += if pays { 0.0 } else { explained[term] }
+    count += if pays { 1.0 } else { 0.0 }
+    heights *= if pays { explained[term] } else { 1.0 }
+  }
+
+  variance = variance_of(moments, missed)
+  bits = 0.5 * (F64(moments.span.size()) - count) * log2(variance)
+    + term_bits * count
+    + 0.5 * log2(heights)
+  Estimate { variance, bits }
+}
+
 pub fn Fit.solve(edit self, moments: Moments) -> Estimate { @solve_among(moments, _ => true) }
+
+// An input that's nearly right can hide the real ones, since those only help all together. So if
+// the fit falls short of what `estimate_of` found, this takes every term, and then drops the
+// needless.
+pub fn Fit.match_estimate(edit self, moments: Moments, expected: Estimate) {
+  if @solve(moments).bits < expected.bits + 2.0 * term_bits { return }
+  @bar = 0.0
+  @factorize(moments)
+  @make_lean(moments)
+}
 
 // Uses only some of the rows.
 pub inline fn Fit.solve_among(
@@ -86,6 +196,7 @@ pub inline fn Fit.solve_among(
   moments: Moments,
   is_allowed: fn(Size) -> Bool,
 ) -> Estimate {
+  @bar = promising
   @is_open.clear()
   for term in 0..term_count(moments) { @is_open.push(is_allowed(term / 2)) }
   @factorize(moments)
@@ -109,14 +220,12 @@ simd fn Fit.factorize(edit self, moments: Moments) {
   var missed = target_energy(moments), variance = variance_of(moments, missed)
   while @steps.size < moments.span.size() / 2 {
     // An input's slope is only offered once its level has been taken, which leaves that no energy.
-    var choice = -1, most = promising * variance
+    var choice = -1, most = @bar * variance
     for row in 0..terms / 2 {
       is_slope = energy[2 * row] == taken
       term = 2 * row + Int(is_slope)
       if not @is_open[term] { continue }
-      if not energy[term] > smallest_pivot * moments.between(row, row)[2 * Int(is_slope)] {
-        continue
-      }
+      if not energy[term] > least_energy(moments, row, is_slope) { continue }
 
       explained = shared[term] * shared[term] / energy[term]
       choice = if explained > most { term } else { choice }
@@ -197,14 +306,14 @@ fn Fit.drop_weak_steps(edit self, moments: Moments) {
 fn Fit.estimate_for(self, moments: Moments, count: Size) -> Estimate {
   if count == 0 { return unfitted(moments) }
   variance = @steps[count - 1].variance
-  var bits = 0.5 * F64(moments.span.size()) * variance.log2() + term_bits * F64(count)
+  var bits = 0.5 * F64(moments.span.size()) * log2(variance) + term_bits * F64(count)
   var heights = 1.0
   for step in @steps[..count] {
     heights *= max(step.projection * step.projection / variance, 1.0)
-    if heights > 1e200 { (bits, heights) = (bits + 0.5 * heights.log2(), 1.0) }
+    if heights > 1e200 { (bits, heights) = (bits + 0.5 * log2(heights), 1.0) }
   }
 
-  Estimate { variance, bits: bits + 0.5 * heights.log2() }
+  Estimate { variance, bits: bits + 0.5 * log2(heights) }
 }
 
 // The factor's entry for one step's term, in another's column.
@@ -278,7 +387,8 @@ fn Fit.inverse_diagonal(self, i: Size, edit solved: [F64]) -> F64 {
 // Returns the fitted ramps, each with as many places as the fit is sure of. `inputs` has the input
 // that each row stands for.
 pub fn Fit.ramps(edit self, moments: Moments, inputs: [Size]) -> List<Ramp> {
-  _ = @solve(moments)
+  expected = @estimate_of(moments)
+  @match_estimate(moments, expected)
   @make_lean(moments)
   variance = max(noise(@estimate, moments), 0.05)
   @lines().filter_map(line => {

@@ -1,6 +1,6 @@
 import ./mixer { Span }
 import ./moments { Row, Signals }
-import ./sounds { ringing, rounded }
+import ./sounds { hiss, ringing, rounded }
 
 const size = 2000
 
@@ -51,4 +51,35 @@ test "a near miss that's chosen first is dropped once the real stems are in" {
   other = stem(3)
   stems = [List.filled_by(size, i => a[i] + b[i] + 0.25 * other[i]), a, b]
   expect ramps_for(stems, i => a[i] + b[i]).map(ramp => ramp.input) == [1, 2]
+}
+
+test "a rounded mix of the stems doesn't hide the stems themselves" {
+  stems = List.filled_by(3, seed => stem(seed + 1))
+  sum = List.filled_by(
+    size,
+    i => 0.8913 * stems[0][i] + 0.7079 * stems[1][i] + 0.3162 * stems[2][i],
+  )
+  expect ramps_for([sum] + stems, i => 2.7183 * sum[i]).map(ramp => ramp.input) == [1, 2, 3]
+}
+
+test "the quick estimate agrees with a choice of terms, whatever the number of stems" {
+  count = each(0..6)
+  stems = List.filled_by(count, seed => ringing(seed, size, 500_000.0))
+  noise = hiss(9, size, each(0, 50))
+  mix = List.filled_by(
+    size,
+    i => noise[i] + rounded(stems.sum(samples => (0.3 + F64(i) / 7001.0) * F64(samples[i]))),
+  )
+  rows = stems.map(samples => Row { samples }) + [Row { samples: mix }]
+  moments = Moments.of(Signals { rows }, Span { start: 0, end: size })
+  var solver = Fit()
+  quick = solver.estimate_of(moments)
+  chosen = solver.solve(moments)
+  expect quick.variance.is_near(chosen.variance, 0.01 * chosen.variance)
+    and quick.bits.is_near(chosen.bits, 15.0)
+}
+
+test "the quick logarithm is close enough to count a block's bits" (exponent: i8, fraction: u16) {
+  value = (1.0 + F64(fraction) / 65_536.0).ldexp(4 * Int(exponent))
+  expect log2(value).is_near(value.log2(), 1e-7)
 }

@@ -8,17 +8,20 @@ import ./fit { Estimate, Fit, Line }
 import ./mixer { Span }
 import ./moments { Moments, Signals, piece_size }
 
-const smallest_size = 32
+const smallest_size = 64
 
 // How far a cut is moved at a time, and the longest piece that may just be a corner.
-const reach = 1024
+const reach = 256
 const longest_corner = 8192
+const short_corner = 64
 
 // What a stretch costs to store, apart from its ramps and its leftover's samples.
-const stretch_bits = 48.0
+const stretch_bits = 56.0
 
-// `lines` is only found when it's needed.
-data Piece { moments: Moments, estimate: Estimate, lines: List<Line> }
+// Halves that cost up to this much more than their whole may still pay once they're halved again.
+const lookahead_bits = 150.0
+
+data Piece { moments: Moments, estimate: Estimate }
 
 fn Piece.span(self) -> Span { @moments.span }
 fn Piece.bits(self) -> F64 { @estimate.bits + stretch_bits }
@@ -27,11 +30,19 @@ fn Piece.blur(self) -> F64 { fit.precision * fit.target_energy(@moments) }
 fn Piece.is_exact(self) -> Bool { fit.is_exact(@estimate, @moments) }
 
 // `known` has the moments of every `piece_size` frames, so that they're only summed once.
-type Cutter { signals: Signals, known: List<Moments>, fit: Fit }
+type Cutter { signals: Signals, known: [Moments], fit: Fit }
 
 fn Cutter.piece(edit self, take moments: Moments) -> Piece {
-  estimate = @fit.solve(moments)
-  Piece { moments, estimate, lines: @fit.lines() }
+  estimate = @fit.estimate_of(moments)
+  Piece { moments, estimate }
+}
+
+// A piece's lines, which go on beyond it, and the variance of what they miss.
+data Side { lines: List<Line>, middle: F64, variance: F64 }
+
+fn Cutter.side(edit self, piece: Piece) -> Side {
+  @fit.match_estimate(piece.moments, piece.estimate)
+  Side { lines: @fit.lines(), middle: piece.span().middle(), variance: @fit.estimate.variance }
 }
 
 fn Cutter.moments(self, span: Span) -> Moments {
@@ -55,17 +66,14 @@ fn Cutter.piece_at(edit self, span: Span) -> Piece { @piece(@moments(span)) }
 pub fn stretches(signals: Signals) -> List<Moments> {
   known = spans_of(signals, piece_size).map(span => Moments.of(signals, span))
   var cutter = Cutter { signals, known, fit: Fit() }, pieces = List<Piece>()
-  for span in spans_of(signals, 2 * piece_size) {
-    first = cutter.piece_at(span)
-    cutter.add_halved(first, edit pieces)
+  for parts in known.chunks(2) {
+    first = cutter.piece(sum_of(parts))
+    _ = cutter.add_halved(first, parts, edit pieces)
   }
 
-  for _ in 0..2 {
-    pieces = cutter.joined(pieces)
-    pieces = cutter.without_corners(pieces)
-    pieces = cutter.with_cuts_moved(pieces)
-  }
-
+  pieces = cutter.joined(pieces)
+  pieces = cutter.without_corners(pieces)
+  pieces = cutter.with_cuts_moved(pieces)
   var all = List<Moments>()
   for piece in take cutter.joined(pieces) { all.push(take piece.moments) }
   all
@@ -78,21 +86,21 @@ pub fn rough_fit(signals: Signals) -> RoughFit {
   var rough = RoughFit { missed: List.filled(signals.frames(), 0), bits: 0.0 }, solver = Fit()
   for span in spans_of(signals, 1024) {
     rough.bits += solver.solve(Moments.of(signals, span)).bits
-    store_rounded(
-      missed(signals, solver.lines(), span, span),
-      edit rough.missed[span.start..span.end],
-    )
+    side = Side { lines: solver.lines(), middle: span.middle(), variance: solver.estimate.variance }
+    store_missed(signals, side, span, edit rough.missed)
   }
 
   rough
 }
 
-simd fn store_rounded(values: [F64], edit samples: [i32]) {
-  require samples.size <= values.size
-
-  for i in 0..samples.size {
-    samples[i] = i32(values[i].round_half_even().to_int_clamped(-(1 << 30), 1 << 30))
-  }
+simd fn store_missed(signals: Signals, side: Side, span: Span, edit samples: [i32]) {
+  each_run(span, (start, count) => {
+    misses = missed(signals, side, start, count)
+    edit out = samples[start..start + count]
+    for k in 0..count {
+      out[k] = i32(misses[k].round_half_even().to_int_clamped(-(1 << 30), 1 << 30))
+    }
+  })
 }
 
 fn spans_of(signals: Signals, size: Size) -> List<Span> {
@@ -103,19 +111,53 @@ fn spans_of(signals: Signals, size: Size) -> List<Span> {
   })
 }
 
-fn Cutter.add_halved(edit self, take piece: Piece, edit pieces: List<Piece>) {
-  if piece.span().size() >= 2 * smallest_size and not piece.is_exact() {
-    (left_span, right_span) = piece.span().halves()
-    left = @piece_at(left_span)
-    right = @piece_at(right_span)
-    if left.bits() + right.bits() < piece.bits() {
-      @add_halved(left, edit pieces)
-      @add_halved(right, edit pieces)
-      return
+fn sum_of(parts: [Moments]) -> Moments {
+  var sum = copy parts[0]
+  for part in parts[1..] { sum = sum.joined(part) }
+  sum
+}
+
+// Adds the cheapest way to halve a piece over and over, and returns its bits. `parts` add up to it.
+fn Cutter.add_halved(
+  edit self,
+  take piece: Piece,
+  parts: [Moments],
+  edit pieces: List<Piece>,
+) -> F64 {
+  whole_bits = piece.bits()
+  span = piece.span()
+  if span.size() >= 2 * smallest_size and not piece.is_exact() {
+    if parts.size == 1 { return @add_halved(piece, @parts_of(span), edit pieces) }
+    (left_parts, right_parts) = (parts[..parts.size / 2], parts[parts.size / 2..])
+    left = @piece(sum_of(left_parts))
+    right = @piece(sum_of(right_parts))
+    if left.bits() + right.bits() < whole_bits + lookahead_bits {
+      before = pieces.size
+      bits =
+        @add_halved(left, left_parts, edit pieces) + @add_halved(right, right_parts, edit pieces)
+      if bits < whole_bits { return bits }
+      pieces.truncate(before)
     }
   }
 
   pieces.push(piece)
+  whole_bits
+}
+
+// One pass over the samples serves for several halvings.
+fn Cutter.parts_of(self, span: Span) -> List<Moments> {
+  count = if span.size() >= 32 * smallest_size {
+    8
+  } else if span.size() >= 4 * smallest_size {
+    4
+  } else {
+    2
+  }
+
+  List.filled_by(count, i => Moments.of(@signals, Span {
+    start: span.start + i * span.size() / count,
+    end: span.start + (i + 1) * span.size() / count,
+  }))
 }
 
 // What some neighboring pieces add up to.
@@ -202,7 +244,9 @@ fn Cutter.without_corners(edit self, take pieces: List<Piece>) -> List<Piece> {
 fn Cutter.shared_out(edit self, left: Piece, middle: Piece, right: Piece) -> (Piece, Piece)? {
   span = middle.span()
   if not 2 <= span.size() <= longest_corner { return none }
-  cut = best_cut(@signals, left, right, Span { start: span.start + 1, end: span.end })
+  if not (left.is_exact() and right.is_exact()) and span.size() > short_corner { return none }
+  (before, after) = (@side(left), @side(right))
+  cut = best_cut(@signals, before, after, Span { start: span.start + 1, end: span.end })
   new_left = @piece(left.moments.joined(@moments(Span { start: span.start, end: cut })))
   new_right = @piece(@moments(Span { start: cut, end: span.end }).joined(right.moments))
   if not is_better(new_left.total().plus(new_right), left.total().plus(middle).plus(right)) {
@@ -213,11 +257,14 @@ fn Cutter.shared_out(edit self, left: Piece, middle: Piece, right: Piece) -> (Pi
 }
 
 fn Cutter.with_cuts_moved(edit self, take pieces: List<Piece>) -> List<Piece> {
-  var spans = pieces.map(piece => piece.span())
+  if pieces.size < 2 { return pieces }
+  var spans = pieces.map(piece => piece.span()), left = @side(pieces[0])
   for i in 1..pieces.size {
     start = max(spans[i].start - reach, spans[i - 1].start + 1)
     choices = Span { start, end: min(spans[i].start + reach, spans[i].end) }
-    cut = best_cut(@signals, pieces[i - 1], pieces[i], choices)
+    right = @side(pieces[i])
+    cut = best_cut(@signals, left, right, choices)
+    left = right
     spans[i - 1].end = cut
     spans[i].start = cut
   }
@@ -231,25 +278,37 @@ fn Cutter.with_cuts_moved(edit self, take pieces: List<Piece>) -> List<Piece> {
 }
 
 const lanes = 8
-const run_size = 2 * lanes
+const run_size = 4 * lanes
 
 // Returns the frame among `choices` at which it's cheapest to go from left's lines to right's.
-simd fn best_cut(signals: Signals, left: Piece, right: Piece, choices: Span) -> Size {
+simd fn best_cut(signals: Signals, left: Side, right: Side, choices: Span) -> Size {
   // How much less likely each frame is if it's left's.
-  var costs = missed(signals, left.lines, left.span(), choices)
-  others = missed(signals, right.lines, right.span(), choices)
-  (left_weight, right_weight) = (1.0 / left.estimate.variance, 1.0 / right.estimate.variance)
-  floor = (left.estimate.variance * right_weight).ln()
-  for i, edit cost in costs {
-    cost = floor + left_weight * cost * cost - right_weight * others[i] * others[i]
-  }
+  var costs = List.filled(choices.size(), 0.0)
+  (left_weight, right_weight) = (1.0 / left.variance, 1.0 / right.variance)
+  floor = (left.variance * right_weight).ln()
+  each_run(choices, (start, count) => {
+    (lefts, rights) = (missed(signals, left, start, count), missed(signals, right, start, count))
+    var run = [0.0; run_size]
+    for k in 0..run_size {
+      run[k] = (left_weight * lefts[k]).mul_add(
+        lefts[k],
+        (-right_weight * rights[k]).mul_add(rights[k], floor),
+      )
+    }
+
+    edit out = costs[start - choices.start..start - choices.start + count]
+    for k in 0..count { out[k] = run[k] }
+  })
 
   // The best start of a run is found first, and then the best frame on either side of it.
   var near = 0, least = 0.0, total = 0.0, at: Size = 0
   while at + run_size < choices.size() {
     run = costs[at..at + run_size]
     var half = [0.0; lanes], quarter = [0.0; 4]
-    for k in 0..lanes { half[k] = run[k] + run[lanes + k] }
+    for k in 0..lanes {
+      half[k] = (run[k] + run[lanes + k]) + (run[2 * lanes + k] + run[3 * lanes + k])
+    }
+
     for k in 0..4 { quarter[k] = half[k] + half[4 + k] }
     total += (quarter[0] + quarter[2]) + (quarter[1] + quarter[3])
     at += run_size
@@ -268,33 +327,32 @@ simd fn best_cut(signals: Signals, left: Piece, right: Piece, choices: Span) -> 
   choices.start + cut
 }
 
-// What lines that were fitted to one span miss in another.
-simd fn missed(signals: Signals, lines: [Line], fitted: Span, span: Span) -> List<F64> {
-  require span.size() <= 1 << 30
+// Covers a span with runs, given by their start and size. The last may overlap the one before it.
+inline fn each_run(span: Span, visit: fn(Size, Size)) {
+  if span.size() < run_size {
+    visit(span.start, span.size())
+  } else {
+    for start in span.start..span.end by run_size {
+      visit(min(start, span.end - run_size), run_size)
+    }
+  }
+}
+
+// What a side's lines miss in a run.
+inline fn missed(signals: Signals, side: Side, start: Size, count: Size) -> [F64; run_size] {
+  require count <= run_size
 
   target = signals.target()
-  known = target.samples[span.start..span.end]
-  var misses = List.filled(known.size, 0.0)
-  for i in 0..known.size { misses[i] = target.scale * F64(known[i]) }
-  for line in lines {
+  var misses = [0.0; run_size], times = [0.0; run_size]
+  known = target.samples[start..start + count]
+  for k in 0..count { misses[k] = target.scale * F64(known[k]) }
+  for k in 0..run_size { times[k] = (F64(start) - side.middle) + F64(k) }
+  for line in side.lines {
     row = signals.rows[line.row]
-    samples = row.samples[span.start..span.end]
-    slope = -row.scale * line.slope
-    level = -row.scale * line.level + slope * (F64(span.start) - fitted.middle())
-    var at: Size = 0, times = [0.0; lanes]
-    for k in 0..lanes { times[k] = F64(k) }
-    while at + lanes <= samples.size {
-      for k in 0..lanes {
-        misses[at + k] =
-          slope.mul_add(times[k], level).mul_add(F64(samples[at + k]), misses[at + k])
-        times[k] += F64(lanes)
-      }
-
-      at += lanes
-    }
-
-    for i in at..samples.size {
-      misses[i] = slope.mul_add(F64(i), level).mul_add(F64(samples[i]), misses[i])
+    samples = row.samples[start..start + count]
+    (level, slope) = (-row.scale * line.level, -row.scale * line.slope)
+    for k in 0..count {
+      misses[k] = slope.mul_add(times[k], level).mul_add(F64(samples[k]), misses[k])
     }
   }
 
