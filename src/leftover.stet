@@ -56,28 +56,16 @@ fn best_coding(samples: [i32]) -> Coding {
   count = count_nonzero(frame)
   if count > frame.size / 2 { return predicted_coding(samples, Predictor.fit(frame)) }
 
-  // A predicted frame takes at least a bit for each sample. If the samples take little more than
-  // that as they are, then a predictor has nothing to gain.
-  if count > frame.size / 8 and total_of_codes(frame) < frame.size {
-    plain = predicted_coding(samples, Predictor {})
-    if 8 * plain.size < least_sparse_bits(frame.size, count) { return plain }
-    sparse = sparse_coding(frame, count)
-    return if plain.size < sparse.size { plain } else { sparse }
-  }
-
+  // A predicted frame takes at least a bit for each sample.
   sparse = sparse_coding(frame, count)
   if sparse.size <= frame.size / 8 { return sparse }
-  predicted = predicted_coding(samples, Predictor.fit(frame))
+
+  // If the samples take little more than that as they are, then a predictor has nothing to gain.
+  total = total_of_codes(frame)
+  if total < frame.size and 8 * sparse.size <= frame.size + total { return sparse }
+  predicted =
+    predicted_coding(samples, if total < frame.size { Predictor {} } else { Predictor.fit(frame) })
   if predicted.size < sparse.size { predicted } else { sparse }
-}
-
-// Roughly what a sparse frame takes if its values are 1 and -1, at random places.
-fn least_sparse_bits(size: Size, count: Size) -> Int {
-  require 0 < count < size
-
-  share = F64(count) / F64(size)
-  entropy = -share * share.log2() - (1.0 - share) * (1.0 - share).log2()
-  (F64(size) * (entropy + 1.5 * share)).to_int_clamped()
 }
 
 const lanes = 16
@@ -203,7 +191,7 @@ inline fn measure_whole_group(errors: [i32]) -> (rice.Parameter, Int) {
 // Adds a frame, which comes after its history in `samples`.
 pub simd fn with_frame(take bytes: List<u8>, samples: [i32]) -> List<u8> {
   coding = best_coding(samples)
-  var out = Writer(bytes, coding.size)
+  var out = Writer(bytes, coding.size), words = rice.Words()
   match coding.kind {
     :sparse(gaps, values) => {
       out.put_bits(0, 1)
@@ -213,15 +201,12 @@ pub simd fn with_frame(take bytes: List<u8>, samples: [i32]) -> List<u8> {
         out.put_bits(u64(values.parameter), 5)
       }
 
-      for i, gap in gaps.numbers {
-        out.put(gap, gaps.parameter)
-        out.put(values.numbers[i], values.parameter)
-      }
+      out.put_pairs(gaps.numbers, gaps.parameter, values.numbers, values.parameter, edit words)
     }
     :predicted(predictor, errors, parameters) => {
       out.put_bits(1, 1)
       put_predictor(edit out, predictor)
-      var last = 0, words = rice.Words()
+      var last = 0
       for group in 0..errors.size.ceil_div(group_size) {
         parameter = Int(parameters[group])
         out.put(rice.zigzag(i32(parameter - last)), 0)
@@ -238,7 +223,7 @@ pub simd fn with_frame(take bytes: List<u8>, samples: [i32]) -> List<u8> {
 // A frame that has been read. A predicted one's samples come after their history.
 pub type Frame = sparse(List<Miss>) | predicted(List<i32>)
 
-pub data Miss { at: Size, value: i32 }
+pub data Miss { at: u16, value: i32 }
 
 // `input` has to be a reader of `bytes`. `find_history` is only asked if the frame needs that.
 pub inline fn read_frame(
@@ -249,7 +234,7 @@ pub inline fn read_frame(
 ) -> Frame fails Damaged {
   frame: Frame = {
     if input.unsigned(1) == 0 {
-      Frame.sparse(decode_sparse(edit input, size))
+      Frame.sparse(decode_sparse(bytes, edit input, size))
     } else {
       var samples = List.filled(history + size, i32(0))
       find_history(edit samples[..history])
@@ -267,10 +252,10 @@ pub inline fn read_frame(
 // Adds the frame's samples from `first` on.
 pub fn Frame.add_to(self, first: Size, edit samples: [i32]) {
   match self {
-    :sparse(misses) => for miss in misses {
-      if first <= miss.at < first + samples.size {
-        samples[miss.at - first] = samples[miss.at - first] +% miss.value
-      }
+    :sparse(misses) => for miss in misses[misses.partition_point(miss => miss.at < first)..] {
+      at = Int(miss.at) - first
+      if at >= samples.size { break }
+      samples[at] = samples[at] +% miss.value
     }
     :predicted(all) => add(all[history + first..history + first + samples.size], edit samples)
   }
@@ -282,7 +267,7 @@ simd fn add(missed: [i32], edit samples: [i32]) {
   for i in 0..samples.size { samples[i] = samples[i] +% missed[i] }
 }
 
-fn decode_sparse(edit input: Reader, size: Size) -> List<Miss> {
+simd fn decode_sparse(bytes: [u8], edit input: Reader, size: Size) -> List<Miss> {
   count = rice.get(edit input, count_parameter)
   if count == 0 { return [] }
   if count > size { fail Damaged {} }
@@ -290,14 +275,14 @@ fn decode_sparse(edit input: Reader, size: Size) -> List<Miss> {
   gap_parameter = input.unsigned(5)
   value_parameter = input.unsigned(5)
   var misses = List.filled(count, Miss { at: 0, value: 0 }), next = 0
-  for edit miss in misses {
-    at = next + rice.get(edit input, gap_parameter)
-    if at >= size { fail Damaged {} }
-    code = rice.get(edit input, value_parameter).checked_add(1) else fail Damaged {}
-    miss = Miss { at, value: rice.from_zigzag(code) }
+  rice.get_pairs(bytes, edit input, gap_parameter, value_parameter, count, (i, gap, code) => {
+    at = next + Int(gap)
+    misses[i] = Miss { at: u16.wrap(at), value: rice.from_zigzag(code +% 1) }
     next = at + 1
-  }
+  })
 
+  // Nothing has wrapped if the last is within the frame, and none is 0.
+  if next > size or misses.count(miss => miss.value == 0) > 0 { fail Damaged {} }
   misses
 }
 

@@ -3,6 +3,8 @@
 // The weights are found with floats, but applied with wrapping integers, so `restore` undoes
 // `errors` exactly whatever the weights are.
 
+import hint
+
 pub const max_order = 16
 
 pub type Order = Int where 0 <= it <= max_order
@@ -22,19 +24,27 @@ pub data Analysis {
 // Roughly what a weight costs to store. A higher order has to save more than this.
 const bits_per_weight = 12.0
 
+// Fewer samples than this seldom pay for more than a row of weights.
+const short_size = 512
+
 // The recursion stops once this many more weights have failed to pay for themselves.
 const patience = 6
 
 // Finds the weights, at the order that should take the fewest bits, by Levinson's recursion.
 pub fn analyze(samples: [i32]) -> Analysis {
   if samples.size < 2 { return Analysis {} }
-  correlation = autocorrelation(samples)
+  is_short = samples.size < short_size
+  correlation = if is_short {
+    autocorrelation<lanes>(samples)
+  } else {
+    autocorrelation<max_order>(samples)
+  }
 
   // A weight costs as many bits as this factor in the error's energy does.
   penalty = (2.0 * bits_per_weight / F64(samples.size)).exp2()
   var best = Analysis {}, error = correlation[0], error_to_beat = error
   var weights = [0.0; max_order]
-  for order in 0..min(max_order, samples.size / 2) {
+  for order in 0..min(if is_short { lanes } else { max_order }, samples.size / 2) {
     if not error > 0.0 or order >= best.order + patience { break }
     var missed = correlation[order + 1]
     for j in 0..order { missed -= weights[j] * correlation[order - j] }
@@ -79,7 +89,9 @@ inline fn faded(samples: [i32]) -> List<F64> {
 }
 
 // Each row that's loaded serves two lags, with the row before it and the one before that.
-simd fn autocorrelation(samples: [i32]) -> [F64; max_order + 1] {
+simd fn autocorrelation<order>(samples: [i32]) -> [F64; max_order + 1] {
+  require order == lanes or order == max_order
+
   values = faded(samples)
   var sums = [[0.0; lanes]; max_order + 1], last = [0.0; lanes], before = [0.0; lanes]
   var at: Size = 0
@@ -105,7 +117,7 @@ simd fn autocorrelation(samples: [i32]) -> [F64; max_order + 1] {
   }
 
   var correlation = [0.0; max_order + 1]
-  for lag in 0..=max_order { correlation[lag] = total_of(sums[lag]) }
+  for lag in 0..=order { correlation[lag] = total_of(sums[lag]) }
   correlation
 }
 
@@ -205,28 +217,29 @@ simd fn restore_by_rows<rows>(weights: [i32; near + 2 * lanes], shift: Shift, ed
     for k in 0..lanes { far[r][k] = weights[near + r * lanes + k] }
   }
 
-  var first = 0, second = 0, third = 0
+  // What the samples before `last` add to the next guess and to the one after it.
+  var last = 0, first = 0, second = 0
   for i in 0..max_order {
-    sample = Int(samples[i])
-    (first, second, third) = (
-      second +% Int(weights[0]) * sample,
-      third +% Int(weights[1]) * sample,
-      ahead[0][0] +% Int(weights[2]) * sample,
-    )
-    advance(edit ahead, far, samples[i])
+    (first, second) = (second +% Int(weights[1]) * last, ahead[0][0] +% Int(weights[2]) * last)
+    advance(edit ahead, far, i32(last))
+    last = samples[i]
   }
 
   half = (1 << shift) >> 1
   for edit value in samples[max_order..] {
-    restored = i32.wrap((first +% ((Int(value) <<% shift) +% half)) >> shift)
-    value = restored
-    sample = Int(restored)
-    (first, second, third) = (
-      second +% Int(weights[0]) * sample,
-      third +% Int(weights[1]) * sample,
-      ahead[0][0] +% Int(weights[2]) * sample,
-    )
-    advance(edit ahead, far, restored)
+    known = first +% ((Int(value) <<% shift) +% half)
+    var restored = (Int(weights[0]) *% last +% known) >> shift
+    (first, second) = (second +% Int(weights[1]) *% last, ahead[0][0] +% Int(weights[2]) *% last)
+    advance(edit ahead, far, i32.wrap(last))
+    value = i32.wrap(restored)
+
+    // As a branch, the wrap doesn't hold up the next sample.
+    if restored != Int(value) {
+      hint.cold_path()
+      restored = value
+    }
+
+    last = restored
   }
 }
 

@@ -70,14 +70,66 @@ inline fn append(
 }
 
 pub inline fn Writer.put(edit self, number: u32, k: Parameter) {
+  @put_bits(code_of(number, k), bits(number, k))
+}
+
+inline fn code_of(number: u32, k: Parameter) -> u64 {
   zeros = Int(number >> k)
-  code = if zeros < escape {
+  if zeros < escape {
     (((u64(number) & ((u64(1) << k) - 1)) << 1) | 1) << zeros
   } else {
     u64(number) << escape
   }
+}
 
-  @put_bits(code, bits(number, k))
+const pairs_at_once = group_size / 2
+
+// Writes a number from each list in turn.
+pub inline fn Writer.put_pairs(
+  edit self,
+  firsts: [u32],
+  first_k: Parameter,
+  seconds: [u32],
+  second_k: Parameter,
+  edit words: Words,
+) {
+  require firsts.size == seconds.size
+
+  for start in 0..firsts.size by pairs_at_once {
+    size = min(pairs_at_once, firsts.size - start)
+    (lefts, rights) = (firsts[start..start + size], seconds[start..start + size])
+    var longest = u64(0)
+    for i in 0..size {
+      left_size = u64(bits(lefts[i], first_k))
+      words.codes[i] =
+        code_of(lefts[i], first_k) | (code_of(rights[i], second_k) <<% Int(left_size & 63))
+      words.sizes[i] = left_size + u64(bits(rights[i], second_k))
+      longest = max(longest, words.sizes[i])
+    }
+
+    if longest <= word_bits {
+      @put_words(edit words, size)
+    } else {
+      for i in 0..size {
+        @put(lefts[i], first_k)
+        @put(rights[i], second_k)
+      }
+    }
+  }
+}
+
+// Writes the first words, after joining neighbors for as long as they fit.
+inline fn Writer.put_words(edit self, edit words: Words, first: Size) {
+  require first <= group_size / 2
+
+  var size = first, at = @at, word = @word, count = @count
+  while size > 0 and size % (2 * lanes) == 0 and words.halve(size) { size /= 2 }
+  edit out = @out[..]
+  for i in 0..size {
+    append(edit out, edit at, edit word, edit count, words.codes[i], Int(words.sizes[i]))
+  }
+
+  (@at, @word, @count) = (at, word, count)
 }
 
 pub const group_size = 128
@@ -91,15 +143,7 @@ pub inline fn Writer.put_group(edit self, values: [i32], k: Parameter, edit word
   whole = values.size - values.size % (4 * lanes)
   var done = 0
   if whole > 0 and words.pair_up(values[..whole], k) {
-    var size = whole / 2
-    while size % (2 * lanes) == 0 and words.halve(size) { size /= 2 }
-    var at = @at, word = @word, count = @count
-    edit out = @out[..]
-    for i in 0..size {
-      append(edit out, edit at, edit word, edit count, words.codes[i], Int(words.sizes[i]))
-    }
-
-    (@at, @word, @count) = (at, word, count)
+    @put_words(edit words, whole / 2)
     done = whole
   }
 
@@ -191,6 +235,54 @@ pub inline fn get(edit input: Reader, k: Parameter) -> u32 fails cursor.Error {
   u32.wrap((u64(zeros) << k) | low)
 }
 
+// Reads what `put_pairs` wrote, and passes on each pair with its index. `input` has to be a reader
+// of `bytes`.
+pub inline fn get_pairs(
+  bytes: [u8],
+  edit input: Reader,
+  first_k: Parameter,
+  second_k: Parameter,
+  count: Size,
+  visit: fn(Size, u32, u32),
+) fails cursor.Error {
+  var done: Size = 0
+  while done < count {
+    var at = input.position
+    while done < count and at / 8 + 8 <= bytes.size {
+      // A word has several pairs, unless one of them is long.
+      var word = bytes.load_le64(at / 8) >> (at % 8), used = 0
+      loop {
+        (first, first_zeros) = take_short(edit word, first_k)
+        (second, second_zeros) = take_short(edit word, second_k)
+        end = used + first_zeros + second_zeros + (first_k + second_k + 2)
+        if end > word_bits or first_zeros | second_zeros >= escape { break }
+        visit(done, first, second)
+        (done, used) = (done + 1, end)
+        if done == count { break }
+      }
+
+      if used == 0 { break }
+      at += used
+    }
+
+    input.skip(at - input.position)
+    if done < count {
+      first = get(edit input, first_k)
+      visit(done, first, get(edit input, second_k))
+      done += 1
+    }
+  }
+}
+
+// Takes a code from a word, and returns its number and its zeros. The caller has to check from
+// those that the code was all in the word, and wasn't an escape.
+inline fn take_short(edit word: u64, k: Parameter) -> (u32, Int) {
+  zeros = word.trailing_zeros()
+  low = ((word >> 1) >> (zeros & 63)) & ((u64(1) << k) - 1)
+  word = (word >> (k + 1)) >> (zeros & 63)
+  (u32.wrap((u64(zeros) <<% k) | low), zeros)
+}
+
 // Reads signed numbers. `input` has to be a reader of `bytes`.
 pub inline fn get_group(bytes: [u8], edit input: Reader, k: Parameter, edit values: [i32])
     fails cursor.Error {
@@ -233,10 +325,8 @@ inline fn get_short<n>(
     low_bits.refill(bytes, edit next, edit word, edit count)
     var left = count - n * (k + 1), any_zeros = 0
     for i in 0..n {
-      zeros = word.trailing_zeros()
-      low = ((word >> 1) >> (zeros & 63)) & ((u64(1) << k) - 1)
-      numbers[done + i] = i32.wrap((u64(zeros) <<% k) | low)
-      word = (word >> (k + 1)) >> (zeros & 63)
+      (number, zeros) = take_short(edit word, k)
+      numbers[done + i] = i32.wrap(number)
       left -= zeros
       any_zeros |= zeros
     }

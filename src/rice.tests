@@ -64,3 +64,37 @@ test "a group is written and read as its numbers would be one by one" (
   get_group(bytes, edit input, k, edit read)
   expect read == values and input.remaining() < 8
 }
+
+test "pairs are written and read as their numbers would be one by one" (
+  ks: [Parameter; 2],
+  seed: u8,
+  spikes: List<(u8, u32)>,
+) {
+  (first_k, second_k) = (ks[0] / each(1, 8), ks[1] / each(1, 8))
+  var firsts = sounds.hiss(seed, seed, min(1 << first_k, 1 << 30)).map(zigzag)
+  seconds = sounds.hiss(1, seed, min(1 << second_k, 1 << 30)).map(zigzag)
+  for (at, value) in spikes.first_items(2) {
+    if at < seed { firsts[at] = value >> (at % 32) }
+  }
+
+  var out = Writer([], 14 * Int(seed)), plainly = Writer([], 14 * Int(seed)), words = Words()
+  out.put_pairs(firsts, first_k, seconds, second_k, edit words)
+  for i, first in firsts {
+    plainly.put(first, first_k)
+    plainly.put(seconds[i], second_k)
+  }
+
+  bytes = out.finish()
+  expect bytes == plainly.finish()
+  var input = low_bits.reader(bytes), read = List<(Size, u32, u32)>()
+  get_pairs(
+    bytes,
+    edit input,
+    first_k,
+    second_k,
+    seed,
+    (i, first, second) => read.push((i, first, second)),
+  )
+  expect read == List.filled_by(seed, i => (Size(i), firsts[i], seconds[i]))
+    and input.remaining() < 8
+}

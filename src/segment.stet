@@ -30,7 +30,7 @@ fn Piece.blur(self) -> F64 { fit.precision * fit.target_energy(@moments) }
 fn Piece.is_exact(self) -> Bool { fit.is_exact(@estimate, @moments) }
 
 // `known` has the moments of every `piece_size` frames, so that they're only summed once.
-type Cutter { signals: Signals, known: [Moments], fit: Fit }
+type Cutter { signals: Signals, known: [Moments], fit: Fit, usual_variance: F64 = 0.0 }
 
 fn Cutter.piece(edit self, take moments: Moments) -> Piece {
   estimate = @fit.estimate_of(moments)
@@ -66,9 +66,14 @@ fn Cutter.piece_at(edit self, span: Span) -> Piece { @piece(@moments(span)) }
 pub fn stretches(signals: Signals) -> List<Moments> {
   known = spans_of(signals, piece_size).map(span => Moments.of(signals, span))
   var cutter = Cutter { signals, known, fit: Fit() }, pieces = List<Piece>()
-  for parts in known.chunks(2) {
-    first = cutter.piece(sum_of(parts))
-    _ = cutter.add_halved(first, parts, edit pieces)
+  firsts = known.chunks(2).map(parts => cutter.piece(sum_of(parts)))
+  cutter.usual_variance = firsts
+      .map(piece => piece.estimate.variance)
+      .sorted_by(variance => variance)
+      .get(firsts.size / 2)
+    else 0.0
+  for i, first in take firsts {
+    _ = cutter.add_halved(first, known[2 * i..].first_items(2), edit pieces)
   }
 
   pieces = cutter.joined(pieces)
@@ -131,7 +136,10 @@ fn Cutter.add_halved(
     (left_parts, right_parts) = (parts[..parts.size / 2], parts[parts.size / 2..])
     left = @piece(sum_of(left_parts))
     right = @piece(sum_of(right_parts))
-    if left.bits() + right.bits() < whole_bits + lookahead_bits {
+
+    // Steady noise has nothing for shorter pieces to find.
+    is_steady = piece.estimate.variance.is_near(@usual_variance, 0.15 * @usual_variance)
+    if left.bits() + right.bits() < whole_bits + if is_steady { 0.0 } else { lookahead_bits } {
       before = pieces.size
       bits =
         @add_halved(left, left_parts, edit pieces) + @add_halved(right, right_parts, edit pieces)
