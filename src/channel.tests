@@ -62,6 +62,15 @@ test "a clipped mix is as cheap as a plain one" {
   expect stems.cost_of(stems.sum().map(sum => rounded(sum).clamp(-4000, 3999))) < 0.25
 }
 
+test "a mix that's both clipped and noisy costs no more than its noise" {
+  stems = Stems(3000.0)
+  noise = ringing(3, frames, 300.0)
+  sum = stems.sum()
+  mix = List.filled_by(frames, i => (rounded(sum[i]) + noise[i]).clamp(-9000, 8999))
+  expect mix.count(sample => sample == 8999) > 2
+  expect stems.cost_of(mix) < cost_alone(noise) + 0.25
+}
+
 test "a 16-bit mix in a 24-bit file is as cheap as a plain one" {
   stems = Stems(800_000.0)
   expect stems.cost_of(stems.sum().map(sum => 256 * rounded(sum / 256.0))) < 0.25

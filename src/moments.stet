@@ -6,14 +6,16 @@ import ./mixer { Span, is_silent }
 // A signal, whose values are its samples times `scale`.
 pub data Row { samples: [i32], scale: F64 = 1.0 }
 
-// Rows that are all as long. The last is the target, and the others are inputs.
-pub data Signals { rows: List<Row> } where rows.size > 0
+// Rows that are all as long. The last is the target, and the others are inputs. `skipped` has
+// frames, in order, at which every row counts as 0.
+pub data Signals { rows: List<Row>, skipped: [Size] = [] } where rows.size > 0
 
 pub fn Signals.frames(self) -> Size { @rows[0].samples.size }
 pub fn Signals.target(self) -> Row { @rows[@rows.size - 1] }
 
-pub fn Signals.part(self, span: Span) -> Signals {
-  Signals { rows: @rows.map(row => Row { ..row, samples: row.samples[span.start..span.end] }) }
+pub fn Signals.skipped_in(self, span: Span) -> [Size] {
+  later = @skipped[@skipped.partition_point(frame => frame < span.start)..]
+  later[..later.partition_point(frame => frame < span.end)]
 }
 
 // For two rows a and b, the sums of a·b, a·b·t and a·b·t², where t counts frames from the middle of
@@ -34,7 +36,22 @@ pub fn Moments.of(signals: Signals, span: Span) -> Moments {
 
   rows = signals.rows.size
   var moments = Moments { span, rows, pairs: List.filled(pair_index(rows, 0), [0.0; 3]) }
-  moments.measure(signals)
+  skipped = signals.skipped_in(span)
+  if skipped.is_empty() {
+    moments.measure(signals, span)
+    return moments
+  }
+
+  var copies = signals.rows.map(row => copy row.samples[span.start..span.end])
+  for edit samples in copies {
+    for frame in skipped { samples[frame - span.start] = 0 }
+  }
+
+  part = Signals {
+    rows: List.filled_by(rows, i => Row { samples: copies[i], scale: signals.rows[i].scale }),
+  }
+
+  moments.measure(part, Span { start: 0, end: span.size() })
   moments
 }
 
@@ -69,22 +86,22 @@ inline fn shifted(sums: Sums, by: F64) -> Sums {
 const most_at_once = 4
 
 // A silent input's sums are left as zeros.
-simd fn Moments.measure(edit self, signals: Signals) {
+simd fn Moments.measure(edit self, signals: Signals, span: Span) {
   var heard = [0; most_at_once], count = 0
   for row in 0..@rows - 1 {
-    if is_silent(signals.rows[row].samples[@span.start..@span.end]) { continue }
+    if is_silent(signals.rows[row].samples[span.start..span.end]) { continue }
     if count < most_at_once { heard[count] = row }
     count += 1
   }
 
   match count {
-    0 => @measure_together<0>(signals, heard)
-    1 => @measure_together<1>(signals, heard)
-    2 => @measure_together<2>(signals, heard)
-    3 => @measure_together<3>(signals, heard)
-    4 => @measure_together<4>(signals, heard)
+    0 => @measure_together<0>(signals, span, heard)
+    1 => @measure_together<1>(signals, span, heard)
+    2 => @measure_together<2>(signals, span, heard)
+    3 => @measure_together<3>(signals, span, heard)
+    4 => @measure_together<4>(signals, span, heard)
     else => for a in 1..@rows - 1 {
-      for b in 0..a { @measure_together<2>(signals, [b, a, 0, 0]) }
+      for b in 0..a { @measure_together<2>(signals, span, [b, a, 0, 0]) }
     }
   }
 }
@@ -96,13 +113,18 @@ type Vector = [F64; lanes]
 // multiplying, and the sums times t and t² follow from them at the end.
 type Totals = [Vector; 3]
 
-inline fn Moments.measure_together<n>(edit self, signals: Signals, heard: [Int; most_at_once]) {
+inline fn Moments.measure_together<n>(
+  edit self,
+  signals: Signals,
+  span: Span,
+  heard: [Int; most_at_once],
+) {
   require n <= most_at_once
 
-  target = signals.target().samples[@span.start..@span.end]
+  target = signals.target().samples[span.start..span.end]
   var inputs = [target; most_at_once]
   for i in 0..n {
-    inputs[i] = signals.rows[heard[i]].samples[@span.start..@span.end]
+    inputs[i] = signals.rows[heard[i]].samples[span.start..span.end]
   }
 
   var among = [[[[0.0; lanes]; 3]; n]; n]

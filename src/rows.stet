@@ -3,9 +3,8 @@
 import masks
 import ./mixer { Mixer, Rails, Rounding, Span }
 import ./moments { Row, Signals }
-import ./whiten { Stored }
 
-// Passes `use` the rows to fit. They're only copied if they have to be changed.
+// Passes `use` the rows to fit.
 pub fn with_signals<T: Owned>(
   mixer: Mixer,
   samples: [i32],
@@ -18,18 +17,12 @@ pub fn with_signals<T: Owned>(
   rows.push(Row { samples: target })
   clipped = clipped_frames(target, mixer.rails)
   is_offset = mixer.rounding is :down | :toward_zero and has_room_to_double(mixer.rails)
-  if clipped.is_empty() and not is_offset { return use(Signals { rows }) }
-
-  var changed = rows.map(row => Stored { samples: row.samples })
-  if is_offset {
-    changed[chosen.size] = likeliest_sums(target, mixer.rounding)
-  }
-
-  for edit row in changed {
-    for at in clipped { row.samples[at] = 0 }
-  }
-
-  use(whiten.signals_of(changed))
+  if not is_offset { return use(Signals { rows, skipped: clipped }) }
+  doubled = doubled_sums(target, mixer.rounding)
+  use(Signals {
+    rows: rows[..chosen.size] + [Row { samples: doubled, scale: 0.5 }],
+    skipped: clipped,
+  })
 }
 
 // A clipped sample says little about the gains, so it's left out of the fit. A peak that's reached
@@ -56,14 +49,9 @@ simd fn clipped_frames(samples: [i32], rails: Rails) -> List<Size> {
 
 fn has_room_to_double(rails: Rails) -> Bool { -(1 << 30) < rails.low and rails.high < 1 << 30 }
 
-// The middle of the range of sums that round down, or toward zero, to each sample. A 0 is most
-// likely silence.
-fn likeliest_sums(samples: [i32], rounding: Rounding) -> Stored {
+// Twice the middle of the range of sums that round down, or toward zero, to each sample. A 0 is
+// most likely silence.
+fn doubled_sums(samples: [i32], rounding: Rounding) -> List<i32> {
   below_zero: i32 = if rounding is :down { 1 } else { -1 }
-  Stored {
-    samples: samples.map(
-      sample => 2 * sample + if sample < 0 { below_zero } else { min(sample, 1) }
-    ),
-    scale: 0.5,
-  }
+  samples.map(sample => 2 * sample + if sample < 0 { below_zero } else { min(sample, 1) })
 }

@@ -95,6 +95,7 @@ pub fn rough_fit(signals: Signals) -> RoughFit {
     store_missed(signals, side, span, edit rough.missed)
   }
 
+  for frame in signals.skipped { rough.missed[frame] = 0 }
   rough
 }
 
@@ -307,6 +308,8 @@ simd fn best_cut(signals: Signals, left: Side, right: Side, choices: Span) -> Si
     edit out = costs[start - choices.start..start - choices.start + count]
     for k in 0..count { out[k] = run[k] }
   })
+
+  for frame in signals.skipped_in(choices) { costs[frame - choices.start] = floor }
 
   // The best start of a run is found first, and then the best frame on either side of it.
   var near = 0, least = 0.0, total = 0.0, at: Size = 0

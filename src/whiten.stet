@@ -7,7 +7,7 @@
 
 import math
 import ./lpc { Analysis, max_order }
-import ./mixer { is_silent }
+import ./mixer { Span, is_silent }
 import ./moments { Row, Signals }
 
 const frame_size = 4096
@@ -29,7 +29,7 @@ pub fn whitened(signals: Signals, leftover: [i32], keeps_level: Bool = false) ->
   var gains = List<F64>(), most_growth = 0.0
   for frame, filter in filters {
     growth = 1.0 + filter.weights.sum(weight => weight.abs())
-    for group in filtered(leftover, frame, filter).chunks(group_size) {
+    for group in filtered(leftover, [], frame, filter).chunks(group_size) {
       gain = if keeps_level {
         1.0
       } else {
@@ -49,8 +49,9 @@ pub fn whitened(signals: Signals, leftover: [i32], keeps_level: Bool = false) ->
       start = frame * frame_size
       end = min(start + frame_size, samples.size)
       if is_silent(row.samples[max(start - max_order, 0)..end]) { continue }
+      skipped = signals.skipped_in(Span { start: max(start - max_order, 0), end })
       store(
-        filtered(row.samples, frame, filter),
+        filtered(row.samples, skipped, frame, filter),
         gains[start / group_size..],
         scale,
         edit samples[start..end],
@@ -71,13 +72,14 @@ simd fn peak_of(samples: [i32]) -> i32 {
 const lanes = 8
 
 // Filters one frame. The first few samples of a row have too little history, so they come out as 0.
-simd fn filtered(row: [i32], frame: Size, filter: Analysis) -> List<F64> {
+simd fn filtered(row: [i32], skipped: [Size], frame: Size, filter: Analysis) -> List<F64> {
   start = frame * frame_size
   size = min(frame_size, row.size - start)
   known = row[max(start - max_order, 0)..start + size]
   var values = List.filled(max_order + size.round_up(4 * lanes), 0.0)
   edit filled = values[max_order + size - known.size..max_order + size]
   for i in 0..known.size { filled[i] = F64(known[i]) }
+  for at in skipped { values[max_order + at - start] = 0.0 }
 
   // Each error takes the place of a value that's no longer needed.
   for at in 0..size by 4 * lanes {
