@@ -9,15 +9,12 @@ import ./archive { Role, block_frames }
 import ./channel
 import ./damage { Damaged }
 import ./delay
-import ./mixer { Input, Span, is_silent }
+import ./mixer { Input, Span, is_silent, own_track }
 import ./planes { Planes }
 import ./wav
 
 // What one link hears during the block.
 pub data Source { track: Size, role: Role, channels: Planes }
-
-// Stands for the block's own track, in an Input.
-const own_track = -1
 
 const silence: List<i32> = List.filled(block_frames, i32(0))
 

@@ -83,6 +83,13 @@ test "a mix with noise added costs little more than the noise" {
   expect stems.cost_of(List.filled_by(frames, i => mix[i] + noise[i])) < cost_alone(noise) + 0.15
 }
 
+test "a stem that's well under the noise still helps" {
+  stems = Stems(3000.0)
+  noise = hiss(3, frames, 8000)
+  mix = List.filled_by(frames, i => stems.voice[i] + noise[i])
+  expect stems.cost_of(mix) < cost_alone(mix)
+}
+
 test "a mix with a track that wasn't handed in costs little more than that track" {
   stems = Stems(3000.0)
   missing = ringing(3, frames, 3000.0)

@@ -23,10 +23,16 @@ const piece_frames = 8192
 const least_pieces = 64
 const excerpt_share = 64
 
-// An earlier mix has to be read again for each that draws on it, and can mislead the fit. So it's
-// tried on this many pieces first, and has to save this share of their bytes.
+// Every link has to be read in full. A stem's second delay may be a chance likeness of a few
+// clicks, and an earlier mix can mislead the fit. So those are tried on a few pieces or blocks
+// first, and have to save this share of their bytes.
 const trial_pieces = 24
-const least_trial_saving = 0.08
+const trial_blocks = 4
+
+table least_saving(role: Role) -> F64 {
+  :stem => 0.02
+  :mix  => 0.08
+}
 
 // In bits for each sample, a rough fit that's about what rounding alone would give.
 const exact_bits = -1.5
@@ -62,70 +68,73 @@ pub fn Finder.record(edit self, take links: List<Link>, take unexplained: Signat
   @earlier.push(Packed { links, signature: unexplained })
 }
 
-// The links that have been chosen for a track, and all that have been tried.
-pub data Links { kept: List<Link> = [], tried: List<Link> = [] }
-
 // The signature of what some links leave unexplained, and roughly the bits for each sample of it.
 data Survey { signature: Signature, bits: F64 }
 
 // Finds the next track's links from an excerpt.
-pub fn Finder.first_links(self, sounds: [Sound]) -> Links {
-  mix = sounds[@earlier.size]
-  var links = Links {}
+pub fn Finder.first_links(self, sounds: [Sound]) -> List<Link> {
+  frames = sounds[@earlier.size].layout.frames
+  var links = List<Link>()
   (stems, mixes) = (@candidates(sounds, :stem), @candidates(sounds, :mix))
   if stems.is_empty() and mixes.is_empty() { return links }
 
-  count = max(least_pieces, mix.layout.frames / piece_frames / excerpt_share)
-  pieces = excerpt(mix.layout.frames, count)
+  pieces = excerpt(frames, max(least_pieces, frames / piece_frames / excerpt_share))
+  trial = excerpt(frames, trial_pieces)
   var rest = @survey(sounds, pieces, [])
-  for _ in 0..most_delays {
-    fresh = links.untried(@heard(rest.signature, stems))
-    if fresh.is_empty() { break }
-    next = @survey(sounds, pieces, copy links.kept + fresh)
+  while rest.bits >= exact_bits or links.is_empty() {
+    more = @with_useful(sounds, links, @heard(rest.signature, stems), _ => copy trial)
+    if more.size == links.size { break }
+    next = @survey(sounds, pieces, more)
     if not next.bits < rest.bits { break }
-    links.kept.extend(fresh)
-    rest = next
-    if rest.bits < exact_bits { break }
+    (links, rest) = (more, next)
+  }
+
+  if rest.bits < exact_bits { return links }
+  offered = @heard(rest.signature, mixes) + mixes.filter_map(track => @through_stems(links, track))
+  @with_useful(sounds, links, offered, _ => copy trial)
+}
+
+// Adds any links that the excerpt missed, given the size of each block that was coded with the
+// others, and all that they leave unexplained.
+pub fn Finder.with_overlooked(
+  self,
+  sounds: [Sound],
+  links: [Link],
+  sizes: [Size],
+  unexplained: Signature,
+) -> List<Link> {
+  blocks = sounds[@earlier.size].blocks()
+  costliest = List
+    .filled_by(blocks.size, i => i)
+    .sorted_by(i => -sizes[i])
+    .map(i => Span { start: blocks[i].0, end: blocks[i].0 + blocks[i].1 })
+  offered = @heard(unexplained, @candidates(sounds, :stem) + @candidates(sounds, :mix))
+  @with_useful(sounds, links, offered, link => {
+    end = link.delay + sounds[link.track].layout.frames
+    copy costliest
+      .filter(span => link.delay < span.end and span.start < end)
+      .first_items(trial_blocks)
+  })
+}
+
+// Adds the offered links that are new and seem worth reading. `trial_for` says where to try one.
+fn Finder.with_useful(
+  self,
+  sounds: [Sound],
+  take links: List<Link>,
+  offered: [Link],
+  trial_for: fn(Link) -> List<Span>,
+) -> List<Link> {
+  for i, link in offered {
+    delays = links.count(other => other.track == link.track)
+    if links.has(link) or offered[..i].has(link) or delays >= most_delays { continue }
+    is_sure = delays == 0 and sounds[link.track].role is :stem
+    if is_sure or @is_worth_linking(sounds, links, link, trial_for(link)) { links.push(link) }
   }
 
   // In the order of the stems, the ramps are likeliest to be added up as the mixer added them.
-  links.kept.sort_by(link => link.track)
-  if rest.bits >= exact_bits {
-    offered =
-      @heard(rest.signature, mixes) + mixes.filter_map(track => @through_stems(links.kept, track))
-    for link in links.untried(offered) {
-      if @is_worth_linking(sounds, links.kept, link) { links.kept.push(link) }
-    }
-  }
-
+  links.sort_by(link => link.track)
   links
-}
-
-// Adds any links that the excerpt missed, given all that the others leave unexplained. Returns
-// whether there were any.
-pub fn Finder.add_overlooked(
-  self,
-  sounds: [Sound],
-  edit links: Links,
-  unexplained: Signature,
-) -> Bool {
-  fresh = links.untried(@heard(unexplained, @candidates(sounds, :stem) + @candidates(sounds, :mix)))
-  links.kept.extend(fresh)
-  links.kept.sort_by(link => link.track)
-  not fresh.is_empty()
-}
-
-// Returns the links that haven't been tried, which now have been.
-fn Links.untried(edit self, offered: [Link]) -> List<Link> {
-  var fresh = List<Link>()
-  for link in offered {
-    if not @tried.has(link) and @tried.count(other => other.track == link.track) < most_delays {
-      @tried.push(link)
-      fresh.push(link)
-    }
-  }
-
-  fresh
 }
 
 // The tracks of one role that the next may draw on.
@@ -213,10 +222,16 @@ fn survey_piece(channels: [List<i32>], sources: [Source]) -> (List<i16>, F64) {
 }
 
 // Codes some pieces of the next track, with and without one more link.
-fn Finder.is_worth_linking(self, sounds: [Sound], links: [Link], more: Link) -> Bool {
+fn Finder.is_worth_linking(
+  self,
+  sounds: [Sound],
+  links: [Link],
+  more: Link,
+  pieces: [Span],
+) -> Bool {
   mix = sounds[@earlier.size]
   format = mix.layout.format
-  sizes = cores.map(excerpt(mix.layout.frames, trial_pieces), piece => {
+  sizes = cores.map(pieces, piece => {
     (planes, _) = mix.original(piece.start, piece.size())
     sources = sound.sources(sounds, links + [more], piece.start, piece.size())
     (
@@ -225,5 +240,6 @@ fn Finder.is_worth_linking(self, sounds: [Sound], links: [Link], more: Link) -> 
     )
   })
 
-  F64(sizes.sum(both => both.1)) < (1.0 - least_trial_saving) * F64(sizes.sum(both => both.0))
+  F64(sizes.sum(both => both.1))
+    < (1.0 - least_saving(sounds[more.track].role)) * F64(sizes.sum(both => both.0))
 }

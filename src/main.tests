@@ -5,6 +5,7 @@ import tasks
 import server/scenarios {
   CommandResult, check_concurrent, read_file_bytes, run_command, write_file,
 }
+import ./archive
 import ./sounds { chunk, delayed, fader, format_chunk, hiss, riff, ringing, rounded, wav_file }
 import ./wav
 
@@ -250,8 +251,11 @@ test "whatever fails while packing, no part of an archive is left" with scenario
   with_tool(() => {
     expect_done("pack -o whole -s a.wav b.wav")
     result = simulate(() => run_command("pack -o film -s a.wav b.wav"))
-    saved = read_file_bytes("film") else []
-    expect saved == contents("whole") or (saved.is_empty() and result.exit_code != 0)
+    if read_file_bytes("film") is some(saved) {
+      expect saved == contents("whole")
+    } else {
+      expect result.exit_code != 0
+    }
   })
 }
 
@@ -266,5 +270,33 @@ test "whatever fails while unpacking, each track is whole or absent" with scenar
         expect result.exit_code != 0
       }
     }
+  })
+}
+
+test "however the cores take turns, a mix is restored after the stem that it draws on"
+    with scenarios {
+  with_tool(() => {
+    voice = ringing(1, 600, 900.0)
+    write_file("voice.wav", wav_file(2, [voice]))
+    write_file("late.wav", wav_file(2, [delayed(voice, 20, 600)]))
+    expect_done("pack -o film -s voice.wav -s a.wav late.wav")
+    expect run_command("show film").stdout.contains("voice.wav, 20 frames")
+    expect simulate(only: [], () => run_command("unpack film out")) == CommandResult {}
+    for name in ["voice.wav", "a.wav", "late.wav"] {
+      expect contents("out/{name}") == contents(name)
+    }
+  })
+}
+
+test "a block whose sound has the wrong checksum is never unpacked" with scenarios {
+  with_tool(() => {
+    expect_done("pack -o film -s a.wav b.wav")
+    whole = contents("film")
+    var catalog = archive.read_catalog(whole.size, (at, size) => copy whole[at..at + size])
+    end = whole.size - catalog.ending().size
+    catalog.tracks[1].blocks[0].sound_crc ^= 1
+    write_file("film", concat([whole[..end], catalog.ending()]))
+    expect_refusal("unpack film out", "the archive is damaged in b.wav")
+    expect contents("out/a.wav") == contents("a.wav") and read_file_bytes("out/b.wav") is none
   })
 }

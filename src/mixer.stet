@@ -21,6 +21,9 @@ pub fn Span.halves(self) -> (Span, Span) {
 // One channel of another track, already shifted by its delay.
 pub data Input { track: Int, samples: [i32] }
 
+// Stands for the block's own track, in an Input.
+pub const own_track = -1
+
 // Sound is seldom 0 for long, so this only reads far if the answer is yes.
 pub simd fn is_silent(samples: [i32]) -> Bool {
   var at: Size = 0

@@ -96,17 +96,18 @@ fn link_and_write(
 ) -> (List<Link>, List<Block>) {
   var links = finder.first_links(sounds)
   loop {
-    written = write_blocks(sounds, index, links.kept, out, Written {
-      end: offset,
-      folds: finder.empty_folds(),
-    })
+    written =
+      write_blocks(sounds, index, links, out, Written { end: offset, folds: finder.empty_folds() })
 
     unexplained = finder.signature(take written.folds, sounds[index].layout.frames)
-    if not finder.add_overlooked(sounds, edit links, unexplained) {
-      finder.record(links.kept, unexplained)
-      return (links.kept, written.blocks)
+    more =
+      finder.with_overlooked(sounds, links, written.blocks.map(entry => entry.size), unexplained)
+    if more.size == links.size {
+      finder.record(copy links, unexplained)
+      return (links, written.blocks)
     }
 
+    links = more
     out.resize(offset)
   }
 }

@@ -1,7 +1,7 @@
 // Fits a few short windows of a channel, to learn cheaply how the whole of it should be fitted.
 
 import ./fit { Fit, is_exact }
-import ./mixer { Mixer, Rounding, Span, is_silent }
+import ./mixer { Mixer, Rounding, Span, is_silent, own_track }
 import ./moments { Moments, Signals }
 import ./rows { with_signals }
 import ./whiten { Stored }
@@ -130,10 +130,12 @@ pub fn examine(mixer: Mixer, samples: [i32], choices: [List<Size>], windows: [Sp
   saving = unfitted_bits - trials[best].bits
   if saving > least_saving * frames {
     for input in trials[best].used { inputs.push_unique(input) }
+  }
 
-    // A faint input can't be heard through noise in so short a window.
-    if noisy > 0 {
-      for input in choices[0] { inputs.push_unique(input) }
+  // A faint track can't be heard through noise in so short a window, but correlation has heard it.
+  if noisy > 0 {
+    for input in choices[0] {
+      if mixer.inputs[input].track != own_track { inputs.push_unique(input) }
     }
   }
 

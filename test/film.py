@@ -62,6 +62,19 @@ def repeat(source, folder, times):
                 long.writeframes(samples)
 
 
+def check_damage(folder):
+    """All the tracks are restored side by side, but only those before a damaged one may appear."""
+    with open(f"{folder}/film.stems", "r+b") as archive:
+        archive.seek(os.path.getsize(archive.name) // 2)
+        archive.write(b"scratch")
+    result = subprocess.run(
+        [PROGRAM, "unpack", "film.stems", "damaged"], cwd=folder, capture_output=True, text=True
+    )
+    assert (result.returncode, result.stderr) == (1, "stempack: the archive is damaged in music.wav\n")
+    assert os.listdir(f"{folder}/damaged") == ["dialogue.wav"]
+    assert filecmp.cmp(f"{folder}/dialogue.wav", f"{folder}/damaged/dialogue.wav", shallow=False)
+
+
 def check_brief_stem():
     """A mix is first judged by an excerpt, which misses most of these brief uses of a stem."""
     os.mkdir("brief")
@@ -75,6 +88,11 @@ def check_brief_stem():
             bed[start + i] += sample
         names += ["-s", f"shot{number}.wav"]
         shots.append(f"shot{number}.wav, {start:,} frames")
+
+    # The last is used again, at another delay.
+    for i, sample in enumerate(shot):
+        bed[1_888_888 + i] += sample
+    shots.append("shot3.wav, 1,888,888 frames")
     write("brief/mix.wav", [bed], 24)
     run("brief", "pack", "-o", "film.stems", "-s", "bed.wav", *names, "mix.wav")
     run("brief", "unpack", "film.stems", "out")
@@ -99,3 +117,4 @@ for depth in (16, 24):
 minutes = int(sys.argv[1]) if len(sys.argv) > 1 else 2
 repeat("24-bit", "long", minutes * 60 // SECONDS)
 check("long", minutes * 60)
+check_damage("long")
