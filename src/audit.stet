@@ -5,9 +5,12 @@ import ./stretch { Coded }
 
 // Leaves a stretch with those of its ramps that pay for themselves.
 pub fn trimmed(mixer: Mixer, samples: [i32], take proposed: Coded) -> Coded {
+  // The bytes that it leaves are those of the ramps that it leaves.
+  claim if is_true(mixer, samples, old proposed) { is_true(mixer, samples, result) }
+
   // The audit never makes a stretch larger.
   tested claim if is_true(mixer, samples, old proposed) {
-    is_true(mixer, samples, result) and result.bytes.size <= old proposed.bytes.size
+    result.bytes.size <= old proposed.bytes.size
   }
 
   // Counting its ramps, the stretch would be larger without any one of the channels that it uses,
