@@ -97,6 +97,25 @@ test "a mix with a track that wasn't handed in costs little more than that track
   expect stems.cost_of(List.filled_by(frames, i => mix[i] + missing[i])) < cost_alone(missing) + 0.1
 }
 
+// Bass that's loud, though each sample is within a few steps of what the ones before it suggest.
+fn rumble(seed: Int) -> List<i32> {
+  var speed = 0.0, level = 0.0, samples = List<i32>()
+  for push in hiss(seed, frames, 4) {
+    speed = 0.97 * speed + F64(push)
+    level = 0.97 * level + speed
+    samples.push(rounded(level))
+  }
+
+  samples
+}
+
+test "no ramps are wasted on a rumble that wasn't handed in" {
+  stems = Stems { voice: rumble(1), music: rumble(2) }
+  missing = rumble(3)
+  mix = List.filled_by(frames, i => stems.voice[i] + stems.music[i] + missing[i])
+  expect stems.cost_of(mix) < cost_alone(missing) + 0.1
+}
+
 test "a limited mix comes back, and its stems still help" {
   stems = Stems(3000.0)
   var gain = 1.0, mix = List<i32>()

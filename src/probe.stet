@@ -13,10 +13,8 @@ pub data Finding { inputs: List<Size>, rounding: Rounding, is_noisy: Bool, is_sl
 const window_size = 256
 const even_windows = 8
 
-// A variance that's no more than rounding and dither would leave, and what a filter may raise it
-// to.
+// A variance that's no more than rounding and dither would leave.
 const calm_variance = 1.5
-const filtered_calm_variance = 40.0
 
 // In bits for each sample: what inputs have to save to be fitted at all, what a wider set of them
 // or another rounding has to save beyond that, and what leaves no doubt.
@@ -108,7 +106,10 @@ pub fn examine(mixer: Mixer, samples: [i32], choices: [List<Size>], windows: [Sp
     } else {
       white = whitened(mixer, samples, widest, window)
       all = whole(whiten.signals_of(white))
-      stubborn += Int(is_stubborn(edit solver, whiten.signals_of(white), all))
+      stubborn += Int(
+        is_stubborn(edit solver, whiten.signals_of(white), all)
+          and not turns_calm(edit solver, mixer, samples, widest, window)
+      )
     }
 
     unfitted_bits += fit.unfitted(all).bits
@@ -173,13 +174,30 @@ fn whitened(mixer: Mixer, samples: [i32], inputs: [Size], window: Span) -> List<
 fn is_stubborn(edit solver: Fit, signals: Signals, all: Moments) -> Bool {
   size = signals.frames() / 4
   if size == 0 { return false }
-  bar = max(solver.solve(all).variance / 8.0, filtered_calm_variance)
+  bar = solver.solve(all).variance / 8.0
   for start in [size, 3 * size] {
     short = Moments.of(signals, Span { start, end: start + size })
     if fit.noise(solver.solve(short), short) < bar { return false }
   }
 
   true
+}
+
+// Whether shorter ramps leave no more than rounding and dither would.
+fn turns_calm(
+  edit solver: Fit,
+  mixer: Mixer,
+  samples: [i32],
+  inputs: [Size],
+  window: Span,
+) -> Bool {
+  size = window.size() / 4
+  for start in [window.start + size, window.start + 3 * size] {
+    short = moments_in(mixer, samples, inputs, Span { start, end: start + size })
+    if fit.noise(solver.solve(short), short) < calm_variance { return true }
+  }
+
+  false
 }
 
 fn add_used(edit solver: Fit, moments: Moments, inputs: [Size], edit used: List<Size>) {
