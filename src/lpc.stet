@@ -3,8 +3,6 @@
 // The weights are found with floats, but applied with wrapping integers, so `restore` undoes
 // `errors` exactly whatever the weights are.
 
-import hint
-
 pub const max_order = 16
 
 pub type Order = Int where 0 <= it <= max_order
@@ -234,10 +232,7 @@ simd fn restore_by_rows<rows>(weights: [i32; near + 2 * lanes], shift: Shift, ed
     value = i32.wrap(restored)
 
     // As a branch, the wrap doesn't hold up the next sample.
-    if restored != Int(value) {
-      hint.cold_path()
-      restored = value
-    }
+    if restored != Int(value) { restored = value }
 
     last = restored
   }
