@@ -22,10 +22,13 @@
 ## Other rules
 - A stem draws on no other track. But any channel may draw on the one before it in its own track,
   so a mono voice in a stereo stem is stored about once.
-- A mix only draws on tracks with its own sample rate, and on at most eight delays of each stem.
+- A mix only draws on tracks with its own sample rate, and on at most eight delays of each.
+- A second delay of a stem is only used if it saves 2% on some trial pieces of the mix, and an
+  earlier mix only if it saves 8%.
 - A track is stored under its file's name, without its folder, so two with the same name are refused.
   Permissions and times aren't kept.
 - A file that isn't a WAV that we can read stops the pack, and so does one that changes during it.
 - Unpacking creates its folder if need be, and writes nothing if any track's name is taken there.
-- Unpacking stops at the first damaged track. The tracks before it stay, and are whole.
-- If packing is killed, or the disk fails, just as it finishes, it may leave an empty file.
+- Unpacked tracks all appear at the end. If one is damaged, those before it appear, and are whole.
+  If the disk fails, none may appear.
+- A run that's killed may leave hidden drafts, which the next run to the same names removes.
