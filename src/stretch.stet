@@ -15,35 +15,66 @@ import ./mixer { Mixer, Player, Ramp, Span, is_silent }
 
 pub data Stretch { span: Span, ramps: List<Ramp>, leftover: [u8] }
 
-// A stretch's bytes, the ramps that are in them, and the bytes of each frame of its leftover.
+// A stretch's bytes, and the ramps that are in them. For each frame of its leftover, it has the
+// number of bytes, and the ramps that are heard there.
 pub type Coded {
   pub readonly span: Span,
   pub readonly ramps: List<Ramp>,
   pub readonly bytes: List<u8>,
   pub readonly frame_sizes: List<Size>,
+  heard: List<List<Ramp>>,
 }
 
 // `samples` is the channel's whole block.
 pub fn encode(mixer: Mixer, samples: [i32], span: Span, take ramps: List<Ramp>) -> Coded {
-  player = mixer.player(ramps, span)
-  var frames = List<u8>(), frame_sizes = List<Size>(), missed = room_for_frame(span)
-  for start in span.start..span.end by frame_size {
-    edit frame = missed[..history + min(frame_size, span.end - start)]
-    player.subtract(samples, start - history, edit frame)
+  var frames = List<u8>(), frame_sizes = List<Size>(), heard = List<List<Ramp>>()
+  for i in 0..frame_count(span) {
+    frame = frame_at(span, i)
+    playing = ramps.filter(ramp => is_heard(mixer, ramp, frame))
     before = frames.size
-    frames = leftover.with_frame(frames, frame)
+    frames = leftover.with_frame(frames, misses_in(mixer, samples, span, playing, frame))
     frame_sizes.push(frames.size - before)
+    heard.push(playing)
   }
 
   var bytes = List<u8>()
   bytes.reserve(header_size(span, ramps) + 4 + frames.size)
   each_header_number(span, ramps, number => leb128.put(edit bytes, number))
   cursor.put_length_prefixed(edit bytes, frames)
-  Coded { span, ramps, bytes, frame_sizes }
+  Coded { span, ramps, bytes, frame_sizes, heard }
 }
 
-fn room_for_frame(span: Span) -> List<i32> {
-  List.filled(history + min(frame_size, span.size()), i32(0))
+fn frame_count(span: Span) -> Size { span.size().ceil_div(frame_size) }
+
+fn frame_at(span: Span, index: Size) -> Span {
+  start = span.start + index * frame_size
+  Span { start, end: min(start + frame_size, span.end) }
+}
+
+// A frame is coded without the ramps that have only silence to play in it and its history. So two
+// lists of ramps that agree on the rest give it the same bytes. If the rails leave out 0, then even
+// silence moves the prediction.
+fn is_heard(mixer: Mixer, ramp: Ramp, frame: Span) -> Bool {
+  not mixer.rails.low <= 0 <= mixer.rails.high
+    or not is_silent(mixer.inputs[ramp.input].samples[max(frame.start - history, 0)..frame.end])
+}
+
+// The ramps that are heard in a frame. It doesn't read the inputs again for those that it has.
+fn Coded.heard_among(self, mixer: Mixer, ramps: [Ramp], index: Size) -> List<Ramp> {
+  ramps.filter(ramp => {
+    if @ramps.has(ramp) {
+      @heard[index].has(ramp)
+    } else {
+      is_heard(mixer, ramp, frame_at(@span, index))
+    }
+  })
+}
+
+// What a stretch's ramps miss in one of its frames, after what they miss in its history.
+fn misses_in(mixer: Mixer, samples: [i32], span: Span, ramps: [Ramp], frame: Span) -> List<i32> {
+  var missed = List.filled(history + frame.size(), i32(0))
+  mixer.player(ramps, span).subtract(samples, frame.start - history, edit missed)
+  missed
 }
 
 inline fn each_header_number(span: Span, ramps: [Ramp], add: fn(u64)) {
@@ -79,68 +110,30 @@ pub fn is_larger_with(mixer: Mixer, samples: [i32], coded: Coded, ramps: [Ramp])
   var room = unused - 1
   while room > 0 and room + varint_size(u64(room)) > unused { room -= 1 }
 
-  // A frame stays as it is if the ramps that are cut have only silence to play in it.
-  var changed = List<Span>()
-  can_stay = is_subsequence(ramps, coded.ramps)
-    and (not ramps.is_empty() or mixer.rails.low <= 0 <= mixer.rails.high)
+  // The frames that stay as they are come first, since they cost nothing to count.
+  var changed = List<Size>()
   for i, size in coded.frame_sizes {
-    frame = Span {
-      start: span.start + i * frame_size,
-      end: min(span.start + (i + 1) * frame_size, span.end),
-    }
-
-    stays = can_stay and coded.ramps.all(ramp => {
-      count(ramps, ramp) == count(coded.ramps, ramp)
-        or is_silent(mixer.inputs[ramp.input].samples[max(frame.start - history, 0)..frame.end])
-    })
-
-    if stays { room -= size } else { changed.push(frame) }
-  }
-
-  if room < 0 { return true }
-  player = mixer.player(ramps, span)
-  if misses_exceed(player, samples, changed, 8 * room) { return true }
-
-  var missed = room_for_frame(span)
-  for frame in changed {
-    edit part = missed[..history + frame.size()]
-    player.subtract(samples, frame.start - history, edit part)
-    room -= leftover.frame_bytes(part)
-    if room < 0 { return true }
-  }
-
-  false
-}
-
-fn count(ramps: [Ramp], wanted: Ramp) -> Int { ramps.count(ramp => ramp == wanted) }
-
-fn is_subsequence(fewer: [Ramp], ramps: [Ramp]) -> Bool {
-  var found = 0
-  for ramp in ramps {
-    if found < fewer.size and fewer[found] == ramp { found += 1 }
-  }
-
-  found == fewer.size
-}
-
-// Past this many misses, it's quicker to code frames than to count.
-const most_counted = 4 * frame_size
-const counted_at_once = 512
-
-// Each miss takes at least a bit, so a count often settles it. False only means that it doesn't.
-fn misses_exceed(player: Player, samples: [i32], frames: [Span], bits: Int) -> Bool {
-  if bits > most_counted or bits >= frames.sum(frame => frame.size()) { return false }
-  var missed = [i32(0); counted_at_once], misses = 0
-  for frame in frames {
-    for start in frame.start..frame.end by counted_at_once {
-      edit part = missed[..min(counted_at_once, frame.end - start)]
-      player.subtract(samples, start, edit part)
-      misses += leftover.count_nonzero(part)
-      if misses > bits { return true }
+    if coded.heard_among(mixer, ramps, i) == coded.heard[i] {
+      room -= size
+    } else {
+      changed.push(i)
     }
   }
 
-  false
+  for i in changed {
+    if room < 0 { break }
+    frame = frame_at(span, i)
+    missed = misses_in(mixer, samples, span, coded.heard_among(mixer, ramps, i), frame)
+
+    // Each miss takes at least a bit, so a count often settles it.
+    if 8 * room < frame.size() and leftover.count_nonzero(missed[history..]) > 8 * room {
+      return true
+    }
+
+    room -= leftover.frame_bytes(missed)
+  }
+
+  room < 0
 }
 
 // Reads stretches that cover a block of `frames`, and whose ramps name only inputs that exist.
