@@ -10,6 +10,8 @@
 //
 // Every list of samples here starts with `history` earlier ones, which both sides already know.
 
+part proofs/leftover
+
 import cursor
 import masks
 import cursor/low_bits { Reader }
@@ -24,6 +26,8 @@ const count_parameter = 5
 
 // How a frame is to be coded, and how many bytes that takes.
 data Coding { size: Size, kind: Kind }
+
+pub spec fn miss_count(samples: [i32]) -> Int { samples.count(sample => sample != 0) }
 
 type Kind =
   | sparse(gaps: Codes, values: Codes)
@@ -41,16 +45,23 @@ inline fn Codes.new(take numbers: List<u32>) -> Codes {
 }
 
 inline fn Codes.bits(self) -> Int {
+  claim result == rice.total_bits(@numbers, @parameter), result >= @numbers.size
+
   var total = 0
   for number in @numbers { total += rice.bits(number, @parameter) }
   total
 }
 
 // The bytes that `with_frame` would add. That's at least a bit for each sample that isn't 0.
-pub fn frame_bytes(samples: [i32]) -> Size { best_coding(samples).size }
+pub fn frame_bytes(samples: [i32]) -> Size {
+  claim 8 * result >= miss_count(samples[history..])
+
+  best_coding(samples).size
+}
 
 fn best_coding(samples: [i32]) -> Coding {
   require history < samples.size <= history + frame_size
+  claim result.is_exact(), 8 * result.size >= miss_count(samples[history..])
 
   frame = samples[history..]
   count = count_nonzero(frame)
@@ -72,18 +83,30 @@ const lanes = 16
 
 pub simd fn count_nonzero(samples: [i32]) -> Size {
   require samples.size <= history + frame_size
+  claim result == miss_count(samples)
 
   var counts = [u32(0); lanes]
   whole = samples.size - samples.size % lanes
   for at in 0..whole by lanes {
+    invariant counts.sum() == miss_count(samples[..at])
+    invariant every k in 0..lanes { counts[k] <= at }
+
     part = samples[at..at + lanes]
     for k in 0..lanes {
+      invariant counts.sum() == miss_count(samples[..at + k])
+      invariant every j in 0..lanes { counts[j] <= at + Int(j < k) }
+
       counts[k] = counts[k] +% if part[k] != 0 { 1 } else { 0 }
     }
   }
 
   var count = u32(0)
-  for k in 0..lanes { count = count +% counts[k] }
+  for k in 0..lanes {
+    invariant count == counts[..k].sum(), count <= k * whole
+
+    count = count +% counts[k]
+  }
+
   Int(count) + samples[whole..].count(sample => sample != 0)
 }
 
@@ -95,6 +118,7 @@ simd fn total_of_codes(samples: [i32]) -> Int {
 
 simd fn sparse_coding(frame: [i32], count: Size) -> Coding {
   require frame.size <= frame_size, count <= frame.size
+  claim result.is_exact(), 8 * result.size >= count
 
   var gaps = List.filled(count, u32(0)), values = List.filled(count, u32(0))
   var found = 0, next = 0, start: Size = 0
@@ -132,11 +156,16 @@ fn last_misses(samples: [i32]) -> u64 {
 
 simd fn predicted_coding(samples: [i32], take predictor: Predictor) -> Coding {
   require history < samples.size <= history + frame_size
+  claim result.is_exact(), 8 * result.size >= samples.size - history
 
   errors = predictor.errors(samples)
   var bits = 1 + 5, parameters: Parameters = [0; frame_size / group_size], last = 0
   if not predictor.weights.is_empty() { bits += 10 + weight_codes(predictor).bits() }
   for group in 0..errors.size.ceil_div(group_size) {
+    invariant bits == 1 + predictor_bits(predictor) + groups_bits(errors, parameters, group)
+    invariant last == parameter_at(parameters, group - 1),
+      bits >= min(group * group_size, errors.size)
+
     start = group * group_size
     (parameter, group_bits) = if start + group_size <= errors.size {
       measure_whole_group(errors[start..start + group_size])
@@ -145,7 +174,9 @@ simd fn predicted_coding(samples: [i32], take predictor: Predictor) -> Coding {
     }
 
     bits += Int(rice.bits(rice.zigzag(i32(parameter - last)), 0)) + group_bits
+    spec before = parameters
     (parameters[group], last) = (u8(parameter), parameter)
+    proof later_parameters_are_ignored(errors, before, parameters, group)
   }
 
   Coding { size: bits.ceil_div(8), kind: :predicted(predictor, errors, parameters) }
@@ -156,19 +187,30 @@ inline fn weight_codes(predictor: Predictor) -> Codes { Codes(predictor.weights.
 // Returns a group's Rice parameter, and the bits of its codes.
 inline fn measure_group(errors: [i32]) -> (rice.Parameter, Int) {
   require 0 < errors.size <= group_size
+  claim result.1 == rice.signed_bits(errors, result.0), result.1 >= errors.size
 
   var total = 0, bits = u32(0)
   for error in errors { total += rice.zigzag(error) }
   parameter = rice.parameter_for(total, errors.size)
-  for error in errors { bits = bits +% rice.bits(rice.zigzag(error), parameter) }
+  for i, error in errors {
+    invariant bits == rice.signed_bits(errors[..i], parameter), i <= bits <= 56 * i
+
+    bits = bits +% rice.bits(rice.zigzag(error), parameter)
+  }
+
   (parameter, bits)
 }
 
 inline fn measure_whole_group(errors: [i32]) -> (rice.Parameter, Int) {
   require errors.size == group_size
+  claim result.1 == rice.signed_bits(errors, result.0), result.1 >= errors.size
 
   var codes = [[u32(0); lanes]; group_size / lanes], totals = [u64(0); lanes / 2]
   for row in 0..group_size / lanes {
+    invariant every r in 0..row {
+      every k in 0..lanes { codes[r][k] == rice.zigzag(errors[lanes * r + k]) }
+    }
+
     for k in 0..lanes { codes[row][k] = rice.zigzag(errors[lanes * row + k]) }
     for k in 0..lanes / 2 {
       totals[k] = totals[k] +% u64(codes[row][k]) +% u64(codes[row][lanes / 2 + k])
@@ -181,15 +223,30 @@ inline fn measure_whole_group(errors: [i32]) -> (rice.Parameter, Int) {
 
   var sizes = [u32(0); lanes], bits = u32(0)
   for row in 0..group_size / lanes {
-    for k in 0..lanes { sizes[k] = sizes[k] +% rice.bits(codes[row][k], parameter) }
+    invariant sizes.sum() == rice.signed_bits(errors[..lanes * row], parameter)
+    invariant every k in 0..lanes { row <= sizes[k] <= 56 * row }
+
+    for k in 0..lanes {
+      invariant sizes.sum() == rice.signed_bits(errors[..lanes * row + k], parameter)
+      invariant every j in 0..lanes { row + Int(j < k) <= sizes[j] <= 56 * (row + Int(j < k)) }
+
+      sizes[k] = sizes[k] +% rice.bits(codes[row][k], parameter)
+    }
   }
 
-  for k in 0..lanes { bits = bits +% sizes[k] }
+  for k in 0..lanes {
+    invariant bits == sizes[..k].sum(), 8 * k <= bits <= 8 * 56 * k
+
+    bits = bits +% sizes[k]
+  }
+
   (parameter, bits)
 }
 
 // Adds a frame, which comes after its history in `samples`.
 pub simd fn with_frame(take bytes: List<u8>, samples: [i32]) -> List<u8> {
+  claim result.size == old bytes.size + frame_bytes(samples)
+
   coding = best_coding(samples)
   var out = Writer(bytes, coding.size), words = rice.Words()
   match coding.kind {
@@ -208,6 +265,13 @@ pub simd fn with_frame(take bytes: List<u8>, samples: [i32]) -> List<u8> {
       put_predictor(edit out, predictor)
       var last = 0
       for group in 0..errors.size.ceil_div(group_size) {
+        invariant out.position()
+          == 8 * old bytes.size
+            + 1
+            + predictor_bits(predictor)
+            + groups_bits(errors, parameters, group)
+        invariant last == parameter_at(parameters, group - 1)
+
         parameter = Int(parameters[group])
         out.put(rice.zigzag(i32(parameter - last)), 0)
         start = group * group_size
@@ -300,13 +364,20 @@ simd fn decode_predicted(bytes: [u8], edit input: Reader, edit samples: [i32]) {
 }
 
 inline fn put_predictor(edit out: Writer, predictor: Predictor) {
+  claim out.position() == (old out).position() + predictor_bits(predictor)
+
   out.put_bits(u64(predictor.weights.size), 5)
   if predictor.weights.is_empty() { return }
 
   codes = weight_codes(predictor)
   out.put_bits(u64(predictor.shift), 5)
   out.put_bits(u64(codes.parameter), 5)
-  for code in codes.numbers { out.put(code, codes.parameter) }
+  for i, code in codes.numbers {
+    invariant out.position()
+      == (old out).position() + 15 + rice.total_bits(codes.numbers[..i], codes.parameter)
+
+    out.put(code, codes.parameter)
+  }
 }
 
 fn get_predictor(edit input: Reader) -> Predictor {

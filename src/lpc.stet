@@ -154,6 +154,7 @@ inline fn Predictor.guess(self, samples: [i32], at: Size) -> i32 {
 // Returns the error for each sample but the first `max_order`, which are only history.
 pub simd fn Predictor.errors(self, samples: [i32]) -> List<i32> {
   require samples.size >= max_order
+  claim result.size == samples.size - max_order
 
   var errors = copy samples[max_order..]
   if @weights.is_empty() { return errors }

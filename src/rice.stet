@@ -3,6 +3,8 @@
 // With a parameter k, a number is written as `number >> k` zeros, a one, and its low k bits. If
 // that would take `escape` zeros or more, it's written as `escape` zeros and all 32 of its bits.
 
+part proofs/rice
+
 import cursor
 import cursor/low_bits { Reader }
 
@@ -32,25 +34,45 @@ const word_bits = escape + 32
 
 // How many bits a number takes.
 pub inline fn bits(number: u32, k: Parameter) -> u32 {
+  claim 1 <= result <= word_bits
+
   if number >> k < escape { (number >> k) + u32(1 + k) } else { word_bits }
+}
+
+pub spec fn total_bits(numbers: [u32], k: Parameter) -> Int {
+  numbers.sum(number => bits(number, k))
+}
+
+pub spec fn signed_bits(values: [i32], k: Parameter) -> Int {
+  values.sum(value => bits(zigzag(value), k))
 }
 
 // Writes bits, lowest first, after those in a list.
 pub type Writer { out: List<u8>, at: Int, word: u64 = 0, count: Int = 0 }
+  claim 0 <= @at < @out.size, 0 <= @count < 8
+
+// How many bits there are, counting those of the list that it began with.
+pub spec fn Writer.position(self) -> Int { 8 * @at + @count }
 
 // There's only room for `size` more bytes.
 pub inline fn Writer.new(take out: List<u8>, size: Size) -> Writer {
+  claim result.position() == 8 * old out.size
+
   at = out.size
   out.grow_by(size + 8, 0)
   Writer { out, at }
 }
 
 pub inline fn Writer.finish(take self) -> List<u8> {
+  claim result.size == (@position() + 7) / 8
+
   @out.truncate(@at + Int(@count > 0))
   take @out
 }
 
 pub inline fn Writer.put_bits(edit self, value: u64, size: Int) {
+  claim @position() == (old self).position() + size
+
   append(edit @out, edit @at, edit @word, edit @count, value, size)
 }
 
@@ -63,6 +85,7 @@ inline fn append(
   size: Int,
 ) {
   require 0 <= size <= word_bits, 0 <= count < 8
+  claim 8 * at + count == 8 * old at + old count + size, 0 <= at < out.size, 0 <= count < 8
 
   word |= value <<% count
   count += size
@@ -70,6 +93,8 @@ inline fn append(
 }
 
 pub inline fn Writer.put(edit self, number: u32, k: Parameter) {
+  claim @position() == (old self).position() + bits(number, k)
+
   @put_bits(code_of(number, k), bits(number, k))
 }
 
@@ -94,12 +119,22 @@ pub inline fn Writer.put_pairs(
   edit words: Words,
 ) {
   require firsts.size == seconds.size
+  claim @position()
+    == (old self).position() + total_bits(firsts, first_k) + total_bits(seconds, second_k)
 
   for start in 0..firsts.size by pairs_at_once {
+    invariant @position()
+      == (old self).position()
+        + total_bits(firsts[..min(start, firsts.size)], first_k)
+        + total_bits(seconds[..min(start, firsts.size)], second_k)
+
     size = min(pairs_at_once, firsts.size - start)
     (lefts, rights) = (firsts[start..start + size], seconds[start..start + size])
     var longest = u64(0)
     for i in 0..size {
+      invariant words.sizes[..i].sum()
+        == total_bits(lefts[..i], first_k) + total_bits(rights[..i], second_k)
+
       left_size = u64(bits(lefts[i], first_k))
       words.codes[i] =
         code_of(lefts[i], first_k) | (code_of(rights[i], second_k) <<% Int(left_size & 63))
@@ -107,10 +142,14 @@ pub inline fn Writer.put_pairs(
       longest = max(longest, words.sizes[i])
     }
 
+    spec before = @position()
     if longest <= word_bits {
       @put_words(edit words, size)
     } else {
       for i in 0..size {
+        invariant @position()
+          == before + total_bits(lefts[..i], first_k) + total_bits(rights[..i], second_k)
+
         @put(lefts[i], first_k)
         @put(rights[i], second_k)
       }
@@ -121,11 +160,22 @@ pub inline fn Writer.put_pairs(
 // Writes the first words, after joining neighbors for as long as they fit.
 inline fn Writer.put_words(edit self, edit words: Words, first: Size) {
   require first <= group_size / 2
+  proved require every i in 0..first { words.sizes[i] <= word_bits }
+  claim @position() == (old self).position() + (old words).sizes[..first].sum()
 
   var size = first, at = @at, word = @word, count = @count
-  while size > 0 and size % (2 * lanes) == 0 and words.halve(size) { size /= 2 }
+  while size > 0 and size % (2 * lanes) == 0 and words.halve(size) {
+    invariant words.sizes[..size].sum() == (old words).sizes[..first].sum()
+    invariant every i in 0..size { words.sizes[i] <= word_bits }
+
+    size /= 2
+  }
+
   edit out = @out[..]
   for i in 0..size {
+    invariant 8 * at + count == (old self).position() + words.sizes[..i].sum()
+    invariant 0 <= at < out.size, 0 <= count < 8
+
     append(edit out, edit at, edit word, edit count, words.codes[i], Int(words.sizes[i]))
   }
 
@@ -139,6 +189,7 @@ const lanes = 8
 // words are written one by one.
 pub inline fn Writer.put_group(edit self, values: [i32], k: Parameter, edit words: Words) {
   require values.size <= group_size
+  claim @position() == (old self).position() + signed_bits(values, k)
 
   whole = values.size - values.size % (4 * lanes)
   var done = 0
@@ -147,7 +198,11 @@ pub inline fn Writer.put_group(edit self, values: [i32], k: Parameter, edit word
     done = whole
   }
 
-  for value in values[done..] { @put(zigzag(value), k) }
+  for i, value in values[done..] {
+    invariant @position() == (old self).position() + signed_bits(values[..done + i], k)
+
+    @put(zigzag(value), k)
+  }
 }
 
 // Room for a group's codes while they're joined.
@@ -160,9 +215,18 @@ pub inline fn Words.new() -> Words {
 // Makes a word of each two values. Returns false if a code is too long for that.
 inline fn Words.pair_up(edit self, values: [i32], k: Parameter) -> Bool {
   require values.size <= group_size, values.size % (2 * lanes) == 0
+  claim if result { @sizes[..values.size / 2].sum() == signed_bits(values, k) }
+  claim if result {
+    every i in 0..values.size / 2 { @sizes[i] <= word_bits }
+  }
 
   var most = [u32(0); 2 * lanes]
   for row in 0..values.size / (2 * lanes) {
+    invariant every j in 0..2 * lanes * row { zigzag(values[j]) >> k <= most[j % (2 * lanes)] }
+    invariant every j in 0..lanes * row {
+      @sizes[j] == short_bits(values[2 * j], k) + short_bits(values[2 * j + 1], k)
+    }
+
     part = values[2 * lanes * row..2 * lanes * (row + 1)]
     var codes = [u32(0); 2 * lanes], sizes = [u32(0); 2 * lanes]
     for i in 0..2 * lanes {
@@ -190,22 +254,46 @@ inline fn Words.pair_up(edit self, values: [i32], k: Parameter) -> Bool {
   }
 
   var zeros = u32(0)
-  for i in 0..2 * lanes { zeros = max(zeros, most[i]) }
+  for i in 0..2 * lanes {
+    invariant every j in 0..i { most[j] <= zeros }
+
+    zeros = max(zeros, most[i])
+  }
+
+  prove every j in 0..values.size { zigzag(values[j]) >> k <= most[j % (2 * lanes)] <= zeros }
+  proof if zeros < escape { pairs_add_up(values, k, @sizes[..values.size / 2]) }
   zeros < escape and Int(zeros) + 1 + k <= word_bits / 2
 }
 
 // Joins each two of the first `size` words, unless that would make one too long.
 inline fn Words.halve(edit self, size: Size) -> Bool {
   require size <= group_size / 2, size % (2 * lanes) == 0
+  proved require every i in 0..size { @sizes[i] <= word_bits }
+  claim if result {
+    @sizes[..size / 2].sum() == (old @sizes)[..size].sum()
+      and every i in 0..size / 2 { @sizes[i] <= word_bits }
+  } else {
+    @sizes == old @sizes
+  }
 
   var too_long = u64(0)
   for i in 0..size / 2 {
+    invariant if too_long <= 63 {
+      every j in 0..i { @sizes[2 * j] + @sizes[2 * j + 1] <= word_bits }
+    }
+
     too_long |= word_bits -% (@sizes[2 * i] +% @sizes[2 * i + 1])
   }
 
   if too_long > 63 { return false }
 
   for row in 0..size / (2 * lanes) {
+    invariant every j in 0..lanes * row {
+      @sizes[j] == (old @sizes)[2 * j] + (old @sizes)[2 * j + 1]
+    }
+
+    invariant every j in lanes * row..size { @sizes[j] == (old @sizes)[j] }
+
     var codes = [u64(0); lanes], sizes = [u64(0); lanes]
     for i in 0..lanes {
       at = 2 * (lanes * row + i)
@@ -218,6 +306,7 @@ inline fn Words.halve(edit self, size: Size) -> Bool {
     }
   }
 
+  proof halves_add_up((old @sizes)[..size], @sizes[..size / 2])
   true
 }
 
