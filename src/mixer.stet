@@ -26,13 +26,22 @@ pub const own_track = -1
 
 // Sound is seldom 0 for long, so this only reads far if the answer is yes.
 pub simd fn is_silent(samples: [i32]) -> Bool {
+  claim result == samples.all(sample => sample == 0)
+
   var at: Size = 0
   while at + 64 <= samples.size {
+    invariant at <= samples.size, every i in 0..at { samples[i] == 0 }
+
     part = samples[at..at + 64]
     if masks.bitmask_x16(k => part[k] | part[16 + k] | part[32 + k] | part[48 + k] != 0) != 0 {
       return false
     }
 
+    prove every k in 0..16 {
+      part[k] == 0 and part[16 + k] == 0 and part[32 + k] == 0 and part[48 + k] == 0
+    }
+
+    prove every i in at..at + 64 { part[i - at] == 0 }
     at += 64
   }
 

@@ -6,6 +6,8 @@
 // The leftover's history is worked out with this stretch's own ramps, so a stretch's size never
 // depends on the ramps of another.
 
+part proofs/stretch
+
 import cursor
 import leb128
 import cursor/low_bits
@@ -27,8 +29,15 @@ pub type Coded {
 
 // `samples` is the channel's whole block.
 pub fn encode(mixer: Mixer, samples: [i32], span: Span, take ramps: List<Ramp>) -> Coded {
+  claim result.is_coding_of(mixer, samples, span, old ramps)
+
   var frames = List<u8>(), frame_sizes = List<Size>(), heard = List<List<Ramp>>()
   for i in 0..frame_count(span) {
+    invariant frame_sizes.size == i, heard.size == i, frames.size == frame_sizes.sum()
+    invariant every j in 0..i {
+      is_frame(mixer, samples, span, ramps, j, heard[j], frame_sizes[j])
+    }
+
     frame = frame_at(span, i)
     playing = ramps.filter(ramp => is_heard(mixer, ramp, frame))
     before = frames.size
@@ -39,7 +48,7 @@ pub fn encode(mixer: Mixer, samples: [i32], span: Span, take ramps: List<Ramp>) 
 
   var bytes = List<u8>()
   bytes.reserve(header_size(span, ramps) + 4 + frames.size)
-  each_header_number(span, ramps, number => leb128.put(edit bytes, number))
+  put_header(edit bytes, span, ramps)
   cursor.put_length_prefixed(edit bytes, frames)
   Coded { span, ramps, bytes, frame_sizes, heard }
 }
@@ -55,19 +64,28 @@ fn frame_at(span: Span, index: Size) -> Span {
 // lists of ramps that agree on the rest give it the same bytes. If the rails leave out 0, then even
 // silence moves the prediction.
 fn is_heard(mixer: Mixer, ramp: Ramp, frame: Span) -> Bool {
+  claim result == has_sound(mixer, ramp, frame)
+
   not mixer.rails.low <= 0 <= mixer.rails.high
     or not is_silent(mixer.inputs[ramp.input].samples[max(frame.start - history, 0)..frame.end])
 }
 
 // The ramps that are heard in a frame. It doesn't read the inputs again for those that it has.
 fn Coded.heard_among(self, mixer: Mixer, ramps: [Ramp], index: Size) -> List<Ramp> {
-  ramps.filter(ramp => {
-    if @ramps.has(ramp) {
-      @heard[index].has(ramp)
-    } else {
-      is_heard(mixer, ramp, frame_at(@span, index))
-    }
-  })
+  proved require index < @heard.size
+    and @heard[index] == heard_in(mixer, @ramps, frame_at(@span, index))
+  claim result == heard_in(mixer, ramps, frame_at(@span, index))
+
+  frame = frame_at(@span, index)
+  var heard = List<Ramp>()
+  for i, ramp in ramps {
+    invariant heard == heard_in(mixer, ramps[..i], frame)
+
+    plays = if @ramps.has(ramp) { @heard[index].has(ramp) } else { is_heard(mixer, ramp, frame) }
+    if plays { heard.push(ramp) }
+  }
+
+  heard
 }
 
 // What a stretch's ramps miss in one of its frames, after what they miss in its history.
@@ -77,42 +95,78 @@ fn misses_in(mixer: Mixer, samples: [i32], span: Span, ramps: [Ramp], frame: Spa
   missed
 }
 
-inline fn each_header_number(span: Span, ramps: [Ramp], add: fn(u64)) {
-  add(u64(span.size()))
-  add(u64(ramps.size))
-  for ramp in ramps {
-    add(u64(ramp.input * 16 + ramp.places))
-    add(zigzag(ramp.start))
-    add(zigzag(ramp.change))
+fn put_header(edit bytes: List<u8>, span: Span, ramps: [Ramp]) {
+  claim bytes == old bytes + header_bytes(span, ramps)
+
+  leb128.put(edit bytes, u64(span.size()))
+  leb128.put(edit bytes, u64(ramps.size))
+  for i, ramp in ramps {
+    invariant bytes == old bytes + header_start(span, ramps) + ramps_bytes(ramps[..i])
+
+    leb128.put(edit bytes, u64(ramp.input * 16 + ramp.places))
+    leb128.put(edit bytes, zigzag(ramp.start))
+    leb128.put(edit bytes, zigzag(ramp.change))
   }
 }
 
 fn zigzag(value: Int) -> u64 { (u64.wrap(value) <<% 1) ^ u64.wrap(value >> 63) }
-fn varint_size(number: u64) -> Int { ((number | 1).bit_width() + 6) / 7 }
+
+fn varint_size(number: u64) -> Int {
+  claim result == leb128.encoding(number).size
+
+  proof varint_sizes(number)
+  ((number | 1).bit_width() + 6) / 7
+}
 
 fn header_size(span: Span, ramps: [Ramp]) -> Int {
-  var size = 0
-  each_header_number(span, ramps, number => { size += varint_size(number) })
+  claim result == header_bytes(span, ramps).size
+
+  var size = varint_size(u64(span.size())) + varint_size(u64(ramps.size))
+  for i, ramp in ramps {
+    invariant size == header_start(span, ramps).size + ramps_bytes(ramps[..i]).size
+
+    size += varint_size(u64(ramp.input * 16 + ramp.places))
+      + varint_size(zigzag(ramp.start))
+      + varint_size(zigzag(ramp.change))
+  }
+
   size
+}
+
+// The most that a leftover may take, if it and its own size have to fit in `bytes`.
+fn leftover_room(bytes: Int) -> Int {
+  claim every size: Size {
+    (size <= result) == (leb128.encoding(size).size + size <= bytes)
+  }
+
+  var room = bytes - 1
+  while room > 0 and room + varint_size(u64(room)) > bytes { room -= 1 }
+  room
 }
 
 // Whether the stretch would be larger with other ramps. It only codes as much as it takes to tell.
 // `coded` has to have come from the same mixer and samples.
 pub fn is_larger_with(mixer: Mixer, samples: [i32], coded: Coded, ramps: [Ramp]) -> Bool {
-  tested claim if coded == encode(mixer, samples, coded.span, coded.ramps) {
-    result == (encode(mixer, samples, coded.span, ramps).bytes.size > coded.bytes.size)
+  proved require coded.is_measured(mixer, samples)
+  claim every other: Coded {
+    if other.is_coding_of(mixer, samples, coded.span, ramps) {
+      result == (other.bytes.size > coded.bytes.size)
+    }
   }
 
   span = coded.span
-
-  // The most that the leftover may take, after its own size.
-  unused = coded.bytes.size - header_size(span, ramps)
-  var room = unused - 1
-  while room > 0 and room + varint_size(u64(room)) > unused { room -= 1 }
+  most = leftover_room(coded.bytes.size - header_size(span, ramps))
 
   // The frames that stay as they are come first, since they cost nothing to count.
-  var changed = List<Size>()
+  var room = most, changed = List<Size>()
   for i, size in coded.frame_sizes {
+    invariant every j in changed { j < i }
+    invariant every other: Coded {
+      if other.is_coding_of(mixer, samples, span, ramps) {
+        room - other.bytes_in(changed) == most - other.frame_sizes[..i].sum()
+      }
+    }
+
     if coded.heard_among(mixer, ramps, i) == coded.heard[i] {
       room -= size
     } else {
@@ -120,13 +174,18 @@ pub fn is_larger_with(mixer: Mixer, samples: [i32], coded: Coded, ramps: [Ramp])
     }
   }
 
-  for i in changed {
+  for done, i in changed {
+    invariant every other: Coded {
+      if other.is_coding_of(mixer, samples, span, ramps) {
+        room - other.bytes_in(changed[done..]) == most - other.frame_sizes.sum()
+      }
+    }
+
     if room < 0 { break }
-    frame = frame_at(span, i)
-    missed = misses_in(mixer, samples, span, coded.heard_among(mixer, ramps, i), frame)
+    missed = misses_in(mixer, samples, span, coded.heard_among(mixer, ramps, i), frame_at(span, i))
 
     // Each miss takes at least a bit, so a count often settles it.
-    if 8 * room < frame.size() and leftover.count_nonzero(missed[history..]) > 8 * room {
+    if room < missed.size / 8 and leftover.count_nonzero(missed[history..]) > 8 * room {
       return true
     }
 
