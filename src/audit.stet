@@ -25,7 +25,8 @@ pub fn trimmed(mixer: Mixer, samples: [i32], take proposed: Coded) -> Coded {
 
 // The stretch is what its ramps make of these samples.
 pub spec fn is_true(mixer: Mixer, samples: [i32], coded: Coded) -> Bool {
-  coded == stretch.encode(mixer, samples, coded.span, coded.ramps)
+  stretch.encode(mixer, samples, coded.span, coded.ramps) returns _
+    and coded == stretch.encode(mixer, samples, coded.span, coded.ramps)
     and coded.is_measured(mixer, samples)
 }
 

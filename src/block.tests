@@ -1,3 +1,5 @@
+import ./mixer { Mixer }
+import ./stretch
 import ./sounds { hiss, ringing, rounded }
 
 const frames = 3000
@@ -47,6 +49,54 @@ test "a mix of floats gains from its stems" {
   var samples = planes.silent(format.planes(), frames)
   planes.split(format, sound, edit samples, 0)
   expect encode(format, frames, [stem], samples).size < encode(format, frames, [], samples).size / 2
+}
+
+// Reads the ramps from the stored bytes, and codes each stretch again with fewer of them.
+fn expect_stored_ramps_pay(mix: List<i32>, sources: [Source]) {
+  mono = wav.Format { ..stereo, channels: 1 }
+  var inputs: List<Input> = [Input { track: own_track, samples: silence[..frames] }]
+  for source in sources {
+    for samples in source.channels { inputs.push(Input { track: source.track, samples }) }
+  }
+
+  stored = encode(mono, frames, sources, [mix])
+  parsed = parse(mono, frames, inputs.size, stored)[0]
+  desk = Mixer { inputs, rounding: parsed.rounding, rails: parsed.rails }
+  samples = mix.map(sample => sample >> parsed.unused_bits)
+  expect parsed.stretches.any(part => not part.ramps.is_empty())
+  for part in parsed.stretches {
+    bytes = stretch.encode(desk, samples, part.span, part.ramps).bytes
+    expect stored.contains(bytes)
+    for ramp in part.ramps {
+      track = inputs[ramp.input].track
+      cuts: List<List<mixer.Ramp>> = [
+        part.ramps.filter(other => other.input != ramp.input),
+        part.ramps.filter(other => inputs[other.input].track != track),
+        [],
+      ]
+      for fewer in cuts {
+        expect bytes.size < stretch.encode(desk, samples, part.span, fewer).bytes.size
+      }
+    }
+  }
+}
+
+test "every ramp that's stored pays for itself, even for a stem that's barely heard" {
+  sources = [stereo_stem(0), stereo_stem(1)]
+  faint = each(0.0002, 0.0005, 0.001)
+  clean = blend(sources[0].channels[0], 0.8913, sources[1].channels[1], faint)
+  expect_stored_ramps_pay(blend(clean, 1.0, hiss(7, frames, 500), 1.0), sources)
+}
+
+test "every ramp that's stored pays for itself, even in a limited mix" {
+  sources = [stereo_stem(0), stereo_stem(1)]
+  var gain = 1.0, mix = List<i32>()
+  for sample in blend(sources[0].channels[0], 0.8913, sources[1].channels[1], each(0.001, 0.3)) {
+    gain = min(gain + 0.002 * (1.0 - gain), 150_000.0 / max(F64(sample).abs(), 1.0))
+    mix.push(rounded(gain * F64(sample)))
+  }
+
+  expect_stored_ramps_pay(mix, sources)
 }
 
 test "no damage to a block makes the decoder panic" (at: u16, byte: u8) {

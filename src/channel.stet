@@ -9,7 +9,7 @@ import leb128
 import ./damage { Damaged }
 import ./leftover { history }
 import ./mixer { Input, Mixer, Rails, Rounding, Span }
-import ./search
+import ./search { Plan }
 import ./stretch { Progress, Stretch }
 
 pub type UnusedBits = Int where 0 <= it <= 31
@@ -21,9 +21,33 @@ pub data Parsed {
   stretches: List<Stretch>,
 }
 
+// The bytes are a header, and then stretches whose ramps all pay for themselves when they're played
+// as that header says.
+pub spec fn is_audited(bytes: [u8], original: [i32], inputs: [Input]) -> Bool {
+  any plan: Plan, rails: Rails, unused_bits: UnusedBits {
+    is_written_as(bytes, original, inputs, plan, rails, unused_bits)
+  }
+}
+
+spec fn is_written_as(
+  bytes: [u8],
+  original: [i32],
+  inputs: [Input],
+  plan: Plan,
+  rails: Rails,
+  unused_bits: UnusedBits,
+) -> Bool {
+  header = [u8(Int(plan.rounding)), u8(unused_bits)]
+    + leb128.encoding(leb128.zigzag(rails.low))
+    + leb128.encoding(leb128.zigzag(rails.high))
+  bytes == header + plan.stretches.flat_map(coded => coded.bytes)
+    and plan.is_audited(Mixer { inputs, rails }, original.map(sample => sample >> unused_bits))
+}
+
 // `choices` are the sets of inputs to try, with the likeliest first.
 pub fn encode(original: [i32], inputs: [Input], choices: [List<Size>]) -> List<u8> {
   require original.size > 0
+  claim is_audited(result, original, inputs)
 
   (unused_bits, rails) = range_of(original)
   plan = if unused_bits == 0 {
@@ -40,6 +64,8 @@ pub fn encode(original: [i32], inputs: [Input], choices: [List<Size>]) -> List<u
   leb128.put_zigzag(edit out, rails.low)
   leb128.put_zigzag(edit out, rails.high)
   for coded in plan.stretches { out.extend(coded.bytes) }
+  prove if unused_bits == 0 { original.map(sample => sample >> unused_bits) == original }
+  prove is_written_as(out, original, inputs, plan, rails, unused_bits)
   out
 }
 

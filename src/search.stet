@@ -12,8 +12,17 @@ import ./segment
 import ./stretch { Coded }
 import ./whiten
 
-// One way to code the whole channel. Every stretch has been through the audit.
+// One way to code the whole channel.
 pub data Plan { rounding: Rounding, stretches: List<Coded> }
+
+// Every stretch is a coding of the samples, with the plan's rounding, whose ramps pay for
+// themselves.
+pub spec fn Plan.is_audited(self, mixer: Mixer, samples: [i32]) -> Bool {
+  desk = Mixer { ..mixer, rounding: @rounding }
+  every coded in @stretches {
+    audit.is_true(desk, samples, coded) and audit.pays(desk, samples, coded)
+  }
+}
 
 // A stretch that fitting suggests.
 data Proposal { span: Span, ramps: List<Ramp> }
@@ -21,6 +30,7 @@ data Proposal { span: Span, ramps: List<Ramp> }
 // `choices` are the sets of inputs to try. The likeliest is first, and the last has them all.
 pub fn best_plan(mixer: Mixer, samples: [i32], choices: [List<Size>]) -> Plan {
   require samples.size > 0
+  claim result.is_audited(mixer, samples)
 
   widest = choices.last() else return Plan.unfitted(mixer, samples)
   windows = probe.first_windows(mixer, samples.size, widest)
@@ -74,10 +84,14 @@ fn Plan.costliest_windows(self) -> List<Span> {
 fn whole(samples: [i32]) -> Span { Span { start: 0, end: samples.size } }
 
 fn Plan.unfitted(mixer: Mixer, samples: [i32]) -> Plan {
+  claim result.is_audited(mixer, samples)
+
   Plan.of(mixer, samples, [Proposal { span: whole(samples), ramps: [] }])
 }
 
 fn Plan.fitted(unrounded: Mixer, samples: [i32], finding: Finding) -> Plan {
+  claim result.is_audited(unrounded, samples)
+
   if finding.inputs.is_empty() { return Plan.unfitted(unrounded, samples) }
   mixer = Mixer { ..unrounded, rounding: finding.rounding }
   var plan = with_signals(mixer, samples, finding.inputs, whole(samples), signals => {
@@ -100,8 +114,14 @@ fn proposals(signals: Signals, inputs: [Size]) -> List<Proposal> {
 }
 
 fn Plan.of(mixer: Mixer, samples: [i32], take proposed: List<Proposal>) -> Plan {
+  claim result.is_audited(mixer, samples)
+
   var stretches = List<Coded>()
   for proposal in take proposed {
+    invariant every coded in stretches {
+      audit.is_true(mixer, samples, coded) and audit.pays(mixer, samples, coded)
+    }
+
     var coded = stretch.encode(mixer, samples, proposal.span, take proposal.ramps)
     if as_typed(coded.ramps) is some(typed)
         and typed != coded.ramps
@@ -117,6 +137,8 @@ fn Plan.of(mixer: Mixer, samples: [i32], take proposed: List<Proposal>) -> Plan 
 
 // The roundings that differ only at a tie are told apart by their misses in one frame.
 fn try_ties(mixer: Mixer, samples: [i32], edit best: Plan) {
+  claim if (old best).is_audited(mixer, samples) { best.is_audited(mixer, samples) }
+
   costliest = best.stretches.max_by(coded => coded.bytes.size) else return
   var missed = List.filled(min(costliest.span.size(), frame_size), i32(0))
   start = costliest.span.start + (costliest.span.size() - missed.size) / 2

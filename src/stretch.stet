@@ -30,6 +30,7 @@ pub type Coded {
 // `samples` is the channel's whole block.
 pub fn encode(mixer: Mixer, samples: [i32], span: Span, take ramps: List<Ramp>) -> Coded {
   claim result.is_coding_of(mixer, samples, span, old ramps)
+  claim header_bytes(span, old ramps).is_prefix_of(result.bytes)
 
   var frames = List<u8>(), frame_sizes = List<Size>(), heard = List<List<Ramp>>()
   for i in 0..frame_count(span) {

@@ -79,28 +79,9 @@ spec fn is_frame(
 
 proof fn varint_sizes(n: Int) {
   require 0 <= n < 1 << 64
-  claim leb128.encoding(n).size
-    == if n < 1 << 7 {
-      1
-    } else if n < 1 << 14 {
-      2
-    } else if n < 1 << 21 {
-      3
-    } else if n < 1 << 28 {
-      4
-    } else if n < 1 << 35 {
-      5
-    } else if n < 1 << 42 {
-      6
-    } else if n < 1 << 49 {
-      7
-    } else if n < 1 << 56 {
-      8
-    } else if n < 1 << 63 {
-      9
-    } else {
-      10
-    }
+
+  spec size = leb128.encoding(n).size
+  claim size <= 10 and n < 1 << (7 * size) and (size == 1 or n >= 1 << (7 * size - 7))
 
   if n >= 128 { varint_sizes(n / 128) }
 }
