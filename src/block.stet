@@ -8,8 +8,9 @@ import cursor
 import ./archive { Role, block_frames }
 import ./channel
 import ./damage { Damaged }
+import ./decoder
 import ./delay
-import ./mixer { Input, Span, is_silent, own_track }
+import ./mixer { Input, is_silent, own_track }
 import ./planes { Planes }
 import ./wav
 
@@ -18,7 +19,7 @@ pub data Source { track: Size, role: Role, channels: Planes }
 
 const silence: List<i32> = List.filled(block_frames, i32(0))
 
-// The first frames of the inputs of the plane that comes after `earlier`.
+// The inputs of the plane that comes after `earlier`.
 fn inputs_of(
   format: wav.Format,
   frames: Size,
@@ -42,19 +43,7 @@ fn inputs_of(
   inputs
 }
 
-// The link, and the channel of its track, that an input comes from.
-pub data Origin { link: Size, channel: Size }
-
-// Returns each input's origin, given how many channels each link has. Input 0 has none.
-pub fn origins(channel_counts: [Size]) -> List<Origin?> {
-  var origins: List<Origin?> = [none]
-  for link, count in channel_counts {
-    for channel in 0..count { origins.push(Origin { link, channel }) }
-  }
-
-  origins
-}
-
+// Codes the planes, without the check that `pack` makes.
 pub fn encode(
   format: wav.Format,
   frames: Size,
@@ -68,24 +57,46 @@ pub fn encode(
   for index, samples in planes {
     inputs = inputs_of(format, frames, planes[..index], sources)
     sets = if index < format.channels { choices(sources, index, format.channels) } else { [] }
-    cursor.put_length_prefixed(edit out, checked_channel(samples, inputs, sets))
+    cursor.put_length_prefixed(edit out, channel.encode(samples, inputs, sets))
   }
 
   out
 }
 
-fn checked_channel(samples: [i32], inputs: [Input], sets: [List<Size>]) -> List<u8> {
-  require samples.size > 0
+// Codes a block for an archive. `sound` is its bytes in the WAV file, which `planes` were split
+// from.
+pub fn pack(format: wav.Format, sources: [Source], planes: [List<i32>], sound: [u8]) -> List<u8> {
+  // This is checked on every call, so that no slip in the coder can cost anyone a sample.
+  claim restores(format, sources, result, sound)
 
-  // This is checked on every call, so that no slip in the search can cost anyone a sample.
-  claim channel.reads_back(result, inputs, samples)
-
-  coded = channel.encode(samples, inputs, sets)
-  if not channel.reads_back(coded, inputs, samples) {
-    panic("a channel decodes to the samples that it was coded from")
+  stored = encode(format, sound.size / format.frame_bytes(), sources, planes)
+  if not restores(format, sources, stored, sound) {
+    panic("a block is restored to the bytes that it was coded from")
   }
 
-  coded
+  stored
+}
+
+// Whether the stored bytes give exactly `sound`, when they're read as unpacking reads them.
+pub fn restores(format: wav.Format, sources: [Source], stored: [u8], sound: [u8]) -> Bool {
+  var matched = 0
+  decoder.restore(
+    format,
+    sound.size / format.frame_bytes(),
+    sources.map(source => source.channels.size),
+    stored,
+    (link, window, edit heard) => for i, edit plane in heard {
+      plane[..window.size()].copy_from(sources[link].channels[i][window.start..window.end])
+    },
+    bytes => {
+      if not sound[matched..].starts_with(bytes) { fail Damaged {} }
+      matched += bytes.size
+    },
+  ) catch Damaged(_) {
+    return false
+  }
+
+  matched == sound.size
 }
 
 // The sets of inputs to try for a channel. A narrow set is quicker to search, and can't be misled
@@ -120,7 +131,10 @@ pub fn unexplained(
   planes: [List<i32>],
   stored: [u8],
 ) -> List<i16> {
-  parts = parts_of(format, stored) catch _ { panic("a block that was just coded can be read") }
+  parts = decoder.parts_of(format, stored) catch _ {
+    panic("a block that was just coded can be read")
+  }
+
   var emphasized = List<i16>()
   for index, samples in planes[..format.channels] {
     if sources.is_empty() {
@@ -137,78 +151,4 @@ pub fn unexplained(
   }
 
   emphasized
-}
-
-// Restores a block a window at a time.
-pub type Decoder { format: wav.Format, origins: List<Origin?>, planes: List<channel.Decoder> }
-
-// `channel_counts` says how many channels each of the track's links has.
-pub fn Decoder.new(
-  format: wav.Format,
-  frames: Size,
-  channel_counts: [Size],
-  stored: [u8],
-) -> Decoder fails Damaged {
-  inputs = origins(channel_counts)
-  var planes = List<channel.Decoder>()
-  for index, coded in parts_of(format, stored) {
-    planes.push(
-      channel.Decoder(coded, frames, if index < format.channels { inputs.size } else { 0 })
-    )
-  }
-
-  Decoder { format, origins: inputs, planes }
-}
-
-// The links that it takes to restore the block as far as `end`. The others needn't be read.
-pub fn Decoder.links_used(self, end: Size) -> List<Size> {
-  var is_used = List.filled(@origins.size, false), links = List<Size>()
-  for plane in @planes { plane.mark_inputs(end, edit is_used) }
-  for input, origin in @origins {
-    if is_used[input] and origin is some(used) { links.push_unique(used.link) }
-  }
-
-  links
-}
-
-// Restores the span that comes next. The sources and the planes begin where its window does.
-pub fn Decoder.restore(edit self, sources: [Source], span: Span, edit planes: Planes)
-    fails Damaged {
-  size = channel.window_of(span).size()
-  for index, edit decoder in @planes {
-    restore_plane(edit decoder, @format, sources, span, size, planes[..index], edit planes[index..])
-  }
-}
-
-fn restore_plane(
-  edit decoder: channel.Decoder,
-  format: wav.Format,
-  sources: [Source],
-  span: Span,
-  size: Size,
-  earlier: [List<i32>],
-  edit rest: [List<i32>],
-) fails Damaged {
-  decoder.restore(inputs_of(format, size, earlier, sources), span, edit rest[0][..size])
-}
-
-// Returns each channel's header and stretches, without decoding any sound.
-pub fn parse(
-  format: wav.Format,
-  frames: Size,
-  input_count: Size,
-  stored: [u8],
-) -> List<channel.Parsed> fails Damaged {
-  parts_of(format, stored)[..format.channels]
-    .map(coded => channel.parse(coded, frames, input_count))
-}
-
-fn parts_of(format: wav.Format, stored: [u8]) -> List<[u8]> fails Damaged {
-  var input = cursor.new(stored), parts = List<[u8]>()
-  for _ in 0..format.planes() {
-    parts.push(input.length_prefixed() catch _ { fail Damaged {} })
-  }
-
-  if not input.is_at_end() { fail Damaged {} }
-  parts
 }

@@ -17,9 +17,15 @@ fn blend(a: [i32], a_gain: F64, b: [i32], b_gain: F64) -> List<i32> {
   List.filled_by(frames, i => rounded(a_gain * F64(a[i]) + b_gain * F64(b[i])))
 }
 
-// Encoding checks the round trip by itself.
+fn joined(format: wav.Format, samples: [List<i32>]) -> List<u8> {
+  var sound = List.filled(samples[0].size * format.frame_bytes(), u8(0))
+  planes.join(format, samples, 0, edit sound)
+  sound
+}
+
+// Packing checks the round trip by itself.
 fn size_of(left: List<i32>, right: List<i32>, sources: [Source]) -> Int {
-  encode(stereo, frames, sources, [left, right]).size
+  pack(stereo, sources, [left, right], joined(stereo, [left, right])).size
 }
 
 test "a channel can take from either side of a stem" {
@@ -48,7 +54,7 @@ test "a mix of floats gains from its stems" {
   for sample in stem.channels[0] { sound.put_le32(F32(0.8913 * F64(sample) / 8388608.0).bits()) }
   var samples = planes.silent(format.planes(), frames)
   planes.split(format, sound, edit samples, 0)
-  expect encode(format, frames, [stem], samples).size < encode(format, frames, [], samples).size / 2
+  expect pack(format, [stem], samples, sound).size < pack(format, [], samples, sound).size / 2
 }
 
 // Reads the ramps from the stored bytes, and codes each stretch again with fewer of them.
@@ -60,7 +66,7 @@ fn expect_stored_ramps_pay(mix: List<i32>, sources: [Source]) {
   }
 
   stored = encode(mono, frames, sources, [mix])
-  parsed = parse(mono, frames, inputs.size, stored)[0]
+  parsed = decoder.parse(mono, frames, inputs.size, stored)[0]
   desk = Mixer { inputs, rounding: parsed.rounding, rails: parsed.rails }
   samples = mix.map(sample => sample >> parsed.unused_bits)
   expect parsed.stretches.any(part => not part.ramps.is_empty())
@@ -104,7 +110,32 @@ test "no damage to a block makes the decoder panic" (at: u16, byte: u8) {
   sources = [Source { track: 0, role: :stem, channels: [stem] }]
   var stored = encode(stereo, 64, sources, [stem, ringing(2, 64, 900.0)])
   stored[Int(at) % stored.size] = byte
-  var decoded = planes.silent(2, 64)
-  var decoder = Decoder(stereo, 64, [1], stored) catch Damaged(_) { return }
-  decoder.restore(sources, Span { start: 0, end: 64 }, edit decoded) catch Damaged(_) {}
+  _ = restores(stereo, sources, stored, joined(stereo, [stem, ringing(2, 64, 900.0)]))
+}
+
+test "the check refuses a block that gives other bytes, too few or too many" {
+  sources = [stereo_stem(0)]
+  samples = copy sources[0].channels
+  sound = joined(stereo, samples)
+  stored = encode(stereo, frames, sources, samples)
+  expect restores(stereo, sources, stored, sound)
+
+  var changed = copy sound
+  changed[each(0, sound.size - 1)] ^= 1
+  expect not restores(stereo, sources, stored, changed)
+  expect not restores(stereo, sources, stored, sound + [0])
+  expect not restores(stereo, sources, stored, sound[..sound.size - 6])
+  expect not restores(stereo, [stereo_stem(1)], stored, sound)
+}
+
+// With this many channels among the sources, a window has only 1,024 frames.
+test "a stem that comes in near the edge of a window is read in time" {
+  onset = each(1023, 1024, 1025, 1039, 2047)
+  sources = [
+    stereo_stem(0),
+    Source { track: 1, role: :stem, channels: planes.silent(200, frames) },
+    stereo_stem(2),
+  ]
+  left = List.filled_by(frames, i => sources[if i < onset { 0 } else { 2 }].channels[0][i])
+  expect size_of(left, left, sources) < 150
 }

@@ -147,32 +147,6 @@ simd fn shift_up(edit samples: [i32], bits: UnusedBits) {
   for edit sample in samples { sample = sample <<% bits }
 }
 
-// Whether the bytes decode to the samples. It decodes `step` of them at a time.
-pub fn reads_back(bytes: [u8], inputs: [Input], samples: [i32], step: Size = 4096) -> Bool {
-  require step > 0
-
-  var decoder = Decoder(bytes, samples.size, inputs.size) catch _ { return false }
-  var room = List.filled(history + min(step, samples.size), i32(0))
-  for start in 0..samples.size by step {
-    span = Span { start, end: min(start + step, samples.size) }
-    window = window_of(span)
-    edit restored = room[..window.size()]
-    heard = inputs.map(input => Input { ..input, samples: input.samples[window.start..window.end] })
-    decoder.restore(heard, span, edit restored) catch _ { return false }
-    if not is_same(restored, samples[window.start..window.end]) { return false }
-  }
-
-  true
-}
-
-simd fn is_same(a: [i32], b: [i32]) -> Bool {
-  require a.size == b.size
-
-  var difference = i32(0)
-  for i in 0..a.size { difference |= a[i] ^ b[i] }
-  difference == 0
-}
-
 // Returns what a coded channel's ramps miss, or none if that's next to nothing.
 pub fn missed(bytes: [u8], inputs: [Input], original: [i32]) -> List<i32>? {
   if search.is_negligible(bytes.size, original.size) { return none }

@@ -16,6 +16,24 @@ fn Stems.sum(self) -> List<F64> {
   })
 }
 
+// Whether the bytes decode to the samples. It decodes `step` of them at a time.
+fn reads_back(bytes: [u8], inputs: [Input], samples: [i32], step: Size = 4096) -> Bool {
+  require step > 0
+
+  var decoder = Decoder(bytes, samples.size, inputs.size) catch _ { return false }
+  var room = List.filled(history + min(step, samples.size), i32(0))
+  for start in 0..samples.size by step {
+    span = Span { start, end: min(start + step, samples.size) }
+    window = window_of(span)
+    edit restored = room[..window.size()]
+    heard = inputs.map(input => Input { ..input, samples: input.samples[window.start..window.end] })
+    decoder.restore(heard, span, edit restored) catch _ { return false }
+    if restored != samples[window.start..window.end] { return false }
+  }
+
+  true
+}
+
 // Checks the round trip, and returns the bits for each sample.
 fn Stems.cost_of(self, mix: [i32]) -> F64 {
   inputs = [Input { track: 0, samples: @voice }, Input { track: 1, samples: @music }]

@@ -232,7 +232,7 @@ fn Finder.is_worth_linking(
   mix = sounds[@earlier.size]
   format = mix.layout.format
   sizes = cores.map(pieces, piece => {
-    (planes, _) = mix.original(piece.start, piece.size())
+    (_, planes) = mix.original(piece.start, piece.size())
     sources = sound.sources(sounds, links + [more], piece.start, piece.size())
     (
       block.encode(format, piece.size(), sources[..links.size], planes).size,

@@ -147,8 +147,9 @@ fn encode_block(
 ) -> Encoded {
   format = track.layout.format
   sources = sound.sources(sounds, links, start, frames)
-  (original, sound_crc) = track.original(start, frames)
-  stored = block.encode(format, frames, sources, original)
+  (bytes, original) = track.original(start, frames)
+  sound_crc = crc.crc32(0, bytes)
+  stored = block.pack(format, sources, original, bytes)
   Encoded {
     first_frame: start,
     entry: Block { size: stored.size, stored_crc: crc.crc32(0, stored), sound_crc },

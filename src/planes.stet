@@ -19,7 +19,7 @@ fn tile_frames(format: Format) -> Size {
 }
 
 // Stores the frames in the planes, from frame `first` on. Those for remainders may be left out.
-pub fn split(format: Format, bytes: [u8], edit planes: Planes, first: Size) {
+pub fn split(format: Format, bytes: [u8], edit planes: [List<i32>], first: Size) {
   require bytes.size % format.frame_bytes() == 0,
     planes.size == format.planes() or planes.size == format.channels
 

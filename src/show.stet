@@ -2,8 +2,8 @@
 
 import printf
 import ./archive { Catalog, Link, Track }
-import ./block
 import ./damage { Damaged }
+import ./decoder
 import ./mixer { Ramp }
 import ./refusal { Refusal }
 import ./unpack { Archive }
@@ -42,12 +42,13 @@ fn print(line: Str) { Console.print(printf.replace_control_chars(line)) }
 // Returns a track's ramps, in order of channel and then of time.
 fn uses_in(packed: Archive, index: Size) -> List<Use> {
   track = packed.catalog.tracks[index]
-  origins =
-    block.origins(track.links.map(link => Size(packed.catalog.tracks[link.track].format.channels)))
+  origins = decoder.origins(
+    track.links.map(link => Size(packed.catalog.tracks[link.track].format.channels))
+  )
   var uses = List<Use>()
   for place in packed.catalog.places(index) {
     stored = packed.stored_block(place)
-    for channel, parsed in block.parse(track.format, place.frames, origins.size, stored) {
+    for channel, parsed in decoder.parse(track.format, place.frames, origins.size, stored) {
       for stretch in parsed.stretches {
         for ramp in stretch.ramps {
           origin = origins[ramp.input]

@@ -1,6 +1,5 @@
 // Reads any part of an open WAV file, so that no track has to fit in memory.
 
-import crc
 import io
 import ./archive { FileName, Link, Role, block_frames }
 import ./block { Source }
@@ -43,31 +42,24 @@ fn Sound.each_part(
   }
 }
 
-// Returns the planes of some frames, and the CRC-32 of their bytes.
-pub fn Sound.original(self, first_frame: Size, frames: Size) -> (Planes, u32) {
+// Returns the bytes of some frames, and their planes.
+pub fn Sound.original(self, first_frame: Size, frames: Size) -> (List<u8>, Planes) {
   format = @layout.format
+  bytes = read_known(@file, @layout.offset_of(first_frame), frames * format.frame_bytes())
   var samples = planes.silent(format.planes(), frames)
-  var checksum = u32(0)
-  var joined = List<u8>()
-  var room = List<u8>()
-  @each_part(first_frame, frames, edit room, (part, done) => {
-    checksum = crc.crc32(checksum, part)
-    planes.split(format, part, edit samples, done)
-
-    // Unpacking will have only the planes to go by.
-    joined.grow_to(part.size, 0)
-    planes.join(format, samples, done, edit joined[..part.size])
-    if joined[..part.size] != part {
-      panic("planes join into the bytes that they were split from")
-    }
-  })
-
-  (samples, checksum)
+  planes.split(format, bytes, edit samples, 0)
+  (bytes, samples)
 }
 
 // Reads some frames into the start of the planes. Before the track's start and after its end,
 // they're silent. `room` is for the bytes.
-pub fn Sound.read(self, first_frame: Int, frames: Size, edit samples: Planes, edit room: List<u8>) {
+pub fn Sound.read(
+  self,
+  first_frame: Int,
+  frames: Size,
+  edit samples: [List<i32>],
+  edit room: List<u8>,
+) {
   start = max(first_frame, 0)
   end = min(first_frame + frames, @layout.frames)
   if end - start < frames {

@@ -5,13 +5,9 @@ import crc
 import io
 import tasks
 import ./archive { Catalog, NotAnArchive, Place, Track }
-import ./block { Source }
-import ./channel
 import ./damage { Damaged }
+import ./decoder
 import ./draft
-import ./leftover { history }
-import ./mixer { Span }
-import ./planes
 import ./refusal { Refusal }
 import ./schedule { Schedule }
 import ./sound { Sound, read_known }
@@ -42,9 +38,6 @@ locked port Jobs = Schedule { next, finish, give_up_from, is_over, take_unsynced
 // Up to this many blocks, there's too little to sync for it to be worth starting early.
 const few_blocks = 16
 const most_syncs = 8
-
-// A window has about this many samples, in all its planes and those of its sources.
-const window_samples = 192 << 10
 
 // Each track appears whole or not at all.
 pub fn Archive.unpack(self, destination: Path) {
@@ -129,34 +122,23 @@ fn Archive.restore_block(self, index: Size, place: Place, drafts: [Sound]) {
   earlier = drafts[..index]
   stored = @stored_block(place)
   counts = track.links.map(link => Size(earlier[link.track].layout.format.channels))
-  var decoder = block.Decoder(track.format, place.frames, counts, stored)
-
-  step =
-    (window_samples / (track.format.planes() + counts.sum())).round_up(1024).clamp(1024, 32_768)
-  size = min(history + step, place.frames)
-  var sources = track.links.map(link => Source {
-    track: link.track,
-    role: earlier[link.track].role,
-    channels: planes.silent(earlier[link.track].layout.format.channels, size),
-  })
-
-  var samples = planes.silent(track.format.planes(), size), room = List<u8>(), checksum = u32(0)
-  for start in 0..place.frames by step {
-    span = Span { start, end: min(start + step, place.frames) }
-    window = channel.window_of(span)
-    for number in decoder.links_used(span.end) {
+  var room = List<u8>(), checksum = u32(0), offset = track.layout().offset_of(place.first_frame)
+  decoder.restore(
+    track.format,
+    place.frames,
+    counts,
+    stored,
+    (number, window, edit heard) => {
       link = track.links[number]
       first = place.first_frame + window.start - link.delay
-      earlier[link.track].read(first, window.size(), edit sources[number].channels, edit room)
-    }
-
-    decoder.restore(sources, span, edit samples)
-    room.grow_to(span.size() * track.format.frame_bytes(), 0)
-    edit bytes = room[..span.size() * track.format.frame_bytes()]
-    planes.join(track.format, samples, start - window.start, edit bytes)
-    checksum = crc.crc32(checksum, bytes)
-    drafts[index].file.write_at(track.layout().offset_of(place.first_frame + start), bytes)
-  }
+      earlier[link.track].read(first, window.size(), edit heard, edit room)
+    },
+    bytes => {
+      checksum = crc.crc32(checksum, bytes)
+      drafts[index].file.write_at(offset, bytes)
+      offset += bytes.size
+    },
+  )
 
   if checksum != place.block.sound_crc { fail Damaged {} }
 }
