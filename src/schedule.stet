@@ -80,9 +80,6 @@ pub fn Schedule.finish(edit self, job: Job) {
 // A damaged track isn't finished, and nor is any after it.
 pub fn Schedule.give_up_from(edit self, track: Size) { @whole = min(@whole, track) }
 
-// How many tracks come before the first damaged one.
-pub fn Schedule.whole_count(self) -> Size { @whole }
-
 // Whether every block that's wanted has been handed out.
 pub fn Schedule.is_over(self) -> Bool {
   @lanes[..@whole].all(lane => lane.dealt == lane.places.size)

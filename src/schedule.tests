@@ -78,5 +78,5 @@ test "the tracks before a damaged one are still finished" {
   }
 
   schedule.give_up_from(2)
-  expect tracks == [0, 1, 0] and schedule.whole_count() == 1 and schedule.is_over()
+  expect tracks == [0, 1, 0] and schedule.whole == 1 and schedule.is_over()
 }

@@ -8,6 +8,7 @@ import ./archive { Catalog, NotAnArchive, Place, Track }
 import ./damage { Damaged }
 import ./decoder
 import ./draft
+import ./receipt { Pile, Receipt }
 import ./refusal { Refusal }
 import ./schedule { Schedule }
 import ./sound { Sound, read_known }
@@ -33,7 +34,8 @@ pub fn Archive.stored_block(self, place: Place) -> List<u8> {
   stored
 }
 
-locked port Jobs = Schedule { next, finish, give_up_from, is_over, take_unsynced, whole_count }
+locked port Jobs = Schedule { next, finish, give_up_from, is_over, take_unsynced }
+locked port Receipts = Pile { add, take_all }
 
 // Up to this many blocks, there's too little to sync for it to be worth starting early.
 const few_blocks = 16
@@ -41,6 +43,10 @@ const most_syncs = 8
 
 // Each track appears whole or not at all.
 pub fn Archive.unpack(self, destination: Path) {
+  claim never uses draft.publish except [Archive.name_track]
+  claim never uses io.File.write_at except [Receipt.write, write_metadata]
+  claim if succeeds { Archive.name_track.calls.size == @catalog.tracks.size }
+
   folder = io.Folder.open_or_create(destination)
   _lock = folder.lock()
   for track in @catalog.tracks {
@@ -55,10 +61,11 @@ pub fn Archive.unpack(self, destination: Path) {
       drafts.push(Sound { name: track.name, role: track.role, file, layout: track.layout() })
     }
 
-    whole = @restore_tracks(drafts)
+    receipts = @restore_tracks(drafts)
+    whole = receipt.whole_count(@catalog, receipts)
     _ = tasks.map(drafts[..whole], max_tasks: most_syncs, track => track.file.sync())
-    for track in drafts[..whole] {
-      draft.publish(track.file)
+    for index in 0..whole {
+      @name_track(index, drafts, receipts)
       published += 1
     }
 
@@ -70,21 +77,33 @@ pub fn Archive.unpack(self, destination: Path) {
   }
 }
 
-// Returns how many tracks come before the first damaged one.
-fn Archive.restore_tracks(self, drafts: [Sound]) -> Size {
-  for i, track in @catalog.tracks {
-    drafts[i].file.write_at(0, track.head)
-    drafts[i].file.write_at(track.layout().offset_of(track.frames), track.tail)
+// A track gets its name only after all of its blocks were restored and checked.
+fn Archive.name_track(self, index: Size, drafts: [Sound], _receipts: [Receipt]) {
+  proved require receipt.is_whole(@catalog, index, _receipts)
+  claim before draft.publish(file) {
+    index < drafts.size and file.handle == drafts[index].file.handle
   }
 
+  draft.publish(drafts[index].file)
+}
+
+// Writes what comes before and after a track's samples.
+fn write_metadata(track: Track, file: io.File) {
+  file.write_at(0, track.head)
+  file.write_at(track.layout().offset_of(track.frames), track.tail)
+}
+
+// Returns a receipt for each block that was restored.
+fn Archive.restore_tracks(self, drafts: [Sound]) -> List<Receipt> {
+  for i, track in @catalog.tracks { write_metadata(track, drafts[i].file) }
   blocks = @catalog.tracks.sum(track => track.blocks.size)
   workers = min(cores.count(), blocks).clamp(1, cores.most_threads)
-  with Jobs = Schedule(@catalog) {
+  with Jobs = Schedule(@catalog), Receipts = Pile() {
     cores.each(workers + Int(blocks > few_blocks), core => {
       if core < workers { @restore_blocks(drafts) } else { keep_syncing(drafts) }
     })
 
-    Jobs.whole_count()
+    Receipts.take_all()
   }
 }
 
@@ -92,10 +111,12 @@ fn Archive.restore_blocks(self, drafts: [Sound]) {
   loop {
     match Jobs.next() {
       :restore(job) => {
-        @restore_block(job.track, job.place, drafts) catch Damaged(_) {
+        written = @restore_block(job.track, job.place, drafts) catch Damaged(_) {
           Jobs.give_up_from(job.track)
+          continue
         }
 
+        Receipts.add(written)
         Jobs.finish(job)
       }
       :wait => pause()
@@ -117,12 +138,16 @@ fn pause() {
 }
 
 // Writes a block to its track's draft, and fails unless it has the checksum of what was packed.
-fn Archive.restore_block(self, index: Size, place: Place, drafts: [Sound]) {
+fn Archive.restore_block(self, index: Size, place: Place, drafts: [Sound]) -> Receipt {
+  claim if succeeds {
+    result.track == index and crc.crc32_of(0, result.bytes) == place.block.sound_crc
+  }
+
   track = @catalog.tracks[index]
   earlier = drafts[..index]
   stored = @stored_block(place)
   counts = track.links.map(link => Size(earlier[link.track].layout.format.channels))
-  var room = List<u8>(), checksum = u32(0), offset = track.layout().offset_of(place.first_frame)
+  var room = List<u8>(), written = Receipt(index, track.layout().offset_of(place.first_frame))
   decoder.restore(
     track.format,
     place.frames,
@@ -133,12 +158,9 @@ fn Archive.restore_block(self, index: Size, place: Place, drafts: [Sound]) {
       first = place.first_frame + window.start - link.delay
       earlier[link.track].read(first, window.size(), edit heard, edit room)
     },
-    bytes => {
-      checksum = crc.crc32(checksum, bytes)
-      drafts[index].file.write_at(offset, bytes)
-      offset += bytes.size
-    },
+    bytes => written.write(drafts, bytes),
   )
 
-  if checksum != place.block.sound_crc { fail Damaged {} }
+  if written.checksum != place.block.sound_crc { fail Damaged {} }
+  written
 }
