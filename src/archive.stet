@@ -86,7 +86,17 @@ pub fn Track.layout(self) -> wav.Layout {
 
 pub fn Track.stored_size(self) -> Int { @blocks.sum(block => block.size) }
 
+// The places cut a track's frames into blocks, in order, and leave none out.
+pub spec fn are_places_of(places: [Place], frames: Int) -> Bool {
+  places.size == (frames + block_frames - 1) / block_frames and every i, place in places {
+    place.first_frame == i * block_frames
+      and place.frames == min(block_frames, frames - i * block_frames)
+  }
+}
+
 pub fn Catalog.places(self, track: Size) -> List<Place> {
+  claim track < @tracks.size and are_places_of(result, @tracks[track].frames)
+
   var offset = signature.size + @tracks[..track].sum(earlier => earlier.stored_size())
   var places = List<Place>()
   for i, block in @tracks[track].blocks {

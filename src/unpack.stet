@@ -108,6 +108,12 @@ fn Archive.restore_tracks(self, drafts: [Sound]) -> List<Receipt> {
 }
 
 fn Archive.restore_blocks(self, drafts: [Sound]) {
+  claim before Jobs.finish(job) {
+    last Archive.restore_block(_, track, place) returned _
+      and track == job.track
+      and place == job.place
+  }
+
   loop {
     match Jobs.next() {
       :restore(job) => {
