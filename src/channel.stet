@@ -83,6 +83,9 @@ simd fn range_of(samples: [i32]) -> (UnusedBits, Rails) {
 }
 
 pub fn parse(bytes: [u8], frames: Size, input_count: Size) -> Parsed fails Damaged {
+  claim never panics
+  claim if succeeds { stretch.covers(result.stretches, frames, input_count) }
+
   var input = cursor.new(bytes)
   {
     rounding = Rounding.all.get(input.u8()) else fail Damaged {}
@@ -107,8 +110,31 @@ pub type Decoder {
   recent: [i32; history] = [0; history],
 }
 
+// It has restored the frames before `at`, of a channel with this many frames and inputs.
+pub spec fn Decoder.is_at(self, at: Int, frames: Int, input_count: Int) -> Bool {
+  stretches = @parsed.stretches
+  stretch.covers(stretches, frames, input_count)
+    and if stretches.get(@current) is some(part) {
+      part.span.start <= at < part.span.end and @progress.is_at(part, at)
+    } else {
+      @current == stretches.size and at == frames
+    }
+}
+
 pub fn Decoder.new(bytes: [u8], frames: Size, input_count: Size) -> Decoder fails Damaged {
+  claim never panics
+  claim if succeeds { result.is_at(0, frames, input_count) }
+
   Decoder { parsed: parse(bytes, frames, input_count) }
+}
+
+pub spec fn Decoder.fits(self, input_count: Int) -> Bool {
+  @current <= @parsed.stretches.size
+    and every part in @parsed.stretches { part.ramps.all(ramp => ramp.input < input_count) }
+}
+
+pub spec fn Decoder.frames(self) -> Int {
+  stretch.start_of(@parsed.stretches, @parsed.stretches.size)
 }
 
 // The frames that have to be at hand to restore a span, which are its own and its history.
@@ -116,6 +142,9 @@ pub fn window_of(span: Span) -> Span { Span { start: max(span.start - history, 0
 
 // Marks the inputs that it takes to restore the channel as far as `end`.
 pub fn Decoder.mark_inputs(self, end: Size, edit is_used: [Bool]) {
+  proved require @fits(is_used.size)
+  claim never panics
+
   for stretch in @parsed.stretches[@current..] {
     if stretch.span.start >= end { break }
     for ramp in stretch.ramps { is_used[ramp.input] = true }
@@ -125,12 +154,20 @@ pub fn Decoder.mark_inputs(self, end: Size, edit is_used: [Bool]) {
 // Restores the span that comes next. The inputs and `samples` are as long as its window.
 pub fn Decoder.restore(edit self, inputs: [Input], span: Span, edit samples: [i32]) fails Damaged {
   require samples.size == window_of(span).size()
+  proved require @is_at(span.start, @frames(), inputs.size), span.end <= @frames()
+  proved require inputs.all(input => input.samples.size >= samples.size)
+  claim never panics
+  claim if succeeds { @is_at(span.end, (old self).frames(), inputs.size) }
 
   origin = window_of(span).start
   mixer = Mixer { inputs, origin, rounding: @parsed.rounding, rails: @parsed.rails }
   samples[..span.start - origin].copy_from(@recent.last_items(span.start - origin))
   var at = span.start
   while at < span.end {
+    invariant span.start <= at <= span.end,
+      @parsed == old @parsed,
+      @is_at(at, @frames(), inputs.size)
+
     stretch = @parsed.stretches[@current]
     part = Span { start: at, end: min(stretch.span.end, span.end) }
     stretch.restore(mixer, part, edit @progress, edit samples)

@@ -6,7 +6,8 @@ import ./channel
 import ./damage { Damaged }
 import ./leftover { history }
 import ./mixer { Input, Span, own_track }
-import ./planes { Planes }
+import ./planes { Planes, same_sizes }
+import ./stretch
 import ./wav
 
 // A window has about this many samples, in all its planes and those of its sources.
@@ -32,13 +33,33 @@ pub inline fn restore<E>(
   var samples = planes.silent(format.planes(), size)
   var room = List.filled(min(step, frames) * format.frame_bytes(), u8(0))
   for start in 0..frames by step {
+    invariant decoder.is_at(min(start, frames), frames),
+      decoder.format == format,
+      decoder.has_links(channel_counts)
+    invariant has_shape(heard, channel_counts, size)
+    invariant samples.size == format.planes(), samples.all(plane => plane.size == size)
+
     span = Span { start, end: min(start + step, frames) }
     window = channel.window_of(span)
-    for link in decoder.links_used(span.end) { hear(link, window, edit heard[link]) }
+    for link in decoder.links_used(span.end) {
+      invariant has_shape(heard, channel_counts, size)
+
+      hear(link, window, edit heard[link])
+      if heard[link].any(plane => plane.size != size) {
+        panic("hearing leaves the planes' sizes alone")
+      }
+    }
+
     decoder.restore(heard, span, edit samples)
     edit bytes = room[..span.size() * format.frame_bytes()]
     planes.join(format, samples, start - window.start, edit bytes)
     keep(bytes)
+  }
+}
+
+spec fn has_shape(heard: [Planes], channel_counts: [Size], size: Int) -> Bool {
+  heard.size == channel_counts.size and every link, channels in heard {
+    channels.size == channel_counts[link] and channels.all(plane => plane.size == size)
   }
 }
 
@@ -47,6 +68,11 @@ pub data Origin { link: Size, channel: Size }
 
 // Returns each input's origin, given how many channels each link has. Input 0 has none.
 pub fn origins(channel_counts: [Size]) -> List<Origin?> {
+  claim result.size == 1 + channel_counts.sum()
+  claim every origin in result {
+    if origin is some(known) { known.link < channel_counts.size }
+  }
+
   var origins: List<Origin?> = [none]
   for link, count in channel_counts {
     for channel in 0..count { origins.push(Origin { link, channel }) }
@@ -57,8 +83,26 @@ pub fn origins(channel_counts: [Size]) -> List<Origin?> {
 
 type Decoder { format: wav.Format, origins: List<Origin?>, planes: List<channel.Decoder> }
 
+// Every plane has been restored as far as `at`.
+spec fn Decoder.is_at(self, at: Int, frames: Int) -> Bool {
+  @planes.size == @format.planes() and every index, plane in @planes {
+    plane.is_at(at, frames, if index < @format.channels { @origins.size } else { 0 })
+  }
+}
+
+spec fn Decoder.has_links(self, channel_counts: [Size]) -> Bool {
+  @origins.size == 1 + channel_counts.sum() and every origin in @origins {
+    if origin is some(known) { known.link < channel_counts.size }
+  }
+}
+
 fn Decoder.new(format: wav.Format, frames: Size, channel_counts: [Size], stored: [u8]) -> Decoder
     fails Damaged {
+  claim never panics
+  claim if succeeds {
+    result.format == format and result.is_at(0, frames) and result.has_links(channel_counts)
+  }
+
   inputs = origins(channel_counts)
   var planes = List<channel.Decoder>()
   for index, coded in parts_of(format, stored) {
@@ -72,6 +116,12 @@ fn Decoder.new(format: wav.Format, frames: Size, channel_counts: [Size], stored:
 
 // The links that it takes to restore the block as far as `end`. The others needn't be read.
 fn Decoder.links_used(self, end: Size) -> List<Size> {
+  proved require @planes.all(plane => plane.fits(@origins.size))
+  claim never panics
+  claim every link in result {
+    any origin in @origins { origin is some(known) and known.link == link }
+  }
+
   var is_used = List.filled(@origins.size, false), links = List<Size>()
   for plane in @planes { plane.mark_inputs(end, edit is_used) }
   for input, origin in @origins {
@@ -83,9 +133,32 @@ fn Decoder.links_used(self, end: Size) -> List<Size> {
 
 // Restores the span that comes next. What's heard and the planes begin where its window does.
 fn Decoder.restore(edit self, heard: [Planes], span: Span, edit planes: Planes) fails Damaged {
+  spec size = channel.window_of(span).size()
+  spec frames = (old self).frames()
+  proved require @is_at(span.start, frames), span.end <= frames, size <= history + most_step
+  proved require @origins.size == 1 + heard.sum(channels => channels.size)
+  proved require heard.all(channels => channels.all(plane => plane.size >= size))
+  proved require planes.size == @planes.size, planes.all(plane => plane.size >= size)
+  claim never panics
+  claim @format == old @format, @origins == old @origins, same_sizes(planes, old planes)
+  claim if succeeds { @is_at(span.end, frames) }
+
   for index, edit decoder in @planes {
+    invariant same_sizes(planes, old planes), @planes.size == old @planes.size
+    invariant every i, plane in @planes {
+      plane.is_at(
+        if i < index { span.end } else { span.start },
+        frames,
+        if i < @format.channels { @origins.size } else { 0 },
+      )
+    }
+
     restore_plane(edit decoder, @format, heard, span, planes[..index], edit planes[index..])
   }
+}
+
+spec fn Decoder.frames(self) -> Int {
+  if @planes.first() is some(plane) { plane.frames() } else { 0 }
 }
 
 const silence: List<i32> = List.filled(history + most_step, i32(0))
@@ -98,12 +171,32 @@ fn restore_plane(
   earlier: [List<i32>],
   edit rest: [List<i32>],
 ) fails Damaged {
+  spec least = channel.window_of(span).size()
+  spec frames = (old decoder).frames()
+  spec input_count = if earlier.size < format.channels {
+    1 + heard.sum(channels => channels.size)
+  } else {
+    0
+  }
+
+  proved require decoder.is_at(span.start, frames, input_count),
+    span.end <= frames,
+    least <= history + most_step
+  proved require heard.all(channels => channels.all(plane => plane.size >= least))
+  proved require earlier.all(plane => plane.size >= least), rest.size > 0, rest[0].size >= least
+  claim never panics
+  claim same_sizes(rest, old rest)
+  claim if succeeds { decoder.is_at(span.end, frames, input_count) }
+
   size = channel.window_of(span).size()
   var inputs = List<Input>()
   if earlier.size < format.channels {
     previous = if earlier.is_empty() { silence[..size] } else { earlier[earlier.size - 1][..size] }
     inputs.push(Input { track: own_track, samples: previous })
     for link, channels in heard {
+      invariant inputs.size == 1 + heard[..link].sum(each => each.size)
+      invariant inputs.all(input => input.samples.size == size)
+
       for samples in channels { inputs.push(Input { track: link, samples: samples[..size] }) }
     }
   }
@@ -118,12 +211,20 @@ pub fn parse(
   input_count: Size,
   stored: [u8],
 ) -> List<channel.Parsed> fails Damaged {
+  claim never panics
+  claim if succeeds {
+    result.size == format.channels
+      and result.all(parsed => stretch.covers(parsed.stretches, frames, input_count))
+  }
+
   parts_of(format, stored)[..format.channels]
     .map(coded => channel.parse(coded, frames, input_count))
 }
 
 // The bytes of each plane.
 pub fn parts_of(format: wav.Format, stored: [u8]) -> List<[u8]> fails Damaged {
+  claim if succeeds { result.size == format.planes() }
+
   var input = cursor.new(stored), parts = List<[u8]>()
   for _ in 0..format.planes() {
     parts.push(input.length_prefixed() catch _ { fail Damaged {} })

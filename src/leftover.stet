@@ -287,6 +287,20 @@ pub simd fn with_frame(take bytes: List<u8>, samples: [i32]) -> List<u8> {
 // A frame that has been read. A predicted one's samples come after their history.
 pub type Frame = sparse(List<Miss>) | predicted(List<i32>)
 
+// It has `size` samples, and a sparse one lists them in order.
+pub spec fn Frame.has_size(self, size: Int) -> Bool {
+  match self {
+    :sparse(misses) => is_in_order(misses)
+    :predicted(all) => all.size == history + size
+  }
+}
+
+spec fn is_in_order(misses: [Miss]) -> Bool {
+  every j in 0..misses.size {
+    every i in 0..j { misses[i].at <= misses[j].at }
+  }
+}
+
 pub data Miss { at: u16, value: i32 }
 
 // `input` has to be a reader of `bytes`. `find_history` is only asked if the frame needs that.
@@ -296,6 +310,10 @@ pub inline fn read_frame(
   size: Size,
   find_history: fn(edit [i32]),
 ) -> Frame fails Damaged {
+  require size <= frame_size
+  claim if succeeds { result.has_size(size) }
+  claim input.position + input.remaining() == old input.position + (old input).remaining()
+
   frame: Frame = {
     if input.unsigned(1) == 0 {
       Frame.sparse(decode_sparse(bytes, edit input, size))
@@ -315,6 +333,9 @@ pub inline fn read_frame(
 
 // Adds the frame's samples from `first` on.
 pub fn Frame.add_to(self, first: Size, edit samples: [i32]) {
+  proved require any size: Size { @has_size(size) and first + samples.size <= size }
+  claim never panics
+
   match self {
     :sparse(misses) => for miss in misses[misses.partition_point(miss => miss.at < first)..] {
       at = Int(miss.at) - first
@@ -332,6 +353,11 @@ simd fn add(missed: [i32], edit samples: [i32]) {
 }
 
 simd fn decode_sparse(bytes: [u8], edit input: Reader, size: Size) -> List<Miss> {
+  require size <= frame_size
+  claim never panics
+  claim if succeeds { is_in_order(result) }
+  claim input.position + input.remaining() == old input.position + (old input).remaining()
+
   count = rice.get(edit input, count_parameter)
   if count == 0 { return [] }
   if count > size { fail Damaged {} }
@@ -340,6 +366,11 @@ simd fn decode_sparse(bytes: [u8], edit input: Reader, size: Size) -> List<Miss>
   value_parameter = input.unsigned(5)
   var misses = List.filled(count, Miss { at: 0, value: 0 }), next = 0
   rice.get_pairs(bytes, edit input, gap_parameter, value_parameter, count, (i, gap, code) => {
+    invariant misses.size == count, 0 <= next <= i << 32
+    invariant if next <= size {
+      is_in_order(misses[..i]) and misses[..i].all(miss => miss.at < next)
+    }
+
     at = next + Int(gap)
     misses[i] = Miss { at: u16.wrap(at), value: rice.from_zigzag(code +% 1) }
     next = at + 1
@@ -351,6 +382,10 @@ simd fn decode_sparse(bytes: [u8], edit input: Reader, size: Size) -> List<Miss>
 }
 
 simd fn decode_predicted(bytes: [u8], edit input: Reader, edit samples: [i32]) {
+  require samples.size >= history
+  claim never panics
+  claim input.position + input.remaining() == old input.position + (old input).remaining()
+
   predictor = get_predictor(edit input)
   var parameter: rice.Parameter = 0
   for start in history..samples.size by group_size {

@@ -97,13 +97,30 @@ pub data Mixer {
 }
 
 // A stretch's ramps, ready to be played.
-pub type Player { faders: List<Fader>, origin: Size, start: Size, rounding: Rounding, rails: Rails }
+pub type Player {
+  faders: List<Fader>,
+  pub readonly origin: Size,
+  start: Size,
+  rounding: Rounding,
+  rails: Rails,
+}
 
 data Fader { samples: [i32], gain: F64, slope: F64 }
 
 pub fn Mixer.player(self, ramps: [Ramp], span: Span) -> Player {
+  require ramps.all(ramp => ramp.input < @inputs.size)
+  claim never panics
+  claim result.origin == @origin
+  claim every size: Size {
+    if @inputs.all(input => input.samples.size >= size) { result.has_samples(size) }
+  }
+
   var faders = List<Fader>()
   for ramp in ramps {
+    invariant every fader in faders {
+      @inputs.any(input => input.samples.size == fader.samples.size)
+    }
+
     slope = ramp.gain_change() / F64(span.size())
     faders.push(Fader { samples: @inputs[ramp.input].samples, gain: ramp.first_gain(), slope })
   }
@@ -111,8 +128,16 @@ pub fn Mixer.player(self, ramps: [Ramp], span: Span) -> Player {
   Player { faders, origin: @origin, start: span.start, rounding: @rounding, rails: @rails }
 }
 
+// Whether every input that it plays has this many samples.
+pub fn Player.has_samples(self, size: Int) -> Bool {
+  @faders.all(fader => fader.samples.size >= size)
+}
+
 // Predicts the frames from `first` on. Before the stretch, its ramps are extended backward.
 pub simd fn Player.predict(self, first: Size, edit predicted: [i32]) {
+  require first >= @origin, @has_samples(first + predicted.size - @origin)
+  claim never panics
+
   if @faders.is_empty() {
     for edit sample in predicted { sample = 0 }
     return
@@ -186,6 +211,10 @@ inline fn Player.play_rows<rows>(self, first: Size, edit predicted: [i32], round
 // Finds what the ramps miss in the frames from `first` on. Those before the block's start miss 0.
 // `samples` begins where the inputs do.
 pub simd fn Player.subtract(self, samples: [i32], first: Int, edit missed: [i32]) {
+  require -missed.size <= first <= 1 << 56, max(first, 0) >= @origin
+  require first + missed.size - @origin <= samples.size, @has_samples(first + missed.size - @origin)
+  claim never panics
+
   skipped = max(-first, 0)
   missed[..skipped].fill(0)
   known = samples[first + skipped - @origin..first + missed.size - @origin]

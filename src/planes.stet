@@ -8,7 +8,13 @@ import ./wav { Encoding, Format }
 pub type Planes = List<List<i32>>
 
 pub fn silent(count: Size, frames: Size) -> Planes {
+  claim result.size == count and result.all(plane => plane.size == frames)
+
   List.filled_by(count, _ => List.filled(frames, i32(0)))
+}
+
+pub spec fn same_sizes(a: [List<i32>], b: [List<i32>]) -> Bool {
+  a.size == b.size and every i in 0..a.size { a[i].size == b[i].size }
 }
 
 const lanes = 16
@@ -22,11 +28,16 @@ fn tile_frames(format: Format) -> Size {
 pub fn split(format: Format, bytes: [u8], edit planes: [List<i32>], first: Size) {
   require bytes.size % format.frame_bytes() == 0,
     planes.size == format.planes() or planes.size == format.channels
+  require planes.all(plane => plane.size >= first + bytes.size / format.frame_bytes())
+  claim never panics
+  claim same_sizes(planes, old planes)
 
   frames = bytes.size / format.frame_bytes()
   step = tile_frames(format)
   var room = List.filled(min(step, frames) * format.channels, i32(0))
   for start in 0..frames by step {
+    invariant same_sizes(planes, old planes)
+
     size = min(step, frames - start)
     part = bytes[start * format.frame_bytes()..(start + size) * format.frame_bytes()]
     edit tile = room[..size * format.channels]
@@ -42,6 +53,8 @@ pub fn split(format: Format, bytes: [u8], edit planes: [List<i32>], first: Size)
 // The reverse of `split`.
 pub fn join(format: Format, planes: [List<i32>], first: Size, edit bytes: [u8]) {
   require bytes.size % format.frame_bytes() == 0, planes.size == format.planes()
+  require planes.all(plane => plane.size >= first + bytes.size / format.frame_bytes())
+  claim never panics
 
   frames = bytes.size / format.frame_bytes()
   step = tile_frames(format)
@@ -60,6 +73,8 @@ pub fn join(format: Format, planes: [List<i32>], first: Size, edit bytes: [u8]) 
 }
 
 simd fn widen(encoding: Encoding, bytes: [u8], edit samples: [i32]) {
+  require bytes.size == encoding.width * samples.size
+
   match encoding {
     :pcm8 => for i, edit sample in samples { sample = i32(bytes[i]) - 128 }
     :pcm16 => widen16(bytes, edit samples)
@@ -107,6 +122,8 @@ inline fn widen24(bytes: [u8], edit samples: [i32]) {
 }
 
 simd fn narrow(encoding: Encoding, samples: [i32], edit bytes: [u8]) {
+  require bytes.size == encoding.width * samples.size
+
   match encoding {
     :pcm8 => for i, sample in samples { bytes[i] = u8.wrap(sample +% 128) }
     :pcm16 => narrow16(samples, edit bytes)
@@ -145,7 +162,8 @@ inline fn narrow24(samples: [i32], edit bytes: [u8]) {
 
 // Deals a tile's samples out to their channels. The usual layouts go a row at a time.
 simd fn deal(tile: [i32], edit planes: [List<i32>], first: Size) {
-  require planes.size > 0
+  require planes.size > 0, planes.all(plane => plane.size >= first + tile.size / planes.size)
+  claim same_sizes(planes, old planes)
 
   done = match planes.size {
     1 => deal_rows<1>(tile, edit planes, first)
@@ -193,7 +211,7 @@ inline fn deal_rows<n>(tile: [i32], edit planes: [List<i32>], first: Size) -> Si
 
 // The reverse of `deal`.
 simd fn gather(planes: [List<i32>], first: Size, edit tile: [i32]) {
-  require planes.size > 0
+  require planes.size > 0, planes.all(plane => plane.size >= first + tile.size / planes.size)
 
   done = match planes.size {
     1 => gather_rows<1>(planes, first, edit tile)

@@ -332,7 +332,7 @@ pub inline fn get_pairs(
   first_k: Parameter,
   second_k: Parameter,
   count: Size,
-  visit: fn(Size, u32, u32),
+  visit: fn(Int, u32, u32),
 ) fails cursor.Error {
   var done: Size = 0
   while done < count {

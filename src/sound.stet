@@ -23,25 +23,6 @@ pub fn Sound.blocks(self) -> List<(Size, Size)> {
 // Bytes are read in parts of about this size, which are still in the cache when they're split.
 const part_bytes = 96 * 1024
 
-// Passes each part of some frames to `visit`, with the number of frames before it among them.
-fn Sound.each_part(
-  self,
-  first_frame: Int,
-  frames: Size,
-  edit room: List<u8>,
-  visit: fn([u8], Size),
-) {
-  frame_bytes = @layout.format.frame_bytes()
-  step = max(part_bytes / frame_bytes, 1).round_up(16)
-  room.grow_to(min(step, frames) * frame_bytes, 0)
-  for done in 0..frames by step {
-    edit part = room[..min(step, frames - done) * frame_bytes]
-    count = @file.read_at(@layout.offset_of(first_frame + done), edit part)
-    if count < part.size { fail @file.error(:changed) }
-    visit(part, done)
-  }
-}
-
 // Returns the bytes of some frames, and their planes.
 pub fn Sound.original(self, first_frame: Size, frames: Size) -> (List<u8>, Planes) {
   format = @layout.format
@@ -60,6 +41,11 @@ pub fn Sound.read(
   edit samples: [List<i32>],
   edit room: List<u8>,
 ) {
+  require @layout.fits(), -(1 << 60) <= first_frame <= 1 << 60
+  require samples.size == @layout.format.channels, samples.all(plane => plane.size >= frames)
+  claim never panics
+  claim planes.same_sizes(samples, old samples)
+
   start = max(first_frame, 0)
   end = min(first_frame + frames, @layout.frames)
   if end - start < frames {
@@ -67,9 +53,16 @@ pub fn Sound.read(
   }
 
   if start < end {
-    @each_part(start, end - start, edit room, (part, done) => {
-      planes.split(@layout.format, part, edit samples, start - first_frame + done)
-    })
+    format = @layout.format
+    step = max(part_bytes / format.frame_bytes(), 1).round_up(16)
+    room.grow_to(min(step, end - start) * format.frame_bytes(), 0)
+    for at in start..end by step {
+      invariant planes.same_sizes(samples, old samples)
+
+      edit part = room[..min(step, end - at) * format.frame_bytes()]
+      if @file.read_at(@layout.offset_of(at), edit part) < part.size { fail @file.error(:changed) }
+      planes.split(format, part, edit samples, at - first_frame)
+    }
   }
 }
 

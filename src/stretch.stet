@@ -196,10 +196,28 @@ pub fn is_larger_with(mixer: Mixer, samples: [i32], coded: Coded, ramps: [Ramp])
   room < 0
 }
 
+// The stretches follow one another from frame 0 to `frames`, and name only inputs that exist.
+pub spec fn covers(stretches: [Stretch], frames: Int, input_count: Int) -> Bool {
+  frames == start_of(stretches, stretches.size) and every i, stretch in stretches {
+    stretch.span.start == start_of(stretches, i)
+      and stretch.ramps.all(ramp => ramp.input < input_count)
+  }
+}
+
+// Where the stretches before this one end.
+pub spec fn start_of(stretches: [Stretch], index: Int) -> Int {
+  if 0 < index <= stretches.size { stretches[index - 1].span.end } else { 0 }
+}
+
 // Reads stretches that cover a block of `frames`, and whose ramps name only inputs that exist.
 pub fn parse(bytes: [u8], frames: Size, input_count: Size) -> List<Stretch> fails Damaged {
+  claim never panics
+  claim if succeeds { covers(result, frames, input_count) }
+
   var input = cursor.new(bytes), stretches = List<Stretch>(), start: Size = 0
   while start < frames {
+    invariant start <= frames and covers(stretches, start, input_count)
+
     {
       size = input.varint_size()
       if not 0 < size <= frames - start { fail Damaged {} }
@@ -218,6 +236,8 @@ pub fn parse(bytes: [u8], frames: Size, input_count: Size) -> List<Stretch> fail
 }
 
 fn parse_ramp(edit input: cursor.Cursor, input_count: Size) -> Ramp {
+  claim if succeeds { result.input < input_count }
+
   both = input.varint_size()
   if both / 16 >= input_count { fail Damaged {} }
   start = input.zigzag_varint()
@@ -227,13 +247,32 @@ fn parse_ramp(edit input: cursor.Cursor, input_count: Size) -> Ramp {
 // How far a stretch has been restored: the bits that were read, and the last frame that they held.
 pub data Progress { position: Size = 0, frame: Frame = :sparse([]), start: Size = 0, end: Size = 0 }
 
+// It's ready for the stretch's frame `at`.
+pub spec fn Progress.is_at(self, stretch: Stretch, at: Int) -> Bool {
+  if at == stretch.span.start { return @end <= at }
+  @start <= at
+    and @end <= stretch.span.end
+    and @frame.has_size(@end - @start)
+    and @position <= 8 * stretch.leftover.size
+}
+
 // Fills in the next part of the stretch. `samples` begins where the mixer's inputs do, and has the
 // `history` frames before the part.
 pub fn Stretch.restore(self, mixer: Mixer, part: Span, edit progress: Progress, edit samples: [i32])
     fails Damaged {
+  proved require @span.start <= part.start, part.end <= @span.end, progress.is_at(self, part.start)
+  proved require mixer.origin <= max(part.start - history, 0),
+    part.end - mixer.origin <= samples.size
+  proved require mixer.inputs.all(input => input.samples.size >= samples.size)
+  proved require @ramps.all(ramp => ramp.input < mixer.inputs.size)
+  claim never panics
+  claim if succeeds { progress.is_at(self, part.end) }
+
   player = mixer.player(@ramps, @span)
   var at = part.start
   while at < part.end {
+    invariant part.start <= at <= part.end, progress.is_at(self, at)
+
     if at >= progress.end {
       progress = @next_frame(player, at, progress.position, samples)
     }
@@ -248,6 +287,15 @@ pub fn Stretch.restore(self, mixer: Mixer, part: Span, edit progress: Progress, 
 
 fn Stretch.next_frame(self, player: Player, start: Size, position: Size, samples: [i32]) -> Progress
     fails Damaged {
+  proved require @span.start <= start < @span.end,
+    start == @span.start or position <= 8 * @leftover.size
+  proved require player.origin <= max(start - history, 0), start - player.origin <= samples.size
+  proved require player.has_samples(samples.size)
+  claim never panics
+  claim if succeeds {
+    result.start == start and start < result.end and result.is_at(self, start + 1)
+  }
+
   var input = low_bits.reader(@leftover)
   if start > @span.start {
     input.skip(position) catch _ { panic("the bits that were read are still there") }

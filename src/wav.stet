@@ -40,6 +40,13 @@ pub fn Format.planes(self) -> Size {
   if @encoding.is_float { 2 * @channels } else { @channels }
 }
 
+// Whether its samples end at an offset that a file can have.
+pub fn Layout.fits(self) -> Bool {
+  claim result == (@start + @frames * @format.frame_bytes() <= 1 << 56)
+
+  @frames <= ((1 << 56) - @start) / @format.frame_bytes()
+}
+
 // The offset of a frame in the file.
 pub fn Layout.offset_of(self, frame: Int) -> Int { @start + frame * @format.frame_bytes() }
 
