@@ -84,7 +84,41 @@ pub fn Track.layout(self) -> wav.Layout {
   wav.Layout { format: @format, start: @head.size, frames: @frames }
 }
 
-pub fn Track.stored_size(self) -> Int { @blocks.sum(block => block.size) }
+pub fn Track.stored_size(self) -> Int {
+  claim result == stored_bytes(@blocks)
+
+  @blocks.sum(block => block.size)
+}
+
+pub spec fn stored_bytes(blocks: [Block]) -> Int {
+  claim result >= 0
+
+  blocks.sum(block => block.size)
+}
+
+pub spec fn all_stored_bytes(tracks: [Track]) -> Int {
+  claim result >= 0
+
+  tracks.sum(track => stored_bytes(track.blocks))
+}
+
+// The archive, and each track once it's restored, has a size that a file can have.
+pub spec fn Catalog.fits(self) -> Bool {
+  signature.size + all_stored_bytes(@tracks) <= 1 << 56 and every track in @tracks {
+    track.layout().fits() and signature.size + stored_bytes(track.blocks) <= 1 << 56
+  }
+}
+
+// How many channels each of a track's links has.
+pub fn Catalog.channel_counts(self, track: Size) -> List<Size> {
+  require track < @tracks.size
+  claim never panics
+  claim result.size == @tracks[track].links.size and every i, link in @tracks[track].links {
+    link.track < track and result[i] == @tracks[link.track].format.channels
+  }
+
+  @tracks[track].links.map(link => Size(@tracks[link.track].format.channels))
+}
 
 // The places cut a track's frames into blocks, in order, and leave none out.
 pub spec fn are_places_of(places: [Place], frames: Int) -> Bool {
@@ -95,11 +129,25 @@ pub spec fn are_places_of(places: [Place], frames: Int) -> Bool {
 }
 
 pub fn Catalog.places(self, track: Size) -> List<Place> {
-  claim track < @tracks.size and are_places_of(result, @tracks[track].frames)
+  require track < @tracks.size
+  proved require @fits()
+  claim never panics
+  claim are_places_of(result, @tracks[track].frames)
 
-  var offset = signature.size + @tracks[..track].sum(earlier => earlier.stored_size())
+  var offset = signature.size
+  for i, earlier in @tracks[..track] {
+    invariant offset == signature.size + all_stored_bytes(@tracks[..i])
+
+    offset += earlier.stored_size()
+  }
+
+  prove offset + stored_bytes(@tracks[track].blocks)
+    == signature.size + all_stored_bytes(@tracks[..track + 1])
+  prove offset + stored_bytes(@tracks[track].blocks) <= 1 << 56
   var places = List<Place>()
   for i, block in @tracks[track].blocks {
+    invariant 0 <= offset and offset + stored_bytes(@tracks[track].blocks[i..]) <= 1 << 56
+
     first_frame = i * block_frames
     frames = min(block_frames, @tracks[track].frames - first_frame)
     places.push(Place { first_frame, frames, offset, block })
@@ -120,6 +168,8 @@ pub fn Catalog.ending(self) -> List<u8> {
 
 // `read` is given an offset and a size, which are always within the file.
 pub fn read_catalog<E>(file_size: Size, read: fn(Int, Int) -> List<u8> fails E) -> Catalog {
+  claim if succeeds { result.fits() }
+
   if file_size < signature.size or read(0, signature.size) != signature { fail NotAnArchive {} }
   room = file_size - signature.size - trailer_size
   if room < 0 { fail Damaged {} }
@@ -130,11 +180,22 @@ pub fn read_catalog<E>(file_size: Size, read: fn(Int, Int) -> List<u8> fails E) 
   encoded = read(file_size - trailer_size - size, size)
   if crc.crc32(0, encoded) != trailer.load_le32(8) { fail Damaged {} }
   catalog = bytes.try_decode<Catalog>(encoded) else fail Damaged {}
+  if Set.of(catalog.tracks.map(track => track.name)).size < catalog.tracks.size { fail Damaged {} }
 
   // The blocks have to fill the rest of the file exactly.
   var unclaimed = room - size
-  for track in catalog.tracks {
-    for block in track.blocks {
+  for index, track in catalog.tracks {
+    invariant 0 <= unclaimed == room - size - all_stored_bytes(catalog.tracks[..index])
+    invariant every earlier in catalog.tracks[..index] {
+      earlier.layout().fits() and stored_bytes(earlier.blocks) <= room
+    }
+
+    if not track.layout().fits() { fail Damaged {} }
+    for i, block in track.blocks {
+      invariant 0
+        <= unclaimed
+        == room - size - all_stored_bytes(catalog.tracks[..index]) - stored_bytes(track.blocks[..i])
+
       if block.size > unclaimed { fail Damaged {} }
       unclaimed -= block.size
     }

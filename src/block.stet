@@ -88,7 +88,7 @@ pub fn restores(format: wav.Format, sources: [Source], stored: [u8], sound: [u8]
     (link, window, edit heard) => for i, edit plane in heard {
       plane[..window.size()].copy_from(sources[link].channels[i][window.start..window.end])
     },
-    bytes => {
+    (_, bytes) => {
       if not sound[matched..].starts_with(bytes) { fail Damaged {} }
       matched += bytes.size
     },

@@ -14,22 +14,21 @@ import ./wav
 const window_samples = 192 << 10
 const most_step = 32_768
 
-// Restores a block a window at a time, and passes its bytes to `keep` in order. `channel_counts`
-// says how many channels each of the track's links has. `hear` is given a link that a window uses,
-// and has to put what it hears during that window at the start of the planes.
+// Restores a block a window at a time, and passes `keep` the first frame and the bytes of each.
+// `channel_counts` says how many channels each of the track's links has. `hear` is given a link
+// that a window uses, and has to put what it hears during that window at the start of the planes.
 pub inline fn restore<E>(
   format: wav.Format,
   frames: Size,
   channel_counts: [Size],
   stored: [u8],
   hear: fn(Size, Span, edit [List<i32>]) fails E,
-  keep: fn([u8]) fails E | Damaged,
+  keep: fn(Int, [u8]) fails E | Damaged,
 ) fails E | Damaged {
   var decoder = Decoder(format, frames, channel_counts, stored)
-  step = (window_samples / (format.planes() + decoder.origins.size - 1)).round_up(1024)
-    .clamp(1024, most_step)
+  step = decoder.step()
   size = min(history + step, frames)
-  var heard = channel_counts.map(count => planes.silent(count, size))
+  var heard = room_to_hear(channel_counts, size)
   var samples = planes.silent(format.planes(), size)
   var room = List.filled(min(step, frames) * format.frame_bytes(), u8(0))
   for start in 0..frames by step {
@@ -53,8 +52,15 @@ pub inline fn restore<E>(
     decoder.restore(heard, span, edit samples)
     edit bytes = room[..span.size() * format.frame_bytes()]
     planes.join(format, samples, start - window.start, edit bytes)
-    keep(bytes)
+    keep(start, bytes)
   }
+}
+
+fn room_to_hear(channel_counts: [Size], size: Size) -> List<Planes> {
+  claim never panics
+  claim has_shape(result, channel_counts, size)
+
+  channel_counts.map(count => planes.silent(count, size))
 }
 
 spec fn has_shape(heard: [Planes], channel_counts: [Size], size: Int) -> Bool {
@@ -91,8 +97,12 @@ spec fn Decoder.is_at(self, at: Int, frames: Int) -> Bool {
 }
 
 spec fn Decoder.has_links(self, channel_counts: [Size]) -> Bool {
-  @origins.size == 1 + channel_counts.sum() and every origin in @origins {
-    if origin is some(known) { known.link < channel_counts.size }
+  @origins.size == 1 + channel_counts.sum() and @has_only_links(channel_counts.size)
+}
+
+spec fn Decoder.has_only_links(self, count: Int) -> Bool {
+  every origin in @origins {
+    if origin is some(known) { known.link < count }
   }
 }
 
@@ -114,12 +124,20 @@ fn Decoder.new(format: wav.Format, frames: Size, channel_counts: [Size], stored:
   Decoder { format, origins: inputs, planes }
 }
 
+// The frames of a window, without its history.
+fn Decoder.step(self) -> Int {
+  require not @origins.is_empty()
+  claim 1024 <= result <= most_step
+
+  (window_samples / (@format.planes() + @origins.size - 1)).round_up(1024).clamp(1024, most_step)
+}
+
 // The links that it takes to restore the block as far as `end`. The others needn't be read.
 fn Decoder.links_used(self, end: Size) -> List<Size> {
   proved require @planes.all(plane => plane.fits(@origins.size))
   claim never panics
-  claim every link in result {
-    any origin in @origins { origin is some(known) and known.link == link }
+  claim every count: Size {
+    if @has_only_links(count) { result.all(link => link < count) }
   }
 
   var is_used = List.filled(@origins.size, false), links = List<Size>()

@@ -288,15 +288,65 @@ test "however the cores take turns, a mix is restored after the stem that it dra
   })
 }
 
+// Changes the archive's blocks and catalog, and mends the checksums of what's stored, so that the
+// change gets as far as the decoder.
+fn forge(change: fn(edit [u8], edit archive.Catalog)) {
+  whole = contents("film")
+  var catalog = archive.read_catalog(whole.size, (at, size) => copy whole[at..at + size])
+  var front = copy whole[..whole.size - catalog.ending().size]
+  change(edit front[archive.signature.size..], edit catalog)
+  for track in 0..catalog.tracks.size {
+    for i, place in catalog.places(track) {
+      catalog.tracks[track].blocks[i].stored_crc =
+        crc.crc32(0, front[place.offset..place.offset + place.block.size])
+    }
+  }
+
+  write_file("film", front + catalog.ending())
+}
+
 test "a block whose sound has the wrong checksum is never unpacked" with scenarios {
   with_tool(() => {
     expect_done("pack -o film -s a.wav b.wav")
-    whole = contents("film")
-    var catalog = archive.read_catalog(whole.size, (at, size) => copy whole[at..at + size])
-    end = whole.size - catalog.ending().size
-    catalog.tracks[1].blocks[0].sound_crc ^= 1
-    write_file("film", concat([whole[..end], catalog.ending()]))
+    forge((edit _blocks, edit catalog) => { catalog.tracks[1].blocks[0].sound_crc ^= 1 })
     expect_refusal("unpack film out", "the archive is damaged in b.wav")
     expect contents("out/a.wav") == contents("a.wav") and read_file_bytes("out/b.wav") is none
+  })
+}
+
+test "damage that gets as far as the decoder gives no wrong sound" (offset: i8, byte: u8, delay: i8)
+    with scenarios {
+  with_tool(() => {
+    voice = ringing(1, 600, 900.0)
+    noise = hiss(2, 600, 1)
+    write_file("a.wav", wav_file(2, [voice]))
+    write_file("b.wav", wav_file(2, [List.filled_by(600, i => voice[i] + noise[i])]))
+    expect_done("pack -o film -s a.wav b.wav")
+    forge((edit blocks, edit catalog) => {
+      mix_start = catalog.tracks[0].stored_size()
+      blocks[(mix_start + Int(offset)) % blocks.size] = byte
+      catalog.tracks[1].links[0].delay = Int(delay) / 100 * (1 << 56)
+    })
+
+    result = run_command("unpack film out")
+    missing = ["a.wav", "b.wav"].first_where(name => read_file_bytes("out/{name}") is none)
+    expect result
+      == if missing is some(name) {
+        CommandResult { exit_code: 1, stderr: "stempack: the archive is damaged in {name}\n" }
+      } else {
+        CommandResult {}
+      }
+
+    for name in ["a.wav", "b.wav"] {
+      if read_file_bytes("out/{name}") is some(restored) { expect restored == contents(name) }
+    }
+  })
+}
+
+test "an archive that has one name twice is refused" with scenarios {
+  with_tool(() => {
+    expect_done("pack -o film -s a.wav b.wav")
+    forge((edit _blocks, edit catalog) => { catalog.tracks[1].name = "a.wav" })
+    expect_refusal("unpack film out", "film is damaged or incomplete")
   })
 }

@@ -9,19 +9,23 @@ import ./sound { Sound }
 // `bytes` were written one after another from `offset` on.
 pub type Receipt {
   pub readonly track: Size,
-  pub readonly offset: Int,
-  pub readonly size: Int = 0,
+  pub readonly offset: Size,
+  pub readonly size: Size = 0,
   pub readonly checksum: u32 = 0,
   pub readonly bytes: ProofOnly<List<u8>> = proof_only([]),
 }
   claim @size == @bytes.size, @checksum == crc.crc32_of(0, @bytes)
   claim every method { @track == old @track and @offset == old @offset }
 
-pub fn Receipt.new(track: Size, offset: Int) -> Receipt { Receipt { track, offset } }
+pub fn Receipt.new(track: Size, offset: Size) -> Receipt {
+  claim result.track == track and result.offset == offset and result.size == 0
+
+  Receipt { track, offset }
+}
 
 // Writes the next bytes to the track's draft.
 pub fn Receipt.write(edit self, drafts: [Sound], bytes: [u8]) {
-  require @track < drafts.size
+  require @track < drafts.size, @size + bytes.size <= 1 << 56
   claim @bytes == if succeeds { old @bytes + bytes } else { old @bytes }
   claim if succeeds { io.File.write_at returned _ }
   claim before io.File.write_at(file, at, data) {

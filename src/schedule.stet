@@ -48,6 +48,7 @@ pub type Schedule { lanes: List<Lane>, whole: Size }
 const least_sync_bytes = 4 << 20
 
 pub fn Schedule.new(catalog: Catalog) -> Schedule {
+  proved require catalog.fits()
   claim result.whole == catalog.tracks.size and result.lanes.size == catalog.tracks.size
   claim every i, lane in result.lanes {
     lane.links == catalog.tracks[i].links

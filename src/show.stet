@@ -2,6 +2,7 @@
 
 import printf
 import ./archive { Catalog, Link, Track }
+import ./channel { UnusedBits }
 import ./damage { Damaged }
 import ./decoder
 import ./mixer { Ramp }
@@ -12,22 +13,28 @@ import ./unpack { Archive }
 // that track's own previous channel.
 data Use {
   channel: Size,
-  start: Int,
-  end: Int,
+  start: Size,
+  end: Size,
   link: Size?,
   source_channel: Int,
   ramp: Ramp,
-  unused_bits: Int,
+  unused_bits: UnusedBits,
+} where source_channel <= 1 << 56
+
+spec fn Use.is_of(self, track: Track) -> Bool {
+  if @link is some(number) { number < track.links.size }
 }
 
 pub fn show(packed: Archive, lists_ramps: Bool) {
+  claim never panics
+
   catalog = packed.catalog
   for index, track in catalog.tracks {
     uses = uses_in(packed, index) catch Damaged(_) { fail Refusal.damaged_track(track.name) }
     print(track_line(track))
     for number, link in track.links {
       samples = samples_covered(uses.filter(use => use.link == number))
-      if samples > 0 { print(link_line(catalog, track, link, samples)) }
+      if samples > 0.0 { print(link_line(catalog, track, link, samples)) }
     }
 
     if lists_ramps {
@@ -41,10 +48,12 @@ fn print(line: Str) { Console.print(printf.replace_control_chars(line)) }
 
 // Returns a track's ramps, in order of channel and then of time.
 fn uses_in(packed: Archive, index: Size) -> List<Use> {
+  require index < packed.catalog.tracks.size
+  claim never panics
+  claim if succeeds { result.all(use => use.is_of(packed.catalog.tracks[index])) }
+
   track = packed.catalog.tracks[index]
-  origins = decoder.origins(
-    track.links.map(link => Size(packed.catalog.tracks[link.track].format.channels))
-  )
+  origins = decoder.origins(packed.catalog.channel_counts(index))
   var uses = List<Use>()
   for place in packed.catalog.places(index) {
     stored = packed.stored_block(place)
@@ -70,23 +79,27 @@ fn uses_in(packed: Archive, index: Size) -> List<Use> {
 }
 
 // A stretch counts once, however many channels of the source it uses.
-fn samples_covered(uses: [Use]) -> Int {
+fn samples_covered(uses: [Use]) -> F64 {
   var spans = uses.map(use => (use.channel, use.start, use.end))
   spans.dedup()
-  spans.sum(((_, start, end)) => end - start)
+  spans.sum(((_, start, end)) => F64(end - start))
 }
 
-fn percent(part: Int, whole: Int) -> Text { "{(100.0 * F64(part) / F64(whole)).to_fixed(2)}%" }
+fn percent(part: F64, whole: Int) -> Text { "{(100.0 * part / F64(whole)).to_fixed(2)}%" }
 fn seconds(track: Track, frames: Int) -> Text { (F64(frames) / F64(track.format.rate)).to_fixed(4) }
 
 fn track_line(track: Track) -> Text {
+  proved require track.layout().fits(), archive.stored_bytes(track.blocks) <= 1 << 56
+
   metadata = track.head.size + track.tail.size
   original = metadata + track.frames * track.format.frame_bytes()
   stored = metadata + track.stored_size()
-  "{track.name}: {track.role}, {original.with_commas()} bytes stored in {stored.with_commas()} ({percent(stored, original)})"
+  "{track.name}: {track.role}, {original.with_commas()} bytes stored in {stored.with_commas()} ({percent(F64(stored), original)})"
 }
 
-fn link_line(catalog: Catalog, track: Track, link: Link, samples: Int) -> Text {
+fn link_line(catalog: Catalog, track: Track, link: Link, samples: F64) -> Text {
+  require link.track < catalog.tracks.size, track.layout().fits()
+
   size = "{link.delay.abs().with_noun("frame")} ({seconds(track, link.delay.abs())} s)"
   timing = if link.delay > 0 {
     "{size} late"
@@ -101,6 +114,8 @@ fn link_line(catalog: Catalog, track: Track, link: Link, samples: Int) -> Text {
 }
 
 fn ramp_line(catalog: Catalog, track: Track, use: Use) -> Text {
+  proved require use.is_of(track), track.links.all(link => link.track < catalog.tracks.size)
+
   var source = "its own channel {use.source_channel + 1}", encoding = track.format.encoding
   if use.link is some(number) {
     link = track.links[number]

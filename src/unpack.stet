@@ -10,12 +10,15 @@ import ./decoder
 import ./draft
 import ./receipt { Pile, Receipt }
 import ./refusal { Refusal }
-import ./schedule { Schedule }
+import ./schedule { Job, Schedule }
 import ./sound { Sound, read_known }
 
 pub type Archive { file: io.File, pub readonly catalog: Catalog }
+  claim @catalog.fits()
 
 pub fn Archive.open(path: Path) -> Archive {
+  claim never panics
+
   file = io.open(path)
   catalog = archive.read_catalog(file.size(), (at, size) => read_known(file, at, size)) catch e {
     match e {
@@ -43,6 +46,7 @@ const most_syncs = 8
 
 // Each track appears whole or not at all.
 pub fn Archive.unpack(self, destination: Path) {
+  claim never panics except [not_dealt, Schedule.finish]
   claim never uses draft.publish except [Archive.name_track]
   claim never uses io.File.write_at except [Receipt.write, write_metadata]
   claim if succeeds { Archive.name_track.calls.size == @catalog.tracks.size }
@@ -89,15 +93,24 @@ fn Archive.name_track(self, index: Size, drafts: [Sound], _receipts: [Receipt]) 
 
 // Writes what comes before and after a track's samples.
 fn write_metadata(track: Track, file: io.File) {
+  require track.layout().fits()
+
   file.write_at(0, track.head)
   file.write_at(track.layout().offset_of(track.frames), track.tail)
 }
 
+spec fn Archive.has_drafts(self, drafts: [Sound]) -> Bool {
+  drafts.size == @catalog.tracks.size
+    and every i, track in @catalog.tracks { drafts[i].layout == track.layout() }
+}
+
 // Returns a receipt for each block that was restored.
 fn Archive.restore_tracks(self, drafts: [Sound]) -> List<Receipt> {
+  proved require @has_drafts(drafts)
+
   for i, track in @catalog.tracks { write_metadata(track, drafts[i].file) }
-  blocks = @catalog.tracks.sum(track => track.blocks.size)
-  workers = min(cores.count(), blocks).clamp(1, cores.most_threads)
+  blocks = @catalog.tracks.sum(track => i128(track.blocks.size))
+  workers = Int(min(i128(cores.count()), blocks)).clamp(1, cores.most_threads)
   with Jobs = Schedule(@catalog), Receipts = Pile() {
     cores.each(workers + Int(blocks > few_blocks), core => {
       if core < workers { @restore_blocks(drafts) } else { keep_syncing(drafts) }
@@ -108,6 +121,7 @@ fn Archive.restore_tracks(self, drafts: [Sound]) -> List<Receipt> {
 }
 
 fn Archive.restore_blocks(self, drafts: [Sound]) {
+  proved require @has_drafts(drafts)
   claim before Jobs.finish(job) {
     last Archive.restore_block(_, track, place) returned _
       and track == job.track
@@ -117,6 +131,7 @@ fn Archive.restore_blocks(self, drafts: [Sound]) {
   loop {
     match Jobs.next() {
       :restore(job) => {
+        if not @has_block(job) { not_dealt() }
         written = @restore_block(job.track, job.place, drafts) catch Damaged(_) {
           Jobs.give_up_from(job.track)
           continue
@@ -131,10 +146,23 @@ fn Archive.restore_blocks(self, drafts: [Sound]) {
   }
 }
 
+fn Archive.has_block(self, job: Job) -> Bool {
+  @catalog.tracks.get(job.track) is some(track)
+    and job.place.first_frame + job.place.frames <= track.frames
+}
+
+// The schedule is proved to deal only the catalog's blocks, but a proof can't follow them through
+// its lock.
+fn not_dealt() -> never { panic("the schedule deals only this archive's blocks") }
+
 // The disk is about as slow as the decoding, so it's kept busy from the start.
 fn keep_syncing(drafts: [Sound]) {
   while not Jobs.is_over() {
-    if Jobs.take_unsynced() is some(track) { drafts[track].file.sync() } else { pause() }
+    if Jobs.take_unsynced() is some(track) {
+      (drafts.get(track) else not_dealt()).file.sync()
+    } else {
+      pause()
+    }
   }
 }
 
@@ -145,14 +173,16 @@ fn pause() {
 
 // Writes a block to its track's draft, and fails unless it has the checksum of what was packed.
 fn Archive.restore_block(self, index: Size, place: Place, drafts: [Sound]) -> Receipt {
+  proved require @has_drafts(drafts), index < drafts.size
+  proved require place.first_frame + place.frames <= @catalog.tracks[index].frames
+  claim never panics
   claim if succeeds {
     result.track == index and crc.crc32_of(0, result.bytes) == place.block.sound_crc
   }
 
   track = @catalog.tracks[index]
-  earlier = drafts[..index]
   stored = @stored_block(place)
-  counts = track.links.map(link => Size(earlier[link.track].layout.format.channels))
+  counts = @catalog.channel_counts(index)
   var room = List<u8>(), written = Receipt(index, track.layout().offset_of(place.first_frame))
   decoder.restore(
     track.format,
@@ -162,9 +192,13 @@ fn Archive.restore_block(self, index: Size, place: Place, drafts: [Sound]) -> Re
     (number, window, edit heard) => {
       link = track.links[number]
       first = place.first_frame + window.start - link.delay
-      earlier[link.track].read(first, window.size(), edit heard, edit room)
+      drafts[link.track].read(first, window.size(), edit heard, edit room)
     },
-    bytes => written.write(drafts, bytes),
+    (frame, bytes) => {
+      invariant written.size <= frame * track.format.frame_bytes()
+
+      written.write(drafts, bytes)
+    },
   )
 
   if written.checksum != place.block.sound_crc { fail Damaged {} }

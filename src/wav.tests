@@ -59,3 +59,10 @@ test "floats are told from 32-bit PCM by their tag" {
   expect layout_of(riff([format_chunk(3, 1, 4), chunk("data", [0; 8])])).format
     == Format { encoding: :float32, channels: 1, rate: 48_000 }
 }
+
+test "a layout fits only if its samples end where a file can" {
+  format = Format { encoding: :pcm32, channels: 0x4000, rate: 48_000 }
+  expect Layout { format, start: 0, frames: 1 << 40 }.fits()
+  expect not Layout { format, start: 1, frames: 1 << 40 }.fits()
+  expect not Layout { format, start: 0, frames: 1 << 56 }.fits()
+}
