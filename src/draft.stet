@@ -32,7 +32,7 @@ pub fn publish(draft: io.File) {
 pub fn discard(draft: io.File) { _ = Disk.unlink(draft.handle) }
 
 // Saves what `fill` writes to a draft, unless the name is taken by then.
-pub fn save_new(path: Path, fill: fn(io.File) fails io.Error) {
+pub fn save_new<E>(path: Path, fill: fn(io.File) fails E | io.Error) {
   folder = match take Disk.open_to_change(:path(path)) {
     :ok(handle) => handle
     :failed(reason) => fail io.error(path, reason)

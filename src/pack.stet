@@ -6,11 +6,13 @@ import io
 import tasks
 import ./archive { Block, Catalog, FileName, Link, Role, Track }
 import ./block
+import ./damage { Damaged }
 import ./delay { Folds }
 import ./discover { Finder }
 import ./draft
 import ./refusal { Refusal }
 import ./sound { Sound, read_known }
+import ./unpack
 import ./wav
 
 // `stat` was taken before any of the file was read.
@@ -34,6 +36,9 @@ pub fn open_track(path: Path, spelled: Str, role: Role) -> Opened {
 
 // The stems have to come first. No part of the archive appears until all of it has been written.
 pub fn pack(take opened: List<Opened>, destination: Path) {
+  claim before draft.publish(_) { read_back returned _ }
+  claim if succeeds { draft.publish returned _ }
+
   stats = opened.map(track => track.stat)
   var sounds = List<Sound>(), names = Set<Text>()
   for track in take opened { sounds.push(take track.sound) }
@@ -47,12 +52,27 @@ pub fn pack(take opened: List<Opened>, destination: Path) {
     out.write_at(0, archive.signature)
     catalog = write_tracks(sounds, stats, out)
     out.add(catalog.ending())
+    read_back(out, catalog)
 
     // A stem is read again for each mix, and every reading has to have seen the same samples.
     for index, track in sounds {
       if track.file.stat() != stats[index] { fail track.file.error(:changed) }
     }
   })
+}
+
+// Fails unless unpacking would find this catalog in the file, and each block where that says it is.
+fn read_back(file: io.File, written: Catalog) {
+  catalog = unpack.catalog_in(file)
+  if catalog != written { fail Refusal.damaged_catalog(file.name) }
+  for index, track in catalog.tracks {
+    _ = cores.map(
+      catalog.places(index),
+      place => unpack.block_in(file, place).size,
+    ) catch Damaged(_) {
+      fail Refusal.damaged_track(track.name)
+    }
+  }
 }
 
 // Each sync has a cost of its own, so it waits for this much.
@@ -145,6 +165,16 @@ fn encode_block(
   start: Size,
   frames: Size,
 ) -> Encoded {
+  // What's stored is a block that was checked, and the catalog gets the checksums of both sides.
+  claim if succeeds {
+    any block.pack(_, _, _, bytes) returned stored {
+      result.stored == stored
+        and result.entry.size == stored.size
+        and result.entry.stored_crc == crc.crc32_of(0, stored)
+        and result.entry.sound_crc == crc.crc32_of(0, bytes)
+    }
+  }
+
   format = track.layout.format
   sources = sound.sources(sounds, links, start, frames)
   (bytes, original) = track.original(start, frames)

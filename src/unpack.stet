@@ -20,19 +20,28 @@ pub fn Archive.open(path: Path) -> Archive {
   claim never panics
 
   file = io.open(path)
-  catalog = archive.read_catalog(file.size(), (at, size) => read_known(file, at, size)) catch e {
+  catalog = catalog_in(file)
+  Archive { file, catalog }
+}
+
+pub fn catalog_in(file: io.File) -> Catalog {
+  claim if succeeds { result.fits() }
+
+  archive.read_catalog(file.size(), (at, size) => read_known(file, at, size)) catch e {
     match e {
       NotAnArchive(_) => fail Refusal.not_an_archive(file.name)
       Damaged(_) => fail Refusal.damaged_catalog(file.name)
       io.Error(error) => fail error
     }
   }
-
-  Archive { file, catalog }
 }
 
-pub fn Archive.stored_block(self, place: Place) -> List<u8> {
-  stored = read_known(@file, place.offset, place.block.size)
+pub fn Archive.stored_block(self, place: Place) -> List<u8> { block_in(@file, place) }
+
+pub fn block_in(file: io.File, place: Place) -> List<u8> {
+  claim if succeeds { crc.crc32_of(0, result) == place.block.stored_crc }
+
+  stored = read_known(file, place.offset, place.block.size)
   if crc.crc32(0, stored) != place.block.stored_crc { fail Damaged {} }
   stored
 }
