@@ -5,6 +5,7 @@
 // silence for the first. Then come the channels of each of the track's links, in order.
 
 import cursor
+import leb128
 import ./archive { Role, block_frames }
 import ./channel
 import ./damage { Damaged }
@@ -43,6 +44,32 @@ fn inputs_of(
   inputs
 }
 
+// The bytes are each plane's after its size, and in each plane every ramp pays for itself.
+pub spec fn is_audited(
+  stored: [u8],
+  format: wav.Format,
+  frames: Size,
+  sources: [Source],
+  planes: [List<i32>],
+) -> Bool {
+  any parts: List<List<u8>> { is_made_of(stored, parts, format, frames, sources, planes) }
+}
+
+spec fn is_made_of(
+  stored: [u8],
+  parts: [List<u8>],
+  format: wav.Format,
+  frames: Size,
+  sources: [Source],
+  planes: [List<i32>],
+) -> Bool {
+  parts.size == planes.size
+    and stored == parts.flat_map(part => leb128.encoding(part.size) + part)
+    and every i in 0..planes.size {
+      channel.is_audited(parts[i], planes[i], inputs_of(format, frames, planes[..i], sources))
+    }
+}
+
 // Codes the planes, without the check that `pack` makes.
 pub fn encode(
   format: wav.Format,
@@ -52,14 +79,28 @@ pub fn encode(
 ) -> List<u8> {
   require 0 < frames <= block_frames, planes.size == format.planes()
   require planes.all(samples => samples.size == frames)
+  claim is_audited(result, format, frames, sources, planes)
 
-  var out = List<u8>()
+  var parts = List<List<u8>>()
   for index, samples in planes {
+    invariant parts.size == index
+    invariant every i in 0..index {
+      channel.is_audited(parts[i], planes[i], inputs_of(format, frames, planes[..i], sources))
+    }
+
     inputs = inputs_of(format, frames, planes[..index], sources)
     sets = if index < format.channels { choices(sources, index, format.channels) } else { [] }
-    cursor.put_length_prefixed(edit out, channel.encode(samples, inputs, sets))
+    parts.push(channel.encode(samples, inputs, sets))
   }
 
+  var out = List<u8>()
+  for i, part in parts {
+    invariant out == parts[..i].flat_map(each => leb128.encoding(each.size) + each)
+
+    cursor.put_length_prefixed(edit out, part)
+  }
+
+  prove is_made_of(out, parts, format, frames, sources, planes)
   out
 }
 
@@ -68,6 +109,7 @@ pub fn encode(
 pub fn pack(format: wav.Format, sources: [Source], planes: [List<i32>], sound: [u8]) -> List<u8> {
   // This is checked on every call, so that no slip in the coder can cost anyone a sample.
   claim restores(format, sources, result, sound)
+  claim is_audited(result, format, sound.size / format.frame_bytes(), sources, planes)
 
   stored = encode(format, sound.size / format.frame_bytes(), sources, planes)
   if not restores(format, sources, stored, sound) {

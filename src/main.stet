@@ -3,10 +3,31 @@
 import cli
 import io
 import system
+import ./draft
 import ./pack
 import ./refusal { Refusal }
 import ./show
 import ./unpack { Archive }
+
+// No file that's already there is overwritten. Only a draft can be written to, and a draft never
+// takes a name that's in use.
+claim before Disk.draft(_, _, overwrite, _) { overwrite is :nothing }
+
+claim never uses files except [
+  files.read,
+  Disk.draft,
+  Disk.publish,
+  draft.discard,
+  Disk.open_to_change,
+  io.File.write_at,
+  io.File.add,
+  io.File.resize,
+  io.File.sync,
+  io.sync_parent,
+  io.Folder.open_or_create,
+  io.Folder.lock,
+  io.Folder.sync,
+]
 
 // Packs a film's stems and mixes into one archive, without loss.
 type Command =
