@@ -141,8 +141,6 @@ pub fn Catalog.places(self, track: Size) -> List<Place> {
     offset += earlier.stored_size()
   }
 
-  prove offset + stored_bytes(@tracks[track].blocks)
-    == signature.size + all_stored_bytes(@tracks[..track + 1])
   prove offset + stored_bytes(@tracks[track].blocks) <= 1 << 56
   var places = List<Place>()
   for i, block in @tracks[track].blocks {

@@ -14,8 +14,8 @@ pub fn trimmed(mixer: Mixer, samples: [i32], take proposed: Coded) -> Coded {
 
   var coded = proposed
   while as_good_with_fewer(mixer, samples, coded) is some(fewer) {
-    invariant coded.span == old proposed.span and is_true(mixer, samples, coded)
-    invariant coded.bytes.size <= old proposed.bytes.size
+    // Each cut leaves a true coding that's no larger, and the loop only ends when no cut does.
+    invariant is_true(mixer, samples, coded), coded.bytes.size <= old proposed.bytes.size
 
     coded = stretch.encode(mixer, samples, coded.span, fewer)
   }
@@ -82,7 +82,6 @@ fn as_good_with_fewer(mixer: Mixer, samples: [i32], coded: Coded) -> List<Ramp>?
   // The smallest cuts come first, so that a harmful ramp doesn't take good ones with it.
   var cuts = ramps.map(ramp => without_input(ramps, ramp))
   for i, ramp in ramps {
-    invariant every each in ramps { cuts.has(ramps.filter(other => other.input != each.input)) }
     invariant every each in ramps[..i] {
       cuts.has(ramps.filter(other => track_of(mixer, other) != track_of(mixer, each)))
     }

@@ -100,6 +100,7 @@ pub fn encode(
     cursor.put_length_prefixed(edit out, part)
   }
 
+  // These are the parts that `is_audited` says exist.
   prove is_made_of(out, parts, format, frames, sources, planes)
   out
 }

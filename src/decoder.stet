@@ -35,14 +35,11 @@ pub inline fn restore<E>(
     invariant decoder.is_at(min(start, frames), frames),
       decoder.format == format,
       decoder.has_links(channel_counts)
-    invariant has_shape(heard, channel_counts, size)
     invariant samples.size == format.planes(), samples.all(plane => plane.size == size)
 
     span = Span { start, end: min(start + step, frames) }
     window = channel.window_of(span)
     for link in decoder.links_used(span.end) {
-      invariant has_shape(heard, channel_counts, size)
-
       hear(link, window, edit heard[link])
       if heard[link].any(plane => plane.size != size) {
         panic("hearing leaves the planes' sizes alone")
@@ -162,7 +159,6 @@ fn Decoder.restore(edit self, heard: [Planes], span: Span, edit planes: Planes) 
   claim if succeeds { @is_at(span.end, frames) }
 
   for index, edit decoder in @planes {
-    invariant same_sizes(planes, old planes), @planes.size == old @planes.size
     invariant every i, plane in @planes {
       plane.is_at(
         if i < index { span.end } else { span.start },

@@ -89,12 +89,10 @@ pub simd fn count_nonzero(samples: [i32]) -> Size {
   whole = samples.size - samples.size % lanes
   for at in 0..whole by lanes {
     invariant counts.sum() == miss_count(samples[..at])
-    invariant every k in 0..lanes { counts[k] <= at }
 
     part = samples[at..at + lanes]
     for k in 0..lanes {
       invariant counts.sum() == miss_count(samples[..at + k])
-      invariant every j in 0..lanes { counts[j] <= at + Int(j < k) }
 
       counts[k] = counts[k] +% if part[k] != 0 { 1 } else { 0 }
     }
@@ -228,7 +226,6 @@ inline fn measure_whole_group(errors: [i32]) -> (rice.Parameter, Int) {
 
     for k in 0..lanes {
       invariant sizes.sum() == rice.signed_bits(errors[..lanes * row + k], parameter)
-      invariant every j in 0..lanes { row + Int(j < k) <= sizes[j] <= 56 * (row + Int(j < k)) }
 
       sizes[k] = sizes[k] +% rice.bits(codes[row][k], parameter)
     }

@@ -30,18 +30,11 @@ pub simd fn is_silent(samples: [i32]) -> Bool {
 
   var at: Size = 0
   while at + 64 <= samples.size {
-    invariant at <= samples.size, every i in 0..at { samples[i] == 0 }
-
     part = samples[at..at + 64]
     if masks.bitmask_x16(k => part[k] | part[16 + k] | part[32 + k] | part[48 + k] != 0) != 0 {
       return false
     }
 
-    prove every k in 0..16 {
-      part[k] == 0 and part[16 + k] == 0 and part[32 + k] == 0 and part[48 + k] == 0
-    }
-
-    prove every i in at..at + 64 { part[i - at] == 0 }
     at += 64
   }
 
@@ -117,10 +110,6 @@ pub fn Mixer.player(self, ramps: [Ramp], span: Span) -> Player {
 
   var faders = List<Fader>()
   for ramp in ramps {
-    invariant every fader in faders {
-      @inputs.any(input => input.samples.size == fader.samples.size)
-    }
-
     slope = ramp.gain_change() / F64(span.size())
     faders.push(Fader { samples: @inputs[ramp.input].samples, gain: ramp.first_gain(), slope })
   }

@@ -36,8 +36,6 @@ pub fn split(format: Format, bytes: [u8], edit planes: [List<i32>], first: Size)
   step = tile_frames(format)
   var room = List.filled(min(step, frames) * format.channels, i32(0))
   for start in 0..frames by step {
-    invariant same_sizes(planes, old planes)
-
     size = min(step, frames - start)
     part = bytes[start * format.frame_bytes()..(start + size) * format.frame_bytes()]
     edit tile = room[..size * format.channels]

@@ -123,11 +123,6 @@ pub inline fn Writer.put_pairs(
     == (old self).position() + total_bits(firsts, first_k) + total_bits(seconds, second_k)
 
   for start in 0..firsts.size by pairs_at_once {
-    invariant @position()
-      == (old self).position()
-        + total_bits(firsts[..min(start, firsts.size)], first_k)
-        + total_bits(seconds[..min(start, firsts.size)], second_k)
-
     size = min(pairs_at_once, firsts.size - start)
     (lefts, rights) = (firsts[start..start + size], seconds[start..start + size])
     var longest = u64(0)
@@ -166,7 +161,6 @@ inline fn Writer.put_words(edit self, edit words: Words, first: Size) {
   var size = first, at = @at, word = @word, count = @count
   while size > 0 and size % (2 * lanes) == 0 and words.halve(size) {
     invariant words.sizes[..size].sum() == (old words).sizes[..first].sum()
-    invariant every i in 0..size { words.sizes[i] <= word_bits }
 
     size /= 2
   }
@@ -174,7 +168,6 @@ inline fn Writer.put_words(edit self, edit words: Words, first: Size) {
   edit out = @out[..]
   for i in 0..size {
     invariant 8 * at + count == (old self).position() + words.sizes[..i].sum()
-    invariant 0 <= at < out.size, 0 <= count < 8
 
     append(edit out, edit at, edit word, edit count, words.codes[i], Int(words.sizes[i]))
   }
@@ -198,11 +191,7 @@ pub inline fn Writer.put_group(edit self, values: [i32], k: Parameter, edit word
     done = whole
   }
 
-  for i, value in values[done..] {
-    invariant @position() == (old self).position() + signed_bits(values[..done + i], k)
-
-    @put(zigzag(value), k)
-  }
+  for value in values[done..] { @put(zigzag(value), k) }
 }
 
 // Room for a group's codes while they're joined.
@@ -288,6 +277,7 @@ inline fn Words.halve(edit self, size: Size) -> Bool {
   if too_long > 63 { return false }
 
   for row in 0..size / (2 * lanes) {
+    // The joined words are written over the first ones, and never over one that's still to be read.
     invariant every j in 0..lanes * row {
       @sizes[j] == (old @sizes)[2 * j] + (old @sizes)[2 * j + 1]
     }

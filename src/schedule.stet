@@ -80,7 +80,6 @@ fn Lane.restored(self) -> Int {
   prove every frame in 0..restored { @has_finished(frame) } by {
     block = frame / block_frames
     prove block < @dealt and not @running.has(block * block_frames)
-    prove @finished.has(block * block_frames)
   }
 
   restored

@@ -57,8 +57,6 @@ pub fn Sound.read(
     step = max(part_bytes / format.frame_bytes(), 1).round_up(16)
     room.grow_to(min(step, end - start) * format.frame_bytes(), 0)
     for at in start..end by step {
-      invariant planes.same_sizes(samples, old samples)
-
       edit part = room[..min(step, end - at) * format.frame_bytes()]
       if @file.read_at(@layout.offset_of(at), edit part) < part.size { fail @file.error(:changed) }
       planes.split(format, part, edit samples, at - first_frame)

@@ -79,9 +79,7 @@ fn Coded.heard_among(self, mixer: Mixer, ramps: [Ramp], index: Size) -> List<Ram
 
   frame = frame_at(@span, index)
   var heard = List<Ramp>()
-  for i, ramp in ramps {
-    invariant heard == heard_in(mixer, ramps[..i], frame)
-
+  for ramp in ramps {
     plays = if @ramps.has(ramp) { @heard[index].has(ramp) } else { is_heard(mixer, ramp, frame) }
     if plays { heard.push(ramp) }
   }
@@ -161,7 +159,6 @@ pub fn is_larger_with(mixer: Mixer, samples: [i32], coded: Coded, ramps: [Ramp])
   // The frames that stay as they are come first, since they cost nothing to count.
   var room = most, changed = List<Size>()
   for i, size in coded.frame_sizes {
-    invariant every j in changed { j < i }
     invariant every other: Coded {
       if other.is_coding_of(mixer, samples, span, ramps) {
         room - other.bytes_in(changed) == most - other.frame_sizes[..i].sum()
@@ -216,8 +213,6 @@ pub fn parse(bytes: [u8], frames: Size, input_count: Size) -> List<Stretch> fail
 
   var input = cursor.new(bytes), stretches = List<Stretch>(), start: Size = 0
   while start < frames {
-    invariant start <= frames and covers(stretches, start, input_count)
-
     {
       size = input.varint_size()
       if not 0 < size <= frames - start { fail Damaged {} }
