@@ -81,3 +81,22 @@ test "the shortcuts say what coding the whole stretch would" (
       == (encode(desk, mix, span, other).bytes.size > coded.bytes.size)
   }
 }
+
+// The coder leaves silent ramps out of a frame, and the decoder doesn't.
+test "a stretch reads back after its stem has fallen silent" {
+  size = frame_size + 300
+  stem =
+    sounds.delayed(sounds.ringing(1, each(frame_size - history, frame_size - 1), 9000.0), 0, size)
+  noise = sounds.ringing(2, size, 500.0)
+  mix = List.filled_by(size, i => stem[i] + noise[i])
+  desk = Mixer {
+    inputs: [Input { track: 0, samples: stem }],
+    rails: mixer.Rails { low: each(-99_999, 5) },
+  }
+
+  span = Span { start: 0, end: size }
+  bytes = encode(desk, mix, span, [Ramp { input: 0, places: 0, start: 1, change: 0 }]).bytes
+  var restored = List.filled(size, i32(0)), progress = Progress {}
+  parse(bytes, size, 1)[0].restore(desk, span, edit progress, edit restored)
+  expect restored == mix
+}
