@@ -18,6 +18,7 @@ pub fn create(folder: OpenFile, name: Str, shown: Str) -> io.File {
 // to sync the folder.
 pub fn publish(draft: io.File) {
   claim before Disk.publish(_, _, _) { io.File.sync returned _ }
+  claim if succeeds { Disk.publish returned :done }
 
   draft.sync()
   match Disk.publish(draft.handle, false, false) {

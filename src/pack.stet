@@ -38,6 +38,7 @@ pub fn open_track(path: Path, spelled: Str, role: Role) -> Opened {
 pub fn pack(take opened: List<Opened>, destination: Path) {
   claim before draft.publish(_) { read_back returned _ }
   claim if succeeds { draft.publish returned _ }
+  claim never uses block.encode except [block.pack, discover.Finder.is_worth_linking]
 
   stats = opened.map(track => track.stat)
   var sounds = List<Sound>(), names = Set<Text>()

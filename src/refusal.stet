@@ -11,6 +11,8 @@ pub type Refusal =
   | damaged_track(Text)
 
 pub fn Refusal.message(self) -> Text {
+  claim never panics
+
   match self {
     :bad_track(name, problem) => "can't pack {name}: {problem.message}"
     :bad_name(path) => "{path} doesn't name a file"

@@ -44,6 +44,10 @@ pub type Schedule { lanes: List<Lane>, whole: Size }
     @lanes.map(lane => lane.dealt) == (old @lanes).map(lane => lane.dealt)
   }
 
+  claim every pub method except [next, finish] {
+    @lanes.map(lane => lane.running) == (old @lanes).map(lane => lane.running)
+  }
+
 // Each sync has a cost of its own, so it waits for this much.
 const least_sync_bytes = 4 << 20
 
@@ -116,6 +120,12 @@ pub fn Schedule.next(edit self) -> Turn {
       == (old @lanes)[i].dealt + if result is :restore(job) and job.track == i { 1 } else { 0 }
   }
 
+  claim every i in 0..@lanes.size {
+    @lanes[i].running
+      == (old @lanes)[i].running
+        + if result is :restore(job) and job.track == i { [job.place.first_frame] } else { [] }
+  }
+
   // The cores never all wait for each other, and they only stop when every block has been dealt.
   claim if result is :wait { @lanes[..@whole].any(lane => not lane.running.is_empty()) }
   claim if result is :stop { @lanes[..@whole].all(lane => lane.dealt == lane.places.size) }
@@ -163,6 +173,11 @@ pub fn Schedule.finish(edit self, job: Job) {
   claim @lanes.size == old @lanes.size and every i in 0..@lanes.size {
     @lanes[i].finished
       == (old @lanes)[i].finished + if i == job.track { [job.place.first_frame] } else { [] }
+  }
+
+  claim every i in 0..@lanes.size {
+    @lanes[i].running
+      == (old @lanes)[i].running.filter(first => i != job.track or first != job.place.first_frame)
   }
 
   edit lane = @lanes[job.track]

@@ -93,6 +93,7 @@ pub fn Archive.unpack(self, destination: Path) {
 // A track gets its name only after all of its blocks were restored and checked.
 fn Archive.name_track(self, index: Size, drafts: [Sound], _receipts: [Receipt]) {
   proved require receipt.is_whole(@catalog, index, _receipts)
+  claim if succeeds { draft.publish returned _ }
   claim before draft.publish(file) {
     index < drafts.size and file.handle == drafts[index].file.handle
   }
