@@ -87,6 +87,19 @@ test "a plain mix of delayed stems, one of them faint, adds very little" with sc
   })
 }
 
+test "a plain mix adds very little, even if its header was never given the size of its samples"
+    with scenarios {
+  with_tool(() => {
+    dialogue = write_stems()[0]
+    var unfinished = wav_file(3, [dialogue.map(sample => rounded(0.8913 * F64(sample)))])
+    unfinished.store_le32(40, 0)
+    write_file("mix.wav", unfinished)
+    expect_round_trip(["dialogue.wav"], ["mix.wav"])
+    expect_done("pack -o stems -s dialogue.wav")
+    expect contents("film").size - contents("stems").size < 200
+  })
+}
+
 test "a mix that was made from a noisy mix draws on it, and that one on the stems" with scenarios {
   with_tool(() => {
     dialogue = write_stems()[0]
