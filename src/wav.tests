@@ -1,3 +1,4 @@
+import random
 import ./sounds { chunk, format_chunk, riff }
 
 fn layout_of(file: [u8]) -> Layout {
@@ -33,6 +34,49 @@ test "an RF64 file has its size in ds64" {
   file =
     concat(["RF64", unknown, "WAVE", sizes, format_chunk(1, 2, 3), "data", unknown, [u8(0); 40]])
   expect layout_of(file).frames == 2
+}
+
+// A file that's too long to build. Its samples are one pattern of bytes, over and over.
+data LongFile { head: List<u8>, pattern: List<u8>, sound_size: Size, tail: List<u8> }
+
+fn LongFile.byte_at(self, at: Int) -> u8 {
+  into_sound = at - @head.size
+  if into_sound < 0 { return @head[at] }
+  if into_sound < @sound_size { return @pattern[into_sound % @pattern.size] }
+  @tail[into_sound - @sound_size]
+}
+
+fn LongFile.layout(self) -> Layout {
+  find_layout(
+    @head.size + @sound_size + @tail.size,
+    (at, size) => List.filled_by(size, i => @byte_at(at + i)),
+  )
+}
+
+test "whatever size a header gives, the sound is found, and a true size is kept to" (
+  wrong_size: u32,
+  frames: u32,
+  metadata: List<u8>,
+  seed: u8,
+) {
+  sound_size = 6 * Int(frames)
+  declared = each(u32.wrap(sound_size), wrong_size, 0, u32.max_value())
+  var head = riff([format_chunk(1, 2, 3), chunk("data", [])]), rng = random.new(seed)
+  head.store_le32(40, declared)
+  if each(false, true) {
+    sizes = chunk("ds64", concat([u64(0).le_bytes(), u64(declared).le_bytes()]))
+    head = concat(["RF64", head[4..12], sizes, head[12..40], u32.max_value().le_bytes()])
+  }
+
+  // The sound is silence, noise, or something that looks like the names of chunks.
+  pattern = each([u8(0)], List.filled_by(997, _ => u8(rng.below(256))), copy "iXML".bytes)
+  stray = copy metadata.first_items(4000)
+  tail = each([], stray, chunk("iXML", metadata) + chunk("axml", List.filled(9001, u8(32))))
+  found = LongFile { head, pattern, sound_size, tail }.layout().frames
+
+  // Less than a sixtieth of a second of sound is ever taken for metadata.
+  expect found > Int(frames) - 800
+  if declared == sound_size { expect found == frames }
 }
 
 test "each problem is named" {
