@@ -28,6 +28,8 @@
 - A track is stored under its file's name, without its folder, so two with the same name are refused.
   Permissions and times aren't kept.
 - A file that isn't a WAV that we can read stops the pack, and so does one that changes during it.
+- If more than 4 KB follow the samples that a header declares, and they aren't whole chunks, then
+  the rest of the file is coded as sound. It still comes back byte for byte, wrong header and all.
 - An archive that doesn't read back as it was written is reported as damaged, and isn't kept.
 - An archive that has one name twice, or a track of over 2^56 bytes, counts as damaged.
 - Unpacking creates its folder if need be, and writes nothing if any track's name is taken there.

@@ -33,6 +33,9 @@ const float_tag = 3
 const extensible_tag = 0xfffe
 const longest_format = 40
 
+// Padding or a tag at the end of a file isn't in a chunk, but there's never more of it than this.
+const most_stray_bytes = 4096
+
 pub fn Format.frame_bytes(self) -> Int { @encoding.width * @channels }
 
 // A plane is the numbers of one channel. Floats have a second set, for their remainders.
@@ -72,7 +75,11 @@ pub fn find_layout<E>(file_size: Size, read: fn(Int, Int) -> List<u8> fails E) -
       found = format else fail Problem.bad_format
 
       // A recording that was cut off has fewer bytes than it declares.
-      present = Int(min(long_size else u64(size), u64(available)))
+      declared = Int(min(long_size else u64(size), u64(available)))
+
+      // One whose header was never finished has more, and so has a plain WAV file of over 4 GB.
+      is_whole = is_metadata(start + declared + declared % 2, file_size, read)
+      present = if is_whole { declared } else { available }
       return Layout { format: found, start, frames: present / found.frame_bytes() }
     }
 
@@ -80,6 +87,20 @@ pub fn find_layout<E>(file_size: Size, read: fn(Int, Int) -> List<u8> fails E) -
   }
 
   fail Problem.no_samples
+}
+
+// Whether the rest of a file is whole chunks, or too short to be worth coding as sound.
+fn is_metadata<E>(start: Int, file_size: Size, read: fn(Int, Int) -> List<u8> fails E) -> Bool {
+  if file_size - start <= most_stray_bytes { return true }
+  var at = start
+  while at <= file_size - 8 {
+    header = read(at, 8)
+    size = Int(header.load_le32(4))
+    if size > file_size - at - 8 or header[..4].any(byte => byte is not ' '..='~') { return false }
+    at += 8 + size + size % 2
+  }
+
+  at >= file_size
 }
 
 fn parse_format(chunk: [u8]) -> Format {
