@@ -60,4 +60,12 @@ def check(shape, channels, frames, spans):
     return searched < MOST_TIMES_SLOWER * unsearched
 
 
-assert check("spot-effects", 2, 20 * RATE, [(i * 6000, RATE // 2) for i in range(156)])
+# A delivery can grow in its number of stems, of those that sound at once, and of channels.
+SHAPES = {
+    "spot-effects": (2, 20 * RATE, [(i * 6000, RATE // 2) for i in range(156)]),
+    "long-stems": (2, 3 * RATE, [(0, 3 * RATE)] * 16),
+    "surround-effects": (6, 10 * RATE, [(i * 11000, RATE // 2) for i in range(40)]),
+    "many-channels": (64, RATE, [(0, RATE)] * 3),
+}
+too_slow = [shape for shape, sizes in SHAPES.items() if not check(shape, *sizes)]
+assert not too_slow, too_slow
