@@ -110,11 +110,19 @@ pub fn Finder.with_overlooked(
     .map(i => Span { start: blocks[i].0, end: blocks[i].0 + blocks[i].1 })
   offered = @heard(unexplained, @candidates(sounds, :stem) + @candidates(sounds, :mix))
   @with_useful(sounds, links, offered, link => {
-    end = link.delay + sounds[link.track].layout.frames
-    copy costliest
-      .filter(span => link.delay < span.end and span.start < end)
-      .first_items(trial_blocks)
+    copy costliest.filter(span => reaches(sounds, link, span)).first_items(trial_blocks)
   })
+}
+
+// Whether any of a link's track falls within a span.
+fn reaches(sounds: [Sound], link: Link, span: Span) -> Bool {
+  link.delay < span.end and span.start < link.delay + sounds[link.track].layout.frames
+}
+
+// What's heard in a piece. Most spot effects don't reach it, so they're left out.
+fn sources_in(sounds: [Sound], links: [Link], piece: Span) -> List<Source> {
+  near = links.filter(link => reaches(sounds, link, piece))
+  sound.sources(sounds, near, piece.start, piece.size())
 }
 
 // Adds the offered links that are new and seem worth reading. `trial_for` says where to try one.
@@ -196,7 +204,7 @@ fn Finder.survey(self, sounds: [Sound], pieces: [Span], links: [Link]) -> Survey
     :in_order,
     (@empty_folds(), 0.0),
     piece => {
-      sources = sound.sources(sounds, links, piece.start, piece.size())
+      sources = sources_in(sounds, links, piece)
       (piece.start, survey_piece(mix.channels(piece.start, piece.size()), sources))
     },
     (edit total, take part) => {
@@ -233,11 +241,10 @@ fn Finder.is_worth_linking(
   format = mix.layout.format
   sizes = cores.map(pieces, piece => {
     (_, planes) = mix.original(piece.start, piece.size())
-    sources = sound.sources(sounds, links + [more], piece.start, piece.size())
-    (
-      block.encode(format, piece.size(), sources[..links.size], planes).size,
-      block.encode(format, piece.size(), sources, planes).size,
-    )
+    var sources = sources_in(sounds, links, piece)
+    without = block.encode(format, piece.size(), sources, planes).size
+    sources += sources_in(sounds, [more], piece)
+    (without, block.encode(format, piece.size(), sources, planes).size)
   })
 
   F64(sizes.sum(both => both.1))

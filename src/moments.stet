@@ -100,10 +100,19 @@ simd fn Moments.measure(edit self, signals: Signals, span: Span) {
     2 => @measure_together<2>(signals, span, heard)
     3 => @measure_together<3>(signals, span, heard)
     4 => @measure_together<4>(signals, span, heard)
-    else => for a in 1..@rows - 1 {
-      for b in 0..a { @measure_together<2>(signals, span, [b, a, 0, 0]) }
+    else => {
+      rows = heard_inputs(signals, span)
+      for i, a in rows {
+        for b in rows[..i] { @measure_together<2>(signals, span, [b, a, 0, 0]) }
+      }
     }
   }
+}
+
+fn heard_inputs(signals: Signals, span: Span) -> List<Int> {
+  List
+    .filled_by(signals.rows.size - 1, row => Int(row))
+    .filter(row => not is_silent(signals.rows[row].samples[span.start..span.end]))
 }
 
 const lanes = 8
