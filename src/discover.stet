@@ -220,8 +220,8 @@ fn Finder.survey(self, sounds: [Sound], pieces: [Span], links: [Link]) -> Survey
 fn survey_piece(channels: [List<i32>], sources: [Source]) -> (List<i16>, F64) {
   inputs = sources.flat_map(source => source.channels.map(samples => Row { samples }))
   var emphasized = List.filled(channels[0].size, i16(0)), bits = 0.0
-  for channel, samples in channels {
-    rough = segment.rough_fit(Signals { rows: copy inputs + [Row { samples }] })
+  signals = Signals { rows: copy inputs + channels.map(samples => Row { samples }) }
+  for channel, rough in segment.rough_fits(signals, inputs.size) {
     delay.add_emphasized(rough.missed, channel, edit emphasized)
     bits += rough.bits
   }

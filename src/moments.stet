@@ -77,6 +77,16 @@ pub fn Moments.joined(take self, next: Moments) -> Moments {
   self
 }
 
+// The moments of just the first `inputs` rows, and one of the later rows as their target.
+pub fn Moments.with_target(self, inputs: Size, target: Size) -> Moments {
+  require inputs <= target < @rows
+
+  var pairs = copy @pairs[..pair_index(inputs, 0)]
+  pairs.extend(@pairs[pair_index(target, 0)..pair_index(target, inputs)])
+  pairs.push(@between(target, target))
+  Moments { span: @span, rows: inputs + 1, pairs }
+}
+
 // The sums with t + by in place of t.
 inline fn shifted(sums: Sums, by: F64) -> Sums {
   [sums[0], sums[1] + by * sums[0], sums[2] + by * (2.0 * sums[1] + by * sums[0])]

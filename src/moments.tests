@@ -30,3 +30,20 @@ test "the sums match a plain version, whether they're found at once or joined" (
     expect at_once.between(a, b)[power] == expected and joined.between(a, b)[power] == expected
   }
 }
+
+test "the moments for one of several targets are those that it would have by itself" {
+  (inputs, target) = each((0, 1), (2, 2), (2, 3), (5, 6), (5, 7))
+  samples = List.filled_by(8, seed => hiss(seed, 300, if seed == 1 { 0 } else { 50 }))
+  rows = samples.map(each => Row { samples: each })
+  span = Span { start: 3, end: 290 }
+  shared = Moments.of(Signals { rows: copy rows }, span).with_target(inputs, target)
+  alone = Moments.of(Signals { rows: rows[..inputs] + [rows[target]] }, span)
+
+  expect shared.span == alone.span and shared.rows == alone.rows
+  for a in 0..=inputs {
+    for b in 0..=a {
+      powers = 3 - Int(a == inputs) - Int(b == inputs)
+      expect shared.between(a, b)[..powers] == alone.between(a, b)[..powers]
+    }
+  }
+}

@@ -99,7 +99,7 @@ fn Plan.fitted(unrounded: Mixer, samples: [i32], finding: Finding) -> Plan {
       return Plan.of(mixer, samples, proposals(signals, finding.inputs))
     }
 
-    white = whiten.whitened(signals, segment.rough_fit(signals).missed)
+    white = whiten.whitened(signals, segment.rough_fits(signals, finding.inputs.size)[0].missed)
     Plan.of(mixer, samples, proposals(whiten.signals_of(white), finding.inputs))
   })
 

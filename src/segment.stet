@@ -6,7 +6,7 @@
 
 import ./fit { Estimate, Fit, Line }
 import ./mixer { Span }
-import ./moments { Moments, Signals, piece_size }
+import ./moments { Moments, Row, Signals, piece_size }
 
 const smallest_size = 64
 
@@ -86,22 +86,36 @@ pub fn stretches(signals: Signals) -> List<Moments> {
 
 pub data RoughFit { missed: List<i32>, bits: F64 }
 
-// Fits pieces of a fixed size, which is quick, and shows what the inputs can't explain.
-pub fn rough_fit(signals: Signals) -> RoughFit {
-  var rough = RoughFit { missed: List.filled(signals.frames(), 0), bits: 0.0 }, solver = Fit()
+// Fits pieces of a fixed size, which is quick, and shows what the inputs can't explain. The first
+// `inputs` rows are fitted to each of the others, so the sums among them are only found once.
+pub fn rough_fits(signals: Signals, inputs: Size) -> List<RoughFit> {
+  targets = signals.rows[inputs..]
+  var fits = targets.map(row => RoughFit { missed: List.filled(row.samples.size, 0), bits: 0.0 })
+  var solver = Fit()
   for span in spans_of(signals, 1024) {
-    rough.bits += solver.solve(Moments.of(signals, span)).bits
-    side = Side { lines: solver.lines(), middle: span.middle(), variance: solver.estimate.variance }
-    store_missed(signals, side, span, edit rough.missed)
+    all = Moments.of(signals, span)
+    for i, edit rough in fits {
+      rough.bits += solver.solve(all.with_target(inputs, inputs + i)).bits
+      side = Side {
+        lines: solver.lines(),
+        middle: span.middle(),
+        variance: solver.estimate.variance,
+      }
+
+      store_missed(signals, targets[i], side, span, edit rough.missed)
+    }
   }
 
-  for frame in signals.skipped { rough.missed[frame] = 0 }
-  rough
+  for edit rough in fits {
+    for frame in signals.skipped { rough.missed[frame] = 0 }
+  }
+
+  fits
 }
 
-simd fn store_missed(signals: Signals, side: Side, span: Span, edit samples: [i32]) {
+simd fn store_missed(signals: Signals, target: Row, side: Side, span: Span, edit samples: [i32]) {
   each_run(span, (start, count) => {
-    misses = missed(signals, side, start, count)
+    misses = missed(signals, target, side, start, count)
     edit out = samples[start..start + count]
     for k in 0..count {
       out[k] = i32(misses[k].round_half_even().to_int_clamped(-(1 << 30), 1 << 30))
@@ -294,9 +308,11 @@ simd fn best_cut(signals: Signals, left: Side, right: Side, choices: Span) -> Si
   // How much less likely each frame is if it's left's.
   var costs = List.filled(choices.size(), 0.0)
   (left_weight, right_weight) = (1.0 / left.variance, 1.0 / right.variance)
+  target = signals.target()
   floor = (left.variance * right_weight).ln()
   each_run(choices, (start, count) => {
-    (lefts, rights) = (missed(signals, left, start, count), missed(signals, right, start, count))
+    (lefts, rights) =
+      (missed(signals, target, left, start, count), missed(signals, target, right, start, count))
     var run = [0.0; run_size]
     for k in 0..run_size {
       run[k] = (left_weight * lefts[k]).mul_add(
@@ -349,11 +365,16 @@ inline fn each_run(span: Span, visit: fn(Size, Size)) {
   }
 }
 
-// What a side's lines miss in a run.
-inline fn missed(signals: Signals, side: Side, start: Size, count: Size) -> [F64; run_size] {
+// What a side's lines miss of a target, in a run.
+inline fn missed(
+  signals: Signals,
+  target: Row,
+  side: Side,
+  start: Size,
+  count: Size,
+) -> [F64; run_size] {
   require count <= run_size
 
-  target = signals.target()
   var misses = [0.0; run_size], times = [0.0; run_size]
   known = target.samples[start..start + count]
   for k in 0..count { misses[k] = target.scale * F64(known[k]) }
