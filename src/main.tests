@@ -6,7 +6,9 @@ import server/scenarios {
   CommandResult, check_concurrent, read_file_bytes, run_command, write_file,
 }
 import ./archive
-import ./sounds { chunk, delayed, fader, format_chunk, hiss, riff, ringing, rounded, wav_file }
+import ./sounds {
+  chunk, delayed, fader, format_chunk, hiss, muffled, riff, ringing, rounded, wav_file,
+}
 import ./wav
 
 // Runs the scene on a machine that has two short tracks.
@@ -122,6 +124,29 @@ test "a stem that's used at two delays is found at both" with scenarios {
     echo = delayed(dialogue, 900, frames)
     expect added_by_mix(i => 0.8913 * F64(dialogue[i]) + 0.3162 * F64(echo[i])) < 200
   })
+}
+
+const bed_frames = 60_000
+
+// Mixes a stem under some dialogue, and expects its delay to be found and the mix to add under 1%.
+fn expect_bed_found(bed: List<i32>, delay: Int) {
+  dialogue = ringing(1, bed_frames, 400_000.0)
+  heard = delayed(bed, delay, bed_frames)
+  write_file("dialogue.wav", wav_file(3, [dialogue]))
+  write_file("bed.wav", wav_file(3, [bed]))
+  write_file("mix.wav", wav_file(3, [
+    List.filled_by(bed_frames, i => rounded(0.8913 * F64(dialogue[i]) + 0.5623 * F64(heard[i]))),
+  ]))
+  expect_done("pack -o film -s dialogue.wav -s bed.wav mix.wav")
+
+  packed = contents("film")
+  mix = archive.read_catalog(packed.size, (at, size) => copy packed[at..at + size]).tracks[2]
+  expect mix.links.has(archive.Link { track: 1, delay })
+  expect mix.stored_size() < 3 * bed_frames / 100
+}
+
+test "a plain mix with a rumble in it adds very little" with scenarios {
+  with_tool(() => expect_bed_found(muffled(1, bed_frames, 120), each(0, 777)))
 }
 
 test "a noisy mix adds little more than its noise" with scenarios {

@@ -1,5 +1,6 @@
 // Made-up sound for the tests.
 
+import math { pi }
 import random
 
 pub fn rounded(value: F64) -> i32 { i32(value.round_half_even().to_int_clamped()) }
@@ -15,6 +16,25 @@ pub fn ringing(seed: Int, size: Size, level: F64) -> List<i32> {
   }
 
   samples
+}
+
+// Noise through a steep low-pass filter (Butterworth's, of order 8), as a rumble for the subwoofer
+// is.
+pub fn muffled(seed: Int, size: Size, cutoff: Int) -> List<i32> {
+  var rng = random.new(seed)
+  var values = List.filled_by(size, _ => rng.float() - 0.5)
+  turn = 2.0 * pi * F64(cutoff) / 48_000.0
+  for stage in 0..4 {
+    damping = turn.sin() * (pi * F64(2 * stage + 1) / 16.0).cos()
+    var last = 0.0, before = 0.0
+    for edit value in values {
+      next = (value + 2.0 * turn.cos() * last - (1.0 - damping) * before) / (1.0 + damping)
+      (value, last, before) = (next + 2.0 * last + before, next, last)
+    }
+  }
+
+  scale = 400_000.0 / (values.sum(value => value * value) / F64(size)).sqrt()
+  values.map(value => rounded(scale * value))
 }
 
 // White noise from -peak to peak.
