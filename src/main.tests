@@ -149,6 +149,18 @@ test "a plain mix with a rumble in it adds very little" with scenarios {
   with_tool(() => expect_bed_found(muffled(1, bed_frames, 120), each(0, 777)))
 }
 
+// From 80 Hz, in thirds of an octave, up to 20 kHz.
+type Band = Int where 0 <= it <= 24
+
+test "a stem's delay is found to the frame, however little treble it has" (
+  band: Band,
+  delay: i16,
+  seed: u8,
+) with scenarios {
+  cutoff = rounded(80.0 * (F64(band) / 3.0).exp2())
+  with_tool(() => expect_bed_found(muffled(2 + Int(seed), bed_frames, cutoff), delay / 4))
+}
+
 test "a noisy mix adds little more than its noise" with scenarios {
   with_tool(() => {
     stems = write_stems()
