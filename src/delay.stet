@@ -14,8 +14,9 @@ import ./fft { Transform }
 const longest_period = 1 << 18
 const shortest_period = 1 << 8
 
-// How far the second fold skips. This is odd, so no two laps end up alike.
-const skip = 37
+// How far the second fold skips. This is odd, so no two laps end up alike, and it's longer than a
+// rumble's waves, so that one's broad peak doesn't cover the next lap's place too.
+const skip = 4099
 
 // A peak has to be this many standard deviations high in the first fold, and in the second, where
 // only a few places are looked at.
@@ -153,13 +154,14 @@ simd fn Correlator.flat_spectrum(self, edit fold: [F32]) -> List<i8> {
   @transform.forward(edit fold[..size], edit fold[size..])
   (real, imaginary) = (fold[..size], fold[size..2 * size])
 
-  // An almost empty band holds only noise, so it isn't raised all the way.
+  // An almost empty band holds only noise, so it isn't raised all the way. The floor is a share of
+  // the RMS, since a rumble's few bands do little to raise the mean.
   var strengths = List.filled(size, F32(0))
   for i in 0..size {
     strengths[i] = (real[i] * real[i] + imaginary[i] * imaginary[i]).sqrt()
   }
 
-  floor = 0.01 * math.sum(strengths) / F32(size) + 1e-9
+  floor = 0.02 * (math.dot(strengths, strengths) / F32(size)).sqrt() + 1e-9
   for edit strength in strengths { strength = 127.0 / (strength + floor) }
 
   var spectrum = List.filled(2 * size, i8(0))
@@ -177,7 +179,8 @@ inline fn store_scaled(values: [F32], scales: [F32], edit out: [i8]) {
 }
 
 // Returns the delay at which the source is clearest in the mix, if it's there at all. A delay of d
-// means that the mix's frame t has the source's frame t - d.
+// means that the mix's frame t has the source's frame t - d. If the source has no treble, this may
+// be some frames off (drift.stet).
 pub fn Correlator.delay(self, mix: Signature, source: Signature) -> Int? {
   claim if result is some(found) { -source.frames < found < mix.frames }
 

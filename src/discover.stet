@@ -10,6 +10,7 @@ import parallel
 import ./archive { Delay, Link, Role }
 import ./block { Source }
 import ./delay { Correlator, Folds, Signature }
+import ./drift { Drift, Reading }
 import ./mixer { Span }
 import ./moments { Row, Signals }
 import ./segment
@@ -33,6 +34,9 @@ table least_saving(role: Role) -> F64 {
   :stem => 0.02
   :mix  => 0.08
 }
+
+// Delays that are going to settle do so in a few moves.
+const most_moves = 12
 
 // In bits for each sample, a rough fit that's about what rounding alone would give.
 const exact_bits = -1.5
@@ -82,9 +86,14 @@ pub fn Finder.first_links(self, sounds: [Sound]) -> List<Link> {
   trial = excerpt(frames, trial_pieces)
   var rest = @survey(sounds, pieces, [])
   while rest.bits >= exact_bits or links.is_empty() {
-    more = @with_useful(sounds, links, @heard(rest.signature, stems), _ => copy trial)
+    var more = @with_useful(sounds, links, @heard(rest.signature, stems), _ => copy trial)
     if more.size == links.size { break }
-    next = @survey(sounds, pieces, more)
+    var next = @survey(sounds, pieces, more)
+    if next.bits >= exact_bits {
+      aligned = @aligned(sounds, pieces, more, fixed: [])
+      if aligned != more { (more, next) = (aligned, @survey(sounds, pieces, aligned)) }
+    }
+
     if not next.bits < rest.bits { break }
     (links, rest) = (more, next)
   }
@@ -109,9 +118,22 @@ pub fn Finder.with_overlooked(
     .sorted_by(i => -sizes[i])
     .map(i => Span { start: blocks[i].0, end: blocks[i].0 + blocks[i].1 })
   offered = @heard(unexplained, @candidates(sounds, :stem) + @candidates(sounds, :mix))
-  @with_useful(sounds, links, offered, link => {
-    copy costliest.filter(span => reaches(sounds, link, span)).first_items(trial_blocks)
-  })
+  more = @with_useful(sounds, links, offered, link => first_reached(sounds, link, costliest))
+  added = more.filter(link => not links.has(link))
+  if added.is_empty() { return more }
+
+  tried = added.flat_map(link => first_reached(sounds, link, costliest))
+  @aligned(
+    sounds,
+    costliest.filter(span => tried.has(span)).flat_map(pieces_of),
+    more,
+    fixed: links,
+  )
+}
+
+// The blocks to try a link on.
+fn first_reached(sounds: [Sound], link: Link, blocks: [Span]) -> List<Span> {
+  copy blocks.filter(span => reaches(sounds, link, span)).first_items(trial_blocks)
 }
 
 // Whether any of a link's track falls within a span.
@@ -197,6 +219,13 @@ fn excerpt(frames: Size, count: Size) -> List<Span> {
   })
 }
 
+fn pieces_of(span: Span) -> List<Span> {
+  List.filled_by(span.size().ceil_div(piece_frames), i => {
+    start = span.start + i * piece_frames
+    Span { start, end: min(start + piece_frames, span.end) }
+  })
+}
+
 fn Finder.survey(self, sounds: [Sound], pieces: [Span], links: [Link]) -> Survey {
   mix = sounds[@earlier.size]
   (folds, bits) = cores.fold(
@@ -227,6 +256,57 @@ fn survey_piece(channels: [List<i32>], sources: [Source]) -> (List<i16>, F64) {
   }
 
   (emphasized, bits)
+}
+
+// Moves the delays by their drifts, for as long as that explains the pieces better.
+// The `fixed` ones were found elsewhere in the track, so these pieces can't judge them.
+fn Finder.aligned(
+  self,
+  sounds: [Sound],
+  pieces: [Span],
+  take links: List<Link>,
+  fixed: [Link],
+) -> List<Link> {
+  var best = links, reading = @drifts(sounds, pieces, best)
+  for _ in 0..most_moves {
+    var moved = List<Link>()
+    for i, link in best {
+      frames = if fixed.has(link) { 0 } else { reading.drifts[i].frames() }
+      if Delay.of(link.delay + frames) is some(delay) {
+        moved.push_unique(Link { track: link.track, delay })
+      }
+    }
+
+    if moved == best { break }
+    next = @drifts(sounds, pieces, moved)
+    if not next.bits < reading.bits { break }
+    (best, reading) = (moved, next)
+  }
+
+  best
+}
+
+fn Finder.drifts(self, sounds: [Sound], pieces: [Span], links: [Link]) -> Reading {
+  mix = sounds[@earlier.size]
+  cores.fold(
+    pieces,
+    :in_order,
+    Reading { drifts: List.filled(links.size, Drift {}) },
+    piece => {
+      channels = mix.channels(piece.start, piece.size())
+      (piece, drift.measure(channels, sources_in(sounds, links, piece)))
+    },
+    (edit total, take part) => {
+      (piece, reading) = part
+      total.bits += reading.bits
+      var source = 0
+      for i, link in links {
+        if not reaches(sounds, link, piece) { continue }
+        total.drifts[i] = total.drifts[i].plus(reading.drifts[source])
+        source += 1
+      }
+    },
+  )
 }
 
 // Codes some pieces of the next track, with and without one more link.
