@@ -9,6 +9,12 @@
 - **Smaller than what?** We take a stretch's stored bytes with a stem, and without it while the other
   ramps stay the same. A tie drops the stem. A stem's delay is stored once for the whole mix, in a
   few bytes, and isn't charged to any stretch.
+- **Does a float mix count as plain?** It adds about 25% of its size, even if it's an exact copy of
+  a float stem, since only its top 24 bits are predicted. Doing better takes a new archive format.
+- **Is one effect often placed more than eight times?** Only eight delays of a stem are kept, and
+  each further use costs what it would by itself. More would slow packing down.
+- **Will archives come from strangers?** We set no limit on channels or links, since the spec gives
+  none. So a forged archive of 144 bytes makes `unpack` take 2 GB, and a longer one takes more.
 
 ## Rules that must always hold
 1. Every track comes back sample for sample, even if a mix was limited or had noise added.
