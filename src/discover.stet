@@ -100,6 +100,14 @@ pub fn Finder.first_links(self, sounds: [Sound]) -> List<Link> {
 
   if rest.bits < exact_bits { return links }
   offered = @heard(rest.signature, mixes) + mixes.filter_map(track => @through_stems(links, track))
+
+  // An earlier mix would hide any of its stems that were missed, and they explain more than it
+  // does.
+  for link in @stems_behind(sounds, offered) {
+    is_missed = not links.any(other => other.track == link.track)
+    if is_missed and @is_worth_linking(sounds, links, link, trial) { links.push(link) }
+  }
+
   @with_useful(sounds, links, offered, _ => copy trial)
 }
 
@@ -205,6 +213,20 @@ fn Finder.through_stems(self, ours: [Link], track: Size) -> Link? {
   entries = votes.entry_list()
   likeliest = try entries.max_by(entry => entry.value)
   Link { track, delay: try Delay.of(likeliest.key) }
+}
+
+// The stems of some earlier mixes, at the delays that they'd be heard at through those.
+fn Finder.stems_behind(self, sounds: [Sound], mixes: [Link]) -> List<Link> {
+  var stems = List<Link>()
+  for mix in mixes {
+    for theirs in @earlier[mix.track].links {
+      if sounds[theirs.track].role is :stem and Delay.of(mix.delay + theirs.delay) is some(delay) {
+        stems.push_unique(Link { track: theirs.track, delay })
+      }
+    }
+  }
+
+  stems
 }
 
 // Returns `count` pieces of a track, or all of it. They're unevenly spaced, so that they can't keep
