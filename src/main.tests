@@ -225,6 +225,18 @@ const first_version_files: List<(Str, u32)> = [
   ("dithered.wav", 0x8f1fd0b4),
 ]
 
+// Here a float mix draws on two float stems, and a 24-bit mix draws on that.
+const first_version_floats: [u8] = embed "samples/first_version_floats.stems"
+
+test "an archive of floats from the first version still opens" with scenarios {
+  with_tool(() => {
+    write_file("film", first_version_floats)
+    expect_done("unpack film out")
+    expect ["voice", "music", "float", "pcm"].map(name => crc.crc32(0, contents("out/{name}.wav")))
+      == [0x40937129, 0xd17cb92d, 0xc65e2833, 0x4d14de89]
+  })
+}
+
 test "what can't be packed is refused, and leaves no archive" with scenarios {
   with_tool(() => {
     write_file("notes.txt", "not sound at all")
