@@ -7,7 +7,8 @@ import server/scenarios {
 }
 import ./archive
 import ./sounds {
-  chunk, delayed, fader, format_chunk, hiss, muffled, riff, ringing, rounded, wav_file,
+  chunk, delayed, encoded_file, fader, format_chunk, held_by, hiss, muffled, riff, ringing, rounded,
+  wav_file,
 }
 import ./wav
 
@@ -143,6 +144,46 @@ fn expect_bed_found(bed: List<i32>, delay: Int) {
   mix = archive.read_catalog(packed.size, (at, size) => copy packed[at..at + size]).tracks[2]
   expect mix.links.has(archive.Link { track: 1, delay })
   expect mix.stored_size() < 3 * bed_frames / 100
+}
+
+// Packs mix.wav, which has to come back, and returns its entry in the catalog.
+fn packed_mix(stems: [Str]) -> archive.Track {
+  expect_round_trip(stems, ["mix.wav"])
+  packed = contents("film")
+  archive.read_catalog(packed.size, (at, size) => copy packed[at..at + size]).tracks[stems.size]
+}
+
+type Decibels = Int where -30 <= it <= 12
+type Deep = wav.Encoding where it is not :pcm8
+
+// A stem's delay, and one straight move of its fader.
+data Part { delay: i8, from: Decibels, to: Decibels, start: u16, length: u16 }
+
+const part_frames = 24_000
+
+fn Part.play(self, stem: [F64], frame: Int) -> F64 {
+  start = Int(@start) % part_frames
+  points = [(start, @from), (start + 1 + @length, @to)].map(
+    ((at, decibels)) => (at, 10.0.pow(F64(decibels) / 20.0))
+  )
+  fader(points, frame) * (stem.get(frame - 9 * Int(@delay)) else 0.0)
+}
+
+test "a plain mix adds very little, whatever its encoding, its stems' and its faders' moves" (
+  encodings: [Deep; 3],
+  parts: [Part; 2],
+) with scenarios {
+  stems = List.filled_by(2, i => {
+    ringing(i, part_frames, 100_000_000.0).map(sample => held_by(encodings[i], F64(sample) / 937.1))
+  })
+
+  mix = List.filled_by(part_frames, i => parts[0].play(stems[0], i) + parts[1].play(stems[1], i))
+  with_tool(() => {
+    write_file("dialogue.wav", encoded_file(encodings[0], stems[0]))
+    write_file("music.wav", encoded_file(encodings[1], stems[1]))
+    write_file("mix.wav", encoded_file(encodings[2], mix))
+    expect packed_mix(["dialogue.wav", "music.wav"]).stored_size() < contents("mix.wav").size / 50
+  })
 }
 
 test "a plain mix with a rumble in it adds very little" with scenarios {

@@ -2,6 +2,7 @@
 
 import math { pi }
 import random
+import ./wav { Encoding }
 
 pub fn rounded(value: F64) -> i32 { i32(value.round_half_even().to_int_clamped()) }
 
@@ -68,6 +69,24 @@ pub fn wav_file(width: Int, channels: [List<i32>]) -> List<u8> {
   }
 
   riff([format_chunk(1, channels.size, width), chunk("data", samples)])
+}
+
+// The nearest value that an encoding can hold. Values are in the steps of a 24-bit sample.
+pub fn held_by(encoding: Encoding, value: F64) -> F64 {
+  if encoding.is_float { return F64(F32(value)) }
+  value.ldexp(encoding.full_scale_bits - 23).round_half_even().ldexp(23 - encoding.full_scale_bits)
+}
+
+// A mono WAV file of such values, with 16 bits or more.
+pub fn encoded_file(encoding: Encoding, values: [F64]) -> List<u8> {
+  if not encoding.is_float {
+    samples = values.map(value => rounded(value.ldexp(encoding.full_scale_bits - 23)))
+    return wav_file(encoding.width, [samples])
+  }
+
+  var samples = List<u8>()
+  for value in values { samples.put_le32(F32(value.ldexp(-23)).bits()) }
+  riff([format_chunk(3, 1, 4), chunk("data", samples)])
 }
 
 // The gain at a frame, on straight lines between (frame, gain) points, and level outside them.
