@@ -10,7 +10,11 @@ import crc
 import ./damage { Damaged }
 import ./wav
 
-pub const signature: [u8] = "STEMPAK1"
+pub const signature: [u8] = "STEMPAK2"
+
+// The second version only adds to the first, so one reader serves for both.
+const first_signature: [u8] = "STEMPAK1"
+
 const trailer_size = 12
 
 // A block is this many frames of one track, or fewer at its end. Blocks are coded independently,
@@ -35,7 +39,8 @@ pub data Link { track: Size, delay: Delay }
 // No track is longer than this, so a longer delay would leave nothing to hear.
 pub type Delay = Int where -(1 << 56) <= it <= 1 << 56
 
-// `head` and `tail` are the bytes of the WAV file before and after its samples.
+// `head` and `tail` are the bytes of the WAV file before and after its samples. Unless
+// `hears_floats` is set, a link to a track of floats hears their nearest 24-bit samples.
 pub data Track {
   name: FileName,
   role: Role,
@@ -45,6 +50,7 @@ pub data Track {
   tail: List<u8>,
   links: List<Link>,
   blocks: List<Block>,
+  hears_floats: Bool = false,
 } where blocks.size == frames.ceil_div(block_frames)
 
 // A track draws only on those before it, so they can be restored in order.
@@ -168,7 +174,9 @@ pub fn Catalog.ending(self) -> List<u8> {
 pub fn read_catalog<E>(file_size: Size, read: fn(Int, Int) -> List<u8> fails E) -> Catalog {
   claim if succeeds { result.fits() }
 
-  if file_size < signature.size or read(0, signature.size) != signature { fail NotAnArchive {} }
+  if file_size < signature.size { fail NotAnArchive {} }
+  start = read(0, signature.size)
+  if start != signature and start != first_signature { fail NotAnArchive {} }
   room = file_size - signature.size - trailer_size
   if room < 0 { fail Damaged {} }
   trailer = read(file_size - trailer_size, trailer_size)

@@ -2,7 +2,8 @@
 // floats, each channel's remainders follow, as more channels that have no inputs.
 //
 // A channel's inputs are numbered from 0, which is the channel before it in its own track, or
-// silence for the first. Then come the channels of each of the track's links, in order.
+// silence for the first. Then come the channels of each of the track's links, in order. The
+// catalog says whether those of floats are heard in full.
 
 import cursor
 import leb128
@@ -15,8 +16,8 @@ import ./mixer { Input, is_silent, own_track }
 import ./planes { Planes }
 import ./wav
 
-// What one link hears during the block.
-pub data Source { track: Size, role: Role, channels: Planes }
+// What one link hears during the block. The channels may be floats' bits.
+pub data Source { track: Size, role: Role, channels: Planes, is_float: Bool = false }
 
 const silence: List<i32> = List.filled(block_frames, i32(0))
 
@@ -37,7 +38,11 @@ fn inputs_of(
   var inputs: List<Input> = [Input { track: own_track, samples: previous }]
   for source in sources {
     for samples in source.channels {
-      inputs.push(Input { track: source.track, samples: samples[..frames] })
+      inputs.push(Input {
+        track: source.track,
+        samples: samples[..frames],
+        is_float: source.is_float,
+      })
     }
   }
 
@@ -127,6 +132,7 @@ pub fn restores(format: wav.Format, sources: [Source], stored: [u8], sound: [u8]
     format,
     sound.size / format.frame_bytes(),
     sources.map(source => source.channels.size),
+    sources.map(source => source.is_float),
     stored,
     (link, window, edit heard) => for i, edit plane in heard {
       plane[..window.size()].copy_from(sources[link].channels[i][window.start..window.end])

@@ -15,16 +15,20 @@ const window_samples = 192 << 10
 const most_step = 32_768
 
 // Restores a block a window at a time, and passes `keep` the first frame and the bytes of each.
-// `channel_counts` says how many channels each of the track's links has. `hear` is given a link
-// that a window uses, and has to put what it hears during that window at the start of the planes.
+// `channel_counts` says how many channels each of the track's links has, and `are_floats` whether
+// they're heard as floats. `hear` is given a link that a window uses, and has to put what it hears
+// during that window at the start of the planes.
 pub inline fn restore<E>(
   format: wav.Format,
   frames: Size,
   channel_counts: [Size],
+  are_floats: [Bool],
   stored: [u8],
   hear: fn(Size, Span, edit [List<i32>]) fails E,
   keep: fn(Int, [u8]) fails E | Damaged,
 ) fails E | Damaged {
+  require are_floats.size == channel_counts.size
+
   var decoder = Decoder(format, frames, channel_counts, stored)
   step = decoder.step()
   size = min(history + step, frames)
@@ -46,7 +50,7 @@ pub inline fn restore<E>(
       }
     }
 
-    decoder.restore(heard, span, edit samples)
+    decoder.restore(heard, are_floats, span, edit samples)
     edit bytes = room[..span.size() * format.frame_bytes()]
     planes.join(format, samples, start - window.start, edit bytes)
     keep(start, bytes)
@@ -147,11 +151,13 @@ fn Decoder.links_used(self, end: Size) -> List<Size> {
 }
 
 // Restores the span that comes next. What's heard and the planes begin where its window does.
-fn Decoder.restore(edit self, heard: [Planes], span: Span, edit planes: Planes) fails Damaged {
+fn Decoder.restore(edit self, heard: [Planes], are_floats: [Bool], span: Span, edit planes: Planes)
+    fails Damaged {
   spec size = channel.window_of(span).size()
   spec frames = (old self).frames()
   proved require @is_at(span.start, frames), span.end <= frames, size <= history + most_step
-  proved require @origins.size == 1 + heard.sum(channels => channels.size)
+  proved require @origins.size == 1 + heard.sum(channels => channels.size),
+    are_floats.size == heard.size
   proved require heard.all(channels => channels.all(plane => plane.size >= size))
   proved require planes.size == @planes.size, planes.all(plane => plane.size >= size)
   claim never panics
@@ -167,7 +173,15 @@ fn Decoder.restore(edit self, heard: [Planes], span: Span, edit planes: Planes) 
       )
     }
 
-    restore_plane(edit decoder, @format, heard, span, planes[..index], edit planes[index..])
+    restore_plane(
+      edit decoder,
+      @format,
+      heard,
+      are_floats,
+      span,
+      planes[..index],
+      edit planes[index..],
+    )
   }
 }
 
@@ -181,6 +195,7 @@ fn restore_plane(
   edit decoder: channel.Decoder,
   format: wav.Format,
   heard: [Planes],
+  are_floats: [Bool],
   span: Span,
   earlier: [List<i32>],
   edit rest: [List<i32>],
@@ -197,6 +212,7 @@ fn restore_plane(
     span.end <= frames,
     least <= history + most_step
   proved require heard.all(channels => channels.all(plane => plane.size >= least))
+  proved require are_floats.size == heard.size
   proved require earlier.all(plane => plane.size >= least), rest.size > 0, rest[0].size >= least
   claim never panics
   claim same_sizes(rest, old rest)
@@ -211,7 +227,9 @@ fn restore_plane(
       invariant inputs.size == 1 + heard[..link].sum(each => each.size)
       invariant inputs.all(input => input.samples.size == size)
 
-      for samples in channels { inputs.push(Input { track: link, samples: samples[..size] }) }
+      for samples in channels {
+        inputs.push(Input { track: link, samples: samples[..size], is_float: are_floats[link] })
+      }
     }
   }
 

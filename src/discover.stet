@@ -150,9 +150,14 @@ fn reaches(sounds: [Sound], link: Link, span: Span) -> Bool {
 }
 
 // What's heard in a piece. Most spot effects don't reach it, so they're left out.
-fn sources_in(sounds: [Sound], links: [Link], piece: Span) -> List<Source> {
+fn sources_in(
+  sounds: [Sound],
+  links: [Link],
+  piece: Span,
+  hears_floats: Bool = false,
+) -> List<Source> {
   near = links.filter(link => reaches(sounds, link, piece))
-  sound.sources(sounds, near, piece.start, piece.size())
+  sound.sources(sounds, near, piece.start, piece.size(), hears_floats)
 }
 
 // Adds the offered links that are new and seem worth reading. `trial_for` says where to try one.
@@ -331,7 +336,7 @@ fn Finder.drifts(self, sounds: [Sound], pieces: [Span], links: [Link]) -> Readin
   )
 }
 
-// Codes some pieces of the next track, with and without one more link.
+// Whether one more link makes some pieces of the next track enough smaller.
 fn Finder.is_worth_linking(
   self,
   sounds: [Sound],
@@ -339,16 +344,32 @@ fn Finder.is_worth_linking(
   more: Link,
   pieces: [Span],
 ) -> Bool {
-  mix = sounds[@earlier.size]
-  format = mix.layout.format
-  sizes = cores.map(pieces, piece => {
-    (_, planes) = mix.original(piece.start, piece.size())
-    var sources = sources_in(sounds, links, piece)
-    without = block.encode(format, piece.size(), sources, planes).size
-    sources += sources_in(sounds, [more], piece)
-    (without, block.encode(format, piece.size(), sources, planes).size)
-  })
+  F64(@trial_size(sounds, links + [more], pieces))
+    < (1.0 - least_saving(sounds[more.track].role)) * F64(@trial_size(sounds, links, pieces))
+}
 
-  F64(sizes.sum(both => both.1))
-    < (1.0 - least_saving(sounds[more.track].role)) * F64(sizes.sum(both => both.0))
+// Whether the next track is to hear floats in full. A desk that works in 24 bits rounded them
+// first.
+pub fn Finder.hears_floats(self, sounds: [Sound], links: [Link]) -> Bool {
+  if not links.any(link => sounds[link.track].layout.format.encoding.is_float) { return false }
+  trial = excerpt(sounds[@earlier.size].layout.frames, trial_pieces)
+  @trial_size(sounds, links, trial) <= @trial_size(sounds, links, trial, hears_floats: false)
+}
+
+// The bytes that some pieces of the next track would be coded in.
+fn Finder.trial_size(
+  self,
+  sounds: [Sound],
+  links: [Link],
+  pieces: [Span],
+  hears_floats: Bool = true,
+) -> Int {
+  mix = sounds[@earlier.size]
+  cores
+    .map(pieces, piece => {
+      (_, planes) = mix.original(piece.start, piece.size())
+      sources = sources_in(sounds, links, piece, hears_floats)
+      block.encode(mix.layout.format, piece.size(), sources, planes).size
+    })
+    .sum()
 }

@@ -186,6 +186,17 @@ test "a plain mix adds very little, whatever its encoding, its stems' and its fa
   })
 }
 
+test "a 24-bit mix of a float stem adds very little, even if its desk rounded the stem first"
+    with scenarios {
+  stem = ringing(1, frames, 400_000.0).map(sample => held_by(:float32, 0.9371 * F64(sample)))
+  heard = each(wav.Encoding.float32, :pcm24)
+  with_tool(() => {
+    write_file("stem.wav", encoded_file(:float32, stem))
+    write_file("mix.wav", encoded_file(:pcm24, stem.map(value => 0.7079 * held_by(heard, value))))
+    expect packed_mix(["stem.wav"]).stored_size() < 100
+  })
+}
+
 test "a plain mix with a rumble in it adds very little" with scenarios {
   with_tool(() => expect_bed_found(muffled(1, bed_frames, 120), each(0, 777)))
 }

@@ -4,6 +4,7 @@
 // gives them the same results on every machine.
 
 import masks
+import ./floats
 
 // Frames of a block, from `start` up to `end`.
 pub data Span { start: Size, end: Size } where start < end
@@ -18,8 +19,8 @@ pub fn Span.halves(self) -> (Span, Span) {
   (Span { start: @start, end: cut }, Span { start: cut, end: @end })
 }
 
-// One channel of another track, already shifted by its delay.
-pub data Input { track: Int, samples: [i32] }
+// One channel of another track, already shifted by its delay. The samples may be floats' bits.
+pub data Input { track: Int, samples: [i32], is_float: Bool = false }
 
 // Stands for the block's own track, in an Input.
 pub const own_track = -1
@@ -98,7 +99,7 @@ pub type Player {
   rails: Rails,
 }
 
-data Fader { samples: [i32], gain: F64, slope: F64 }
+data Fader { samples: [i32], is_float: Bool, gain: F64, slope: F64 }
 
 pub fn Mixer.player(self, ramps: [Ramp], span: Span) -> Player {
   require ramps.all(ramp => ramp.input < @inputs.size)
@@ -111,7 +112,8 @@ pub fn Mixer.player(self, ramps: [Ramp], span: Span) -> Player {
   var faders = List<Fader>()
   for ramp in ramps {
     slope = ramp.gain_change() / F64(span.size())
-    faders.push(Fader { samples: @inputs[ramp.input].samples, gain: ramp.first_gain(), slope })
+    Input { samples, is_float, .. } = @inputs[ramp.input]
+    faders.push(Fader { samples, is_float, gain: ramp.first_gain(), slope })
   }
 
   Player { faders, origin: @origin, start: span.start, rounding: @rounding, rails: @rails }
@@ -154,7 +156,7 @@ inline fn Player.play(self, first: Size, edit predicted: [i32], round: fn(F64) -
       var sum = 0.0
       for fader in @faders {
         sum += (fader.gain + fader.slope * F64(first + i - @start))
-          * F64(fader.samples[first + i - @origin])
+          * floats.value(fader.samples[first + i - @origin], fader.is_float)
       }
 
       sample = @rails.nearest(round(sum))
@@ -177,7 +179,14 @@ inline fn Player.play_rows<rows>(self, first: Size, edit predicted: [i32], round
     index = first + at - @origin
     for fader in @faders {
       part = fader.samples[index..index + rows * lanes]
-      if fader.slope == 0.0 {
+      if fader.is_float {
+        for r in 0..rows {
+          for k in 0..lanes {
+            sums[r][k] += (fader.gain + fader.slope * times[r][k])
+              * floats.value(part[r * lanes + k], true)
+          }
+        }
+      } else if fader.slope == 0.0 {
         for r in 0..rows {
           for k in 0..lanes { sums[r][k] += fader.gain * F64(part[r * lanes + k]) }
         }

@@ -56,8 +56,12 @@ test "every prediction is exactly the plain reader's" (
   rounding: Rounding,
   rails: Rails,
 ) {
-  quiet = samples.map(sample => sample % 100)
-  inputs = [Input { track: 0, samples }, Input { track: 1, samples: quiet }]
+  is_float = each(false, true)
+  quiet = samples.map(sample => {
+    if is_float { i32.wrap(F32(F64(sample % 100) / 937.1).bits()) } else { sample % 100 }
+  })
+
+  inputs = [Input { track: 0, samples, is_float }, Input { track: 1, samples: quiet, is_float }]
   desk = Mixer { inputs, rounding, rails: each(rails, Rails {}) }
   ramps = gains.first_items(3).map(((places, start, change)) => {
     Ramp { input: start & 1, places, start, change: change / 2 }

@@ -1,10 +1,22 @@
 // The sums of products that a least-squares fit of ramps needs. Those of two neighboring spans can
 // be joined without reading the samples again, which makes it cheap to try many stretches.
 
+import ./floats
 import ./mixer { Span, is_silent }
 
-// A signal, whose values are its samples times `scale`.
-pub data Row { samples: [i32], scale: F64 = 1.0 }
+// A signal, whose values are its samples times `scale`. The samples may be floats' bits.
+pub data Row { samples: [i32], scale: F64 = 1.0, is_float: Bool = false }
+
+// Gives each sample's place and its value before it's scaled. Each kind of row has its own loop, so
+// that both are vectorized.
+pub inline fn Row.each_value(self, start: Size, count: Size, visit: fn(Size, F64)) {
+  part = @samples[start..start + count]
+  if @is_float {
+    for k in 0..count { visit(k, floats.value(part[k], true)) }
+  } else {
+    for k in 0..count { visit(k, F64(part[k])) }
+  }
+}
 
 // Rows that are all as long. The last is the target, and the others are inputs. `skipped` has
 // frames, in order, at which every row counts as 0.
@@ -47,9 +59,7 @@ pub fn Moments.of(signals: Signals, span: Span) -> Moments {
     for frame in skipped { samples[frame - span.start] = 0 }
   }
 
-  part = Signals {
-    rows: List.filled_by(rows, i => Row { samples: copies[i], scale: signals.rows[i].scale }),
-  }
+  part = Signals { rows: List.filled_by(rows, i => Row { ..signals.rows[i], samples: copies[i] }) }
 
   moments.measure(part, Span { start: 0, end: span.size() })
   moments
@@ -141,9 +151,11 @@ inline fn Moments.measure_together<n>(
   require n <= most_at_once
 
   target = signals.target().samples[span.start..span.end]
-  var inputs = [target; most_at_once]
+  is_float = signals.target().is_float
+  var inputs = [target; most_at_once], are_floats = [false; most_at_once]
   for i in 0..n {
     inputs[i] = signals.rows[heard[i]].samples[span.start..span.end]
+    are_floats[i] = signals.rows[heard[i]].is_float
   }
 
   var among = [[[[0.0; lanes]; 3]; n]; n]
@@ -152,14 +164,16 @@ inline fn Moments.measure_together<n>(
   whole = target.size - target.size % lanes
   for at in 0..whole by lanes {
     var values = [[0.0; lanes]; n]
-    for i in 0..n { values[i] = load(inputs[i][at..at + lanes]) }
-    add_frames<n>(values, load(target[at..at + lanes]), edit among, edit with_target, edit energy)
+    for i in 0..n { values[i] = load(inputs[i][at..at + lanes], are_floats[i]) }
+    known = load(target[at..at + lanes], is_float)
+    add_frames<n>(values, known, edit among, edit with_target, edit energy)
   }
 
   if whole < target.size {
     var values = [[0.0; lanes]; n]
-    for i in 0..n { values[i] = load_last(inputs[i][whole..]) }
-    add_frames<n>(values, load_last(target[whole..]), edit among, edit with_target, edit energy)
+    for i in 0..n { values[i] = load_last(inputs[i][whole..], are_floats[i]) }
+    known = load_last(target[whole..], is_float)
+    add_frames<n>(values, known, edit among, edit with_target, edit energy)
   }
 
   // Each lane's time, one vector past its last frame.
@@ -183,20 +197,20 @@ inline fn Moments.measure_together<n>(
   }
 }
 
-inline fn load(samples: [i32]) -> Vector {
+inline fn load(samples: [i32], is_float: Bool) -> Vector {
   require samples.size == lanes
 
   var values = [0.0; lanes]
-  for k in 0..lanes { values[k] = F64(samples[k]) }
+  Row { samples, is_float }.each_value(0, lanes, (k, value) => { values[k] = value })
   values
 }
 
-inline fn load_last(samples: [i32]) -> Vector {
+inline fn load_last(samples: [i32], is_float: Bool) -> Vector {
   require samples.size < lanes
 
   var padded = [i32(0); lanes]
   for k, sample in samples { padded[k] = sample }
-  load(padded)
+  load(padded, is_float)
 }
 
 inline fn add_frames<n>(

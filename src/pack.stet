@@ -38,7 +38,7 @@ pub fn open_track(path: Path, spelled: Str, role: Role) -> Opened {
 pub fn pack(take opened: List<Opened>, destination: Path) {
   claim before draft.publish(_) { read_back returned _ }
   claim if succeeds { draft.publish returned _ }
-  claim never uses block.encode except [block.pack, discover.Finder.is_worth_linking]
+  claim never uses block.encode except [block.pack, discover.Finder.trial_size]
 
   stats = opened.map(track => track.stat)
   var sounds = List<Sound>(), names = Set<Text>()
@@ -85,7 +85,7 @@ fn write_tracks(sounds: [Sound], stats: [io.Stat], out: io.File) -> Catalog {
     // What's been written goes to the disk while the next track is coded.
     is_time_to_sync = offset - synced >= least_sync_bytes
     if is_time_to_sync { synced = offset }
-    ((links, blocks), _) = tasks.all(
+    ((links, hears_floats, blocks), _) = tasks.all(
       () => link_and_write(sounds, index, edit finder, out, offset),
       () => if is_time_to_sync { out.sync() },
     )
@@ -101,31 +101,34 @@ fn write_tracks(sounds: [Sound], stats: [io.Stat], out: io.File) -> Catalog {
       tail: read_known(track.file, end, stats[index].size - end),
       links,
       blocks,
+      hears_floats,
     })
   }
 
   Catalog { tracks }
 }
 
-// Writes a track at the end of the archive, and again if it turns out to have more links.
+// Writes a track at the end of the archive, and again if it turns out to have more links. Returns
+// the links, whether they hear floats in full, and the blocks.
 fn link_and_write(
   sounds: [Sound],
   index: Size,
   edit finder: Finder,
   out: io.File,
   offset: Size,
-) -> (List<Link>, List<Block>) {
+) -> (List<Link>, Bool, List<Block>) {
   var links = finder.first_links(sounds)
   loop {
-    written =
-      write_blocks(sounds, index, links, out, Written { end: offset, folds: finder.empty_folds() })
+    hears_floats = finder.hears_floats(sounds, links)
+    empty = Written { end: offset, folds: finder.empty_folds() }
+    written = write_blocks(sounds, index, links, hears_floats, out, empty)
 
     unexplained = finder.signature(take written.folds, sounds[index].layout.frames)
     more =
       finder.with_overlooked(sounds, links, written.blocks.map(entry => entry.size), unexplained)
     if more.size == links.size {
       finder.record(copy links, unexplained)
-      return (links, written.blocks)
+      return (links, hears_floats, written.blocks)
     }
 
     links = more
@@ -142,6 +145,7 @@ fn write_blocks(
   sounds: [Sound],
   index: Size,
   links: [Link],
+  hears_floats: Bool,
   out: io.File,
   take empty: Written,
 ) -> Written {
@@ -149,7 +153,7 @@ fn write_blocks(
     sounds[index].blocks(),
     :in_order,
     empty,
-    ((start, frames)) => encode_block(sounds, sounds[index], links, start, frames),
+    ((start, frames)) => encode_block(sounds, sounds[index], links, hears_floats, start, frames),
     (edit written, take encoded) => {
       out.write_at(written.end, encoded.stored)
       written.end += encoded.stored.size
@@ -163,6 +167,7 @@ fn encode_block(
   sounds: [Sound],
   track: Sound,
   links: [Link],
+  hears_floats: Bool,
   start: Size,
   frames: Size,
 ) -> Encoded {
@@ -177,7 +182,7 @@ fn encode_block(
   }
 
   format = track.layout.format
-  sources = sound.sources(sounds, links, start, frames)
+  sources = sound.sources(sounds, links, start, frames, hears_floats)
   (bytes, original) = track.original(start, frames)
   sound_crc = crc.crc32(0, bytes)
   stored = block.pack(format, sources, original, bytes)

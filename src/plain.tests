@@ -76,6 +76,12 @@ fn decode_predicted(edit input: Reader, edit samples: [i32]) {
   }
 }
 
+fn heard(input: Input, frame: Size) -> F64 {
+  if not input.is_float { return F64(input.samples[frame]) }
+  float = F32.from_bits(u32.wrap(input.samples[frame]))
+  if float.is_finite() { 8_388_608.0 * F64(float) } else { 0.0 }
+}
+
 // What a stretch's ramps give at a frame of the block.
 pub fn predicted(desk: Mixer, ramps: [Ramp], span: Span, frame: Int) -> i32 {
   if ramps.is_empty() or frame < 0 { return 0 }
@@ -84,7 +90,7 @@ pub fn predicted(desk: Mixer, ramps: [Ramp], span: Span, frame: Int) -> i32 {
     scale = F64(10.pow(ramp.places))
     slope = F64(ramp.change) / scale / F64(span.end - span.start)
     gain = F64(ramp.start) / scale + slope * F64(frame - span.start)
-    sum += gain * F64(desk.inputs[ramp.input].samples[frame])
+    sum += gain * heard(desk.inputs[ramp.input], frame)
   }
 
   whole = match desk.rounding {

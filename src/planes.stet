@@ -3,6 +3,7 @@
 // Each way has two steps, which meet in a tile that stays in the fastest cache. One depends only on
 // the encoding, and the other only on the number of channels.
 
+import ./floats { nearest_sample }
 import ./wav { Encoding, Format }
 
 pub type Planes = List<List<i32>>
@@ -127,7 +128,7 @@ simd fn narrow(encoding: Encoding, samples: [i32], edit bytes: [u8]) {
     :pcm16 => narrow16(samples, edit bytes)
     :pcm24 => narrow24(samples, edit bytes)
     :pcm32 => for i, sample in samples { bytes.store_le32(4 * i, u32.wrap(sample)) }
-    :float32 => for i, sample in samples { bytes.store_le32(4 * i, float_bits(sample)) }
+    :float32 => for i, sample in samples { bytes.store_le32(4 * i, floats.bits_of(sample)) }
   }
 }
 
@@ -254,24 +255,12 @@ inline fn gather_rows<n>(planes: [List<i32>], first: Size, edit tile: [i32]) -> 
   at
 }
 
-// A float is split into the nearest 24-bit sample, which is what's mixed and predicted, and a
-// remainder, which is the difference between its bits and that sample's. Together they give back
-// any 32 bits, even those of a NaN.
-const float_scale = F64(1 << 23)
-
-inline fn nearest_sample(bits: u32) -> i32 {
-  scaled = F64(F32.from_bits(bits)) * float_scale
-  i32(scaled.round_half_even().to_int_clamped(i32.min_value(), i32.max_value()))
-}
-
-inline fn float_bits(sample: i32) -> u32 { F32(F64(sample) / float_scale).bits() }
-
 // Replaces each float's nearest sample with its remainder.
 simd fn to_remainders(bytes: [u8], edit samples: [i32]) {
   require bytes.size == 4 * samples.size
 
   for i, edit sample in samples {
-    sample = i32.wrap(bytes.load_le32(4 * i) -% float_bits(sample))
+    sample = i32.wrap(bytes.load_le32(4 * i) -% floats.bits_of(sample))
   }
 }
 

@@ -1,7 +1,8 @@
 // Fits a few short windows of a channel, to learn cheaply how the whole of it should be fitted.
 
 import ./fit { Fit, is_exact }
-import ./mixer { Mixer, Rounding, Span, is_silent, own_track }
+import ./floats
+import ./mixer { Input, Mixer, Rounding, Span, is_silent, own_track }
 import ./moments { Moments, Signals }
 import ./rows { with_signals }
 import ./whiten { Stored }
@@ -36,10 +37,10 @@ pub fn first_windows(mixer: Mixer, frames: Size, inputs: [Size]) -> List<Span> {
   count = min(even_windows, frames.ceil_div(window_size))
   var windows = List.filled_by(count, i => window_at((2 * i + 1) * frames / (2 * count), frames))
   for input in inputs {
-    samples = mixer.inputs[input].samples
-    loudest = loudest_frame(samples)
-    level = level_at(samples, loudest)
-    if windows.all(window => 16 * level_at(samples, window.start + window.size() / 2) < level) {
+    heard = mixer.inputs[input]
+    loudest = loudest_frame(heard)
+    level = level_at(heard, loudest)
+    if windows.all(window => 16.0 * level_at(heard, window.start + window.size() / 2) < level) {
       windows.push(window_at(loudest, frames))
     }
   }
@@ -48,18 +49,18 @@ pub fn first_windows(mixer: Mixer, frames: Size, inputs: [Size]) -> List<Span> {
 }
 
 // It only glances at each part of the samples.
-fn loudest_frame(samples: [i32]) -> Size {
-  var loudest: Size = 0, most = 0
-  for frame in 0..samples.size by 4 * window_size {
-    level = level_at(samples, frame)
+fn loudest_frame(input: Input) -> Size {
+  var loudest: Size = 0, most = 0.0
+  for frame in 0..input.samples.size by 4 * window_size {
+    level = level_at(input, frame)
     if level > most { (loudest, most) = (frame, level) }
   }
 
   loudest
 }
 
-fn level_at(samples: [i32], frame: Size) -> Int {
-  samples[frame..].first_items(8).sum(sample => Int(sample).abs())
+fn level_at(input: Input, frame: Size) -> F64 {
+  input.samples[frame..].first_items(8).sum(sample => floats.value(sample, input.is_float).abs())
 }
 
 // What one set of inputs does in the windows that no set explains exactly.

@@ -12,7 +12,11 @@ pub fn with_signals<T: Owned>(
   span: Span,
   use: fn(Signals) -> T,
 ) -> T {
-  var rows = chosen.map(input => Row { samples: mixer.inputs[input].samples[span.start..span.end] })
+  var rows = chosen.map(input => Row {
+    samples: mixer.inputs[input].samples[span.start..span.end],
+    is_float: mixer.inputs[input].is_float,
+  })
+
   target = samples[span.start..span.end]
   rows.push(Row { samples: target })
   clipped = clipped_frames(target, mixer.rails)

@@ -376,16 +376,14 @@ inline fn missed(
   require count <= run_size
 
   var misses = [0.0; run_size], times = [0.0; run_size]
-  known = target.samples[start..start + count]
-  for k in 0..count { misses[k] = target.scale * F64(known[k]) }
+  target.each_value(start, count, (k, value) => { misses[k] = target.scale * value })
   for k in 0..run_size { times[k] = (F64(start) - side.middle) + F64(k) }
   for line in side.lines {
     row = signals.rows[line.row]
-    samples = row.samples[start..start + count]
     (level, slope) = (-row.scale * line.level, -row.scale * line.slope)
-    for k in 0..count {
-      misses[k] = slope.mul_add(times[k], level).mul_add(F64(samples[k]), misses[k])
-    }
+    row.each_value(start, count, (k, value) => {
+      misses[k] = slope.mul_add(times[k], level).mul_add(value, misses[k])
+    })
   }
 
   misses

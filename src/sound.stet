@@ -33,13 +33,15 @@ pub fn Sound.original(self, first_frame: Size, frames: Size) -> (List<u8>, Plane
 }
 
 // Reads some frames into the start of the planes. Before the track's start and after its end,
-// they're silent. `room` is for the bytes.
+// they're silent. `room` is for the bytes. With `as_bits`, floats are read as their bits, and not
+// as their nearest samples.
 pub fn Sound.read(
   self,
   first_frame: Int,
   frames: Size,
   edit samples: [List<i32>],
   edit room: List<u8>,
+  as_bits: Bool = false,
 ) {
   require @layout.fits(), -(1 << 60) <= first_frame <= 1 << 60
   require samples.size == @layout.format.channels, samples.all(plane => plane.size >= frames)
@@ -53,7 +55,8 @@ pub fn Sound.read(
   }
 
   if start < end {
-    format = @layout.format
+    var format = @layout.format
+    if as_bits and format.encoding.is_float { format.encoding = :pcm32 }
     step = max(part_bytes / format.frame_bytes(), 1).round_up(16)
     room.grow_to(min(step, end - start) * format.frame_bytes(), 0)
     for at in start..end by step {
@@ -64,17 +67,24 @@ pub fn Sound.read(
   }
 }
 
-pub fn Sound.channels(self, first_frame: Int, frames: Size) -> Planes {
+pub fn Sound.channels(self, first_frame: Int, frames: Size, as_bits: Bool = false) -> Planes {
   var samples = planes.silent(@layout.format.channels, frames), room = List<u8>()
-  @read(first_frame, frames, edit samples, edit room)
+  @read(first_frame, frames, edit samples, edit room, as_bits)
   samples
 }
 
 // What the links hear during some frames of their track.
-pub fn sources(sounds: [Sound], links: [Link], first_frame: Int, frames: Size) -> List<Source> {
+pub fn sources(
+  sounds: [Sound],
+  links: [Link],
+  first_frame: Int,
+  frames: Size,
+  hears_floats: Bool,
+) -> List<Source> {
   links.map(link => Source {
     track: link.track,
     role: sounds[link.track].role,
-    channels: sounds[link.track].channels(first_frame - link.delay, frames),
+    channels: sounds[link.track].channels(first_frame - link.delay, frames, hears_floats),
+    is_float: hears_floats and sounds[link.track].layout.format.encoding.is_float,
   })
 }

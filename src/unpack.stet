@@ -193,16 +193,20 @@ fn Archive.restore_block(self, index: Size, place: Place, drafts: [Sound]) -> Re
   track = @catalog.tracks[index]
   stored = @stored_block(place)
   counts = @catalog.channel_counts(index)
+  are_floats = track.links.map(
+    link => track.hears_floats and drafts[link.track].layout.format.encoding.is_float
+  )
   var room = List<u8>(), written = Receipt(index, track.layout().offset_of(place.first_frame))
   decoder.restore(
     track.format,
     place.frames,
     counts,
+    are_floats,
     stored,
     (number, window, edit heard) => {
       link = track.links[number]
       first = place.first_frame + window.start - link.delay
-      drafts[link.track].read(first, window.size(), edit heard, edit room)
+      drafts[link.track].read(first, window.size(), edit heard, edit room, track.hears_floats)
     },
     (frame, bytes) => {
       invariant written.size <= frame * track.format.frame_bytes()

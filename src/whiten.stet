@@ -6,6 +6,7 @@
 // noise leaves the ramps the same, and gives each error its true weight.
 
 import math
+import ./floats
 import ./lpc { Analysis, max_order }
 import ./mixer { Span, is_silent }
 import ./moments { Row, Signals }
@@ -29,7 +30,7 @@ pub fn whitened(signals: Signals, leftover: [i32], keeps_level: Bool = false) ->
   var gains = List<F64>(), most_growth = 0.0
   for frame, filter in filters {
     growth = 1.0 + filter.weights.sum(weight => weight.abs())
-    for group in filtered(leftover, [], frame, filter).chunks(group_size) {
+    for group in filtered(Row { samples: leftover }, [], frame, filter).chunks(group_size) {
       gain = if keeps_level {
         1.0
       } else {
@@ -43,7 +44,7 @@ pub fn whitened(signals: Signals, leftover: [i32], keeps_level: Bool = false) ->
 
   signals.rows.map(row => {
     // This scale leaves as many bits as are sure to fit.
-    scale = most_growth * (F64(peak_of(row.samples)) + 1.0) / F64(1 << 30)
+    scale = most_growth * (peak_of(row) + 1.0) / F64(1 << 30)
     var samples = List.filled(leftover.size, i32(0))
     for frame, filter in filters {
       start = frame * frame_size
@@ -51,7 +52,7 @@ pub fn whitened(signals: Signals, leftover: [i32], keeps_level: Bool = false) ->
       if is_silent(row.samples[max(start - max_order, 0)..end]) { continue }
       skipped = signals.skipped_in(Span { start: max(start - max_order, 0), end })
       store(
-        filtered(row.samples, skipped, frame, filter),
+        filtered(row, skipped, frame, filter),
         gains[start / group_size..],
         scale,
         edit samples[start..end],
@@ -63,22 +64,23 @@ pub fn whitened(signals: Signals, leftover: [i32], keeps_level: Bool = false) ->
 }
 
 // No sample is more than one further from 0.
-simd fn peak_of(samples: [i32]) -> i32 {
+simd fn peak_of(row: Row) -> F64 {
+  if row.is_float { return floats.peak_of(row.samples) }
   var peak = i32(0)
-  for sample in samples { peak = max(peak, sample ^ (sample >> 31)) }
-  peak
+  for sample in row.samples { peak = max(peak, sample ^ (sample >> 31)) }
+  F64(peak)
 }
 
 const lanes = 8
 
 // Filters one frame. The first few samples of a row have too little history, so they come out as 0.
-simd fn filtered(row: [i32], skipped: [Size], frame: Size, filter: Analysis) -> List<F64> {
+simd fn filtered(row: Row, skipped: [Size], frame: Size, filter: Analysis) -> List<F64> {
   start = frame * frame_size
-  size = min(frame_size, row.size - start)
-  known = row[max(start - max_order, 0)..start + size]
+  size = min(frame_size, row.samples.size - start)
+  known = min(max_order, start)
   var values = List.filled(max_order + size.round_up(4 * lanes), 0.0)
-  edit filled = values[max_order + size - known.size..max_order + size]
-  for i in 0..known.size { filled[i] = F64(known[i]) }
+  edit filled = values[max_order - known..max_order + size]
+  row.each_value(start - known, filled.size, (i, value) => { filled[i] = value })
   for at in skipped { values[max_order + at - start] = 0.0 }
 
   // Each error takes the place of a value that's no longer needed.
