@@ -1,5 +1,5 @@
 // Codes one block of a track. Each channel is stored in turn, after its size. If the samples are
-// floats, each channel's remainders follow, as more channels that have no inputs.
+// floats, each channel's remainders follow, as more channels.
 //
 // A channel's inputs are numbered from 0, which is the channel before it in its own track, or
 // silence for the first. Then come the channels of each of the track's links, in order. The
@@ -22,13 +22,7 @@ pub data Source { track: Size, role: Role, channels: Planes, is_float: Bool = fa
 const silence: List<i32> = List.filled(block_frames, i32(0))
 
 // The inputs of the plane that comes after `earlier`.
-fn inputs_of(
-  format: wav.Format,
-  frames: Size,
-  earlier: [List<i32>],
-  sources: [Source],
-) -> List<Input> {
-  if earlier.size >= format.channels { return [] }
+fn inputs_of(frames: Size, earlier: [List<i32>], sources: [Source]) -> List<Input> {
   previous = if earlier.is_empty() {
     silence[..frames]
   } else {
@@ -50,20 +44,13 @@ fn inputs_of(
 }
 
 // The bytes are each plane's after its size, and in each plane every ramp pays for itself.
-pub spec fn is_audited(
-  stored: [u8],
-  format: wav.Format,
-  frames: Size,
-  sources: [Source],
-  planes: [List<i32>],
-) -> Bool {
-  any parts: List<List<u8>> { is_made_of(stored, parts, format, frames, sources, planes) }
+pub spec fn is_audited(stored: [u8], frames: Size, sources: [Source], planes: [List<i32>]) -> Bool {
+  any parts: List<List<u8>> { is_made_of(stored, parts, frames, sources, planes) }
 }
 
 spec fn is_made_of(
   stored: [u8],
   parts: [List<u8>],
-  format: wav.Format,
   frames: Size,
   sources: [Source],
   planes: [List<i32>],
@@ -71,7 +58,7 @@ spec fn is_made_of(
   parts.size == planes.size
     and stored == parts.flat_map(part => leb128.encoding(part.size) + part)
     and every i in 0..planes.size {
-      channel.is_audited(parts[i], planes[i], inputs_of(format, frames, planes[..i], sources))
+      channel.is_audited(parts[i], planes[i], inputs_of(frames, planes[..i], sources))
     }
 }
 
@@ -84,18 +71,17 @@ pub fn encode(
 ) -> List<u8> {
   require 0 < frames <= block_frames, planes.size == format.planes()
   require planes.all(samples => samples.size == frames)
-  claim is_audited(result, format, frames, sources, planes)
+  claim is_audited(result, frames, sources, planes)
 
   var parts = List<List<u8>>()
-  for index, samples in planes {
+  for index in 0..planes.size {
     invariant parts.size == index
     invariant every i in 0..index {
-      channel.is_audited(parts[i], planes[i], inputs_of(format, frames, planes[..i], sources))
+      channel.is_audited(parts[i], planes[i], inputs_of(frames, planes[..i], sources))
     }
 
-    inputs = inputs_of(format, frames, planes[..index], sources)
-    sets = if index < format.channels { choices(sources, index, format.channels) } else { [] }
-    parts.push(channel.encode(samples, inputs, sets))
+    inputs = inputs_of(frames, planes[..index], sources)
+    parts.push(encode_plane(format, sources, planes, index, inputs))
   }
 
   var out = List<u8>()
@@ -106,8 +92,30 @@ pub fn encode(
   }
 
   // These are the parts that `is_audited` says exist.
-  prove is_made_of(out, parts, format, frames, sources, planes)
+  prove is_made_of(out, parts, frames, sources, planes)
   out
+}
+
+fn encode_plane(
+  format: wav.Format,
+  sources: [Source],
+  planes: [List<i32>],
+  index: Size,
+  inputs: [Input],
+) -> List<u8> {
+  claim channel.is_audited(result, planes[index], inputs)
+
+  count = format.channels
+  if index >= count {
+    // Input 0 is only another channel's remainders here, so it's no use.
+    sets = choices(sources, index - count, count, has_previous: false)
+    return channel.encode_remainders(planes[index], planes[index - count], inputs, sets)
+  }
+
+  // Floats that have no remainders were rounded as 24-bit samples are.
+  is_finer = format.encoding.is_float and not is_silent(planes[count + index])
+  sets = choices(sources, index, count, has_previous: index > 0)
+  channel.encode(planes[index], inputs, sets, if is_finer { :via_float } else { :half_even })
 }
 
 // Codes a block for an archive. `sound` is its bytes in the WAV file, which `planes` were split
@@ -115,7 +123,7 @@ pub fn encode(
 pub fn pack(format: wav.Format, sources: [Source], planes: [List<i32>], sound: [u8]) -> List<u8> {
   // This is checked on every call, so that no slip in the coder can cost anyone a sample.
   claim restores(format, sources, result, sound)
-  claim is_audited(result, format, sound.size / format.frame_bytes(), sources, planes)
+  claim is_audited(result, sound.size / format.frame_bytes(), sources, planes)
 
   stored = encode(format, sound.size / format.frame_bytes(), sources, planes)
   if not restores(format, sources, stored, sound) {
@@ -150,9 +158,14 @@ pub fn restores(format: wav.Format, sources: [Source], stored: [u8], sound: [u8]
 
 // The sets of inputs to try for a channel. A narrow set is quicker to search, and can't be misled
 // by an input that's nearly the right one, as a mix of the same stems is.
-fn choices(sources: [Source], channel: Size, channel_count: Size) -> List<List<Size>> {
+fn choices(
+  sources: [Source],
+  channel: Size,
+  channel_count: Size,
+  has_previous: Bool,
+) -> List<List<Size>> {
   var matching = List<Size>(), stems = List<Size>(), everything = List<Size>(), input: Size = 1
-  if channel > 0 { everything.push(0) }
+  if has_previous { everything.push(0) }
   for source in sources {
     for source_channel, samples in source.channels {
       matches = source_channel == channel or source.channels.size != channel_count
@@ -189,11 +202,8 @@ pub fn unexplained(
     if sources.is_empty() {
       emphasized.grow_to(frames, 0)
       delay.add_emphasized(samples, index, edit emphasized)
-    } else if channel.missed(
-      parts[index],
-      inputs_of(format, frames, planes[..index], sources),
-      samples,
-    ) is some(missed) {
+    } else if channel.missed(parts[index], inputs_of(frames, planes[..index], sources), samples)
+        is some(missed) {
       emphasized.grow_to(frames, 0)
       delay.add_emphasized(missed, index, edit emphasized)
     }

@@ -7,6 +7,7 @@
 import cursor
 import leb128
 import ./damage { Damaged }
+import ./floats
 import ./leftover { history }
 import ./mixer { Input, Mixer, Rails, Rounding, Span }
 import ./search { Plan }
@@ -37,35 +38,80 @@ spec fn is_written_as(
   rails: Rails,
   unused_bits: UnusedBits,
 ) -> Bool {
-  header = [u8(Int(plan.rounding)), u8(unused_bits)]
-    + leb128.encoding(leb128.zigzag(rails.low))
-    + leb128.encoding(leb128.zigzag(rails.high))
-  bytes == header + plan.stretches.flat_map(coded => coded.bytes)
+  bytes == bytes_of(plan, rails, unused_bits)
     and plan.is_audited(Mixer { inputs, rails }, original.map(sample => sample >> unused_bits))
 }
 
-// `choices` are the sets of inputs to try, with the likeliest first.
-pub fn encode(original: [i32], inputs: [Input], choices: [List<Size>]) -> List<u8> {
+spec fn bytes_of(plan: Plan, rails: Rails, unused_bits: UnusedBits) -> [u8] {
+  header = [u8(Int(plan.rounding)), u8(unused_bits)]
+    + leb128.encoding(leb128.zigzag(rails.low))
+    + leb128.encoding(leb128.zigzag(rails.high))
+  header + plan.stretches.flat_map(coded => coded.bytes)
+}
+
+// `choices` are the sets of inputs to try, with the likeliest first, and `rounding` is the
+// likeliest.
+pub fn encode(
+  original: [i32],
+  inputs: [Input],
+  choices: [List<Size>],
+  rounding: Rounding = :half_even,
+) -> List<u8> {
   require original.size > 0
   claim is_audited(result, original, inputs)
 
   (unused_bits, rails) = range_of(original)
+  mixer = Mixer { inputs, rails, rounding }
   plan = if unused_bits == 0 {
-    search.best_plan(Mixer { inputs, rails }, original, choices)
+    search.best_plan(mixer, original, original, choices)
   } else {
-    search.best_plan(
-      Mixer { inputs, rails },
-      original.map(sample => sample >> unused_bits),
-      choices,
-    )
+    shifted = original.map(sample => sample >> unused_bits)
+    search.best_plan(mixer, shifted, shifted, choices)
   }
+
+  out = written(plan, rails, unused_bits)
+  prove if unused_bits == 0 { original.map(sample => sample >> unused_bits) == original }
+  prove is_written_as(out, original, inputs, plan, rails, unused_bits)
+  out
+}
+
+// Codes the remainders of a channel of floats, whose nearest samples are `samples`. They have ramps
+// of their own, since it takes more exact gains to meet a float than its sample.
+pub fn encode_remainders(
+  remainders: [i32],
+  samples: [i32],
+  inputs: [Input],
+  choices: [List<Size>],
+) -> List<u8> {
+  require samples.size == remainders.size > 0
+  claim is_audited(result, remainders, inputs)
+
+  var best = encode(remainders, inputs, [])
+  if choices.is_empty() { return best }
+
+  whole = List.filled_by(samples.size, i => floats.joined(samples[i], remainders[i]))
+  for rounding in [Rounding.remainder, :signed_remainder] {
+    invariant is_audited(best, remainders, inputs)
+
+    if search.is_negligible(best.size, remainders.size) { break }
+    if rounding is :signed_remainder and not whole.has(floats.negative_zero) { break }
+    plan = search.best_plan(Mixer { inputs, rounding }, remainders, whole, choices)
+    out = written(plan, Rails {}, 0)
+    prove remainders.map(sample => sample >> 0) == remainders
+    prove is_written_as(out, remainders, inputs, plan, Rails {}, 0)
+    if out.size < best.size { best = out }
+  }
+
+  best
+}
+
+fn written(plan: Plan, rails: Rails, unused_bits: UnusedBits) -> List<u8> {
+  claim result == bytes_of(plan, rails, unused_bits)
 
   var out: List<u8> = [u8(Int(plan.rounding)), u8(unused_bits)]
   leb128.put_zigzag(edit out, rails.low)
   leb128.put_zigzag(edit out, rails.high)
   for coded in plan.stretches { out.extend(coded.bytes) }
-  prove if unused_bits == 0 { original.map(sample => sample >> unused_bits) == original }
-  prove is_written_as(out, original, inputs, plan, rails, unused_bits)
   out
 }
 

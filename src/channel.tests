@@ -56,6 +56,7 @@ fn round_as(rounding: Rounding, sum: F64) -> i32 {
     :half_away => sum.round()
     :down => sum.floor()
     :toward_zero => sum.trunc()
+    else => panic("it doesn't round to a whole number")
   })
 }
 
@@ -67,7 +68,7 @@ test "a plain mix is as cheap however its desk rounded it" {
 
 test "gains of a few digits, which give many ties, are met exactly" {
   stems = Stems(3000.0)
-  rounding = each(Rounding.all)
+  rounding = each(Rounding.half_even, :half_up, :half_away, :down, :toward_zero)
   mix = List.filled_by(
     frames,
     i => round_as(rounding, 0.5 * F64(stems.voice[i]) + 0.7 * F64(stems.music[i])),

@@ -92,9 +92,8 @@ type Decoder { format: wav.Format, origins: List<Origin?>, planes: List<channel.
 
 // Every plane has been restored as far as `at`.
 spec fn Decoder.is_at(self, at: Int, frames: Int) -> Bool {
-  @planes.size == @format.planes() and every index, plane in @planes {
-    plane.is_at(at, frames, if index < @format.channels { @origins.size } else { 0 })
-  }
+  @planes.size == @format.planes()
+    and every plane in @planes { plane.is_at(at, frames, @origins.size) }
 }
 
 spec fn Decoder.has_links(self, channel_counts: [Size]) -> Bool {
@@ -116,11 +115,7 @@ fn Decoder.new(format: wav.Format, frames: Size, channel_counts: [Size], stored:
 
   inputs = origins(channel_counts)
   var planes = List<channel.Decoder>()
-  for index, coded in parts_of(format, stored) {
-    planes.push(
-      channel.Decoder(coded, frames, if index < format.channels { inputs.size } else { 0 })
-    )
-  }
+  for coded in parts_of(format, stored) { planes.push(channel.Decoder(coded, frames, inputs.size)) }
 
   Decoder { format, origins: inputs, planes }
 }
@@ -166,22 +161,10 @@ fn Decoder.restore(edit self, heard: [Planes], are_floats: [Bool], span: Span, e
 
   for index, edit decoder in @planes {
     invariant every i, plane in @planes {
-      plane.is_at(
-        if i < index { span.end } else { span.start },
-        frames,
-        if i < @format.channels { @origins.size } else { 0 },
-      )
+      plane.is_at(if i < index { span.end } else { span.start }, frames, @origins.size)
     }
 
-    restore_plane(
-      edit decoder,
-      @format,
-      heard,
-      are_floats,
-      span,
-      planes[..index],
-      edit planes[index..],
-    )
+    restore_plane(edit decoder, heard, are_floats, span, planes[..index], edit planes[index..])
   }
 }
 
@@ -193,7 +176,6 @@ const silence: List<i32> = List.filled(history + most_step, i32(0))
 
 fn restore_plane(
   edit decoder: channel.Decoder,
-  format: wav.Format,
   heard: [Planes],
   are_floats: [Bool],
   span: Span,
@@ -202,12 +184,7 @@ fn restore_plane(
 ) fails Damaged {
   spec least = channel.window_of(span).size()
   spec frames = (old decoder).frames()
-  spec input_count = if earlier.size < format.channels {
-    1 + heard.sum(channels => channels.size)
-  } else {
-    0
-  }
-
+  spec input_count = 1 + heard.sum(channels => channels.size)
   proved require decoder.is_at(span.start, frames, input_count),
     span.end <= frames,
     least <= history + most_step
@@ -220,16 +197,14 @@ fn restore_plane(
 
   size = channel.window_of(span).size()
   var inputs = List<Input>()
-  if earlier.size < format.channels {
-    previous = if earlier.is_empty() { silence[..size] } else { earlier[earlier.size - 1][..size] }
-    inputs.push(Input { track: own_track, samples: previous })
-    for link, channels in heard {
-      invariant inputs.size == 1 + heard[..link].sum(each => each.size)
-      invariant inputs.all(input => input.samples.size == size)
+  previous = if earlier.is_empty() { silence[..size] } else { earlier[earlier.size - 1][..size] }
+  inputs.push(Input { track: own_track, samples: previous })
+  for link, channels in heard {
+    invariant inputs.size == 1 + heard[..link].sum(each => each.size)
+    invariant inputs.all(input => input.samples.size == size)
 
-      for samples in channels {
-        inputs.push(Input { track: link, samples: samples[..size], is_float: are_floats[link] })
-      }
+    for samples in channels {
+      inputs.push(Input { track: link, samples: samples[..size], is_float: are_floats[link] })
     }
   }
 

@@ -353,7 +353,8 @@ fn Finder.is_worth_linking(
 pub fn Finder.hears_floats(self, sounds: [Sound], links: [Link]) -> Bool {
   if not links.any(link => sounds[link.track].layout.format.encoding.is_float) { return false }
   trial = excerpt(sounds[@earlier.size].layout.frames, trial_pieces)
-  @trial_size(sounds, links, trial) <= @trial_size(sounds, links, trial, hears_floats: false)
+  rounded = @trial_size(sounds, links, trial, hears_floats: false)
+  F64(rounded) >= (1.0 - least_saving(:stem)) * F64(@trial_size(sounds, links, trial))
 }
 
 // The bytes that some pieces of the next track would be coded in.

@@ -186,6 +186,65 @@ test "a plain mix adds very little, whatever its encoding, its stems' and its fa
   })
 }
 
+// Its pauses are zeros of both signs, and it dies away through the subnormals before each.
+fn gated_floats() -> List<F64> {
+  sound = ringing(1, part_frames, 400_000.0)
+  List.filled_by(part_frames, i => {
+    held_by(:float32, F64(sound[i]) * 0.9371 * (-F64(max(i % 12_000 - 4000, 0)) / 20.0).exp2())
+  })
+}
+
+test "a float mix of a stem that fades to nothing adds very little, whatever the signs of its zeros"
+    with scenarios {
+  stem = gated_floats()
+  (cleared, gain) = (each(0.0, -0.0), each(1.0, -1.0, 0.7079, 0.3162))
+  with_tool(() => {
+    write_file("stem.wav", encoded_file(:float32, stem))
+    write_file("mix.wav", encoded_file(:float32, stem.map(value => cleared + gain * value)))
+    expect packed_mix(["stem.wav"]).stored_size() < contents("mix.wav").size / 100
+  })
+}
+
+test "a float mix of stems at full level, whose sums often tie, adds very little" with scenarios {
+  encoding = each(wav.Encoding.pcm32, :float32)
+  stems = List.filled_by(2, i => {
+    ringing(i, part_frames, 100_000_000.0).map(sample => held_by(encoding, F64(sample) / 937.1))
+  })
+
+  mix = List.filled_by(part_frames, i => stems[0][i] + stems[1][i])
+  with_tool(() => {
+    write_file("dialogue.wav", encoded_file(encoding, stems[0]))
+    write_file("music.wav", encoded_file(encoding, stems[1]))
+    write_file("mix.wav", encoded_file(:float32, mix))
+    expect packed_mix(["dialogue.wav", "music.wav"]).stored_size() < 200
+  })
+}
+
+test "a float mix that mutes its stem adds very little, though its zeros have the stem's signs"
+    with scenarios {
+  stem = ringing(1, part_frames, 400_000.0).map(sample => F64(sample))
+  mix = List.filled_by(part_frames, i => fader([(5000, 0.7079), (9000, 0.0)], i) * stem[i])
+  with_tool(() => {
+    write_file("stem.wav", encoded_file(:pcm24, stem))
+    write_file("mix.wav", encoded_file(:float32, mix))
+    expect packed_mix(["stem.wav"]).stored_size() < contents("mix.wav").size / 100
+  })
+}
+
+test "odd floats in a stem come back, and don't spoil the mix around them" with scenarios {
+  odd: u32 = each(0x7f80_0001, 0xffc0_0000, 0x7f80_0000, 0xff80_0000, 0x8000_0000, 1, 0x7f7f_ffff)
+  stem = ringing(1, part_frames, 400_000.0).map(sample => held_by(:float32, 0.9371 * F64(sample)))
+  with_tool(() => {
+    for (name, gain) in [("stem.wav", 1.0), ("mix.wav", 0.7079)] {
+      var file = encoded_file(:float32, stem.map(value => gain * value))
+      file.store_le32(44 + 4 * 7001, odd)
+      write_file(name, file)
+    }
+
+    expect packed_mix(["stem.wav"]).stored_size() < contents("mix.wav").size / 50
+  })
+}
+
 test "a 24-bit mix of a float stem adds very little, even if its desk rounded the stem first"
     with scenarios {
   stem = ringing(1, frames, 400_000.0).map(sample => held_by(:float32, 0.9371 * F64(sample)))

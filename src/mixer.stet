@@ -67,7 +67,22 @@ pub fn Ramp.near(input: Size, first_gain: F64, gain_change: F64, places: Places)
 }
 
 // How a mixing desk turns a sum into a sample. The first three differ only at a tie.
-pub type Rounding = half_even | half_up | half_away | down | toward_zero
+//
+// The last three round it to a float, and give that one's nearest sample or its remainder
+// (floats.stet). A desk that adds to a cleared buffer never gets -0, but one that copies a stem
+// can.
+pub type Rounding =
+  | half_even
+  | half_up
+  | half_away
+  | down
+  | toward_zero
+  | via_float
+  | remainder
+  | signed_remainder
+
+pub fn Rounding.is_of_remainders(self) -> Bool { self is :remainder | :signed_remainder }
+pub fn Rounding.is_via_float(self) -> Bool { self is :via_float or @is_of_remainders() }
 
 // The lowest and highest samples that are predicted. A mix that was clipped stops at them too.
 pub data Rails { low: i32 = i32.min_value(), high: i32 = i32.max_value() } where low <= high
@@ -141,10 +156,18 @@ pub simd fn Player.predict(self, first: Size, edit predicted: [i32]) {
       @play(first, edit predicted, sum => (sum + if sum < 0.0 { -0.5 } else { 0.5 }).trunc())
     :down => @play(first, edit predicted, sum => sum.floor())
     :toward_zero => @play(first, edit predicted, sum => sum.trunc())
+    :via_float => @play(first, edit predicted, sum => F64(F32(sum)))
+    :remainder => @play(first, edit predicted, sum => remainder_of(sum + 0.0))
+    :signed_remainder => @play(first, edit predicted, remainder_of)
   }
 }
 
+inline fn remainder_of(sum: F64) -> F64 { F64(floats.remainder_of(floats.nearest_bits(sum))) }
+
 const lanes = 8
+
+// A sum starts here, since adding this changes nothing, not even the sign of a zero.
+const empty_sum = -0.0
 
 inline fn Player.play(self, first: Size, edit predicted: [i32], round: fn(F64) -> F64) {
   if predicted.size >= 4 * lanes {
@@ -153,7 +176,7 @@ inline fn Player.play(self, first: Size, edit predicted: [i32], round: fn(F64) -
     @play_rows<1>(first, edit predicted, round)
   } else {
     for i, edit sample in predicted {
-      var sum = 0.0
+      var sum = empty_sum
       for fader in @faders {
         sum += (fader.gain + fader.slope * F64(first + i - @start))
           * floats.value(fader.samples[first + i - @origin], fader.is_float)
@@ -170,7 +193,7 @@ inline fn Player.play_rows<rows>(self, first: Size, edit predicted: [i32], round
   for next in 0..predicted.size by rows * lanes {
     // The last rows overlap those before them.
     at = min(next, predicted.size - rows * lanes)
-    var sums = [[0.0; lanes]; rows], times = [[0.0; lanes]; rows]
+    var sums = [[empty_sum; lanes]; rows], times = [[0.0; lanes]; rows]
     time = F64(first + at - @start)
     for r in 0..rows {
       for k in 0..lanes { times[r][k] = time + F64(r * lanes + k) }

@@ -82,10 +82,16 @@ fn heard(input: Input, frame: Size) -> F64 {
   if float.is_finite() { 8_388_608.0 * F64(float) } else { 0.0 }
 }
 
+fn remainder_of(sum: F64) -> F64 {
+  float = F32(sum / 8_388_608.0)
+  sample = (8_388_608.0 * F64(float)).round_half_even().to_int_clamped(-(1 << 31), (1 << 31) - 1)
+  F64(i32.wrap(Int(float.bits()) - Int(F32(F64(sample) / 8_388_608.0).bits())))
+}
+
 // What a stretch's ramps give at a frame of the block.
 pub fn predicted(desk: Mixer, ramps: [Ramp], span: Span, frame: Int) -> i32 {
   if ramps.is_empty() or frame < 0 { return 0 }
-  var sum = 0.0
+  var sum = -0.0
   for ramp in ramps {
     scale = F64(10.pow(ramp.places))
     slope = F64(ramp.change) / scale / F64(span.end - span.start)
@@ -99,6 +105,9 @@ pub fn predicted(desk: Mixer, ramps: [Ramp], span: Span, frame: Int) -> i32 {
     :half_away => (sum + 0.5.copysign(sum)).trunc()
     :down => sum.floor()
     :toward_zero => sum.trunc()
+    :via_float => F64(F32(sum)).round_half_even()
+    :remainder => remainder_of(if sum == 0.0 { 0.0 } else { sum })
+    :signed_remainder => remainder_of(sum)
   }
 
   i32(whole.to_int_clamped(desk.rails.low, desk.rails.high))

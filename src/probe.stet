@@ -143,10 +143,10 @@ pub fn examine(mixer: Mixer, samples: [i32], choices: [List<Size>], windows: [Sp
 
   inputs.sort()
   Finding {
-    rounding: if calm.size > exact_windows + noisy {
+    rounding: if mixer.rounding is :half_even and calm.size > exact_windows + noisy {
       likeliest_rounding(mixer, samples, inputs, calm)
     } else {
-      :half_even
+      mixer.rounding
     },
     inputs,
     is_noisy: 2 * stubborn > exact_windows + inexact.size,

@@ -1,10 +1,11 @@
 // Makes the rows that a channel's ramps are fitted to.
 
 import masks
+import ./floats
 import ./mixer { Mixer, Rails, Rounding, Span }
 import ./moments { Row, Signals }
 
-// Passes `use` the rows to fit.
+// Passes `use` the rows to fit. To fit remainders, `samples` has to be the whole floats.
 pub fn with_signals<T: Owned>(
   mixer: Mixer,
   samples: [i32],
@@ -18,6 +19,13 @@ pub fn with_signals<T: Owned>(
   })
 
   target = samples[span.start..span.end]
+  if mixer.rounding.is_of_remainders() {
+    rows.push(Row { samples: target, is_float: true })
+    gains = leveling_gains(target)
+    leveled = rows.map(row => scaled(row, gains))
+    return use(Signals { rows: leveled.map(bits => Row { samples: bits, is_float: true }) })
+  }
+
   rows.push(Row { samples: target })
   clipped = clipped_frames(target, mixer.rails)
   is_offset = mixer.rounding is :down | :toward_zero and has_room_to_double(mixer.rails)
@@ -27,6 +35,35 @@ pub fn with_signals<T: Owned>(
     rows: rows[..chosen.size] + [Row { samples: doubled, scale: 0.5 }],
     skipped: clipped,
   })
+}
+
+const group_size = 128
+
+// A float's steps shrink with its level, but a fit expects rounding to steps of 1. So each group of
+// frames gets the power of two that makes its largest step 1. Silence keeps the gain before it.
+simd fn leveling_gains(target: [i32]) -> List<F64> {
+  var gains = List<F64>(), gain = 1.0
+  for group in target.chunks(group_size) {
+    peak = floats.peak_of(group)
+    if peak > 0.0 { gain = 1.0 / floats.step_at(peak) }
+    gains.push(gain)
+  }
+
+  gains
+}
+
+// Returns floats' bits.
+simd fn scaled(row: Row, gains: [F64]) -> List<i32> {
+  var bits = List.filled(row.samples.size, i32(0))
+  for group, gain in gains {
+    start = group * group_size
+    edit out = bits[start..min(start + group_size, bits.size)]
+    row.each_value(start, out.size, (k, value) => {
+      out[k] = i32.wrap(floats.nearest_bits(gain * value))
+    })
+  }
+
+  bits
 }
 
 // A clipped sample says little about the gains, so it's left out of the fit. A peak that's reached

@@ -3,6 +3,7 @@
 
 import ./audit
 import ./fit { Fit }
+import ./floats
 import ./leftover { count_nonzero, frame_size }
 import ./mixer { Mixer, Ramp, Rounding, Span }
 import ./moments { Signals }
@@ -28,23 +29,24 @@ pub spec fn Plan.is_audited(self, mixer: Mixer, samples: [i32]) -> Bool {
 data Proposal { span: Span, ramps: List<Ramp> }
 
 // `choices` are the sets of inputs to try. The likeliest is first, and the last has them all.
-pub fn best_plan(mixer: Mixer, samples: [i32], choices: [List<Size>]) -> Plan {
-  require samples.size > 0
+// The ramps are fitted to `target`, which is the samples, or the floats that they're remainders of.
+pub fn best_plan(mixer: Mixer, samples: [i32], target: [i32], choices: [List<Size>]) -> Plan {
+  require samples.size > 0, target.size == samples.size
   claim result.is_audited(mixer, samples)
 
   widest = choices.last() else return Plan.unfitted(mixer, samples)
   windows = probe.first_windows(mixer, samples.size, widest)
-  first = probe.examine(mixer, samples, choices, windows)
-  var best = Plan.fitted(mixer, samples, first)
+  first = probe.examine(mixer, target, choices, windows)
+  var best = Plan.fitted(mixer, samples, target, first)
   if is_negligible(best.size(), samples.size) { return best }
 
   // An input may have come in only between the windows.
   if first.inputs.size < widest.size {
-    var second = probe.examine(mixer, samples, choices, best.costliest_windows())
+    var second = probe.examine(mixer, target, choices, best.costliest_windows())
     if not second.is_slight and second.inputs.any(input => not first.inputs.has(input)) {
       for input in first.inputs { second.inputs.push_unique(input) }
       second.inputs.sort()
-      best.consider(Plan.fitted(mixer, samples, second))
+      best.consider(Plan.fitted(mixer, samples, target, second))
     }
   }
 
@@ -52,6 +54,7 @@ pub fn best_plan(mixer: Mixer, samples: [i32], choices: [List<Size>]) -> Plan {
     try_ties(mixer, samples, edit best)
   }
 
+  if best.rounding is :signed_remainder { try_signs(mixer, samples, widest, edit best) }
   best
 }
 
@@ -89,12 +92,14 @@ fn Plan.unfitted(mixer: Mixer, samples: [i32]) -> Plan {
   Plan.of(mixer, samples, [Proposal { span: whole(samples), ramps: [] }])
 }
 
-fn Plan.fitted(unrounded: Mixer, samples: [i32], finding: Finding) -> Plan {
+fn Plan.fitted(unrounded: Mixer, samples: [i32], target: [i32], finding: Finding) -> Plan {
   claim result.is_audited(unrounded, samples)
 
-  if finding.inputs.is_empty() { return Plan.unfitted(unrounded, samples) }
+  // Any noise leaves the remainders to chance.
+  is_hopeless = finding.is_noisy and finding.rounding.is_of_remainders()
+  if finding.inputs.is_empty() or is_hopeless { return Plan.unfitted(unrounded, samples) }
   mixer = Mixer { ..unrounded, rounding: finding.rounding }
-  var plan = with_signals(mixer, samples, finding.inputs, whole(samples), signals => {
+  var plan = with_signals(mixer, target, finding.inputs, whole(samples), signals => {
     if not finding.is_noisy {
       return Plan.of(mixer, samples, proposals(signals, finding.inputs))
     }
@@ -129,6 +134,13 @@ fn Plan.of(mixer: Mixer, samples: [i32], take proposed: List<Proposal>) -> Plan 
       coded = stretch.encode(mixer, samples, coded.span, typed)
     }
 
+    if mixer.rounding.is_via_float() {
+      short = coded.ramps.map(shortened)
+      if short != coded.ramps and not stretch.is_larger_with(mixer, samples, coded, short) {
+        coded = stretch.encode(mixer, samples, coded.span, short)
+      }
+    }
+
     stretches.push(audit.trimmed(mixer, samples, coded))
   }
 
@@ -156,6 +168,37 @@ fn try_ties(mixer: Mixer, samples: [i32], edit best: Plan) {
   best.consider(Plan.of(Mixer { ..mixer, rounding: likeliest }, samples, same))
 }
 
+// A stem that's muted or has died away may leave its signs in a mix's zeros, where a fit only sees
+// silence. So this offers each input whose sign is the same wherever the mix has -0, at a gain of
+// about 0.
+fn try_signs(mixer: Mixer, remainders: [i32], inputs: [Size], edit best: Plan) {
+  claim if (old best).is_audited(mixer, remainders) { best.is_audited(mixer, remainders) }
+
+  proposed = best.stretches.map(coded => Proposal {
+    span: coded.span,
+    ramps: if coded.ramps.is_empty() {
+      ramps_of_signs(mixer, remainders, inputs, coded.span)
+    } else {
+      coded.ramps
+    },
+  })
+
+  best.consider(Plan.of(mixer, remainders, proposed))
+}
+
+fn ramps_of_signs(mixer: Mixer, remainders: [i32], inputs: [Size], span: Span) -> List<Ramp> {
+  // The remainder of -0 is its own bits.
+  zeros = List
+    .filled_by(span.size(), i => span.start + i)
+    .filter(frame => remainders[frame] == floats.negative_zero)
+  if zeros.is_empty() { return [] }
+  inputs.filter_map(input => {
+    negatives = zeros.count(frame => mixer.inputs[input].samples[frame] < 0)
+    if negatives == zeros.size { return Ramp { input, places: 0, start: 0, change: 0 } }
+    if negatives == 0 { Ramp { input, places: 15, start: -1, change: 0 } } else { none }
+  })
+}
+
 // Gains such as 0.5 and 0.7 make many sums end in exactly a half, and the slightest error in them
 // would round those the wrong way. So if every gain is very near one of three places, try that.
 fn as_typed(ramps: [Ramp]) -> List<Ramp>? {
@@ -169,4 +212,12 @@ fn as_typed(ramps: [Ramp]) -> List<Ramp>? {
   }
 
   typed
+}
+
+// Sums of floats often tie even when only some of the gains are short. A gain is taken to be short
+// if leaving out its last two places, which are unsure, uncovers two zeros.
+fn shortened(ramp: Ramp) -> Ramp {
+  if ramp.places < 4 { return ramp }
+  short = Ramp.near(ramp.input, ramp.first_gain(), ramp.gain_change(), ramp.places - 2) else ramp
+  if short.places <= ramp.places - 4 { short } else { ramp }
 }

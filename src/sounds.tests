@@ -73,7 +73,7 @@ pub fn wav_file(width: Int, channels: [List<i32>]) -> List<u8> {
 
 // The nearest value that an encoding can hold. Values are in the steps of a 24-bit sample.
 pub fn held_by(encoding: Encoding, value: F64) -> F64 {
-  if encoding.is_float { return F64(F32(value)) }
+  if encoding.is_float { return F64(F32(value.ldexp(-23))).ldexp(23) }
   value.ldexp(encoding.full_scale_bits - 23).round_half_even().ldexp(23 - encoding.full_scale_bits)
 }
 

@@ -63,11 +63,12 @@ fn frame_at(span: Span, index: Size) -> Span {
 
 // A frame is coded without the ramps that have only silence to play in it and its history. So two
 // lists of ramps that agree on the rest give it the same bytes. If the rails leave out 0, then even
-// silence moves the prediction.
+// silence moves the prediction, and it does too if the sign of a zero counts.
 fn is_heard(mixer: Mixer, ramp: Ramp, frame: Span) -> Bool {
   claim result == has_sound(mixer, ramp, frame)
 
   not mixer.rails.low <= 0 <= mixer.rails.high
+    or mixer.rounding is :signed_remainder
     or not is_silent(mixer.inputs[ramp.input].samples[max(frame.start - history, 0)..frame.end])
 }
 

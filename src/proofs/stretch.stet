@@ -55,6 +55,7 @@ spec fn heard_in(mixer: Mixer, ramps: [Ramp], frame: Span) -> [Ramp] {
 
 spec fn has_sound(mixer: Mixer, ramp: Ramp, frame: Span) -> Bool {
   if not mixer.rails.low <= 0 <= mixer.rails.high { return true }
+  if mixer.rounding is :signed_remainder { return true }
   input = mixer.inputs.get(ramp.input) else return false
   frame.end <= input.samples.size
     and not input.samples[max(frame.start - history, 0)..frame.end].all(sample => sample == 0)
