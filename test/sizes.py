@@ -90,8 +90,26 @@ def check_floats():
     check(names, "single.wav", 31.78)
 
 
+def check_equalized():
+    def without_bass(samples):
+        low = 0.0
+        for sample in samples:
+            low += 0.05 * (sample - low)
+            yield sample - 0.6 * low
+
+    write("equalized.wav", [without_bass(side) for side in read("cinema.wav")], 24)
+    links = check(STEMS, "equalized.wav", 36)
+    if [link.rsplit(", in ", 1)[0] for link in links] != [
+        "  dialogue.wav, in step",
+        "  music.wav, 960 frames (0.0200 s) late",
+        "  effects.wav, 2,400 frames (0.0500 s) early",
+    ]:
+        failures.append("equalized.wav should have just the three true delays")
+
+
 make_delivery(".")
 STEMS = ["dialogue.wav", "music.wav", "effects.wav"]
 stems = [read(name) for name in STEMS]
 check_floats()
+check_equalized()
 assert not failures, "\n".join(failures)
