@@ -272,6 +272,33 @@ test "a stem's delay is found to the frame, however little treble it has" (
   with_tool(() => expect_bed_found(muffled(2 + Int(seed), bed_frames, cutoff), delay / 4))
 }
 
+// A shelf's corner is from about 40 Hz to 2.5 kHz, and it turns the bass down or up.
+type Corner = Int where 0 <= it <= 6
+type Tenths = Int where -10 <= it <= 10
+
+test "a mix that was equalized has its stems' real delays, and no others" (
+  corner: Corner,
+  bass: Tenths,
+  delay: i8,
+) with scenarios {
+  stems = [sounds.dull(1, part_frames, 400), sounds.dull(2, part_frames, 200)]
+  music = delayed(stems[1], 9 * Int(delay), part_frames)
+  var low = 0.0, mix = List<i32>()
+  for i, voice in stems[0] {
+    sum = 0.8913 * F64(voice) + 0.5012 * F64(music[i])
+    low += 0.005 * F64(1 << corner) * (sum - low)
+    mix.push(rounded(sum + 0.1 * F64(bass) * low))
+  }
+
+  with_tool(() => {
+    write_file("dialogue.wav", wav_file(3, [stems[0]]))
+    write_file("music.wav", wav_file(3, [stems[1]]))
+    write_file("mix.wav", wav_file(3, [mix]))
+    expect packed_mix(["dialogue.wav", "music.wav"]).links.map(link => (link.track, link.delay))
+      == [(0, 0), (1, 9 * Int(delay))]
+  })
+}
+
 test "a noisy mix adds little more than its noise" with scenarios {
   with_tool(() => {
     stems = write_stems()

@@ -19,6 +19,16 @@ pub fn ringing(seed: Int, size: Size, level: F64) -> List<i32> {
   samples
 }
 
+// Noise through a sharp resonance at a low pitch. Like a voice, it has far more bass than treble.
+pub fn dull(seed: Int, size: Size, pitch: Int) -> List<i32> {
+  var rng = random.new(seed), last = 0.0, before = 0.0
+  pull = 1.96 * (2.0 * pi * F64(pitch) / 48_000.0).cos()
+  List.filled_by(size, _ => {
+    (last, before) = (pull * last - 0.9604 * before + 10_000.0 * (rng.float() - 0.5), last)
+    rounded(last)
+  })
+}
+
 // Noise through a steep low-pass filter (Butterworth's, of order 8), as a rumble for the subwoofer
 // is.
 pub fn muffled(seed: Int, size: Size, cutoff: Int) -> List<i32> {
