@@ -35,6 +35,11 @@ table least_saving(role: Role) -> F64 {
   :mix  => 0.08
 }
 
+// An equalizer smears a track over about this many frames, so a delay that's so near another helps
+// a little though nobody used it. A real one helps a lot.
+const near_frames = 64
+const least_near_saving = 0.25
+
 // Delays that are going to settle do so in a few moves.
 const most_moves = 12
 
@@ -291,17 +296,15 @@ fn Finder.aligned(
   self,
   sounds: [Sound],
   pieces: [Span],
-  take links: List<Link>,
+  links: [Link],
   fixed: [Link],
 ) -> List<Link> {
-  var best = links, reading = @drifts(sounds, pieces, best)
+  var best = copy links, reading = @drifts(sounds, pieces, best)
   for _ in 0..most_moves {
-    var moved = List<Link>()
-    for i, link in best {
-      frames = if fixed.has(link) { 0 } else { reading.drifts[i].frames() }
-      if Delay.of(link.delay + frames) is some(delay) {
-        moved.push_unique(Link { track: link.track, delay })
-      }
+    var moved = copy best
+    for i, edit link in moved {
+      if fixed.has(links[i]) { continue }
+      link.delay = Delay.of(link.delay + reading.drifts[i].frames()) else link.delay
     }
 
     if moved == best { break }
@@ -310,7 +313,42 @@ fn Finder.aligned(
     (best, reading) = (moved, next)
   }
 
-  best
+  @without_false_moves(sounds, pieces, links, best)
+}
+
+// A fit goes by the bass, which an equalizer shifts much as a delay does. So each move has to make
+// some pieces smaller, unless its stem plays no part in them.
+fn Finder.without_false_moves(
+  self,
+  sounds: [Sound],
+  pieces: [Span],
+  before: [Link],
+  take after: List<Link>,
+) -> List<Link> {
+  var kept = List<Link>()
+  for i, link in before {
+    if after[i] != link {
+      var undone = copy after
+      undone[i] = link
+      trial = spread(pieces.filter(piece => reaches(sounds, link, piece)), trial_pieces)
+      (moved, unmoved) = (@trial_size(sounds, after, trial), @trial_size(sounds, undone, trial))
+      if moved != unmoved and not saves(moved, unmoved, least_saving(:stem)) { after = undone }
+    }
+
+    kept.push_unique(after[i])
+  }
+
+  kept
+}
+
+fn saves(size: Int, other_size: Int, share: F64) -> Bool {
+  F64(size) < (1.0 - share) * F64(other_size)
+}
+
+// At most `count` of the pieces, from all over.
+fn spread(pieces: [Span], count: Size) -> List<Span> {
+  taken = min(count, pieces.size)
+  List.filled_by(taken, i => pieces[i * pieces.size / taken])
 }
 
 fn Finder.drifts(self, sounds: [Sound], pieces: [Span], links: [Link]) -> Reading {
@@ -344,8 +382,10 @@ fn Finder.is_worth_linking(
   more: Link,
   pieces: [Span],
 ) -> Bool {
-  F64(@trial_size(sounds, links + [more], pieces))
-    < (1.0 - least_saving(sounds[more.track].role)) * F64(@trial_size(sounds, links, pieces))
+  is_near =
+    links.any(link => link.track == more.track and (link.delay - more.delay).abs() <= near_frames)
+  share = if is_near { least_near_saving } else { least_saving(sounds[more.track].role) }
+  saves(@trial_size(sounds, links + [more], pieces), @trial_size(sounds, links, pieces), share)
 }
 
 // Whether the next track is to hear floats in full. A desk that works in 24 bits rounded them
@@ -354,7 +394,7 @@ pub fn Finder.hears_floats(self, sounds: [Sound], links: [Link]) -> Bool {
   if not links.any(link => sounds[link.track].layout.format.encoding.is_float) { return false }
   trial = excerpt(sounds[@earlier.size].layout.frames, trial_pieces)
   rounded = @trial_size(sounds, links, trial, hears_floats: false)
-  F64(rounded) >= (1.0 - least_saving(:stem)) * F64(@trial_size(sounds, links, trial))
+  not saves(rounded, @trial_size(sounds, links, trial), least_saving(:stem))
 }
 
 // The bytes that some pieces of the next track would be coded in.

@@ -122,7 +122,7 @@ test "a mix that was made from a noisy mix draws on it, and that one on the stem
 test "a stem that's used at two delays is found at both" with scenarios {
   with_tool(() => {
     dialogue = write_stems()[0]
-    echo = delayed(dialogue, 900, frames)
+    echo = delayed(dialogue, each(900, 20), frames)
     expect added_by_mix(i => 0.8913 * F64(dialogue[i]) + 0.3162 * F64(echo[i])) < 200
   })
 }
