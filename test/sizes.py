@@ -2,6 +2,7 @@
 """Checks what some kinds of mix add to an archive of the ten-second delivery's stems."""
 
 import filecmp
+import math
 import os
 import re
 import struct
@@ -107,9 +108,20 @@ def check_equalized():
         failures.append("equalized.wav should have just the three true delays")
 
 
+def check_tone():
+    sine = [0.1 * FULL_SCALE * math.sin(2 * math.pi * 440 * i / RATE) for i in range(FRAMES)]
+    [tone] = write("tone.wav", [sine], 24)
+    for delay in (0, 700):
+        heard = late(tone, delay)
+        mix = [[0.7 * voice + 0.5 * note for voice, note in zip(side, heard)] for side in stems[0]]
+        write(f"tone-at-{delay}.wav", mix, 24)
+        check(["dialogue.wav", "tone.wav"], f"tone-at-{delay}.wav", 1)
+
+
 make_delivery(".")
 STEMS = ["dialogue.wav", "music.wav", "effects.wav"]
 stems = [read(name) for name in STEMS]
 check_floats()
 check_equalized()
+check_tone()
 assert not failures, "\n".join(failures)
