@@ -1,6 +1,7 @@
 // These tests run the real main on a simulated machine.
 
 import crc
+import math
 import tasks
 import server/scenarios {
   CommandResult, check_concurrent, read_file_bytes, run_command, write_file,
@@ -270,6 +271,37 @@ test "a stem's delay is found to the frame, however little treble it has" (
 ) with scenarios {
   cutoff = rounded(80.0 * (F64(band) / 3.0).exp2())
   with_tool(() => expect_bed_found(muffled(2 + Int(seed), bed_frames, cutoff), delay / 4))
+}
+
+// From 40 Hz to 5 kHz, in semitones. A whole number of hertz may repeat exactly, so that many
+// delays fit.
+type Pitch = Int where 0 <= it <= 84
+data Tone { pitch: Pitch, is_whole: Bool, has_fifth: Bool, is_short: Bool }
+
+fn Tone.samples(self) -> List<i32> {
+  exact = 40.0 * (F64(@pitch) / 12.0).exp2()
+  turn = math.tau * (if @is_whole { 10.0 * (exact / 10.0).round() } else { exact }) / 48_000.0
+  List.filled_by(if @is_short { bed_frames / 2 } else { bed_frames }, i => {
+    fifth = if @has_fifth { (1.4983 * turn * F64(i)).sin() } else { 0.0 }
+    rounded(838_860.8 * ((turn * F64(i)).sin() + fifth))
+  })
+}
+
+test "a plain mix with a steady tone in it adds very little, whatever its pitch and delay" (
+  tone: Tone,
+  delay: i16,
+  part: Part,
+) with scenarios {
+  dialogue = sounds.dull(1, bed_frames, 400)
+  stem = tone.samples()
+  heard = delayed(stem, delay / 4, bed_frames).map(sample => F64(sample))
+  mix = List.filled_by(bed_frames, i => rounded(0.7 * F64(dialogue[i]) + 0.3 * part.play(heard, i)))
+  with_tool(() => {
+    write_file("dialogue.wav", wav_file(3, [dialogue]))
+    write_file("tone.wav", wav_file(3, [stem]))
+    write_file("mix.wav", wav_file(3, [mix]))
+    expect packed_mix(["dialogue.wav", "tone.wav"]).stored_size() < 3 * bed_frames / 100
+  })
 }
 
 // A shelf's corner is from about 40 Hz to 2.5 kHz, and it turns the bass down or up.
