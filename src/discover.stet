@@ -13,8 +13,10 @@ import ./delay { Correlator, Folds, Signature }
 import ./drift { Drift, Reading }
 import ./mixer { Span }
 import ./moments { Row, Signals }
+import ./search
 import ./segment
 import ./sound { Sound }
+import ./tone { Tone }
 
 // The most delays at which a mix draws on one track.
 const most_delays = 8
@@ -103,6 +105,8 @@ pub fn Finder.first_links(self, sounds: [Sound]) -> List<Link> {
     (links, rest) = (more, next)
   }
 
+  tuned = @with_tones(sounds, links, stems, pieces)
+  if tuned != links { (links, rest) = (tuned, @survey(sounds, pieces, tuned)) }
   if rest.bits < exact_bits { return links }
   offered = @heard(rest.signature, mixes) + mixes.filter_map(track => @through_stems(links, track))
 
@@ -114,6 +118,33 @@ pub fn Finder.first_links(self, sounds: [Sound]) -> List<Link> {
   }
 
   @with_useful(sounds, links, offered, _ => copy trial)
+}
+
+// Correlation gives a steady tone delays that only come near, or none. So those are found again
+// another way, and replaced if that makes the pieces smaller.
+fn Finder.with_tones(
+  self,
+  sounds: [Sound],
+  links: [Link],
+  stems: [Size],
+  pieces: [Span],
+) -> List<Link> {
+  tones = cores.map(stems, track => Tone.of(sounds, track)).filter_map(each => each)
+  if tones.is_empty() { return copy links }
+  to_beat = @trial_size(sounds, links, pieces)
+  if search.is_negligible(to_beat, pieces.sum(piece => piece.size())) { return copy links }
+
+  var tuned = tone.retuned(tones, sounds, @earlier.size, links, pieces)
+  for each in tones {
+    for _ in 1..most_delays {
+      more = each.link(tones, sounds, @earlier.size, tuned, pieces) else break
+      if not @is_worth_linking(sounds, tuned, more, pieces) { break }
+      tuned.push(more)
+    }
+  }
+
+  tuned.sort_by(link => link.track)
+  if @trial_size(sounds, tuned, pieces) < to_beat { tuned } else { copy links }
 }
 
 // Adds any links that the excerpt missed, given the size of each block that was coded with the
@@ -149,9 +180,8 @@ fn first_reached(sounds: [Sound], link: Link, blocks: [Span]) -> List<Span> {
   copy blocks.filter(span => reaches(sounds, link, span)).first_items(trial_blocks)
 }
 
-// Whether any of a link's track falls within a span.
 fn reaches(sounds: [Sound], link: Link, span: Span) -> Bool {
-  link.delay < span.end and span.start < link.delay + sounds[link.track].layout.frames
+  sound.reaches(sounds, link, span.start, span.end)
 }
 
 // What's heard in a piece. Most spot effects don't reach it, so they're left out.

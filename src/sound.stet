@@ -73,6 +73,11 @@ pub fn Sound.channels(self, first_frame: Int, frames: Size, as_bits: Bool = fals
   samples
 }
 
+// Whether any of a link's track falls within some frames.
+pub fn reaches(sounds: [Sound], link: Link, start: Int, end: Int) -> Bool {
+  link.delay < end and start < link.delay + sounds[link.track].layout.frames
+}
+
 // What the links hear during some frames of their track.
 pub fn sources(
   sounds: [Sound],
