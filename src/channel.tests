@@ -76,6 +76,14 @@ test "gains of a few digits, which give many ties, are met exactly" {
   expect stems.cost_of(mix) < 0.04
 }
 
+test "a gain of a few digits is met exactly, even beside a longer one" (seed: u8, gain: u16) {
+  music = sounds.delayed(ringing(2 + Int(seed), frames / 8, 300_000.0), 0, frames)
+  stems = Stems { voice: ringing(1, frames, 3000.0), music }
+  long = 0.01 + F64(gain) / 66_001.0
+  mix = List.filled_by(frames, i => rounded(0.7 * F64(stems.voice[i]) + long * F64(music[i])))
+  expect stems.cost_of(mix) < 0.15
+}
+
 test "a clipped mix is as cheap as a plain one" {
   stems = Stems(3000.0)
   expect stems.cost_of(stems.sum().map(sum => rounded(sum).clamp(-4000, 3999))) < 0.25
