@@ -82,7 +82,6 @@ pub type Rounding =
   | signed_remainder
 
 pub fn Rounding.is_of_remainders(self) -> Bool { self is :remainder | :signed_remainder }
-pub fn Rounding.is_via_float(self) -> Bool { self is :via_float or @is_of_remainders() }
 
 // The lowest and highest samples that are predicted. A mix that was clipped stops at them too.
 pub data Rails { low: i32 = i32.min_value(), high: i32 = i32.max_value() } where low <= high

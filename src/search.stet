@@ -128,17 +128,21 @@ fn Plan.of(mixer: Mixer, samples: [i32], take proposed: List<Proposal>) -> Plan 
     }
 
     var coded = stretch.encode(mixer, samples, proposal.span, take proposal.ramps)
+    for i in 0..coded.ramps.size {
+      invariant audit.is_true(mixer, samples, coded)
+
+      short = shortened(coded.ramps[i]) else continue
+      var ramps = copy coded.ramps
+      ramps[i] = short
+      if not stretch.is_larger_with(mixer, samples, coded, ramps) {
+        coded = stretch.encode(mixer, samples, coded.span, ramps)
+      }
+    }
+
     if as_typed(coded.ramps) is some(typed)
         and typed != coded.ramps
         and not stretch.is_larger_with(mixer, samples, coded, typed) {
       coded = stretch.encode(mixer, samples, coded.span, typed)
-    }
-
-    if mixer.rounding.is_via_float() {
-      short = coded.ramps.map(shortened)
-      if short != coded.ramps and not stretch.is_larger_with(mixer, samples, coded, short) {
-        coded = stretch.encode(mixer, samples, coded.span, short)
-      }
     }
 
     stretches.push(audit.trimmed(mixer, samples, coded))
@@ -214,10 +218,11 @@ fn as_typed(ramps: [Ramp]) -> List<Ramp>? {
   typed
 }
 
-// Sums of floats often tie even when only some of the gains are short. A gain is taken to be short
-// if leaving out its last two places, which are unsure, uncovers two zeros.
-fn shortened(ramp: Ramp) -> Ramp {
-  if ramp.places < 4 { return ramp }
-  short = Ramp.near(ramp.input, ramp.first_gain(), ramp.gain_change(), ramp.places - 2) else ramp
-  if short.places <= ramp.places - 4 { short } else { ramp }
+// Sums may tie even if only some of the gains are short, as where the other stems are silent. A
+// gain is taken to be short if leaving out its last two places, which are unsure, uncovers two
+// zeros.
+fn shortened(ramp: Ramp) -> Ramp? {
+  if ramp.places < 4 { return none }
+  short = try Ramp.near(ramp.input, ramp.first_gain(), ramp.gain_change(), ramp.places - 2)
+  if short.places <= ramp.places - 4 { short } else { none }
 }
