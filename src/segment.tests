@@ -37,6 +37,22 @@ test "a mute is found at its frame" {
   expect starts(3000.0, [(2776, 0.8), (2777, 0.0)]) == [0, 2777]
 }
 
+test "a stem that's faded up just after it begins spoils no long stretch" (onset: u8, muted: u8) {
+  start = each(193, Int(onset))
+  cut = start + 1 + muted % 40
+  steady = ringing(1, size, 3000.0)
+  late = sounds.delayed(hiss(2, size, 3000), start, size)
+  mix = List.filled_by(
+    size,
+    i => rounded(0.613 * F64(steady[i]) + if i < cut { 0.0 } else { 0.8913 * F64(late[i]) }),
+  )
+  rows = [Row { samples: steady }, Row { samples: late }, Row { samples: mix }]
+  var solver = Fit()
+  for moments in stretches(Signals { rows }) {
+    expect solver.solve(moments).variance < 1.0 or moments.span.size() < 2 * smallest_size
+  }
+}
+
 test "noise isn't mistaken for moves of the fader" {
   expect is_within(starts(3000.0, [(1501, 0.9), (4203, 0.3)], noise: 40), [0, 1501, 4203], 100)
 }
