@@ -327,31 +327,48 @@ simd fn best_cut(signals: Signals, left: Side, right: Side, choices: Span) -> Si
 
   for frame in signals.skipped_in(choices) { costs[frame - choices.start] = floor }
 
-  // The best start of a run is found first, and then the best frame on either side of it.
-  var near = 0, least = 0.0, total = 0.0, at: Size = 0
-  while at + run_size < choices.size() {
+  choices.start + cheapest_count(costs)
+}
+
+// How many of the first costs have the least sum, short of all of them.
+inline fn cheapest_count(costs: [F64]) -> Size {
+  // The best start of a run is found first. No sum within a run can be below its `bound`.
+  var runs = List<(F64, F64)>(), count: Size = 0, least = 0.0, total = 0.0, at: Size = 0
+  runs.reserve(costs.size / run_size + 1)
+  while at + run_size < costs.size {
     run = costs[at..at + run_size]
-    var half = [0.0; lanes], quarter = [0.0; 4]
-    for k in 0..lanes {
-      half[k] = (run[k] + run[lanes + k]) + (run[2 * lanes + k] + run[3 * lanes + k])
-    }
-
-    for k in 0..4 { quarter[k] = half[k] + half[4 + k] }
-    total += (quarter[0] + quarter[2]) + (quarter[1] + quarter[3])
+    runs.push((total, total + sum_of_run(run, cost => if cost < 0.0 { cost } else { 0.0 })))
+    total += sum_of_run(run, cost => cost)
     at += run_size
-    near = if total < least { at } else { near }
+    count = if total < least { at } else { count }
     least = if total < least { total } else { least }
   }
 
-  var cut = max(near - run_size, 0)
-  (least, total) = (0.0, 0.0)
-  for i in cut..min(near + run_size, choices.size() - 1) {
-    total += costs[i]
-    cut = if total < least { i + 1 } else { cut }
-    least = if total < least { total } else { least }
+  runs.push((total, -F64.infinity()))
+  for number, (before, bound) in runs {
+    if not bound < least { continue }
+    total = before
+    for i in number * run_size..min((number + 1) * run_size, costs.size - 1) {
+      total += costs[i]
+      count = if total < least { i + 1 } else { count }
+      least = if total < least { total } else { least }
+    }
   }
 
-  choices.start + cut
+  count
+}
+
+inline fn sum_of_run(run: [F64], part: fn(F64) -> F64) -> F64 {
+  require run.size == run_size
+
+  var half = [0.0; lanes], quarter = [0.0; 4]
+  for k in 0..lanes {
+    half[k] =
+      (part(run[k]) + part(run[lanes + k])) + (part(run[2 * lanes + k]) + part(run[3 * lanes + k]))
+  }
+
+  for k in 0..4 { quarter[k] = half[k] + half[4 + k] }
+  (quarter[0] + quarter[2]) + (quarter[1] + quarter[3])
 }
 
 // Covers a span with runs, given by their start and size. The last may overlap the one before it.
