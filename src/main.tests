@@ -246,6 +246,22 @@ test "odd floats in a stem come back, and don't spoil the mix around them" with 
   })
 }
 
+test "a very short copy of a float stem comes back, with its subnormals and its largest"
+    with scenarios {
+  var samples = List<u8>()
+  for i in 0..12 {
+    samples.extend([u8(5 * i), u8(11 * i), u8(37 * i % 128), 0x3e])
+  }
+
+  for bits in [u32(0), 1, 0x007f_7f7f, 0x7f7f_7f7f] { samples.put_le32(bits) }
+  file = riff([format_chunk(3, 1, 4), chunk("data", samples)])
+  with_tool(() => {
+    write_file("stem.wav", file)
+    write_file("copy.wav", file)
+    expect_round_trip(["stem.wav"], ["copy.wav"])
+  })
+}
+
 test "a 24-bit mix of a float stem adds very little, even if its desk rounded the stem first"
     with scenarios {
   stem = ringing(1, frames, 400_000.0).map(sample => held_by(:float32, 0.9371 * F64(sample)))
@@ -580,5 +596,56 @@ test "an archive that has one name twice is refused" with scenarios {
     expect_done("pack -o film -s a.wav b.wav")
     forge((edit _blocks, edit catalog) => { catalog.tracks[1].name = "a.wav" })
     expect_refusal("unpack film out", "film is damaged or incomplete")
+  })
+}
+
+// Two frames of 8-bit samples.
+fn wide_file(channels: Int) -> List<u8> {
+  samples = List.filled_by(2 * channels, i => u8(7 * i % 100))
+  riff([format_chunk(1, channels, 1), chunk("data", samples)])
+}
+
+test "a track may have 256 channels, and no more" with scenarios {
+  with_tool(() => {
+    write_file("wide.wav", wide_file(256))
+    write_file("wider.wav", wide_file(each(257, 65_535)))
+    message = "can't pack wider.wav: it has more than 256 channels"
+    expect_refusal("pack -o film -s wider.wav", message)
+    expect_refusal("pack -o film -s a.wav wider.wav", message)
+    expect read_file_bytes("film") is none
+    expect_round_trip(["wide.wav"], [])
+  })
+}
+
+// Gives a mix some links to an empty stem, which take almost no room in the archive.
+fn forge_links(channels: wav.Channels, links: Size, version: u8) {
+  write_file("empty.wav", wav_file(2, [[]]))
+  expect_done("pack -o film -s empty.wav a.wav")
+  forge((edit _blocks, edit catalog) => {
+    catalog.tracks[0].format.channels = channels
+    catalog.tracks[1].links = List.filled_by(links, delay => archive.Link { track: 0, delay })
+  })
+
+  var forged = contents("film")
+  forged[archive.signature.size - 1] = version
+  write_file("film", forged)
+}
+
+test "an archive with too many channels or links is damaged, whichever version wrote it"
+    with scenarios {
+  (channels, links) = each((257, 0), (1, 9), (65_535, 8))
+  with_tool(() => {
+    forge_links(channels, links, each('1', '2'))
+    expect_refusal("unpack film out", "film is damaged or incomplete")
+    expect_refusal("show film", "film is damaged or incomplete")
+    expect read_file_bytes("out/a.wav") is none and read_file_bytes("out/empty.wav") is none
+  })
+}
+
+test "an archive that's just within the limits opens" with scenarios {
+  with_tool(() => {
+    forge_links(256, 8, each('1', '2'))
+    expect_done("unpack film out")
+    expect contents("out/a.wav") == contents("a.wav")
   })
 }
