@@ -115,6 +115,14 @@ pub spec fn Catalog.fits(self) -> Bool {
   }
 }
 
+// Restoring a track takes room for every channel of every link, however small the archive is.
+pub spec fn Catalog.is_within_limits(self) -> Bool {
+  every track in @tracks {
+    track.format.channels <= 256
+      and every source: Size { track.links.count(link => link.track == source) <= 8 }
+  }
+}
+
 // How many channels each of a track's links has.
 pub fn Catalog.channel_counts(self, track: Size) -> List<Size> {
   require track < @tracks.size
@@ -172,7 +180,7 @@ pub fn Catalog.ending(self) -> List<u8> {
 
 // `read` is given an offset and a size, which are always within the file.
 pub fn read_catalog<E>(file_size: Size, read: fn(Int, Int) -> List<u8> fails E) -> Catalog {
-  claim if succeeds { result.fits() }
+  claim if succeeds { result.fits() and result.is_within_limits() }
 
   if file_size < signature.size { fail NotAnArchive {} }
   start = read(0, signature.size)

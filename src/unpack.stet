@@ -14,7 +14,7 @@ import ./schedule { Job, Schedule }
 import ./sound { Sound, read_known }
 
 pub type Archive { file: io.File, pub readonly catalog: Catalog }
-  claim @catalog.fits()
+  claim @catalog.fits(), @catalog.is_within_limits()
 
 pub fn Archive.open(path: Path) -> Archive {
   claim never panics
@@ -25,7 +25,7 @@ pub fn Archive.open(path: Path) -> Archive {
 }
 
 pub fn catalog_in(file: io.File) -> Catalog {
-  claim if succeeds { result.fits() }
+  claim if succeeds { result.fits() and result.is_within_limits() }
 
   archive.read_catalog(file.size(), (at, size) => read_known(file, at, size)) catch e {
     match e {
