@@ -36,6 +36,9 @@ pub data Block { size: Size, stored_crc: u32, sound_crc: u32 }
 // Says that a track may draw on another, whose frame t it hears at frame t + delay.
 pub data Link { track: Size, delay: Delay }
 
+// The most links from one track to another.
+pub const most_delays = 8
+
 // No track is longer than this, so a longer delay would leave nothing to hear.
 pub type Delay = Int where -(1 << 56) <= it <= 1 << 56
 
@@ -178,6 +181,31 @@ pub fn Catalog.ending(self) -> List<u8> {
   out
 }
 
+fn keeps_limits(track: Track) -> Bool {
+  claim never panics
+  claim if result {
+    track.format.channels <= wav.most_channels and every source: Size {
+      track.links.count(link => link.track == source) <= most_delays
+    }
+  }
+
+  if track.format.channels > wav.most_channels { return false }
+  var counts = Map<Size, Int>()
+  for i, link in track.links {
+    invariant every source: Size {
+      (counts.get(source) else 0)
+        == track.links[..i].count(each => each.track == source)
+        <= most_delays
+    }
+
+    count = counts.get(link.track) else 0
+    if count == most_delays { return false }
+    counts[link.track] = count + 1
+  }
+
+  true
+}
+
 // `read` is given an offset and a size, which are always within the file.
 pub fn read_catalog<E>(file_size: Size, read: fn(Int, Int) -> List<u8> fails E) -> Catalog {
   claim if succeeds { result.fits() and result.is_within_limits() }
@@ -195,6 +223,7 @@ pub fn read_catalog<E>(file_size: Size, read: fn(Int, Int) -> List<u8> fails E) 
   if crc.crc32(0, encoded) != trailer.load_le32(8) { fail Damaged {} }
   catalog = bytes.try_decode<Catalog>(encoded) else fail Damaged {}
   if Set.of(catalog.tracks.map(track => track.name)).size < catalog.tracks.size { fail Damaged {} }
+  if not catalog.tracks.all(keeps_limits) { fail Damaged {} }
 
   // The blocks have to fill the rest of the file exactly.
   var unclaimed = room - size

@@ -7,7 +7,7 @@
 
 import cores
 import parallel
-import ./archive { Delay, Link, Role }
+import ./archive { Delay, Link, Role, most_delays }
 import ./block { Source }
 import ./delay { Correlator, Folds, Signature }
 import ./drift { Drift, Reading }
@@ -17,9 +17,6 @@ import ./search
 import ./segment
 import ./sound { Sound }
 import ./tone { Tone }
-
-// The most delays at which a mix draws on one track.
-const most_delays = 8
 
 // An excerpt has at least this many pieces, and at least this share of a long track.
 const piece_frames = 8192

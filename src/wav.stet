@@ -16,6 +16,9 @@ pub table Encoding | width: Int | is_float: Bool | full_scale_bits: Int {
 pub type Channels = Int where 1 <= it <= 0xffff
 pub type Rate = Int where 1 <= it <= 0xffff_ffff
 
+// A track with more is neither packed nor unpacked, since each channel takes memory to restore.
+pub const most_channels = 256
+
 pub data Format { encoding: Encoding, channels: Channels, rate: Rate }
 
 // A frame is one sample for each channel. The first is `start` bytes into the file.
@@ -26,6 +29,7 @@ pub table Problem | message: Str {
   no_samples      | "it has no data chunk"
   bad_format      | "its fmt chunk is missing or doesn't make sense"
   unsupported     | "its samples aren't 8, 16, 24 or 32-bit PCM, or 32-bit float"
+  too_wide        | "it has more than 256 channels"
 }
 
 const pcm_tag = 1
@@ -110,6 +114,7 @@ fn parse_format(chunk: [u8]) -> Format {
   if tag != pcm_tag and tag != float_tag { fail Problem.unsupported }
 
   channels = Channels.of(chunk.load_le16(2)) else fail Problem.bad_format
+  if channels > most_channels { fail Problem.too_wide }
   rate = Rate.of(chunk.load_le32(4)) else fail Problem.bad_format
   frame_bytes = chunk.load_le16(12)
   encoding = Encoding.all.first_where(
