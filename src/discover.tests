@@ -1,0 +1,51 @@
+import io
+import system { FakeDisk }
+import ./archive
+import ./sounds { delayed, ringing, rounded, wav_file }
+import ./wav
+
+with Fs, Disk, FileInfo, FileControl = FakeDisk.new()
+
+const frames = 20_000
+
+fn sound_of(name: archive.FileName, role: Role, samples: List<i32>) -> Sound {
+  io.save("./{name}", wav_file(3, [samples]))
+  format = wav.Format { encoding: :pcm24, channels: 1, rate: 48_000 }
+  Sound { name, role, file: io.open("./{name}"), layout: wav.Layout { format, start: 44, frames } }
+}
+
+// Moves on to the next track, of which correlation is to know only these samples.
+fn Finder.record_as(edit self, links: List<Link>, samples: [i32]) {
+  var folds = @empty_folds()
+  if not samples.is_empty() {
+    var emphasized = List.filled(samples.size, i16(0))
+    delay.add_emphasized(samples, 0, edit emphasized)
+    folds.add(0, emphasized)
+  }
+
+  @record(links, @signature(folds, frames))
+}
+
+// In a long film, an excerpt may miss a stem. Here the music is missed because it has no signature.
+// The earlier mix would stand in for it, but with that mix's rounding made louder.
+test "a mix draws on a stem that correlation missed, and not on an earlier mix that has it" {
+  (dialogue, music) = (ringing(1, frames, 400_000.0), ringing(2, frames, 400_000.0))
+  late = each(0, 250)
+  mixes = [(1.0, 0), (3.5, late)].map(((boost, start)) => {
+    (voice, notes) = (delayed(dialogue, start, frames), delayed(music, start + 960, frames))
+    List.filled_by(frames, i => rounded(boost * (0.8913 * F64(voice[i]) + 0.3162 * F64(notes[i]))))
+  })
+
+  tracks = [
+    sound_of("dialogue", :stem, dialogue),
+    sound_of("music", :stem, music),
+    sound_of("cinema", :mix, mixes[0]),
+    sound_of("tv", :mix, mixes[1]),
+  ]
+  var finder = Finder(tracks)
+  finder.record_as([], dialogue)
+  finder.record_as([], [])
+  finder.record_as([Link { track: 0, delay: 0 }, Link { track: 1, delay: 960 }], [])
+  expect finder.first_links(tracks)
+    == [Link { track: 0, delay: late }, Link { track: 1, delay: late + 960 }]
+}
