@@ -419,9 +419,18 @@ fn Finder.is_worth_linking(
 // first.
 pub fn Finder.hears_floats(self, sounds: [Sound], links: [Link]) -> Bool {
   if not links.any(link => sounds[link.track].layout.format.encoding.is_float) { return false }
-  trial = excerpt(sounds[@earlier.size].layout.frames, trial_pieces)
-  rounded = @trial_size(sounds, links, trial, hears_floats: false)
-  not saves(rounded, @trial_size(sounds, links, trial), least_saving(:stem))
+  layout = sounds[@earlier.size].layout
+  trial = excerpt(layout.frames, trial_pieces)
+  in_full = @trial_size(sounds, links, trial)
+
+  // Coding a mix the wrong way is slow, so that's only tried if there's something to gain.
+  samples = trial.sum(piece => piece.size()) * layout.format.planes()
+  search.is_negligible(in_full, samples)
+    or not saves(
+      @trial_size(sounds, links, trial, hears_floats: false),
+      in_full,
+      least_saving(:stem),
+    )
 }
 
 // The bytes that some pieces of the next track would be coded in.

@@ -8,10 +8,13 @@ It shares no code with stempack, so it stands in for somebody else's mixing desk
 import math
 import os
 import random
+import struct
 import sys
 import wave
+from array import array
 
 RATE = 48000
+FULL_SCALE = 2 ** 23
 
 
 def ringing(rng, frames, pitch, level):
@@ -99,6 +102,17 @@ def write(path, channels, bits):
             for frame in zip(*channels) for sample in frame
         ))
     return channels
+
+
+def write_floats(path, channels):
+    """Like `write`. The samples are in the steps of a 24-bit one."""
+    floats = array("f", (sample / FULL_SCALE for frame in zip(*channels) for sample in frame))
+    count, size = len(channels), 4 * len(floats)
+    with open(path, "wb") as out:
+        out.write(b"RIFF" + struct.pack("<I", 36 + size) + b"WAVEfmt ")
+        out.write(struct.pack("<IHHIIHH", 16, 3, count, RATE, 4 * count * RATE, 4 * count, 32))
+        out.write(b"data" + struct.pack("<I", size) + floats.tobytes())
+    return [[FULL_SCALE * sample for sample in floats[side::count]] for side in range(count)]
 
 
 def make_delivery(folder, seconds=10, bits=24):

@@ -6,12 +6,15 @@ search. So the limit holds on a slow or busy machine too.
 """
 
 import filecmp
+import operator
 import os
 import random
 import resource
 import subprocess
 import wave
 from array import array
+
+from delivery import write_floats
 
 PROGRAM = os.environ["PROGRAM"]
 RATE = 48000
@@ -25,6 +28,9 @@ def hiss(samples):
 
 
 def save(path, channels, samples):
+    if samples.typecode != "h":
+        write_floats(path, [samples[side::channels] for side in range(channels)])
+        return path
     with wave.open(path, "wb") as out:
         out.setparams((channels, 2, RATE, 0, "NONE", ""))
         out.writeframes(samples.tobytes())
@@ -38,15 +44,17 @@ def cpu_time(*arguments):
     return after.ru_utime + after.ru_stime - before.ru_utime - before.ru_stime
 
 
-def check(shape, channels, frames, spans):
+def check(shape, channels, frames, spans, floats=False):
     """Mixes one stem for each span, which is its first frame in the mix and its length."""
     os.mkdir(shape)
-    mix, stems = array("h", bytes(2 * channels * frames)), []
+    mix, stems = array("d" if floats else "h", [0]) * (channels * frames), []
     for number, (start, length) in enumerate(spans):
         stem = hiss(channels * length)
+        if floats:
+            stem = array("f", (937.1 * sample for sample in stem))
         stems += ["-s", save(f"{shape}/{number}.wav", channels, stem)]
         place = slice(channels * start, channels * (start + length))
-        mix[place] = array("h", map(int.__add__, mix[place], stem))
+        mix[place] = array(mix.typecode, map(operator.add, mix[place], stem))
     path = save(f"{shape}/mix.wav", channels, mix)
 
     unsearched = cpu_time("pack", "-o", f"{shape}/apart", *stems, "-s", path)
@@ -66,6 +74,7 @@ SHAPES = {
     "long-stems": (2, 3 * RATE, [(0, 3 * RATE)] * 16),
     "surround-effects": (6, 10 * RATE, [(i * 11000, RATE // 2) for i in range(40)]),
     "many-channels": (64, RATE, [(0, RATE)] * 3),
+    "many-float-channels": (64, RATE // 2, [(0, RATE // 2)] * 2, True),
 }
 too_slow = [shape for shape, sizes in SHAPES.items() if not check(shape, *sizes)]
 assert not too_slow, too_slow

@@ -5,17 +5,15 @@ import filecmp
 import math
 import os
 import re
-import struct
 import subprocess
 import tempfile
 import wave
 from array import array
 
-from delivery import RATE, fader, make_delivery, write
+from delivery import FULL_SCALE, RATE, fader, make_delivery, write, write_floats
 
 PROGRAM = os.environ["PROGRAM"]
 FRAMES = 10 * RATE
-FULL_SCALE = 2 ** 23
 failures = []
 
 
@@ -24,17 +22,6 @@ def read(path):
         data = file.readframes(FRAMES)
     samples = [int.from_bytes(data[i:i + 3], "little", signed=True) for i in range(0, len(data), 3)]
     return [samples[0::2], samples[1::2]]
-
-
-def write_floats(path, channels):
-    """Like `write`. The samples are in the steps of a 24-bit one."""
-    floats = array("f", (sample / FULL_SCALE for frame in zip(*channels) for sample in frame))
-    count, size = len(channels), 4 * len(floats)
-    with open(path, "wb") as out:
-        out.write(b"RIFF" + struct.pack("<I", 36 + size) + b"WAVEfmt ")
-        out.write(struct.pack("<IHHIIHH", 16, 3, count, RATE, 4 * count * RATE, 4 * count, 32))
-        out.write(b"data" + struct.pack("<I", size) + floats.tobytes())
-    return [[FULL_SCALE * sample for sample in floats[side::count]] for side in range(count)]
 
 
 def late(samples, frames):
