@@ -1,42 +1,44 @@
 # Notes
 
 ## Open questions about the spec
-- **Who says which tracks are stems?** The spec doesn't. The user does, with `--stem`, since the
-  sound alone can't: if mix = dialogue + music, then dialogue = mix - music too.
-- **May a mix draw on another mix?** "No track depends on itself through other tracks" suggests so.
-  A mix may draw on any stem, and on the mixes that were named before it.
-- **Which files?** The spec names no format. We take WAV, which is what film sound is delivered in.
-- **Smaller than what?** We take a stretch's stored bytes with a stem, and without it while the other
-  ramps stay the same. A tie drops the stem. A stem's delay is stored once for the whole mix, in a
-  few bytes, and isn't charged to any stretch.
-- **Does a float mix count as plain?** It adds about 25% of its size, even if it's an exact copy of
-  a float stem, since only its top 24 bits are predicted. Doing better takes a new archive format.
-- **Is one effect often placed more than eight times?** Only eight delays of a stem are kept, and
-  each further use costs what it would by itself. More would slow packing down.
-- **Will archives come from strangers?** We set no limit on channels or links, since the spec gives
-  none. So a forged archive of 144 bytes makes `unpack` take 2 GB, and a longer one takes more.
+- **Should the number of tracks have a limit too?** Within the two limits, each track that a mix
+  links to can still take about 9 MB to unpack, so a forged archive of many tracks can use up memory.
 
 ## Rules that must always hold
-1. Every track comes back sample for sample, even if a mix was limited or had noise added.
+1. Every track comes back sample for sample, even if a mix was limited or had noise added. So do a
+   float's NaNs, infinities, negative zeros and subnormals.
 2. No track depends on itself through other tracks.
 3. A stem is used for a stretch only when it makes that stretch smaller, counting its ramps.
-4. A plain mix adds very little to the size.
+4. A plain mix adds very little to the size, whether it or its stems are floats.
 5. Unpacking outruns playback.
 6. A damaged archive is reported, and never unpacked as wrong sound.
 7. No file that's already there is overwritten.
+8. An archive from an earlier version still opens, if it's within the limits on channels and links.
 
 ## Other rules
+- The user says which tracks are stems, with `--stem`. Tracks are WAV files.
+- A mix may draw on any stem, and on the mixes that were named before it.
+- "Smaller" compares a stretch's stored bytes with a stem, and without it while the other ramps stay
+  the same. A tie drops the stem. A stem's delay is stored once for the whole mix, and isn't charged
+  to any stretch.
 - A stem draws on no other track. But any channel may draw on the one before it in its own track,
   so a mono voice in a stereo stem is stored about once.
-- A mix only draws on tracks with its own sample rate, and on at most eight delays of each.
+- A mix only draws on tracks with its own sample rate, and on at most eight delays of each. Each
+  further use costs what it would by itself.
 - A second delay of a stem is only used if it saves 2% on some trial pieces of the mix, and an
-  earlier mix only if it saves 8%.
+  earlier mix only if it saves 8%. A delay within 64 frames of another to the same track has to save
+  25%, and one that correlation found is only moved if that saves 2%.
+- If a tone repeats exactly, several delays may fit equally well, and `show` may name any of them.
+- A brief rumble's delay may be missed, and stems needn't help where a mix is heavily clipped.
+- A float's bits below the 24th have stretches and ramps of their own. `show` counts their bytes, but
+  doesn't list those ramps.
 - A track is stored under its file's name, without its folder, so two with the same name are refused.
   Permissions and times aren't kept.
 - A file that isn't a WAV that we can read stops the pack, and so does one that changes during it.
 - If more than 4 KB follow the samples that a header declares, and they aren't whole chunks, then
   the rest of the file is coded as sound. It still comes back byte for byte, wrong header and all.
 - An archive that doesn't read back as it was written is reported as damaged, and isn't kept.
+- The first version can't read an archive that this one wrote, and says so.
 - An archive that has one name twice, or a track of over 2^56 bytes, counts as damaged.
 - Unpacking creates its folder if need be, and writes nothing if any track's name is taken there.
 - Unpacked tracks all appear at the end. If one is damaged, those before it appear, and are whole.

@@ -1,7 +1,7 @@
 // Codes one block of a track. Each channel is stored in turn, after its size. If the samples are
 // floats, each channel's remainders follow, as more channels.
 //
-// A channel's inputs are numbered from 0, which is the channel before it in its own track, or
+// A channel's inputs are numbered from 0, which is the one that's stored before it in the block, or
 // silence for the first. Then come the channels of each of the track's links, in order. The
 // catalog says whether those of floats are heard in full.
 
