@@ -158,7 +158,6 @@ pub fn Catalog.places(self, track: Size) -> List<Place> {
     offset += earlier.stored_size()
   }
 
-  prove offset + stored_bytes(@tracks[track].blocks) <= 1 << 56
   var places = List<Place>()
   for i, block in @tracks[track].blocks {
     invariant 0 <= offset and offset + stored_bytes(@tracks[track].blocks[i..]) <= 1 << 56

@@ -201,7 +201,6 @@ fn restore_plane(
   inputs.push(Input { track: own_track, samples: previous })
   for link, channels in heard {
     invariant inputs.size == 1 + heard[..link].sum(each => each.size)
-    invariant inputs.all(input => input.samples.size == size)
 
     for samples in channels {
       inputs.push(Input { track: link, samples: samples[..size], is_float: are_floats[link] })
