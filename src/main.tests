@@ -277,6 +277,10 @@ test "a plain mix with a rumble in it adds very little" with scenarios {
   with_tool(() => expect_bed_found(muffled(1, bed_frames, 120), each(0, 777)))
 }
 
+test "a rumble's delay that has come within a frame is moved the rest of the way" with scenarios {
+  with_tool(() => expect_bed_found(muffled(21, bed_frames, 80), 7308))
+}
+
 // From 80 Hz, in thirds of an octave, up to 20 kHz.
 type Band = Int where 0 <= it <= 24
 
