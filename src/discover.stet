@@ -328,11 +328,20 @@ fn Finder.aligned(
 ) -> List<Link> {
   var best = copy links, reading = @drifts(sounds, pieces, best)
   for _ in 0..most_moves {
-    var moved = copy best
-    for i, edit link in moved {
-      if fixed.has(links[i]) { continue }
-      link.delay = Delay.of(link.delay + reading.drifts[i].frames()) else link.delay
+    drifts = List.filled_by(links.size, i => if fixed.has(links[i]) {
+      Drift {}
+    } else {
+      reading.drifts[i]
+    })
+
+    var steps = drifts.map(each => each.frames()), moved = copy best
+
+    // A last frame may be rounded away, so the clearest drift is then given one.
+    if steps.all(step => step == 0) and drifts.find_max_by(each => each.evidence()) is some(i) {
+      steps[i] = drifts[i].direction()
     }
+
+    for i, edit link in moved { link.delay = Delay.of(link.delay + steps[i]) else link.delay }
 
     if moved == best { break }
     next = @drifts(sounds, pieces, moved)

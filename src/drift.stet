@@ -22,9 +22,20 @@ const least_evidence = 5.0
 // Only a stem that's below hearing could be told to move further than this.
 const most_frames = 1024
 
-// The frames to add to the delay.
+// How many standard deviations it is from 0.
+pub fn Drift.evidence(self) -> F64 {
+  if @energy > 0.0 { @product.abs() / @energy.sqrt() } else { 0.0 }
+}
+
+// Which way the delay is off, as 1 or -1, or 0 if that's unclear.
+pub fn Drift.direction(self) -> Int {
+  if not @evidence() > least_evidence { 0 } else if @product < 0.0 { 1 } else { -1 }
+}
+
+// The frames to add to the delay. The ramps hide some of a deep rumble's drift, so this falls
+// short.
 pub fn Drift.frames(self) -> Int {
-  if not @product.abs() > least_evidence * @energy.sqrt() { return 0 }
+  if @direction() == 0 { return 0 }
   (-@product / @energy).round().to_int_clamped(-most_frames, most_frames)
 }
 
