@@ -207,15 +207,16 @@ test "a float mix of a stem that fades to nothing adds very little, whatever the
 }
 
 test "a float mix of stems at full level, whose sums often tie, adds very little" with scenarios {
-  encoding = each(wav.Encoding.pcm32, :float32)
+  encodings = [each(wav.Encoding.pcm24, :pcm32, :float32), each(wav.Encoding.pcm32, :float32)]
   stems = List.filled_by(2, i => {
-    ringing(i, part_frames, 100_000_000.0).map(sample => held_by(encoding, F64(sample) / 937.1))
+    ringing(i, part_frames, 100_000_000.0).map(sample => held_by(encodings[i], F64(sample) / 937.1))
   })
 
-  mix = List.filled_by(part_frames, i => stems[0][i] + stems[1][i])
+  late = each(0, 18)
+  mix = List.filled_by(part_frames, i => (stems[0].get(i - late) else 0.0) + stems[1][i])
   with_tool(() => {
-    write_file("dialogue.wav", encoded_file(encoding, stems[0]))
-    write_file("music.wav", encoded_file(encoding, stems[1]))
+    write_file("dialogue.wav", encoded_file(encodings[0], stems[0]))
+    write_file("music.wav", encoded_file(encodings[1], stems[1]))
     write_file("mix.wav", encoded_file(:float32, mix))
     expect packed_mix(["dialogue.wav", "music.wav"]).stored_size() < 200
   })

@@ -131,24 +131,28 @@ fn Plan.of(mixer: Mixer, samples: [i32], take proposed: List<Proposal>) -> Plan 
     for i in 0..coded.ramps.size {
       invariant audit.is_true(mixer, samples, coded)
 
-      short = shortened(coded.ramps[i]) else continue
       var ramps = copy coded.ramps
-      ramps[i] = short
-      if not stretch.is_larger_with(mixer, samples, coded, ramps) {
-        coded = stretch.encode(mixer, samples, coded.span, ramps)
-      }
+      ramps[i] = shortened(ramps[i])
+      coded = with_guess(mixer, samples, coded, ramps)
     }
 
-    if as_typed(coded.ramps) is some(typed)
-        and typed != coded.ramps
-        and not stretch.is_larger_with(mixer, samples, coded, typed) {
-      coded = stretch.encode(mixer, samples, coded.span, typed)
-    }
-
+    // Some ties are only met once every gain is exact.
+    short = coded.ramps.map(shortened)
+    coded = with_guess(mixer, samples, coded, short)
+    if as_typed(coded.ramps) is some(typed) { coded = with_guess(mixer, samples, coded, typed) }
     stretches.push(audit.trimmed(mixer, samples, coded))
   }
 
   Plan { rounding: mixer.rounding, stretches }
+}
+
+// Takes other ramps, unless they'd make the stretch larger.
+fn with_guess(mixer: Mixer, samples: [i32], take coded: Coded, ramps: [Ramp]) -> Coded {
+  proved require audit.is_true(mixer, samples, coded)
+  claim audit.is_true(mixer, samples, result)
+
+  if ramps == coded.ramps or stretch.is_larger_with(mixer, samples, coded, ramps) { return coded }
+  stretch.encode(mixer, samples, coded.span, ramps)
 }
 
 // The roundings that differ only at a tie are told apart by their misses in one frame.
@@ -221,8 +225,8 @@ fn as_typed(ramps: [Ramp]) -> List<Ramp>? {
 // Sums may tie even if only some of the gains are short, as where the other stems are silent. A
 // gain is taken to be short if leaving out its last two places, which are unsure, uncovers two
 // zeros.
-fn shortened(ramp: Ramp) -> Ramp? {
-  if ramp.places < 4 { return none }
-  short = try Ramp.near(ramp.input, ramp.first_gain(), ramp.gain_change(), ramp.places - 2)
-  if short.places <= ramp.places - 4 { short } else { none }
+fn shortened(ramp: Ramp) -> Ramp {
+  if ramp.places < 4 { return ramp }
+  short = Ramp.near(ramp.input, ramp.first_gain(), ramp.gain_change(), ramp.places - 2) else ramp
+  if short.places <= ramp.places - 4 { short } else { ramp }
 }
