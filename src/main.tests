@@ -222,6 +222,19 @@ test "a float mix of stems at full level, whose sums often tie, adds very little
   })
 }
 
+// Where the stems cancel, the slightest error in a gain misses by the whole range of the floats.
+test "a float mix of 16-bit stems at one level adds very little" with scenarios {
+  stems = List.filled_by(2, i => ringing(i, part_frames, 400.0).map(sample => 256.0 * F64(sample)))
+  gain = 10.0.pow(0.05)
+  mix = List.filled_by(part_frames, i => gain * stems[0][i] + gain * stems[1][i])
+  with_tool(() => {
+    write_file("dialogue.wav", encoded_file(:pcm16, stems[0]))
+    write_file("music.wav", encoded_file(:pcm16, stems[1]))
+    write_file("mix.wav", encoded_file(:float32, mix))
+    expect packed_mix(["dialogue.wav", "music.wav"]).stored_size() < contents("mix.wav").size / 80
+  })
+}
+
 test "a float mix that mutes its stem adds very little, though its zeros have the stem's signs"
     with scenarios {
   stem = ringing(1, part_frames, 400_000.0).map(sample => F64(sample))
