@@ -52,6 +52,26 @@ inline fn Codes.bits(self) -> Int {
   total
 }
 
+// A parameter below this isn't worth a second look.
+const large_parameter = 8
+
+// A few huge numbers raise the mean far above the rest, as where a float's sign is missed. It may
+// then be cheaper to let those escape.
+fn Codes.despite_outliers(take self) -> Codes {
+  claim result.numbers == old @numbers
+
+  if @parameter < large_parameter { return self }
+  var best = @parameter, least = @bits()
+  for parameter in 0..best by 2 {
+    @parameter = parameter
+    bits = @bits()
+    if bits < least { (best, least) = (parameter, bits) }
+  }
+
+  @parameter = best
+  self
+}
+
 // The bytes that `with_frame` would add. That's at least a bit for each sample that isn't 0.
 pub fn frame_bytes(samples: [i32]) -> Size {
   claim 8 * result >= miss_count(samples[history..])
@@ -138,7 +158,7 @@ simd fn sparse_coding(frame: [i32], count: Size) -> Coding {
   }
 
   gap_codes = Codes(gaps)
-  value_codes = Codes(values)
+  value_codes = Codes(values).despite_outliers()
   var bits = 1 + Int(rice.bits(u32(count), count_parameter))
   if count > 0 { bits += 10 + gap_codes.bits() + value_codes.bits() }
   Coding { size: bits.ceil_div(8), kind: :sparse(gap_codes, value_codes) }
