@@ -210,21 +210,23 @@ fn restore_plane(
   decoder.restore(inputs, span, edit rest[0][..size])
 }
 
-// Returns each channel's header and stretches, without decoding any sound.
+// Returns each channel's header and stretches, without decoding any sound. Those of any remainders
+// can follow.
 pub fn parse(
   format: wav.Format,
   frames: Size,
   input_count: Size,
   stored: [u8],
+  with_remainders: Bool = false,
 ) -> List<channel.Parsed> fails Damaged {
   claim never panics
   claim if succeeds {
-    result.size == format.channels
+    result.size == (if with_remainders { format.planes() } else { format.channels })
       and result.all(parsed => stretch.covers(parsed.stretches, frames, input_count))
   }
 
-  parts_of(format, stored)[..format.channels]
-    .map(coded => channel.parse(coded, frames, input_count))
+  count = if with_remainders { format.planes() } else { format.channels }
+  parts_of(format, stored)[..count].map(coded => channel.parse(coded, frames, input_count))
 }
 
 // The bytes of each plane.

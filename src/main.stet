@@ -34,6 +34,7 @@ type Command =
   | pack(Pack)  // pack WAV files into a new archive
   | unpack(archive: cli.File, folder: cli.File)  // restore an archive's files into a folder
   | show(archive: cli.File, Show)  // say what each track costs, and how each mix was made
+  | cuts(archive: cli.File, mix: Text)  // list the pieces of other tracks that are in a mix
 
 data Pack {
   out: cli.File,          // the archive to create
@@ -65,6 +66,7 @@ fn run(command: Command) {
     }
     :unpack(archive, folder) => Archive.open(archive.path()).unpack(folder.path())
     :show(archive, options) => show.show(Archive.open(archive.path()), options.ramps)
+    :cuts(archive, mix) => show.cuts(Archive.open(archive.path()), mix)
   }
 }
 

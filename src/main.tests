@@ -407,6 +407,70 @@ test "show gives a fader's gain, whatever the bit depths" with scenarios {
   })
 }
 
+fn expect_cuts(mix: Str, lines: [Str]) {
+  expect run_command("cuts film {mix}")
+    == CommandResult { stdout: lines.map(line => "{line}\n").join("") }
+}
+
+test "cuts lists each piece, over its pauses and within its source's ends" with scenarios {
+  with_tool(() => {
+    stems = write_stems()
+    (music, effects) = (delayed(stems[1], 480, frames), delayed(stems[2], -1234, frames))
+    _ = added_by_mix(i => {
+      (if 1000 <= i < 3000 { 0.0 } else { F64(stems[0][i]) }) + F64(music[i]) + F64(effects[i])
+    })
+
+    expect_cuts("mix.wav", [
+      "0 to 5000: dialogue.wav from 0",
+      "0 to 3766: effects.wav from 1234",
+      "480 to 5000: music.wav from 0",
+    ])
+  })
+}
+
+test "cuts lists a stem that only a float's lowest bits draw on" with scenarios {
+  stem = ringing(1, frames, 400_000.0).map(sample => F64(sample))
+  mix = List.filled_by(frames, i => stem[i] * if i < 2000 { 1.0 } else { 1e-8 })
+  with_tool(() => {
+    write_file("stem.wav", encoded_file(:pcm24, stem))
+    write_file("mix.wav", encoded_file(:float32, mix))
+    expect_round_trip(["stem.wav"], ["mix.wav"])
+    expect run_command("show film").stdout.ends_with("in 40.00% of it\n")
+    expect_cuts("mix.wav", ["0 to 5000: stem.wav from 0"])
+  })
+}
+
+test "cuts prints nothing for a mix that stands alone, and refuses what isn't a mix"
+    with scenarios {
+  with_tool(() => {
+    expect_done("pack -o film -s a.wav b.wav")
+    expect_cuts("b.wav", [])
+    expect_refusal("cuts film a.wav", "film has no mix named a.wav")
+    expect_refusal("cuts film tv.wav", "film has no mix named tv.wav")
+    expect_refusal("cuts a.wav b.wav", "a.wav isn't an archive that this version can read")
+    usage = run_command("cuts film")
+    expect usage.exit_code == 2 and usage.stdout == ""
+  })
+}
+
+test "cuts makes a name safe to print, and prints no list if any track is damaged" with scenarios {
+  with_tool(() => {
+    _ = write_stems()
+    write_file("copy.wav", contents("music.wav"))
+    expect_done("pack -o film -s music.wav copy.wav b.wav")
+    forge((edit _blocks, edit catalog) => { catalog.tracks[0].name = "a\n.wav" })
+    expect_cuts("copy.wav", ["0 to 5000: a\u{fffd}.wav from 0"])
+
+    var damaged = contents("film")
+    catalog = archive.read_catalog(damaged.size, (at, size) => copy damaged[at..at + size])
+    damaged[catalog.places(each(0..3))[0].offset] ^= 1
+    write_file("film", damaged)
+    message = run_command("show film").stderr
+    expect message.starts_with("stempack: the archive is damaged in ")
+    expect run_command("cuts film copy.wav") == CommandResult { exit_code: 1, stderr: message }
+  })
+}
+
 // The first version packed this, from tracks of several kinds. A block's checksum is that of the
 // original WAV file's bytes, so only the right sound unpacks.
 const first_version: [u8] = embed "samples/first_version.stems"
@@ -418,6 +482,7 @@ test "an archive from the first version still opens" with scenarios {
     expect first_version_files.all(
       ((name, checksum)) => crc.crc32(0, contents("out/{name}")) == checksum
     )
+    expect_cuts("plain.wav", ["0 to 4400: voice.wav from 0", "70 to 4400: music.wav from 0"])
   })
 }
 

@@ -9,6 +9,7 @@ pub type Refusal =
   | not_an_archive(Text)
   | damaged_catalog(Text)
   | damaged_track(Text)
+  | no_mix(archive: Text, name: Text)
 
 pub fn Refusal.message(self) -> Text {
   claim never panics
@@ -20,5 +21,6 @@ pub fn Refusal.message(self) -> Text {
     :not_an_archive(name) => "{name} isn't an archive that this version can read"
     :damaged_catalog(name) => "{name} is damaged or incomplete"
     :damaged_track(name) => "the archive is damaged in {name}"
+    :no_mix(archive, name) => "{archive} has no mix named {name}"
   }
 }

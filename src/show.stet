@@ -1,4 +1,4 @@
-// Describes an archive: what each track costs, and how each mix was found to be made.
+// Describes an archive: what each track costs, how each mix was found to be made, and its cuts.
 
 import printf
 import ./archive { Catalog, Link, Track }
@@ -6,6 +6,7 @@ import ./channel { UnusedBits }
 import ./damage { Damaged }
 import ./decoder
 import ./mixer { Ramp }
+import ./pieces { Piece }
 import ./refusal { Refusal }
 import ./unpack { Archive }
 
@@ -30,7 +31,7 @@ pub fn show(packed: Archive, lists_ramps: Bool) {
 
   catalog = packed.catalog
   for index, track in catalog.tracks {
-    uses = uses_in(packed, index) catch Damaged(_) { fail Refusal.damaged_track(track.name) }
+    uses = uses_in(packed, index, with_remainders: false)
     print(track_line(track))
     for number, link in track.links {
       samples = samples_covered(uses.filter(use => use.link == number))
@@ -43,11 +44,42 @@ pub fn show(packed: Archive, lists_ramps: Bool) {
   }
 }
 
+// Lists the pieces of other tracks that are in a mix.
+pub fn cuts(packed: Archive, name: Str) {
+  claim never panics
+
+  catalog = packed.catalog
+  mix = catalog.tracks.find_where(track => track.name == name and track.role is :mix)
+    else fail Refusal.no_mix(packed.name(), name)
+
+  // The other tracks are only read to report any damage, as `show` would.
+  var parts = List<Piece>()
+  for index in 0..catalog.tracks.size {
+    uses = uses_in(packed, index, with_remainders: index == mix)
+    if index == mix { parts = parts_heard(catalog, catalog.tracks[mix], uses) }
+  }
+
+  for piece in pieces.joined(parts) {
+    source = catalog.tracks[piece.track].name
+    print("{piece.start} to {piece.end}: {source} from {piece.source_frame()}")
+  }
+}
+
+// What the ramps play of other tracks. A stretch may run on past a track's ends.
+fn parts_heard(catalog: Catalog, mix: Track, uses: [Use]) -> List<Piece> {
+  uses.filter_map(use => {
+    link = mix.links[try use.link]
+    start = max(use.start, link.delay)
+    end = min(use.end, link.delay + catalog.tracks[link.track].frames)
+    if start < end { Piece { start, end, track: link.track, delay: link.delay } } else { none }
+  })
+}
+
 // A name in an archive is somebody else's text.
 fn print(line: Str) { Console.print(printf.replace_control_chars(line)) }
 
-// Returns a track's ramps, in order of channel and then of time.
-fn uses_in(packed: Archive, index: Size) -> List<Use> {
+// Returns a track's ramps, in order of channel and then of time. Remainders count as more channels.
+fn uses_in(packed: Archive, index: Size, with_remainders: Bool) -> List<Use> {
   require index < packed.catalog.tracks.size
   claim never panics
   claim if succeeds { result.all(use => use.is_of(packed.catalog.tracks[index])) }
@@ -56,8 +88,14 @@ fn uses_in(packed: Archive, index: Size) -> List<Use> {
   origins = decoder.origins(packed.catalog.channel_counts(index))
   var uses = List<Use>()
   for place in packed.catalog.places(index) {
-    stored = packed.stored_block(place)
-    for channel, parsed in decoder.parse(track.format, place.frames, origins.size, stored) {
+    stored = packed.stored_block(place) catch Damaged(_) { fail Refusal.damaged_track(track.name) }
+    planes = decoder.parse(
+      track.format, place.frames, origins.size, stored, with_remainders,
+    ) catch _ {
+      fail Refusal.damaged_track(track.name)
+    }
+
+    for channel, parsed in planes {
       for stretch in parsed.stretches {
         for ramp in stretch.ramps {
           origin = origins[ramp.input]

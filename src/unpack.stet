@@ -36,6 +36,8 @@ pub fn catalog_in(file: io.File) -> Catalog {
   }
 }
 
+pub fn Archive.name(self) -> Str { @file.name }
+
 pub fn Archive.stored_block(self, place: Place) -> List<u8> { block_in(@file, place) }
 
 pub fn block_in(file: io.File, place: Place) -> List<u8> {
