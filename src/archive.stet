@@ -10,10 +10,11 @@ import crc
 import ./damage { Damaged }
 import ./wav
 
-pub const signature: [u8] = "STEMPAK2"
+pub const signature: [u8] = "STEMPAK3"
 
-// The second version only adds to the first, so one reader serves for both.
+// Each version only adds to the one before, so one reader serves for all.
 const first_signature: [u8] = "STEMPAK1"
+const second_signature: [u8] = "STEMPAK2"
 
 const trailer_size = 12
 
@@ -33,14 +34,55 @@ pub type Role = stem | mix
 // The checksums are of the block as it's stored, and of the WAV file's bytes that it stands for.
 pub data Block { size: Size, stored_crc: u32, sound_crc: u32 }
 
-// Says that a track may draw on another, whose frame t it hears at frame t + delay.
-pub data Link { track: Size, delay: Delay }
+// Says that a track may draw on another, whose frame t it hears at frame t + delay. Each cut gives
+// the link another delay, from the cut's frame on.
+pub data Link { track: Size, delay: Delay, cuts: Cuts = [] }
+pub data Cut { frame: Size, delay: Delay }
+
+// The cuts are in order, and no more than two of them are in any `cut_room` frames. Each takes a
+// read of its own, so this keeps unpacking quick.
+pub type Cuts = List<Cut>
+  where every i in 1..it.size {
+    it[i - 1].frame < it[i].frame and (i < 2 or it[i - 2].frame + cut_room <= it[i].frame)
+  }
+
+pub const cut_room = 1024
 
 // The most links from one track to another.
 pub const most_delays = 8
 
 // No track is longer than this, so a longer delay would leave nothing to hear.
 pub type Delay = Int where -(1 << 56) <= it <= 1 << 56
+
+// The delay of a link between two pieces, when it has nothing to hear.
+pub const unheard: Delay = 1 << 56
+
+// Frames from `start` up to `end`, in which a link has one delay.
+pub data Clip { start: Int, end: Int, delay: Delay }
+
+pub spec fn Link.delay_at(self, frame: Int) -> Int {
+  @cuts.last_where(cut => cut.frame <= frame)?.delay else @delay
+}
+
+// Divides some frames at the link's cuts.
+pub fn Link.clips(self, start: Int, end: Int) -> List<Clip> {
+  claim never panics
+  claim every clip in result { start <= clip.start < clip.end <= end }
+  claim every frame in start..end {
+    result.any(clip => clip.start <= frame < clip.end and clip.delay == @delay_at(frame))
+  }
+
+  var clips = List<Clip>(), at = start
+  var next = @cuts.partition_point(cut => cut.frame <= start)
+  while at < end {
+    delay = @cuts.get(next - 1)?.delay else @delay
+    stop = min(@cuts.get(next)?.frame else end, end)
+    clips.push(Clip { start: at, end: stop, delay })
+    (at, next) = (stop, next + 1)
+  }
+
+  clips
+}
 
 // `head` and `tail` are the bytes of the WAV file before and after its samples. Unless
 // `hears_floats` is set, a link to a track of floats hears their nearest 24-bit samples.
@@ -211,7 +253,10 @@ pub fn read_catalog<E>(file_size: Size, read: fn(Int, Int) -> List<u8> fails E) 
 
   if file_size < signature.size { fail NotAnArchive {} }
   start = read(0, signature.size)
-  if start != signature and start != first_signature { fail NotAnArchive {} }
+  if start != signature and start != second_signature and start != first_signature {
+    fail NotAnArchive {}
+  }
+
   room = file_size - signature.size - trailer_size
   if room < 0 { fail Damaged {} }
   trailer = read(file_size - trailer_size, trailer_size)

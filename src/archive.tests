@@ -64,6 +64,38 @@ test "an archive whose tracks depend on themselves is refused" {
   expect catalog_of(forged_with_links([], [to_second])) fails Damaged {}
 }
 
+// A Link without its rule, and the rest of a catalog to hold one.
+data ForgedLink { track: Size, delay: Delay, cuts: List<Cut> }
+
+data ForgedTrack {
+  name: Text,
+  role: Role = :mix,
+  format: wav.Format = wav.Format { encoding: :pcm16, channels: 1, rate: 48_000 },
+  frames: Size = 0,
+  head: List<u8> = [],
+  tail: List<u8> = [],
+  links: List<ForgedLink> = [],
+  blocks: List<Block> = [],
+}
+
+data ForgedCuts is Bytes { tracks: List<ForgedTrack> }
+
+fn forged_with_cuts(frames: [Size]) -> List<u8> {
+  link = ForgedLink { track: 0, delay: 0, cuts: frames.map(frame => Cut { frame, delay: 9 }) }
+  encoded = bytes.encode(ForgedCuts {
+    tracks: [ForgedTrack { name: "a.wav" }, ForgedTrack { name: "b.wav", links: [link] }],
+  })
+
+  concat([signature, encoded, u64(encoded.size).le_bytes(), crc.crc32(0, encoded).le_bytes()])
+}
+
+test "an archive whose cuts are out of order, or too close together, is refused" {
+  expect catalog_of(forged_with_cuts([5, 6, 1029, 1030])).tracks[1].links[0].cuts.size == 4
+  expect catalog_of(forged_with_cuts([5, 6, 1028])) fails Damaged {}
+  expect catalog_of(forged_with_cuts([5, 6, 1029, 1029])) fails Damaged {}
+  expect catalog_of(forged_with_cuts([9000, 5])) fails Damaged {}
+}
+
 test "another kind of file isn't called damaged" {
   expect catalog_of(each("", "RIFF....WAVEfmt and so on")) fails NotAnArchive {}
 }

@@ -258,7 +258,7 @@ fn Finder.stems_behind(self, sounds: [Sound], mixes: [Link]) -> List<Link> {
   for mix in mixes {
     for theirs in @earlier[mix.track].links {
       if sounds[theirs.track].role is :stem and Delay.of(mix.delay + theirs.delay) is some(delay) {
-        stems.push_unique(Link { track: theirs.track, delay })
+        stems.push_unique(Link { track: theirs.track, delay, cuts: [] })
       }
     }
   }

@@ -506,6 +506,19 @@ test "an archive of floats from the first version still opens" with scenarios {
   })
 }
 
+// Here a float mix swaps the two parts of its stem, and both of its ramps run through all of it.
+const second_version: [u8] = embed "samples/second_version.stems"
+
+test "an archive from the second version still opens, and its cuts are listed" with scenarios {
+  with_tool(() => {
+    write_file("film", second_version)
+    expect_done("unpack film out")
+    expect ["voice", "swapped"].map(name => crc.crc32(0, contents("out/{name}.wav")))
+      == [0xd3a5ac72, 0xc984528e]
+    expect_cuts("swapped.wav", ["0 to 900: voice.wav from 600", "900 to 1500: voice.wav from 0"])
+  })
+}
+
 test "what can't be packed is refused, and leaves no archive" with scenarios {
   with_tool(() => {
     write_file("notes.txt", "not sound at all")
@@ -674,6 +687,41 @@ test "damage that gets as far as the decoder gives no wrong sound" (offset: i8, 
   })
 }
 
+// The stem plays its first 2,000 frames twice. So the mix can have a link that's cut, without any
+// change to its blocks.
+test "a link that's cut is heard, shown and listed at each of its delays" with scenarios {
+  with_tool(() => {
+    phrase = ringing(1, 2000, 400_000.0)
+    stem = phrase + phrase + ringing(2, 2000, 400_000.0)
+    write_file("stem.wav", wav_file(3, [stem]))
+    write_file("mix.wav", wav_file(3, [
+      List.filled_by(6000, i => rounded((1.0 - F64(i) / 10_000.0) * F64(stem[i]))),
+    ]))
+    expect_done("pack -o film -s stem.wav mix.wav")
+    forge((edit _blocks, edit catalog) => {
+      catalog.tracks[1].links[0].cuts = [
+        archive.Cut { frame: 2500, delay: 2000 },
+        archive.Cut { frame: 4000, delay: 0 },
+      ]
+    })
+
+    expect_done("unpack film out")
+    expect contents("out/mix.wav") == contents("mix.wav")
+    expect_cuts("mix.wav", [
+      "0 to 2500: stem.wav from 0",
+      "2500 to 4000: stem.wav from 500",
+      "4000 to 6000: stem.wav from 4000",
+    ])
+    expect run_command("show film --ramps").stdout.lines()[2..] == [
+      "  stem.wav, in step, in 75.00% of it",
+      "  stem.wav, 2,000 frames (0.0417 s) late, in 25.00% of it",
+      "    channel 1, 0.0000 to 0.0521 s: stem.wav channel 1 at delay 0, gain 1.0000 to 0.7500",
+      "    channel 1, 0.0521 to 0.0833 s: stem.wav channel 1 at delay 2000, gain 0.7500 to 0.6000",
+      "    channel 1, 0.0833 to 0.1250 s: stem.wav channel 1 at delay 0, gain 0.6000 to 0.4000",
+    ]
+  })
+}
+
 test "an archive that has one name twice is refused" with scenarios {
   with_tool(() => {
     expect_done("pack -o film -s a.wav b.wav")
@@ -718,7 +766,7 @@ test "an archive with too many channels or links is damaged, whichever version w
     with scenarios {
   (channels, links) = each((257, 0), (1, 9), (65_535, 8))
   with_tool(() => {
-    forge_links(channels, links, each('1', '2'))
+    forge_links(channels, links, each('1', '2', '3'))
     expect_refusal("unpack film out", "film is damaged or incomplete")
     expect_refusal("show film", "film is damaged or incomplete")
     expect read_file_bytes("out/a.wav") is none and read_file_bytes("out/empty.wav") is none
@@ -727,7 +775,7 @@ test "an archive with too many channels or links is damaged, whichever version w
 
 test "an archive that's just within the limits opens" with scenarios {
   with_tool(() => {
-    forge_links(256, 8, each('1', '2'))
+    forge_links(256, 8, each('1', '2', '3'))
     expect_done("unpack film out")
     expect contents("out/a.wav") == contents("a.wav")
   })

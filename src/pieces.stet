@@ -7,6 +7,12 @@ pub data Piece { start: Size, end: Size, track: Size, delay: Delay }
 
 pub fn Piece.source_frame(self) -> Int { @start - @delay }
 
+// The part of it that's within a source of this many frames.
+pub fn Piece.within(self, source_frames: Size) -> Piece? {
+  (start, end) = (max(@start, @delay), min(@end, @delay + source_frames))
+  if start < end { Piece { ..self, start, end } } else { none }
+}
+
 // It has all the other's frames, and gives each the same frame of the same source.
 pub spec fn Piece.covers(self, other: Piece) -> Bool {
   @track == other.track and @delay == other.delay and @start <= other.start and other.end <= @end

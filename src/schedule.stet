@@ -96,10 +96,10 @@ spec fn Lane.has_finished(self, frame: Int) -> Bool {
 // Every frame of another track that the place hears has been restored.
 spec fn Schedule.has_sources(self, lane: Lane, place: Place) -> Bool {
   every link in lane.links {
-    start = place.first_frame - link.delay
     @lanes.get(link.track) is some(source)
-      and every frame in max(start, 0)..min(start + place.frames, source.frames) {
-        source.has_finished(frame)
+      and every frame in place.first_frame..place.first_frame + place.frames {
+        heard = frame - link.delay_at(frame)
+        if 0 <= heard < source.frames { source.has_finished(heard) }
       }
   }
 }
@@ -165,7 +165,9 @@ fn Schedule.is_ready(self, lane: Lane) -> Bool {
   place = lane.places.get(lane.dealt) else return false
   lane.links.all(link => {
     source = @lanes[link.track]
-    min(place.first_frame + place.frames - link.delay, source.frames) <= source.restored()
+    restored = source.restored()
+    link.clips(place.first_frame, place.first_frame + place.frames)
+      .all(clip => min(clip.end - clip.delay, source.frames) <= restored)
   })
 }
 

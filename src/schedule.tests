@@ -1,7 +1,9 @@
-import ./archive { Block, Link, Track }
+import ./archive { Block, Cut, Link, Track }
 import ./wav
 
-data AnyTrack { quarter_blocks: u8, links: List<(u8, i8)> }
+data AnyTrack { quarter_blocks: u8, links: List<(u8, i8, List<i8>)> }
+
+fn delay_of(drawn: i8) -> archive.Delay { Int(drawn) / 4 * block_frames / 4 + drawn % 2 }
 
 fn catalog_of(shapes: [AnyTrack]) -> Catalog {
   var tracks = List<Track>()
@@ -14,8 +16,13 @@ fn catalog_of(shapes: [AnyTrack]) -> Catalog {
       frames,
       head: [],
       tail: [],
-      links: shape.links.first_items(min(index, 2)).map(((track, delay)) => {
-        Link { track: Int(track) % index, delay: Int(delay) / 4 * block_frames / 4 + delay % 2 }
+      links: shape.links.first_items(min(index, 2)).map(((track, delay, later)) => {
+        cuts = List.filled_by(later.size, i => Cut {
+          frame: (i + 1) * block_frames / 3,
+          delay: delay_of(later[i]),
+        })
+
+        Link { track: Int(track) % index, delay: delay_of(delay), cuts }
       }),
       blocks: List.filled(frames.ceil_div(block_frames), Block {
         size: 1,
@@ -58,12 +65,17 @@ test "every block comes once, and only after all that it hears" (
 
 fn jobs_heard(catalog: Catalog, job: Job) -> List<Job> {
   catalog.tracks[job.track].links.flat_map(link => {
-    start = job.place.first_frame - link.delay
+    changes = [Cut { frame: 0, delay: link.delay }] + link.cuts
+    heard = List.filled_by(changes.size, i => {
+      start = max(changes[i].frame, job.place.first_frame)
+      end = min(changes.get(i + 1)?.frame else (1 << 40), job.place.first_frame + job.place.frames)
+      (start - changes[i].delay, end - changes[i].delay)
+    })
+
     catalog.places(link.track)
-      .filter(
-        place => place.first_frame < start + job.place.frames
-          and start < place.first_frame + place.frames
-      )
+      .filter(place => heard.any(((start, end)) => {
+        max(start, place.first_frame) < min(end, place.first_frame + place.frames)
+      }))
       .map(place => Job { track: link.track, place })
   })
 }

@@ -1,7 +1,7 @@
 // Describes an archive: what each track costs, how each mix was found to be made, and its cuts.
 
 import printf
-import ./archive { Catalog, Link, Track }
+import ./archive { Catalog, Clip, Delay, Track }
 import ./channel { UnusedBits }
 import ./damage { Damaged }
 import ./decoder
@@ -33,15 +33,37 @@ pub fn show(packed: Archive, lists_ramps: Bool) {
   for index, track in catalog.tracks {
     uses = uses_in(packed, index, with_remainders: false)
     print(track_line(track))
-    for number, link in track.links {
-      samples = samples_covered(uses.filter(use => use.link == number))
-      if samples > 0.0 { print(link_line(catalog, track, link, samples)) }
-    }
-
+    for share in shares_of(track, uses) { print(delay_line(catalog, track, share)) }
     if lists_ramps {
-      for use in uses { print(ramp_line(catalog, track, use)) }
+      for use in uses {
+        for clip in use.clips(track) { print(ramp_line(catalog, track, use, clip)) }
+      }
     }
   }
+}
+
+// Divides a ramp at its link's cuts, and leaves out where the link has nothing to hear.
+fn Use.clips(self, track: Track) -> List<Clip> {
+  number = @link else return [Clip { start: @start, end: @end, delay: 0 }]
+  track.links[number].clips(@start, @end).filter(clip => clip.delay != archive.unheard)
+}
+
+// Where some ramps, which are in any order, play other tracks.
+fn parts_of(track: Track, uses: [Use]) -> List<Piece> {
+  // Each link's frames are only divided once, however many ramps play them.
+  var parts = List<Piece>(), done = Map<Size, Size>()
+  for use in uses.sorted_by(use => use.start) {
+    number = use.link else continue
+    start = max(use.start, done.get(number) else 0)
+    if start >= use.end { continue }
+    done[number] = use.end
+    source = track.links[number].track
+    for clip in (Use { ..use, start }).clips(track) {
+      parts.push(Piece { start: clip.start, end: clip.end, track: source, delay: clip.delay })
+    }
+  }
+
+  parts
 }
 
 // Lists the pieces of other tracks that are in a mix.
@@ -56,23 +78,15 @@ pub fn cuts(packed: Archive, name: Str) {
   var parts = List<Piece>()
   for index in 0..catalog.tracks.size {
     uses = uses_in(packed, index, with_remainders: index == mix)
-    if index == mix { parts = parts_heard(catalog, catalog.tracks[mix], uses) }
+    if index == mix { parts = parts_of(catalog.tracks[mix], uses) }
   }
 
-  for piece in pieces.joined(parts) {
+  // A stretch may run on past its source's ends.
+  heard = parts.filter_map(part => part.within(catalog.tracks[part.track].frames))
+  for piece in pieces.joined(heard) {
     source = catalog.tracks[piece.track].name
     print("{piece.start} to {piece.end}: {source} from {piece.source_frame()}")
   }
-}
-
-// What the ramps play of other tracks. A stretch may run on past a track's ends.
-fn parts_heard(catalog: Catalog, mix: Track, uses: [Use]) -> List<Piece> {
-  uses.filter_map(use => {
-    link = mix.links[try use.link]
-    start = max(use.start, link.delay)
-    end = min(use.end, link.delay + catalog.tracks[link.track].frames)
-    if start < end { Piece { start, end, track: link.track, delay: link.delay } } else { none }
-  })
 }
 
 // A name in an archive is somebody else's text.
@@ -116,11 +130,28 @@ fn uses_in(packed: Archive, index: Size, with_remainders: Bool) -> List<Use> {
   uses.sorted_by(use => use.channel)
 }
 
-// A stretch counts once, however many channels of the source it uses.
-fn samples_covered(uses: [Use]) -> F64 {
-  var spans = uses.map(use => (use.channel, use.start, use.end))
-  spans.dedup()
-  spans.sum(((_, start, end)) => F64(end - start))
+// How many of a track's samples draw on one source at one delay.
+data Share { track: Size, delay: Delay, samples: F64 }
+
+// They're in the order that the links have them.
+fn shares_of(track: Track, uses: [Use]) -> List<Share> {
+  var samples = Map<(Size, Delay), F64>()
+  for channel in uses.chunks_by(use => use.channel) {
+    for part in parts_of(track, channel) {
+      samples.get_or_insert((part.track, part.delay), 0.0) += F64(part.end - part.start)
+    }
+  }
+
+  var shares = List<Share>()
+  for link in track.links {
+    for clip in link.clips(0, track.frames) {
+      if samples.swap_remove((link.track, clip.delay)) is some(count) {
+        shares.push(Share { track: link.track, delay: clip.delay, samples: count })
+      }
+    }
+  }
+
+  shares
 }
 
 fn percent(part: F64, whole: Int) -> Text { "{(100.0 * part / F64(whole)).to_fixed(2)}%" }
@@ -135,43 +166,45 @@ fn track_line(track: Track) -> Text {
   "{track.name}: {track.role}, {original.with_commas()} bytes stored in {stored.with_commas()} ({percent(F64(stored), original)})"
 }
 
-fn link_line(catalog: Catalog, track: Track, link: Link, samples: F64) -> Text {
-  require link.track < catalog.tracks.size, track.layout().fits()
+fn delay_line(catalog: Catalog, track: Track, share: Share) -> Text {
+  require share.track < catalog.tracks.size, track.layout().fits()
 
-  size = "{link.delay.abs().with_noun("frame")} ({seconds(track, link.delay.abs())} s)"
-  timing = if link.delay > 0 {
+  size = "{share.delay.abs().with_noun("frame")} ({seconds(track, share.delay.abs())} s)"
+  timing = if share.delay > 0 {
     "{size} late"
-  } else if link.delay < 0 {
+  } else if share.delay < 0 {
     "{size} early"
   } else {
     "in step"
   }
 
-  share = percent(samples, track.frames * track.format.channels)
-  "  {catalog.tracks[link.track].name}, {timing}, in {share} of it"
+  part = percent(share.samples, track.frames * track.format.channels)
+  "  {catalog.tracks[share.track].name}, {timing}, in {part} of it"
 }
 
-fn ramp_line(catalog: Catalog, track: Track, use: Use) -> Text {
+fn ramp_line(catalog: Catalog, track: Track, use: Use, clip: Clip) -> Text {
   proved require use.is_of(track), track.links.all(link => link.track < catalog.tracks.size)
 
   var source = "its own channel {use.source_channel + 1}", encoding = track.format.encoding
   if use.link is some(number) {
-    link = track.links[number]
-    source =
-      "{catalog.tracks[link.track].name} channel {use.source_channel + 1} at delay {link.delay}"
-    encoding = catalog.tracks[link.track].format.encoding
+    other = catalog.tracks[track.links[number].track]
+    source = "{other.name} channel {use.source_channel + 1} at delay {clip.delay}"
+    encoding = other.format.encoding
   }
 
   // A stored gain also converts between bit depths, which a fader's doesn't.
   scale =
     1.0.ldexp(use.unused_bits + encoding.full_scale_bits - track.format.encoding.full_scale_bits)
-  first = scale * use.ramp.first_gain()
-  last = first + scale * use.ramp.gain_change()
+  (first, last) = (scale * use.gain_at(clip.start), scale * use.gain_at(clip.end))
   gain = if use.ramp.change == 0 {
     first.to_fixed(4)
   } else {
     "{first.to_fixed(4)} to {last.to_fixed(4)}"
   }
 
-  "    channel {use.channel + 1}, {seconds(track, use.start)} to {seconds(track, use.end)} s: {source}, gain {gain}"
+  "    channel {use.channel + 1}, {seconds(track, clip.start)} to {seconds(track, clip.end)} s: {source}, gain {gain}"
+}
+
+fn Use.gain_at(self, frame: Int) -> F64 {
+  @ramp.first_gain() + @ramp.gain_change() * ((F64(frame) - F64(@start)) / F64(@end - @start))
 }

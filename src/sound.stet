@@ -32,9 +32,9 @@ pub fn Sound.original(self, first_frame: Size, frames: Size) -> (List<u8>, Plane
   (bytes, samples)
 }
 
-// Reads some frames into the start of the planes. Before the track's start and after its end,
-// they're silent. `room` is for the bytes. With `as_bits`, floats are read as their bits, and not
-// as their nearest samples.
+// Reads some frames into the planes, from their place `into` on. Before the track's start and after
+// its end, they're silent. `room` is for the bytes. With `as_bits`, floats are read as their bits,
+// and not as their nearest samples.
 pub fn Sound.read(
   self,
   first_frame: Int,
@@ -42,16 +42,17 @@ pub fn Sound.read(
   edit samples: [List<i32>],
   edit room: List<u8>,
   as_bits: Bool = false,
+  into: Size = 0,
 ) {
   require @layout.fits(), -(1 << 60) <= first_frame <= 1 << 60
-  require samples.size == @layout.format.channels, samples.all(plane => plane.size >= frames)
+  require samples.size == @layout.format.channels, samples.all(plane => plane.size >= into + frames)
   claim never panics
   claim planes.same_sizes(samples, old samples)
 
   start = max(first_frame, 0)
   end = min(first_frame + frames, @layout.frames)
   if end - start < frames {
-    for edit plane in samples { plane[..frames].fill(0) }
+    for edit plane in samples { plane[into..into + frames].fill(0) }
   }
 
   if start < end {
@@ -62,20 +63,42 @@ pub fn Sound.read(
     for at in start..end by step {
       edit part = room[..min(step, end - at) * format.frame_bytes()]
       if @file.read_at(@layout.offset_of(at), edit part) < part.size { fail @file.error(:changed) }
-      planes.split(format, part, edit samples, at - first_frame)
+      planes.split(format, part, edit samples, into + (at - first_frame))
     }
   }
 }
 
-pub fn Sound.channels(self, first_frame: Int, frames: Size, as_bits: Bool = false) -> Planes {
+// Like `read`, for what a link to this track hears during some frames of the link's own.
+pub fn Sound.read_through(
+  self,
+  link: Link,
+  first_frame: Int,
+  frames: Size,
+  edit samples: [List<i32>],
+  edit room: List<u8>,
+  as_bits: Bool,
+) {
+  require @layout.fits(), -(1 << 58) <= first_frame <= 1 << 58
+  require samples.size == @layout.format.channels, samples.all(plane => plane.size >= frames)
+  claim never panics
+  claim planes.same_sizes(samples, old samples)
+
+  for clip in link.clips(first_frame, first_frame + frames) {
+    into = clip.start - first_frame
+    @read(clip.start - clip.delay, clip.end - clip.start, edit samples, edit room, as_bits, into)
+  }
+}
+
+pub fn Sound.channels(self, first_frame: Int, frames: Size) -> Planes {
   var samples = planes.silent(@layout.format.channels, frames), room = List<u8>()
-  @read(first_frame, frames, edit samples, edit room, as_bits)
+  @read(first_frame, frames, edit samples, edit room)
   samples
 }
 
 // Whether any of a link's track falls within some frames.
 pub fn reaches(sounds: [Sound], link: Link, start: Int, end: Int) -> Bool {
-  link.delay < end and start < link.delay + sounds[link.track].layout.frames
+  frames = sounds[link.track].layout.frames
+  link.clips(start, end).any(clip => clip.delay < clip.end and clip.start < clip.delay + frames)
 }
 
 // What the links hear during some frames of their track.
@@ -86,10 +109,12 @@ pub fn sources(
   frames: Size,
   hears_floats: Bool,
 ) -> List<Source> {
-  links.map(link => Source {
-    track: link.track,
-    role: sounds[link.track].role,
-    channels: sounds[link.track].channels(first_frame - link.delay, frames, hears_floats),
-    is_float: hears_floats and sounds[link.track].layout.format.encoding.is_float,
+  var room = List<u8>()
+  links.map(link => {
+    source = sounds[link.track]
+    var channels = planes.silent(source.layout.format.channels, frames)
+    source.read_through(link, first_frame, frames, edit channels, edit room, hears_floats)
+    is_float = hears_floats and source.layout.format.encoding.is_float
+    Source { track: link.track, role: source.role, channels, is_float }
   })
 }

@@ -207,8 +207,15 @@ fn Archive.restore_block(self, index: Size, place: Place, drafts: [Sound]) -> Re
     stored,
     (number, window, edit heard) => {
       link = track.links[number]
-      first = place.first_frame + window.start - link.delay
-      drafts[link.track].read(first, window.size(), edit heard, edit room, track.hears_floats)
+      first = place.first_frame + window.start
+      drafts[link.track].read_through(
+        link,
+        first,
+        window.size(),
+        edit heard,
+        edit room,
+        track.hears_floats,
+      )
     },
     (frame, bytes) => {
       invariant written.size <= frame * track.format.frame_bytes()
