@@ -722,6 +722,28 @@ test "a link that's cut is heard, shown and listed at each of its delays" with s
   })
 }
 
+test "show gives over eight delays of a track one line" with scenarios {
+  with_tool(() => {
+    count = each(8, 9)
+    phrase = ringing(1, 1000, 400_000.0)
+    write_file("stem.wav", wav_file(3, [phrase.repeat(10)]))
+    write_file("mix.wav", contents("stem.wav"))
+    expect_done("pack -o film -s stem.wav mix.wav")
+    forge((edit _blocks, edit catalog) => {
+      cuts =
+        List.filled_by(count - 1, i => archive.Cut { frame: 1000 * (i + 1), delay: 1000 * (i + 1) })
+      catalog.tracks[1].links = [archive.Link { track: 0, delay: 0, cuts }]
+    })
+
+    lines = run_command("show film").stdout.lines().map(line => Text(line))
+    if count == 8 {
+      expect lines.size == 10 and lines[2] == "  stem.wav, in step, in 10.00% of it"
+    } else {
+      expect lines[2..] == ["  stem.wav, at 9 delays, in 100.00% of it"]
+    }
+  })
+}
+
 test "an archive that has one name twice is refused" with scenarios {
   with_tool(() => {
     expect_done("pack -o film -s a.wav b.wav")

@@ -33,7 +33,10 @@ pub fn show(packed: Archive, lists_ramps: Bool) {
   for index, track in catalog.tracks {
     uses = uses_in(packed, index, with_remainders: false)
     print(track_line(track))
-    for share in shares_of(track, uses) { print(delay_line(catalog, track, share)) }
+    for source in sources_of(track, uses) {
+      for line in source_lines(catalog, track, source) { print(line) }
+    }
+
     if lists_ramps {
       for use in uses {
         for clip in use.clips(track) { print(ramp_line(catalog, track, use, clip)) }
@@ -130,28 +133,25 @@ fn uses_in(packed: Archive, index: Size, with_remainders: Bool) -> List<Use> {
   uses.sorted_by(use => use.channel)
 }
 
-// How many of a track's samples draw on one source at one delay.
-data Share { track: Size, delay: Delay, samples: F64 }
+// How many of a track's samples draw on another track, and how many do at each delay.
+data Source { track: Size, samples: F64 = 0.0, by_delay: Map<Delay, F64> = Map() }
 
-// They're in the order that the links have them.
-fn shares_of(track: Track, uses: [Use]) -> List<Share> {
-  var samples = Map<(Size, Delay), F64>()
+fn sources_of(track: Track, uses: [Use]) -> List<Source> {
+  var sources = Map<Size, Source>()
   for channel in uses.chunks_by(use => use.channel) {
-    for part in parts_of(track, channel) {
-      samples.get_or_insert((part.track, part.delay), 0.0) += F64(part.end - part.start)
+    var counted = Map<Size, Size>()
+    for part in parts_of(track, channel).sorted_by(part => part.start) {
+      edit source = sources.get_or_insert(part.track, Source { track: part.track })
+      source.by_delay.get_or_insert(part.delay, 0.0) += F64(part.end - part.start)
+
+      // In a crossfade, two delays share their frames.
+      edit end = counted.get_or_insert(part.track, 0)
+      source.samples += F64(max(part.end - max(part.start, end), 0))
+      end = max(end, part.end)
     }
   }
 
-  var shares = List<Share>()
-  for link in track.links {
-    for clip in link.clips(0, track.frames) {
-      if samples.swap_remove((link.track, clip.delay)) is some(count) {
-        shares.push(Share { track: link.track, delay: clip.delay, samples: count })
-      }
-    }
-  }
-
-  shares
+  sources.values().sorted_by(source => source.track)
 }
 
 fn percent(part: F64, whole: Int) -> Text { "{(100.0 * part / F64(whole)).to_fixed(2)}%" }
@@ -166,20 +166,28 @@ fn track_line(track: Track) -> Text {
   "{track.name}: {track.role}, {original.with_commas()} bytes stored in {stored.with_commas()} ({percent(F64(stored), original)})"
 }
 
-fn delay_line(catalog: Catalog, track: Track, share: Share) -> Text {
-  require share.track < catalog.tracks.size, track.layout().fits()
+// The most delays of one track that each get a line.
+const most_delay_lines = 8
 
-  size = "{share.delay.abs().with_noun("frame")} ({seconds(track, share.delay.abs())} s)"
-  timing = if share.delay > 0 {
-    "{size} late"
-  } else if share.delay < 0 {
-    "{size} early"
-  } else {
-    "in step"
+fn source_lines(catalog: Catalog, track: Track, source: Source) -> List<Text> {
+  require source.track < catalog.tracks.size, track.layout().fits()
+
+  name = catalog.tracks[source.track].name
+  all = track.frames * track.format.channels
+  if source.by_delay.size > most_delay_lines {
+    return ["  {name}, at {source.by_delay.size} delays, in {percent(source.samples, all)} of it"]
   }
 
-  part = percent(share.samples, track.frames * track.format.channels)
-  "  {catalog.tracks[share.track].name}, {timing}, in {part} of it"
+  // The delays that are never cut keep the order of their links.
+  uncut = track.links.filter(link => link.track == source.track and link.cuts.is_empty())
+  source.by_delay.entry_list()
+    .sorted_by(entry => uncut.find_where(link => link.delay == entry.key) else uncut.size)
+    .map(entry => "  {name}, {timing(track, entry.key)}, in {percent(entry.value, all)} of it")
+}
+
+fn timing(track: Track, delay: Delay) -> Text {
+  size = "{delay.abs().with_noun("frame")} ({seconds(track, delay.abs())} s)"
+  if delay > 0 { "{size} late" } else if delay < 0 { "{size} early" } else { "in step" }
 }
 
 fn ramp_line(catalog: Catalog, track: Track, use: Use, clip: Clip) -> Text {
