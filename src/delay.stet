@@ -32,7 +32,7 @@ pub fn Correlator.new(longest_track: Size) -> Correlator {
   Correlator { transform: Transform(period / 2) }
 }
 
-fn Correlator.period(self) -> Size { 2 * @transform.size() }
+pub fn Correlator.period(self) -> Size { 2 * @transform.size() }
 
 // The loops are empty until something is added.
 pub type Folds { period: Size, loops: [List<F32>; 2] }
@@ -55,7 +55,8 @@ pub fn Folds.add(edit self, first_frame: Size, samples: [i16]) {
   }
 }
 
-simd fn wind(samples: [i16], position: Size, edit fold: [F32]) {
+// Adds samples to one loop, from a position that may be many laps on.
+pub simd fn wind(samples: [i16], position: Size, edit fold: [F32]) {
   var done = 0
   while done < samples.size {
     at = (position + done) % fold.size
@@ -149,7 +150,7 @@ pub fn Correlator.signature(self, take folds: Folds, frames: Size) -> Signature 
   Signature { frames, spectra }
 }
 
-simd fn Correlator.flat_spectrum(self, edit fold: [F32]) -> List<i8> {
+pub simd fn Correlator.flat_spectrum(self, edit fold: [F32]) -> List<i8> {
   size = @transform.size()
   @transform.forward(edit fold[..size], edit fold[size..])
   (real, imaginary) = (fold[..size], fold[size..2 * size])
@@ -205,6 +206,17 @@ pub fn Correlator.delay(self, mix: Signature, source: Signature) -> Int? {
   }
 
   best
+}
+
+// A delay modulo the period, and how many standard deviations high its peak is.
+pub data Peak { lag: Size, height: F32 }
+
+// The highest peak in the correlation of two folds, given their flat spectra.
+pub fn Correlator.peak(self, mix: [i8], source: [i8]) -> Peak {
+  var heights = List.filled(@period(), F32(0))
+  scale = @correlate(mix, source, edit heights)
+  lag = highest(heights)
+  Peak { lag, height: scale * heights[lag].abs() }
 }
 
 fn wound_at(fold: [F32], position: Int) -> F32 {

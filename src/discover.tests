@@ -1,18 +1,9 @@
-import io
 import system { FakeDisk }
-import ./archive
-import ./sounds { delayed, ringing, rounded, wav_file }
-import ./wav
+import ./sounds { delayed, ringing, rounded, sound_of }
 
 with Fs, Disk, FileInfo, FileControl = FakeDisk.new()
 
 const frames = 20_000
-
-fn sound_of(name: archive.FileName, role: Role, samples: List<i32>) -> Sound {
-  io.save("./{name}", wav_file(3, [samples]))
-  format = wav.Format { encoding: :pcm24, channels: 1, rate: 48_000 }
-  Sound { name, role, file: io.open("./{name}"), layout: wav.Layout { format, start: 44, frames } }
-}
 
 // Moves on to the next track, of which correlation is to know only these samples.
 fn Finder.record_as(edit self, links: List<Link>, samples: [i32]) {

@@ -1,7 +1,10 @@
 // Made-up sound for the tests.
 
+import io
 import math { pi }
 import random
+import ./archive { FileName, Role }
+import ./sound { Sound }
 import ./wav { Encoding }
 
 pub fn rounded(value: F64) -> i32 { i32(value.round_half_even().to_int_clamped()) }
@@ -111,4 +114,12 @@ pub fn fader(points: [(Int, F64)], frame: Int) -> F64 {
 // The samples as they're heard in a track of `size` frames, which starts `delay` frames earlier.
 pub fn delayed(samples: [i32], delay: Int, size: Size) -> List<i32> {
   List.filled_by(size, i => samples.get(i - delay) else 0)
+}
+
+// Saves a mono 24-bit track, and opens it.
+pub fn sound_of(name: FileName, role: Role, samples: List<i32>) -> Sound {
+  io.save("./{name}", wav_file(3, [samples]))
+  format = wav.Format { encoding: :pcm24, channels: 1, rate: 48_000 }
+  layout = wav.Layout { format, start: 44, frames: samples.size }
+  Sound { name, role, file: io.open("./{name}"), layout }
 }
