@@ -11,6 +11,7 @@ import ./archive { Delay, Link, Role, most_delays }
 import ./block { Source }
 import ./delay { Correlator, Folds, Signature }
 import ./drift { Drift, Reading }
+import ./hearing
 import ./mixer { Span }
 import ./moments { Row, Signals }
 import ./search
@@ -34,9 +35,7 @@ table least_saving(role: Role) -> F64 {
   :mix  => 0.08
 }
 
-// An equalizer smears a track over about this many frames, so a delay that's so near another helps
-// a little though nobody used it. A real one helps a lot.
-const near_frames = 64
+// What a delay that's near another to the same track has to save.
 const least_near_saving = 0.25
 
 // Delays that are going to settle do so in a few moves.
@@ -418,8 +417,7 @@ fn Finder.is_worth_linking(
   more: Link,
   pieces: [Span],
 ) -> Bool {
-  is_near =
-    links.any(link => link.track == more.track and (link.delay - more.delay).abs() <= near_frames)
+  is_near = links.any(link => hearing.are_near(link, more))
   share = if is_near { least_near_saving } else { least_saving(sounds[more.track].role) }
   saves(@trial_size(sounds, links + [more], pieces), @trial_size(sounds, links, pieces), share)
 }

@@ -15,7 +15,7 @@ const window_size = 256
 const even_windows = 8
 
 // A variance that's no more than rounding and dither would leave.
-const calm_variance = 1.5
+pub const calm_variance = 1.5
 
 // In bits for each sample: what inputs have to save to be fitted at all, what a wider set of them
 // or another rounding has to save beyond that, and what leaves no doubt.

@@ -113,6 +113,18 @@ pub fn rough_fits(signals: Signals, inputs: Size) -> List<RoughFit> {
   fits
 }
 
+// Stores what some lines miss of one row, in the span that they were fitted to.
+pub fn store_missed_by(
+  signals: Signals,
+  row: Size,
+  lines: [Line],
+  span: Span,
+  edit samples: [i32],
+) {
+  side = Side { lines, middle: span.middle(), variance: 1.0 }
+  store_missed(signals, signals.rows[row], side, span, edit samples)
+}
+
 simd fn store_missed(signals: Signals, target: Row, side: Side, span: Span, edit samples: [i32]) {
   each_run(span, (start, count) => {
     misses = missed(signals, target, side, start, count)
@@ -123,7 +135,7 @@ simd fn store_missed(signals: Signals, target: Row, side: Side, span: Span, edit
   })
 }
 
-fn spans_of(signals: Signals, size: Size) -> List<Span> {
+pub fn spans_of(signals: Signals, size: Size) -> List<Span> {
   frames = signals.frames()
   List.filled_by(frames.ceil_div(size), i => Span {
     start: i * size,
