@@ -8,6 +8,7 @@
 import cursor
 import leb128
 import ./archive { Role, block_frames }
+import ./atlas { window_frames }
 import ./channel
 import ./damage { Damaged }
 import ./decoder
@@ -210,4 +211,30 @@ pub fn unexplained(
   }
 
   emphasized
+}
+
+// Roughly the bytes that a coded block's leftovers take in each of its windows.
+pub fn window_costs(
+  format: wav.Format,
+  frames: Size,
+  sources: [Source],
+  stored: [u8],
+) -> List<Size> {
+  inputs = 1 + sources.sum(source => source.channels.size)
+  channels = decoder.parse(format, frames, inputs, stored) catch _ {
+    panic("a block that was just coded can be read")
+  }
+
+  var costs = List.filled(frames.ceil_div(window_frames), Size(0))
+  for parsed in channels {
+    for stretch in parsed.stretches {
+      span = stretch.span
+      for i in span.start / window_frames..span.end.ceil_div(window_frames) {
+        shared = min(span.end, (i + 1) * window_frames) - max(span.start, i * window_frames)
+        costs[i] += stretch.leftover.size * shared / span.size()
+      }
+    }
+  }
+
+  costs
 }

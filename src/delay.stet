@@ -142,6 +142,8 @@ inline fn add_changes(samples: [i32], from: F32, to: F32, edit sum: [i16]) {
 // phases, for which a byte is enough. Each has its real parts first. Both are empty for silence.
 pub type Signature { frames: Size, spectra: List<List<i8>> }
 
+pub fn Signature.is_silent(self) -> Bool { @spectra.is_empty() }
+
 pub fn Correlator.signature(self, take folds: Folds, frames: Size) -> Signature {
   if folds.loops[0].is_empty() { return Signature { frames, spectra: [] } }
   var spectra = List.filled(2, List<i8>())

@@ -4,20 +4,28 @@
 // stand out in that. Taking them away, by a rough fit, uncovers the quiet ones, and any stem that's
 // used again at another delay. Whatever is still unexplained once the mix has been coded is folded
 // whole too, and shows any track that the excerpt missed.
+//
+// That finds few of the pieces in a mix that was recut. So a few windows are then tried by
+// themselves, and if one shows a cut, all of the mix is searched (recut.stet).
 
 import cores
 import parallel
 import ./archive { Delay, Link, Role, most_delays }
+import ./atlas { Atlas, window_frames }
 import ./block { Source }
 import ./delay { Correlator, Folds, Signature }
 import ./drift { Drift, Reading }
-import ./hearing
+import ./hearing { Excerpt, Hearing, links_in }
+import ./lanes
 import ./mixer { Span }
 import ./moments { Row, Signals }
+import ./recut
 import ./search
 import ./segment
 import ./sound { Sound }
+import ./splice
 import ./tone { Tone }
+import ./wav
 
 // An excerpt has at least this many pieces, and at least this share of a long track.
 const piece_frames = 8192
@@ -41,13 +49,16 @@ const least_near_saving = 0.25
 // Delays that are going to settle do so in a few moves.
 const most_moves = 12
 
+// The fewest windows that are tried for a cut.
+const least_probes = 8
+
 // In bits for each sample, a rough fit that's about what rounding alone would give.
 const exact_bits = -1.5
 
 // What's known of a track that has been packed. The signature is of what its links don't explain.
 data Packed { links: List<Link>, signature: Signature }
 
-pub type Finder { correlator: Correlator, earlier: List<Packed> }
+pub type Finder { correlator: Correlator, atlas: Atlas, earlier: List<Packed> }
 
 pub fn Finder.new(sounds: [Sound]) -> Finder {
   longest = if has_links(sounds) {
@@ -56,7 +67,7 @@ pub fn Finder.new(sounds: [Sound]) -> Finder {
     0
   }
 
-  Finder { correlator: Correlator(longest), earlier: [] }
+  Finder { correlator: Correlator(longest), atlas: Atlas(sounds), earlier: [] }
 }
 
 // Whether any track could draw on another. The stems have to come before the mixes.
@@ -171,6 +182,87 @@ pub fn Finder.with_overlooked(
   )
 }
 
+// Whether the next track seems to have been cut, given what its links leave in each window.
+pub fn Finder.is_cut(edit self, sounds: [Sound], links: [Link], costs: [Size]) -> Bool {
+  mix = @earlier.size
+  tracks = @searched(sounds)
+  if tracks.is_empty() or sounds[mix].layout.frames < window_frames { return false }
+
+  if links.any(link => links.count(other => other.track == link.track) > 1) {
+    windows = spread(recut.windows_of(sounds[mix].layout.frames), 2 * least_probes)
+    heard = cores.map(windows, span => Excerpt(sounds, mix, span, links).hearing())
+    if links.any(a => links.any(b => replaces(heard, a, b) and replaces(heard, b, a))) {
+      return true
+    }
+  }
+
+  windows = probes(sounds[mix].layout, costs)
+  rough = cores
+    .map(windows, span => (span, Excerpt(sounds, mix, span, links).hearing()))
+    .filter(((_, heard)) => not heard.is_calm())
+  if rough.is_empty() { return false }
+  @atlas.add(sounds, tracks)
+  cores.map(rough, ((span, heard)) => @has_piece(sounds, links, span, heard)).has(true)
+}
+
+// Whether there's a window that has one link, and not another to the same track that had sound too.
+fn replaces(heard: [Hearing], link: Link, other: Link) -> Bool {
+  link.track == other.track and heard.any(each => {
+    used = links_in(each.steps)
+    used.has(link) and not used.has(other) and not each.paused.has(other)
+  })
+}
+
+// The windows to try. Half are the costliest in their parts of the mix, and the rest are spread
+// over all that aren't explained. A longer mix gets more, but each takes longer too.
+fn probes(layout: wav.Layout, costs: [Size]) -> List<Span> {
+  windows = recut.windows_of(layout.frames)
+  costly = List
+    .filled_by(windows.size, i => i)
+    .filter(i => not search.is_negligible(costs[i], windows[i].size() * layout.format.channels))
+  count = max(least_probes, windows.size.isqrt() / 4) / 2
+  var chosen = spread(costly.map(i => windows[i]), count)
+  for part in costly.chunks(max(costly.size.ceil_div(count), 1)) {
+    if part.max_by(i => costs[i]) is some(i) { chosen.push_unique(windows[i]) }
+  }
+
+  chosen
+}
+
+// Whether a window has a piece that the links miss, and that makes it smaller.
+fn Finder.has_piece(self, sounds: [Sound], links: [Link], span: Span, heard: Hearing) -> Bool {
+  found = @atlas.links(sounds, @searched(sounds), span.start, heard.missed)
+    .filter(link => not links.has(link) and @through_stems(links, link.track) != link)
+  if found.is_empty() { return false }
+
+  steps = Excerpt(sounds, @earlier.size, span, links + found).hearing().steps
+  found.any(link => {
+    with_it = steps.filter(step => step.links.has(link))
+    if with_it.is_empty() { return false }
+
+    // What only adds to another delay of its track may be a room's echo, and not a piece.
+    is_alone = with_it.any(step => step.links.count(other => other.track == link.track) == 1)
+    share = if is_alone { least_saving(sounds[link.track].role) } else { least_near_saving }
+    saves(@trial_size(sounds, links + [link], [span]), @trial_size(sounds, links, [span]), share)
+  })
+}
+
+// The tracks to look for pieces in. A mix that its links explain has no sound of its own to find.
+fn Finder.searched(self, sounds: [Sound]) -> List<Size> {
+  (@candidates(sounds, :stem) + @candidates(sounds, :mix)).filter(
+    track => not @earlier[track].signature.is_silent()
+  )
+}
+
+// Finds the links of a track that was cut, given those that were found for it as a whole.
+pub fn Finder.cut_links(edit self, sounds: [Sound], known: [Link]) -> List<Link> {
+  (mix, tracks) = (@earlier.size, @searched(sounds))
+  @atlas.add(sounds, tracks)
+  found = recut.Search { sounds, mix, known, atlas: @atlas, tracks }.pieces()
+  frames = sounds[mix].layout.frames
+  lanes.links_for(splice.settled(found, frames), frames)
+}
+
 // The blocks to try a link on.
 fn first_reached(sounds: [Sound], link: Link, blocks: [Span]) -> List<Span> {
   copy blocks.filter(span => reaches(sounds, link, span)).first_items(trial_blocks)
@@ -242,7 +334,9 @@ fn Finder.through_stems(self, ours: [Link], track: Size) -> Link? {
   var votes = Map<Int, Int>()
   for theirs in @earlier[track].links {
     for link in ours {
-      if link.track == theirs.track { votes.increment(link.delay - theirs.delay) }
+      if link.track == theirs.track and theirs.cuts.is_empty() {
+        votes.increment(link.delay - theirs.delay)
+      }
     }
   }
 
@@ -256,7 +350,9 @@ fn Finder.stems_behind(self, sounds: [Sound], mixes: [Link]) -> List<Link> {
   var stems = List<Link>()
   for mix in mixes {
     for theirs in @earlier[mix.track].links {
-      if sounds[theirs.track].role is :stem and Delay.of(mix.delay + theirs.delay) is some(delay) {
+      if sounds[theirs.track].role is :stem
+          and theirs.cuts.is_empty()
+          and Delay.of(mix.delay + theirs.delay) is some(delay) {
         stems.push_unique(Link { track: theirs.track, delay, cuts: [] })
       }
     }

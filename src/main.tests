@@ -471,6 +471,84 @@ test "cuts makes a name safe to print, and prints no list if any track is damage
   })
 }
 
+// A piece's first frame in its source, and its length.
+type Edit = List<(Int, Int)>
+
+// The pieces, one after another. Each overlaps the one before in a crossfade of `fade` frames.
+fn recut(source: [i32], edit_list: Edit, fade: Int = 0) -> List<F64> {
+  var mix = List<F64>()
+  for (from, size) in edit_list {
+    overlap = min(fade, mix.size)
+    start = mix.size - overlap
+    for i, sample in source[from..from + size] {
+      if i < overlap {
+        share = F64(i) / F64(fade)
+        mix[start + i] = (1.0 - share) * mix[start + i] + share * F64(sample)
+      } else {
+        mix.push(F64(sample))
+      }
+    }
+  }
+
+  mix
+}
+
+// Hiss of 8 bits, which is all on one side of 0.
+fn offset_hiss(seed: Int, size: Size) -> List<i32> {
+  hiss(seed, size, 13).map(sample => sample - 32)
+}
+
+fn narrow_file(samples: [i32]) -> List<u8> { wav_file(1, [samples.map(sample => sample + 128)]) }
+
+test "a trailer's pieces are all found, in any order and with repeats, and listed to the frame"
+    with scenarios {
+  set_time_limit(120s)
+  (dialogue, music) = (offset_hiss(5, 73_728), offset_hiss(2, 30_000))
+  edit_list: Edit = [
+    (0, 24_000),
+    (41_234, 24_500),
+    (48_500, 24_100),
+    (7777, 30_011),
+    (45_000, 24_000),
+    (333, 27_001),
+    (333, 24_000),
+    (40_001, 31_000),
+    (15_000, 26_000),
+    (2500, 27_532),
+  ]
+
+  // The sound settles every cut, since the two pieces differ on both sides of it.
+  for i in 1..edit_list.size {
+    (end, start) = (edit_list[i - 1].0 + edit_list[i - 1].1, edit_list[i].0)
+    expect dialogue[end - 1] != dialogue[start - 1] and dialogue[end] != dialogue[start]
+  }
+
+  voice = recut(dialogue, edit_list)
+  trailer = List.filled_by(voice.size, i => rounded(voice[i]) + (music.get(i - 115_000) else 0))
+  with_tool(() => {
+    write_file("dialogue.wav", narrow_file(dialogue))
+    write_file("music.wav", narrow_file(music))
+    write_file("trailer.wav", narrow_file(trailer))
+    expect_round_trip(["dialogue.wav", "music.wav"], ["trailer.wav", "a.wav"])
+    expect_cuts("a.wav", [])
+    expect_cuts("trailer.wav", [
+      "0 to 24000: dialogue.wav from 0",
+      "24000 to 48500: dialogue.wav from 41234",
+      "48500 to 72600: dialogue.wav from 48500",
+      "72600 to 102611: dialogue.wav from 7777",
+      "102611 to 126611: dialogue.wav from 45000",
+      "115000 to 145000: music.wav from 0",
+      "126611 to 153612: dialogue.wav from 333",
+      "153612 to 177612: dialogue.wav from 333",
+      "177612 to 208612: dialogue.wav from 40001",
+      "208612 to 234612: dialogue.wav from 15000",
+      "234612 to 262144: dialogue.wav from 2500",
+    ])
+    expect run_command("show film").stdout
+      .contains("\n  dialogue.wav, at 9 delays, in 100.00% of it\n")
+  })
+}
+
 // The first version packed this, from tracks of several kinds. A block's checksum is that of the
 // original WAV file's bytes, so only the right sound unpacks.
 const first_version: [u8] = embed "samples/first_version.stems"

@@ -108,8 +108,8 @@ fn write_tracks(sounds: [Sound], stats: [io.Stat], out: io.File) -> Catalog {
   Catalog { tracks }
 }
 
-// Writes a track at the end of the archive, and again if it turns out to have more links. Returns
-// the links, whether they hear floats in full, and the blocks.
+// Writes a track at the end of the archive, and again if it turns out to have more links or to be
+// cut. Returns the links, whether they hear floats in full, and the blocks.
 fn link_and_write(
   sounds: [Sound],
   index: Size,
@@ -117,29 +117,45 @@ fn link_and_write(
   out: io.File,
   offset: Size,
 ) -> (List<Link>, Bool, List<Block>) {
-  var links = finder.first_links(sounds)
+  var links = finder.first_links(sounds), is_recut = false
   loop {
     hears_floats = finder.hears_floats(sounds, links)
     empty = Written { end: offset, folds: finder.empty_folds() }
     written = write_blocks(sounds, index, links, hears_floats, out, empty)
 
     unexplained = finder.signature(take written.folds, sounds[index].layout.frames)
-    more =
-      finder.with_overlooked(sounds, links, written.blocks.map(entry => entry.size), unexplained)
-    if more.size == links.size {
+    var better = copy links
+    if not is_recut {
+      sizes = written.blocks.map(entry => entry.size)
+      more = finder.with_overlooked(sounds, links, sizes, unexplained)
+      if more.size != links.size {
+        better = more
+      } else if finder.is_cut(sounds, links, written.costs) {
+        (better, is_recut) = (finder.cut_links(sounds, links), true)
+      }
+    }
+
+    if better == links {
       finder.record(copy links, unexplained)
       return (links, hears_floats, written.blocks)
     }
 
-    links = more
+    links = better
     out.resize(offset)
   }
 }
 
-// The blocks that are in the archive, where they end, and what they leave unexplained.
-data Written { blocks: List<Block> = [], end: Size, folds: Folds }
+// The blocks that are in the archive, where they end, what they leave unexplained, and what that
+// costs in each window.
+data Written { blocks: List<Block> = [], end: Size, folds: Folds, costs: List<Size> = [] }
 
-data Encoded { first_frame: Size, stored: List<u8>, entry: Block, unexplained: List<i16> }
+data Encoded {
+  first_frame: Size,
+  stored: List<u8>,
+  entry: Block,
+  unexplained: List<i16>,
+  costs: List<Size>,
+}
 
 fn write_blocks(
   sounds: [Sound],
@@ -159,6 +175,7 @@ fn write_blocks(
       written.end += encoded.stored.size
       written.blocks.push(encoded.entry)
       written.folds.add(encoded.first_frame, encoded.unexplained)
+      written.costs.extend(encoded.costs)
     },
   )
 }
@@ -191,6 +208,11 @@ fn encode_block(
     entry: Block { size: stored.size, stored_crc: crc.crc32(0, stored), sound_crc },
     unexplained: if discover.has_links(sounds) {
       block.unexplained(format, frames, sources, original, stored)
+    } else {
+      []
+    },
+    costs: if track.role is :mix {
+      block.window_costs(format, frames, sources, stored)
     } else {
       []
     },
