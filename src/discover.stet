@@ -258,7 +258,8 @@ fn Finder.searched(self, sounds: [Sound]) -> List<Size> {
 pub fn Finder.cut_links(edit self, sounds: [Sound], known: [Link]) -> List<Link> {
   (mix, tracks) = (@earlier.size, @searched(sounds))
   @atlas.add(sounds, tracks)
-  found = recut.Search { sounds, mix, known, atlas: @atlas, tracks }.pieces()
+  earlier = @earlier.map(packed => packed.links)
+  found = recut.Search { sounds, mix, known, earlier, atlas: @atlas, tracks }.pieces()
   frames = sounds[mix].layout.frames
   lanes.links_for(splice.settled(found, frames), frames)
 }

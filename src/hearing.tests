@@ -30,6 +30,15 @@ test "a delay isn't heard just because what's left is the same kind of sound" {
   expect heard.steps.all(step => step.links == [to_voice(-1400)] and not step.is_calm)
 }
 
+test "another place with the same note isn't heard, though it would explain nearly all" {
+  pad = dull(1, 3 * frames, 200)
+  music = List.filled_by(pad.size, i => pad[i] / 100 + rounded(1e6 * (0.05 * F64(i)).sin()))
+  tracks = [sound_of("music", :stem, music), sound_of("mix", :mix, copy music[..frames])]
+  offered = [to_voice(-frames), to_voice(-frames - 900), to_voice(-frames - 1700)]
+  heard = Excerpt(tracks, 1, Span { start: 0, end: frames }, offered).hearing()
+  expect links_in(heard.steps) == []
+}
+
 test "a delay beside a louder one is only heard if the two leave nothing" {
   offered = [to_voice(-1), to_voice(0)]
   noise = dull(2, frames, 400)

@@ -549,6 +549,28 @@ test "a trailer's pieces are all found, in any order and with repeats, and liste
   })
 }
 
+test "a cut of a dithered mix draws on that mix, though only its stem can be heard in it"
+    with scenarios {
+  set_time_limit(120s)
+  (dialogue, dither) = (ringing(1, 80_000, 400_000.0), hiss(2, 80_000, 1))
+  master = List.filled_by(80_000, i => rounded(0.8913 * F64(dialogue[i])) + dither[i])
+  with_tool(() => {
+    write_file("dialogue.wav", wav_file(3, [dialogue]))
+    write_file("master.wav", wav_file(3, [master]))
+    write_file("mix.wav", encoded_file(:pcm24, recut(master, [
+      (50_001, 25_000),
+      (7, 24_000),
+      (30_000, 24_000),
+    ])))
+    expect_done("pack -o film -s dialogue.wav master.wav mix.wav")
+    expect_cuts("mix.wav", [
+      "0 to 25000: master.wav from 50001",
+      "25000 to 49000: master.wav from 7",
+      "49000 to 73000: master.wav from 30000",
+    ])
+  })
+}
+
 // The first version packed this, from tracks of several kinds. A block's checksum is that of the
 // original WAV file's bytes, so only the right sound unpacks.
 const first_version: [u8] = embed "samples/first_version.stems"

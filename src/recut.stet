@@ -8,12 +8,21 @@ import cores
 import ./archive { Link }
 import ./atlas { Atlas, window_frames }
 import ./hearing { Excerpt, Hearing, Step, links_in, step_frames }
+import ./hunch { Habits }
 import ./mixer { Span }
 import ./pieces { Piece }
 import ./sound { Sound }
 
-// `known` has the links that were found for the mix as a whole, and `tracks` those to look in.
-pub data Search { sounds: [Sound], mix: Size, known: [Link], atlas: read Atlas, tracks: [Size] }
+// `known` has the links that were found for the mix as a whole, `earlier` those of each track
+// before it, and `tracks` the ones to look in.
+pub data Search {
+  sounds: [Sound],
+  mix: Size,
+  known: [Link],
+  earlier: [List<Link>],
+  atlas: read Atlas,
+  tracks: [Size],
+}
 
 // `offered` has every link that was tried, and `lasting` those that were heard or paused.
 data Window {
@@ -60,12 +69,16 @@ pub fn Search.pieces(self) -> List<Piece> {
 
 fn Search.walked(self, windows: [Window], may_look: Bool) -> List<Window> {
   firsts = List.filled_by(windows.size.ceil_div(run_windows), i => i * run_windows)
+  var learned = Habits()
+  for window in windows { learned.learn(window.steps) }
   cores
     .map(firsts, first => {
-      var run = List<Window>()
+      var run = List<Window>(), fresh = Habits()
       for window in windows[first..].first_items(run_windows) {
         carried = copy (run.last() else windows[max(first - 1, 0)]).lasting
-        run.push(@revised(window, carried, may_look))
+        revised = @revised(window, carried, if may_look { fresh } else { learned }, may_look)
+        fresh.learn(revised.steps)
+        run.push(revised)
       }
 
       run
@@ -73,29 +86,39 @@ fn Search.walked(self, windows: [Window], may_look: Bool) -> List<Window> {
     .flatten()
 }
 
-fn Search.revised(self, window: Window, carried: [Link], may_look: Bool) -> Window {
-  if not may_look and carried.all(link => window.offered.has(link)) { return window }
+fn Search.guesses(self, habits: Habits, links: [Link], span: Span) -> List<Link> {
+  behind = hunch.sources_behind(@earlier, links, span)
+  hunch.mixes_behind(@earlier, links + behind, span) + behind + habits.companions(links)
+}
 
+fn Search.revised(self, window: Window, carried: [Link], habits: Habits, may_look: Bool) -> Window {
   // The carried links come first, so that a piece keeps its source where another would do as well.
-  var offered = copy carried, heard = Hearing { steps: [], paused: [], missed: [] }
-  var looked_with: List<Link>? = none
-  for link in window.lasting { offered.push_unique(link) }
+  var offered = copy carried
+  for link in window.lasting + @guesses(habits, window.lasting, window.span) {
+    offered.push_unique(link)
+  }
+
+  if not may_look and offered.all(link => window.offered.has(link)) { return window }
+
+  var heard = Hearing { steps: [], paused: [], missed: [] }, looked_with: List<Link>? = none
   for _ in 0..most_rounds {
     heard = Excerpt(@sounds, @mix, window.span, offered).hearing()
     used = links_in(heard.steps)
     count = offered.size
-    if not heard.is_calm() {
-      for link in @known { offered.push_unique(link) }
-      if offered.size == count and may_look and looked_with != used {
-        for link in @atlas.links(@sounds, @tracks, window.span.start, heard.missed) {
-          offered.push_unique(link)
-        }
+    for link in @guesses(habits, used, window.span) { offered.push_unique(link) }
+    if offered.size > count { continue }
+    if heard.is_calm() { break }
 
-        looked_with = used
-      }
+    for link in @known { offered.push_unique(link) }
+    if offered.size > count { continue }
+    if not may_look or looked_with == used { break }
+
+    for link in @atlas.links(@sounds, @tracks, window.span.start, heard.missed) {
+      offered.push_unique(link)
     }
 
     if offered.size == count { break }
+    looked_with = used
   }
 
   used = links_in(heard.steps)

@@ -113,16 +113,13 @@ pub fn rough_fits(signals: Signals, inputs: Size) -> List<RoughFit> {
   fits
 }
 
-// Stores what some lines miss of one row, in the span that they were fitted to.
-pub fn store_missed_by(
-  signals: Signals,
-  row: Size,
-  lines: [Line],
-  span: Span,
-  edit samples: [i32],
-) {
+// What some lines miss of one row, if they were fitted to all of it.
+pub fn missed_by(signals: Signals, row: Size, lines: [Line]) -> List<i32> {
+  span = Span { start: 0, end: signals.frames() }
+  var samples = List.filled(span.size(), i32(0))
   side = Side { lines, middle: span.middle(), variance: 1.0 }
   store_missed(signals, signals.rows[row], side, span, edit samples)
+  samples
 }
 
 simd fn store_missed(signals: Signals, target: Row, side: Side, span: Span, edit samples: [i32]) {
@@ -135,7 +132,7 @@ simd fn store_missed(signals: Signals, target: Row, side: Side, span: Span, edit
   })
 }
 
-pub fn spans_of(signals: Signals, size: Size) -> List<Span> {
+fn spans_of(signals: Signals, size: Size) -> List<Span> {
   frames = signals.frames()
   List.filled_by(frames.ceil_div(size), i => Span {
     start: i * size,
