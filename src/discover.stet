@@ -15,7 +15,7 @@ import ./atlas { Atlas, window_frames }
 import ./block { Source }
 import ./delay { Correlator, Folds, Signature }
 import ./drift { Drift, Reading }
-import ./hearing { Excerpt, Hearing, links_in }
+import ./hearing { Excerpt, Hearing }
 import ./lanes
 import ./mixer { Span }
 import ./moments { Row, Signals }
@@ -176,7 +176,7 @@ pub fn Finder.with_overlooked(
   tried = added.flat_map(link => first_reached(sounds, link, costliest))
   @aligned(
     sounds,
-    costliest.filter(span => tried.has(span)).flat_map(pieces_of),
+    costliest.filter(span => tried.has(span)).flat_map(span => span.parts(piece_frames)),
     more,
     fixed: links,
   )
@@ -208,7 +208,7 @@ pub fn Finder.is_cut(edit self, sounds: [Sound], links: [Link], costs: [Size]) -
 // Whether there's a window that has one link, and not another to the same track that had sound too.
 fn replaces(heard: [Hearing], link: Link, other: Link) -> Bool {
   link.track == other.track and heard.any(each => {
-    used = links_in(each.steps)
+    used = each.links()
     used.has(link) and not used.has(other) and not each.paused.has(other)
   })
 }
@@ -261,7 +261,7 @@ pub fn Finder.cut_links(edit self, sounds: [Sound], known: [Link]) -> List<Link>
   earlier = @earlier.map(packed => packed.links)
   found = recut.Search { sounds, mix, known, earlier, atlas: @atlas, tracks }.pieces()
   frames = sounds[mix].layout.frames
-  lanes.links_for(splice.settled(found, frames), frames)
+  lanes.links_for(splice.settled(sounds, mix, found), frames)
 }
 
 // The blocks to try a link on.
@@ -371,13 +371,6 @@ fn excerpt(frames: Size, count: Size) -> List<Span> {
     (first, next) = (i * slots / taken, (i + 1) * slots / taken)
     start = (first + (next - first) * (i * 618 % 1000) / 1000) * piece_frames
     Span { start, end: min(start + piece_frames, frames) }
-  })
-}
-
-fn pieces_of(span: Span) -> List<Span> {
-  List.filled_by(span.size().ceil_div(piece_frames), i => {
-    start = span.start + i * piece_frames
-    Span { start, end: min(start + piece_frames, span.end) }
   })
 }
 

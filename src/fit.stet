@@ -190,6 +190,14 @@ pub fn Fit.match_estimate(edit self, moments: Moments, expected: Estimate) {
   @make_lean(moments)
 }
 
+// Takes every term. In a short span, `solve` can miss those that only help all together.
+pub fn Fit.solve_fully(edit self, moments: Moments) -> Estimate {
+  @bar = 0.0
+  @is_open = List.filled(term_count(moments), true)
+  @factorize(moments)
+  @estimate
+}
+
 // Uses only some of the rows.
 pub inline fn Fit.solve_among(
   edit self,

@@ -12,6 +12,7 @@ import ./whiten
 
 // Each gain is taken to be one straight ramp for this many frames.
 pub const step_frames = 1024
+const part_frames = 128
 
 // An equalizer smears a track over about this many frames, so a delay that's so near another helps
 // a little though nobody used it. A real one helps a lot.
@@ -22,22 +23,26 @@ pub fn are_near(a: Link, b: Link) -> Bool {
 }
 
 // The links that are heard in some frames. It's calm if they leave no more than rounding and dither
-// would.
-pub data Step { span: Span, links: List<Link>, is_calm: Bool }
+// would, and sure if they do so in most of it.
+pub data Step { span: Span, links: List<Link>, is_calm: Bool, is_sure: Bool }
 
-// `paused` has the links that had only silence to offer. `missed` is silent in the steps that are
-// explained exactly.
+// `paused` has the links that had only silence to offer. `missed` is silent in the calm steps.
 pub data Hearing { steps: List<Step>, paused: List<Link>, missed: Planes }
 
 pub fn Hearing.is_calm(self) -> Bool { @steps.all(step => step.is_calm) }
 
-pub fn links_in(steps: [Step]) -> List<Link> {
+pub fn Hearing.links(self) -> List<Link> {
   var links = List<Link>()
-  for step in steps {
+  for step in @steps {
     for link in step.links { links.push_unique(link) }
   }
 
   links
+}
+
+// It's summed over the channels.
+fn variance_of(channels: Planes) -> F64 {
+  channels.sum(samples => samples.sum(sample => F64(sample) * F64(sample)) / F64(samples.size))
 }
 
 // One channel, and the place of its link. The mix's own come after all the links'.
@@ -72,25 +77,25 @@ fn Excerpt.signals(self, span: Span) -> Signals {
   }
 }
 
-// The moments that each of the mix's channels is fitted by.
-fn Excerpt.moments(self, signals: Signals) -> List<Moments> {
+// What a fit of one of the mix's channels comes to.
+data Fitted { moments: Moments, lines: List<Line>, is_exact: Bool, is_calm: Bool }
+
+fn Excerpt.fitted(self, signals: Signals) -> List<Fitted> {
   all = Moments.of(signals, Span { start: 0, end: signals.frames() })
-  List.filled_by(@channels.size - @inputs, channel => all.with_target(@inputs, @inputs + channel))
-}
-
-// What a fit of one channel comes to.
-data Fitted { lines: List<Line>, is_exact: Bool, is_calm: Bool }
-
-fn Fitted.new(moments: Moments) -> Fitted {
   var solver = Fit()
-  expected = solver.estimate_of(moments)
-  solver.match_estimate(moments, expected)
-  solver.make_lean(moments)
-  Fitted {
-    lines: solver.lines(),
-    is_exact: fit.is_exact(solver.estimate, moments),
-    is_calm: fit.noise(solver.estimate, moments) < calm_variance,
-  }
+  List.filled_by(@channels.size - @inputs, channel => {
+    moments = all.with_target(@inputs, @inputs + channel)
+    expected = solver.estimate_of(moments)
+    solver.match_estimate(moments, expected)
+    solver.make_lean(moments)
+    is_calm = fit.noise(solver.estimate, moments) < calm_variance
+    Fitted {
+      moments,
+      lines: solver.lines(),
+      is_exact: fit.is_exact(solver.estimate, moments),
+      is_calm,
+    }
+  })
 }
 
 // The places of the links that some fits use, in order.
@@ -106,50 +111,88 @@ fn Excerpt.used_by(self, fits: [Fitted]) -> List<Size> {
 // Where two links would do as well, the earlier is the one that's heard.
 pub fn Excerpt.hearing(self) -> Hearing {
   var steps = List<Step>(), missed = planes.silent(@channels.size - @inputs, @span.size())
-  for start in 0..@span.size() by step_frames {
-    end = min(start + step_frames, @span.size())
-    signals = @signals(Span { start, end })
-    fits = @moments(signals).map(moments => Fitted(moments))
+  for span in (Span { start: 0, end: @span.size() }).parts(step_frames) {
+    fits = @fitted(@signals(span))
     is_calm = fits.all(each => each.is_calm)
-    var used = @used_by(fits)
-    if not fits.all(each => each.is_exact) {
-      careful = @carefully_fitted(signals)
-      used = @without_doubtful(careful, is_calm)
-      for channel, samples in careful.missed { missed[channel][start..end].copy_from(samples) }
+    (used, is_sure) = if is_calm {
+      (@heard_in_calm(span, fits), true)
+    } else {
+      @heard_in_rough(span, edit missed)
     }
 
-    span = Span { start: @span.start + start, end: @span.start + end }
-    steps.push(Step { span, links: used.map(link => @links[link]), is_calm })
+    steps.push(Step {
+      span: Span { start: @span.start + span.start, end: @span.start + span.end },
+      links: used.map(link => @links[link]),
+      is_calm,
+      is_sure,
+    })
   }
 
   sounding = @channels[..@inputs].map(each => @links[each.link])
   Hearing { steps, paused: @links.filter(link => not sounding.has(link)), missed }
 }
 
-// Fits of whitened signals, with their moments, and what their lines miss of the real ones.
-data Careful { moments: List<Moments> = [], fits: List<Fitted> = [], missed: Planes }
+// Returns the places of the links that are heard in a calm step. What little is left may still be
+// easy to predict, as a limiter's is, and a link gets no credit for that.
+fn Excerpt.heard_in_calm(self, span: Span, fits: [Fitted]) -> List<Size> {
+  if fits.all(each => each.is_exact) { return @without_doubtful(fits) }
+  signals = @signals(span)
+  @without_doubtful(@refitted(signals, @missed(signals, fits)))
+}
+
+// Returns the places of the links that are heard in a step that isn't calm, and whether that's
+// sure. It stores what they miss.
+fn Excerpt.heard_in_rough(self, span: Span, edit missed: Planes) -> (List<Size>, Bool) {
+  (fits, rest) = @carefully_fitted(@signals(span))
+  for channel, samples in rest { missed[channel][span.start..span.end].copy_from(samples) }
+
+  // A cut or a fader's corner only spoils a little of its step, and the rest is clearer alone. But
+  // so few frames can't tell a track's second delay from a chance likeness.
+  var calm = List<Fitted>(), calm_frames = 0
+  for part in span.parts(part_frames) {
+    part_fits = @fitted(@signals(part))
+    tracks = @used_by(part_fits).map(link => @links[link].track)
+    if not part_fits.all(each => each.is_calm) or Set.of(tracks).size < tracks.size { continue }
+    calm.append(part_fits)
+    calm_frames += part.size()
+    for edit samples in missed { samples[part.start..part.end].fill(0) }
+  }
+
+  if 2 * calm_frames > span.size() {
+    (@used_by(calm), true)
+  } else {
+    (@without_doubtful(fits), false)
+  }
+}
 
 // Each pass takes out louder sources, and so lets the next hear quieter ones.
-const most_passes = 3
+const most_passes = 4
 
 // Any sound with the same notes or the same bass can explain much of what's left, but only a real
-// source explains what can't be predicted. So this starts with no links, and fits only that.
-fn Excerpt.carefully_fitted(self, signals: Signals) -> Careful {
-  count = @channels.size - @inputs
-  var careful = Careful {
-    missed: List.filled_by(count, i => segment.missed_by(signals, @inputs + i, [])),
-  }
-
+// source explains what can't be predicted. So this starts with no links, and fits only that. It
+// returns the fits, which are of whitened signals, and what they miss of the real ones.
+fn Excerpt.carefully_fitted(self, signals: Signals) -> (List<Fitted>, Planes) {
+  var fits = List<Fitted>(), missed = @missed(signals, [])
   for _ in 0..most_passes {
-    moments = @moments(whiten.signals_of(whiten.whitened(signals, summed(careful.missed))))
-    fits = moments.map(each => Fitted(each))
-    is_settled = @used_by(fits) == @used_by(careful.fits)
-    missed = List.filled_by(count, i => segment.missed_by(signals, @inputs + i, fits[i].lines))
-    careful = Careful { moments, fits, missed }
-    if is_settled { break }
+    fits = @refitted(signals, missed)
+    before = variance_of(missed)
+    missed = @missed(signals, fits)
+    if variance_of(missed) > 0.7 * before { break }
   }
 
-  careful
+  (fits, missed)
+}
+
+// What the fits miss of each channel. With no fits, that's all of it.
+fn Excerpt.missed(self, signals: Signals, fits: [Fitted]) -> Planes {
+  List.filled_by(@channels.size - @inputs, i => {
+    segment.missed_by(signals, @inputs + i, if fits.is_empty() { [] } else { fits[i].lines[..] })
+  })
+}
+
+// Fits the signals through the filter that makes an earlier leftover white.
+fn Excerpt.refitted(self, signals: Signals, missed: Planes) -> List<Fitted> {
+  @fitted(whiten.signals_of(whiten.whitened(signals, summed(missed))))
 }
 
 // One signal that has every channel's notes. Unequal weights keep the channels from canceling.
@@ -167,13 +210,14 @@ const least_loss = 1.05
 const least_second_loss = 2.0
 
 // Drops the links that matter too little, one at a time, since another may then matter more.
-fn Excerpt.without_doubtful(self, careful: Careful, is_calm: Bool) -> List<Size> {
-  var used = @used_by(careful.fits)
+fn Excerpt.without_doubtful(self, fits: [Fitted]) -> List<Size> {
+  var used = @used_by(fits)
+  is_calm = fits.all(each => each.is_calm)
   loop {
-    with_all = @variances(careful, used)
+    with_all = @variances(fits, used)
     var losses = Map<Size, F64>()
     for link in used {
-      for channel, variance in @variances(careful, used.filter(other => other != link)) {
+      for channel, variance in @variances(fits, used.filter(other => other != link)) {
         losses[link] = max(losses.get(link) else 0.0, variance / with_all[channel])
       }
     }
@@ -192,9 +236,54 @@ fn Excerpt.without_doubtful(self, careful: Careful, is_calm: Bool) -> List<Size>
 }
 
 // What's left of each channel, if it's fitted with just some of the links.
-fn Excerpt.variances(self, careful: Careful, links: [Size]) -> List<F64> {
+fn Excerpt.variances(self, fits: [Fitted], links: [Size]) -> List<F64> {
   var solver = Fit()
-  careful.moments.map(
-    moments => solver.solve_among(moments, row => links.has(@channels[row].link)).variance
-  )
+  fits.map(each => solver.solve_among(each.moments, row => links.has(@channels[row].link)).variance)
+}
+
+// What one ramp for each input leaves of the whole excerpt, summed over the channels.
+pub fn Excerpt.variance(self) -> F64 {
+  span = Span { start: 0, end: @span.size() }
+  all = Moments.of(@signals(span), span)
+  var solver = Fit(), variance = 0.0
+  for target in @inputs..@channels.size {
+    variance += solver.solve_fully(all.with_target(@inputs, target)).variance
+  }
+
+  variance
+}
+
+// The likeliest of some frames, which are in order, for a piece to end or begin at. That's where
+// the two sides take the fewest bits, if the side that's outside the piece has only the links
+// `beyond`.
+pub fn Excerpt.best_cut(self, cuts: [Int], is_end: Bool, beyond: [Link]) -> Int? {
+  signals = @signals(Span { start: 0, end: @span.size() })
+  bounds = [0] + cuts.map(cut => cut - @span.start) + [@span.size()]
+  parts = List.filled_by(cuts.size + 1, i => Moments.of(signals, Span {
+    start: bounds[i],
+    end: bounds[i + 1],
+  }))
+
+  var bits = List<F64>(), before = copy parts[0], after = copy parts[cuts.size]
+  for i in 0..cuts.size {
+    bits.push(@bits(before, if is_end { @links[..] } else { beyond }))
+    before = before.joined(parts[i + 1])
+  }
+
+  for i in reverse 0..cuts.size {
+    bits[i] += @bits(after, if is_end { beyond } else { @links[..] })
+    after = parts[i].joined(after)
+  }
+
+  cuts[try bits.find_min_by(each => each)]
+}
+
+fn Excerpt.bits(self, all: Moments, allowed: [Link]) -> F64 {
+  var solver = Fit(), bits = 0.0
+  for target in @inputs..@channels.size {
+    moments = all.with_target(@inputs, target)
+    bits += solver.solve_among(moments, row => allowed.has(@links[@channels[row].link])).bits
+  }
+
+  bits
 }

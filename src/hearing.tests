@@ -19,7 +19,7 @@ test "each step has the links that it draws on, and only a cut's step isn't calm
   offered = [to_voice(-5000), to_voice(0), to_voice(-300), to_voice(-3 * frames)]
   heard = hearing_of(offered, (voice, i) => 0.7 * F64(voice[if i < 1500 { i } else { i + 5000 }]))
   expect heard.steps.map(step => step.is_calm) == [true, false, true, true]
-  expect heard.steps[0].links == [to_voice(0)] and links_in(heard.steps[2..]) == [to_voice(-5000)]
+  expect heard.steps[0].links == [to_voice(0)] and heard.steps[3].links == [to_voice(-5000)]
   expect heard.paused == [to_voice(-3 * frames)]
 }
 
@@ -36,7 +36,7 @@ test "another place with the same note isn't heard, though it would explain near
   tracks = [sound_of("music", :stem, music), sound_of("mix", :mix, copy music[..frames])]
   offered = [to_voice(-frames), to_voice(-frames - 900), to_voice(-frames - 1700)]
   heard = Excerpt(tracks, 1, Span { start: 0, end: frames }, offered).hearing()
-  expect links_in(heard.steps) == []
+  expect heard.links() == []
 }
 
 test "a delay beside a louder one is only heard if the two leave nothing" {
@@ -47,5 +47,5 @@ test "a delay beside a louder one is only heard if the two leave nothing" {
     offered,
     (voice, i) => F64(voice[i]) - 0.3 * F64(voice[i + 1]) + level * F64(noise[i]),
   )
-  expect links_in(heard.steps) == offered[first..]
+  expect heard.links() == offered[first..]
 }

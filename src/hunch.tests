@@ -3,7 +3,7 @@ import ./archive { Cut }
 const span = Span { start: 10_000, end: 18_000 }
 
 fn link(track: Size, delay: Delay) -> Link { Link { track, delay } }
-fn step(links: List<Link>) -> Step { Step { span, links, is_calm: true } }
+fn step(links: List<Link>) -> Step { Step { span, links, is_calm: true, is_sure: true } }
 
 test "a track's companion is guessed at the distance that the most pieces had" {
   var habits = Habits()

@@ -19,6 +19,14 @@ pub fn Span.halves(self) -> (Span, Span) {
   (Span { start: @start, end: cut }, Span { start: cut, end: @end })
 }
 
+// Divides it into parts of this size, of which the last may be shorter.
+pub fn Span.parts(self, size: Size) -> List<Span> {
+  List.filled_by(@size().ceil_div(size), i => Span {
+    start: @start + i * size,
+    end: min(@start + (i + 1) * size, @end),
+  })
+}
+
 // One channel of another track, already shifted by its delay. The samples may be floats' bits.
 pub data Input { track: Int, samples: [i32], is_float: Bool = false }
 

@@ -7,7 +7,7 @@
 import cores
 import ./archive { Link }
 import ./atlas { Atlas, window_frames }
-import ./hearing { Excerpt, Hearing, Step, links_in, step_frames }
+import ./hearing { Excerpt, Hearing, Step, step_frames }
 import ./hunch { Habits }
 import ./mixer { Span }
 import ./pieces { Piece }
@@ -39,10 +39,7 @@ const run_windows = 32
 const most_rounds = 12
 
 pub fn windows_of(frames: Size) -> List<Span> {
-  List.filled_by(frames.ceil_div(window_frames), i => Span {
-    start: i * window_frames,
-    end: min((i + 1) * window_frames, frames),
-  })
+  (Span { start: 0, end: frames }).parts(window_frames)
 }
 
 pub fn Search.pieces(self) -> List<Piece> {
@@ -50,10 +47,13 @@ pub fn Search.pieces(self) -> List<Piece> {
   windows = @walked(windows, may_look: true)
   for _ in 0..2 { windows = @walked(windows.reversed(), may_look: false) }
 
+  steps = windows.flat_map(window => copy window.steps)
   var parts = List<Piece>()
-  for window in windows {
-    for step in window.steps {
-      for link in step.links {
+  for i, step in steps {
+    for link in step.links {
+      // A link that's only heard in one unsure step is likely to be chance.
+      if step.is_sure
+          or [i - 1, i + 1].any(j => steps.get(j) is some(next) and next.links.has(link)) {
         parts.push(Piece {
           start: step.span.start,
           end: step.span.end,
@@ -103,7 +103,7 @@ fn Search.revised(self, window: Window, carried: [Link], habits: Habits, may_loo
   var heard = Hearing { steps: [], paused: [], missed: [] }, looked_with: List<Link>? = none
   for _ in 0..most_rounds {
     heard = Excerpt(@sounds, @mix, window.span, offered).hearing()
-    used = links_in(heard.steps)
+    used = heard.links()
     count = offered.size
     for link in @guesses(habits, used, window.span) { offered.push_unique(link) }
     if offered.size > count { continue }
@@ -121,7 +121,7 @@ fn Search.revised(self, window: Window, carried: [Link], habits: Habits, may_loo
     looked_with = used
   }
 
-  used = links_in(heard.steps)
+  used = heard.links()
   lasting = offered.filter(link => {
     used.has(link) or (heard.paused.has(link) and (carried.has(link) or window.lasting.has(link)))
   })
