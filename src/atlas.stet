@@ -8,6 +8,7 @@ import cores
 import parallel
 import ./archive { Delay, Link }
 import ./delay { Correlator, Peak }
+import ./planes
 import ./sound { Sound }
 
 pub const window_frames = 8192
@@ -50,10 +51,11 @@ pub fn Atlas.add(edit self, sounds: [Sound], tracks: [Size]) {
 }
 
 fn Atlas.section_at(self, sounds: [Sound], track: Size, start: Size) -> Section {
-  var fold = List.filled(period, F32(0))
-  end = min(start + @laps * period, sounds[track].layout.frames)
-  for at in start..end by period / 2 {
-    channels = sounds[track].channels(at, min(period / 2, end - at))
+  source = sounds[track]
+  var fold = List.filled(period, F32(0)), room = List<u8>()
+  var channels = planes.silent(source.layout.format.channels, period / 4)
+  for at in start..min(start + @laps * period, source.layout.frames) by period / 4 {
+    source.read(at, period / 4, edit channels, edit room)
     delay.wind(emphasized(channels), at - start, edit fold)
   }
 

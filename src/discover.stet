@@ -50,7 +50,7 @@ const least_near_saving = 0.25
 const most_moves = 12
 
 // The fewest windows that are tried for a cut.
-const least_probes = 8
+const least_probes = 6
 
 // In bits for each sample, a rough fit that's about what rounding alone would give.
 const exact_bits = -1.5
@@ -188,13 +188,7 @@ pub fn Finder.is_cut(edit self, sounds: [Sound], links: [Link], costs: [Size]) -
   tracks = @searched(sounds)
   if tracks.is_empty() or sounds[mix].layout.frames < window_frames { return false }
 
-  if links.any(link => links.count(other => other.track == link.track) > 1) {
-    windows = spread(recut.windows_of(sounds[mix].layout.frames), 2 * least_probes)
-    heard = cores.map(windows, span => Excerpt(sounds, mix, span, links).hearing())
-    if links.any(a => links.any(b => replaces(heard, a, b) and replaces(heard, b, a))) {
-      return true
-    }
-  }
+  if takes_turns(sounds, mix, links) { return true }
 
   windows = probes(sounds[mix].layout, costs)
   rough = cores
@@ -205,12 +199,27 @@ pub fn Finder.is_cut(edit self, sounds: [Sound], links: [Link], costs: [Size]) -
   cores.map(rough, ((span, heard)) => @has_piece(sounds, links, span, heard)).has(true)
 }
 
-// Whether there's a window that has one link, and not another to the same track that had sound too.
-fn replaces(heard: [Hearing], link: Link, other: Link) -> Bool {
-  link.track == other.track and heard.any(each => {
-    used = each.links()
-    used.has(link) and not used.has(other) and not each.paused.has(other)
-  })
+// Whether two delays of a track take turns, as pieces do and echoes don't. Each then has a window
+// in which it's heard, and the other isn't, though it's the louder.
+fn takes_turns(sounds: [Sound], mix: Size, links: [Link]) -> Bool {
+  if Set.of(links.map(link => link.track)).size == links.size { return false }
+  windows = spread(recut.windows_of(sounds[mix].layout.frames), trial_pieces)
+  turns = cores
+    .map(windows, span => {
+      excerpt = Excerpt(sounds, mix, span, links)
+      heard = excerpt.hearing().links()
+      heard.flat_map(
+        link => links
+          .filter(
+            other => other.track == link.track
+              and not heard.has(other)
+              and excerpt.peak(other) > excerpt.peak(link)
+          )
+          .map(other => (link, other))
+      )
+    })
+    .flatten()
+  turns.any(((link, other)) => turns.has((other, link)))
 }
 
 // The windows to try. Half are the costliest in their parts of the mix, and the rest are spread
@@ -220,7 +229,7 @@ fn probes(layout: wav.Layout, costs: [Size]) -> List<Span> {
   costly = List
     .filled_by(windows.size, i => i)
     .filter(i => not search.is_negligible(costs[i], windows[i].size() * layout.format.channels))
-  count = max(least_probes, windows.size.isqrt() / 4) / 2
+  count = max(least_probes, windows.size.isqrt() / 6) / 2
   var chosen = spread(costly.map(i => windows[i]), count)
   for part in costly.chunks(max(costly.size.ceil_div(count), 1)) {
     if part.max_by(i => costs[i]) is some(i) { chosen.push_unique(windows[i]) }

@@ -40,3 +40,29 @@ test "a mix draws on a stem that correlation missed, and not on an earlier mix t
   expect finder.first_links(tracks)
     == [Link { track: 0, delay: late }, Link { track: 1, delay: late + 960 }]
 }
+
+// Whether a mix of the dialogue seems cut, if it has these links and every window is costly.
+fn seems_cut(delays: [Int], mix_at: fn([i32], Int) -> F64) -> Bool {
+  dialogue = ringing(1, 3 * frames, 400_000.0)
+  mix = List.filled_by(2 * frames, i => rounded(mix_at(dialogue, i)))
+  tracks = [sound_of("dialogue", :stem, dialogue), sound_of("mix", :mix, mix)]
+  var finder = Finder(tracks)
+  finder.record_as([], dialogue)
+  costs = List.filled(mix.size.ceil_div(window_frames), Size(window_frames))
+  finder.is_cut(tracks, delays.map(delay => Link { track: 0, delay }), costs)
+}
+
+// Searching all of a mix takes several times as long as packing it.
+test "a mix doesn't seem cut for being noisy, or for an echo, whether that was found or not" {
+  noise = ringing(2, 2 * frames, 100_000.0)
+  expect not seems_cut(
+    [0, -3000][..each(1, 2)],
+    (dialogue, i) => F64(dialogue[i]) + 0.3 * F64(dialogue[i + 3000]) + F64(noise[i]),
+  )
+}
+
+test "a mix seems cut if it has a piece that its links miss, or if two of them take turns" {
+  expect seems_cut([0, -3000][..each(1, 2)], (dialogue, i) => {
+    F64(dialogue[if i < frames { i } else { i + 3000 }])
+  })
+}

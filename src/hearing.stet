@@ -2,6 +2,7 @@
 
 import ./archive { Link }
 import ./fit { Fit, Line }
+import ./floats
 import ./mixer { Span, is_silent }
 import ./moments { Moments, Row, Signals }
 import ./planes { Planes }
@@ -239,6 +240,19 @@ fn Excerpt.without_doubtful(self, fits: [Fitted]) -> List<Size> {
 fn Excerpt.variances(self, fits: [Fitted], links: [Size]) -> List<F64> {
   var solver = Fit()
   fits.map(each => solver.solve_among(each.moments, row => links.has(@channels[row].link)).variance)
+}
+
+// How far from 0 a link's sound gets.
+pub fn Excerpt.peak(self, link: Link) -> F64 {
+  var peak = 0.0
+  for channel in @channels[..@inputs] {
+    if @links[channel.link] != link { continue }
+    for sample in channel.samples {
+      peak = max(peak, floats.value(sample, channel.is_float).abs())
+    }
+  }
+
+  peak
 }
 
 // What one ramp for each input leaves of the whole excerpt, summed over the channels.

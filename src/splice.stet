@@ -5,7 +5,6 @@
 
 import cores
 import ./archive { Link }
-import ./floats
 import ./hearing { Excerpt, step_frames }
 import ./mixer { Span }
 import ./pieces { Piece }
@@ -161,14 +160,6 @@ fn Splicer.widened(self, piece: Piece, edge: Edge, next: Edge, step: Int) -> Siz
 
 // How far from 0 a piece's source gets, between two of the mix's frames.
 fn Splicer.peak(self, piece: Piece, from: Int, to: Int) -> F64 {
-  var peak = 0.0
-  for source in sound.sources(@sounds, [link_of(piece)], min(from, to), (to - from).abs(), true) {
-    for samples in source.channels {
-      for sample in samples {
-        peak = max(peak, floats.value(sample, source.is_float).abs())
-      }
-    }
-  }
-
-  peak
+  span = Span { start: max(min(from, to), 0), end: max(max(from, to), 1) }
+  Excerpt(@sounds, @mix, span, [link_of(piece)]).peak(link_of(piece))
 }
