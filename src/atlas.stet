@@ -5,11 +5,15 @@
 // in each lap of its section, and the sound at each of those is then compared with the window.
 
 import cores
+import math
 import parallel
 import ./archive { Delay, Link }
 import ./delay { Correlator, Peak }
+import ./hearing
+import ./moments { Row, Signals }
 import ./planes
 import ./sound { Sound }
+import ./whiten
 
 pub const window_frames = 8192
 
@@ -116,6 +120,33 @@ pub fn Atlas.links(
   }
 
   var links = List<Link>()
-  for (link, _) in found.sorted_by(((_, height)) => -height) { links.push_unique(link) }
-  copy links.first_items(most_peaks)
+  for (link, _) in found.sorted_by(((_, height)) => -height).first_items(most_peaks) {
+    for each in [link, sharpened(sounds, link, start, window)] { links.push_unique(each) }
+  }
+
+  links
+}
+
+// How far off a peak may be.
+const most_drift = 48
+
+// A source with little treble has a broad peak. So this moves a link to the delay at which the two
+// are most alike, once what the window's own past predicts is taken out of both.
+fn sharpened(sounds: [Sound], link: Link, start: Size, window: [List<i32>]) -> Link {
+  mix = hearing.summed(window)
+  if mix.size < 4 * most_drift { return link }
+  source = hearing.summed(sounds[link.track].channels(start - link.delay, mix.size))
+  white = whiten.whitened(
+    Signals { rows: [Row { samples: mix }, Row { samples: source }] },
+    mix,
+    keeps_level: true,
+  ).map(row => row.samples.map(sample => F64(sample)))
+  middle = white[0][most_drift..mix.size - most_drift]
+  likenesses = List.filled_by(2 * most_drift + 1, first => {
+    part = white[1][first..first + middle.size]
+    math.dot(middle, part).abs() / (math.dot(part, part) + 1.0).sqrt()
+  })
+
+  first = likenesses.find_max_by(each => each) else return link
+  Link { ..link, delay: Delay.of(link.delay + most_drift - first) else link.delay }
 }

@@ -238,22 +238,24 @@ fn probes(layout: wav.Layout, costs: [Size]) -> List<Span> {
   chosen
 }
 
-// Whether a window has a piece that the links miss, and that makes it smaller.
+// Whether a window has pieces that the links miss, and that make it smaller.
 fn Finder.has_piece(self, sounds: [Sound], links: [Link], span: Span, heard: Hearing) -> Bool {
-  found = @atlas.links(sounds, @searched(sounds), span.start, heard.missed)
+  offered = @atlas.links(sounds, @searched(sounds), span.start, heard.missed)
     .filter(link => not links.has(link) and @through_stems(links, link.track) != link)
+  if offered.is_empty() { return false }
+  steps = Excerpt(sounds, @earlier.size, span, links + offered).hearing().steps
+  found = offered.filter(link => steps.any(step => step.links.has(link)))
   if found.is_empty() { return false }
 
-  steps = Excerpt(sounds, @earlier.size, span, links + found).hearing().steps
-  found.any(link => {
-    with_it = steps.filter(step => step.links.has(link))
-    if with_it.is_empty() { return false }
+  // What only adds to another delay of its track may be a room's echo, so it has to save more.
+  alone = found.filter(link => steps.any(step => {
+    step.links.has(link) and step.links.count(other => other.track == link.track) == 1
+  }))
 
-    // What only adds to another delay of its track may be a room's echo, and not a piece.
-    is_alone = with_it.any(step => step.links.count(other => other.track == link.track) == 1)
-    share = if is_alone { least_saving(sounds[link.track].role) } else { least_near_saving }
-    saves(@trial_size(sounds, links + [link], [span]), @trial_size(sounds, links, [span]), share)
-  })
+  size = @trial_size(sounds, links, [span])
+  if saves(@trial_size(sounds, links + found, [span]), size, least_near_saving) { return true }
+  role = alone.min_by(link => link.track).map(link => sounds[link.track].role) else return false
+  saves(@trial_size(sounds, links + alone, [span]), size, least_saving(role))
 }
 
 // The tracks to look for pieces in. A mix that its links explain has no sound of its own to find.

@@ -197,7 +197,7 @@ fn Excerpt.refitted(self, signals: Signals, missed: Planes) -> List<Fitted> {
 }
 
 // One signal that has every channel's notes. Unequal weights keep the channels from canceling.
-fn summed(channels: [List<i32>]) -> List<i32> {
+pub fn summed(channels: [List<i32>]) -> List<i32> {
   List.filled_by(channels[0].size, frame => {
     var sum = 0.0
     for channel, samples in channels { sum += F64(samples[frame]) * 4.0 / F64(4 + channel) }
@@ -210,10 +210,18 @@ fn summed(channels: [List<i32>]) -> List<i32> {
 const least_loss = 1.05
 const least_second_loss = 2.0
 
+// A rumble has so few waves that any of its delays explains a little more of it. So if a track has
+// more than this many, and they still leave something, none of them is believed.
+const most_rough_delays = 4
+
 // Drops the links that matter too little, one at a time, since another may then matter more.
 fn Excerpt.without_doubtful(self, fits: [Fitted]) -> List<Size> {
   var used = @used_by(fits)
   is_calm = fits.all(each => each.is_calm)
+  tracks = used.map(link => @links[link].track)
+  used.retain(
+    link => tracks.count(track => track == @links[link].track) <= most_rough_delays or is_calm
+  )
   loop {
     with_all = @variances(fits, used)
     var losses = Map<Size, F64>()

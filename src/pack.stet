@@ -7,7 +7,7 @@ import tasks
 import ./archive { Block, Catalog, FileName, Link, Role, Track }
 import ./block
 import ./damage { Damaged }
-import ./delay { Folds }
+import ./delay { Folds, Signature }
 import ./discover { Finder }
 import ./draft
 import ./refusal { Refusal }
@@ -85,12 +85,12 @@ fn write_tracks(sounds: [Sound], stats: [io.Stat], out: io.File) -> Catalog {
     // What's been written goes to the disk while the next track is coded.
     is_time_to_sync = offset - synced >= least_sync_bytes
     if is_time_to_sync { synced = offset }
-    ((links, hears_floats, blocks), _) = tasks.all(
+    (coding, _) = tasks.all(
       () => link_and_write(sounds, index, edit finder, out, offset),
       () => if is_time_to_sync { out.sync() },
     )
 
-    offset += blocks.sum(entry => entry.size)
+    offset += coding.size()
     end = track.layout.offset_of(track.layout.frames)
     tracks.push(Track {
       name: track.name,
@@ -99,54 +99,80 @@ fn write_tracks(sounds: [Sound], stats: [io.Stat], out: io.File) -> Catalog {
       frames: track.layout.frames,
       head: read_known(track.file, 0, track.layout.start),
       tail: read_known(track.file, end, stats[index].size - end),
-      links,
-      blocks,
-      hears_floats,
+      links: coding.links,
+      blocks: coding.blocks,
+      hears_floats: coding.hears_floats,
     })
   }
 
   Catalog { tracks }
 }
 
+// A search for cuts can lose what was found for the whole mix. It's undone if that costs this
+// share.
+const most_lost = 0.02
+
 // Writes a track at the end of the archive, and again if it turns out to have more links or to be
-// cut. Returns the links, whether they hear floats in full, and the blocks.
+// cut.
 fn link_and_write(
   sounds: [Sound],
   index: Size,
   edit finder: Finder,
   out: io.File,
   offset: Size,
-) -> (List<Link>, Bool, List<Block>) {
-  var links = finder.first_links(sounds), is_recut = false
+) -> Coding {
+  var coding = write_track(sounds, index, finder, finder.first_links(sounds), out, offset)
   loop {
-    hears_floats = finder.hears_floats(sounds, links)
-    empty = Written { end: offset, folds: finder.empty_folds() }
-    written = write_blocks(sounds, index, links, hears_floats, out, empty)
-
-    unexplained = finder.signature(take written.folds, sounds[index].layout.frames)
-    var better = copy links
-    if not is_recut {
-      sizes = written.blocks.map(entry => entry.size)
-      more = finder.with_overlooked(sounds, links, sizes, unexplained)
-      if more.size != links.size {
-        better = more
-      } else if finder.is_cut(sounds, links, written.costs) {
-        (better, is_recut) = (finder.cut_links(sounds, links), true)
-      }
-    }
-
-    if better == links {
-      finder.record(copy links, unexplained)
-      return (links, hears_floats, written.blocks)
-    }
-
-    links = better
-    out.resize(offset)
+    sizes = coding.blocks.map(entry => entry.size)
+    more = finder.with_overlooked(sounds, coding.links, sizes, coding.unexplained)
+    if more.size == coding.links.size { break }
+    coding = write_track(sounds, index, finder, more, out, offset)
   }
+
+  if finder.is_cut(sounds, coding.links, coding.costs) {
+    (whole, most) = (copy coding.links, (1.0 + most_lost) * F64(coding.size()))
+    links = finder.cut_links(sounds, whole)
+    coding = write_track(sounds, index, finder, links, out, offset)
+    if F64(coding.size()) > most {
+      coding = write_track(sounds, index, finder, whole, out, offset)
+    }
+  }
+
+  finder.record(coding.links, coding.unexplained)
+  coding
 }
 
-// The blocks that are in the archive, where they end, what they leave unexplained, and what that
-// costs in each window.
+// One way that a track was written: its links, whether they hear floats in full, its blocks, what
+// they leave unexplained, and what that costs in each window.
+data Coding {
+  links: List<Link>,
+  hears_floats: Bool,
+  blocks: List<Block>,
+  unexplained: Signature,
+  costs: List<Size>,
+}
+
+fn Coding.size(self) -> Int { @blocks.sum(entry => entry.size) }
+
+// Replaces whatever is in the archive from `offset` on.
+fn write_track(
+  sounds: [Sound],
+  index: Size,
+  finder: Finder,
+  take links: List<Link>,
+  out: io.File,
+  offset: Size,
+) -> Coding {
+  out.resize(offset)
+  hears_floats = finder.hears_floats(sounds, links)
+  empty = Written { end: offset, folds: finder.empty_folds() }
+  Written { blocks, folds, costs, .. } =
+    write_blocks(sounds, index, links, hears_floats, out, empty)
+  unexplained = finder.signature(folds, sounds[index].layout.frames)
+  Coding { links, hears_floats, blocks, unexplained, costs }
+}
+
+// The same for the blocks that have been written so far, and where they end.
 data Written { blocks: List<Block> = [], end: Size, folds: Folds, costs: List<Size> = [] }
 
 data Encoded {
