@@ -44,8 +44,11 @@ pub fn windows_of(frames: Size) -> List<Span> {
 
 pub fn Search.pieces(self) -> List<Piece> {
   var windows = windows_of(@sounds[@mix].layout.frames).map(span => Window { span })
-  windows = @walked(windows, may_look: true)
-  for _ in 0..2 { windows = @walked(windows.reversed(), may_look: false) }
+  windows = @walked(windows, run_windows, may_look: true)
+  windows = @walked(windows.reversed(), run_windows, may_look: false)
+
+  // The last walk is in one run, so that a piece keeps one delay even in a source that repeats.
+  windows = @walked(windows.reversed(), windows.size, may_look: false)
 
   steps = windows.flat_map(window => copy window.steps)
   var parts = List<Piece>()
@@ -67,14 +70,14 @@ pub fn Search.pieces(self) -> List<Piece> {
   pieces.joined(parts)
 }
 
-fn Search.walked(self, windows: [Window], may_look: Bool) -> List<Window> {
-  firsts = List.filled_by(windows.size.ceil_div(run_windows), i => i * run_windows)
+fn Search.walked(self, windows: [Window], run_size: Size, may_look: Bool) -> List<Window> {
+  firsts = List.filled_by(windows.size.ceil_div(run_size), i => i * run_size)
   var learned = Habits()
   for window in windows { learned.learn(window.steps) }
   cores
     .map(firsts, first => {
       var run = List<Window>(), fresh = Habits()
-      for window in windows[first..].first_items(run_windows) {
+      for window in windows[first..].first_items(run_size) {
         carried = copy (run.last() else windows[max(first - 1, 0)]).lasting
         revised = @revised(window, carried, if may_look { fresh } else { learned }, may_look)
         fresh.learn(revised.steps)
@@ -98,7 +101,9 @@ fn Search.revised(self, window: Window, carried: [Link], habits: Habits, may_loo
     offered.push_unique(link)
   }
 
-  if not may_look and offered.all(link => window.offered.has(link)) { return window }
+  has_news = carried.any(link => not window.lasting.has(link))
+    or offered.any(link => not window.offered.has(link))
+  if not may_look and not has_news { return window }
 
   var heard = Hearing { steps: [], paused: [], missed: [] }, looked_with: List<Link>? = none
   for _ in 0..most_rounds {
