@@ -98,6 +98,9 @@ const moment_frames = 32
 // like.
 const clearly_worse = 16.0
 
+// Another place with the same note can explain much of a check's frames, but not this much.
+const beyond_chance = 1000.0
+
 // Whether a link matters up to a frame, and leaves no trace beyond it. `way` is 1 or -1, and leads
 // out of its piece.
 fn Splicer.is_sharp(self, links: [Link], link: Link, cut: Int, way: Int) -> Bool {
@@ -115,7 +118,7 @@ fn Splicer.is_sharp(self, links: [Link], link: Link, cut: Int, way: Int) -> Bool
   if inside.variance() > noise { return false }
 
   outside = @excerpt(links, cut, outward)
-  if @excerpt(others, cut, outward).variance() > clearly_worse * outside.variance() { return false }
+  if @excerpt(others, cut, outward).variance() > beyond_chance * outside.variance() { return false }
   if outside.variance() <= noise { return not outside.hearing().links().has(link) }
 
   // That may be sound that no link has. Or the piece goes on for a moment, in a short fade or past
