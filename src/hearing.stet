@@ -149,18 +149,21 @@ fn Excerpt.heard_in_rough(self, span: Span, edit missed: Planes) -> (List<Size>,
 
   // A cut or a fader's corner only spoils a little of its step, and the rest is clearer alone. But
   // so few frames can't tell a track's second delay from a chance likeness.
-  var calm = List<Fitted>(), calm_frames = 0
+  var used = Set<Size>(), calm_frames = 0
   for part in span.parts(part_frames) {
     part_fits = @fitted(@signals(part))
-    tracks = @used_by(part_fits).map(link => @links[link].track)
-    if not part_fits.all(each => each.is_calm) or Set.of(tracks).size < tracks.size { continue }
-    calm.append(part_fits)
+    if not part_fits.all(each => each.is_calm) { continue }
+    heard = @used_by(part_fits)
+    single =
+      heard.filter(link => heard.count(other => @links[other].track == @links[link].track) == 1)
+    for link in single { used.add(link) }
+    if single.size < heard.size { continue }
     calm_frames += part.size()
     for edit samples in missed { samples[part.start..part.end].fill(0) }
   }
 
   if 2 * calm_frames > span.size() {
-    (@used_by(calm), true)
+    (used.keys().sorted(), true)
   } else {
     (@without_doubtful(fits), false)
   }
