@@ -23,13 +23,24 @@ pub spec fn Piece.covers(self, other: Piece) -> Bool {
 pub fn joined(parts: [Piece]) -> List<Piece> {
   claim never panics
   claim every part in parts { result.any(piece => piece.covers(part)) }
+  claim every piece in result { parts.any(part => part.track == piece.track) }
 
   sorted = parts.sorted_by(part => part.start)
   var pieces = List<Piece>(), latest = Map<(Size, Delay), Size>()
 
   // For each track, the furthest end among the parts that began before this one.
   var reach = Map<Size, Size>(), begun: Size = 0
-  for part in sorted {
+  for i, part in sorted {
+    invariant every track: Size, delay: Delay {
+      if latest.get((track, delay)) is some(last) {
+        last < pieces.size and pieces[last].track == track and pieces[last].delay == delay
+      }
+    }
+
+    invariant every piece in pieces { sorted[i..].all(later => piece.start <= later.start) }
+    invariant every earlier in sorted[..i] { pieces.any(piece => piece.covers(earlier)) }
+    invariant every piece in pieces { parts.any(each => each.track == piece.track) }
+
     while sorted.get(begun) is some(earlier) and earlier.start < part.start {
       reach[earlier.track] = max(reach.get(earlier.track) else 0, earlier.end)
       begun += 1

@@ -47,12 +47,18 @@ pub fn show(packed: Archive, lists_ramps: Bool) {
 
 // Divides a ramp at its link's cuts, and leaves out where the link has nothing to hear.
 fn Use.clips(self, track: Track) -> List<Clip> {
+  proved require @is_of(track)
+
   number = @link else return [Clip { start: @start, end: @end, delay: 0 }]
   track.links[number].clips(@start, @end).filter(clip => clip.delay != archive.unheard)
 }
 
 // Where some ramps, which are in any order, play other tracks.
 fn parts_of(track: Track, uses: [Use]) -> List<Piece> {
+  proved require uses.all(use => use.is_of(track))
+  claim never panics
+  claim every part in result { track.links.any(link => link.track == part.track) }
+
   // Each link's frames are only divided once, however many ramps play them.
   var parts = List<Piece>(), done = Map<Size, Size>()
   for use in uses.sorted_by(use => use.start) {
@@ -137,6 +143,10 @@ fn uses_in(packed: Archive, index: Size, with_remainders: Bool) -> List<Use> {
 data Source { track: Size, samples: F64 = 0.0, by_delay: Map<Delay, F64> = Map() }
 
 fn sources_of(track: Track, uses: [Use]) -> List<Source> {
+  proved require uses.all(use => use.is_of(track))
+  claim never panics
+  claim every source in result { track.links.any(link => link.track == source.track) }
+
   var sources = Map<Size, Source>()
   for channel in uses.chunks_by(use => use.channel) {
     var counted = Map<Size, Size>()
