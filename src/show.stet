@@ -1,7 +1,7 @@
 // Describes an archive: what each track costs, how each mix was found to be made, and its cuts.
 
 import printf
-import ./archive { Catalog, Clip, Delay, Track }
+import ./archive { Catalog, Clip, Delay, Link, Track }
 import ./channel { UnusedBits }
 import ./damage { Damaged }
 import ./decoder
@@ -45,12 +45,31 @@ pub fn show(packed: Archive, lists_ramps: Bool) {
   }
 }
 
-// Divides a ramp at its link's cuts, and leaves out where the link has nothing to hear.
+// Divides some frames at a link's cuts, and leaves out where it has nothing to hear.
+fn heard_clips(link: Link, start: Size, end: Size) -> List<Clip> {
+  link.clips(start, end).filter(clip => clip.delay != archive.unheard)
+}
+
 fn Use.clips(self, track: Track) -> List<Clip> {
   proved require @is_of(track)
 
   number = @link else return [Clip { start: @start, end: @end, delay: 0 }]
-  track.links[number].clips(@start, @end).filter(clip => clip.delay != archive.unheard)
+  heard_clips(track.links[number], @start, @end)
+}
+
+// Some piece has this frame, and names the track and the frame that a link hears then.
+spec fn is_listed(all: [Piece], link: Link, frame: Int) -> Bool {
+  all.any(piece => {
+    piece.start <= frame < piece.end
+      and piece.track == link.track
+      and piece.source_frame() + (frame - piece.start) == frame - link.delay_at(frame)
+  })
+}
+
+spec fn are_listed(all: [Piece], link: Link, start: Int, end: Int) -> Bool {
+  every frame in start..end {
+    link.delay_at(frame) == archive.unheard or is_listed(all, link, frame)
+  }
 }
 
 // Where some ramps, which are in any order, play other tracks.
@@ -58,21 +77,64 @@ fn parts_of(track: Track, uses: [Use]) -> List<Piece> {
   proved require uses.all(use => use.is_of(track))
   claim never panics
   claim every part in result { track.links.any(link => link.track == part.track) }
+  claim every use in uses {
+    if use.link is some(number) { are_listed(result, track.links[number], use.start, use.end) }
+  }
 
   // Each link's frames are only divided once, however many ramps play them.
+  sorted = uses.sorted_by(use => use.start)
   var parts = List<Piece>(), done = Map<Size, Size>()
-  for use in uses.sorted_by(use => use.start) {
+  for i, use in sorted {
+    invariant every earlier in sorted[..i] {
+      if earlier.link is some(number) {
+        are_listed(parts, track.links[number], earlier.start, earlier.end)
+      }
+    }
+
+    invariant every number: Size {
+      if done.get(number) is some(end) {
+        sorted[..i].any(earlier => earlier.link == number and earlier.end == end)
+      }
+    }
+
     number = use.link else continue
     start = max(use.start, done.get(number) else 0)
+    prove are_listed(parts, track.links[number], use.start, start)
     if start >= use.end { continue }
     done[number] = use.end
-    source = track.links[number].track
-    for clip in (Use { ..use, start }).clips(track) {
-      parts.push(Piece { start: clip.start, end: clip.end, track: source, delay: clip.delay })
-    }
+    parts.append(parts_heard(track.links[number], start, use.end))
   }
 
   parts
+}
+
+fn parts_heard(link: Link, start: Size, end: Size) -> List<Piece> {
+  claim never panics
+  claim result.all(part => part.track == link.track), are_listed(result, link, start, end)
+
+  heard_clips(link, start, end)
+    .map(clip => Piece { start: clip.start, end: clip.end, track: link.track, delay: clip.delay })
+}
+
+// The list is true: wherever a ramp plays a frame of another track, a piece says so.
+fn pieces_of(catalog: Catalog, track: Track, uses: [Use]) -> List<Piece> {
+  proved require uses.all(use => use.is_of(track))
+  proved require track.links.all(link => link.track < catalog.tracks.size)
+  claim never panics
+  claim result.all(piece => piece.track < catalog.tracks.size)
+  claim every use in uses, frame in use.start..use.end {
+    if use.link is some(number) {
+      link = track.links[number]
+      if 0 <= frame - link.delay_at(frame) < catalog.tracks[link.track].frames {
+        is_listed(result, link, frame)
+      }
+    }
+  }
+
+  // A stretch may run on past its source's ends.
+  parts = parts_of(track, uses)
+  heard = parts.filter_map(part => part.within(catalog.tracks[part.track].frames))
+  pieces.joined(heard)
 }
 
 // Lists the pieces of other tracks that are in a mix.
@@ -84,15 +146,13 @@ pub fn cuts(packed: Archive, name: Str) {
     else fail Refusal.no_mix(packed.name(), name)
 
   // The other tracks are only read to report any damage, as `show` would.
-  var parts = List<Piece>()
-  for index in 0..catalog.tracks.size {
+  var listed = List<Piece>()
+  for index, track in catalog.tracks {
     uses = uses_in(packed, index, with_remainders: index == mix)
-    if index == mix { parts = parts_of(catalog.tracks[mix], uses) }
+    if index == mix { listed = pieces_of(catalog, track, uses) }
   }
 
-  // A stretch may run on past its source's ends.
-  heard = parts.filter_map(part => part.within(catalog.tracks[part.track].frames))
-  for piece in pieces.joined(heard) {
+  for piece in listed {
     source = catalog.tracks[piece.track].name
     print("{piece.start} to {piece.end}: {source} from {piece.source_frame()}")
   }
