@@ -67,10 +67,11 @@ fn Splicer.edge(self, piece: Piece, is_end: Bool) -> Edge {
   }
 
   // The second try is for an edge that's next to a short piece that was missed.
+  way = if is_end { 1 } else { -1 }
   for beyond in [links.filter(other => other != link), []] {
     cut = @likeliest_cut(links, rough, is_end, beyond)
-    if @is_sharp(links, link, cut, if is_end { 1 } else { -1 }) {
-      return Edge { frame: cut, is_sharp: true }
+    if @is_sharp(links, link, cut, way) {
+      return Edge { frame: @furthest_fit(links, cut, way), is_sharp: true }
     }
   }
 
@@ -131,6 +132,19 @@ fn Splicer.is_sharp(self, links: [Link], link: Link, cut: Int, way: Int) -> Bool
   }
 
   true
+}
+
+// Sound that no link has can hide a few of a piece's frames among its own. This takes them back.
+fn Splicer.furthest_fit(self, links: [Link], cut: Int, way: Int) -> Int {
+  outward = way * check_frames
+  if @excerpt(links, cut, outward).variance() < beyond_chance * calm_variance { return cut }
+  var past = 0
+  while past < moment_frames
+      and @excerpt(links, cut + way * (past + 1), -outward).variance() < calm_variance {
+    past += 1
+  }
+
+  cut + way * past
 }
 
 // The frames from one on, or before it if `frames` is negative.
