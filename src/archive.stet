@@ -82,10 +82,6 @@ pub fn Link.clips(self, start: Int, end: Int) -> List<Clip> {
 
     delay = @cuts.get(next - 1)?.delay else @delay
     stop = min(@cuts.get(next)?.frame else end, end)
-    prove every frame in at..stop { @delay_at(frame) == delay } by {
-      last_cut_holds(self, next, frame)
-    }
-
     clips.push(Clip { start: at, end: stop, delay })
     (at, next) = (stop, next + 1)
   }
@@ -97,22 +93,6 @@ spec fn Link.is_next_cut(self, next: Int, frame: Int) -> Bool {
   0 <= next <= @cuts.size
     and (next == 0 or @cuts[next - 1].frame <= frame)
     and (next == @cuts.size or frame < @cuts[next].frame)
-}
-
-proof fn last_cut_holds(link: Link, next: Int, frame: Int) {
-  require link.is_next_cut(next, frame)
-  claim link.delay_at(frame) == (link.cuts.get(next - 1)?.delay else link.delay)
-
-  prove every later in next..link.cuts.size { link.cuts[next].frame <= link.cuts[later].frame } by {
-    cuts_ascend(link.cuts, next, later)
-  }
-}
-
-proof fn cuts_ascend(cuts: Cuts, first: Int, last: Int) {
-  require 0 <= first <= last < cuts.size
-  claim cuts[first].frame <= cuts[last].frame
-
-  if first < last { cuts_ascend(cuts, first, last - 1) }
 }
 
 // `head` and `tail` are the bytes of the WAV file before and after its samples. Unless

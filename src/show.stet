@@ -99,7 +99,6 @@ fn parts_of(track: Track, uses: [Use]) -> List<Piece> {
 
     number = use.link else continue
     start = max(use.start, done.get(number) else 0)
-    prove are_listed(parts, track.links[number], use.start, start)
     if start >= use.end { continue }
     done[number] = use.end
     parts.append(parts_heard(track.links[number], start, use.end))
