@@ -4,6 +4,9 @@
 //   the blocks     every block of the first track, then those of the second, and so on
 //   the catalog    a Catalog, in Stet's binary format
 //   the trailer    the catalog's size in 8 bytes and its CRC-32 in 4, little-endian
+//
+// From the third version on, that CRC-32 is of the signature and then the catalog. Otherwise one
+// wrong bit could pass an archive off as an earlier version's.
 
 import bytes { Bytes }
 import crc
@@ -227,10 +230,14 @@ pub fn Catalog.places(self, track: Size) -> List<Place> {
 // The bytes that follow the last block.
 pub fn Catalog.ending(self) -> List<u8> {
   var out = bytes.encode(self)
-  checksum = crc.crc32(0, out)
+  checksum = catalog_crc(signature, out)
   out.put_le64(u64(out.size))
   out.put_le32(checksum)
   out
+}
+
+pub fn catalog_crc(start: [u8], encoded: [u8]) -> u32 {
+  crc.crc32(if start == signature { crc.crc32(0, start) } else { 0 }, encoded)
 }
 
 fn keeps_limits(track: Track) -> Bool {
@@ -275,7 +282,7 @@ pub fn read_catalog<E>(file_size: Size, read: fn(Int, Int) -> List<u8> fails E) 
   if size > room { fail Damaged {} }
 
   encoded = read(file_size - trailer_size - size, size)
-  if crc.crc32(0, encoded) != trailer.load_le32(8) { fail Damaged {} }
+  if catalog_crc(start, encoded) != trailer.load_le32(8) { fail Damaged {} }
   catalog = bytes.try_decode<Catalog>(encoded) else fail Damaged {}
   if Set.of(catalog.tracks.map(track => track.name)).size < catalog.tracks.size { fail Damaged {} }
   if not catalog.tracks.all(keeps_limits) { fail Damaged {} }

@@ -53,7 +53,12 @@ fn forged_with_links(first: List<Link>, second: List<Link>) -> List<u8> {
     Track { ..track("b.wav", 0, []), links: second },
   ]
   encoded = bytes.encode(Forged { tracks })
-  concat([signature, encoded, u64(encoded.size).le_bytes(), crc.crc32(0, encoded).le_bytes()])
+  concat([
+    signature,
+    encoded,
+    u64(encoded.size).le_bytes(),
+    catalog_crc(signature, encoded).le_bytes(),
+  ])
 }
 
 test "an archive whose tracks depend on themselves is refused" {
@@ -86,7 +91,12 @@ fn forged_with_cuts(frames: [Size]) -> List<u8> {
     tracks: [ForgedTrack { name: "a.wav" }, ForgedTrack { name: "b.wav", links: [link] }],
   })
 
-  concat([signature, encoded, u64(encoded.size).le_bytes(), crc.crc32(0, encoded).le_bytes()])
+  concat([
+    signature,
+    encoded,
+    u64(encoded.size).le_bytes(),
+    catalog_crc(signature, encoded).le_bytes(),
+  ])
 }
 
 test "an archive whose cuts are out of order, or too close together, is refused" {

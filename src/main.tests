@@ -657,6 +657,16 @@ test "a damaged archive is reported, and gives no wrong sound" (at: u16, bit: u8
   })
 }
 
+test "an archive whose version was changed to an earlier one is damaged" with scenarios {
+  with_tool(() => {
+    expect_done("pack -o film -s a.wav b.wav")
+    var damaged = contents("film")
+    damaged[archive.signature.size - 1] = each('1', '2')
+    write_file("film", damaged)
+    expect_refusal("unpack film out", "film is damaged or incomplete")
+  })
+}
+
 test "each kind of damage has its message" with scenarios {
   with_tool(() => {
     expect_done("pack -o film -s a.wav b.wav")
@@ -881,6 +891,11 @@ fn forge_links(channels: wav.Channels, links: Size, version: u8) {
 
   var forged = contents("film")
   forged[archive.signature.size - 1] = version
+  trailer = forged.size - 12
+  encoded = forged[trailer - Int(forged.load_le64(trailer))..trailer]
+  checksum = archive.catalog_crc(forged[..archive.signature.size], encoded)
+  forged.truncate(trailer + 8)
+  forged.put_le32(checksum)
   write_file("film", forged)
 }
 
