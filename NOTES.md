@@ -1,9 +1,10 @@
 # Notes
 
 ## Open questions about the spec
-- **Which matters more in a mix that's noisy throughout: every piece, or speed?** Looking everywhere
-  would make such a mix far more than a quarter slower to pack when it has no cuts. So `pack` first
-  tries a few places, and only looks everywhere if one of them shows a cut.
+- **What should `drop` do if a later mix draws on the one to be dropped?** That mix can't be restored
+  without it (rule 1), and it isn't to be packed again. So the drop is refused, and names the mixes
+  that need it. The other choice is to pack just those again, which would make them larger and the
+  drop slower.
 
 ## Rules that must always hold
 1. Every track comes back sample for sample, even if a mix was limited or had noise added. So do a
@@ -18,6 +19,8 @@
 8. An archive from an earlier version still opens, if it's within the limits on channels and links.
 9. The list of cuts is true: wherever a mix draws on another track, a listed piece says so, with the
    right source frame.
+10. A drop never changes the archive that it reads.
+11. A drop's new archive appears whole or not at all, and a drop that's refused leaves nothing behind.
 
 ## Other rules
 - The user says which tracks are stems, with `--stem`. Tracks are WAV files.
@@ -31,12 +34,18 @@
   README.md's limit on how many come close together. Each further use costs what it would by itself.
 - A mix may take pieces of stems or earlier mixes, in any order and with repeats, end to end or in
   straight crossfades. Pieces of 24,000 frames or more are found. A shorter one may be missed, but
-  doesn't spoil its neighbors. Each cut is at its exact frame, where the sound settles that.
+  doesn't spoil its neighbors. Each cut is at its exact frame, where the sound settles that. But
+  speed comes first in a mix that's noisy throughout, which is only tried for cuts at a few places.
 - A delivery without cuts stays about as small as before cuts were found, and takes at most a quarter
   longer to pack. Ten minutes of three stems, with a 300-piece cut, pack within two minutes.
 - For `cuts`, a mix draws on a track wherever a stored ramp plays it, even if the track is silent
   there, and even if the ramp is only for a float's bits below the 24th.
 - `cuts` reports damage in any track's blocks, as `show` does, and not only in the mix's.
+- A drop keeps the other tracks' names, roles, order and stored sizes, and takes about as long as
+  copying the archive. It writes this version's format, whichever version it read.
+- A mix only stops a drop if one of its stored ramps uses the dropped mix, even for a float's lowest
+  bits. A link that no ramp uses is left out of the new archive.
+- `drop` reports damage in any track's blocks, as `show` does, before it says that a mix is needed.
 - Where `show` gives one line to over eight delays of a track, frames that use several count once.
 - The number of tracks has no limit.
 - A second delay of a stem is only used if it saves 2% on some trial pieces of the mix, and an
