@@ -4,6 +4,7 @@ import cli
 import io
 import system
 import ./draft
+import ./drop
 import ./pack
 import ./refusal { Refusal }
 import ./show
@@ -35,6 +36,7 @@ type Command =
   | unpack(archive: cli.File, folder: cli.File)  // restore an archive's files into a folder
   | show(archive: cli.File, Show)  // say what each track costs, and how each mix was made
   | cuts(archive: cli.File, mix: Text)  // list the pieces of other tracks that are in a mix
+  | drop(archive: cli.File, mix: Text, Drop)  // write a new archive without one mix
 
 data Pack {
   out: cli.File,          // the archive to create
@@ -46,8 +48,13 @@ data Show {
   ramps: Bool,  // list every ramp too
 }
 
+data Drop {
+  out: cli.File,  // the archive to create
+}
+
 Command is cli.Cli
 Show is cli.Cli
+Drop is cli.Cli { out as "-o --out NEW" }
 
 Pack is cli.Cli {
   out as "-o --out ARCHIVE", stems as "-s --stem STEM", mixes as "MIX"
@@ -67,6 +74,7 @@ fn run(command: Command) {
     :unpack(archive, folder) => Archive.open(archive.path()).unpack(folder.path())
     :show(archive, options) => show.show(Archive.open(archive.path()), options.ramps)
     :cuts(archive, mix) => show.cuts(Archive.open(archive.path()), mix)
+    :drop(archive, mix, options) => drop.drop(Archive.open(archive.path()), mix, options.out.path())
   }
 }
 

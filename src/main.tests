@@ -4,7 +4,7 @@ import crc
 import math
 import tasks
 import server/scenarios {
-  CommandResult, check_concurrent, read_file_bytes, run_command, write_file,
+  CommandResult, check_concurrent, main_host, read_file_bytes, run_command, write_file,
 }
 import ./archive
 import ./sounds {
@@ -915,5 +915,178 @@ test "an archive that's just within the limits opens" with scenarios {
     forge_links(256, 8, each('1', '2', '3'))
     expect_done("unpack film out")
     expect contents("out/a.wav") == contents("a.wav")
+  })
+}
+
+fn catalog_in(path: Str) -> archive.Catalog {
+  packed = contents(path)
+  archive.read_catalog(packed.size, (at, size) => copy packed[at..at + size])
+}
+
+// Every file on the machine, hidden or not. The fake disk keeps removed ones too, under a zero
+// byte.
+fn all_files() -> Map<Text, List<u8>> {
+  var files = main_host().edit_disk(disk => copy disk.files)
+  files.retain((path, _) => not path.has(0))
+  files
+}
+
+fn expect_refused_drop(arguments: Str, message: Str) {
+  before = all_files()
+  expect_refusal("drop {arguments}", message)
+  expect all_files() == before
+}
+
+// Drops a mix from film. The other tracks have to be shown and unpacked just as they were.
+fn expect_dropped(mix: Str) {
+  var files = all_files()
+  expect_done("drop --out new film {mix}")
+  files["new"] = contents("new")
+  expect all_files() == files
+
+  var shown = "", is_kept = true
+  for line in run_command("show film --ramps").stdout.lines() {
+    if not line.starts_with(" ") { is_kept = not line.starts_with("{mix}: ") }
+    if is_kept { shown.add("{line}\n") }
+  }
+
+  expect run_command("show new --ramps") == CommandResult { stdout: shown }
+  expect_done("unpack film before")
+  expect_done("unpack new after")
+  for track in catalog_in("film").tracks {
+    expect read_file_bytes("after/{track.name}")
+      == if track.name == mix { none } else { contents("before/{track.name}") }
+  }
+}
+
+test "a mix is dropped, and the other tracks stay" with scenarios {
+  with_tool(() => {
+    (dialogue, music) = (offset_hiss(1, 4096), offset_hiss(2, 4608))
+    write_file("dialogue.wav", narrow_file(dialogue))
+    write_file("music.wav", narrow_file(music))
+    write_file("rough.wav", narrow_file(dialogue))
+    write_file("score.wav", narrow_file(music[512..]))
+    expect_done("pack -o a.stems -s dialogue.wav -s music.wav rough.wav score.wav")
+    expect_done("drop -o b.stems a.stems rough.wav")
+    expect run_command("cuts b.stems score.wav")
+      == CommandResult { stdout: "0 to 4096: music.wav from 512\n" }
+    expect_refusal("cuts b.stems rough.wav", "b.stems has no mix named rough.wav")
+    expect run_command("cuts a.stems rough.wav")
+      == CommandResult { stdout: "0 to 4096: dialogue.wav from 0\n" }
+    expect_refused_drop("-o c.stems a.stems music.wav", "a.stems has no mix named music.wav")
+    expect_refused_drop("-o b.stems a.stems score.wav", "b.stems: it already exists")
+    expect_done("unpack b.stems out")
+    expect all_files().count((path, _) => path.starts_with("out/")) == 3
+    for name in ["dialogue.wav", "music.wav", "score.wav"] {
+      expect contents("out/{name}") == contents(name)
+    }
+  })
+}
+
+test "what can't be dropped is refused, and leaves nothing behind" with scenarios {
+  with_tool(() => {
+    expect_done("pack -o film -s a.wav b.wav")
+    expect_done("pack -o alone b.wav")
+    expect_refused_drop("-o new film tv.wav", "film has no mix named tv.wav")
+    expect_refused_drop("-o new alone b.wav", "b.wav is the only track in alone")
+    expect_refused_drop("-o film film b.wav", "film: it already exists")
+    expect_refused_drop("-o new a.wav b.wav", "a.wav isn't an archive that this version can read")
+    expect run_command("drop film b.wav").exit_code == 2
+  })
+}
+
+// The last two mixes draw on noisy.wav, and plain.wav only on the stem.
+fn pack_mixes_of_a_mix() {
+  dialogue = write_stems()[0]
+  noise = hiss(5, frames, 50_000)
+  noisy = List.filled_by(frames, i => dialogue[i] + noise[i])
+  write_file("plain.wav", wav_file(3, [dialogue]))
+  write_file("noisy.wav", wav_file(3, [noisy]))
+  write_file("late.wav", wav_file(3, [delayed(noisy, 60, frames + 60)]))
+  write_file("early.wav", wav_file(3, [delayed(noisy, -90, frames)]))
+  expect_done("pack -o film -s dialogue.wav plain.wav noisy.wav late.wav early.wav")
+}
+
+test "mixes still draw on the right tracks when one before or after them is dropped"
+    with scenarios {
+  with_tool(() => {
+    pack_mixes_of_a_mix()
+    expect_dropped(each("plain.wav", "late.wav", "early.wav"))
+  })
+}
+
+test "a mix that others draw on can only be dropped after them" with scenarios {
+  with_tool(() => {
+    pack_mixes_of_a_mix()
+    refusal = "can't drop noisy.wav: it's needed to restore"
+    expect_refused_drop("-o new film noisy.wav", "{refusal} late.wav, early.wav")
+    expect_done("drop -o fewer film early.wav")
+    expect_refused_drop("-o new fewer noisy.wav", "{refusal} late.wav")
+    expect_done("drop -o fewest fewer late.wav")
+    expect_done("drop -o new fewest noisy.wav")
+    expect catalog_in("new").tracks.map(track => track.name) == ["dialogue.wav", "plain.wav"]
+  })
+}
+
+test "a mix is dropped from an archive of an earlier version" with scenarios {
+  (packed, mix) = each(
+    (first_version, "dithered.wav"),
+    (first_version_floats, "pcm.wav"),
+    (second_version, "swapped.wav"),
+  )
+  with_tool(() => {
+    write_file("film", packed)
+    expect_dropped(mix)
+  })
+}
+
+test "drop reports damage as show does, in whichever track it is" with scenarios {
+  with_tool(() => {
+    pack_mixes_of_a_mix()
+    (catalog, index) = (catalog_in("film"), each(0..5))
+    offset = catalog.places(index)[0].offset
+    if each(true, false) {
+      forge((edit blocks, edit _catalog) => { blocks[offset - archive.signature.size] ^= 1 })
+    } else {
+      var damaged = contents("film")
+      damaged[offset + 9] ^= 1
+      write_file("film", damaged)
+    }
+
+    message = "the archive is damaged in {catalog.tracks[index].name}"
+    expect run_command("show film").stderr == "stempack: {message}\n"
+    expect_refused_drop("-o new film plain.wav", message)
+    expect_refused_drop("-o new film noisy.wav", message)
+  })
+}
+
+test "whatever fails while dropping, the old archive stays, and the new is whole or absent"
+    with scenarios {
+  with_tool(() => {
+    write_file("c.wav", contents("a.wav"))
+    expect_done("pack -o film -s a.wav b.wav c.wav")
+    expect_done("drop -o whole film b.wav")
+    original = contents("film")
+    result = simulate(() => run_command("drop -o new film b.wav"))
+    expect contents("film") == original
+    if read_file_bytes("new") is some(saved) {
+      expect saved == contents("whole")
+    } else {
+      expect result.exit_code != 0
+    }
+  })
+}
+
+test "of two drops to the same name, one is refused" with scenarios {
+  with_tool(() => {
+    expect_done("pack -o film a.wav b.wav")
+    results = simulate(only: [], () => {
+      tasks.map(["a.wav", "b.wav"], name => run_command("drop -o new film {name}"))
+    })
+
+    expect results.count(result => result.exit_code == 0) == 1
+    kept = if results[0].exit_code == 0 { "b.wav" } else { "a.wav" }
+    expect_done("unpack new out")
+    expect contents("out/{kept}") == contents(kept)
   })
 }

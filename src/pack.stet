@@ -63,7 +63,7 @@ pub fn pack(take opened: List<Opened>, destination: Path) {
 }
 
 // Fails unless unpacking would find this catalog in the file, and each block where that says it is.
-fn read_back(file: io.File, written: Catalog) {
+pub fn read_back(file: io.File, written: Catalog) {
   catalog = unpack.catalog_in(file)
   if catalog != written { fail Refusal.damaged_catalog(file.name) }
   for index, track in catalog.tracks {

@@ -10,6 +10,8 @@ pub type Refusal =
   | damaged_catalog(Text)
   | damaged_track(Text)
   | no_mix(archive: Text, name: Text)
+  | only_track(archive: Text, name: Text)
+  | needed_mix(name: Text, by: List<Text>)
 
 pub fn Refusal.message(self) -> Text {
   claim never panics
@@ -22,5 +24,7 @@ pub fn Refusal.message(self) -> Text {
     :damaged_catalog(name) => "{name} is damaged or incomplete"
     :damaged_track(name) => "the archive is damaged in {name}"
     :no_mix(archive, name) => "{archive} has no mix named {name}"
+    :only_track(archive, name) => "{name} is the only track in {archive}"
+    :needed_mix(name, by) => "can't drop {name}: it's needed to restore {by.join(", ")}"
   }
 }

@@ -141,8 +141,7 @@ pub fn cuts(packed: Archive, name: Str) {
   claim never panics
 
   catalog = packed.catalog
-  mix = catalog.tracks.find_where(track => track.name == name and track.role is :mix)
-    else fail Refusal.no_mix(packed.name(), name)
+  mix = packed.mix_named(name)
 
   // The other tracks are only read to report any damage, as `show` would.
   var listed = List<Piece>()

@@ -38,6 +38,11 @@ pub fn catalog_in(file: io.File) -> Catalog {
 
 pub fn Archive.name(self) -> Str { @file.name }
 
+pub fn Archive.mix_named(self, name: Str) -> Size {
+  @catalog.tracks.find_where(track => track.name == name and track.role is :mix)
+    else fail Refusal.no_mix(@name(), name)
+}
+
 pub fn Archive.stored_block(self, place: Place) -> List<u8> { block_in(@file, place) }
 
 pub fn block_in(file: io.File, place: Place) -> List<u8> {
