@@ -1,6 +1,7 @@
 // Writes a copy of an archive without one of its mixes. No sound is decoded or coded again.
 
 import cores
+import crc
 import io
 import ./archive { Catalog, Link, Place, Track }
 import ./damage { Damaged }
@@ -8,6 +9,7 @@ import ./decoder
 import ./draft
 import ./pack
 import ./refusal { Refusal }
+import ./relink
 import ./unpack { Archive }
 
 // No part of the new archive appears until all of it has been written.
@@ -25,33 +27,54 @@ pub fn drop(packed: Archive, name: Str, destination: Path) {
 
 // Every track is read, even the mix, so that any damage is reported as `show` would report it.
 fn copy_others(packed: Archive, mix: Size, out: io.File) -> Catalog {
-  var needing = List<Text>()
+  var catalog = copy packed.catalog, needing = List<Text>()
   for index, track in packed.catalog.tracks {
-    copy_track(packed, index, mix, out) catch Damaged(_) { fail Refusal.damaged_track(track.name) }
-    if track.links.any(link => link.track == mix) { needing.push(track.name) }
+    copied = copy_track(packed, index, mix, out) catch Damaged(_) {
+      fail Refusal.damaged_track(track.name)
+    }
+
+    if copied.needs_mix { needing.push(track.name) }
+    for i, checksum in copied.checksums { catalog.tracks[index].blocks[i].stored_crc = checksum }
   }
 
-  if not needing.is_empty() {
-    fail Refusal.needed_mix(packed.catalog.tracks[mix].name, needing)
-  }
-
-  without(packed.catalog, mix)
+  if not needing.is_empty() { fail Refusal.needed_mix(catalog.tracks[mix].name, needing) }
+  without(catalog, mix)
 }
 
-fn copy_track(packed: Archive, index: Size, mix: Size, out: io.File) {
-  format = packed.catalog.tracks[index].format
-  inputs = decoder.origins(packed.catalog.channel_counts(index)).size
+// The checksums of the blocks that were written, and whether any was left out for using the mix.
+data Copied { checksums: List<u32> = [], needs_mix: Bool = false }
+
+fn copy_track(packed: Archive, index: Size, mix: Size, out: io.File) -> Copied {
+  track = packed.catalog.tracks[index]
+  origins = decoder.origins(packed.catalog.channel_counts(index))
+  numbers = relink.numbers_without(mix, track.links, origins)
   cores.fold(
     packed.catalog.places(index),
     :in_order,
-    (),
-    place => {
-      stored = packed.stored_block(place)
-      _ = decoder.parse(format, place.frames, inputs, stored)
-      stored
+    Copied {},
+    place => new_block(packed, track, place, numbers),
+    (edit copied, take block) => match block {
+      some((stored, checksum)) => if index != mix {
+        out.add(stored)
+        copied.checksums.push(checksum)
+      }
+      none => copied.needs_mix = true
     },
-    (edit _, take stored) => if index != mix { out.add(stored) },
   )
+}
+
+// A block as the new archive has it, and its checksum. It's none if a ramp uses the mix. A link
+// alone doesn't say so, since packing keeps those that turned out to be of no use.
+fn new_block(packed: Archive, track: Track, place: Place, numbers: [Size?]) -> (List<u8>, u32)? {
+  stored = packed.stored_block(place)
+  if numbers.has(none) {
+    relinked = try relink.renumbered(track.format, place.frames, numbers, stored)
+    checksum = crc.crc32(0, relinked)
+    return (relinked, checksum)
+  }
+
+  _ = decoder.parse(track.format, place.frames, numbers.size, stored)
+  (stored, place.block.stored_crc)
 }
 
 // The tracks after the mix each move up by one, and so do the links to them.

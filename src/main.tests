@@ -6,7 +6,9 @@ import tasks
 import server/scenarios {
   CommandResult, check_concurrent, main_host, read_file_bytes, run_command, write_file,
 }
-import ./archive
+import ./archive { Track }
+import ./block
+import ./planes
 import ./sounds {
   chunk, delayed, encoded_file, fader, format_chunk, held_by, hiss, muffled, riff, ringing, rounded,
   wav_file,
@@ -1028,8 +1030,11 @@ test "a mix that others draw on can only be dropped after them" with scenarios {
   })
 }
 
+// dithered.wav has a link to limited.wav, which none of its ramps uses.
 test "a mix is dropped from an archive of an earlier version" with scenarios {
   (packed, mix) = each(
+    (first_version, "limited.wav"),
+    (first_version, "plain.wav"),
     (first_version, "dithered.wav"),
     (first_version_floats, "pcm.wav"),
     (second_version, "swapped.wav"),
@@ -1037,6 +1042,78 @@ test "a mix is dropped from an archive of an earlier version" with scenarios {
   with_tool(() => {
     write_file("film", packed)
     expect_dropped(mix)
+  })
+}
+
+// The wide mix has so many channels that a ramp on the link after it takes another byte.
+test "a link that no ramp uses doesn't stop a drop, and those after it still work" with scenarios {
+  noise = ringing(1, 600, 400_000.0).map(sample => F64(sample))
+  encoding = each(wav.Encoding.pcm24, :float32)
+  with_tool(() => {
+    write_file("wide.wav", wide_file(each(1, 9)))
+    write_file("noise.wav", encoded_file(:pcm24, noise))
+    write_file("mix.wav", encoded_file(encoding, noise.map(value => 0.7079 * value)))
+    expect_done("pack -o film wide.wav noise.wav mix.wav")
+    relink_last([0, 1])
+    expect run_command("show film").stdout.ends_with("  noise.wav, in step, in 100.00% of it\n")
+    expect_refused_drop(
+      "-o new film noise.wav",
+      "can't drop noise.wav: it's needed to restore mix.wav",
+    )
+    expect_dropped("wide.wav")
+    expect contents("after/mix.wav") == contents("mix.wav")
+  })
+}
+
+// Codes film's last track again, with a link to each of these tracks. It has to have one block.
+fn relink_last(tracks: [Size]) {
+  var catalog = catalog_in("film")
+  last = catalog.tracks.size - 1
+  front = copy contents("film")[..catalog.places(last)[0].offset]
+  links = tracks.map(track => archive.Link { track, delay: 0 })
+  Track { format, frames: size, .. } = catalog.tracks[last]
+  sources = links.map(link => {
+    source = catalog.tracks[link.track]
+    channels = if source.frames == size {
+      planes_in(source)
+    } else {
+      planes.silent(source.format.channels, size)
+    }
+
+    block.Source { track: link.track, role: source.role, channels }
+  })
+
+  stored = block.encode(format, size, sources, planes_in(catalog.tracks[last]))
+  edit track = catalog.tracks[last]
+  track.links = links
+  track.blocks[0] = archive.Block {
+    ..track.blocks[0],
+    size: stored.size,
+    stored_crc: crc.crc32(0, stored),
+  }
+
+  write_file("film", concat([front, stored, catalog.ending()]))
+}
+
+fn planes_in(track: Track) -> planes.Planes {
+  var samples = planes.silent(track.format.planes(), track.frames)
+  planes.split(track.format, contents(track.name)[track.head.size..], edit samples, 0)
+  samples
+}
+
+test "a mix isn't dropped if only a float's lowest bits draw on it" with scenarios {
+  source = ringing(1, frames, 400_000.0).map(sample => F64(sample))
+  with_tool(() => {
+    write_file("loud.wav", encoded_file(:pcm24, source))
+    write_file("faint.wav", encoded_file(:float32, source.map(value => 1e-8 * value)))
+    expect_done("pack -o film loud.wav faint.wav")
+    relink_last([0])
+    expect run_command("show film").stdout.lines().size == 2
+    expect_cuts("faint.wav", ["0 to 5000: loud.wav from 0"])
+    expect_refused_drop(
+      "-o new film loud.wav",
+      "can't drop loud.wav: it's needed to restore faint.wav",
+    )
   })
 }
 
