@@ -66,4 +66,5 @@
 - Unpacking creates its folder if need be, and writes nothing if any track's name is taken there.
 - Unpacked tracks all appear at the end. If one is damaged, those before it appear, and are whole.
   If the disk fails, none may appear.
-- A run that's killed may leave hidden drafts, which the next run to the same names removes.
+- A run that's killed may leave hidden drafts, which the next run to the same names removes. So
+  `drop` refuses such a draft as its archive, until it's renamed.

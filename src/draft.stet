@@ -2,6 +2,7 @@
 // writes, it can be written by several cores, and synced meanwhile so that little is left for the
 // end.
 
+import file_trees
 import io
 import system { OpenFile }
 
@@ -11,6 +12,14 @@ pub fn create(folder: OpenFile, name: Str, shown: Str) -> io.File {
   match Disk.draft(folder, encoded, :nothing, none) {
     :ok(handle) => io.File.of(handle, shown)
     :failed(reason) => fail io.Error { path: shown, reason }
+  }
+}
+
+// Whether a path leads to a draft, which `create` may take for a killed run's and remove.
+pub fn is_draft(path: Path) -> Bool {
+  match Disk.real_path(path) {
+    :ok(real) => real.cut_last('/').1 is some(name) and file_trees.is_unfinished(name)
+    :failed(reason) => fail io.error(path, reason)
   }
 }
 

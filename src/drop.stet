@@ -13,10 +13,12 @@ import ./relink
 import ./unpack { Archive }
 
 // No part of the new archive appears until all of it has been written.
-pub fn drop(packed: Archive, name: Str, destination: Path) {
+pub fn drop(source: Path, name: Str, destination: Path) {
+  packed = Archive.open(source)
   mix = packed.mix_named(name)
   if packed.catalog.tracks.size == 1 { fail Refusal.only_track(packed.name(), name) }
   if io.exists(destination) { fail io.error(destination, :exists) }
+  if draft.is_draft(source) { fail Refusal.draft_archive(packed.name()) }
   draft.save_new(destination, out => {
     out.write_at(0, archive.signature)
     catalog = copy_others(packed, mix, out)

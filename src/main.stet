@@ -74,7 +74,7 @@ fn run(command: Command) {
     :unpack(archive, folder) => Archive.open(archive.path()).unpack(folder.path())
     :show(archive, options) => show.show(Archive.open(archive.path()), options.ramps)
     :cuts(archive, mix) => show.cuts(Archive.open(archive.path()), mix)
-    :drop(archive, mix, options) => drop.drop(Archive.open(archive.path()), mix, options.out.path())
+    :drop(archive, mix, options) => drop.drop(archive.path(), mix, options.out.path())
   }
 }
 

@@ -997,6 +997,18 @@ test "what can't be dropped is refused, and leaves nothing behind" with scenario
   })
 }
 
+test "a drop doesn't remove its archive, even if that's the draft that a killed run left"
+    with scenarios {
+  with_tool(() => {
+    expect_done("pack -o film -s a.wav b.wav")
+    left = ".n.af63e34c8601f871.saving~"
+    write_file(left, contents("film"))
+    expect_refused_drop("-o n {left} b.wav", "{left} is another run's draft, so rename it first")
+    expect_done("drop -o n film b.wav")
+    expect read_file_bytes(left) is none
+  })
+}
+
 // The last two mixes draw on noisy.wav, and plain.wav only on the stem.
 fn pack_mixes_of_a_mix() {
   dialogue = write_stems()[0]

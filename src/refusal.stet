@@ -12,6 +12,7 @@ pub type Refusal =
   | no_mix(archive: Text, name: Text)
   | only_track(archive: Text, name: Text)
   | needed_mix(name: Text, by: List<Text>)
+  | draft_archive(Text)
 
 pub fn Refusal.message(self) -> Text {
   claim never panics
@@ -26,5 +27,6 @@ pub fn Refusal.message(self) -> Text {
     :no_mix(archive, name) => "{archive} has no mix named {name}"
     :only_track(archive, name) => "{name} is the only track in {archive}"
     :needed_mix(name, by) => "can't drop {name}: it's needed to restore {by.join(", ")}"
+    :draft_archive(name) => "{name} is another run's draft, so rename it first"
   }
 }
