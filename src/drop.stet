@@ -14,6 +14,9 @@ import ./unpack { Archive }
 
 // No part of the new archive appears until all of it has been written.
 pub fn drop(source: Path, name: Str, destination: Path) {
+  claim before draft.publish(_) { pack.read_back returned _ }
+  claim if succeeds { draft.publish returned _ }
+
   packed = Archive.open(source)
   mix = packed.mix_named(name)
   if packed.catalog.tracks.size == 1 { fail Refusal.only_track(packed.name(), name) }
@@ -81,6 +84,22 @@ fn new_block(packed: Archive, track: Track, place: Place, numbers: [Size?]) -> (
 
 // The tracks after the mix each move up by one, and so do the links to them.
 fn without(catalog: Catalog, mix: Size) -> Catalog {
+  require mix < catalog.tracks.size
+  claim result.tracks.size == catalog.tracks.size - 1
+  claim every i, track in result.tracks {
+    was = catalog.tracks[if i < mix { i } else { i + 1 }]
+    track == Track { ..was, links: track.links }
+  }
+
+  // Each of the other links stays, in order, and still leads to the track that it did.
+  claim every i, track in result.tracks {
+    kept = catalog.tracks[if i < mix { i } else { i + 1 }].links.filter(link => link.track != mix)
+    track.links.size == kept.size and every j, link in track.links {
+      link == Link { ..kept[j], track: link.track }
+        and result.tracks[link.track].name == catalog.tracks[kept[j].track].name
+    }
+  }
+
   others = catalog.tracks[..mix] + catalog.tracks[mix + 1..]
   Catalog { tracks: others.map(track => Track { ..track, links: links_without(track.links, mix) }) }
 }

@@ -10,6 +10,14 @@ import ./wav
 
 // Each input's number once the links to a track are gone, or none if it goes with them.
 pub fn numbers_without(track: Size, links: [Link], origins: [Origin?]) -> List<Size?> {
+  require every origin in origins {
+    if origin is some(known) { known.link < links.size }
+  }
+
+  claim result.size == origins.size and every i, number in result {
+    (number is none) == (origins[i] is some(known) and links[known.link].track == track)
+  }
+
   var numbers = List<Size?>(), next: Size = 0
   for origin in origins {
     if origin is some(known) and links[known.link].track == track {
@@ -26,10 +34,20 @@ pub fn numbers_without(track: Size, links: [Link], origins: [Origin?]) -> List<S
 // Returns none if a ramp uses an input that has no number. No number may be above its input's.
 pub fn renumbered(format: wav.Format, frames: Size, numbers: [Size?], stored: [u8]) -> List<u8>?
     fails Damaged {
+  claim if succeeds and result is some(out) { out.size == stored.size }
+  claim if succeeds {
+    any decoder.parse(_, _, _, bytes, with_remainders) returned planes {
+      bytes == stored and with_remainders and (result is none) == not are_numbered(planes, numbers)
+    }
+  }
+
   var planes = decoder.parse(format, frames, numbers.size, stored, with_remainders: true)
+  if not are_numbered(planes, numbers) { return none }
   for edit plane in planes {
     for edit stretch in plane.stretches {
-      for edit ramp in stretch.ramps { ramp.input = try numbers[ramp.input] }
+      for edit ramp in stretch.ramps {
+        ramp.input = numbers[ramp.input] else panic("it has a number")
+      }
     }
   }
 
@@ -40,6 +58,14 @@ pub fn renumbered(format: wav.Format, frames: Size, numbers: [Size?], stored: [u
   }
 
   out
+}
+
+fn are_numbered(planes: [Parsed], numbers: [Size?]) -> Bool {
+  planes.all(
+    plane => plane.stretches.all(
+      stretch => stretch.ramps.all(ramp => numbers[ramp.input] is not none)
+    )
+  )
 }
 
 // Follows the layout that's given in block.stet, channel.stet and stretch.stet.
