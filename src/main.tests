@@ -1149,6 +1149,31 @@ test "drop reports damage as show does, in whichever track it is" with scenarios
   })
 }
 
+test "a forged block that has to be renumbered is refused, or unpacks as it did before" (
+  at: u8,
+  byte: u8,
+) with scenarios {
+  with_tool(() => {
+    write_file("c.wav", contents("b.wav"))
+    expect_done("pack -o film a.wav b.wav c.wav")
+    relink_last([0, 1])
+    forge((edit blocks, edit catalog) => {
+      blocks[blocks.size - 1 - Int(at) % catalog.tracks[2].stored_size()] = byte
+    })
+
+    (shown, dropped) = (run_command("show film"), run_command("drop -o new film a.wav"))
+    if shown.exit_code != 0 {
+      expect dropped == CommandResult { exit_code: 1, stderr: shown.stderr }
+    } else if run_command("show film --ramps").stdout.contains("s: a.wav channel") {
+      expect dropped.stderr == "stempack: can't drop a.wav: it's needed to restore c.wav\n"
+    } else {
+      expect dropped == CommandResult {}
+      expect run_command("unpack new after") == run_command("unpack film before")
+      expect read_file_bytes("after/c.wav") == read_file_bytes("before/c.wav")
+    }
+  })
+}
+
 test "whatever fails while dropping, the old archive stays, and the new is whole or absent"
     with scenarios {
   with_tool(() => {

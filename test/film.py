@@ -8,6 +8,7 @@ import filecmp
 import os
 import random
 import re
+import shutil
 import subprocess
 import sys
 import time
@@ -62,6 +63,30 @@ def repeat(source, folder, times):
                 long.writeframes(samples)
 
 
+def check_drop(folder, shown):
+    """A drop leaves the other tracks as they were, and takes about as long as a durable copy."""
+    started = time.monotonic()
+    with open(shutil.copy(f"{folder}/film.stems", f"{folder}/copy.stems")) as copied:
+        os.fsync(copied.fileno())
+    copy_time = time.monotonic() - started
+    printed, drop_time = run(folder, "drop", "-o", "fewer.stems", "film.stems", "tv.wav")
+    print(f"{folder}: dropped a mix in {drop_time:.2f} s, and copied in {copy_time:.2f} s")
+
+    # Both are so quick that one stall of the disk could outweigh them.
+    assert printed == "" and drop_time < 2 * copy_time + 1
+    assert filecmp.cmp(f"{folder}/film.stems", f"{folder}/copy.stems", shallow=False)
+    others = re.sub(r"^tv\.wav: .*\n(  .*\n)*", "", shown, flags=re.MULTILINE)
+    assert run(folder, "show", "fewer.stems")[0] == others
+
+    shutil.rmtree(f"{folder}/out")
+    run(folder, "unpack", "fewer.stems", "out")
+    kept = [name for name in STEMS + MIXES if name != "tv.wav"]
+    assert sorted(os.listdir(f"{folder}/out")) == sorted(kept)
+    assert filecmp.cmpfiles(folder, f"{folder}/out", kept, shallow=False)[0] == kept
+    for name in ("copy.stems", "fewer.stems"):
+        os.remove(f"{folder}/{name}")
+
+
 def check_damage(folder):
     """All the tracks are restored side by side, but only those before a damaged one may appear."""
     with open(f"{folder}/film.stems", "r+b") as archive:
@@ -73,6 +98,14 @@ def check_damage(folder):
     assert (result.returncode, result.stderr) == (1, "stempack: the archive is damaged in music.wav\n")
     assert os.listdir(f"{folder}/damaged") == ["dialogue.wav"]
     assert filecmp.cmp(f"{folder}/dialogue.wav", f"{folder}/damaged/dialogue.wav", shallow=False)
+
+    # A drop has written much of its draft by the time that it meets the damage.
+    names = sorted(os.listdir(folder))
+    refused = subprocess.run(
+        [PROGRAM, "drop", "-o", "new", "film.stems", "tv.wav"], cwd=folder, capture_output=True, text=True
+    )
+    assert (refused.returncode, refused.stderr) == (1, result.stderr)
+    assert sorted(os.listdir(folder)) == names
 
 
 def check_brief_stem():
@@ -116,5 +149,5 @@ for depth in (16, 24):
 # Stems that loop also have many delays that are almost right.
 minutes = int(sys.argv[1]) if len(sys.argv) > 1 else 2
 repeat("24-bit", "long", minutes * 60 // SECONDS)
-check("long", minutes * 60)
+check_drop("long", check("long", minutes * 60))
 check_damage("long")
