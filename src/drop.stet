@@ -3,6 +3,7 @@
 import cores
 import crc
 import io
+import tasks
 import ./archive { Catalog, Link, Place, Track }
 import ./damage { Damaged }
 import ./decoder
@@ -26,7 +27,7 @@ pub fn drop(source: Path, name: Str, destination: Path) {
     out.write_at(0, archive.signature)
     catalog = copy_others(packed, mix, out)
     out.add(catalog.ending())
-    pack.read_back(out, catalog)
+    _ = tasks.all(() => pack.read_back(out, catalog), () => out.sync())
   })
 }
 
@@ -34,7 +35,11 @@ pub fn drop(source: Path, name: Str, destination: Path) {
 fn copy_others(packed: Archive, mix: Size, out: io.File) -> Catalog {
   var catalog = copy packed.catalog, needing = List<Text>()
   for index, track in packed.catalog.tracks {
-    copied = copy_track(packed, index, mix, out) catch Damaged(_) {
+    // What's been written goes to the disk while a large track is copied.
+    (copied, _) = tasks.all(
+      () => copy_track(packed, index, mix, out),
+      () => if track.stored_size() >= pack.least_sync_bytes { out.sync() },
+    ) catch Damaged(_) {
       fail Refusal.damaged_track(track.name)
     }
 

@@ -77,7 +77,7 @@ pub fn read_back(file: io.File, written: Catalog) {
 }
 
 // Each sync has a cost of its own, so it waits for this much.
-const least_sync_bytes = 4 << 20
+pub const least_sync_bytes = 4 << 20
 
 fn write_tracks(sounds: [Sound], stats: [io.Stat], out: io.File) -> Catalog {
   var finder = Finder(sounds), tracks = List<Track>(), offset = archive.signature.size, synced = 0
